@@ -1,0 +1,63 @@
+// Who is calling, and which tables they may change. Everyone who is signed in works for the one
+// quarry and may read its records. A statement that writes takes its table from a function here,
+// which asks for the role that may.
+
+import error
+import json { Json }
+import keys
+import sql { Row }
+import server/auth
+import server/http { SignedIn }
+import server/tables
+import server/verbs { NoDatabase }
+
+// ## Callers
+
+// The roles aren't ranks. A manager can't approve a face, for one.
+pub type Role = operator | scale_house | geologist | manager
+pub Role is Json
+pub Role is Row
+
+// The first migration adds this account, which is a manager's.
+const admin_id: Str = "1"
+
+data TokenOwner is Row { id: Int, role: Role }
+
+// The admin's token is a setting. Every other is stored, as its hash.
+pub fn sign_in(request: http.SignInRequest, admin_token: keys.Key) -> auth.SignIn<Text> {
+  proof = auth.verify_key("ADMIN_TOKEN", request.bearer(), admin_token) catch e {
+    return auth.key_unavailable(e)
+  }
+
+  if proof is not none {
+    return auth.by_proof_lookup(proof, _ => :found(copy admin_id, Int(Role.manager)))
+  }
+
+  auth.by_hash(request.bearer(), hash => {
+    owner = Accounts.whole().find_by_token<TokenOwner>("token_hash", hash) else return :unknown
+    :found("{owner.id}", Int(owner.role))
+  })
+}
+
+fn require_role(caller: SignedIn<Text>, allowed: [Role]) {
+  if not allowed.any(role => Int(role) == caller.role) { fail error.forbidden() }
+}
+
+pub check Manager {}
+
+pub Manager is verbs.Caller<Text> {
+  checks = ["manager"]
+  fn admit(take by: SignedIn<Text>, _given: (), edit _tx: NoDatabase) -> Manager {
+    require_role(by, [:manager])
+    Manager {}
+  }
+}
+
+// ## Tables
+
+pub type Editable<T> = sql.Writable<T, sql.Everyone>
+
+pub type Accounts {}
+Accounts is tables.Shared { name = "account" }
+
+pub fn accounts(_: Manager) -> Editable<Accounts> { Accounts.rows() }

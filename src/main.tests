@@ -1,0 +1,48 @@
+// These tests run the real server beside an empty database, on a simulated network and clock. It
+// starts on Monday 2027-03-01.
+import json
+import keys { FakeKeys }
+import server/db { Schema }
+import server/scenarios { Reply, TestClient, anonymous, as_user }
+import server/test_db
+
+with scenarios
+
+const admin_token: Str = "the admin's token for tests"
+
+// The test database accepts any client, so its password is empty.
+with Keys, KeyChecks =
+  FakeKeys.with_keys([("DATABASE_URL", "".bytes), ("ADMIN_TOKEN", admin_token.bytes)])
+
+fn with_server(scene: fn()) { test_db.run(main, database.Migrations.steps, scene) }
+
+fn with_token(name: Str, token: Str) -> TestClient {
+  as_user(name).with_header("authorization", "Bearer {token}")
+}
+
+fn manager() -> TestClient { with_token("admin", admin_token) }
+
+fn added(reply: Reply) -> Int {
+  expect reply.status() == 201
+  reply.int_at("id")
+}
+
+fn hire(role: Str) -> TestClient {
+  id = added(
+    manager().post("/accounts", json.object().put("name", role).put("role", role).finish())
+  )
+  with_token("{role}{id}", manager().post("/accounts/{id}/token", "").text_at("token"))
+}
+
+// ## Accounts
+
+test "only a manager hands out tokens, and a new token ends the last one" {
+  with_server(() => {
+    (deputy, operator) = (hire("manager"), hire("operator"))
+    expect deputy.get("/accounts").text_at("items.2.role") == "operator"
+    expect anonymous().get("/accounts").status() == 401
+    expect operator.post("/accounts/2/token", "").status() == 403
+    expect manager().post("/accounts/2/token", "").status() == 201
+    expect deputy.get("/accounts").status() == 401
+  })
+}
