@@ -1,7 +1,4 @@
-fn weighed(out: List<(Int, Size)>, waste_kg: Size) -> Balance {
-  out_kg = Map.of_pairs(out)
-  Balance.of(out_kg.values().sum() + waste_kg, out_kg, waste_kg) else panic("that adds up")
-}
+import ./samples { weighed }
 
 test "a kilogram too many or too few is refused" {
   expect Balance.of(each(99, 101), Map.of_pairs([(1, 60), (2, 30)]), 10) is none

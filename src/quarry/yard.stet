@@ -1,0 +1,180 @@
+// The faces and the piles, and how stone moves between them. Real runs and sales go through these
+// functions, and so do the steps of a plan.
+import ./balance { Balance }
+
+// The product that can be crushed again. The migration that creates the products adds it.
+pub const oversize = 1
+
+pub type Price = Decimal(2) where 0 <= it <= 10_000
+
+// A face has no rock until the geologist has classified it.
+pub data Face { rock: Text?, qualities: Set<Text>, cost_per_tonne: Price, is_open: Bool }
+
+// Stone mixes on a pile, so any load from it may have stone from any of `faces`.
+pub type Stock { pub readonly kg: Size, pub readonly faces: Set<Int> }
+  // Stone from nowhere would count as approved for everything.
+  claim @kg == 0 or not @faces.is_empty()
+
+pub fn Stock.of(kg: Size, take faces: Set<Int>) -> Stock? {
+  if kg > 0 and faces.is_empty() { return none }
+  Stock { kg, faces }
+}
+
+// A pile forgets its faces when the last of its stone is taken.
+fn Stock.remove(edit self, kg: Size) {
+  require kg <= @kg
+
+  @kg -= kg
+  if kg > 0 and @kg == 0 { @faces.clear() }
+}
+
+fn Stock.add(edit self, kg: Size, faces: Set<Int>) {
+  require kg == 0 or not faces.is_empty()
+
+  if kg == 0 { return }
+  @kg += kg
+  @faces.add_all(faces)
+}
+
+// A plan only tips stone on a pile if it's approved for all that the pile is `kept_for`.
+pub data Pile { product: Int, capacity_kg: Size, kept_for: Set<Text>, stock: Stock }
+
+pub fn Pile.room_kg(self) -> Size { max(@capacity_kg - @stock.kg, 0) }
+
+pub data Yard { faces: Map<Int, Face>, piles: Map<Int, Pile> }
+
+// What a run is fed: fresh rock from a face, or oversize from a pile.
+pub type Source = face(Int) | pile(Int)
+
+// What an order asks for.
+pub data Stone { product: Int, quality: Text? }
+
+pub type Refusal =
+  | no_such_face
+  | no_such_pile
+  | not_oversize
+  | not_enough_stone
+  | wrong_product
+  | not_approved
+  | unknown_origin
+
+pub spec fn Yard.kg_on(self, pile: Int) -> Int {
+  if @piles.get(pile) is some(found) { found.stock.kg } else { 0 }
+}
+
+pub spec fn Yard.has_stone_from(self, pile: Int, face: Int) -> Bool {
+  @piles.get(pile) is some(found) and found.stock.faces.has(face)
+}
+
+pub spec fn Yard.is_approved(self, face: Int, quality: Text) -> Bool {
+  @faces.get(face) is some(found) and found.qualities.has(quality)
+}
+
+// Only the stone on the piles may differ.
+pub spec fn Yard.is_laid_out_as(self, other: Yard) -> Bool {
+  identical(@faces, other.faces) and every id: Int {
+    @piles.get(id)?.product == other.piles.get(id)?.product
+      and @piles.get(id)?.capacity_kg == other.piles.get(id)?.capacity_kg
+  }
+}
+
+pub fn Yard.are_approved(self, faces: Set<Int>, quality: Text) -> Bool {
+  claim result == every face in faces { @is_approved(face, quality) }
+
+  faces.all(id => @faces.get(id) is some(face) and face.qualities.has(quality))
+}
+
+// The faces whose stone a run from `source` would crush.
+pub fn Yard.origin(self, source: Source) -> Set<Int> {
+  match source {
+    :face(id) => if @faces.has(id) { Set.of([id]) } else { fail Refusal.no_such_face }
+    :pile(id) => copy (@piles.get(id) else fail Refusal.no_such_pile).stock.faces
+  }
+}
+
+pub spec fn fed_from(pile: Int, source: Source, weights: Balance) -> Int {
+  if source == :pile(pile) { weights.fed_kg } else { 0 }
+}
+
+// Takes a run's feed from its source, and tips what came out on the piles that `weights` names.
+pub fn Yard.crush(edit self, source: Source, weights: Balance) {
+  claim if fails { identical(self, old self) }
+  claim @is_laid_out_as(old self)
+  claim every pile: Int {
+    if succeeds {
+      fed_from(pile, source, weights) <= (old self).kg_on(pile)
+        and @kg_on(pile)
+          == (old self).kg_on(pile) - fed_from(pile, source, weights) + weights.kg_of(pile)
+    }
+  }
+
+  // A pile has the faces that it had, unless it was emptied, and those of what's tipped on it.
+  claim every pile: Int, face: Int {
+    if succeeds {
+      @has_stone_from(pile, face)
+        == (((old self).has_stone_from(pile, face)
+            and not (0 < fed_from(pile, source, weights) == (old self).kg_on(pile)))
+          or (weights.kg_of(pile) > 0 and match source {
+            :face(id) => id == face
+            :pile(id) => (old self).has_stone_from(id, face)
+          }))
+    }
+  }
+
+  faces = @origin(source)
+  if not weights.out_kg.all((pile, _) => @piles.has(pile)) { fail Refusal.no_such_pile }
+  if source is :pile(id) {
+    edit feed = @piles[id]
+    if feed.product != oversize { fail Refusal.not_oversize }
+    if feed.stock.kg < weights.fed_kg { fail Refusal.not_enough_stone }
+    feed.stock.remove(weights.fed_kg)
+  }
+
+  spec untipped = self
+  for pile, kg in weights.out_kg {
+    invariant every id: Int, face: Int {
+      @has_stone_from(id, face)
+        == (untipped.has_stone_from(id, face)
+          or (not _rest.has(id) and weights.kg_of(id) > 0 and faces.has(face)))
+    }
+
+    @piles[pile].stock.add(kg, faces)
+  }
+}
+
+// Takes stone off a pile for a customer.
+pub fn Yard.load(edit self, pile: Int, kg: Size, wanted: Stone) {
+  claim if fails { identical(self, old self) }
+  claim @is_laid_out_as(old self)
+  claim succeeds
+    == ((old @piles).get(pile)?.product == wanted.product
+      and kg <= (old self).kg_on(pile)
+      and if wanted.quality is some(quality) {
+        every face: Int {
+          if (old self).has_stone_from(pile, face) { (old self).is_approved(face, quality) }
+        }
+      })
+
+  claim every id: Int {
+    if succeeds {
+      @kg_on(id) == (old self).kg_on(id) - if id == pile { kg } else { 0 }
+    }
+  }
+
+  claim every id: Int, face: Int {
+    if succeeds {
+      @has_stone_from(id, face)
+        == ((old self).has_stone_from(id, face)
+          and not (id == pile and 0 < kg == (old self).kg_on(id)))
+    }
+  }
+
+  found = @piles.get(pile) else fail Refusal.no_such_pile
+  if found.product != wanted.product { fail Refusal.wrong_product }
+  if found.stock.kg < kg { fail Refusal.not_enough_stone }
+  if wanted.quality is some(quality) and not @are_approved(found.stock.faces, quality) {
+    fail Refusal.not_approved
+  }
+
+  @piles[pile].stock.remove(kg)
+}
