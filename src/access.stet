@@ -53,6 +53,16 @@ pub Manager is verbs.Caller<Text> {
   }
 }
 
+pub check Geologist {}
+
+pub Geologist is verbs.Caller<Text> {
+  checks = ["geologist"]
+  fn admit(take by: SignedIn<Text>, _given: (), edit _tx: NoDatabase) -> Geologist {
+    require_role(by, [:geologist])
+    Geologist {}
+  }
+}
+
 // ## Tables
 
 pub type Editable<T> = sql.Writable<T, sql.Everyone>
@@ -61,3 +71,10 @@ pub type Accounts {}
 Accounts is tables.Shared { name = "account" }
 
 pub fn accounts(_: Manager) -> Editable<Accounts> { Accounts.rows() }
+
+pub type Faces {}
+Faces is tables.Shared { name = "face" }
+
+pub fn faces() -> sql.Rows<Faces> { Faces.rows().read_only() }
+pub fn faces_to_manage(_: Manager) -> Editable<Faces> { Faces.rows() }
+pub fn faces_to_classify(_: Geologist) -> Editable<Faces> { Faces.rows() }

@@ -1,12 +1,28 @@
 // What several routes' requests and replies have in common.
+import error
 import json { Json }
 import sql { Row }
 import server/owned
 
 pub type Name = Text where 1 <= it.char_count() <= 100
 
+// A kind of rock, or a quality. These are matched by spelling, so each has only one.
+pub type Tag = Text where is_tag(it), "must be 1 to 40 lower-case letters, digits and hyphens"
+pub type Qualities = Set<Tag> where it.size <= 20
+
+fn is_tag(text: Str) -> Bool {
+  1 <= text.size <= 40 and text.bytes.all(byte => byte is 'a'..='z' | '0'..='9' | '-')
+}
+
 // The reply to a request that adds a row.
 pub data Added is Json, Row { id: Int }
 
 // Reads a list's `after` and `limit` from the query string.
 pub type Paging = owned.Wanted<100>
+
+// The quotas are far above what one quarry needs, and keep planning quick.
+pub fn check_quota(in_use: Int, quota: Int) {
+  if in_use >= quota {
+    fail error.conflict("There can't be any more of these.", code: "quota")
+  }
+}

@@ -21,5 +21,17 @@ pub Migrations is db.Schema {
         insert into account (name, role) values ('admin', 'manager')
         """,
     ),
+    db.step(
+      "create_face",
+      """
+        create table face (
+          id bigserial primary key,
+          name text not null unique,
+          cost_per_tonne numeric(7, 2) not null,
+          is_open boolean not null,
+          rock text,
+          qualities text[] not null default array[]::text[])
+        """,
+    ),
   ]
 }

@@ -46,3 +46,27 @@ test "only a manager hands out tokens, and a new token ends the last one" {
     expect deputy.get("/accounts").status() == 401
   })
 }
+
+// ## Setting up
+
+fn add_face(name: Str, cost_per_tonne: Int) -> Int {
+  body = json.object().put("name", name).put("cost_per_tonne", cost_per_tonne)
+  added(manager().post("/faces", body.finish()))
+}
+
+test "only the geologist classifies a face" {
+  with_server(() => {
+    (geologist, id) = (hire("geologist"), add_face("North", 4))
+    (path, found) = ("/faces/{id}/classification", `{"rock":"hard","qualities":["concrete"]}`)
+    expect manager().put(path, found).status() == 403
+    expect manager().patch("/faces/{id}", `{"qualities":["concrete"]}`).status() == 400
+    expect geologist.get("/faces").json_at("items.0.qualities") == "[]"
+
+    expect geologist.put(path, `{"rock":"hard","qualities":["Concrete"]}`).status() == 400
+    expect geologist.put("/faces/9/classification", found).status() == 404
+    expect geologist.put(path, found).status() == 204
+    expect manager().patch("/faces/{id}", `{"is_open":false}`).status() == 204
+    expect geologist.get("/faces").json_at("items.0")
+      == `{"id":1,"name":"North","cost_per_tonne":4.00,"is_open":false,"rock":"hard","qualities":["concrete"]}`
+  })
+}
