@@ -78,3 +78,15 @@ Faces is tables.Shared { name = "face" }
 pub fn faces() -> sql.Rows<Faces> { Faces.rows().read_only() }
 pub fn faces_to_manage(_: Manager) -> Editable<Faces> { Faces.rows() }
 pub fn faces_to_classify(_: Geologist) -> Editable<Faces> { Faces.rows() }
+
+pub type Products {}
+Products is tables.Shared { name = "product" }
+
+pub fn products() -> sql.Rows<Products> { Products.rows().read_only() }
+pub fn products_to_manage(_: Manager) -> Editable<Products> { Products.rows() }
+
+pub type Settings {}
+Settings is tables.Shared { name = "setting" }
+
+pub fn settings() -> sql.Rows<Settings> { Settings.rows().read_only() }
+pub fn settings_to_manage(_: Manager) -> Editable<Settings> { Settings.rows() }

@@ -33,5 +33,21 @@ pub Migrations is db.Schema {
           qualities text[] not null default array[]::text[])
         """,
     ),
+    db.step(
+      "create_product_and_setting",
+      """
+        create table product (
+          id bigserial primary key,
+          name text not null unique,
+          price_per_tonne numeric(7, 2) not null);
+        insert into product (name, price_per_tonne) values ('oversize', 0);
+        create table setting (
+          id bigserial primary key,
+          name text not null unique,
+          tonnes_per_hour bigint not null,
+          cost_per_tonne numeric(7, 2) not null,
+          is_available boolean not null)
+        """,
+    ),
   ]
 }

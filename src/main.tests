@@ -70,3 +70,32 @@ test "only the geologist classifies a face" {
       == `{"id":1,"name":"North","cost_per_tonne":4.00,"is_open":false,"rock":"hard","qualities":["concrete"]}`
   })
 }
+
+fn add_product(name: Str, price_per_tonne: Int) -> Int {
+  body = json.object().put("name", name).put("price_per_tonne", price_per_tonne)
+  added(manager().post("/products", body.finish()))
+}
+
+fn post_setting(name: Str) -> Reply {
+  body = json.object().put("name", name).put("tonnes_per_hour", 100).put("cost_per_tonne", 1)
+  manager().post("/settings", body.finish())
+}
+
+test "oversize is there from the start, and a product's price can change" {
+  with_server(() => {
+    id = add_product("dust", 3)
+    expect manager().patch("/products/{id}", `{"price_per_tonne":-1}`).status() == 400
+    expect manager().patch("/products/{id}", `{"price_per_tonne":2.5}`).status() == 204
+    expect manager().get("/products").json_at("items")
+      == `[{"id":1,"name":"oversize","price_per_tonne":0.00},{"id":2,"name":"dust","price_per_tonne":2.50}]`
+  })
+}
+
+test "settings have their own names, and a quota" {
+  with_server(() => {
+    for number in 1..30 { _ = added(post_setting("gap {number}")) }
+    expect post_setting("gap 1").status() == 409
+    expect post_setting("gap 30").status() == 201
+    expect post_setting("gap 31").contains("quota")
+  })
+}

@@ -6,6 +6,7 @@ import ./balance { Balance }
 pub const oversize = 1
 
 pub type Price = Decimal(2) where 0 <= it <= 10_000
+pub type TonnesPerHour = Int where 1 <= it <= 10_000
 
 // A face has no rock until the geologist has classified it.
 pub data Face { rock: Text?, qualities: Set<Text>, cost_per_tonne: Price, is_open: Bool }
