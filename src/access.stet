@@ -90,3 +90,22 @@ Settings is tables.Shared { name = "setting" }
 
 pub fn settings() -> sql.Rows<Settings> { Settings.rows().read_only() }
 pub fn settings_to_manage(_: Manager) -> Editable<Settings> { Settings.rows() }
+
+pub type Piles {}
+
+Piles is tables.Shared {
+  name = "pile"
+  fixed = ["product_id"]
+}
+
+pub type Movements {}
+Movements is tables.Shared { name = "movement" }
+
+pub fn piles() -> sql.Rows<Piles> { Piles.rows().read_only() }
+
+// The tables that change whenever stone moves.
+pub data Books { piles: Editable<Piles>, movements: Editable<Movements> }
+
+fn books() -> Books { Books { piles: Piles.rows(), movements: Movements.rows() } }
+
+pub fn books_for_counts(_: Manager) -> Books { books() }

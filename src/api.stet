@@ -6,6 +6,10 @@ import server/owned
 
 pub type Name = Text where 1 <= it.char_count() <= 100
 
+// Up to a million tonnes.
+pub type KgOrZero = Int where 0 <= it <= 1_000_000_000
+pub type Kg = KgOrZero where it >= 1
+
 // A kind of rock, or a quality. These are matched by spelling, so each has only one.
 pub type Tag = Text where is_tag(it), "must be 1 to 40 lower-case letters, digits and hyphens"
 pub type Qualities = Set<Tag> where it.size <= 20

@@ -48,6 +48,12 @@ fn change_product(manager: Manager, edit tx: Tx, id: Int, patch: http.Patch<Prod
   tx.save(products, before, StoredProduct { id, details: patch.applied_to(before.details) })
 }
 
+pub fn check_product(edit tx: Tx, id: Int) {
+  if tx.find<Added>(access.products(), id) is none {
+    fail error.bad_request("There's no such product.", code: "no_such_product")
+  }
+}
+
 // ## Settings
 
 // The rate and the cost are for each tonne that's fed. A plan only uses a setting that's available.

@@ -1,5 +1,6 @@
 // The tables, and the rules that the database itself keeps.
 import server/db
+import server/db_rules
 import server/idempotency_sql
 
 pub type Migrations {}
@@ -48,6 +49,33 @@ pub Migrations is db.Schema {
           cost_per_tonne numeric(7, 2) not null,
           is_available boolean not null)
         """,
+    ),
+    db.step(
+      "create_pile",
+      """
+        create table pile (
+          id bigserial primary key,
+          name text not null unique,
+          product_id bigint not null references product,
+          capacity_kg bigint not null,
+          kept_for text[] not null,
+          kg bigint not null default 0 check (kg >= 0),
+          face_ids bigint[] not null default array[]::bigint[],
+          constraint stone_has_a_face check (kg = 0 or cardinality(face_ids) > 0));
+        create table movement (
+          id bigserial primary key,
+          pile_id bigint not null references pile,
+          kind text not null,
+          change_kg bigint not null,
+          face_ids bigint[] not null,
+          recorded_at timestamptz not null default now());
+        create index movement_by_pile on movement (pile_id, id)
+        """,
+    ),
+    db_rules.always(
+      "pile_adds_up",
+      "pile",
+      "kg = (select coalesce(sum(change_kg), 0) from movement where pile_id = pile.id)",
     ),
   ]
 }

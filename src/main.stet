@@ -11,6 +11,7 @@ import server/http
 import ./access
 import ./accounts
 import ./database
+import ./piles
 import ./catalog
 import ./faces
 
@@ -18,6 +19,7 @@ fn add_routes(edit router: http.Router<Text>) {
   accounts.add_routes(edit router)
   faces.add_routes(edit router)
   catalog.add_routes(edit router)
+  piles.add_routes(edit router)
   router.health("/healthz", () => true)
 }
 

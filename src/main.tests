@@ -2,9 +2,12 @@
 // starts on Monday 2027-03-01.
 import json
 import keys { FakeKeys }
+import sql
 import server/db { Schema }
 import server/scenarios { Reply, TestClient, anonymous, as_user }
 import server/test_db
+import ./quarry/samples { aggregate, chips, dust, hard, soft }
+import ./quarry/yard { oversize }
 
 with scenarios
 
@@ -97,5 +100,90 @@ test "settings have their own names, and a quota" {
     expect post_setting("gap 1").status() == 409
     expect post_setting("gap 30").status() == 201
     expect post_setting("gap 31").contains("quota")
+  })
+}
+
+// ## Piles
+
+data Crew { geologist: TestClient, operator: TestClient, scale_house: TestClient }
+
+fn Crew.classify(self, face: Int, rock: Str, qualities: List<Text>) {
+  body = json.object().put("rock", rock).put("qualities", qualities).finish()
+  expect @geologist.put("/faces/{face}/classification", body).status() == 204
+}
+
+fn add_pile(name: Str, product: Int) -> Int {
+  body = json.object().put("name", name).put("product_id", product).put("capacity_kg", 1_000_000)
+  added(manager().post("/piles", body.finish()))
+}
+
+// Sets up the quarry of samples.tests, with the same ids, and one setting.
+fn open_quarry() -> Crew {
+  crew = Crew {
+    geologist: hire("geologist"),
+    operator: hire("operator"),
+    scale_house: hire("scale_house"),
+  }
+
+  crew.classify(add_face("North", 4), "hard", ["concrete"])
+  crew.classify(add_face("South", 2), "soft", [])
+  _ = added(post_setting("20 mm"))
+  _ = add_pile("oversize", oversize)
+  _ = add_pile("aggregate", add_product("aggregate", 15))
+  _ = add_pile("chips", add_product("chips", 10))
+  _ = add_pile("dust", add_product("dust", 3))
+  crew
+}
+
+fn count(pile: Int, kg: Int, faces: List<Int>) -> Reply {
+  manager()
+    .post("/piles/{pile}/counts", json.object().put("kg", kg).put("face_ids", faces).finish())
+}
+
+fn pile_field(pile: Int, field: Str) -> Text {
+  manager().get("/piles").json_at("items.{pile - 1}.{field}")
+}
+
+test "a count sets a pile, and extra stone has to come from somewhere" {
+  with_server(() => {
+    _ = open_quarry()
+    expect count(chips, 500, []).contains("unknown_origin")
+    expect count(chips, 500, [9]).contains("no_such_face")
+    expect count(9, 500, [hard]).status() == 404
+    expect count(chips, 500, [hard]).status() == 204
+    expect pile_field(chips, "kg") == "500" and pile_field(chips, "approved_for") == `["concrete"]`
+
+    expect count(chips, 400, [soft]).status() == 204
+    expect pile_field(chips, "face_ids") == "[1,2]" and pile_field(chips, "approved_for") == "[]"
+    expect count(chips, 0, []).status() == 204
+    expect pile_field(chips, "face_ids") == "[]"
+  })
+}
+
+test "a pile needs a real product, and keeps it" {
+  with_server(() => {
+    expect manager().post("/piles", `{"name":"a","product_id":9,"capacity_kg":5}`).status() == 400
+    id = add_pile("a", oversize)
+    expect manager().patch("/piles/{id}", `{"product_id":2}`).status() == 400
+    expect manager().patch("/piles/{id}", `{"kept_for":["concrete"]}`).status() == 204
+    expect pile_field(id, "kept_for") == `["concrete"]`
+  })
+}
+
+// Sends a statement that no route would, and returns whether the database refused it.
+fn is_refused(statement: sql.Statement) -> Bool {
+  with db.Pool = db.new_pool(), db.Db = test_db.of_scene() {
+    db.transaction(tx => tx.execute(statement)) catch _ { return true }
+  }
+
+  false
+}
+
+test "the database refuses a pile that disagrees with its movements" {
+  with_server(() => {
+    _ = open_quarry()
+    _ = count(chips, 500, [hard])
+    expect not is_refused("update pile set kg = 500 where name = 'chips'")
+    expect is_refused("update pile set kg = 501 where name = 'chips'")
   })
 }

@@ -1,5 +1,6 @@
 // The faces and the piles, and how stone moves between them. Real runs and sales go through these
 // functions, and so do the steps of a plan.
+import sql { Row }
 import ./balance { Balance }
 
 // The product that can be crushed again. The migration that creates the products adds it.
@@ -9,7 +10,7 @@ pub type Price = Decimal(2) where 0 <= it <= 10_000
 pub type TonnesPerHour = Int where 1 <= it <= 10_000
 
 // A face has no rock until the geologist has classified it.
-pub data Face { rock: Text?, qualities: Set<Text>, cost_per_tonne: Price, is_open: Bool }
+pub data Face is Row { rock: Text?, qualities: Set<Text>, cost_per_tonne: Price, is_open: Bool }
 
 // Stone mixes on a pile, so any load from it may have stone from any of `faces`.
 pub type Stock { pub readonly kg: Size, pub readonly faces: Set<Int> }
@@ -178,4 +179,21 @@ pub fn Yard.load(edit self, pile: Int, kg: Size, wanted: Stone) {
   }
 
   @piles[pile].stock.remove(kg)
+}
+
+// Sets a pile to the weight that was measured. If that's more than was known, `faces` has to say
+// where the rest came from.
+pub fn Yard.count(edit self, pile: Int, kg: Size, faces: Set<Int>) {
+  claim if succeeds { @kg_on(pile) == kg }
+  claim every face: Int {
+    if succeeds {
+      @has_stone_from(pile, face)
+        == (kg > 0 and ((old self).has_stone_from(pile, face) or faces.has(face)))
+    }
+  }
+
+  if not faces.all(face => @faces.has(face)) { fail Refusal.no_such_face }
+  edit found = @piles.get(pile) else fail Refusal.no_such_pile
+  if kg > found.stock.kg and faces.is_empty() { fail Refusal.unknown_origin }
+  found.stock = Stock { kg, faces: if kg == 0 { Set() } else { found.stock.faces.union(faces) } }
 }
