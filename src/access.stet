@@ -63,6 +63,16 @@ pub Geologist is verbs.Caller<Text> {
   }
 }
 
+pub check Operator {}
+
+pub Operator is verbs.Caller<Text> {
+  checks = ["operator"]
+  fn admit(take by: SignedIn<Text>, _given: (), edit _tx: NoDatabase) -> Operator {
+    require_role(by, [:operator])
+    Operator {}
+  }
+}
+
 // ## Tables
 
 pub type Editable<T> = sql.Writable<T, sql.Everyone>
@@ -102,6 +112,7 @@ pub type Movements {}
 Movements is tables.Shared { name = "movement" }
 
 pub fn piles() -> sql.Rows<Piles> { Piles.rows().read_only() }
+pub fn movements() -> sql.Rows<Movements> { Movements.rows().read_only() }
 
 // The tables that change whenever stone moves.
 pub data Books { piles: Editable<Piles>, movements: Editable<Movements> }
@@ -109,3 +120,10 @@ pub data Books { piles: Editable<Piles>, movements: Editable<Movements> }
 fn books() -> Books { Books { piles: Piles.rows(), movements: Movements.rows() } }
 
 pub fn books_for_counts(_: Manager) -> Books { books() }
+pub fn books_for_runs(_: Operator) -> Books { books() }
+
+pub type Runs {}
+Runs is tables.Shared { name = "run" }
+
+pub fn runs() -> sql.Rows<Runs> { Runs.rows().read_only() }
+pub fn runs_to_record(_: Operator) -> Editable<Runs> { Runs.rows() }

@@ -77,5 +77,38 @@ pub Migrations is db.Schema {
       "pile",
       "kg = (select coalesce(sum(change_kg), 0) from movement where pile_id = pile.id)",
     ),
+    db.step(
+      "create_run",
+      """
+        create table run (
+          id bigserial primary key,
+          setting_id bigint not null references setting,
+          face_id bigint references face,
+          from_pile_id bigint references pile,
+          face_ids bigint[] not null,
+          fed_kg bigint not null check (fed_kg > 0),
+          waste_kg bigint not null check (waste_kg >= 0),
+          recorded_at timestamptz not null default now(),
+          constraint one_source check ((face_id is null) <> (from_pile_id is null)));
+        alter table movement add run_id bigint references run;
+        create index movement_by_run on movement (run_id)
+        """,
+    ),
+    db_rules.always(
+      "run_balances",
+      "run",
+      """
+        fed_kg = waste_kg + (
+          select coalesce(sum(change_kg), 0) from movement where run_id = run.id and kind = 'output')
+        """,
+    ),
+    db_rules.always(
+      "recrush_takes_its_feed",
+      "run",
+      """
+        (case when from_pile_id is null then 0 else -fed_kg end) = (
+          select coalesce(sum(change_kg), 0) from movement where run_id = run.id and kind = 'feed')
+        """,
+    ),
   ]
 }

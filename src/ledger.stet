@@ -33,11 +33,17 @@ pub fn yard_with(edit tx: Tx, pile_ids: [Int]) -> Yard {
   }
 }
 
-pub type Kind = count
+pub type Kind = count | feed | output
 pub Kind is Row
 
 // `face_ids` are the faces of the stone that moved.
-pub data Movement is Row { pile_id: Int, kind: Kind, change_kg: Int, face_ids: Set<Int> }
+pub data Movement is Row {
+  pile_id: Int,
+  kind: Kind,
+  change_kg: Int,
+  face_ids: Set<Int>,
+  run_id: Int? = none,
+}
 
 pub fn save(edit tx: Tx, books: Books, after: Yard, movements: [Movement]) {
   _ = tx.insert_all(books.movements, movements)

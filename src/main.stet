@@ -11,6 +11,7 @@ import server/http
 import ./access
 import ./accounts
 import ./database
+import ./runs
 import ./piles
 import ./catalog
 import ./faces
@@ -20,6 +21,7 @@ fn add_routes(edit router: http.Router<Text>) {
   faces.add_routes(edit router)
   catalog.add_routes(edit router)
   piles.add_routes(edit router)
+  runs.add_routes(edit router)
   router.health("/healthz", () => true)
 }
 

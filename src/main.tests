@@ -187,3 +187,96 @@ test "the database refuses a pile that disagrees with its movements" {
     expect is_refused("update pile set kg = 501 where name = 'chips'")
   })
 }
+
+// ## Runs
+
+data Tipped is json.Json { pile_id: Int, kg: Int }
+
+// `source` is "face_id" or "from_pile_id".
+fn run_body(source: Str, id: Int, outputs: [(Int, Int)], waste_kg: Int) -> Text {
+  tipped = outputs.map(((pile_id, kg)) => Tipped { pile_id, kg })
+  json.object()
+    .put("setting_id", 1)
+    .put(source, id)
+    .put("fed_kg", tipped.sum(output => output.kg) + waste_kg)
+    .put("outputs", tipped)
+    .put("waste_kg", waste_kg)
+    .finish()
+}
+
+fn Crew.crush(self, face: Int, outputs: [(Int, Int)], waste_kg: Int = 0) -> Reply {
+  @operator.post("/runs", run_body("face_id", face, outputs, waste_kg))
+}
+
+fn Crew.recrush(self, outputs: [(Int, Int)], waste_kg: Int = 0) -> Reply {
+  @operator.post("/runs", run_body("from_pile_id", oversize, outputs, waste_kg))
+}
+
+fn pile_weights() -> List<Int> {
+  listed = manager().get("/piles")
+  List.filled_by(listed.int_at("items.size"), at => listed.int_at("items.{at}.kg"))
+}
+
+test "runs fill the piles, and crushing again takes from the oversize" {
+  with_server(() => {
+    crew = open_quarry()
+    _ = added(crew.crush(hard, [(oversize, 200), (aggregate, 400), (chips, 150), (chips, 50)], 9))
+    expect pile_weights() == [200, 400, 200, 0]
+    expect crew.recrush([(aggregate, 201)]).contains("not_enough_stone")
+    _ = added(crew.recrush([(oversize, 20), (aggregate, 100), (dust, 70)], 10))
+    expect pile_weights() == [20, 500, 200, 70]
+    expect pile_field(dust, "face_ids") == "[1]"
+
+    listed = manager().get("/runs")
+    expect listed.int_at("items.0.from_pile_id") == oversize
+    expect listed.json_at("items.1.outputs.2") == `{"pile_id":3,"kg":200}`
+  })
+}
+
+test "a run that doesn't add up, or names what isn't there, changes nothing" {
+  with_server(() => {
+    crew = open_quarry()
+    good = run_body("face_id", hard, [(chips, 90)], 10)
+    for (old_part, new_part, code) in [
+      (`"fed_kg":100`, `"fed_kg":101`, "unbalanced"),
+      (`"fed_kg":100`, `"fed_kg":99`, "unbalanced"),
+      (`"face_id":1`, `"face_id":1,"from_pile_id":1`, "one_source"),
+      (`"face_id":1,`, "", "one_source"),
+      (`"face_id":1`, `"face_id":9`, "no_such_face"),
+      (`"face_id":1`, `"from_pile_id":3`, "not_oversize"),
+      (`"pile_id":3`, `"pile_id":9`, "no_such_pile"),
+      (`"setting_id":1`, `"setting_id":9`, "no_such_setting"),
+    ] {
+      reply = crew.operator.post("/runs", good.replace(old_part, new_part))
+      expect reply.status() == 400 and reply.contains(code)
+    }
+
+    expect crew.crush(hard, [(chips, 110), (dust, -10)]).status() == 400
+    expect pile_weights() == [0, 0, 0, 0]
+  })
+}
+
+test "a run that really overfilled a pile is still recorded" {
+  with_server(() => {
+    _ = added(open_quarry().crush(hard, [(dust, 1_000_001)]))
+    expect pile_field(dust, "kg") == "1000001"
+  })
+}
+
+test "the database refuses a run that doesn't balance" {
+  with_server(() => {
+    _ = added(open_quarry().crush(hard, [(oversize, 90)], 10))
+    expect is_refused("update run set waste_kg = 11")
+    expect is_refused("update run set face_id = null, from_pile_id = 1")
+  })
+}
+
+test "a retry doesn't record a run twice, even if a reply is lost" {
+  with_server(() => {
+    var crew = open_quarry()
+    crew.operator = crew.operator.with_header("idempotency-key", "k")
+    _ = simulate(only: [:lost_reply], () => crew.crush(hard, [(chips, 90)]))
+    expect crew.crush(hard, [(chips, 90)]).status() == 201
+    expect pile_weights() == [0, 0, 90, 0]
+  })
+}

@@ -1,0 +1,101 @@
+// Operators record the crusher's runs.
+import error
+import json { Json }
+import sql { Row }
+import server/db { Page, Tx }
+import server/http { Created, SignedIn }
+import server/row
+import server/verbs { Verbs }
+import ./access { Operator }
+import ./api { Added, Kg, KgOrZero, Paging }
+import ./ledger { Movement }
+import ./quarry/balance { Balance }
+import ./quarry/yard { Refusal, Source }
+
+pub fn add_routes(edit router: http.Router<Text>) {
+  router.read("GET /runs", list_runs)
+  router.change("POST /runs", record_run)
+}
+
+data Output is Json { pile_id: Int, kg: KgOrZero }
+
+data ShownRun is Json, Row {
+  id: Int,
+  setting_id: Int,
+  face_id: Int?,
+  from_pile_id: Int?,
+  fed_kg: Int,
+  outputs: json.AsText<List<Output>>,
+  waste_kg: Int,
+  recorded_at: Moment,
+}
+
+fn list_runs(_: SignedIn<Text>, paging: Paging) -> Page<ShownRun> {
+  rows: sql.Rows<ShownRun> = """
+    select run.*, coalesce((
+      select jsonb_agg(jsonb_build_object('pile_id', pile_id, 'kg', change_kg) order by movement.id)
+      from {access.movements()} where movement.run_id = run.id and kind = 'output'
+    ), '[]') as outputs
+    from {access.runs()}
+    """
+  db.page<ShownRun>(rows, "id desc", paging.page())
+}
+
+data NewRun is Json {
+  setting_id: Int,
+  face_id: Int? = none,
+  from_pile_id: Int? = none,
+  fed_kg: Kg,
+  outputs: List<Output>,
+  waste_kg: KgOrZero,
+}
+
+fn NewRun.source(self) -> Source {
+  match (@face_id, @from_pile_id) {
+    (some(face), none) => :face(face)
+    (none, some(pile)) => :pile(pile)
+    else => fail error.bad_request("Give either face_id or from_pile_id.", code: "one_source")
+  }
+}
+
+fn NewRun.weights(self) -> Balance {
+  var out_kg = Map<Int, Size>()
+  for output in @outputs { out_kg.get_or_insert(output.pile_id, 0) += output.kg }
+  Balance.of(@fed_kg, out_kg, @waste_kg)
+    else fail error.bad_request("The outputs and waste don't add up to fed_kg.", code: "unbalanced")
+}
+
+fn record_run(operator: Operator, edit tx: Tx, new: NewRun) -> Created<Added> {
+  (source, weights) = (new.source(), new.weights())
+  if tx.find<Added>(access.settings(), new.setting_id) is none {
+    fail error.bad_request("There's no such setting.", code: "no_such_setting")
+  }
+
+  var pile_ids = weights.out_kg.keys()
+  if source is :pile(id) { pile_ids.push(id) }
+  var site = ledger.yard_with(edit tx, pile_ids)
+  face_ids = site.origin(source) catch Refusal(why) { fail ledger.refuse(why) }
+  site.crush(source, weights) catch Refusal(why) { fail ledger.refuse(why) }
+
+  run = row.required(tx.execute_one<Added>("""
+    insert into {access.runs_to_record(operator)}
+      (setting_id, face_id, from_pile_id, face_ids, fed_kg, waste_kg)
+    values ({new.setting_id}, {new.face_id}, {new.from_pile_id}, {face_ids.keys().sorted()}::int8[],
+      {weights.fed_kg}, {weights.waste_kg})
+    returning id
+    """))
+
+  var movements = List<Movement>()
+  if source is :pile(pile_id) {
+    change_kg = -weights.fed_kg
+    movements.push(Movement { pile_id, kind: :feed, change_kg, face_ids, run_id: run.id })
+  }
+
+  for pile_id, change_kg in weights.out_kg {
+    if change_kg == 0 { continue }
+    movements.push(Movement { pile_id, kind: :output, change_kg, face_ids, run_id: run.id })
+  }
+
+  ledger.save(edit tx, access.books_for_runs(operator), site, movements)
+  Created(run)
+}
