@@ -73,6 +73,16 @@ pub Operator is verbs.Caller<Text> {
   }
 }
 
+pub check ScaleHouse {}
+
+pub ScaleHouse is verbs.Caller<Text> {
+  checks = ["scale_house"]
+  fn admit(take by: SignedIn<Text>, _given: (), edit _tx: NoDatabase) -> ScaleHouse {
+    require_role(by, [:scale_house])
+    ScaleHouse {}
+  }
+}
+
 // ## Tables
 
 pub type Editable<T> = sql.Writable<T, sql.Everyone>
@@ -121,9 +131,23 @@ fn books() -> Books { Books { piles: Piles.rows(), movements: Movements.rows() }
 
 pub fn books_for_counts(_: Manager) -> Books { books() }
 pub fn books_for_runs(_: Operator) -> Books { books() }
+pub fn books_for_sales(_: ScaleHouse) -> Books { books() }
 
 pub type Runs {}
 Runs is tables.Shared { name = "run" }
 
 pub fn runs() -> sql.Rows<Runs> { Runs.rows().read_only() }
 pub fn runs_to_record(_: Operator) -> Editable<Runs> { Runs.rows() }
+
+pub type Orders {}
+Orders is tables.Shared { name = "customer_order" }
+
+pub fn orders() -> sql.Rows<Orders> { Orders.rows().read_only() }
+pub fn orders_to_manage(_: Manager) -> Editable<Orders> { Orders.rows() }
+pub fn orders_to_fill(_: ScaleHouse) -> Editable<Orders> { Orders.rows() }
+
+pub type Sales {}
+Sales is tables.Shared { name = "sale" }
+
+pub fn sales() -> sql.Rows<Sales> { Sales.rows().read_only() }
+pub fn sales_to_record(_: ScaleHouse) -> Editable<Sales> { Sales.rows() }

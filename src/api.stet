@@ -2,6 +2,7 @@
 import error
 import json { Json }
 import sql { Row }
+import time { Date }
 import server/owned
 
 pub type Name = Text where 1 <= it.char_count() <= 100
@@ -9,6 +10,9 @@ pub type Name = Text where 1 <= it.char_count() <= 100
 // Up to a million tonnes.
 pub type KgOrZero = Int where 0 <= it <= 1_000_000_000
 pub type Kg = KgOrZero where it >= 1
+
+// A week goes by its first day.
+pub type Monday = Date where it.weekday() == 1, "must be a Monday"
 
 // A kind of rock, or a quality. These are matched by spelling, so each has only one.
 pub type Tag = Text where is_tag(it), "must be 1 to 40 lower-case letters, digits and hyphens"

@@ -110,5 +110,35 @@ pub Migrations is db.Schema {
           select coalesce(sum(change_kg), 0) from movement where run_id = run.id and kind = 'feed')
         """,
     ),
+    db.step(
+      "create_order_and_sale",
+      """
+        create table customer_order (
+          id bigserial primary key,
+          customer text not null,
+          product_id bigint not null references product,
+          quality text,
+          kg bigint not null,
+          sold_kg bigint not null default 0 check (sold_kg between 0 and kg),
+          price_per_tonne numeric(7, 2) not null,
+          week date not null,
+          is_closed boolean not null default false,
+          is_open boolean not null generated always as (not is_closed and sold_kg < kg) stored);
+        create index open_order on customer_order (week, id) where is_open;
+        create table sale (
+          id bigserial primary key,
+          pile_id bigint not null references pile,
+          order_id bigint references customer_order,
+          kg bigint not null check (kg > 0),
+          recorded_at timestamptz not null default now());
+        create index sale_by_order on sale (order_id);
+        alter table movement add sale_id bigint unique references sale
+        """,
+    ),
+    db_rules.always(
+      "order_adds_up",
+      "customer_order",
+      "sold_kg = (select coalesce(sum(sale.kg), 0) from sale where order_id = customer_order.id)",
+    ),
   ]
 }

@@ -33,7 +33,7 @@ pub fn yard_with(edit tx: Tx, pile_ids: [Int]) -> Yard {
   }
 }
 
-pub type Kind = count | feed | output
+pub type Kind = count | feed | output | sale
 pub Kind is Row
 
 // `face_ids` are the faces of the stone that moved.
@@ -43,6 +43,7 @@ pub data Movement is Row {
   change_kg: Int,
   face_ids: Set<Int>,
   run_id: Int? = none,
+  sale_id: Int? = none,
 }
 
 pub fn save(edit tx: Tx, books: Books, after: Yard, movements: [Movement]) {

@@ -11,6 +11,8 @@ import server/http
 import ./access
 import ./accounts
 import ./database
+import ./sales
+import ./orders
 import ./runs
 import ./piles
 import ./catalog
@@ -22,6 +24,8 @@ fn add_routes(edit router: http.Router<Text>) {
   catalog.add_routes(edit router)
   piles.add_routes(edit router)
   runs.add_routes(edit router)
+  orders.add_routes(edit router)
+  sales.add_routes(edit router)
   router.health("/healthz", () => true)
 }
 

@@ -3,6 +3,7 @@
 import json
 import keys { FakeKeys }
 import sql
+import tasks
 import server/db { Schema }
 import server/scenarios { Reply, TestClient, anonymous, as_user }
 import server/test_db
@@ -278,5 +279,104 @@ test "a retry doesn't record a run twice, even if a reply is lost" {
     _ = simulate(only: [:lost_reply], () => crew.crush(hard, [(chips, 90)]))
     expect crew.crush(hard, [(chips, 90)]).status() == 201
     expect pile_weights() == [0, 0, 90, 0]
+  })
+}
+
+// ## Orders and sales
+
+fn post_order(product: Int, kg: Int, quality: Text?, price: Int, week: Str) -> Reply {
+  var body = json.object()
+    .put("customer", "Roadworks")
+    .put("product_id", product)
+    .put("kg", kg)
+    .put("price_per_tonne", price)
+    .put("week", week)
+  if quality is some(tag) { body = body.put("quality", tag) }
+  manager().post("/orders", body.finish())
+}
+
+// By default it's for next week.
+fn add_order(
+  product: Int,
+  kg: Int,
+  quality: Text? = none,
+  price: Int = 15,
+  week: Str = "2027-03-08",
+) -> Int {
+  added(post_order(product, kg, quality, price, week))
+}
+
+fn Crew.sell(self, pile: Int, kg: Int, order: Int? = none) -> Reply {
+  var body = json.object().put("pile_id", pile).put("kg", kg)
+  if order is some(id) { body = body.put("order_id", id) }
+  @scale_house.post("/sales", body.finish())
+}
+
+fn open_order_count() -> Int { manager().get("/orders?is_open=true").int_at("items.size") }
+
+test "an order is for a real product, in a week that begins on Monday" {
+  with_server(() => {
+    expect post_order(9, 100, none, 15, "2027-03-08").contains("no_such_product")
+    expect post_order(oversize, 100, none, 15, "2027-03-09").status() == 400
+    expect post_order(oversize, 100, none, 15, "9999-12-27").status() == 201
+  })
+}
+
+test "sales take from a pile, and fill an order no further than it goes" {
+  with_server(() => {
+    crew = open_quarry()
+    _ = crew.crush(hard, [(aggregate, 500), (dust, 100)])
+    (order, dropped) = (add_order(aggregate, 300), add_order(aggregate, 300))
+    expect manager().post("/orders/{dropped}/close", "").status() == 204
+
+    expect crew.sell(aggregate, 1, dropped).contains("order_not_open")
+    expect crew.sell(aggregate, 1, 9).contains("no_such_order")
+    expect crew.sell(9, 1).contains("no_such_pile")
+    expect crew.sell(dust, 1, order).contains("wrong_product")
+    expect crew.sell(dust, 101).contains("not_enough_stone")
+    _ = added(crew.sell(aggregate, 200, order))
+    expect crew.sell(aggregate, 101, order).contains("more_than_ordered")
+    expect open_order_count() == 1
+
+    _ = added(crew.sell(aggregate, 100, order))
+    _ = added(crew.sell(dust, 100))
+    expect pile_weights() == [0, 200, 0, 0] and open_order_count() == 0
+    expect manager().get("/sales").int_at("items.1.order_id") == order
+    expect is_refused("update customer_order set sold_kg = 1")
+  })
+}
+
+test "an order for a quality is only loaded while all of the pile's faces are approved" {
+  with_server(() => {
+    crew = open_quarry()
+    order = add_order(aggregate, 300, "concrete")
+    _ = crew.crush(hard, [(aggregate, 500)])
+    _ = added(crew.sell(aggregate, 10, order))
+
+    _ = crew.crush(soft, [(oversize, 100)])
+    _ = crew.recrush([(aggregate, 100)])
+    expect crew.sell(aggregate, 10, order).contains("not_approved")
+    crew.classify(soft, "soft", ["concrete"])
+    _ = added(crew.sell(aggregate, 10, order))
+    crew.classify(hard, "hard", [])
+    expect crew.sell(aggregate, 10, order).contains("not_approved")
+    expect pile_field(aggregate, "kg") == "580"
+  })
+}
+
+test "loads and runs at the same time never share a kilogram" {
+  with_server(() => {
+    crew = open_quarry()
+    _ = crew.crush(hard, [(oversize, 100)])
+    statuses = tasks.map_index(4, i => {
+      if i % 2 == 0 {
+        crew.sell(oversize, 40).status()
+      } else {
+        crew.recrush([(dust, 40)]).status()
+      }
+    })
+
+    expect statuses.sorted() == [201, 201, 409, 409]
+    expect pile_field(oversize, "kg") == "20"
   })
 }

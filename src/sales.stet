@@ -1,0 +1,70 @@
+// The scale house records each load that leaves.
+import error
+import json { Json }
+import sql { Row }
+import server/db { Page, Tx }
+import server/http { Created, SignedIn }
+import server/row
+import server/verbs { Verbs }
+import ./access { ScaleHouse }
+import ./api { Added, Kg, Paging }
+import ./ledger { Movement }
+import ./orders
+import ./quarry/yard { Refusal, Stone }
+
+pub fn add_routes(edit router: http.Router<Text>) {
+  router.read("GET /sales", list_sales)
+  router.change("POST /sales", record_sale)
+}
+
+data ShownSale is Json, Row { id: Int, pile_id: Int, order_id: Int?, kg: Int, recorded_at: Moment }
+
+fn list_sales(_: SignedIn<Text>, paging: Paging) -> Page<ShownSale> {
+  db.page<ShownSale>(access.sales(), "id desc", paging.page())
+}
+
+// With no order, it's a sale at the gate, which promises no quality.
+data NewSale is Json { pile_id: Int, kg: Kg, order_id: Int? = none }
+
+// Counts a load toward an order, and returns what the order asks for.
+fn charge_to_order(clerk: ScaleHouse, edit tx: Tx, id: Int, kg: Kg) -> Stone {
+  order = orders.find(edit tx, id)
+  if not order.is_open {
+    fail error.conflict("That order isn't open.", code: "order_not_open")
+  }
+
+  if kg > order.kg - order.sold_kg {
+    fail error.conflict("That's more than is left of the order.", code: "more_than_ordered")
+  }
+
+  tx.must_change(
+    "update {access.orders_to_fill(clerk)} set sold_kg = sold_kg + {kg} where id = {id}"
+  )
+  Stone { product: order.product_id, quality: order.quality }
+}
+
+fn record_sale(clerk: ScaleHouse, edit tx: Tx, new: NewSale) -> Created<Added> {
+  var site = ledger.yard_with(edit tx, [new.pile_id])
+  pile = copy site.piles.get(new.pile_id) else fail ledger.refuse(:no_such_pile)
+  wanted = match new.order_id {
+    some(id) => charge_to_order(clerk, edit tx, id, new.kg)
+    none => Stone { product: pile.product, quality: none }
+  }
+
+  site.load(new.pile_id, new.kg, wanted) catch Refusal(why) { fail ledger.refuse(why) }
+
+  sale = row.required(tx.execute_one<Added>("""
+    insert into {access.sales_to_record(clerk)} (pile_id, order_id, kg)
+    values ({new.pile_id}, {new.order_id}, {new.kg}) returning id
+    """))
+  movement = Movement {
+    pile_id: new.pile_id,
+    kind: :sale,
+    change_kg: -new.kg,
+    face_ids: pile.stock.faces,
+    sale_id: sale.id,
+  }
+
+  ledger.save(edit tx, access.books_for_sales(clerk), site, [movement])
+  Created(sale)
+}
