@@ -25,6 +25,12 @@ fn is_tag(text: Str) -> Bool {
 // The reply to a request that adds a row.
 pub data Added is Json, Row { id: Int }
 
+pub data ProductKg is Json { product_id: Int, kg: Int }
+
+pub fn by_product(weights: [(Int, Int)]) -> List<ProductKg> {
+  weights.sorted().map(((product_id, kg)) => ProductKg { product_id, kg })
+}
+
 // Reads a list's `after` and `limit` from the query string.
 pub type Paging = owned.Wanted<100>
 

@@ -11,6 +11,7 @@ import server/http
 import ./access
 import ./accounts
 import ./database
+import ./reports
 import ./sales
 import ./orders
 import ./runs
@@ -26,6 +27,7 @@ fn add_routes(edit router: http.Router<Text>) {
   runs.add_routes(edit router)
   orders.add_routes(edit router)
   sales.add_routes(edit router)
+  reports.add_routes(edit router)
   router.health("/healthz", () => true)
 }
 

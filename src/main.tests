@@ -5,7 +5,7 @@ import keys { FakeKeys }
 import sql
 import tasks
 import server/db { Schema }
-import server/scenarios { Reply, TestClient, anonymous, as_user }
+import server/scenarios { Reply, TestClient, anonymous, as_user, day, kill, start, wait }
 import server/test_db
 import ./quarry/samples { aggregate, chips, dust, hard, soft }
 import ./quarry/yard { oversize }
@@ -378,5 +378,28 @@ test "loads and runs at the same time never share a kilogram" {
 
     expect statuses.sorted() == [201, 201, 409, 409]
     expect pile_field(oversize, "kg") == "20"
+  })
+}
+
+// ## Reports
+
+test "neither stone that's crushed again nor a count is new production" {
+  with_server(() => {
+    crew = open_quarry()
+    _ = count(dust, 5000, [hard])
+    _ = crew.crush(hard, [(oversize, 300), (aggregate, 650)], 50)
+    _ = crew.crush(soft, [], 7)
+
+    kill()
+    wait(day)
+    start([])
+    _ = crew.recrush([(oversize, 50), (aggregate, 140)], 10)
+    expect manager().get("/production").body
+      == `{"quarried_kg":1007,"recrushed_kg":200,"products":[{"product_id":1,"kg":150},{"product_id":2,"kg":790}],"waste_kg":67}`
+    expect manager().get("/production?from=2027-03-02").body
+      == `{"quarried_kg":0,"recrushed_kg":200,"products":[{"product_id":1,"kg":-150},{"product_id":2,"kg":140}],"waste_kg":10}`
+    expect manager().get("/production?to=2027-03-01").int_at("recrushed_kg") == 0
+    expect manager().get("/production?to=2027-03-01").int_at("quarried_kg") == 1007
+    expect manager().get("/production?from=2027-03-02&to=2027-03-01").status() == 400
   })
 }
