@@ -31,6 +31,10 @@ pub fn by_product(weights: [(Int, Int)]) -> List<ProductKg> {
   weights.sorted().map(((product_id, kg)) => ProductKg { product_id, kg })
 }
 
+// A list that's sent whole.
+pub data Items<T> { items: List<T> }
+pub Items<T: Json> is Json
+
 // Reads a list's `after` and `limit` from the query string.
 pub type Paging = owned.Wanted<100>
 

@@ -22,15 +22,16 @@ fn StoredPile.pile(self) -> Pile {
   Pile { product: @product_id, capacity_kg: @capacity_kg, kept_for: @kept_for, stock }
 }
 
+pub fn faces(edit tx: Tx) -> Map<Int, Face> {
+  rows = tx.all<StoredFace>("select * from {access.faces()} order by id")
+  Map.of(rows, stored => (stored.id, stored.face))
+}
+
 // Has every face, but only these piles, so that work on other piles doesn't conflict.
 pub fn yard_with(edit tx: Tx, pile_ids: [Int]) -> Yard {
-  faces = tx.all<StoredFace>("select * from {access.faces()} order by id")
   piles =
     tx.all<StoredPile>("select * from {access.piles()} where id = any({pile_ids}) order by id")
-  Yard {
-    faces: Map.of(faces, stored => (stored.id, stored.face)),
-    piles: Map.of(piles, stored => (stored.id, stored.pile())),
-  }
+  Yard { faces: faces(edit tx), piles: Map.of(piles, stored => (stored.id, stored.pile())) }
 }
 
 pub type Kind = count | feed | output | sale

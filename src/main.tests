@@ -403,3 +403,30 @@ test "neither stone that's crushed again nor a count is new production" {
     expect manager().get("/production?from=2027-03-02&to=2027-03-01").status() == 400
   })
 }
+
+// Ten tonnes of hard rock, and then its oversize twice. The piles are emptied afterward.
+fn Crew.teach_yields(self) {
+  _ = added(@crush(hard, [(oversize, 2000), (aggregate, 4000), (chips, 2000), (dust, 1500)], 500))
+  for _ in 0..2 {
+    _ = added(@recrush([(oversize, 200), (aggregate, 400), (chips, 200), (dust, 200)]))
+  }
+
+  for pile in [oversize, aggregate, chips, dust] { expect count(pile, 0, []).status() == 204 }
+}
+
+test "yields are learned for each pass, and follow the geologist's classification" {
+  with_server(() => {
+    crew = open_quarry()
+    crew.teach_yields()
+    listed = crew.operator.get("/yields")
+    expect listed.int_at("items.size") == 3
+    expect listed.json_at("items.0.per_tonne")
+      == `{"products":[{"product_id":1,"kg":200},{"product_id":2,"kg":400},{"product_id":3,"kg":200},{"product_id":4,"kg":150}],"waste_kg":50}`
+    expect listed.json_at("items.0.per_tonne_with_recrush")
+      == `{"products":[{"product_id":2,"kg":500},{"product_id":3,"kg":250},{"product_id":4,"kg":200}],"waste_kg":50}`
+    expect listed.json_at("items.1.is_recrush") == "true" and listed.int_at("items.1.runs") == 2
+
+    crew.classify(hard, "dolomite", [])
+    expect crew.operator.get("/yields").text_at("items.0.rock") == "dolomite"
+  })
+}

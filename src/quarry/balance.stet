@@ -47,6 +47,14 @@ pub fn Balance.plus(self, other: Balance) -> Balance {
   Balance { fed_kg: @fed_kg + other.fed_kg, out_kg, waste_kg: @waste_kg + other.waste_kg }
 }
 
+pub fn Balance.times(self, factor: Size) -> Balance {
+  claim result.fed_kg == @fed_kg * factor
+
+  var out_kg = Map<Int, Size>()
+  for key, kg in @out_kg { out_kg[key] = kg * factor }
+  Balance.of(@fed_kg * factor, out_kg, @waste_kg * factor) else panic("multiples still add up")
+}
+
 // The same proportions for one tonne, in whole kilograms. A planned run is a whole number of
 // tonnes, so its weights then need no rounding. Returns none if nothing was fed.
 pub fn Balance.per_tonne(self) -> Balance? {

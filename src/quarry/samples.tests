@@ -1,5 +1,5 @@
 // A small quarry that several tests share.
-import ./balance { Balance }
+import ./balance { Balance, Tally }
 import ./yard { Face, Pile, Price, Stock, Yard, oversize }
 
 // Products. Each has a pile with the same id.
@@ -33,4 +33,8 @@ pub fn empty_yard() -> Yard {
     faces: Map.of_pairs([(hard, face("hard", ["concrete"], 4)), (soft, face("soft", [], 2))]),
     piles: Map.of([oversize, aggregate, chips, dust], product => (product, empty_pile(product))),
   }
+}
+
+pub fn tally(faces: [Int], setting: Int, is_recrush: Bool, weights: Balance) -> Tally {
+  Tally { setting, is_recrush, faces: Set.of(faces), runs: 1, weights }
 }
