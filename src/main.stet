@@ -11,6 +11,7 @@ import server/http
 import ./access
 import ./accounts
 import ./database
+import ./proposals
 import ./reports
 import ./sales
 import ./orders
@@ -28,6 +29,7 @@ fn add_routes(edit router: http.Router<Text>) {
   orders.add_routes(edit router)
   sales.add_routes(edit router)
   reports.add_routes(edit router)
+  proposals.add_routes(edit router)
   router.health("/healthz", () => true)
 }
 

@@ -430,3 +430,25 @@ test "yields are learned for each pass, and follow the geologist's classificatio
     expect crew.operator.get("/yields").text_at("items.0.rock") == "dolomite"
   })
 }
+
+// ## Proposals
+
+test "the manager sees which open orders only pay if their dust and chips are sold" {
+  with_server(() => {
+    crew = open_quarry()
+    crew.teach_yields()
+    for price in [15, 10, 4] { _ = add_order(aggregate, 100_000, price: price) }
+    _ = add_order(aggregate, 100_000, "rail")
+
+    listed = manager().get("/margins")
+    verdicts = List.filled_by(4, at => listed.text_at("items.{at}.verdict"))
+    expect verdicts == ["profitable", "needs_byproducts", "unprofitable", "no_known_way"]
+    expect listed.json_at("items.1.making")
+      == `{"face_id":1,"setting_id":1,"recrush_setting_id":1,"quarried_kg":200000,"cost":1050.00,"margin_alone":-50.00,`
+        + `"byproducts":[{"product_id":3,"kg":50000},{"product_id":4,"kg":40000}],"byproduct_value":620.00,"margin_with_byproducts":570.00}`
+
+    _ = count(aggregate, 40_000, [hard])
+    _ = added(crew.sell(aggregate, 40_000, 1))
+    expect manager().get("/margins").json_at("items.0.revenue") == "900.00"
+  })
+}

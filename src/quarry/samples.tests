@@ -1,6 +1,8 @@
 // A small quarry that several tests share.
 import ./balance { Balance, Tally }
-import ./yard { Face, Pile, Price, Stock, Yard, oversize }
+import ./works { Order, Setting, Works }
+import ./yard { Face, Pile, Price, Stock, Stone, Yard, oversize }
+import ./yields
 
 // Products. Each has a pile with the same id.
 pub const aggregate = 2
@@ -37,4 +39,36 @@ pub fn empty_yard() -> Yard {
 
 pub fn tally(faces: [Int], setting: Int, is_recrush: Bool, weights: Balance) -> Tally {
   Tally { setting, is_recrush, faces: Set.of(faces), runs: 1, weights }
+}
+
+pub fn tonne(oversize_kg: Size, aggregate_kg: Size, chips_kg: Size, dust_kg: Size) -> Balance {
+  weighed(
+    [(oversize, oversize_kg), (aggregate, aggregate_kg), (chips, chips_kg), (dust, dust_kg)],
+    1000 - oversize_kg - aggregate_kg - chips_kg - dust_kg,
+  )
+}
+
+// Setting 1 is coarse. Setting 2 is fine, and slower and dearer.
+pub fn sample_works() -> Works {
+  site = empty_yard()
+  tallies = [
+    tally([hard], 1, false, tonne(200, 400, 200, 150)),
+    tally([hard], 1, true, tonne(200, 400, 200, 200)),
+    tally([hard], 2, false, tonne(0, 100, 600, 250)),
+    tally([soft], 1, false, tonne(0, 400, 100, 400)),
+  ]
+
+  Works {
+    yields: yields.learn(tallies, site.faces),
+    yard: site,
+    settings: Map.of_pairs([
+      (1, Setting { tonnes_per_hour: 100, cost_per_tonne: 1 }),
+      (2, Setting { tonnes_per_hour: 50, cost_per_tonne: 2 }),
+    ]),
+    prices: Map.of_pairs([(oversize, 0), (aggregate, 15), (chips, 10), (dust, 3)]),
+  }
+}
+
+pub fn order_for(id: Int, product: Int, kg: Size, quality: Text? = none) -> Order {
+  Order { id, stone: Stone { product, quality }, kg, price_per_tonne: 15 }
 }

@@ -6,7 +6,8 @@ import ./balance { Balance }
 // The product that can be crushed again. The migration that creates the products adds it.
 pub const oversize = 1
 
-pub type Price = Decimal(2) where 0 <= it <= 10_000
+pub type Money = Decimal(2)
+pub type Price = Money where 0 <= it <= 10_000
 pub type TonnesPerHour = Int where 1 <= it <= 10_000
 
 // A face has no rock until the geologist has classified it.

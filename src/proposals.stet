@@ -1,0 +1,94 @@
+// What the service works out for the manager. Nothing here is saved.
+import json { Json }
+import sql { Row }
+import server/db { Tx }
+import server/http
+import server/verbs { Verbs }
+import ./access { Manager }
+import ./api { Items, ProductKg }
+import ./history
+import ./ledger
+import ./orders { StoredOrder }
+import ./quarry/margins { Making, Margin, Verdict }
+import ./quarry/works { Order, Setting, Works }
+import ./quarry/yard { Money, Price, Stone }
+import ./quarry/yields
+
+pub fn add_routes(edit router: http.Router<Text>) { router.read("GET /margins", list_margins) }
+
+data StoredSetting is Row { id: Int, setting: Setting }
+data StoredPrice is Row { id: Int, price_per_tonne: Price }
+
+fn load_works(edit tx: Tx) -> Works {
+  pile_ids = tx.all<Int>("select id from {access.piles()}")
+  site = ledger.yard_with(edit tx, pile_ids)
+  known = yields.learn(history.tallies(edit tx, access.runs()), site.faces)
+  settings =
+    tx.all<StoredSetting>("select * from {access.settings()} where is_available order by id")
+  prices = tx.all<StoredPrice>("select * from {access.products()} order by id")
+  Works {
+    yard: site,
+    settings: Map.of(settings, stored => (stored.id, stored.setting)),
+    prices: Map.of(prices, stored => (stored.id, stored.price_per_tonne)),
+    yields: known,
+  }
+}
+
+// The earliest week comes first, and then the order that was taken first.
+fn open_orders(edit tx: Tx) -> List<StoredOrder> {
+  tx.all<StoredOrder>("select * from {access.orders()} where is_open order by week, id")
+}
+
+fn left_of(order: StoredOrder) -> Order {
+  Order {
+    id: order.id,
+    stone: Stone { product: order.product_id, quality: order.quality },
+    kg: order.kg - order.sold_kg,
+    price_per_tonne: order.price_per_tonne,
+  }
+}
+
+// ## Margins
+
+data ShownMaking is Json {
+  face_id: Int,
+  setting_id: Int,
+  recrush_setting_id: Int?,
+  quarried_kg: Int,
+  cost: Money,
+  margin_alone: Money,
+  byproducts: List<ProductKg>,
+  byproduct_value: Money,
+  margin_with_byproducts: Money,
+}
+
+data ShownMargin is Json { order_id: Int, verdict: Verdict, revenue: Money, making: ShownMaking? }
+
+fn show_making(making: Making, revenue: Money) -> ShownMaking {
+  ShownMaking {
+    face_id: making.method.face,
+    setting_id: making.method.setting,
+    recrush_setting_id: making.method.recrush_setting,
+    quarried_kg: making.quarried_kg,
+    cost: making.cost,
+    margin_alone: revenue - making.cost,
+    byproducts: api.by_product(making.byproducts),
+    byproduct_value: making.byproduct_value,
+    margin_with_byproducts: revenue - making.cost + making.byproduct_value,
+  }
+}
+
+fn show_margin(margin: Margin) -> ShownMargin {
+  ShownMargin {
+    order_id: margin.order,
+    verdict: margin.verdict,
+    revenue: margin.revenue,
+    making: margin.making.map(making => show_making(making, margin.revenue)),
+  }
+}
+
+fn list_margins(_: Manager, request: http.Request) -> Items<ShownMargin> {
+  (known, open) = db.snapshot(tx => (load_works(edit tx), open_orders(edit tx)))
+  found = request.compute(() => margins.of(known, open.map(order => left_of(order))))
+  Items { items: found.map(margin => show_margin(margin)) }
+}
