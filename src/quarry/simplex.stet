@@ -1,0 +1,213 @@
+// A small linear program solver. Every variable is at least zero, and setting them all to zero has
+// to meet the constraints. So it can stop at any point and still have a valid answer.
+
+const tolerance = 1.0e-9
+const smallest_pivot = 1.0e-7
+const max_cells = 12_000_000
+
+// After this many pivots that gain nothing, Bland's rule takes over, which can't cycle.
+const patience = 50
+
+// How many more of a tableau's cells may be worked on. Several programs can share one.
+pub data Effort { cells_left: Int }
+
+pub fn Effort.is_spent(self) -> Bool { @cells_left <= 0 }
+
+pub type Constraint = distinct Int
+pub type Variable = distinct Int
+
+// The solver makes the total gain as large as it can, and then the total cost as small.
+data Column { gain: F64, cost: F64, terms: List<(Constraint, F64)> }
+
+// A constraint with no limit has to come to exactly zero.
+pub type Program { limits: List<F64?> = [], columns: List<Column> = [] }
+
+pub type Solution { values: List<F64> }
+
+pub fn Solution.of(self, variable: Variable) -> F64 { @values[Int(variable)] }
+
+pub fn Program.new() -> Program { Program {} }
+
+pub fn Program.at_most(edit self, limit: F64) -> Constraint {
+  require limit >= 0.0
+
+  @limits.push(limit)
+  Constraint(@limits.size - 1)
+}
+
+pub fn Program.exactly_zero(edit self) -> Constraint {
+  @limits.push(none)
+  Constraint(@limits.size - 1)
+}
+
+// `terms` says how much one unit of the variable adds to each constraint.
+pub fn Program.variable(
+  edit self,
+  take terms: List<(Constraint, F64)>,
+  gain: F64 = 0.0,
+  cost: F64 = 0.0,
+) -> Variable {
+  @columns.push(Column { gain, cost, terms })
+  Variable(@columns.size - 1)
+}
+
+// If the effort is spent, the answer may not be the best.
+pub fn Program.solve(self, edit effort: Effort) -> Solution {
+  var values = List.filled(@columns.size, 0.0)
+  cells = @limits.size * @columns.size
+  effort.cells_left = if cells > max_cells { 0 } else { effort.cells_left - cells }
+  if effort.is_spent() { return Solution { values } }
+
+  var tableau = Tableau(self)
+  for row, limit in @limits {
+    if limit is none { tableau.pin_to_zero(row, edit effort) }
+  }
+
+  tableau.improve(tableau.gain_row(), edit effort)
+  tableau.keep_gain()
+  tableau.improve(tableau.gain_row() + 1, edit effort)
+
+  for row, variable in tableau.in_row {
+    if variable < values.size { values[variable] = tableau.value_of(row) }
+  }
+
+  Solution { values }
+}
+
+// `rows` has one for each constraint, and then the gain and the cost. Each ends with its value.
+// Each constraint's slack is a variable too, numbered after the program's own.
+type Tableau {
+  rows: List<List<F64>>,
+  in_row: List<Size>,
+  in_column: List<Size>,
+  is_frozen: List<Bool>,
+}
+
+fn Tableau.new(program: Program) -> Tableau {
+  (height, width) = (program.limits.size, program.columns.size)
+  var rows = List.filled_by(height + 2, _ => List.filled(width + 1, 0.0))
+  for row, limit in program.limits { rows[row][width] = limit else 0.0 }
+  for at, column in program.columns {
+    for (constraint, amount) in column.terms { rows[Int(constraint)][at] += amount }
+    rows[height][at] = -column.gain
+    rows[height + 1][at] = column.cost
+  }
+
+  Tableau {
+    rows,
+    in_row: List.filled_by(height, row => Size(width + row)),
+    in_column: List.filled_by(width, column => Size(column)),
+    is_frozen: List.filled(width, false),
+  }
+}
+
+fn Tableau.gain_row(self) -> Size { @in_row.size }
+
+// Rounding can leave a value just below zero.
+fn Tableau.value_of(self, row: Size) -> F64 { max(@rows[row][@in_column.size], 0.0) }
+
+// Moves the row's slack to a column, and freezes it there. The row's value is zero, so no other
+// value changes.
+fn Tableau.pin_to_zero(edit self, row: Size, edit effort: Effort) {
+  var best: Size? = none, largest = smallest_pivot
+  for column, is_frozen in @is_frozen {
+    size = @rows[row][column].abs()
+    if not is_frozen and size > largest { (best, largest) = (column, size) }
+  }
+
+  chosen = best else return
+  @pivot(row, chosen, edit effort)
+  @is_frozen[chosen] = true
+}
+
+// Freezes each column that would lose some of the gain.
+fn Tableau.keep_gain(edit self) {
+  for column in 0..@in_column.size {
+    if @rows[@gain_row()][column] > tolerance { @is_frozen[column] = true }
+  }
+}
+
+fn Tableau.improve(edit self, goal: Size, edit effort: Effort) {
+  var idle_pivots = 0
+  while not effort.is_spent() {
+    is_careful = idle_pivots > patience
+    column = @entering(goal, is_careful) else return
+    row = @leaving(column, is_careful) else {
+      // Our programs are bounded, so this column's benefit is only a rounding error.
+      @is_frozen[column] = true
+      continue
+    }
+
+    idle_pivots = if @value_of(row) > tolerance { 0 } else { idle_pivots + 1 }
+    @pivot(row, column, edit effort)
+  }
+}
+
+fn Tableau.entering(self, goal: Size, is_careful: Bool) -> Size? {
+  slopes = @rows[goal]
+  var best: Size? = none
+  for column, is_frozen in @is_frozen {
+    if is_frozen or slopes[column] >= -tolerance { continue }
+    if best is some(other) {
+      is_better = if is_careful {
+        @in_column[column] < @in_column[other]
+      } else {
+        slopes[column] < slopes[other]
+      }
+
+      if not is_better { continue }
+    }
+
+    best = column
+  }
+
+  best
+}
+
+// The row that first stops the column from growing.
+fn Tableau.leaving(self, column: Size, is_careful: Bool) -> Size? {
+  var best: Size? = none, least = F64.infinity()
+  for row in 0..@in_row.size {
+    rate = @rows[row][column]
+    if rate <= smallest_pivot { continue }
+    ratio = @value_of(row) / rate
+    if ratio > least + tolerance { continue }
+    if best is some(other) and ratio >= least - tolerance {
+      is_better = if is_careful {
+        @in_row[row] < @in_row[other]
+      } else {
+        rate > @rows[other][column]
+      }
+
+      if not is_better { continue }
+    }
+
+    (best, least) = (row, min(ratio, least))
+  }
+
+  best
+}
+
+// Swaps the row's variable with the column's.
+fn Tableau.pivot(edit self, row: Size, column: Size, edit effort: Effort) {
+  rate = @rows[row][column]
+  @rows[row][column] = 1.0
+  var filled = List<(Size, F64)>()
+  for at in 0..=@in_column.size {
+    edit cell = @rows[row][at]
+    cell = if at != column and cell.abs() < 1.0e-12 { 0.0 } else { cell / rate }
+    if cell != 0.0 { filled.push((at, cell)) }
+  }
+
+  effort.cells_left -= @rows.size + @in_column.size
+  for other in 0..@rows.size {
+    edit cells = @rows[other]
+    factor = cells[column]
+    if other == row or factor == 0.0 { continue }
+    cells[column] = 0.0
+    for (at, amount) in filled { cells[at] -= factor * amount }
+    effort.cells_left -= filled.size
+  }
+
+  swap(edit @in_row[row], edit @in_column[column])
+}
