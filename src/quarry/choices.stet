@@ -1,0 +1,103 @@
+// Which runs a plan may use, and where their products may be tipped.
+import ./balance { Balance }
+import ./works { Works }
+import ./yard { Money, Source, Yard, oversize }
+import ./yields
+
+// Only stone from `faces` is crushed.
+pub data Policy { faces: Set<Int>, may_recrush: Bool }
+
+// A product, and the piles that may take it.
+pub data Outlet { product: Int, piles: List<Int> }
+
+// One way to run the crusher. `outputs` and `returned_kg` are for each tonne that's fed. Oversize
+// that survives being crushed again goes back on its own pile, so it's `returned_kg` and isn't
+// among the outputs.
+pub data Choice {
+  source: Source,
+  setting: Int,
+  faces: Set<Int>,
+  outputs: List<(Outlet, Size)>,
+  returned_kg: Size,
+  waste_kg: Size,
+  cost_per_tonne: Money,
+}
+
+// `reach` has, for each pile, the faces whose stone it holds now or could get from these choices.
+pub data Choices { all: List<Choice>, reach: Map<Int, Set<Int>> }
+
+pub fn under(policy: Policy, works: Works, site: Yard) -> Choices {
+  var choices = Choices {
+    all: [],
+    reach: Map.of_pairs(site.piles.map((id, pile) => (id, pile.stock.faces))),
+  }
+
+  for id, face in site.faces {
+    if not face.is_open or not policy.faces.has(id) { continue }
+    rock = face.rock else continue
+    choices.add_source(
+      works,
+      site,
+      :face(id),
+      Set.of([id]),
+      setting => works.yields.fresh(rock, setting),
+    )
+  }
+
+  if not policy.may_recrush { return choices }
+
+  // These never tip on another oversize pile, so each one's reach is final by now.
+  for id, pile in site.piles {
+    faces = copy choices.reach[id]
+    if pile.product != oversize or faces.is_empty() or not policy.faces.has_all(faces) { continue }
+    rock = yields.common_rock(site.faces, faces)
+    choices.add_source(works, site, :pile(id), faces, setting => works.yields.again(rock, setting))
+  }
+
+  choices
+}
+
+// By product, the piles that may take these faces' stone. One that's over its capacity takes none.
+fn piles_for(site: Yard, faces: Set<Int>) -> Map<Int, List<Int>> {
+  var piles = Map<Int, List<Int>>()
+  for id, pile in site.piles {
+    if pile.stock.kg <= pile.capacity_kg
+        and pile.kept_for.all(quality => site.are_approved(faces, quality)) {
+      piles.get_or_insert(pile.product, []).push(id)
+    }
+  }
+
+  piles
+}
+
+fn Choices.add_source(
+  edit self,
+  works: Works,
+  site: Yard,
+  source: Source,
+  faces: Set<Int>,
+  yield_at: fn(Int) -> Balance?,
+) {
+  piles = piles_for(site, faces)
+  var reached = Set<Int>()
+  for setting, _ in works.settings {
+    tonne = yield_at(setting) else continue
+    is_recrush = source is :pile(_)
+    tipped = tonne.out_kg.filter((product, _) => not (is_recrush and product == oversize))
+
+    // Every size comes out whether it's wanted or not, so each needs somewhere to go.
+    if not tipped.all((product, _) => piles.has(product)) { continue }
+    for product, _ in tipped { reached.extend(piles[product]) }
+    @all.push(Choice {
+      source,
+      setting,
+      faces,
+      outputs: tipped.map((product, kg) => (Outlet { product, piles: piles[product] }, kg)),
+      returned_kg: if is_recrush { tonne.kg_of(oversize) } else { 0 },
+      waste_kg: tonne.waste_kg,
+      cost_per_tonne: works.cost_per_tonne(source, setting),
+    })
+  }
+
+  for pile in reached { @reach[pile].add_all(faces) }
+}
