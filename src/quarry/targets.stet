@@ -1,0 +1,136 @@
+// Chooses how much to run of each choice, as a linear program in tonnes. It looks only at the end
+// of the week, and leaves the order of the work to draft.stet.
+import ./balance { kg_per_tonne }
+import ./choices { Choice, Choices, Outlet }
+import ./simplex { Constraint, Effort, Program, Variable }
+import ./works { Order, Works }
+import ./yard { Stone, Yard }
+
+pub data RunTarget { choice: Choice, tonnes: Size }
+pub data LoadTarget { wanted: Stone, pile: Int, kg: Size }
+
+// How much of an outlet's stone each pile should get. Rounding the runs up to whole tonnes makes
+// `spare_kg` more, which may go on any of them.
+pub data Shares { kg_by_pile: Map<Int, Size> = Map(), spare_kg: Size = 0 }
+
+// The loads that need a quality come first, since some have to leave before anything is tipped.
+pub data Targets { runs: List<RunTarget>, shares: Map<Outlet, Shares>, loads: List<LoadTarget> }
+
+// A pile ends the week neither over its capacity nor below empty, and can't give more than its
+// `opening` stock before anything is tipped on it.
+data PileLimits { room: Constraint, stock: Constraint, opening: Constraint }
+
+type Model {
+  program: Program,
+  piles: Map<Int, PileLimits> = Map(),
+  outlets: Map<Outlet, Constraint> = Map(),
+  runs: List<Variable> = [],
+  tips: List<(Outlet, Int, Variable)> = [],
+  loads: List<(Stone, Int, Variable)> = [],
+}
+
+fn in_tonnes(kg: Int) -> F64 { F64(kg) / F64(kg_per_tonne) }
+
+// Rounds up, unless the excess is only the solver's rounding error.
+fn whole(amount: F64) -> Size {
+  (amount - 1.0e-4).ceil().to_int(0, 1 << 50) else panic("orders and hours have limits")
+}
+
+// Fills as many of the ordered tonnes as it can, and does that at the least cost.
+pub fn solve(
+  works: Works,
+  site: Yard,
+  choices: Choices,
+  orders: [Order],
+  time: Duration,
+  edit effort: Effort,
+) -> Targets {
+  var model = Model { program: Program() }
+  for id, pile in site.piles {
+    model.piles[id] = PileLimits {
+      room: model.program.at_most(in_tonnes(pile.room_kg())),
+      stock: model.program.at_most(in_tonnes(pile.stock.kg)),
+      opening: model.program.at_most(in_tonnes(pile.stock.kg)),
+    }
+  }
+
+  minutes = model.program.at_most(time.float_seconds() / 60.0)
+  for choice in choices.all { model.add_run(works, choice, minutes) }
+
+  var demand = Map<Stone, Int>()
+  for order in orders { demand.get_or_insert(order.stone, 0) += order.kg }
+  for wanted, kg in demand { model.add_demand(site, choices, wanted, kg) }
+
+  model.rounded(choices, model.program.solve(edit effort))
+}
+
+fn Model.pile_terms(self, pile: Int, tonnes_added: F64) -> List<(Constraint, F64)> {
+  [(@piles[pile].room, tonnes_added), (@piles[pile].stock, -tonnes_added)]
+}
+
+// All that comes out of an outlet is tipped on its piles.
+fn Model.constraint_for(edit self, outlet: Outlet) -> Constraint {
+  if @outlets.get(outlet) is some(known) { return known }
+  all_tipped = @program.exactly_zero()
+  @outlets[outlet] = all_tipped
+  for pile in outlet.piles {
+    @tips.push((outlet, pile, @program.variable(@pile_terms(pile, 1.0) + [(all_tipped, -1.0)])))
+  }
+
+  all_tipped
+}
+
+fn Model.add_run(edit self, works: Works, choice: Choice, minutes: Constraint) {
+  var terms: List<(Constraint, F64)> = [
+    (minutes, 60.0 / F64(works.settings[choice.setting].tonnes_per_hour)),
+  ]
+  for (outlet, kg) in choice.outputs { terms.push((@constraint_for(outlet), in_tonnes(kg))) }
+  if choice.source is :pile(id) {
+    terms.append(@pile_terms(id, in_tonnes(choice.returned_kg - kg_per_tonne)))
+  }
+
+  // The extra keeps a run that costs nothing from being made for no reason.
+  @runs.push(@program.variable(terms, cost: F64(choice.cost_per_tonne.units) / 100.0 + 0.001))
+}
+
+fn Model.add_demand(edit self, site: Yard, choices: Choices, wanted: Stone, kg: Int) {
+  if kg == 0 { return }
+  ordered = @program.at_most(in_tonnes(kg))
+  for id, pile in site.piles {
+    if pile.product != wanted.product { continue }
+    var terms = @pile_terms(id, -1.0) + [(ordered, 1.0)]
+    if wanted.quality is some(quality) {
+      if not site.are_approved(pile.stock.faces, quality) { continue }
+      if not site.are_approved(choices.reach[id], quality) { terms.push((@piles[id].opening, 1.0)) }
+    }
+
+    @loads.push((wanted, id, @program.variable(terms, gain: 1.0)))
+  }
+}
+
+fn Model.rounded(self, choices: Choices, solution: simplex.Solution) -> Targets {
+  var runs = List<RunTarget>(), shares = Map<Outlet, Shares>()
+  for at, choice in choices.all {
+    tonnes = whole(solution.of(@runs[at]))
+    if tonnes == 0 { continue }
+    runs.push(RunTarget { choice, tonnes })
+    for (outlet, kg) in choice.outputs {
+      shares.get_or_insert(outlet, Shares {}).spare_kg += kg * tonnes
+    }
+  }
+
+  for (outlet, pile, tipped) in @tips {
+    edit share = shares.get(outlet) else continue
+    kg = min(whole(solution.of(tipped) * F64(kg_per_tonne)), share.spare_kg)
+    share.kg_by_pile[pile] = kg
+    share.spare_kg -= kg
+  }
+
+  var loads = @loads.map(((wanted, pile, loaded)) => {
+    LoadTarget { wanted, pile, kg: whole(solution.of(loaded) * F64(kg_per_tonne)) }
+  })
+
+  loads.retain(load => load.kg > 0)
+  loads.sort_by(load => load.wanted.quality is none)
+  Targets { runs, shares, loads }
+}
