@@ -1,0 +1,107 @@
+// Puts a week's targets in order. Loads leave as early as they can, and each run goes on until a
+// pile is full or its feed is gone, so a pile can pass on more in a week than it holds.
+import ./balance { Balance, kg_per_tonne }
+import ./choices { Choice, Outlet }
+import ./schedule { Load, Run, Schedule, Step }
+import ./targets { LoadTarget, RunTarget, Shares, Targets }
+import ./works { Order, Works }
+import ./yard { Money, Yard }
+
+// Far more than a crew could carry out in a week.
+const max_steps = 5000
+
+// `orders` has what the schedule leaves unfilled.
+pub data Draft { schedule: Schedule, orders: List<Order>, time_left: Duration, cost: Money = 0 }
+
+pub fn Draft.short_kg(self) -> Int { @orders.sum(order => order.kg) }
+
+pub fn Draft.is_too_long(self) -> Bool { @schedule.steps.size >= max_steps }
+
+// Does as much of the targets as fits.
+pub fn Draft.follow(edit self, works: Works, take targets: Targets) {
+  claim identical(@schedule.start, old @schedule.start)
+
+  loop {
+    step_count = @schedule.steps.size
+    for edit load in targets.loads { @load_toward(edit load) }
+    for edit run in targets.runs { @run_toward(works, edit run, edit targets.shares) }
+    if @schedule.steps.size == step_count { return }
+  }
+}
+
+fn Draft.add(edit self, take step: Step) {
+  @schedule.add(step) catch _ { panic("the planner only takes steps that are safe") }
+}
+
+// The orders that come first are filled first.
+fn Draft.load_toward(edit self, edit target: LoadTarget) {
+  for at in 0..@orders.size {
+    stock = @schedule.yard.piles[target.pile].stock
+    if target.kg == 0 or stock.kg == 0 or @is_too_long() { return }
+    if @orders[at].stone != target.wanted or @orders[at].kg == 0 { continue }
+    if target.wanted.quality is some(quality) and not @schedule.yard.are_approved(stock.faces, quality) {
+      return
+    }
+
+    kg = min(min(target.kg, stock.kg), @orders[at].kg)
+    @add(:load(Load { order: @orders[at].id, wanted: target.wanted, pile: target.pile, kg }))
+    @orders[at].kg -= kg
+    target.kg -= kg
+  }
+}
+
+fn Draft.run_toward(edit self, works: Works, edit target: RunTarget, edit shares: Map<Outlet, Shares>) {
+  choice = target.choice
+  rate = works.settings[choice.setting].tonnes_per_hour
+  time_allows = @time_left.micros() * rate / 1h.micros()
+  tonnes = min(min(target.tonnes, time_allows), tonnes_that_fit(@schedule.yard, choice, shares))
+  if tonnes == 0 or @is_too_long() { return }
+
+  var out_kg = Map<Int, Size>()
+  if choice.source is :pile(id) and choice.returned_kg > 0 { out_kg[id] = choice.returned_kg * tonnes }
+  for (outlet, kg) in choice.outputs {
+    spread(@schedule.yard, kg * tonnes, edit shares[outlet], edit out_kg)
+  }
+
+  weights = Balance.of(tonnes * kg_per_tonne, out_kg, choice.waste_kg * tonnes)
+    else panic("there was room for all of it")
+  @add(:run(Run { source: choice.source, setting: choice.setting, weights }))
+  @time_left -= 1us * (tonnes * 1h.micros()).ceil_div(rate)
+  @cost += choice.cost_per_tonne * tonnes
+  target.tonnes -= tonnes
+}
+
+fn tonnes_that_fit(site: Yard, choice: Choice, shares: Map<Outlet, Shares>) -> Int {
+  var tonnes = Int.max_value()
+  if choice.source is :pile(id) { tonnes = site.piles[id].stock.kg / kg_per_tonne }
+  for (outlet, kg) in choice.outputs { tonnes = min(tonnes, room_kg(site, shares[outlet]) / kg) }
+  tonnes
+}
+
+// How much can be tipped now, without giving a pile more than its share.
+fn room_kg(site: Yard, shares: Shares) -> Int {
+  var room = 0, room_in_shares = 0
+  for pile, share_kg in shares.kg_by_pile {
+    room += site.piles[pile].room_kg()
+    room_in_shares += min(site.piles[pile].room_kg(), share_kg)
+  }
+
+  min(room, room_in_shares + shares.spare_kg)
+}
+
+// Tips on each pile up to its share, and puts the rest wherever there's room. There has to be
+// `room_kg` for it.
+fn spread(site: Yard, kg: Size, edit shares: Shares, edit out_kg: Map<Int, Size>) {
+  var left_kg = kg
+  for is_spare in [false, true] {
+    for pile in shares.kg_by_pile.keys() {
+      edit allowed_kg = if is_spare { shares.spare_kg } else { shares.kg_by_pile[pile] }
+      room = site.piles[pile].room_kg() - (out_kg.get(pile) else 0)
+      tipped_kg = min(min(left_kg, room), allowed_kg)
+      if tipped_kg == 0 { continue }
+      out_kg.get_or_insert(pile, 0) += tipped_kg
+      allowed_kg -= tipped_kg
+      left_kg -= tipped_kg
+    }
+  }
+}

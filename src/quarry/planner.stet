@@ -1,0 +1,110 @@
+// Proposes a week's work. Which faces share a pile decides which orders it can fill, and a linear
+// program can't choose that. So this tries a few orders of work, and keeps the best.
+import ./choices { Policy }
+import ./draft { Draft }
+import ./schedule { Schedule }
+import ./simplex { Effort }
+import ./targets { Targets }
+import ./works { Order, Works }
+import ./yields
+
+// A few seconds' worth.
+const max_effort = 2_000_000_000
+
+// It `is_cut_short` if the search or the steps reached their limit, so more might be possible.
+pub data Plan { draft: Draft, is_cut_short: Bool }
+
+// Which faces are crushed, and for which orders.
+type Pass = any_face | approved_faces(Text) | quality_orders_only(Text)
+
+// `orders` are in order of priority.
+pub fn propose(works: Works, orders: [Order], time: Duration) -> Plan {
+  claim identical(result.draft.schedule.start, works.yard)
+
+  blank = Draft { schedule: Schedule(works.yard), orders, time_left: time }
+  var best = blank, effort = Effort { cells_left: max_effort }
+  for passes in strategies(orders) {
+    var attempt = blank
+    for pass in passes { make_pass(works, pass, edit attempt, edit effort) }
+    if (attempt.short_kg(), attempt.cost) < (best.short_kg(), best.cost) { best = attempt }
+  }
+
+  is_cut_short = effort.is_spent() or best.is_too_long()
+  Plan { draft: best, is_cut_short }
+}
+
+fn strategies(orders: [Order]) -> List<List<Pass>> {
+  qualities = Set.of(orders.filter_map(order => copy order.stone.quality))
+  any_face: List<Pass> = [:any_face]
+  if qualities.is_empty() { return [any_face] }
+
+  approved = qualities.map(quality => Pass.approved_faces(quality))
+  only = qualities.map(quality => Pass.quality_orders_only(quality))
+  [only + any_face + approved, approved + any_face, any_face + approved]
+}
+
+// Rounding to whole tonnes can leave an order a little short, and loads can make a pile usable
+// again, so this goes on for as long as it gains. Less than a tonne of oversize can't be crushed,
+// so the last of an order may have to come from fresh rock.
+fn make_pass(works: Works, pass: Pass, edit draft: Draft, edit effort: Effort) {
+  faces = match pass {
+    :any_face => works.yard.faces.keys()
+    :approved_faces(quality) | :quality_orders_only(quality) =>
+      works.yard.faces.filter((_, face) => face.qualities.has(quality)).keys()
+  }
+
+  var may_recrush = true
+  while not effort.is_spent() and not draft.is_too_long() {
+    orders = draft.orders.filter(order => order.kg > 0 and pass.serves(order))
+    if orders.is_empty() { return }
+
+    policy = Policy { faces: Set.of(faces), may_recrush }
+    var extended = draft
+    extended.follow(works, targets_under(policy, works, draft, orders, edit effort))
+    if extended.short_kg() < draft.short_kg() {
+      (draft, may_recrush) = (extended, true)
+    } else if may_recrush {
+      may_recrush = false
+    } else {
+      return
+    }
+  }
+}
+
+fn Pass.serves(self, order: Order) -> Bool {
+  if self is :quality_orders_only(quality) { order.stone.quality == quality } else { true }
+}
+
+// Oversize that may be a mix of rocks has only an average yield. So if some of those rocks turn out
+// not to be needed, this solves again without them.
+fn targets_under(
+  policy: Policy,
+  works: Works,
+  draft: Draft,
+  orders: [Order],
+  edit effort: Effort,
+) -> Targets {
+  site = draft.schedule.yard
+  found = targets.solve(
+    works,
+    site,
+    choices.under(policy, works, site),
+    orders,
+    draft.time_left,
+    edit effort,
+  )
+
+  var used = Set<Int>(), has_mix = false
+  for run in found.runs {
+    match run.choice.source {
+      :face(id) => used.add(id)
+      :pile(id) => {
+        used.add_all(site.piles[id].stock.faces)
+        if yields.common_rock(site.faces, run.choice.faces) is none { has_mix = true }
+      }
+    }
+  }
+
+  if not has_mix or used == policy.faces or effort.is_spent() { return found }
+  targets_under(Policy { ..policy, faces: used }, works, draft, orders, edit effort)
+}
