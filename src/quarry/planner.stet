@@ -14,8 +14,8 @@ const max_effort = 2_000_000_000
 // It `is_cut_short` if the search or the steps reached their limit, so more might be possible.
 pub data Plan { draft: Draft, is_cut_short: Bool }
 
-// Which faces are crushed, and for which orders.
-type Pass = any_face | approved_faces(Text) | quality_orders_only(Text)
+// Which faces are crushed. It's for all the orders, unless it's `only_for` those of one quality.
+data Pass { faces: Set<Int>, only_for: Text? = none }
 
 // `orders` are in order of priority.
 pub fn propose(works: Works, orders: [Order], time: Duration) -> Plan {
@@ -23,57 +23,79 @@ pub fn propose(works: Works, orders: [Order], time: Duration) -> Plan {
 
   blank = Draft { schedule: Schedule(works.yard), orders, time_left: time }
   var best = blank, effort = Effort { cells_left: max_effort }
-  for passes in strategies(orders) {
-    var attempt = blank
-    for pass in passes { make_pass(works, pass, edit attempt, edit effort) }
-    if (attempt.short_kg(), attempt.cost) < (best.short_kg(), best.cost) { best = attempt }
+  for may_recrush in [true, false] {
+    for passes in strategies(works, orders) {
+      var attempt = blank
+      for pass in passes {
+        make_pass(works, pass, may_recrush, edit attempt, edit effort)
+      }
+
+      if (attempt.short_kg(), attempt.cost) < (best.short_kg(), best.cost) { best = attempt }
+    }
+
+    // Otherwise try fresh rock alone, since oversize may give less than its average promised.
+    if best.short_kg() == 0 { break }
   }
 
   is_cut_short = effort.is_spent() or best.is_too_long()
   Plan { draft: best, is_cut_short }
 }
 
-fn strategies(orders: [Order]) -> List<List<Pass>> {
-  qualities = Set.of(orders.filter_map(order => copy order.stone.quality))
-  any_face: List<Pass> = [:any_face]
+fn faces_approved_for(works: Works, qualities: [Text]) -> Set<Int> {
+  approved =
+    works.yard.faces.filter((_, face) => qualities.all(quality => face.qualities.has(quality)))
+  Set.of(approved.keys())
+}
+
+fn strategies(works: Works, orders: [Order]) -> List<List<Pass>> {
+  any_face: List<Pass> = [Pass { faces: faces_approved_for(works, []) }]
+  var qualities = Set.of(orders.filter_map(order => copy order.stone.quality)).keys()
   if qualities.is_empty() { return [any_face] }
 
-  approved = qualities.map(quality => Pass.approved_faces(quality))
-  only = qualities.map(quality => Pass.quality_orders_only(quality))
-  [only + any_face + approved, approved + any_face, any_face + approved]
+  // The rarest goes first, since what's left of a commoner one would spoil its piles.
+  qualities.sort_by(quality => faces_approved_for(works, [quality]).size)
+  approved = qualities.map(quality => Pass { faces: faces_approved_for(works, [quality]) })
+  only = qualities.map(quality => Pass {
+    faces: faces_approved_for(works, [quality]),
+    only_for: quality,
+  })
+
+  var found: List<List<Pass>> = [
+    only + any_face + approved,
+    approved + any_face,
+    any_face + approved,
+  ]
+  if qualities.size > 1 {
+    best_faces: List<Pass> = [Pass { faces: faces_approved_for(works, qualities) }]
+    found.push(best_faces + approved + any_face)
+  }
+
+  found
 }
 
 // Rounding to whole tonnes can leave an order a little short, and loads can make a pile usable
 // again, so this goes on for as long as it gains. Less than a tonne of oversize can't be crushed,
 // so the last of an order may have to come from fresh rock.
-fn make_pass(works: Works, pass: Pass, edit draft: Draft, edit effort: Effort) {
-  faces = match pass {
-    :any_face => works.yard.faces.keys()
-    :approved_faces(quality) | :quality_orders_only(quality) =>
-      works.yard.faces.filter((_, face) => face.qualities.has(quality)).keys()
-  }
-
-  var may_recrush = true
+fn make_pass(works: Works, pass: Pass, may_recrush: Bool, edit draft: Draft, edit effort: Effort) {
+  var policy = Policy { faces: pass.faces, may_recrush }
   while not effort.is_spent() and not draft.is_too_long() {
     orders = draft.orders.filter(order => order.kg > 0 and pass.serves(order))
     if orders.is_empty() { return }
 
-    policy = Policy { faces: Set.of(faces), may_recrush }
-    var extended = draft
+    var extended = copy draft
     extended.follow(works, targets_under(policy, works, draft, orders, edit effort))
     if extended.short_kg() < draft.short_kg() {
-      (draft, may_recrush) = (extended, true)
-    } else if may_recrush {
-      may_recrush = false
+      draft = extended
+      policy.may_recrush = may_recrush
+    } else if policy.may_recrush {
+      policy.may_recrush = false
     } else {
       return
     }
   }
 }
 
-fn Pass.serves(self, order: Order) -> Bool {
-  if self is :quality_orders_only(quality) { order.stone.quality == quality } else { true }
-}
+fn Pass.serves(self, order: Order) -> Bool { @only_for is none or order.stone.quality == @only_for }
 
 // Oversize that may be a mix of rocks has only an average yield. So if some of those rocks turn out
 // not to be needed, this solves again without them.

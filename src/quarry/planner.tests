@@ -72,6 +72,23 @@ test "one pile serves a quality first, and then takes the cheaper face" {
   expect 200 <= plan.tonnes_from(:face(hard)) <= 201 and plan.tonnes_from(:face(soft)) >= 999
 }
 
+test "the rarer quality goes first, so that the commoner one's leftovers don't spoil its pile" {
+  var site = sample_works()
+  site.yard.faces[hard].qualities.add("rail")
+  site.yard.faces[soft].qualities.add("concrete")
+  orders = [order_for(1, dust, 1, "concrete"), order_for(2, dust, 1, "rail")]
+  expect propose(site, orders, 40h).shortfalls() == [0, 0]
+}
+
+test "two qualities that share a pile get the one face that's approved for both" {
+  var site = sample_works()
+  site.yard.faces[hard].qualities.add("rail")
+  site.yard.faces[soft].qualities.add("concrete")
+  site.yard.faces[3] = samples.face("soft", ["rail"], 2)
+  orders = [order_for(1, dust, 1, "concrete"), order_for(2, dust, 1, "rail")]
+  expect propose(site, orders, 40h).shortfalls() == [0, 0]
+}
+
 test "a spoiled pile fills no order for a quality, but a clean one beside it does" {
   var site = sample_works()
   site.yard.piles[aggregate].stock = stock(500_000, [hard, soft])
@@ -97,10 +114,214 @@ test "oversize of one rock is planned by that rock's yield, though another could
   expect plan.tonnes_from(:face(hard)) == 100 and plan.tonnes_from(:pile(oversize)) == 50
 }
 
+test "oversize that's worse than the average doesn't use up the space that fresh rock needs" {
+  var site = sample_works()
+  site.yard.piles[oversize].stock = stock(500_000, [soft])
+  site.yard.piles[dust].capacity_kg = 50_000
+  site.yields = yields.learn(
+    [
+      tally([hard], 1, false, tonne(100, 600, 0, 300)),
+      tally([hard], 1, true, samples.weighed([(aggregate, 9000)])),
+      tally([soft], 1, true, tonne(0, 100, 0, 900)),
+    ],
+    site.yard.faces,
+  )
+  expect propose(site, [order_for(1, aggregate, 90_000)], 40h).shortfalls() == [0]
+}
+
 test "a plan that needs too many steps says that it was cut short" {
   var site = hard_rock_only()
   site.yard.piles[aggregate].capacity_kg = 400
   site.yard.piles[chips].capacity_kg = 9_000_000
   plan = propose(site, [order_for(1, aggregate, 9_000_000)], 168h)
   expect plan.is_cut_short and plan.draft.schedule.steps.size == 5000
+}
+
+// ## Generated quarries
+
+type Few = Int where 0 <= it <= 2
+type Product = Int where 1 <= it <= 4
+type Part = Int where 0 <= it <= 9
+type Weight = Int where 0 <= it <= 300_000
+
+const quality_sets: List<List<Text>> = [[], ["concrete"], ["concrete", "rail"]]
+
+data DrawnFace { rock: Few, qualities: Few, cost: Part }
+data DrawnPile { product: Product, capacity_kg: Weight, kg: Weight, face: Few, kept_for: Few? }
+data DrawnYield { face: Few, is_fine: Bool, is_recrush: Bool, parts: [Part; 5] }
+data DrawnOrder { product: Product, kg: Weight, quality: Few }
+
+fn drawn_works(faces: [DrawnFace; 3], piles: [DrawnPile], learned: [DrawnYield]) -> Works {
+  var site = sample_works()
+  site.yard.faces.clear()
+  for id, drawn in faces {
+    site.yard.faces[id] = samples.face(
+      "rock {drawn.rock}",
+      quality_sets[drawn.qualities],
+      yard.Money.units(drawn.cost * 100),
+    )
+  }
+
+  // The first four replace the sample's empty piles.
+  for at, drawn in piles {
+    site.yard.piles[at + 1] = yard.Pile {
+      product: if at < 4 { at + 1 } else { drawn.product },
+      capacity_kg: drawn.capacity_kg + 1,
+      kept_for: Set.of(quality_sets[drawn.kept_for else 0]),
+      stock: stock(drawn.kg, [drawn.face]),
+    }
+  }
+
+  tallies = learned.map(drawn => {
+    out = List.filled_by(4, at => (at + 1, Size(drawn.parts[at] * 7)))
+    tally(
+      [drawn.face],
+      if drawn.is_fine { 2 } else { 1 },
+      drawn.is_recrush,
+      samples.weighed(out, drawn.parts[4] + 1),
+    )
+  })
+
+  site.yields = yields.learn(tallies, site.yard.faces)
+  site
+}
+
+fn drawn_orders(drawn: [DrawnOrder]) -> List<Order> {
+  List.filled_by(drawn.size, id => {
+    order_for(id, drawn[id].product, drawn[id].kg + 1, copy quality_sets[drawn[id].quality].last())
+  })
+}
+
+// Walks through a plan as a foreman would, with none of the yard's own code.
+fn expect_workable(site: Works, orders: [Order], time: Duration, plan: Plan) {
+  piles = site.yard.piles
+  var held = Map.of_pairs(piles.map((id, pile) => (id, Int(pile.stock.kg))))
+  var origins = Map.of_pairs(piles.map((id, pile) => (id, pile.stock.faces.keys())))
+  var owed = orders.map(order => Int(order.kg)), hours = 0.0, cents = 0
+  for step in plan.draft.schedule.steps {
+    before = copy held
+    (source_pile, taken_kg) = match step {
+      :run(run) => (if run.source is :pile(id) { some(id) } else { none }, run.weights.fed_kg)
+      :load(load) => (some(load.pile), load.kg)
+    }
+
+    var moved = List<Int>()
+    if source_pile is some(id) {
+      moved = origins[id]
+      expect 0 < taken_kg <= held[id]
+      held[id] -= taken_kg
+      if held[id] == 0 { origins[id] = [] }
+    }
+
+    match step {
+      :load(load) => {
+        stone = orders[load.order].stone
+        expect piles[load.pile].product == stone.product
+        if stone.quality is some(quality) {
+          expect moved.all(face => site.yard.faces[face].qualities.has(quality))
+        }
+
+        owed[load.order] -= load.kg
+      }
+      :run(run) => {
+        if run.source is :face(id) {
+          moved = [id]
+          cents += site.yard.faces[id].cost_per_tonne.units * taken_kg / 1000
+        }
+
+        cents += site.settings[run.setting].cost_per_tonne.units * taken_kg / 1000
+        hours += F64(taken_kg) / 1000.0 / F64(site.settings[run.setting].tonnes_per_hour)
+        for id, kg in run.weights.out_kg {
+          held[id] += kg
+          for face in moved { origins[id].push_unique(face) }
+          if source_pile == id { continue }
+          expect held[id] <= piles[id].capacity_kg
+          expect moved.all(face => site.yard.faces[face].qualities.has_all(piles[id].kept_for))
+        }
+      }
+    }
+
+    expect held.all((id, kg) => kg <= max(piles[id].capacity_kg, before[id]))
+  }
+
+  expect owed == plan.shortfalls() and owed.all(kg => kg >= 0)
+  expect hours <= time.float_seconds() / 3600.0 + 1.0e-9 and cents == plan.draft.cost.units
+}
+
+test "any quarry's plan can be carried out" (
+  faces: [DrawnFace; 3],
+  piles: [DrawnPile],
+  learned: [DrawnYield; 6],
+  wanted: [DrawnOrder],
+  hours: Part,
+) {
+  (site, orders) = (drawn_works(faces, piles, learned), drawn_orders(wanted))
+  expect_workable(site, orders, 2h * hours, propose(site, orders, 2h * hours))
+}
+
+// The most that one order could get from stock and a single run of fresh rock.
+fn simplest_kg(site: Works, order: Order, hours: Int) -> Int {
+  in_stock = site.yard.piles[order.stone.product].stock.kg
+  var best = in_stock
+  for _, face in site.yard.faces {
+    for id, setting in site.settings {
+      made = site.yields.fresh(face.rock else continue, id) else continue
+      var tonnes = hours * setting.tonnes_per_hour
+      for product, kg in made.out_kg {
+        pile = site.yard.piles[product]
+        tonnes = min(tonnes, pile.room_kg() / kg)
+      }
+
+      best = max(best, in_stock + tonnes * made.kg_of(order.stone.product))
+    }
+  }
+
+  min(best, order.kg)
+}
+
+test "a plan does as well as the simplest one, give or take two tonnes" (
+  faces: [DrawnFace; 3],
+  piles: [DrawnPile; 4],
+  learned: [DrawnYield; 6],
+  wanted: DrawnOrder,
+  hours: Part,
+) {
+  // That one knows nothing of qualities, and would gain from a pile too small to take a few tonnes.
+  plain = piles[..].map(pile => DrawnPile {
+    ..pile,
+    kept_for: none,
+    capacity_kg: max(pile.capacity_kg, 5000),
+  })
+
+  site = drawn_works(faces, plain, learned)
+  order = order_for(0, wanted.product, wanted.kg * 3 + 1)
+  short_kg = propose(site, [order], 1h * hours).shortfalls()[0]
+  expect order.kg - short_kg >= simplest_kg(site, order, hours) - 2000
+}
+
+test "with space and time to spare, every order that some approved face can make is filled" (
+  faces: [DrawnFace; 3],
+  learned: [DrawnYield; 6],
+  wanted: [DrawnOrder; 4],
+) {
+  var site = drawn_works(faces, [], learned)
+  for id in 1..=4 { site.yard.piles[id].capacity_kg = 1_000_000_000 }
+  orders = drawn_orders(wanted)
+  plan = propose(site, orders, 10_000h)
+  for order in plan.draft.orders {
+    can_be_made = site.yard.faces.any((_, face) => {
+      is_approved = if order.stone.quality is some(quality) {
+        face.qualities.has(quality)
+      } else {
+        true
+      }
+
+      is_approved and [1, 2].any(setting => {
+        site.yields.fresh(face.rock else "", setting) is some(made)
+          and made.kg_of(order.stone.product) > 0
+      })
+    })
+
+    expect order.kg == 0 or not can_be_made
+  }
 }
