@@ -25,6 +25,7 @@ fn is_tag(text: Str) -> Bool {
 // The reply to a request that adds a row.
 pub data Added is Json, Row { id: Int }
 
+pub data PileKg is Json { pile_id: Int, kg: Int }
 pub data ProductKg is Json { product_id: Int, kg: Int }
 
 pub fn by_product(weights: [(Int, Int)]) -> List<ProductKg> {

@@ -7,6 +7,7 @@ import tasks
 import server/db { Schema }
 import server/scenarios { Reply, TestClient, anonymous, as_user, day, kill, start, wait }
 import server/test_db
+import ./api { PileKg }
 import ./quarry/samples { aggregate, chips, dust, hard, soft }
 import ./quarry/yard { oversize }
 
@@ -191,11 +192,9 @@ test "the database refuses a pile that disagrees with its movements" {
 
 // ## Runs
 
-data Tipped is json.Json { pile_id: Int, kg: Int }
-
 // `source` is "face_id" or "from_pile_id".
 fn run_body(source: Str, id: Int, outputs: [(Int, Int)], waste_kg: Int) -> Text {
-  tipped = outputs.map(((pile_id, kg)) => Tipped { pile_id, kg })
+  tipped = outputs.map(((pile_id, kg)) => PileKg { pile_id, kg })
   json.object()
     .put("setting_id", 1)
     .put(source, id)
@@ -450,5 +449,66 @@ test "the manager sees which open orders only pay if their dust and chips are so
     _ = count(aggregate, 40_000, [hard])
     _ = added(crew.sell(aggregate, 40_000, 1))
     expect manager().get("/margins").json_at("items.0.revenue") == "900.00"
+  })
+}
+
+test "next week's plan covers what's due by then, within the hours that are given" {
+  with_server(() => {
+    open_quarry().teach_yields()
+    _ = add_order(aggregate, 60_000)
+    overdue = add_order(aggregate, 40_000, week: "2027-02-22")
+    _ = add_order(aggregate, 50_000, week: "2027-03-15")
+
+    // The last 800 kg of oversize is too little to feed, so one more fresh tonne makes up for it.
+    plan = manager().get("/plan")
+    expect plan.text_at("week") == "2027-03-08" and plan.json_at("cost") == "1054.00"
+    expect plan.int_at("spare_minutes") == 40 * 60 - 150
+    expect plan.int_at("runs.0.fed_kg") == 201_000 and plan.int_at("runs.1.fed_kg") == 49_000
+    expect plan.json_at("orders")
+      == `[{"order_id":2,"planned_kg":40000,"short_kg":0},{"order_id":1,"planned_kg":60000,"short_kg":0}]`
+    expect manager().get("/plan?week=2027-03-15").int_at("orders.size") == 3
+
+    rushed = manager().get("/plan?hours=1")
+    expect rushed.int_at("orders.0.order_id") == overdue and rushed.int_at("orders.0.short_kg") == 0
+    expect rushed.int_at("orders.1.planned_kg") == 0
+    for bad in ["hours=169", "week=2027-03-09"] {
+      expect manager().get("/plan?{bad}").status() == 400
+    }
+
+    expect manager().patch("/settings/1", `{"is_available":false}`).status() == 204
+    expect manager().get("/plan").int_at("steps.size") == 0
+  })
+}
+
+test "a plan's steps can be recorded as they stand, and no pile overflows on the way" {
+  with_server(() => {
+    crew = open_quarry()
+    crew.teach_yields()
+    _ = crew.crush(soft, [(aggregate, 4000), (dust, 4000)], 2000)
+    for pile in [oversize, aggregate, dust] {
+      expect manager().patch("/piles/{pile}", `{"capacity_kg":30000}`).status() == 204
+    }
+
+    _ = add_order(aggregate, 50_000, "concrete")
+    _ = add_order(aggregate, 4000)
+    _ = add_order(dust, 20_000)
+
+    plan = manager().get("/plan")
+    for at in 0..plan.int_at("steps.size") {
+      (kind, step) = (plan.text_at("steps.{at}.do"), plan.json_at("steps.{at}"))
+      body = step.replace(`"do":"` + kind + `",`, "")
+      _ = added(
+        if kind == "run" {
+          crew.operator.post("/runs", body)
+        } else {
+          crew.scale_house.post("/sales", body)
+        }
+      )
+      weights = pile_weights()
+      expect [oversize, aggregate, dust].all(pile => weights[pile - 1] <= 30_000)
+    }
+
+    expect open_order_count() == 0
+    expect pile_weights() == List.filled_by(4, at => plan.int_at("piles.{at}.end_kg"))
   })
 }

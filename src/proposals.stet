@@ -1,20 +1,26 @@
 // What the service works out for the manager. Nothing here is saved.
 import json { Json }
 import sql { Row }
+import time
 import server/db { Tx }
 import server/http
 import server/verbs { Verbs }
 import ./access { Manager }
-import ./api { Items, ProductKg }
+import ./api { Items, Monday, ProductKg }
 import ./history
 import ./ledger
 import ./orders { StoredOrder }
+import ./plan_reply { PlanReply }
 import ./quarry/margins { Making, Margin, Verdict }
+import ./quarry/planner
 import ./quarry/works { Order, Setting, Works }
 import ./quarry/yard { Money, Price, Stone }
 import ./quarry/yields
 
-pub fn add_routes(edit router: http.Router<Text>) { router.read("GET /margins", list_margins) }
+pub fn add_routes(edit router: http.Router<Text>) {
+  router.read("GET /margins", list_margins)
+  router.read("GET /plan", show_plan)
+}
 
 data StoredSetting is Row { id: Int, setting: Setting }
 data StoredPrice is Row { id: Int, price_per_tonne: Price }
@@ -91,4 +97,22 @@ fn list_margins(_: Manager, request: http.Request) -> Items<ShownMargin> {
   (known, open) = db.snapshot(tx => (load_works(edit tx), open_orders(edit tx)))
   found = request.compute(() => margins.of(known, open.map(order => left_of(order))))
   Items { items: found.map(margin => show_margin(margin)) }
+}
+
+// ## The plan
+
+type Hours = Int where 0 <= it <= 168
+
+// `hours` is how long the crusher can run.
+data PlanQuery is http.Query { week: Monday? = none, hours: Hours = 40 }
+
+fn show_plan(_: Manager, request: http.Request, query: PlanQuery) -> PlanReply {
+  week: time.Date = query.week else next_monday()
+  (known, open) = db.snapshot(tx => (load_works(edit tx), open_orders(edit tx)))
+  due = open.filter(order => order.week <= week).map(order => left_of(order))
+  request.compute(() => plan_reply.of(planner.propose(known, due, 1h * query.hours), week, due))
+}
+
+fn next_monday() -> Monday {
+  time.date(Clock.now()).monday().plus_days(7) else panic("the clock is before the year 9999")
 }

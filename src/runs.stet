@@ -7,7 +7,7 @@ import server/http { Created, SignedIn }
 import server/row
 import server/verbs { Verbs }
 import ./access { Operator }
-import ./api { Added, Kg, KgOrZero, Paging }
+import ./api { Added, Kg, KgOrZero, Paging, PileKg }
 import ./ledger { Movement }
 import ./quarry/balance { Balance }
 import ./quarry/yard { Refusal, Source }
@@ -17,15 +17,13 @@ pub fn add_routes(edit router: http.Router<Text>) {
   router.change("POST /runs", record_run)
 }
 
-data Output is Json { pile_id: Int, kg: KgOrZero }
-
 data ShownRun is Json, Row {
   id: Int,
   setting_id: Int,
   face_id: Int?,
   from_pile_id: Int?,
   fed_kg: Int,
-  outputs: json.AsText<List<Output>>,
+  outputs: json.AsText<List<PileKg>>,
   waste_kg: Int,
   recorded_at: Moment,
 }
@@ -40,6 +38,8 @@ fn list_runs(_: SignedIn<Text>, paging: Paging) -> Page<ShownRun> {
     """
   db.page<ShownRun>(rows, "id desc", paging.page())
 }
+
+data Output is Json { pile_id: Int, kg: KgOrZero }
 
 data NewRun is Json {
   setting_id: Int,

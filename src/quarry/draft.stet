@@ -39,7 +39,8 @@ fn Draft.load_toward(edit self, edit target: LoadTarget) {
     stock = @schedule.yard.piles[target.pile].stock
     if target.kg == 0 or stock.kg == 0 or @is_too_long() { return }
     if @orders[at].stone != target.wanted or @orders[at].kg == 0 { continue }
-    if target.wanted.quality is some(quality) and not @schedule.yard.are_approved(stock.faces, quality) {
+    if target.wanted.quality is some(quality)
+        and not @schedule.yard.are_approved(stock.faces, quality) {
       return
     }
 
@@ -50,7 +51,12 @@ fn Draft.load_toward(edit self, edit target: LoadTarget) {
   }
 }
 
-fn Draft.run_toward(edit self, works: Works, edit target: RunTarget, edit shares: Map<Outlet, Shares>) {
+fn Draft.run_toward(
+  edit self,
+  works: Works,
+  edit target: RunTarget,
+  edit shares: Map<Outlet, Shares>,
+) {
   choice = target.choice
   rate = works.settings[choice.setting].tonnes_per_hour
   time_allows = @time_left.micros() * rate / 1h.micros()
@@ -58,7 +64,10 @@ fn Draft.run_toward(edit self, works: Works, edit target: RunTarget, edit shares
   if tonnes == 0 or @is_too_long() { return }
 
   var out_kg = Map<Int, Size>()
-  if choice.source is :pile(id) and choice.returned_kg > 0 { out_kg[id] = choice.returned_kg * tonnes }
+  if choice.source is :pile(id) and choice.returned_kg > 0 {
+    out_kg[id] = choice.returned_kg * tonnes
+  }
+
   for (outlet, kg) in choice.outputs {
     spread(@schedule.yard, kg * tonnes, edit shares[outlet], edit out_kg)
   }

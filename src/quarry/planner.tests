@@ -1,7 +1,6 @@
 import ./samples {
   aggregate, chips, dust, empty_pile, hard, order_for, sample_works, soft, stock, tally, tonne,
 }
-import ./schedule { Step }
 import ./yard { Source, oversize }
 
 fn Plan.tonnes_from(self, source: Source) -> Int {

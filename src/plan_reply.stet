@@ -1,0 +1,100 @@
+// A plan, as it's sent.
+import json { Json }
+import time { Date }
+import ./api { PileKg }
+import ./quarry/balance { kg_per_tonne }
+import ./quarry/planner { Plan }
+import ./quarry/schedule { Run, Step }
+import ./quarry/works { Order }
+import ./quarry/yard { Money, Source }
+
+// A run and a load have the fields that recording them takes.
+data ShownRun {
+  setting_id: Int,
+  face_id: Int?,
+  from_pile_id: Int?,
+  fed_kg: Int,
+  outputs: List<PileKg>,
+  waste_kg: Int,
+}
+
+data ShownLoad { order_id: Int, pile_id: Int, kg: Int }
+type ShownStep = run(ShownRun) | load(ShownLoad)
+ShownStep is Json { tag = :member("do") }
+
+data ShownOrder { order_id: Int, planned_kg: Int, short_kg: Int }
+
+// A pile `is_full` if it has no room for another tonne.
+data ShownPile { pile_id: Int, start_kg: Int, end_kg: Int, is_full: Bool }
+
+// `runs` has the week's total for each source and setting, and `steps` has the order of work.
+pub data PlanReply is Json {
+  week: Date,
+  cost: Money,
+  spare_minutes: Int,
+  is_cut_short: Bool,
+  runs: List<ShownRun>,
+  orders: List<ShownOrder>,
+  piles: List<ShownPile>,
+  steps: List<ShownStep>,
+}
+
+// `orders` are those that the plan was made for.
+pub fn of(plan: Plan, week: Date, orders: [Order]) -> PlanReply {
+  planned = plan.draft.schedule
+  short_kg = Map.of(plan.draft.orders, order => (order.id, order.kg))
+  PlanReply {
+    week,
+    cost: plan.draft.cost,
+    spare_minutes: plan.draft.time_left.seconds() / 60,
+    is_cut_short: plan.is_cut_short,
+    runs: totals(planned.steps).map(run => show_run(run)),
+    orders: orders.map(order => ShownOrder {
+      order_id: order.id,
+      planned_kg: order.kg - short_kg[order.id],
+      short_kg: short_kg[order.id],
+    }),
+    piles: planned.yard.piles.map((id, pile) => ShownPile {
+      pile_id: id,
+      start_kg: planned.start.piles[id].stock.kg,
+      end_kg: pile.stock.kg,
+      is_full: pile.room_kg() < kg_per_tonne,
+    }),
+    steps: planned.steps.map(step => show_step(step)),
+  }
+}
+
+fn totals(steps: [Step]) -> List<Run> {
+  var runs = Map<(Source, Int), Run>()
+  for step in steps {
+    :run(run) = step else continue
+    key = (run.source, run.setting)
+    if edit runs.get(key) is some(total) {
+      total.weights = total.weights.plus(run.weights)
+    } else {
+      runs[key] = run
+    }
+  }
+
+  runs.values()
+}
+
+fn show_run(run: Run) -> ShownRun {
+  ShownRun {
+    setting_id: run.setting,
+    face_id: if run.source is :face(id) { id } else { none },
+    from_pile_id: if run.source is :pile(id) { id } else { none },
+    fed_kg: run.weights.fed_kg,
+    outputs: run.weights.out_kg.keys()
+      .sorted()
+      .map(pile_id => PileKg { pile_id, kg: run.weights.kg_of(pile_id) }),
+    waste_kg: run.weights.waste_kg,
+  }
+}
+
+fn show_step(step: Step) -> ShownStep {
+  match step {
+    :run(run) => :run(show_run(run))
+    :load(load) => :load(ShownLoad { order_id: load.order, pile_id: load.pile, kg: load.kg })
+  }
+}
