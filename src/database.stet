@@ -140,5 +140,33 @@ pub Migrations is db.Schema {
       "customer_order",
       "sold_kg = (select coalesce(sum(sale.kg), 0) from sale where order_id = customer_order.id)",
     ),
+    db.step(
+      "add_cancelling",
+      """
+        alter table run add is_cancelled boolean not null default false;
+        alter table sale add is_cancelled boolean not null default false;
+        alter table movement add is_cancelled boolean not null default false
+        """,
+    ),
+    db_rules.drop("pile_adds_up"),
+    db_rules.always(
+      "pile_is_its_movements",
+      "pile",
+      """
+        kg = (
+          select coalesce(sum(change_kg), 0) from movement
+          where pile_id = pile.id and not is_cancelled)
+        """,
+    ),
+    db_rules.drop("order_adds_up"),
+    db_rules.always(
+      "order_is_its_sales",
+      "customer_order",
+      """
+        sold_kg = (
+          select coalesce(sum(sale.kg), 0) from sale
+          where order_id = customer_order.id and not is_cancelled)
+        """,
+    ),
   ]
 }

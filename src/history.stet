@@ -8,7 +8,8 @@ data Group is Row { setting_id: Int, is_recrush: Bool, face_ids: List<Int> }
 data Fed is Row { group: Group, runs: Size, fed_kg: Size, waste_kg: Size }
 data Made is Row { group: Group, product_id: Int, kg: Size }
 
-pub fn tallies(edit tx: Tx, runs: sql.Rows<Runs>) -> List<Tally> {
+pub fn tallies(edit tx: Tx, recorded: sql.Rows<Runs>) -> List<Tally> {
+  runs = recorded.where("not is_cancelled")
   fed = tx.all<Fed>("""
     select setting_id, from_pile_id is not null as is_recrush, face_ids, count(*) as runs,
       sum(fed_kg)::bigint as fed_kg, sum(waste_kg)::bigint as waste_kg

@@ -49,12 +49,48 @@ pub data Movement is Row {
 
 pub fn save(edit tx: Tx, books: Books, after: Yard, movements: [Movement]) {
   _ = tx.insert_all(books.movements, movements)
+  save_stocks(edit tx, books, after)
+}
+
+fn save_stocks(edit tx: Tx, books: Books, after: Yard) {
   for id, pile in after.piles {
     tx.must_change("""
       update {books.piles} set kg = {pile.stock.kg}, face_ids = {pile.stock.faces.keys().sorted()}::int8[]
       where id = {id}
       """)
   }
+}
+
+data StoredMovement is Row { id: Int, movement: Movement }
+
+// Takes back the movements of one run or sale, which `entry` picks out.
+pub fn cancel(edit tx: Tx, books: Books, entry: sql.Fragment<Movement>) {
+  // What was taken is put back first, since a run may have tipped on the pile that fed it.
+  moved = tx.all<StoredMovement>("select * from {books.movements} where {entry} order by change_kg")
+  last_id = moved.map(stored => stored.id).max() else return
+  pile_ids = moved.map(stored => stored.movement.pile_id)
+
+  // A count has already put the mistake right, and a later run has passed it on to other piles.
+  later = tx.one<Int>("""
+    select id from {books.movements}
+    where pile_id = any({pile_ids}) and id > {last_id} and kind in ('count', 'feed')
+      and not is_cancelled
+    limit 1
+    """)
+  if later is not none {
+    fail error.conflict("A pile has been counted or crushed again since then.", code: "settled")
+  }
+
+  var site = yard_with(edit tx, pile_ids)
+  for stored in moved {
+    movement = stored.movement
+    site.undo(movement.pile_id, movement.change_kg, movement.face_ids) catch why {
+      fail refuse(why)
+    }
+  }
+
+  tx.execute("update {books.movements} set is_cancelled = true where {entry}")
+  save_stocks(edit tx, books, site)
 }
 
 pub fn refuse(refusal: Refusal) -> error.Error {

@@ -430,6 +430,61 @@ test "yields are learned for each pass, and follow the geologist's classificatio
   })
 }
 
+// ## Mistakes
+
+test "a cancelled run counts for nothing, but its face stays on the pile" {
+  with_server(() => {
+    crew = open_quarry()
+    _ = crew.crush(hard, [(aggregate, 500)])
+    mistake = added(crew.crush(soft, [(aggregate, 9000), (dust, 100)]))
+    for _ in 0..2 {
+      expect crew.operator.post("/runs/{mistake}/cancel", "").status() == 204
+    }
+
+    expect pile_weights() == [0, 500, 0, 0] and pile_field(aggregate, "approved_for") == "[]"
+    expect manager().get("/production").int_at("quarried_kg") == 500
+    expect manager().get("/yields").int_at("items.size") == 1
+    expect manager().get("/runs").json_at("items.0.is_cancelled") == "true"
+    expect crew.operator.post("/runs/9/cancel", "").status() == 404
+  })
+}
+
+test "a run can't be cancelled once its stone has been sold, counted or crushed again" {
+  with_server(() => {
+    crew = open_quarry()
+    (sold, counted) =
+      (added(crew.crush(hard, [(chips, 50)])), added(crew.crush(hard, [(dust, 50)])))
+    fed = added(crew.crush(hard, [(oversize, 50)]))
+    _ = added(crew.sell(chips, 1))
+    _ = count(dust, 50, [])
+    again = added(crew.recrush([(oversize, 45), (aggregate, 5)]))
+    expect crew.operator.post("/runs/{sold}/cancel", "").contains("not_enough_stone")
+    expect crew.operator.post("/runs/{counted}/cancel", "").contains("settled")
+    expect crew.operator.post("/runs/{fed}/cancel", "").contains("settled")
+    expect pile_weights() == [45, 5, 49, 50]
+
+    for id in [again, fed] {
+      expect crew.operator.post("/runs/{id}/cancel", "").status() == 204
+    }
+
+    expect pile_weights() == [0, 0, 49, 50]
+  })
+}
+
+test "a cancelled sale reopens its order, and brings back the faces of the pile that it emptied" {
+  with_server(() => {
+    crew = open_quarry()
+    _ = crew.crush(soft, [(aggregate, 100)])
+    sale = added(crew.sell(aggregate, 100, add_order(aggregate, 100)))
+    _ = crew.crush(hard, [(aggregate, 30)])
+    expect pile_field(aggregate, "approved_for") == `["concrete"]` and open_order_count() == 0
+
+    statuses = tasks.map_index(2, _ => crew.scale_house.post("/sales/{sale}/cancel", "").status())
+    expect statuses == [204, 204] and pile_field(aggregate, "kg") == "130"
+    expect pile_field(aggregate, "approved_for") == "[]" and open_order_count() == 1
+  })
+}
+
 // ## Proposals
 
 test "the manager sees which open orders only pay if their dust and chips are sold" {

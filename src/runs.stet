@@ -15,6 +15,7 @@ import ./quarry/yard { Refusal, Source }
 pub fn add_routes(edit router: http.Router<Text>) {
   router.read("GET /runs", list_runs)
   router.change("POST /runs", record_run)
+  router.change("POST /runs/:id/cancel", cancel_run)
 }
 
 data ShownRun is Json, Row {
@@ -26,6 +27,7 @@ data ShownRun is Json, Row {
   outputs: json.AsText<List<PileKg>>,
   waste_kg: Int,
   recorded_at: Moment,
+  is_cancelled: Bool,
 }
 
 fn list_runs(_: SignedIn<Text>, paging: Paging) -> Page<ShownRun> {
@@ -98,4 +100,12 @@ fn record_run(operator: Operator, edit tx: Tx, new: NewRun) -> Created<Added> {
 
   ledger.save(edit tx, access.books_for_runs(operator), site, movements)
   Created(run)
+}
+
+// A cancelled run stays in the list, but no longer counts toward piles, yields or production.
+fn cancel_run(operator: Operator, edit tx: Tx, id: Int) {
+  runs = access.runs_to_record(operator)
+  if error.found(tx.one<Bool>("select is_cancelled from {runs} where id = {id}")) { return }
+  tx.must_change("update {runs} set is_cancelled = true where id = {id}")
+  ledger.cancel(edit tx, access.books_for_runs(operator), "run_id = {id}")
 }

@@ -15,9 +15,17 @@ import ./quarry/yard { Refusal, Stone }
 pub fn add_routes(edit router: http.Router<Text>) {
   router.read("GET /sales", list_sales)
   router.change("POST /sales", record_sale)
+  router.change("POST /sales/:id/cancel", cancel_sale)
 }
 
-data ShownSale is Json, Row { id: Int, pile_id: Int, order_id: Int?, kg: Int, recorded_at: Moment }
+data ShownSale is Json, Row {
+  id: Int,
+  pile_id: Int,
+  order_id: Int?,
+  kg: Int,
+  recorded_at: Moment,
+  is_cancelled: Bool,
+}
 
 fn list_sales(_: SignedIn<Text>, paging: Paging) -> Page<ShownSale> {
   db.page<ShownSale>(access.sales(), "id desc", paging.page())
@@ -67,4 +75,19 @@ fn record_sale(clerk: ScaleHouse, edit tx: Tx, new: NewSale) -> Created<Added> {
 
   ledger.save(edit tx, access.books_for_sales(clerk), site, [movement])
   Created(sale)
+}
+
+// The stone goes back on its pile, and its order is owed it again.
+fn cancel_sale(clerk: ScaleHouse, edit tx: Tx, id: Int) {
+  sales = access.sales_to_record(clerk)
+  sale = error.found(tx.find<ShownSale>(sales, id))
+  if sale.is_cancelled { return }
+  tx.must_change("update {sales} set is_cancelled = true where id = {id}")
+  if sale.order_id is some(order_id) {
+    tx.must_change(
+      "update {access.orders_to_fill(clerk)} set sold_kg = sold_kg - {sale.kg} where id = {order_id}"
+    )
+  }
+
+  ledger.cancel(edit tx, access.books_for_sales(clerk), "sale_id = {id}")
 }

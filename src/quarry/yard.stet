@@ -198,3 +198,19 @@ pub fn Yard.count(edit self, pile: Int, kg: Size, faces: Set<Int>) {
   if kg > found.stock.kg and faces.is_empty() { fail Refusal.unknown_origin }
   found.stock = Stock { kg, faces: if kg == 0 { Set() } else { found.stock.faces.union(faces) } }
 }
+
+// Takes back a change that was recorded by mistake. `faces` are those of the stone that moved. The
+// books were wrong, so even a pile that this leaves empty isn't trusted to be clean.
+pub fn Yard.undo(edit self, pile: Int, change_kg: Int, faces: Set<Int>) {
+  require not faces.is_empty()
+  claim if succeeds { @kg_on(pile) == (old self).kg_on(pile) - change_kg }
+  claim every face: Int {
+    if succeeds {
+      @has_stone_from(pile, face) == ((old self).has_stone_from(pile, face) or faces.has(face))
+    }
+  }
+
+  edit found = @piles.get(pile) else fail Refusal.no_such_pile
+  if change_kg > found.stock.kg { fail Refusal.not_enough_stone }
+  found.stock = Stock { kg: found.stock.kg - change_kg, faces: found.stock.faces.union(faces) }
+}
