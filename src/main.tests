@@ -4,7 +4,9 @@ import json
 import keys { FakeKeys }
 import sql
 import tasks
+import server/access_test { Customer }
 import server/db { Schema }
+import server/request_search
 import server/scenarios { Reply, TestClient, anonymous, as_user, day, kill, start, wait }
 import server/test_db
 import ./api { PileKg }
@@ -566,4 +568,52 @@ test "a plan's steps can be recorded as they stand, and no pile overflows on the
     expect open_order_count() == 0
     expect pile_weights() == List.filled_by(4, at => plan.int_at("piles.{at}.end_kg"))
   })
+}
+
+// ## Every route
+
+// Everyone works for the one quarry, so each "customer" is just another crew with some records.
+fn set_up_crew(name: Str) -> Customer {
+  crew = Crew {
+    geologist: hire("geologist"),
+    operator: hire("operator"),
+    scale_house: hire("scale_house"),
+  }
+
+  boss = hire("manager")
+  face = add_face(name, 4)
+  crew.classify(face, "hard", ["concrete"])
+  _ = added(post_setting(name))
+  product = add_product(name, 15)
+  (coarse, fine) = (add_pile("{name}'s oversize", oversize), add_pile(name, product))
+  _ = count(fine, 2, [face])
+  _ = added(crew.crush(face, [(coarse, 2), (fine, 2)], 1))
+  _ = added(crew.operator.post("/runs", run_body("from_pile_id", coarse, [(fine, 1)], 0)))
+  _ = added(crew.sell(fine, 1, add_order(product, 3000, "concrete")))
+
+  records = "/faces /products /settings /piles /orders /runs /sales /production /yields"
+  Customer {
+    people: [boss, crew.geologist, crew.operator, crew.scale_house],
+    refused: [
+      (boss, "POST PUT /faces/:id/classification"),
+      (boss, "POST /runs/*"),
+      (boss, "POST /sales/*"),
+      (crew.geologist, "POST PUT PATCH /* except /faces/:id/classification"),
+      (crew.operator, "POST PUT PATCH /* except /runs/*"),
+      (crew.scale_house, "POST PUT PATCH /* except /sales/*"),
+      (crew.geologist, "GET /* except /healthz {records}"),
+      (crew.operator, "GET /* except /healthz {records}"),
+      (crew.scale_house, "GET /* except /healthz {records}"),
+    ],
+  }
+}
+
+test "each role is refused the routes of the others" {
+  set_time_limit(5m)
+  access_test.run(with_server, set_up_crew, [:shared("/*")])
+}
+
+test "no run of requests breaks a rule or gets a 500" (seed: request_search.Seed) {
+  set_time_limit(5m)
+  request_search.run(with_server, seed, set_up_crew)
 }
