@@ -1,0 +1,33 @@
+#!/usr/bin/env python3
+"""Runs and sales race on the same piles. After a restart, every kilogram is accounted for."""
+import sys
+from concurrent.futures import ThreadPoolExecutor
+
+sys.dont_write_bytecode = True
+from service import add, call, hire, ok, record_run, running
+
+with running():
+    operator, scale_house = hire("operator"), hire("scale_house")
+    face = add("/faces", name="North", cost_per_tonne=4)
+    setting = add("/settings", name="20 mm", tonnes_per_hour=100, cost_per_tonne=1)
+    product = add("/products", name="chips", price_per_tonne=10)
+    oversize = add("/piles", name="oversize", product_id=1, capacity_kg=10**6)
+    chips = add("/piles", name="chips", product_id=product, capacity_kg=10**6)
+    order = add("/orders", customer="Ann", product_id=product, kg=5000, price_per_tonne=9, week="2027-03-08")
+    record_run(operator, {chips: 6000}, 0, face_id=face, setting_id=setting)
+
+    def act(turn):
+        if turn % 2 == 0:
+            return record_run(operator, {oversize: 30, chips: 60}, 10, face_id=face, setting_id=setting)
+        status, reply = call("POST", "/sales", {"pile_id": chips, "kg": 100, "order_id": order}, scale_house)
+        assert status in (201, 409), (status, reply)
+        return status
+
+    with ThreadPoolExecutor(16) as pool:
+        sales = list(pool.map(act, range(400)))[1::2]
+    assert sales.count(201) == 50
+
+with running():
+    assert [pile["kg"] for pile in ok("GET", "/piles")["items"]] == [6000, 6000 + 12_000 - 5000]
+    assert ok("GET", "/production")["quarried_kg"] == 26_000
+    assert ok("GET", "/orders")["items"][0]["sold_kg"] == 5000

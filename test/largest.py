@@ -1,0 +1,78 @@
+#!/usr/bin/env python3
+"""Plans and costs a quarry that's at every quota, with twenty kinds of rock.
+
+ROCKS=200 gives each face a rock of its own, which takes minutes to record.
+"""
+import os, random, sys, time
+
+sys.dont_write_bytecode = True
+from service import add, hire, ok, record_run, running
+
+ROCKS = int(os.environ.get("ROCKS", 20))
+QUALITIES = ["concrete", "rail", "asphalt", "lime", "armour"]
+draw = random.Random(1)
+
+
+def timed(path):
+    began = time.monotonic()
+    reply = ok("GET", path)
+    print(f"{path}: {time.monotonic() - began:.2f} s")
+    return reply
+
+
+with running() as server:
+    operator, geologist = hire("operator"), hire("geologist")
+    products = [1] + [add("/products", name=f"{n} mm", price_per_tonne=draw.randint(1, 20)) for n in range(29)]
+    settings = [
+        add("/settings", name=f"gap {n}", tonnes_per_hour=draw.randint(200, 900), cost_per_tonne=draw.randint(1, 4))
+        for n in range(30)
+    ]
+    faces = [add("/faces", name=f"face {n}", cost_per_tonne=draw.randint(200, 900) / 100) for n in range(200)]
+    for n, face in enumerate(faces):
+        found = {"rock": f"rock-{n % ROCKS}", "qualities": draw.sample(QUALITIES, draw.randint(0, 4))}
+        ok("PUT", f"/faces/{face}/classification", found, geologist)
+
+    # The first pile of each product takes anything, and has that product's id.
+    capacity = {}
+    for n in range(100):
+        kg, kept_for = draw.randint(200, 3000) * 1000, draw.sample(QUALITIES, 1) if n >= 30 else []
+        capacity[add("/piles", name=f"pile {n}", product_id=products[n % 30], capacity_kg=kg, kept_for=kept_for)] = kg
+
+    def outputs():
+        return {pile: draw.randint(100, 900) for pile in draw.sample(products[1:], 6)}
+
+    for setting in settings:
+        for face in faces[:ROCKS]:
+            record_run(operator, {1: 900, **outputs()}, 100, face_id=face, setting_id=setting)
+        record_run(operator, {1: 300, **outputs()}, 50, from_pile_id=1, setting_id=setting)
+
+    for n in range(1000):
+        add(
+            "/orders",
+            customer=f"customer {n}",
+            product_id=draw.choice(products),
+            quality=draw.choice(QUALITIES + [None] * 5),
+            kg=draw.randint(1000, 100_000),
+            price_per_tonne=draw.randint(5, 90),
+            week="2027-03-08",
+        )
+
+    assert timed("/yields")["items"] and timed("/production")["quarried_kg"]
+    assert len(timed("/margins")["items"]) == 1000
+    for hours in (40, 168):
+        plan = timed(f"/plan?week=2027-03-08&hours={hours}")
+        held = {pile["pile_id"]: pile["start_kg"] for pile in plan["piles"]}
+        for step in plan["steps"]:
+            taken_from = step.get("pile_id") or step.get("from_pile_id")
+            if taken_from:
+                held[taken_from] -= step.get("kg") or step["fed_kg"]
+                assert held[taken_from] >= 0
+            for output in step.get("outputs", []):
+                held[output["pile_id"]] += output["kg"]
+                assert held[output["pile_id"]] <= capacity[output["pile_id"]]
+
+        planned, short = (sum(order[field] for order in plan["orders"]) for field in ("planned_kg", "short_kg"))
+        print(f"  {len(plan['steps'])} steps, {planned} kg planned, {short} short, cut short: {plan['is_cut_short']}")
+        assert planned > 10_000_000
+
+    print(*(line for line in open(f"/proc/{server.pid}/status") if "VmHWM" in line))
