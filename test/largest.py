@@ -1,7 +1,7 @@
 #!/usr/bin/env python3
 """Plans and costs a quarry that's at every quota, with twenty kinds of rock.
 
-ROCKS=200 gives each face a rock of its own, which takes minutes to record.
+ROCKS=200 gives each face a rock of its own, which takes about a minute.
 """
 import os, random, sys, time
 
@@ -69,7 +69,10 @@ with running() as server:
                 assert held[taken_from] >= 0
             for output in step.get("outputs", []):
                 held[output["pile_id"]] += output["kg"]
-                assert held[output["pile_id"]] <= capacity[output["pile_id"]]
+                if output["pile_id"] == taken_from:  # It may have begun too full, and be on its way down.
+                    assert output["kg"] <= step["fed_kg"]
+                else:
+                    assert held[output["pile_id"]] <= capacity[output["pile_id"]]
 
         planned, short = (sum(order[field] for order in plan["orders"]) for field in ("planned_kg", "short_kg"))
         print(f"  {len(plan['steps'])} steps, {planned} kg planned, {short} short, cut short: {plan['is_cut_short']}")

@@ -31,28 +31,57 @@ pub data Making {
 pub data Margin { order: Int, verdict: Verdict, revenue: Money, making: Making? }
 
 pub fn of(works: Works, orders: [Order]) -> List<Margin> {
-  recipes = all_recipes(works)
-  orders.map(order => margin_of(works, recipes, order))
+  var by_product = Map<Int, List<Recipe>>()
+  for product, _ in works.prices { by_product[product] = [] }
+  for face, _ in works.yard.faces {
+    recipes = recipes_at(works, face)
+    for product, _ in works.prices {
+      if cheapest_for(product, recipes) is some(at) { by_product[product].push(recipes[at]) }
+    }
+  }
+
+  orders.map(order => margin_of(works, by_product[order.stone.product], order))
 }
 
-fn all_recipes(works: Works) -> List<Recipe> {
+fn recipes_at(works: Works, face: Int) -> List<Recipe> {
+  if not works.yard.faces[face].is_open { return [] }
+  rock = works.yard.faces[face].rock else return []
+
   var recipes = List<Recipe>()
-  for face, found in works.yard.faces {
-    if not found.is_open { continue }
-    rock = found.rock else continue
-    for setting, _ in works.settings {
-      fresh = works.yields.fresh(rock, setting) else continue
-      once = Batch { fresh_tonnes: 1, recrushed_tonnes: 0, made: fresh }
-      recipes.push(priced(works, Method { face, setting, recrush_setting: none }, once))
-      for recrush_setting, _ in works.settings {
-        again = works.yields.again(rock, recrush_setting) else continue
-        batch = yields.closed_circuit(fresh, again) else continue
-        recipes.push(priced(works, Method { face, setting, recrush_setting }, batch))
-      }
+  for setting, _ in works.settings {
+    fresh = works.yields.fresh(rock, setting) else continue
+    once = Batch { fresh_tonnes: 1, recrushed_tonnes: 0, made: fresh }
+    recipes.push(priced(works, Method { face, setting, recrush_setting: none }, once))
+    for recrush_setting, _ in works.settings {
+      again = works.yields.again(rock, recrush_setting) else continue
+      batch = yields.closed_circuit(fresh, again) else continue
+      recipes.push(priced(works, Method { face, setting, recrush_setting }, batch))
     }
   }
 
   recipes
+}
+
+// Which recipe costs least for each kilogram of the product. Of two that cost the same, it's the
+// one whose products are worth more.
+fn cheapest_for(product: Int, recipes: [Recipe]) -> Size? {
+  var best: Size? = none
+  for at, recipe in recipes {
+    kg = recipe.batch.made.kg_of(product)
+    if kg == 0 { continue }
+    if best is some(other_at) {
+      other = recipes[other_at]
+      other_kg = other.batch.made.kg_of(product)
+      if (other.cost * kg, -other.worth * kg)
+          <= (recipe.cost * other_kg, -recipe.worth * other_kg) {
+        continue
+      }
+    }
+
+    best = at
+  }
+
+  best
 }
 
 fn priced(works: Works, method: Method, take batch: Batch) -> Recipe {
@@ -69,20 +98,16 @@ fn scaled(amount: Int, numerator: Int, denominator: Int, rounding: Round) -> Int
   amount.mul_div(numerator, denominator, rounding) else panic("weights and prices have limits")
 }
 
-// Costs are rounded up and takings down, so rounding never makes an order look profitable.
+// `recipes` has each face's cheapest for the order's product. Costs are rounded up and takings
+// down, so rounding never makes an order look profitable.
 fn margin_of(works: Works, recipes: [Recipe], order: Order) -> Margin {
   product = order.stone.product
   price = works.prices[product].units
-  var faces = Set.of(works.yard.faces.keys())
-  if order.stone.quality is some(quality) {
-    faces.retain(face => works.yard.faces[face].qualities.has(quality))
-  }
-
   var costings = List<Costing>()
   for at, recipe in recipes {
-    if not faces.has(recipe.method.face) { continue }
+    qualities = works.yard.faces[recipe.method.face].qualities
+    if order.stone.quality is some(quality) and not qualities.has(quality) { continue }
     made_kg = recipe.batch.made.kg_of(product)
-    if made_kg == 0 { continue }
     others_worth = recipe.worth - price * made_kg
     costings.push(Costing {
       recipe: at,

@@ -52,3 +52,19 @@ test "oversize that can't be crushed again is a by-product" {
   expect making.method.recrush_setting is none and making.byproducts[0] == (oversize, 50_000)
   expect making.cost == 1250 and making.byproduct_value == 1612.50
 }
+
+test "the largest order at the highest costs and the poorest yields can be costed" {
+  var site = sample_works()
+  site.yard.faces[hard].cost_per_tonne = 10_000
+  site.settings[1].cost_per_tonne = 10_000
+  site.prices[dust] = 10_000
+  site.yields = yields.learn(
+    [
+      samples.tally([hard], 1, false, samples.tonne(1, 0, 0, 999)),
+      samples.tally([hard], 1, true, samples.tonne(0, 1, 0, 999)),
+    ],
+    site.yard.faces,
+  )
+  margin = of(site, [order_for(1, aggregate, 1_000_000_000)])[0]
+  expect margin.verdict == :unprofitable and margin.making?.quarried_kg == 1_000_000_000_000_000
+}

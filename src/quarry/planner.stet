@@ -6,10 +6,11 @@ import ./schedule { Schedule }
 import ./simplex { Effort }
 import ./targets { Targets }
 import ./works { Order, Works }
+import ./yard { Yard }
 import ./yields
 
 // A few seconds' worth.
-const max_effort = 2_000_000_000
+const max_effort = 5_000_000_000
 
 // It `is_cut_short` if the search or the steps reached their limit, so more might be possible.
 pub data Plan { draft: Draft, is_cut_short: Bool }
@@ -100,33 +101,31 @@ fn Pass.serves(self, order: Order) -> Bool { @only_for is none or order.stone.qu
 // Oversize that may be a mix of rocks has only an average yield. So if some of those rocks turn out
 // not to be needed, this solves again without them.
 fn targets_under(
-  policy: Policy,
+  take policy: Policy,
   works: Works,
   draft: Draft,
   orders: [Order],
   edit effort: Effort,
 ) -> Targets {
   site = draft.schedule.yard
-  found = targets.solve(
-    works,
-    site,
-    choices.under(policy, works, site),
-    orders,
-    draft.time_left,
-    edit effort,
-  )
+  loop {
+    allowed = choices.under(policy, works, site)
+    found = targets.solve(works, site, allowed, orders, draft.time_left, edit effort)
+    used = faces_crushed(site, found)
+    has_mix = found.runs.any(run => yields.common_rock(site.faces, run.choice.faces) is none)
+    if not has_mix or used == policy.faces or effort.is_spent() { return found }
+    policy.faces = used
+  }
+}
 
-  var used = Set<Int>(), has_mix = false
+fn faces_crushed(site: Yard, found: Targets) -> Set<Int> {
+  var faces = Set<Int>()
   for run in found.runs {
     match run.choice.source {
-      :face(id) => used.add(id)
-      :pile(id) => {
-        used.add_all(site.piles[id].stock.faces)
-        if yields.common_rock(site.faces, run.choice.faces) is none { has_mix = true }
-      }
+      :face(id) => faces.add(id)
+      :pile(id) => faces.add_all(site.piles[id].stock.faces)
     }
   }
 
-  if not has_mix or used == policy.faces or effort.is_spent() { return found }
-  targets_under(Policy { ..policy, faces: used }, works, draft, orders, edit effort)
+  faces
 }
