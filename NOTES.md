@@ -8,6 +8,9 @@
   plan fills it until the manager closes it.
 - **Does a real run that overfills a pile get recorded?** It does, since it has happened. Only
   plans are held to a pile's space.
+- **Does it matter which day an order is collected?** An order names only its week. A plan assumes
+  that the lorries come when its steps say, and its piles are only safe if the steps are followed in
+  order.
 
 ## What must always hold
 1. The kilograms fed to the crusher equal the products and waste that come out.
@@ -18,3 +21,32 @@
 5. A pile holds what was put on it less what was taken, and nobody takes stone that isn't there.
 6. An order is never shown as profitable by itself if it needs its by-products sold to pay.
 7. Only the geologist approves a face, and each other role only records its own work.
+
+## Other rules
+- A pile that holds any stone from an unapproved face serves no order for that quality until it's
+  emptied. A manager can also clear it by counting it as 0, and then counting it again with its
+  true faces.
+- `kept_for` binds plans only. An operator can still record what was really tipped there.
+- Only oversize can be crushed again. It can be sold too.
+- A sale can't exceed what's left of its order. Record the rest as a sale with no order.
+- A run or a sale is dated when it's recorded. Days and weeks are in UTC.
+- A count isn't production, and teaches no yield.
+- A run or a sale can't be cancelled once one of its piles has been counted or crushed again, and a
+  run can't once too little of its stone is left. Cancelling never takes a face off a pile.
+- A yield is the average of all its runs by weight, to a kilogram in the tonne. It goes by each
+  face's present rock. A combination that has never been run is never planned or costed.
+- Oversize of mixed rocks, or of a rock that hasn't been crushed again yet, is taken to give the
+  setting's average for oversize.
+- A plan starts from the piles as they are now, and covers each open order up to its week, including
+  overdue ones. It isn't saved, and reserves nothing.
+- A plan runs whole tonnes, allows no time for changing settings, and doesn't count on selling
+  anything that hasn't been ordered. It tips no new stone on a pile that's over its capacity.
+- If a plan can't fill everything, it goes for tonnes and not for revenue. Among orders for the same
+  product and quality, the earlier week comes first, and then the order that was taken first.
+- A plan says `is_cut_short` if it reached 5,000 steps, or stopped searching after a few seconds'
+  work. It's still safe, but may leave orders short or cost more than it has to.
+- Margins cost each order by itself, and ignore stock, pile space and hours. Costs are rounded up
+  and takings down, and breaking even isn't a profit.
+- There can be 200 faces, 30 products, 30 settings, 100 piles and 1,000 open orders. A weight is at
+  most a million tonnes, and a price at most 10,000.00 a tonne.
+- Accounts aren't deleted. To shut someone out, replace their token.

@@ -1,3 +1,102 @@
 # Every Size From One Crusher
 
-An HTTP service on Postgres that tracks a quarry's stone piles and plans its crusher's runs.
+An HTTP service on Postgres that tracks a quarry's stone piles. It learns what each rock yields at
+each crusher setting, proposes next week's runs, and shows which orders only pay if their dust and
+chips are sold too.
+
+## Running it
+
+Build it with `stet build`, which writes tmp/main. It needs Postgres 14 or later, and creates its
+own tables. This runs it on a development database, at http://127.0.0.1:8080:
+
+    export ADMIN_TOKEN=$(openssl rand -hex 16)
+    kit/bin/with-database tmp/main &
+
+In production, run it with `DATABASE_URL` set, and `HOST`, `PORT` and `HOSTS` (the names that it
+answers to) as needed. `ADMIN_TOKEN` signs in the first manager.
+
+## A first plan
+
+    as() { curl -s -X "$2" "127.0.0.1:8080$3" -H "Authorization: Bearer $1" ${4:+--json "$4"}; echo; }
+    token() { as $M POST /accounts/$1/token | cut -d'"' -f4; }
+    M=$ADMIN_TOKEN
+    as $M POST /accounts '{"name":"Gail","role":"geologist"}'; G=$(token 2)
+    as $M POST /accounts '{"name":"Omar","role":"operator"}'; O=$(token 3)
+    as $M POST /accounts '{"name":"Sam","role":"scale_house"}'; S=$(token 4)
+
+    as $M POST /faces '{"name":"North","cost_per_tonne":4}'
+    as $G PUT /faces/1/classification '{"rock":"hard","qualities":["concrete"]}'
+    as $M POST /settings '{"name":"coarse","tonnes_per_hour":100,"cost_per_tonne":1}'
+    as $M POST /products '{"name":"20 mm","price_per_tonne":15}'
+    as $M POST /products '{"name":"dust","price_per_tonne":3}'
+    for id in 1 2 3; do
+      as $M POST /piles '{"name":"pile '$id'","product_id":'$id',"capacity_kg":500000}'
+    done
+
+    as $O POST /runs '{"setting_id":1,"face_id":1,"fed_kg":10000,"waste_kg":500,
+      "outputs":[{"pile_id":1,"kg":2000},{"pile_id":2,"kg":4000},{"pile_id":3,"kg":3500}]}'
+    as $O POST /runs '{"setting_id":1,"from_pile_id":1,"fed_kg":2000,"waste_kg":0,
+      "outputs":[{"pile_id":1,"kg":400},{"pile_id":2,"kg":800},{"pile_id":3,"kg":800}]}'
+    as $M POST /orders '{"customer":"Roadworks","product_id":2,"quality":"concrete",
+      "kg":104000,"price_per_tonne":10,"week":"2027-03-08"}'
+    as $S POST /sales '{"pile_id":2,"kg":4000,"order_id":1}'
+
+    as $M GET /margins
+    as $M GET '/plan?week=2027-03-08'
+
+The 100 tonnes that are left bring in 1,000.00 and cost 1,050.00 to make, so the verdict is
+`needs_byproducts`: the order only pays if some of its 90 tonnes of dust are sold.
+
+## Routes
+
+Weights are whole kilograms, and prices are per tonne. Product 1 is oversize. Anyone who's signed in
+can GET `/faces`, `/products`, `/settings`, `/piles`, `/orders` (`?is_open=`), `/runs` and `/sales`,
+which take `limit` and `after` (the last page's `next`), and also `/yields` and `/production`
+(`?from=&to=`). A write that's repeated with the same `Idempotency-Key` header is only done once.
+
+| Who | Route | Fields |
+|-|-|-|
+| manager | `GET`, `POST /accounts`, `POST /accounts/:id/token` | `name`, `role` |
+| manager | `POST /faces`, `PATCH /faces/:id` | `name`, `cost_per_tonne`, `is_open` |
+| manager | `POST /products`, `PATCH /products/:id` | `name`, `price_per_tonne` as a by-product |
+| manager | `POST /settings`, `PATCH /settings/:id` | `name`, `tonnes_per_hour`, `cost_per_tonne`, `is_available` |
+| manager | `POST /piles`, `PATCH /piles/:id` | `name`, `product_id` (fixed), `capacity_kg`, `kept_for` (qualities that plans mustn't spoil) |
+| manager | `POST /piles/:id/counts` | `kg` as measured, and the `face_ids` of any extra stone |
+| manager | `POST /orders`, `POST /orders/:id/close` | `customer`, `product_id`, `quality` (optional), `kg`, `price_per_tonne`, `week` (a Monday) |
+| manager | `GET /plan` | `week` (next week by default), `hours` of crushing (40 by default) |
+| manager | `GET /margins` | |
+| geologist | `PUT /faces/:id/classification` | `rock`, `qualities` |
+| operator | `POST /runs`, `POST /runs/:id/cancel` | `setting_id`, `face_id` or `from_pile_id`, `fed_kg`, `outputs`, `waste_kg` |
+| scale_house | `POST /sales`, `POST /sales/:id/cancel` | `pile_id`, `kg`, `order_id` (optional) |
+
+A **plan** fills as many ordered tonnes as it can, and then keeps the cost down. It has the week's
+total `runs`, the `steps` in which to crush and load, each order's `short_kg`, and each pile's final
+weight. If an order is short, look for a pile that `is_full` or for no `spare_minutes`, and then at
+whether any pile is clean enough for its quality.
+
+A **margin** costs what's left of an open order by the cheapest known way to make it from fresh
+rock. Its verdict is `profitable`, `needs_byproducts`, `unprofitable` or `no_known_way`.
+
+## What's proved, and what's tested
+
+**Proved, for every input:**
+- The weights of any run that's accepted or planned add up: the feed equals the products and waste.
+- Given the runs' totals, production counts only fresh rock as quarried, and the products and waste
+  come to exactly that, however often stone went through again.
+- A run or a load changes each pile by just its own weights, and never takes more than is there. A
+  pile keeps the faces of all that's tipped on it, including recrushed stone, until it's emptied.
+- A load for a quality is accepted only if each face on its pile is approved for that, and it isn't
+  refused if they are and the pile has enough of the right product.
+- Given the cost of each way to make an order, the verdict is `profitable` exactly if one of them is
+  under the revenue, and `needs_byproducts` exactly if the cheapest only pays with its by-products.
+
+**Checked on every call:** Each step of a plan passes a check before it's added. That check is proved
+to keep every pile within its capacity at every point (or no fuller than it began, if it's over
+already), and to keep unapproved stone out of every load for a quality. The database also refuses a
+run that doesn't balance, a pile that differs from its movements, and an order that differs from its
+sales.
+
+**Only tested:** the SQL and JSON around those rules, including that a load is given its order's
+quality; who may do what; learning the yields; working out costs and finding the cheapest way; and
+that a plan fills orders well, keeps to its hours and respects `kept_for`. A plan isn't always the
+best possible one, and real runs will differ from the learned yields that it relies on.
