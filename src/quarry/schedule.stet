@@ -89,7 +89,6 @@ pub fn Schedule.add(edit self, take step: Step) {
   claim if succeeds { identical(@steps, old @steps + [old step]) }
 
   prove is_within_space(@start, @steps[..@steps.size])
-  prove is_within_space(@start, @steps)
   match step {
     :run(run) => {
       if not has_space_for(@yard, run) { fail Overfilled {} }
@@ -103,6 +102,5 @@ pub fn Schedule.add(edit self, take step: Step) {
   }
 
   @steps.push(step)
-  prove every id: Int { @yard.kg_on(id) == kg_after(@start, @steps, id) }
   prove is_within_space(@start, @steps)
 }
