@@ -32,7 +32,8 @@
 - A run or a sale is dated when it's recorded. Days and weeks are in UTC.
 - A count isn't production, and teaches no yield.
 - A run or a sale can't be cancelled once one of its piles has been counted or crushed again, and a
-  run can't once too little of its stone is left. Cancelling never takes a face off a pile.
+  run can't once too little of its stone is left. Cancelling never takes a face off a pile, and
+  gives it back every face that it has held since, even if it seemed to be empty in between.
 - A yield is the average of all its runs by weight, to a kilogram in the tonne. It goes by each
   face's present rock. A combination that has never been run is never planned or costed.
 - Oversize of mixed rocks, or of a rock that hasn't been crushed again yet, is taken to give the

@@ -63,6 +63,15 @@ fn save_stocks(edit tx: Tx, books: Books, after: Yard) {
 
 data StoredMovement is Row { id: Int, movement: Movement }
 
+// The faces of all the stone that has come to or left a movement's pile, from that movement on. If
+// the movement was a mistake, the pile may not have been empty when the books said that it was.
+fn faces_held_since(edit tx: Tx, stored: StoredMovement) -> Set<Int> {
+  Set.of(tx.all<Int>("""
+    select distinct face_id from {access.movements()}, unnest(movement.face_ids) face_id
+    where pile_id = {stored.movement.pile_id} and id >= {stored.id}
+    """))
+}
+
 // Takes back the movements of one run or sale, which `entry` picks out.
 pub fn cancel(edit tx: Tx, books: Books, entry: sql.Fragment<Movement>) {
   // What was taken is put back first, since a run may have tipped on the pile that fed it.
@@ -84,9 +93,8 @@ pub fn cancel(edit tx: Tx, books: Books, entry: sql.Fragment<Movement>) {
   var site = yard_with(edit tx, pile_ids)
   for stored in moved {
     movement = stored.movement
-    site.undo(movement.pile_id, movement.change_kg, movement.face_ids) catch why {
-      fail refuse(why)
-    }
+    held = faces_held_since(edit tx, stored)
+    site.undo(movement.pile_id, movement.change_kg, held) catch why { fail refuse(why) }
   }
 
   tx.execute("update {books.movements} set is_cancelled = true where {entry}")

@@ -487,6 +487,34 @@ test "a cancelled sale reopens its order, and brings back the faces of the pile 
   })
 }
 
+// The pile was never really empty, so what's left of it is mixed with all that was tipped since.
+test "a cancelled sale brings back a face that was tipped later, and seemed to have been sold" {
+  with_server(() => {
+    crew = open_quarry()
+    _ = added(crew.crush(hard, [(aggregate, 100), (chips, 100)]))
+    mistake = added(crew.sell(aggregate, 60))
+    _ = added(crew.crush(soft, [(aggregate, 50)]))
+    _ = added(crew.sell(aggregate, 90))
+    expect crew.scale_house.post("/sales/{mistake}/cancel", "").status() == 204
+    expect crew.sell(aggregate, 60, add_order(aggregate, 60, "concrete")).contains("not_approved")
+    expect pile_field(aggregate, "face_ids") == "[1,2]" and pile_field(chips, "face_ids") == "[1]"
+  })
+}
+
+test "a cancelled run gives each of its piles the faces that that pile has held since" {
+  with_server(() => {
+    crew = open_quarry()
+    _ = added(crew.crush(soft, [(chips, 5)]))
+    _ = added(crew.sell(chips, 5))
+    _ = added(crew.crush(hard, [(oversize, 100)]))
+    mistake = added(crew.recrush([(chips, 60)]))
+    _ = added(crew.crush(soft, [(oversize, 50)]))
+    _ = added(crew.sell(oversize, 90))
+    expect crew.operator.post("/runs/{mistake}/cancel", "").status() == 204
+    expect pile_field(oversize, "face_ids") == "[1,2]" and pile_field(chips, "face_ids") == "[1]"
+  })
+}
+
 // ## Proposals
 
 test "the manager sees which open orders only pay if their dust and chips are sold" {

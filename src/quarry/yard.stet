@@ -199,8 +199,8 @@ pub fn Yard.count(edit self, pile: Int, kg: Size, faces: Set<Int>) {
   found.stock = Stock { kg, faces: if kg == 0 { Set() } else { found.stock.faces.union(faces) } }
 }
 
-// Takes back a change that was recorded by mistake. `faces` are those of the stone that moved. The
-// books were wrong, so even a pile that this leaves empty isn't trusted to be clean.
+// Takes back a change that was recorded by mistake. `faces` are all that the pile has held since.
+// The books were wrong, so even a pile that this leaves empty isn't trusted to be clean.
 pub fn Yard.undo(edit self, pile: Int, change_kg: Int, faces: Set<Int>) {
   require not faces.is_empty()
   claim if succeeds { @kg_on(pile) == (old self).kg_on(pile) - change_kg }
