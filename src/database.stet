@@ -168,5 +168,26 @@ pub Migrations is db.Schema {
           where order_id = customer_order.id and not is_cancelled)
         """,
     ),
+    // Cancelling used to leave some faces off a pile. This adds those of all the stone that has
+    // come since the pile was last empty, going by the movements that still count.
+    db.step(
+      "restore_lost_faces",
+      """
+        with history as (
+          select *, sum(change_kg) over (partition by pile_id order by id) as left_kg
+          from movement where not is_cancelled
+        ), emptied as (
+          select pile_id, max(id) as id from history where left_kg = 0 group by pile_id
+        ), held as (
+          select pile_id, array_agg(distinct face_id) as face_ids
+          from history left join emptied using (pile_id), unnest(history.face_ids) face_id
+          where history.id > coalesce(emptied.id, 0) and kind in ('output', 'count')
+          group by pile_id
+        )
+        update pile
+        set face_ids = array(select distinct unnest(pile.face_ids || held.face_ids) order by 1)
+        from held where held.pile_id = pile.id and not pile.face_ids @> held.face_ids
+        """,
+    ),
   ]
 }

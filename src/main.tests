@@ -515,6 +515,25 @@ test "a cancelled run gives each of its piles the faces that that pile has held 
   })
 }
 
+// Both piles were emptied of face 2's stone, but on the first that rested on a cancelled sale.
+const rows_with_a_lost_face: Sql = """
+  with piles as (
+    insert into pile (name, product_id, capacity_kg, kept_for, kg, face_ids) values
+      ('mixed', 1, 999, array[]::text[], 60, array[1]),
+      ('clean', 1, 999, array[]::text[], 9, array[1]))
+  insert into movement (pile_id, kind, change_kg, face_ids, is_cancelled) values
+    (1, 'count', 100, array[1], false), (1, 'sale', -60, array[1], true),
+    (1, 'output', 50, array[2], false), (1, 'sale', -90, array[1, 2], false),
+    (2, 'count', 50, array[2], false), (2, 'sale', -50, array[2], false),
+    (2, 'output', 9, array[1], false)
+  """
+
+test "an upgrade gives a pile the faces that an earlier cancellation left off" {
+  test_db.run(main, database.Migrations.steps[..17], inserts: [rows_with_a_lost_face], () => {
+    expect pile_field(1, "face_ids") == "[1,2]" and pile_field(2, "face_ids") == "[1]"
+  })
+}
+
 // ## Proposals
 
 test "the manager sees which open orders only pay if their dust and chips are sold" {
