@@ -189,5 +189,73 @@ pub Migrations is db.Schema {
         from held where held.pile_id = pile.id and not pile.face_ids @> held.face_ids
         """,
     ),
+    // The next rules follow stone from its face to its customer. Each looks at one link, so none
+    // has to read a pile's whole history.
+    db_rules.always(
+      "run_is_its_movements",
+      "run",
+      """
+        (face_id is null or face_ids = array[face_id]) and (
+          select coalesce(bool_and(
+            face_ids @> run.face_ids and face_ids <@ run.face_ids
+            and is_cancelled = run.is_cancelled
+            and (kind = 'output' or pile_id = run.from_pile_id)), true)
+          from movement where run_id = run.id)
+        """,
+    ),
+    db_rules.always(
+      "sale_is_its_movement",
+      "sale",
+      """
+        (select kind = 'sale' and pile_id = sale.pile_id and change_kg = -sale.kg
+          and is_cancelled = sale.is_cancelled
+        from movement where sale_id = sale.id)
+        """,
+    ),
+    // Stone that's added says where it's from, and the pile gets those faces. Stone that's taken
+    // has all of the pile's.
+    db_rules.on_insert(
+      "movement_shares_faces",
+      "movement",
+      """
+        (new.change_kg <= 0 or cardinality(new.face_ids) > 0) and (
+          select (kg = 0 or face_ids @> new.face_ids)
+            and (new.kind in ('output', 'count') or face_ids <@ new.face_ids)
+          from pile where id = new.pile_id)
+        """,
+    ),
+    db_rules.on_update(
+      "faces_leave_with_the_last_stone",
+      "pile",
+      """
+        new.face_ids @> old.face_ids or (new.kg = 0 and (
+          select not is_cancelled and (kind = 'count' or face_ids @> old.face_ids)
+          from movement where pile_id = new.id order by id desc limit 1))
+        """,
+    ),
+    db_rules.on_update(
+      "cancelling_restores_faces",
+      "movement",
+      """
+        not exists (
+          select 1 from movement later join pile on pile.id = later.pile_id
+          where later.pile_id = new.pile_id and later.id >= new.id
+            and not pile.face_ids @> later.face_ids)
+        """,
+    ),
+    // This is only asked of a new sale, since an approval can be withdrawn later.
+    db_rules.on_insert(
+      "sale_suits_its_order",
+      "sale",
+      """
+        new.order_id is null or (
+          select ordered.product_id = (select product_id from pile where id = new.pile_id)
+            and (ordered.quality is null or (
+              select cardinality(face_ids) > 0 and face_ids <@ array(
+                select id from face where ordered.quality = any(qualities))
+              from movement where sale_id = new.id))
+          from customer_order ordered where ordered.id = new.order_id)
+        """,
+    ),
   ]
 }
