@@ -642,6 +642,207 @@ test "the database refuses a cancellation that's half done, or that forgets a fa
   })
 }
 
+// ## Against a plain ledger
+
+// There are few faces, piles and kilograms, so that piles are often mixed and emptied.
+type FaceId = Int where 1 <= it <= 3
+type PileId = Int where 1 <= it <= 2
+type Amount = one | all | too_much
+type FewKg = Int where 0 <= it <= 3
+
+type Action =
+  | crush(FaceId, PileId)
+  | recrush(Amount)
+  | sell(PileId, Amount)
+  | sell_for_concrete(PileId, Amount)
+  | count(PileId, FewKg, FaceId?)
+  | cancel(u8)
+  | classify(FaceId, Bool)
+
+// Stone that a count named, or that came from a face, has its `faces`. Otherwise it's `from` a
+// pile.
+data Entry {
+  path: Text,
+  from: Int? = none,
+  to: Int? = none,
+  kg: Int,
+  faces: Set<Int> = Set(),
+  is_for_concrete: Bool = false,
+  is_cancelled: Bool = false,
+}
+
+fn Entry.is_count(self) -> Bool { @path.is_empty() }
+fn Entry.is_recrush(self) -> Bool { @from is not none and @to is not none }
+fn Entry.piles(self) -> List<Int> { [@from, @to].filter_map(pile => pile) }
+
+data Heaped { kg: Int = 0, faces: Set<Int> = Set() }
+
+// What's really on the piles, which is what would be there if no cancelled entry had been made.
+fn replayed(entries: [Entry]) -> Map<Int, Heaped> {
+  var piles = Map.of([oversize, aggregate], id => (id, Heaped {}))
+  for entry in entries.filter(entry => not entry.is_cancelled) {
+    var moved = copy entry.faces
+    if entry.from is some(id) {
+      moved = piles[id].faces
+      piles[id].kg -= entry.kg
+    }
+
+    if entry.to is some(id) {
+      piles[id].kg = entry.kg + if entry.is_count() { 0 } else { piles[id].kg }
+      piles[id].faces.add_all(moved)
+    }
+
+    for id in entry.piles() {
+      if piles[id].kg == 0 { piles[id].faces.clear() }
+    }
+  }
+
+  piles
+}
+
+// `faces` is what the service should show for each pile, and `shown` has all that it has shown just
+// before each entry, or since.
+data PlainLedger {
+  entries: List<Entry> = [],
+  faces: Map<Int, Set<Int>> = Map.of_pairs([(oversize, Set()), (aggregate, Set())]),
+  shown: List<Map<Int, Set<Int>>> = [],
+  approved: Set<Int> = Set.of([hard]),
+}
+
+fn PlainLedger.kg_on(self, pile: Int) -> Int { replayed(@entries)[pile].kg }
+
+fn PlainLedger.kg_for(self, pile: Int, amount: Amount) -> Int {
+  match amount {
+    :one => 1
+    :all => max(@kg_on(pile), 1)
+    :too_much => @kg_on(pile) + 1
+  }
+}
+
+fn PlainLedger.enter(edit self, entry: Entry) {
+  @entries.push(entry)
+  @shown.push(@faces)
+  moved = if entry.from is some(id) { copy @faces[id] } else { copy entry.faces }
+  if entry.to is some(id) { @faces[id].add_all(moved) }
+  for id in entry.piles() {
+    for edit since in @shown { since[id].add_all(@faces[id]) }
+    if @kg_on(id) == 0 { @faces[id].clear() }
+  }
+}
+
+fn PlainLedger.sell(edit self, crew: Crew, pile: Int, amount: Amount, is_for_concrete: Bool) {
+  kg = @kg_for(pile, amount)
+  reply = crew.sell(pile, kg, if is_for_concrete { pile } else { none })
+  if kg > @kg_on(pile) or (is_for_concrete and not @approved.has_all(@faces[pile])) {
+    expect reply.status() == 409
+    return
+  }
+
+  // This is the harm, and it doesn't go by what the service believes.
+  if is_for_concrete { expect @approved.has_all(replayed(@entries)[pile].faces) }
+  @enter(Entry { path: "/sales/{added(reply)}", from: pile, kg, is_for_concrete })
+}
+
+fn PlainLedger.cancel(edit self, crew: Crew, at: Int) {
+  entry = copy @entries[at]
+  clerk = if entry.to is none { crew.scale_house } else { crew.operator }
+  status = clerk.post("{entry.path}/cancel", "").status()
+  is_settled = @entries[at + 1..].any(later => {
+    pile = if later.is_count() { later.to } else if later.is_recrush() { later.from } else { none }
+    not later.is_cancelled and pile is some(id) and entry.piles().has(id)
+  })
+
+  is_gone = entry.to is some(id) and @kg_on(id) < entry.kg
+  expect status == if not entry.is_cancelled and (is_settled or is_gone) { 409 } else { 204 }
+  if status == 409 or entry.is_cancelled { return }
+  @entries[at].is_cancelled = true
+  for id in entry.piles() {
+    @faces[id].add_all(@shown[at][id])
+    for edit since in @shown { since[id].add_all(@faces[id]) }
+  }
+}
+
+// Takes the action on the server too, and expects it to be accepted exactly if it's valid.
+fn PlainLedger.act(edit self, crew: Crew, action: Action) {
+  match action {
+    :crush(face, pile) => {
+      id = added(crew.crush(face, [(pile, 2)]))
+      @enter(Entry { path: "/runs/{id}", to: pile, kg: 2, faces: Set.of([Int(face)]) })
+    }
+    :recrush(amount) => {
+      kg = @kg_for(oversize, amount)
+      reply = crew.recrush([(aggregate, kg)])
+      if kg > @kg_on(oversize) {
+        expect reply.status() == 409
+      } else {
+        @enter(Entry { path: "/runs/{added(reply)}", from: oversize, to: aggregate, kg })
+      }
+    }
+    :sell(pile, amount) => @sell(crew, pile, amount, false)
+    :sell_for_concrete(pile, amount) => @sell(crew, pile, amount, true)
+    :count(pile, kg, face) => {
+      named: List<Int> = if face is some(id) { [id] } else { [] }
+      is_valid = kg <= @kg_on(pile) or face is not none
+      expect count(pile, kg, named).status() == if is_valid { 204 } else { 400 }
+      if is_valid {
+        @enter(Entry { path: "", to: pile, kg, faces: Set.of(named) })
+      }
+    }
+    :cancel(choice) => {
+      // It's one of the last few, since older ones are mostly settled.
+      at = @entries.size - 1 - Int(choice % 5)
+      if at >= 0 and not @entries[at].is_count() { @cancel(crew, at) }
+    }
+    :classify(face, is_approved) => {
+      crew.classify(face, "hard", if is_approved { ["concrete"] } else { [] })
+      if is_approved { @approved.add(face) } else { @approved.swap_remove(face) }
+    }
+  }
+}
+
+fn PlainLedger.expect_piles(self) {
+  listed = manager().get("/piles")
+  for id, real in replayed(@entries) {
+    faces = @faces[id]
+    expect listed.int_at("items.{id - 1}.kg") == real.kg and faces.has_all(real.faces)
+    expect listed.json_at("items.{id - 1}.face_ids") == json.encode(faces.keys().sorted())
+    is_approved = not faces.is_empty() and @approved.has_all(faces)
+    expect listed.json_at("items.{id - 1}.approved_for")
+      == if is_approved { `["concrete"]` } else { "[]" }
+  }
+}
+
+fn PlainLedger.expect_totals(self) {
+  real = @entries.filter(entry => not entry.is_cancelled)
+  made = manager().get("/production")
+  expect made.int_at("quarried_kg")
+    == real.filter(entry => entry.from is none and not entry.is_count()).sum(entry => entry.kg)
+  expect made.int_at("recrushed_kg")
+    == real.filter(entry => entry.is_recrush()).sum(entry => entry.kg)
+  for pile in [oversize, aggregate] {
+    expect manager().get("/orders").int_at("items.{pile - 1}.sold_kg")
+      == real.filter(entry => entry.is_for_concrete and entry.from == pile).sum(entry => entry.kg)
+  }
+}
+
+test "any mix of runs, sales, counts and cancellations agrees with a plain ledger" (
+  actions: [Action; 40],
+) {
+  set_time_limit(5m)
+  with_server(() => {
+    crew = open_quarry()
+    _ = add_face("East", 3)
+    for product in [oversize, aggregate] { _ = add_order(product, 1000, "concrete") }
+    var plain = PlainLedger {}
+    for action in actions {
+      plain.act(crew, action)
+      plain.expect_piles()
+    }
+
+    plain.expect_totals()
+  })
+}
+
 // ## Proposals
 
 test "the manager sees which open orders only pay if their dust and chips are sold" {
