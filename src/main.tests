@@ -164,6 +164,25 @@ test "a count sets a pile, and extra stone has to come from somewhere" {
   })
 }
 
+test "a pile is only shown as approved for what every one of its faces is" {
+  with_server(() => {
+    crew = open_quarry()
+    (east, west) = (add_face("East", 3), add_face("West", 3))
+    crew.classify(hard, "hard", ["rail", "lime", "concrete"])
+    crew.classify(soft, "soft", ["rail", "concrete"])
+    crew.classify(east, "hard", ["rail", "lime"])
+    for (face, approved_for) in [
+      (hard, `["concrete","lime","rail"]`),
+      (soft, `["concrete","rail"]`),
+      (east, `["rail"]`),
+      (west, "[]"),
+    ] {
+      _ = added(crew.crush(face, [(chips, 10)]))
+      expect pile_field(chips, "approved_for") == approved_for
+    }
+  })
+}
+
 test "a pile needs a real product, and keeps it" {
   with_server(() => {
     expect manager().post("/piles", `{"name":"a","product_id":9,"capacity_kg":5}`).status() == 400
@@ -379,6 +398,28 @@ test "loads and runs at the same time never share a kilogram" {
 
     expect statuses.sorted() == [201, 201, 409, 409]
     expect pile_field(oversize, "kg") == "20"
+  })
+}
+
+test "a load that races with unapproved stone, or a withdrawn approval, is clean or is refused" {
+  with_server(() => {
+    crew = open_quarry()
+    order = add_order(aggregate, 300, "concrete")
+    _ = added(crew.crush(hard, [(aggregate, 100)]))
+    is_withdrawn = each(false, true)
+    statuses = simulate(only: [], () => tasks.map_index(3, i => {
+      if i != 1 { return crew.sell(aggregate, 10, order).status() }
+      if not is_withdrawn { return crew.crush(soft, [(aggregate, 5)]).status() }
+      crew.classify(hard, "hard", [])
+      201
+    }))
+
+    expect statuses[1] == 201 and statuses.all(status => status is 201 | 409)
+    loads = statuses.count(status => status == 201) - 1
+    expect pile_weights()[aggregate - 1] == 100 - 10 * loads + if is_withdrawn { 0 } else { 5 }
+    expect test_db.rows("select id from movement where kind = 'sale' and face_ids = '\{1}'").size
+      == loads
+    expect crew.sell(aggregate, 10, order).contains("not_approved")
   })
 }
 
