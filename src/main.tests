@@ -934,6 +934,42 @@ test "next week's plan covers what's due by then, within the hours that are give
   })
 }
 
+test "a plan tips no unapproved stone on a pile that's kept for concrete, though that's cheaper" {
+  with_server(() => {
+    crew = open_quarry()
+    _ = added(crew.crush(hard, [(aggregate, 1000)]))
+    _ = added(crew.crush(soft, [(aggregate, 1000)]))
+    _ = count(aggregate, 0, [])
+    _ = add_order(aggregate, 10_000)
+    expect manager().get("/plan").int_at("runs.0.face_id") == soft
+
+    expect manager().patch("/piles/{aggregate}", `{"kept_for":["concrete"]}`).status() == 204
+    expect manager().get("/plan").json_at("runs")
+      == `[{"setting_id":1,"face_id":1,"fed_kg":10000,"outputs":[{"pile_id":2,"kg":10000}],"waste_kg":0}]`
+  })
+}
+
+test "a plan that leaves an order short says which pile is full" {
+  with_server(() => {
+    crew = open_quarry()
+    _ = added(crew.crush(hard, [(aggregate, 500), (dust, 500)]))
+    _ = add_order(aggregate, 10_000)
+    for (capacity_kg, short_kg, end_kg, is_full) in [
+      (5000, 5000, 5000, "true"),
+      (10_999, 0, 10_000, "true"),
+      (11_000, 0, 10_000, "false"),
+    ] {
+      body = json.object().put("capacity_kg", capacity_kg).finish()
+      expect manager().patch("/piles/{dust}", body).status() == 204
+      plan = manager().get("/plan")
+      expect plan.int_at("orders.0.short_kg") == short_kg
+      expect plan.int_at("piles.3.start_kg") == 500 and plan.int_at("piles.3.end_kg") == end_kg
+      expect List.filled_by(4, at => plan.json_at("piles.{at}.is_full"))
+        == ["false", "false", "false", is_full]
+    }
+  })
+}
+
 test "a plan's steps can be recorded as they stand, and no pile overflows on the way" {
   with_server(() => {
     crew = open_quarry()

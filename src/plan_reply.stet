@@ -41,6 +41,14 @@ pub data PlanReply is Json {
 
 // `orders` are those that the plan was made for.
 pub fn of(plan: Plan, week: Date, orders: [Order]) -> PlanReply {
+  claim result.piles.size == plan.draft.schedule.yard.piles.size
+  claim every shown in result.piles {
+    plan.draft.schedule.yard.piles.get(shown.pile_id) is some(pile)
+      and shown.start_kg == plan.draft.schedule.start.kg_on(shown.pile_id)
+      and shown.end_kg == pile.stock.kg
+      and shown.is_full == (shown.end_kg + 1000 > pile.capacity_kg)
+  }
+
   planned = plan.draft.schedule
   short_kg = Map.of(plan.draft.orders, order => (order.id, order.kg))
   PlanReply {
