@@ -19,6 +19,9 @@ pub type Stock { pub readonly kg: Size, pub readonly faces: Set<Int> }
   claim @kg == 0 or not @faces.is_empty()
 
 pub fn Stock.of(kg: Size, take faces: Set<Int>) -> Stock? {
+  claim (result is none) == (kg > 0 and (old faces).is_empty())
+  claim if result is some(made) { made.kg == kg and made.faces == old faces }
+
   if kg > 0 and faces.is_empty() { return none }
   Stock { kg, faces }
 }
@@ -78,6 +81,15 @@ pub spec fn Yard.is_laid_out_as(self, other: Yard) -> Bool {
   identical(@faces, other.faces) and every id: Int {
     @piles.get(id)?.product == other.piles.get(id)?.product
       and @piles.get(id)?.capacity_kg == other.piles.get(id)?.capacity_kg
+      and @piles.get(id)?.kept_for == other.piles.get(id)?.kept_for
+  }
+}
+
+// Whether there's that much to feed from the source, and a pile for all that comes out.
+pub spec fn Yard.can_crush(self, source: Source, weights: Balance) -> Bool {
+  (every pile, _ in weights.out_kg { @piles.has(pile) }) and match source {
+    :face(id) => @faces.has(id)
+    :pile(id) => @piles.get(id)?.product == oversize and weights.fed_kg <= @kg_on(id)
   }
 }
 
@@ -89,6 +101,20 @@ pub fn Yard.are_approved(self, faces: Set<Int>, quality: Text) -> Bool {
 
 // The faces whose stone a run from `source` would crush.
 pub fn Yard.origin(self, source: Source) -> Set<Int> {
+  claim succeeds == match source {
+    :face(id) => @faces.has(id)
+    :pile(id) => @piles.has(id)
+  }
+
+  claim every face: Int {
+    if succeeds {
+      result.has(face) == match source {
+        :face(id) => id == face
+        :pile(id) => @has_stone_from(id, face)
+      }
+    }
+  }
+
   match source {
     :face(id) => if @faces.has(id) { Set.of([id]) } else { fail Refusal.no_such_face }
     :pile(id) => copy (@piles.get(id) else fail Refusal.no_such_pile).stock.faces
@@ -103,6 +129,7 @@ pub spec fn fed_from(pile: Int, source: Source, weights: Balance) -> Int {
 pub fn Yard.crush(edit self, source: Source, weights: Balance) {
   claim if fails { identical(self, old self) }
   claim @is_laid_out_as(old self)
+  claim succeeds == (old self).can_crush(source, weights)
   claim every pile: Int {
     if succeeds {
       fed_from(pile, source, weights) <= (old self).kg_on(pile)
@@ -185,6 +212,14 @@ pub fn Yard.load(edit self, pile: Int, kg: Size, wanted: Stone) {
 // Sets a pile to the weight that was measured. If that's more than was known, `faces` has to say
 // where the rest came from.
 pub fn Yard.count(edit self, pile: Int, kg: Size, faces: Set<Int>) {
+  claim if fails { identical(self, old self) }
+  claim @is_laid_out_as(old self)
+  claim every id: Int { id == pile or @piles.get(id) == (old @piles).get(id) }
+  claim succeeds
+    == ((old @piles).has(pile)
+      and (every face in faces { (old @faces).has(face) })
+      and (kg <= (old self).kg_on(pile) or not faces.is_empty()))
+
   claim if succeeds { @kg_on(pile) == kg }
   claim every face: Int {
     if succeeds {
@@ -203,6 +238,10 @@ pub fn Yard.count(edit self, pile: Int, kg: Size, faces: Set<Int>) {
 // The books were wrong, so even a pile that this leaves empty isn't trusted to be clean.
 pub fn Yard.undo(edit self, pile: Int, change_kg: Int, faces: Set<Int>) {
   require not faces.is_empty()
+  claim if fails { identical(self, old self) }
+  claim @is_laid_out_as(old self)
+  claim every id: Int { id == pile or @piles.get(id) == (old @piles).get(id) }
+  claim succeeds == ((old @piles).has(pile) and change_kg <= (old self).kg_on(pile))
   claim if succeeds { @kg_on(pile) == (old self).kg_on(pile) - change_kg }
   claim every face: Int {
     if succeeds {
