@@ -46,6 +46,10 @@ fn open_orders(edit tx: Tx) -> List<StoredOrder> {
 }
 
 fn left_of(order: StoredOrder) -> Order {
+  claim result.id == order.id and result.price_per_tonne == order.price_per_tonne
+  claim result.stone.product == order.product_id and result.stone.quality == order.quality
+  claim result.kg + order.sold_kg == order.kg
+
   Order {
     id: order.id,
     stone: Stone { product: order.product_id, quality: order.quality },

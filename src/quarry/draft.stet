@@ -20,6 +20,7 @@ pub fn Draft.is_too_long(self) -> Bool { @schedule.steps.size >= max_steps }
 // Does as much of the targets as fits.
 pub fn Draft.follow(edit self, works: Works, take targets: Targets) {
   claim identical(@schedule.start, old @schedule.start)
+  claim @schedule.orders == old @schedule.orders
 
   loop {
     step_count = @schedule.steps.size
@@ -45,7 +46,7 @@ fn Draft.load_toward(edit self, edit target: LoadTarget) {
     }
 
     kg = min(min(target.kg, stock.kg), @orders[at].kg)
-    @add(:load(Load { order: @orders[at].id, wanted: target.wanted, pile: target.pile, kg }))
+    @add(:load(Load { order: @orders[at].id, pile: target.pile, kg }))
     @orders[at].kg -= kg
     target.kg -= kg
   }

@@ -21,8 +21,9 @@ data Pass { faces: Set<Int>, only_for: Text? = none }
 // `orders` are in order of priority.
 pub fn propose(works: Works, orders: [Order], time: Duration) -> Plan {
   claim identical(result.draft.schedule.start, works.yard)
+  claim result.draft.schedule.orders == orders
 
-  blank = Draft { schedule: Schedule(works.yard), orders, time_left: time }
+  blank = Draft { schedule: Schedule(works.yard, orders), orders, time_left: time }
   var best = blank, effort = Effort { cells_left: max_effort }
   for may_recrush in [true, false] {
     for passes in strategies(works, orders) {

@@ -1,18 +1,21 @@
 // A week's work, in order. A step can only be added if it's safe after those before it, so the
 // planner may choose steps in any way that it likes.
 import ./balance { Balance }
+import ./works { Order }
 import ./yard { Source, Stone, Yard, fed_from }
 
 // `weights` is by pile.
 pub data Run { source: Source, setting: Int, weights: Balance }
-pub data Load { order: Int, wanted: Stone, pile: Int, kg: Size }
+pub data Load { order: Int, pile: Int, kg: Size }
 pub type Step = run(Run) | load(Load)
 
 pub data Overfilled {}
+pub data NoSuchOrder {}
 
-// `yard` is what `start` becomes after all the steps.
+// `orders` are those that may be loaded, and `yard` is what `start` becomes after all the steps.
 pub type Schedule {
   pub readonly start: Yard,
+  pub readonly orders: List<Order>,
   pub readonly steps: List<Step>,
   pub readonly yard: Yard,
 }
@@ -20,8 +23,9 @@ pub type Schedule {
   // stone ever taken that isn't there.
   claim every done in 0..=@steps.size { is_within_space(@start, @steps[..done]) }
 
-  // No load for a quality has stone from a face that isn't approved for it.
-  claim every at, step in @steps { is_fit_to_load(@start, @steps[..at], step) }
+  // Each load is of its order's product, and has no stone from a face that isn't approved for that
+  // order's quality.
+  claim every at, step in @steps { is_fit_to_load(@start, @orders, @steps[..at], step) }
 
   claim @yard.is_laid_out_as(@start)
   claim every pile: Int { @yard.kg_on(pile) == kg_after(@start, @steps, pile) }
@@ -63,18 +67,39 @@ spec fn is_within_space(start: Yard, steps: [Step]) -> Bool {
   }
 }
 
-spec fn is_fit_to_load(start: Yard, earlier: [Step], step: Step) -> Bool {
-  if step is :load(load) and load.wanted.quality is some(quality) {
-    every face: Int {
-      if holds_after(start, earlier, load.pile, face) { start.is_approved(face, quality) }
+// Whether the pile is fit for what's wanted, after these steps.
+spec fn suits(start: Yard, steps: [Step], pile: Int, wanted: Stone) -> Bool {
+  start.piles.get(pile)?.product == wanted.product
+    and if wanted.quality is some(quality) {
+      every face: Int {
+        if holds_after(start, steps, pile, face) { start.is_approved(face, quality) }
+      }
     }
+}
+
+spec fn is_fit_to_load(start: Yard, orders: [Order], earlier: [Step], step: Step) -> Bool {
+  if step is :load(load) {
+    orders.first_where(order => order.id == load.order) is some(order)
+      and suits(start, earlier, load.pile, order.stone)
   }
 }
 
-pub fn Schedule.new(start: Yard) -> Schedule {
-  claim identical(result.start, start) and result.steps.is_empty()
+// Whether the step can be done next, and would leave no pile both fuller and over its capacity.
+spec fn Schedule.allows(self, step: Step) -> Bool {
+  match step {
+    :run(run) => @yard.can_crush(run.source, run.weights) and every id, pile in @yard.piles {
+      pile.stock.kg - taken_from(id, step) + tipped_on(id, step)
+        <= max(pile.capacity_kg, pile.stock.kg)
+    }
+    :load(load) =>
+      load.kg <= @yard.kg_on(load.pile) and is_fit_to_load(@start, @orders, @steps, step)
+  }
+}
 
-  Schedule { start, steps: [], yard: start }
+pub fn Schedule.new(start: Yard, orders: [Order]) -> Schedule {
+  claim identical(result.start, start) and result.orders == orders and result.steps.is_empty()
+
+  Schedule { start, orders, steps: [], yard: start }
 }
 
 fn has_space_for(site: Yard, run: Run) -> Bool {
@@ -85,7 +110,9 @@ fn has_space_for(site: Yard, run: Run) -> Bool {
 }
 
 pub fn Schedule.add(edit self, take step: Step) {
-  claim identical(@start, old @start)
+  claim identical(@start, old @start) and @orders == old @orders
+  claim succeeds == (old self).allows(old step)
+  claim if fails { identical(self, old self) }
   claim if succeeds { identical(@steps, old @steps + [old step]) }
 
   prove is_within_space(@start, @steps[..@steps.size])
@@ -94,7 +121,10 @@ pub fn Schedule.add(edit self, take step: Step) {
       if not has_space_for(@yard, run) { fail Overfilled {} }
       @yard.crush(run.source, run.weights)
     }
-    :load(load) => @yard.load(load.pile, load.kg, load.wanted)
+    :load(load) => {
+      order = @orders.first_where(order => order.id == load.order) else fail NoSuchOrder {}
+      @yard.load(load.pile, load.kg, order.stone)
+    }
   }
 
   prove every id, pile in @start.piles {

@@ -1,19 +1,27 @@
-import ./samples { aggregate, dust, empty_yard, hard, soft, stock, weighed }
+import ./samples { aggregate, dust, empty_yard, hard, order_for, soft, stock, weighed }
 import ./yard { oversize }
 
 fn run_of(source: Source, out: List<(Int, Size)>) -> Step {
   :run(Run { source, setting: 1, weights: weighed(out) })
 }
 
-fn load_of(product: Int, kg: Size, quality: Text? = none) -> Step {
-  :load(Load { order: 1, wanted: Stone { product, quality }, pile: product, kg })
+const for_dust = 1
+const for_concrete = 2
+
+fn week_at(site: Yard) -> Schedule {
+  Schedule(site, [
+    order_for(for_dust, dust, 100),
+    order_for(for_concrete, aggregate, 100, "concrete"),
+  ])
 }
 
+fn load_of(pile: Int, kg: Size, order: Int) -> Step { :load(Load { order, pile, kg }) }
+
 test "a pile can be filled to the brim, and further only once a load has left" {
-  var week = Schedule(empty_yard())
+  var week = week_at(empty_yard())
   week.add(run_of(:face(hard), [(dust, 1_000_000)]))
   expect week.add(run_of(:face(hard), [(dust, 1)])) fails Overfilled {}
-  week.add(load_of(dust, 1))
+  week.add(load_of(dust, 1, for_dust))
   week.add(run_of(:face(hard), [(dust, 1)]))
   expect week.steps.size == 3
 }
@@ -21,15 +29,22 @@ test "a pile can be filled to the brim, and further only once a load has left" {
 test "an oversize pile that's already too full can still be crushed down" {
   var site = empty_yard()
   site.piles[oversize].stock = stock(2_000_000, [hard])
-  var week = Schedule(site)
+  var week = week_at(site)
   week.add(run_of(:pile(oversize), [(oversize, 200), (dust, 800)]))
   expect week.add(run_of(:face(hard), [(oversize, 1)])) fails Overfilled {}
 }
 
 test "a load for a quality can't follow unapproved stone on to its pile" {
-  var week = Schedule(empty_yard())
+  var week = week_at(empty_yard())
   week.add(run_of(:face(hard), [(aggregate, 100)]))
-  week.add(load_of(aggregate, 10, "concrete"))
+  week.add(load_of(aggregate, 10, for_concrete))
   week.add(run_of(:face(soft), [(aggregate, 100)]))
-  expect week.add(load_of(aggregate, 10, "concrete")) fails yard.Refusal.not_approved
+  expect week.add(load_of(aggregate, 10, for_concrete)) fails yard.Refusal.not_approved
+}
+
+test "a load has to be for one of the week's orders, and of its product" {
+  var week = week_at(empty_yard())
+  week.add(run_of(:face(hard), [(dust, 100)]))
+  expect week.add(load_of(dust, 1, 9)) fails NoSuchOrder {}
+  expect week.add(load_of(dust, 1, for_concrete)) fails yard.Refusal.wrong_product
 }
