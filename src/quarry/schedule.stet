@@ -2,7 +2,7 @@
 // planner may choose steps in any way that it likes.
 import ./balance { Balance }
 import ./works { Order }
-import ./yard { Source, Stone, Yard, fed_from }
+import ./yard { Source, Yard, fed_from }
 
 // `weights` is by pile.
 pub data Run { source: Source, setting: Int, weights: Balance }
@@ -10,6 +10,7 @@ pub data Load { order: Int, pile: Int, kg: Size }
 pub type Step = run(Run) | load(Load)
 
 pub data Overfilled {}
+pub data Spoiled {}
 pub data NoSuchOrder {}
 
 // `orders` are those that may be loaded, and `yard` is what `start` becomes after all the steps.
@@ -26,6 +27,9 @@ pub type Schedule {
   // Each load is of its order's product, and has no stone from a face that isn't approved for that
   // order's quality.
   claim every at, step in @steps { is_fit_to_load(@start, @orders, @steps[..at], step) }
+
+  // No run brings unapproved stone to a pile that's kept for a quality.
+  claim every at, step in @steps { is_fit_to_tip(@start, @steps[..at], step) }
 
   claim @yard.is_laid_out_as(@start)
   claim every pile: Int { @yard.kg_on(pile) == kg_after(@start, @steps, pile) }
@@ -67,30 +71,49 @@ spec fn is_within_space(start: Yard, steps: [Step]) -> Bool {
   }
 }
 
-// Whether the pile is fit for what's wanted, after these steps.
-spec fn suits(start: Yard, steps: [Step], pile: Int, wanted: Stone) -> Bool {
-  start.piles.get(pile)?.product == wanted.product
-    and if wanted.quality is some(quality) {
-      every face: Int {
-        if holds_after(start, steps, pile, face) { start.is_approved(face, quality) }
-      }
-    }
+spec fn is_all_approved(start: Yard, steps: [Step], pile: Int, quality: Text) -> Bool {
+  every face: Int {
+    if holds_after(start, steps, pile, face) { start.is_approved(face, quality) }
+  }
 }
 
 spec fn is_fit_to_load(start: Yard, orders: [Order], earlier: [Step], step: Step) -> Bool {
   if step is :load(load) {
     orders.first_where(order => order.id == load.order) is some(order)
-      and suits(start, earlier, load.pile, order.stone)
+      and start.piles.get(load.pile)?.product == order.stone.product
+      and if order.stone.quality is some(quality) {
+        is_all_approved(start, earlier, load.pile, quality)
+      }
+  }
+}
+
+spec fn is_feed_approved(start: Yard, earlier: [Step], source: Source, quality: Text) -> Bool {
+  match source {
+    :face(face) => start.is_approved(face, quality)
+    :pile(pile) => is_all_approved(start, earlier, pile, quality)
+  }
+}
+
+// Oversize may go back on the pile that it came from, since that adds no face to it.
+spec fn is_fit_to_tip(start: Yard, earlier: [Step], step: Step) -> Bool {
+  if step is :run(run) {
+    every id, pile in start.piles {
+      if tipped_on(id, step) > 0 and run.source != :pile(id) {
+        every quality in pile.kept_for { is_feed_approved(start, earlier, run.source, quality) }
+      }
+    }
   }
 }
 
 // Whether the step can be done next, and would leave no pile both fuller and over its capacity.
 spec fn Schedule.allows(self, step: Step) -> Bool {
   match step {
-    :run(run) => @yard.can_crush(run.source, run.weights) and every id, pile in @yard.piles {
-      pile.stock.kg - taken_from(id, step) + tipped_on(id, step)
-        <= max(pile.capacity_kg, pile.stock.kg)
-    }
+    :run(run) => @yard.can_crush(run.source, run.weights)
+      and is_fit_to_tip(@start, @steps, step)
+      and every id, pile in @yard.piles {
+        pile.stock.kg - taken_from(id, step) + tipped_on(id, step)
+          <= max(pile.capacity_kg, pile.stock.kg)
+      }
     :load(load) =>
       load.kg <= @yard.kg_on(load.pile) and is_fit_to_load(@start, @orders, @steps, step)
   }
@@ -109,6 +132,22 @@ fn has_space_for(site: Yard, run: Run) -> Bool {
   })
 }
 
+fn Schedule.is_unspoiled_by(self, run: Run) -> Bool {
+  claim if fails { not @yard.can_crush(run.source, run.weights) }
+  claim if succeeds { result == is_fit_to_tip(@start, @steps, :run(run)) }
+
+  faces = @yard.origin(run.source)
+  prove every quality: Text {
+    @yard.are_approved(faces, quality) == is_feed_approved(@start, @steps, run.source, quality)
+  }
+
+  @start.piles.all((id, pile) => {
+    run.weights.kg_of(id) == 0
+      or run.source == :pile(id)
+      or pile.kept_for.all(quality => @yard.are_approved(faces, quality))
+  })
+}
+
 pub fn Schedule.add(edit self, take step: Step) {
   claim identical(@start, old @start) and @orders == old @orders
   claim succeeds == (old self).allows(old step)
@@ -119,6 +158,7 @@ pub fn Schedule.add(edit self, take step: Step) {
   match step {
     :run(run) => {
       if not has_space_for(@yard, run) { fail Overfilled {} }
+      if not @is_unspoiled_by(run) { fail Spoiled {} }
       @yard.crush(run.source, run.weights)
     }
     :load(load) => {

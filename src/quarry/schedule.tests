@@ -48,3 +48,13 @@ test "a load has to be for one of the week's orders, and of its product" {
   expect week.add(load_of(dust, 1, 9)) fails NoSuchOrder {}
   expect week.add(load_of(dust, 1, for_concrete)) fails yard.Refusal.wrong_product
 }
+
+test "a pile that's kept for a quality takes no unapproved stone, except its own oversize" {
+  var site = empty_yard()
+  site.piles[oversize].stock = stock(100, [hard, soft])
+  for pile in [oversize, aggregate] { site.piles[pile].kept_for.add("concrete") }
+  var week = week_at(site)
+  week.add(run_of(:face(hard), [(oversize, 1), (aggregate, 1)]))
+  week.add(run_of(:pile(oversize), [(oversize, 1), (dust, 1)]))
+  expect week.add(run_of(each(:face(soft), :pile(oversize)), [(aggregate, 1)])) fails Spoiled {}
+}
