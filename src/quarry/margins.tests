@@ -68,3 +68,185 @@ test "the largest order at the highest costs and the poorest yields can be coste
   margin = of(site, [order_for(1, aggregate, 1_000_000_000)])[0]
   expect margin.verdict == :unprofitable and margin.making?.quarried_kg == 1_000_000_000_000_000
 }
+
+test "oversize is charged at the setting that crushes it again" {
+  var site = sample_works()
+  site.yields = yields.learn(
+    [
+      samples.tally([hard], 1, false, samples.tonne(500, 500, 0, 0)),
+      samples.tally([hard], 2, true, samples.tonne(0, 1000, 0, 0)),
+    ],
+    site.yard.faces,
+  )
+
+  // A hundred tonnes at 5.00, and 50 of them again at 2.00.
+  margin = margin_at(5.75, none, site)
+  expect margin.making?.method.recrush_setting == 2 and margin.making?.cost == 600
+  expect margin.verdict == :unprofitable
+}
+
+// Three kilograms bring in 3.6 cents and cost 3.15, and their chips and dust would fetch 1.86.
+test "costs are rounded up, and takings down" {
+  order = Order { ..order_for(1, aggregate, 3, "concrete"), price_per_tonne: 12 }
+  margin = of(sample_works(), [order])[0]
+  expect margin.revenue == 0.03 and margin.making?.cost == 0.04
+  expect margin.making?.byproduct_value == 0.01 and margin.verdict == :unprofitable
+}
+
+test "of two ways that cost the same, the one whose by-products are worth more counts" {
+  (better, worse) = each((1, 2), (2, 1))
+  var site = sample_works()
+  site.settings[2].cost_per_tonne = 1
+  site.yields = yields.learn(
+    [
+      samples.tally([hard], better, false, samples.tonne(0, 500, 500, 0)),
+      samples.tally([hard], worse, false, samples.tonne(0, 500, 0, 500)),
+    ],
+    site.yard.faces,
+  )
+  margin = margin_at(5, none, site)
+  expect margin.making?.method.setting == better and margin.verdict == :needs_byproducts
+}
+
+// ## Against a plain costing
+
+// The fraction `over / under`.
+data Exact { over: i128, under: i128 }
+
+fn Exact.floor(self) -> Int { Int(@over / @under) }
+fn Exact.ceiling(self) -> Int { Int((@over + @under - 1) / @under) }
+fn Exact.is_under(self, other: Exact) -> Bool { @over * other.under < other.over * @under }
+
+data PlainWay {
+  method: Method,
+  cents: Exact,
+  quarried_kg: Exact,
+  others_kg: List<(Int, Exact)>,
+  others_cents: Exact,
+}
+
+// Follows 1,000 kg of fresh rock. If a share `s` of oversize survives each later pass, each
+// kilogram of it is fed `1 / (1 - s)` times, so the amounts here are `broken` times too large.
+fn plain_way(site: Works, order: Order, method: Method) -> PlainWay? {
+  face = site.yard.faces[method.face]
+  if not face.is_open { return none }
+  if order.stone.quality is some(quality) and not face.qualities.has(quality) { return none }
+  fresh = try site.yields.fresh(try face.rock, method.setting)
+
+  var cents = i128(face.cost_per_tonne.units + site.settings[method.setting].cost_per_tonne.units)
+  var kg = Map.of(site.prices.keys(), product => (product, i128(fresh.kg_of(product))))
+  var broken = i128(1)
+  if method.recrush_setting is some(setting) {
+    again = try site.yields.again(face.rock, setting)
+    left_kg = kg[oversize]
+    broken = 1000 - i128(again.kg_of(oversize))
+    if left_kg == 0 or broken == 0 { return none }
+    cents = cents * broken + left_kg * site.settings[setting].cost_per_tonne.units
+    for product in site.prices.keys() {
+      kg[product] = kg[product] * broken + left_kg * again.kg_of(product)
+    }
+
+    kg[oversize] = 0
+  }
+
+  under = kg[order.stone.product]
+  if under == 0 { return none }
+  others = kg.filter((product, weight) => product != order.stone.product and weight > 0)
+  worth = others.map((product, weight) => weight * site.prices[product].units).sum()
+  PlainWay {
+    method,
+    cents: Exact { over: cents * order.kg, under },
+    quarried_kg: Exact { over: broken * 1000 * order.kg, under },
+    others_kg: others.map((product, weight) => (product, Exact { over: weight * order.kg, under })),
+    others_cents: Exact { over: worth * order.kg, under: under * 1000 },
+  }
+}
+
+fn expect_plain_margin(site: Works, order: Order, margin: Margin) {
+  var ways = List<PlainWay>()
+  for face, _ in site.yard.faces {
+    for setting, _ in site.settings {
+      for recrush_setting in [none] + site.settings.map((id, _) => some(id)) {
+        ways.push(plain_way(site, order, Method { face, setting, recrush_setting }) else continue)
+      }
+    }
+  }
+
+  revenue = order.price_per_tonne.units * order.kg / 1000
+  expect margin.order == order.id and margin.revenue.units == revenue
+  making = margin.making else {
+    expect ways.is_empty() and margin.verdict == :no_known_way
+    return
+  }
+
+  way = ways.first_where(way => way.method == making.method) else panic("there's no such way")
+  (cost, value) = (way.cents.ceiling(), way.others_cents.floor())
+  expect making.cost.units == cost and making.byproduct_value.units == value
+  expect making.quarried_kg == way.quarried_kg.ceiling()
+  expect making.byproducts == way.others_kg.map(((product, kg)) => (product, kg.floor()))
+  expect margin.verdict
+    == if cost < revenue {
+      :profitable
+    } else if cost < revenue + value {
+      :needs_byproducts
+    } else {
+      :unprofitable
+    }
+
+  for other in ways.filter(one => not ways.any(rival => rival.cents.is_under(one.cents))) {
+    expect cost == other.cents.ceiling() and value >= other.others_cents.floor()
+  }
+}
+
+// Costs and shares have few values, so that ways often tie.
+type Few = Int where 0 <= it <= 2
+type Product = Int where 1 <= it <= 4
+type OrderKg = Int where 1 <= it <= 1_000_000_000
+
+data DrawnFace { is_hard: Bool, is_approved: Bool, is_closed: Few, cost: Few }
+data DrawnOrder { product: Product, kg: OrderKg, is_for_concrete: Bool, cents_per_tonne: u16 }
+
+test "any quarry's margins agree with a plain costing of every way" (
+  faces: [DrawnFace; 3],
+  setting_costs: [Few; 2],
+  prices: [u16; 4],
+  shares: [[Few; 5]; 8],
+  wanted: [DrawnOrder; 4],
+) {
+  var site = sample_works()
+  for at, cost in setting_costs {
+    site.settings[at + 1].cost_per_tonne = Money.units(cost * 137)
+  }
+
+  for at, cents in prices { site.prices[at + 1] = Money.units(cents) }
+
+  // Each rock, setting and pass has a yield, unless its shares are all 0.
+  var tallies = List<balance.Tally>()
+  for at, parts in shares {
+    weights = samples.weighed(List.filled_by(4, id => (id + 1, Size(parts[id]))), parts[4])
+    if weights.fed_kg == 0 { continue }
+    tallies.push(samples.tally([at % 2 + 1], at / 2 % 2 + 1, at >= 4, weights))
+  }
+
+  site.yields = yields.learn(tallies, site.yard.faces)
+  for at, drawn in faces {
+    site.yard.faces[at + 1] = yard.Face {
+      rock: if drawn.is_hard { "hard" } else { "soft" },
+      qualities: if drawn.is_approved { Set.of(["concrete"]) } else { Set() },
+      cost_per_tonne: Money.units(drawn.cost * 137),
+      is_open: drawn.is_closed < 2,
+    }
+  }
+
+  orders = List.filled_by(4, id => Order {
+    ..order_for(
+      id,
+      wanted[id].product,
+      wanted[id].kg,
+      if wanted[id].is_for_concrete { "concrete" } else { none },
+    ),
+    price_per_tonne: Money.units(wanted[id].cents_per_tonne % 2000),
+  })
+
+  for at, margin in of(site, orders) { expect_plain_margin(site, orders[at], margin) }
+}
