@@ -61,8 +61,27 @@ fn NewRun.source(self) -> Source {
 }
 
 fn NewRun.weights(self) -> Balance {
+  // A run is accepted exactly if the weights that were sent add up.
+  claim succeeds == (@fed_kg == @outputs.sum(output => output.kg) + @waste_kg)
+  claim if succeeds { result.fed_kg == @fed_kg and result.waste_kg == @waste_kg }
+  claim every pile: Int {
+    if succeeds {
+      result.kg_of(pile)
+        == @outputs.sum(output => if output.pile_id == pile { output.kg } else { 0 })
+    }
+  }
+
   var out_kg = Map<Int, Size>()
-  for output in @outputs { out_kg.get_or_insert(output.pile_id, 0) += output.kg }
+  for at, output in @outputs {
+    invariant out_kg.values().sum() == @outputs[..at].sum(done => done.kg)
+    invariant every pile: Int {
+      (out_kg.get(pile) else 0)
+        == @outputs[..at].sum(done => if done.pile_id == pile { done.kg } else { 0 })
+    }
+
+    out_kg.get_or_insert(output.pile_id, 0) += output.kg
+  }
+
   Balance.of(@fed_kg, out_kg, @waste_kg)
     else fail error.bad_request("The outputs and waste don't add up to fed_kg.", code: "unbalanced")
 }

@@ -16,7 +16,7 @@ pub type Balance {
 pub fn Balance.of(fed_kg: Size, take out_kg: Map<Int, Size>, waste_kg: Size) -> Balance? {
   claim (result is not none) == (fed_kg == (old out_kg).values().sum() + waste_kg)
   claim if result is some(made) {
-    made.fed_kg == fed_kg and made.out_kg == old out_kg and made.waste_kg == waste_kg
+    made.fed_kg == fed_kg and identical(made.out_kg, old out_kg) and made.waste_kg == waste_kg
   }
 
   if fed_kg - waste_kg != out_kg.values().sum() { return none }
@@ -49,9 +49,18 @@ pub fn Balance.plus(self, other: Balance) -> Balance {
 
 pub fn Balance.times(self, factor: Size) -> Balance {
   claim result.fed_kg == @fed_kg * factor
+  claim every key: Int { result.kg_of(key) == @kg_of(key) * factor }
 
   var out_kg = Map<Int, Size>()
-  for key, kg in @out_kg { out_kg[key] = kg * factor }
+  for key, kg in @out_kg {
+    invariant every each_key: Int {
+      (out_kg.get(each_key) else 0)
+        == if _rest.has(each_key) { 0 } else { @kg_of(each_key) * factor }
+    }
+
+    out_kg[key] = kg * factor
+  }
+
   Balance.of(@fed_kg * factor, out_kg, @waste_kg * factor) else panic("multiples still add up")
 }
 

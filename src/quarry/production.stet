@@ -15,6 +15,16 @@ pub fn of(tallies: [Tally]) -> Production {
   claim result.quarried_kg
     == tallies.sum(tally => if tally.is_recrush { 0 } else { tally.weights.fed_kg })
 
+  claim result.recrushed_kg
+    == tallies.sum(tally => if tally.is_recrush { tally.weights.fed_kg } else { 0 })
+
+  // Each product is what came out, less what went back in.
+  claim every product: Int {
+    (result.made_kg.get(product) else 0)
+      == tallies.sum(tally => tally.weights.kg_of(product))
+        - if product == oversize { result.recrushed_kg } else { 0 }
+  }
+
   // However often stone goes through, the products and waste come to the rock that was quarried.
   claim result.made_kg.values().sum() + result.waste_kg == result.quarried_kg
 

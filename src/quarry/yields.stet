@@ -65,6 +65,20 @@ pub fn closed_circuit(fresh: Balance, again: Balance) -> Batch? {
     batch.made.fed_kg == batch.fresh_tonnes * kg_per_tonne and batch.made.kg_of(oversize) == 0
   }
 
+  claim (result is none) == (fresh.kg_of(oversize) == 0 or again.kg_of(oversize) == kg_per_tonne)
+  claim if result is some(batch) {
+    batch.fresh_tonnes == kg_per_tonne - again.kg_of(oversize)
+      and batch.recrushed_tonnes == fresh.kg_of(oversize)
+  }
+
+  // Each other product is what the two passes make of it.
+  claim every product: Int {
+    if result is some(batch) and product != oversize {
+      batch.made.kg_of(product)
+        == fresh.kg_of(product) * batch.fresh_tonnes + again.kg_of(product) * batch.recrushed_tonnes
+    }
+  }
+
   // Each fresh tonne makes as many kilograms of oversize as there are recrushed tonnes, and each of
   // those breaks as many kilograms as there are fresh tonnes. So the oversize cancels out.
   recrushed_tonnes = fresh.kg_of(oversize)
