@@ -1,16 +1,16 @@
 // Whether an order pays for the crushing that it needs. Each is costed by itself, as if it were all
 // made from fresh rock, since stone that's taken from stock has to be replaced.
+part proofs/margins
+
 import json { Json }
 import ./balance { kg_per_tonne }
+import ./ways { Method, worth_of }
 import ./works { Order, Works }
 import ./yard { Money }
 import ./yields { Batch }
 
 pub type Verdict = profitable | needs_byproducts | unprofitable | no_known_way
 pub Verdict is Json
-
-// One way to crush a face's rock. With no `recrush_setting`, the oversize is a by-product.
-pub data Method { face: Int, setting: Int, recrush_setting: Int? }
 
 // `cost` is that of the whole batch, and `worth` is what all its products would fetch, in
 // thousandths of a cent.
@@ -31,28 +31,103 @@ pub data Making {
 pub data Margin { order: Int, verdict: Verdict, revenue: Money, making: Making? }
 
 pub fn of(works: Works, orders: [Order]) -> List<Margin> {
+  claim result.size == orders.size
+  claim every at, margin in result { margin.has_true_amounts(works, orders[at]) }
+  claim every at, margin in result { margin.is_by_cheapest_way(works, orders[at]) }
+  claim every margin in result { margin.has_true_verdict() }
+
+  // An order that needs its by-products sold is never called profitable.
+  claim every at, margin in result {
+    if margin.verdict == :profitable {
+      margin.making is some(making) and pays_alone(works, orders[at], making.method)
+    }
+  }
+
+  by_product = cheapest_at_each_face(works)
+  orders.map(order => margin_of(works, by_product[order.stone.product], order))
+}
+
+// By product, each face's cheapest recipe for it.
+fn cheapest_at_each_face(works: Works) -> Map<Int, List<Recipe>> {
+  claim every product, recipes in result { are_cheapest(works, recipes, product) }
+
   var by_product = Map<Int, List<Recipe>>()
-  for product, _ in works.prices { by_product[product] = [] }
+  for product, _ in works.prices {
+    invariant every id, found in by_product { works.prices.has(id) and found.is_empty() }
+
+    by_product[product] = []
+  }
+
   for face, _ in works.yard.faces {
+    invariant every id, found in by_product { works.prices.has(id) and all_make(works, found, id) }
+    invariant every id, found in by_product {
+      every method: Method {
+        if method.is_known(works) and method.kg(works, id) > 0 and not _rest.has(method.face) {
+          has_match(works, found, method, id)
+        }
+      }
+    }
+
+    spec earlier = by_product
     recipes = recipes_at(works, face)
     for product, _ in works.prices {
+      invariant every id, found in by_product {
+        works.prices.has(id) and earlier.has(id) and all_make(works, found, id)
+      }
+
+      invariant every id, found in by_product {
+        every method: Method {
+          if has_match(works, earlier[id], method, id)
+              or (method.is_known(works)
+                and method.kg(works, id) > 0
+                and method.face == face
+                and not _rest.has(id)) {
+            has_match(works, found, method, id)
+          }
+        }
+      }
+
       if cheapest_for(product, recipes) is some(at) { by_product[product].push(recipes[at]) }
     }
   }
 
-  orders.map(order => margin_of(works, by_product[order.stone.product], order))
+  by_product
 }
 
 fn recipes_at(works: Works, face: Int) -> List<Recipe> {
+  claim every recipe in result { recipe.is_priced(works) and recipe.method.face == face }
+  claim every method: Method {
+    if method.face == face and method.is_known(works) { has_method(result, method) }
+  }
+
   if not works.yard.faces[face].is_open { return [] }
   rock = works.yard.faces[face].rock else return []
 
   var recipes = List<Recipe>()
   for setting, _ in works.settings {
+    invariant every recipe in recipes { recipe.is_priced(works) and recipe.method.face == face }
+    invariant every method: Method {
+      if method.face == face and method.is_known(works) and not _rest.has(method.setting) {
+        has_method(recipes, method)
+      }
+    }
+
+    spec earlier = recipes
     fresh = works.yields.fresh(rock, setting) else continue
     once = Batch { fresh_tonnes: 1, recrushed_tonnes: 0, made: fresh }
     recipes.push(priced(works, Method { face, setting, recrush_setting: none }, once))
     for recrush_setting, _ in works.settings {
+      invariant every recipe in recipes { recipe.is_priced(works) and recipe.method.face == face }
+      invariant every method: Method {
+        if has_method(earlier, method) { has_method(recipes, method) }
+      }
+
+      invariant every method: Method {
+        if method.face == face and method.setting == setting and method.is_known(works) {
+          has_method(recipes, method) or (method.recrush_setting is some(id) and _rest.has(id))
+        }
+      }
+
       again = works.yields.again(rock, recrush_setting) else continue
       batch = yields.closed_circuit(fresh, again) else continue
       recipes.push(priced(works, Method { face, setting, recrush_setting }, batch))
@@ -65,6 +140,16 @@ fn recipes_at(works: Works, face: Int) -> List<Recipe> {
 // Which recipe costs least for each kilogram of the product. Of two that cost the same, it's the
 // one whose products are worth more.
 fn cheapest_for(product: Int, recipes: [Recipe]) -> Size? {
+  claim if result is some(at) {
+    at < recipes.size and recipes[at].batch.made.kg_of(product) > 0
+  }
+
+  claim every recipe in recipes {
+    if recipe.batch.made.kg_of(product) > 0 {
+      result is some(at) and recipes[at].is_as_good_as(recipe, product)
+    }
+  }
+
   var best: Size? = none
   for at, recipe in recipes {
     kg = recipe.batch.made.kg_of(product)
@@ -85,6 +170,12 @@ fn cheapest_for(product: Int, recipes: [Recipe]) -> Size? {
 }
 
 fn priced(works: Works, method: Method, take batch: Batch) -> Recipe {
+  proved require batch.fresh_tonnes == method.fresh_tonnes(works)
+  proved require batch.recrushed_tonnes == method.recrushed_tonnes(works)
+  claim result.method == method and identical(result.batch, old batch)
+  claim result.cost.units == method.cents(works)
+  claim result.worth == worth_of(works, result.batch.made)
+
   var cost = works.cost_per_tonne(:face(method.face), method.setting) * batch.fresh_tonnes
   if method.recrush_setting is some(setting) {
     cost += works.settings[setting].cost_per_tonne * batch.recrushed_tonnes
@@ -101,10 +192,26 @@ fn scaled(amount: Int, numerator: Int, denominator: Int, rounding: Round) -> Int
 // `recipes` has each face's cheapest for the order's product. Costs are rounded up and takings
 // down, so rounding never makes an order look profitable.
 fn margin_of(works: Works, recipes: [Recipe], order: Order) -> Margin {
+  proved require are_cheapest(works, recipes, order.stone.product)
+  claim result.has_true_amounts(works, order)
+  claim result.is_by_cheapest_way(works, order)
+  claim result.has_true_verdict()
+  claim if result.verdict == :profitable {
+    result.making is some(making) and pays_alone(works, order, making.method)
+  }
+
   product = order.stone.product
   price = works.prices[product].units
   var costings = List<Costing>()
   for at, recipe in recipes {
+    invariant are_costings(works, recipes, order, costings)
+
+    invariant every done in 0..at {
+      if recipes[done].method.can_make(works, order.stone) {
+        any way in costings { way.recipe == done }
+      }
+    }
+
     qualities = works.yard.faces[recipe.method.face].qualities
     if order.stone.quality is some(quality) and not qualities.has(quality) { continue }
     made_kg = recipe.batch.made.kg_of(product)
@@ -118,6 +225,15 @@ fn margin_of(works: Works, recipes: [Recipe], order: Order) -> Margin {
 
   revenue = Money.units(scaled(order.price_per_tonne.units, order.kg, kg_per_tonne, :floor))
   (verdict, chosen) = judge(revenue, costings)
+  proof no_way_is_cheaper(works, recipes, order, costings, chosen)
+  prove if verdict == :profitable and chosen is some(way) {
+    pays_alone(works, order, recipes[way.recipe].method)
+  } by {
+    if chosen is some(way) {
+      rounding_adds_no_profit(works, order, recipes[way.recipe], way)
+    }
+  }
+
   making = chosen.map(costing => making_by(recipes[costing.recipe], costing, order))
   Margin { order: order.id, verdict, revenue, making }
 }
@@ -147,6 +263,12 @@ fn judge(revenue: Money, costings: [Costing]) -> (Verdict, Costing?) {
     costings.has(chosen) and every way in costings { chosen.cost <= way.cost }
   }
 
+  claim every way in costings {
+    if result.1 is some(chosen) and way.cost == chosen.cost {
+      way.byproduct_value <= chosen.byproduct_value
+    }
+  }
+
   claim if result.1 is some(chosen) {
     (result.0 == :needs_byproducts) == (revenue <= chosen.cost < revenue + chosen.byproduct_value)
   }
@@ -156,4 +278,70 @@ fn judge(revenue: Money, costings: [Costing]) -> (Verdict, Costing?) {
   if cheapest.cost < revenue { return (:profitable, cheapest) }
   if cheapest.cost < revenue + cheapest.byproduct_value { return (:needs_byproducts, cheapest) }
   (:unprofitable, cheapest)
+}
+
+// ## What the claims mean
+
+spec fn Recipe.is_priced(self, works: Works) -> Bool {
+  @method.is_known(works)
+    and @cost.units == @method.cents(works)
+    and @worth == worth_of(works, @batch.made)
+    and every product: Int { @batch.made.kg_of(product) == @method.kg(works, product) }
+}
+
+// For each kilogram of the product, it costs less, or costs the same and is worth at least as much.
+spec fn Recipe.is_as_good_as(self, other: Recipe, product: Int) -> Bool {
+  (kg, other_kg) = (@batch.made.kg_of(product), other.batch.made.kg_of(product))
+  @cost.units * other_kg < other.cost.units * kg
+    or (@cost.units * other_kg == other.cost.units * kg and @worth * other_kg >= other.worth * kg)
+}
+
+// Whether the price of a tonne is more than it costs to make one, with nothing else sold.
+spec fn pays_alone(works: Works, order: Order, method: Method) -> Bool {
+  method.can_make(works, order.stone)
+    and method.cents(works) * 1000
+      < order.price_per_tonne.units * method.kg(works, order.stone.product)
+}
+
+// Whether these are the amounts for making the order by that recipe. The cost is rounded up to a
+// cent, and the by-products' value down.
+spec fn Recipe.comes_to(self, works: Works, order: Order, cost: Money, value: Money) -> Bool {
+  kg = @batch.made.kg_of(order.stone.product)
+  others_worth = @worth - (works.prices.get(order.stone.product)?.units else 0) * kg
+  (cost.units - 1) * kg < @cost.units * order.kg <= cost.units * kg
+    and value.units * (kg * 1000) <= others_worth * order.kg < (value.units + 1) * (kg * 1000)
+}
+
+spec fn Margin.has_true_amounts(self, works: Works, order: Order) -> Bool {
+  @order == order.id
+    and @revenue.units == order.price_per_tonne.units * order.kg / 1000
+    and if @making is some(making) {
+      making.method.can_make(works, order.stone) and any recipe: Recipe {
+        recipe.method == making.method
+          and recipe.is_priced(works)
+          and recipe.comes_to(works, order, making.cost, making.byproduct_value)
+      }
+    }
+}
+
+// No way of making the order would save a whole cent.
+spec fn Margin.is_by_cheapest_way(self, works: Works, order: Order) -> Bool {
+  every method: Method {
+    if method.can_make(works, order.stone) {
+      @making is some(making)
+        and (making.cost.units - 1) * method.kg(works, order.stone.product)
+          < method.cents(works) * order.kg
+    }
+  }
+}
+
+spec fn Margin.has_true_verdict(self) -> Bool {
+  making = @making else return @verdict == :no_known_way
+  if making.cost < @revenue { return @verdict == :profitable }
+  @verdict
+    == if making.cost < @revenue + making.byproduct_value {
+      :needs_byproducts
+    } else {
+      :unprofitable
+    }
 }
