@@ -48,6 +48,8 @@ pub check Manager {}
 pub Manager is verbs.Caller<Text> {
   checks = ["manager"]
   fn admit(take by: SignedIn<Text>, _given: (), edit _tx: NoDatabase) -> Manager {
+    claim succeeds == ((old by).role == Int(Role.manager))
+
     require_role(by, [:manager])
     Manager {}
   }
@@ -58,6 +60,8 @@ pub check Geologist {}
 pub Geologist is verbs.Caller<Text> {
   checks = ["geologist"]
   fn admit(take by: SignedIn<Text>, _given: (), edit _tx: NoDatabase) -> Geologist {
+    claim succeeds == ((old by).role == Int(Role.geologist))
+
     require_role(by, [:geologist])
     Geologist {}
   }
@@ -68,6 +72,8 @@ pub check Operator {}
 pub Operator is verbs.Caller<Text> {
   checks = ["operator"]
   fn admit(take by: SignedIn<Text>, _given: (), edit _tx: NoDatabase) -> Operator {
+    claim succeeds == ((old by).role == Int(Role.operator))
+
     require_role(by, [:operator])
     Operator {}
   }
@@ -78,6 +84,8 @@ pub check ScaleHouse {}
 pub ScaleHouse is verbs.Caller<Text> {
   checks = ["scale_house"]
   fn admit(take by: SignedIn<Text>, _given: (), edit _tx: NoDatabase) -> ScaleHouse {
+    claim succeeds == ((old by).role == Int(Role.scale_house))
+
     require_role(by, [:scale_house])
     ScaleHouse {}
   }
@@ -119,7 +127,12 @@ Piles is tables.Shared {
 }
 
 pub type Movements {}
-Movements is tables.Shared { name = "movement" }
+
+// What has been recorded can be cancelled, but not rewritten. The same goes for runs and sales.
+Movements is tables.Shared {
+  name = "movement"
+  fixed = ["pile_id", "kind", "change_kg", "face_ids", "run_id", "sale_id"]
+}
 
 pub fn piles() -> sql.Rows<Piles> { Piles.rows().read_only() }
 pub fn movements() -> sql.Rows<Movements> { Movements.rows().read_only() }
@@ -134,20 +147,33 @@ pub fn books_for_runs(_: Operator) -> Books { books() }
 pub fn books_for_sales(_: ScaleHouse) -> Books { books() }
 
 pub type Runs {}
-Runs is tables.Shared { name = "run" }
+
+Runs is tables.Shared {
+  name = "run"
+  fixed = ["setting_id", "face_id", "from_pile_id", "face_ids", "fed_kg", "waste_kg"]
+}
 
 pub fn runs() -> sql.Rows<Runs> { Runs.rows().read_only() }
 pub fn runs_to_record(_: Operator) -> Editable<Runs> { Runs.rows() }
 
 pub type Orders {}
-Orders is tables.Shared { name = "customer_order" }
+
+// A sale is only checked against its order once, so what the order asks for can't change.
+Orders is tables.Shared {
+  name = "customer_order"
+  fixed = ["product_id", "quality"]
+}
 
 pub fn orders() -> sql.Rows<Orders> { Orders.rows().read_only() }
 pub fn orders_to_manage(_: Manager) -> Editable<Orders> { Orders.rows() }
 pub fn orders_to_fill(_: ScaleHouse) -> Editable<Orders> { Orders.rows() }
 
 pub type Sales {}
-Sales is tables.Shared { name = "sale" }
+
+Sales is tables.Shared {
+  name = "sale"
+  fixed = ["pile_id", "order_id", "kg"]
+}
 
 pub fn sales() -> sql.Rows<Sales> { Sales.rows().read_only() }
 pub fn sales_to_record(_: ScaleHouse) -> Editable<Sales> { Sales.rows() }

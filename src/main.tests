@@ -67,6 +67,9 @@ test "only the geologist classifies a face" {
     (path, found) = ("/faces/{id}/classification", `{"rock":"hard","qualities":["concrete"]}`)
     expect manager().put(path, found).status() == 403
     expect manager().patch("/faces/{id}", `{"qualities":["concrete"]}`).status() == 400
+    expect manager().patch("/faces/{id}", `{"rock":"hard"}`).status() == 400
+    approved = `{"name":"South","cost_per_tonne":2,"qualities":["concrete"]}`
+    expect manager().post("/faces", approved).status() == 400
     expect geologist.get("/faces").json_at("items.0.qualities") == "[]"
 
     expect geologist.put(path, `{"rock":"hard","qualities":["Concrete"]}`).status() == 400
