@@ -476,6 +476,17 @@ test "yields are learned for each pass, and follow the geologist's classificatio
   })
 }
 
+test "oversize of two rocks teaches neither one's yield" {
+  with_server(() => {
+    crew = open_quarry()
+    for face in [hard, soft] { _ = added(crew.crush(face, [(oversize, 50)])) }
+    _ = added(crew.recrush([(dust, 100)]))
+    listed = manager().get("/yields")
+    expect listed.int_at("items.size") == 3
+    expect listed.json_at("items.2").starts_with(`{"setting_id":1,"is_recrush":true,`)
+  })
+}
+
 // ## Mistakes
 
 test "a cancelled run counts for nothing, but its face stays on the pile" {
@@ -934,6 +945,34 @@ test "next week's plan covers what's due by then, within the hours that are give
 
     expect manager().patch("/settings/1", `{"is_available":false}`).status() == 204
     expect manager().get("/plan").int_at("steps.size") == 0
+  })
+}
+
+test "margins and plans keep two settings apart" {
+  with_server(() => {
+    crew = open_quarry()
+    fine = added(post_setting("10 mm"))
+    expect manager().patch("/settings/{fine}", `{"cost_per_tonne":2}`).status() == 204
+    _ = added(crew.crush(hard, [(oversize, 500), (aggregate, 500)]))
+    for body in [
+      run_body("from_pile_id", oversize, [(aggregate, 500)], 0),
+      run_body("face_id", hard, [(chips, 1000)], 0),
+    ] {
+      _ = added(crew.operator.post("/runs", body.replace(`"setting_id":1`, `"setting_id":2`)))
+    }
+
+    _ = (add_order(aggregate, 101_000), add_order(chips, 11_000))
+    margins = manager().get("/margins")
+    expect margins.json_at("items.0.making").starts_with(
+      `{"face_id":1,"setting_id":1,"recrush_setting_id":2,"quarried_kg":101000,"cost":606.00,`
+    )
+
+    plan = manager().get("/plan")
+    totals = List.filled_by(plan.int_at("runs.size"), at => {
+      (plan.int_at("runs.{at}.setting_id"), plan.int_at("runs.{at}.fed_kg"))
+    })
+
+    expect totals == [(1, 100_000), (fine, 10_000), (fine, 50_000)]
   })
 }
 

@@ -41,6 +41,9 @@ pub data PlanReply is Json {
 
 // `orders` are those that the plan was made for.
 pub fn of(plan: Plan, week: Date, orders: [Order]) -> PlanReply {
+  claim result.is_cut_short == plan.is_cut_short
+  claim result.steps.size == plan.draft.schedule.steps.size
+  claim every at, shown in result.steps { shown.says(plan.draft.schedule.steps[at]) }
   claim result.piles.size == plan.draft.schedule.yard.piles.size
   claim every shown in result.piles {
     plan.draft.schedule.yard.piles.get(shown.pile_id) is some(pile)
@@ -87,7 +90,34 @@ fn totals(steps: [Step]) -> List<Run> {
   runs.values()
 }
 
+spec fn ShownRun.says(self, run: Run) -> Bool {
+  @setting_id == run.setting
+    and @fed_kg == run.weights.fed_kg
+    and @waste_kg == run.weights.waste_kg
+    and @outputs.size == run.weights.out_kg.size
+    and (every output in @outputs { output.kg == run.weights.kg_of(output.pile_id) })
+    and (every pile, _ in run.weights.out_kg {
+      any output in @outputs { output.pile_id == pile }
+    })
+    and match run.source {
+      :face(id) => @face_id == id and @from_pile_id is none
+      :pile(id) => @from_pile_id == id and @face_id is none
+    }
+}
+
+spec fn ShownStep.says(self, step: Step) -> Bool {
+  match step {
+    :run(run) => self is :run(shown) and shown.says(run)
+    :load(load) => self is :load(shown)
+      and shown.order_id == load.order
+      and shown.pile_id == load.pile
+      and shown.kg == load.kg
+  }
+}
+
 fn show_run(run: Run) -> ShownRun {
+  claim result.says(run)
+
   ShownRun {
     setting_id: run.setting,
     face_id: if run.source is :face(id) { id } else { none },

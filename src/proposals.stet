@@ -89,6 +89,10 @@ fn show_making(making: Making, revenue: Money) -> ShownMaking {
 }
 
 fn show_margin(margin: Margin) -> ShownMargin {
+  claim result.order_id == margin.order and result.verdict == margin.verdict
+  claim result.revenue == margin.revenue and result.making?.cost == margin.making?.cost
+  claim result.making?.byproduct_value == margin.making?.byproduct_value
+
   ShownMargin {
     order_id: margin.order,
     verdict: margin.verdict,
