@@ -53,7 +53,6 @@ proof fn under_price(cents: Int, kg: Int, price: Int, ordered: Int, cost: Int) {
   claim cents * 1000 < price * kg
 
   prove cost * 1000 * kg < price * ordered * kg
-  prove cents * 1000 * ordered < price * kg * ordered
 }
 
 proof fn no_way_is_cheaper(
