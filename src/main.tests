@@ -948,6 +948,20 @@ test "next week's plan covers what's due by then, within the hours that are give
   })
 }
 
+test "an order that's closed or filled is neither costed nor planned" {
+  with_server(() => {
+    crew = open_quarry()
+    _ = added(crew.crush(hard, [(chips, 1000)]))
+    (closed, filled, open) = (add_order(chips, 500), add_order(chips, 500), add_order(chips, 500))
+    expect manager().post("/orders/{closed}/close", "").status() == 204
+    _ = added(crew.sell(chips, 500, filled))
+    margins = manager().get("/margins")
+    expect margins.int_at("items.size") == 1 and margins.int_at("items.0.order_id") == open
+    expect manager().get("/plan").json_at("steps")
+      == `[{"do":"load","order_id":3,"pile_id":3,"kg":500}]`
+  })
+}
+
 test "margins and plans keep two settings apart" {
   with_server(() => {
     crew = open_quarry()
