@@ -162,6 +162,11 @@ pub fn Yard.crush(edit self, source: Source, weights: Balance) {
 
   spec untipped = self
   for pile, kg in weights.out_kg {
+    // The proof passes without this, but only after a long search.
+    invariant every id: Int {
+      @kg_on(id) == untipped.kg_on(id) + if _rest.has(id) { 0 } else { weights.kg_of(id) }
+    }
+
     invariant every id: Int, face: Int {
       @has_stone_from(id, face)
         == (untipped.has_stone_from(id, face)
