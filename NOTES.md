@@ -11,6 +11,9 @@
 - **Does it matter which day an order is collected?** An order names only its week. A plan assumes
   that the lorries come when its steps say, and its piles are only safe if the steps are followed in
   order.
+- **What if a cancellation shows that an earlier load for a quality was mixed?** That happens if the
+  pile only seemed empty, because of the mistake. The cancellation is accepted, and the pile serves
+  no more such orders. The load that has already left stays as recorded, and nobody is told.
 
 ## What must always hold
 1. The kilograms fed to the crusher equal the products and waste that come out.

@@ -82,21 +82,46 @@ rock. Its verdict is `profitable`, `needs_byproducts`, `unprofitable` or `no_kno
 **Proved, for every input:**
 - The weights of any run that's accepted or planned add up: the feed equals the products and waste.
 - Given the runs' totals, production counts only fresh rock as quarried, and the products and waste
-  come to exactly that, however often stone went through again.
+  come to exactly that, however often stone went through again. Each product is what came out, less
+  the oversize that went back in.
 - A run or a load changes each pile by just its own weights, and never takes more than is there. A
   pile keeps the faces of all that's tipped on it, including recrushed stone, until it's emptied.
-- A load for a quality is accepted only if each face on its pile is approved for that, and it isn't
-  refused if they are and the pile has enough of the right product.
-- Given the cost of each way to make an order, the verdict is `profitable` exactly if one of them is
-  under the revenue, and `needs_byproducts` exactly if the cheapest only pays with its by-products.
+- Counting a pile, or undoing a movement on it, leaves the other piles alone, and takes no face off
+  a pile that still has stone.
+- A load for a quality is accepted only if each face on its pile is approved for that.
+- The piles refuse a run, a load, a count or an undo only if it's invalid, and then don't change.
+- Given the learned yields, an order is only called `profitable` if its price is above the exact
+  cost of making it at an open, approved face, with nothing else sold.
+- A margin's cost is that of the cheapest such way, with each pass charged at its own setting, and
+  rounded up to a cent. Its revenue and its by-products' value are rounded down, and its verdict
+  follows from those three. It's `no_known_way` exactly if there's no way.
+- A plan's reply has the steps that were checked, and `is_full` is true exactly if a pile ends the
+  week with less than a tonne of room.
+- The check for each role admits that role, and no other.
+
+The proofs start from the values that were loaded, and stop before the SQL that saves them and the
+JSON that's sent. They're about calls that finish, so they don't rule out a 500.
 
 **Checked on every call:** Each step of a plan passes a check before it's added. That check is proved
 to keep every pile within its capacity at every point (or no fuller than it began, if it's over
-already), and to keep unapproved stone out of every load for a quality. The database also refuses a
-run that doesn't balance, a pile that differs from its movements, and an order that differs from its
-sales.
+already), to give each load its own order's product and only stone that's approved for that order's
+quality, and to bring no unapproved stone to a pile that's `kept_for` a quality. It's also proved to
+accept every step that keeps those rules and that the piles can supply.
 
-**Only tested:** the SQL and JSON around those rules, including that a load is given its order's
-quality; who may do what; learning the yields; working out costs and finding the cheapest way; and
-that a plan fills orders well, keeps to its hours and respects `kept_for`. A plan isn't always the
-best possible one, and real runs will differ from the learned yields that it relies on.
+**Checked by the database, at each commit.** It refuses:
+- a run that doesn't balance, a pile, a run or a sale that differs from its movements, and an order
+  that differs from its sales
+- a run, a sale or a count that loses a face on the way, or that takes one off a pile that still has
+  stone, and a cancellation that doesn't give back the faces that its piles have held since
+- a new sale of the wrong product for its order, or with a face that isn't approved for its quality
+
+**Only tested:**
+- The SQL and JSON around those rules, including `approved_for`, and when a cancellation is allowed.
+  Mixes of runs, sales, counts and cancellations are compared with a plain ledger.
+- Which role each route asks for, and signing in.
+- Learning the yields, and looking up the one for a rock and a setting.
+- A margin's `quarried_kg` and `byproducts`, and that a tie for the cheapest way goes to the one
+  that's worth more. Margins are compared with a plain costing of every way.
+- That a plan fills orders well and no further than they go, follows the yields, keeps to its hours
+  and adds up its cost and its `runs`. A plan isn't always the best possible one, and real runs will
+  differ from the learned yields that it relies on.
