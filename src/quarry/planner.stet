@@ -84,8 +84,7 @@ fn make_pass(works: Works, pass: Pass, may_recrush: Bool, edit draft: Draft, edi
     orders = draft.orders.filter(order => order.kg > 0 and pass.serves(order))
     if orders.is_empty() { return }
 
-    var extended = copy draft
-    extended.follow(works, targets_under(policy, works, draft, orders, edit effort))
+    extended = extended_by(works, draft, targets_under(policy, works, draft, orders, edit effort))
     if extended.short_kg() < draft.short_kg() {
       draft = extended
       policy.may_recrush = may_recrush
@@ -95,6 +94,18 @@ fn make_pass(works: Works, pass: Pass, may_recrush: Bool, edit draft: Draft, edi
       return
     }
   }
+}
+
+// A run that's rounded up can take the space that many tonnes of another needed. So if the loads
+// fall short of their targets, this tries rounding down too.
+fn extended_by(works: Works, draft: Draft, found: Targets) -> Draft {
+  var up = copy draft
+  up.follow(works, found)
+  if draft.short_kg() - up.short_kg() >= found.loads.sum(load => load.kg) { return up }
+
+  var down = copy draft
+  down.follow(works, found.rounded_down())
+  if down.short_kg() < up.short_kg() { down } else { up }
 }
 
 fn Pass.serves(self, order: Order) -> Bool { @only_for is none or order.stone.quality == @only_for }

@@ -128,6 +128,21 @@ test "oversize that's worse than the average doesn't use up the space that fresh
   expect propose(site, [order_for(1, aggregate, 90_000)], 40h).shortfalls() == [0]
 }
 
+// The cheapest mix has a fraction of a tonne at setting 1, and a whole one makes too many chips.
+test "rounding one run up doesn't use the space that a longer one needs" {
+  var site = hard_rock_only()
+  site.yard.faces[hard].cost_per_tonne = 0
+  site.yard.piles[chips].capacity_kg = 5000
+  site.yields = yields.learn(
+    [
+      tally([hard], 1, false, tonne(0, 412, 412, 0)),
+      tally([hard], 2, false, tonne(0, 688, 99, 99)),
+    ],
+    site.yard.faces,
+  )
+  expect propose(site, [order_for(1, aggregate, 34_060)], 1h).shortfalls() == [0]
+}
+
 test "a plan that needs too many steps says that it was cut short" {
   var site = hard_rock_only()
   site.yard.piles[aggregate].capacity_kg = 400

@@ -6,7 +6,7 @@ import ./simplex { Constraint, Effort, Program, Variable }
 import ./works { Order, Works }
 import ./yard { Stone, Yard }
 
-pub data RunTarget { choice: Choice, tonnes: Size }
+pub data RunTarget { choice: Choice, tonnes: Size, is_rounded_up: Bool }
 pub data LoadTarget { wanted: Stone, pile: Int, kg: Size }
 
 // How much of an outlet's stone each pile should get. Rounding the runs up to whole tonnes makes
@@ -15,6 +15,16 @@ pub data Shares { kg_by_pile: Map<Int, Size> = Map(), spare_kg: Size = 0 }
 
 // The loads that need a quality come first, since some have to leave before anything is tipped.
 pub data Targets { runs: List<RunTarget>, shares: Map<Outlet, Shares>, loads: List<LoadTarget> }
+
+pub fn Targets.rounded_down(take self) -> Targets {
+  for edit run in @runs {
+    if run.is_rounded_up {
+      run = RunTarget { ..run, tonnes: run.tonnes - 1, is_rounded_up: false }
+    }
+  }
+
+  self
+}
 
 // A pile ends the week neither over its capacity nor below empty, and can't give more than its
 // `opening` stock before anything is tipped on it.
@@ -31,9 +41,11 @@ type Model {
 
 fn in_tonnes(kg: Int) -> F64 { F64(kg) / F64(kg_per_tonne) }
 
+const solver_error = 1.0e-4
+
 // Rounds up, unless the excess is only the solver's rounding error.
 fn whole(amount: F64) -> Size {
-  (amount - 1.0e-4).ceil().to_int(0, 1 << 50) else panic("orders and hours have limits")
+  (amount - solver_error).ceil().to_int(0, 1 << 50) else panic("orders and hours have limits")
 }
 
 // Fills as many of the ordered tonnes as it can, and does that at the least cost.
@@ -113,7 +125,8 @@ fn Model.rounded(self, choices: Choices, solution: simplex.Solution) -> Targets 
   for at, choice in choices.all {
     tonnes = whole(solution.of(@runs[at]))
     if tonnes == 0 { continue }
-    runs.push(RunTarget { choice, tonnes })
+    is_rounded_up = F64(tonnes) - solution.of(@runs[at]) > solver_error
+    runs.push(RunTarget { choice, tonnes, is_rounded_up })
     for (outlet, kg) in choice.outputs {
       shares.get_or_insert(outlet, Shares {}).spare_kg += kg * tonnes
     }
