@@ -1,5 +1,6 @@
 // Proposes a week's work. Which faces share a pile decides which orders it can fill, and a linear
 // program can't choose that. So this tries a few orders of work, and keeps the best.
+import ./balance { kg_per_tonne }
 import ./choices { Policy }
 import ./draft { Draft }
 import ./schedule { Schedule }
@@ -75,37 +76,63 @@ fn strategies(works: Works, orders: [Order]) -> List<List<Pass>> {
   found
 }
 
+spec fn is_same_week(one: Draft, other: Draft) -> Bool {
+  identical(one.schedule.start, other.schedule.start)
+    and one.schedule.orders == other.schedule.orders
+}
+
 // Rounding to whole tonnes can leave an order a little short, and loads can make a pile usable
-// again, so this goes on for as long as it gains. Less than a tonne of oversize can't be crushed,
-// so the last of an order may have to come from fresh rock.
+// again, so this goes on for as long as it gains.
 fn make_pass(works: Works, pass: Pass, may_recrush: Bool, edit draft: Draft, edit effort: Effort) {
-  var policy = Policy { faces: pass.faces, may_recrush }
+  claim is_same_week(draft, old draft)
+
+  policy = Policy { faces: pass.faces, may_recrush }
   while not effort.is_spent() and not draft.is_too_long() {
     orders = draft.orders.filter(order => order.kg > 0 and pass.serves(order))
     if orders.is_empty() { return }
-
-    extended = extended_by(works, draft, targets_under(policy, works, draft, orders, edit effort))
-    if extended.short_kg() < draft.short_kg() {
-      draft = extended
-      policy.may_recrush = may_recrush
-    } else if policy.may_recrush {
-      policy.may_recrush = false
-    } else {
-      return
-    }
+    draft = improved(policy, works, draft, orders, edit effort) else return
   }
 }
 
-// A run that's rounded up can take the space that many tonnes of another needed. So if the loads
-// fall short of their targets, this tries rounding down too.
-fn extended_by(works: Works, draft: Draft, found: Targets) -> Draft {
-  var up = copy draft
-  up.follow(works, found)
-  if draft.short_kg() - up.short_kg() >= found.loads.sum(load => load.kg) { return up }
+// Returns none if no more of these orders can be filled.
+fn improved(
+  policy: Policy,
+  works: Works,
+  draft: Draft,
+  orders: [Order],
+  edit effort: Effort,
+) -> Draft? {
+  claim if result is some(better) { is_same_week(better, draft) }
 
-  var down = copy draft
-  down.follow(works, found.rounded_down())
-  if down.short_kg() < up.short_kg() { down } else { up }
+  found = targets_under(policy, works, draft, orders, edit effort)
+  if extended_by(works, draft, found) is some(better) { return better }
+
+  // Less than a tonne of oversize can't be crushed, so the last of an order may have to come from
+  // fresh rock.
+  if not policy.may_recrush or effort.is_spent() { return none }
+  fresh = targets_under(Policy { ..policy, may_recrush: false }, works, draft, orders, edit effort)
+  if extended_by(works, draft, fresh) is some(better) { return better }
+
+  // If fresh rock doesn't make it, aiming a tonne higher digs enough oversize to feed.
+  if effort.is_spent() { return none }
+  higher = orders.map(order => Order { ..order, kg: order.kg + kg_per_tonne })
+  extended_by(works, draft, targets_under(policy, works, draft, higher, edit effort))
+}
+
+// Returns none if following the targets gains nothing. A run that's rounded up can take the space
+// that many tonnes of another needed, so if the loads fall short, this tries rounding down too.
+fn extended_by(works: Works, draft: Draft, found: Targets) -> Draft? {
+  claim if result is some(better) { is_same_week(better, draft) }
+
+  var best = copy draft
+  best.follow(works, found)
+  if draft.short_kg() - best.short_kg() < found.loads.sum(load => load.kg) {
+    var down = copy draft
+    down.follow(works, found.rounded_down())
+    if down.short_kg() < best.short_kg() { best = down }
+  }
+
+  if best.short_kg() < draft.short_kg() { best } else { none }
 }
 
 fn Pass.serves(self, order: Order) -> Bool { @only_for is none or order.stone.quality == @only_for }

@@ -143,6 +143,33 @@ test "rounding one run up doesn't use the space that a longer one needs" {
   expect propose(site, [order_for(1, aggregate, 34_060)], 1h).shortfalls() == [0]
 }
 
+test "more rock is dug if the last of an order needs less than a tonne of oversize crushed again" {
+  var site = hard_rock_only()
+  site.yields = yields.learn(
+    [
+      tally([hard], 1, false, tonne(412, 0, 0, 0)),
+      tally([hard], 1, true, tonne(each(0, 28), 0, 0, 972)),
+    ],
+    site.yard.faces,
+  )
+  expect propose(site, [order_for(1, dust, each(1, 1000, 36_274))], 40h).shortfalls() == [0]
+}
+
+test "oversize that's left from a quality, and gives nothing by itself, doesn't stop a small order" {
+  var site = sample_works()
+  site.yields = yields.learn(
+    [
+      tally([hard], 1, false, tonne(875, 0, 0, 0)),
+      tally([hard], 1, true, tonne(0, 0, 0, 0)),
+      tally([soft], 1, false, tonne(900, 0, 0, 0)),
+      tally([soft], 1, true, tonne(0, 800, 0, 0)),
+    ],
+    site.yard.faces,
+  )
+  orders = [order_for(1, oversize, 1, "concrete"), order_for(2, aggregate, 2)]
+  expect propose(site, orders, 40h).shortfalls() == [0, 0]
+}
+
 test "a plan that needs too many steps says that it was cut short" {
   var site = hard_rock_only()
   site.yard.piles[aggregate].capacity_kg = 400
