@@ -128,6 +128,28 @@ test "oversize that's worse than the average doesn't use up the space that fresh
   expect propose(site, [order_for(1, aggregate, 90_000)], 40h).shortfalls() == [0]
 }
 
+// The setting's average is 90 kg of dust in a tonne of oversize, but this pile's rock gives 900.
+test "dusty oversize doesn't overfill the dust pile, though a cleaner rock could join it" {
+  var site = sample_works()
+  site.yard.piles[oversize].stock = stock(100_000, [soft])
+  site.yard.piles[dust].capacity_kg = 50_000
+  site.yields = yields.learn(
+    [
+      tally([hard], 1, false, tonne(100, 100, 0, 800)),
+      tally([hard], 2, false, tonne(0, 0, 1000, 0)),
+      tally([hard], 1, true, samples.weighed([(aggregate, 9000)])),
+      tally([soft], 1, true, tonne(0, 100, 0, 900)),
+    ],
+    site.yard.faces,
+  )
+  plan = propose(site, [order_for(1, aggregate, 91_000), order_for(2, chips, 10_000)], 40h)
+  expect plan.shortfalls()[1] == 0 and plan.shortfalls()[0] <= 86_000
+
+  // Ten tonnes are for the chips. A tenth of the rest joins the oversize, and gives no more dust.
+  coarse = plan.tonnes_from(:face(hard)) - 10
+  expect coarse * 800 + plan.tonnes_from(:pile(oversize)) * 900 - coarse * 90 <= 50_000
+}
+
 // The cheapest mix has a fraction of a tonne at setting 1, and a whole one makes too many chips.
 test "rounding one run up doesn't use the space that a longer one needs" {
   var site = hard_rock_only()
