@@ -1,3 +1,4 @@
+import arrays
 import ./samples {
   aggregate, chips, dust, empty_pile, hard, order_for, sample_works, soft, stock, tally, tonne,
 }
@@ -255,6 +256,61 @@ fn drawn_orders(drawn: [DrawnOrder]) -> List<Order> {
   })
 }
 
+// Each rock's part of some stone. What's already mixed when the week begins has no rock.
+type Rocks = Map<Text?, F64>
+
+fn rocks_from(site: Works, faces: Set<Int>, kg: Int) -> Rocks {
+  rocks = Set.of(faces.map(face => copy site.yard.faces[face].rock)).keys()
+  Map.of_pairs([(if rocks.size == 1 { copy rocks[0] } else { none }, F64(kg))])
+}
+
+// How much of the product the recorded runs say that a tonne of these rocks gives in this run.
+fn learned_kg(site: Works, run: schedule.Run, fed: Rocks, product: Int) -> F64 {
+  var kg = 0.0
+  for rock, part in fed {
+    own = yields.Combination { rock, setting: run.setting, is_recrush: run.source is :pile(_) }
+    learned = site.yields.learned.get(own)
+      else site.yields.learned[yields.Combination { ..own, rock: none }]
+    kg += F64(learned.tonne.kg_of(product)) * part / fed.values().sum()
+  }
+
+  kg
+}
+
+// A plan's piles are only safe if each run gives what the plan says, to a kilogram in the tonne.
+fn expect_true_weights(site: Works, plan: Plan) {
+  piles = site.yard.piles
+  var held = Map.of_pairs(piles.map((id, pile) => (id, Int(pile.stock.kg))))
+  var rocks =
+    Map.of_pairs(piles.map((id, pile) => (id, rocks_from(site, pile.stock.faces, held[id]))))
+  for step in plan.draft.schedule.steps {
+    if step is :load(load) { held[load.pile] -= load.kg }
+    :run(run) = step else continue
+    fed = match run.source {
+      :face(id) => rocks_from(site, Set.of([id]), run.weights.fed_kg)
+      :pile(id) => copy rocks[id]
+    }
+
+    for product, _ in site.prices {
+      kg = run.weights.out_kg.filter((id, _) => piles[id].product == product).values().sum()
+      per_tonne = F64(kg * 1000) / F64(run.weights.fed_kg)
+      expect (per_tonne - learned_kg(site, run, fed, product)).abs() < 0.9
+    }
+
+    if run.source is :pile(id) { held[id] -= run.weights.fed_kg }
+    for id, kg in run.weights.out_kg {
+      left = replace(edit rocks[id], Map()).filter((_, part) => part > 0.0)
+      for (stone, stone_kg) in [(left, held[id]), (fed, kg)] {
+        for rock, part in stone {
+          rocks[id].get_or_insert(rock, 0.0) += F64(stone_kg) * part / stone.values().sum()
+        }
+      }
+
+      held[id] += kg
+    }
+  }
+}
+
 // Walks through a plan as a foreman would, with none of the yard's own code.
 fn expect_workable(site: Works, orders: [Order], time: Duration, plan: Plan) {
   piles = site.yard.piles
@@ -309,6 +365,7 @@ fn expect_workable(site: Works, orders: [Order], time: Duration, plan: Plan) {
 
   expect owed == plan.shortfalls() and owed.all(kg => kg >= 0)
   expect hours <= time.float_seconds() / 3600.0 + 1.0e-9 and cents == plan.draft.cost.units
+  expect_true_weights(site, plan)
 }
 
 test "any quarry's plan can be carried out" (
@@ -320,6 +377,22 @@ test "any quarry's plan can be carried out" (
 ) {
   (site, orders) = (drawn_works(faces, piles, learned), drawn_orders(wanted))
   expect_workable(site, orders, 2h * hours, propose(site, orders, 2h * hours))
+}
+
+// Few of those quarries have rocks whose oversize differs, and a pile that they compete for.
+test "a plan can be carried out when each rock's oversize has a yield of its own" (
+  parts: [[Part; 5]; 9],
+  piles: [DrawnPile; 5],
+  wanted: [DrawnOrder; 3],
+) {
+  faces = arrays.map([0, 1, 2], rock => DrawnFace { rock, qualities: rock, cost: 1 })
+  learned = List.filled_by(9, at => {
+    DrawnYield { face: at / 3, is_fine: at % 3 == 1, is_recrush: at % 3 == 2, parts: parts[at] }
+  })
+
+  roomy = piles[..].map(pile => DrawnPile { ..pile, capacity_kg: 300_000, kept_for: none })
+  (site, orders) = (drawn_works(faces, roomy, learned), drawn_orders(wanted))
+  expect_workable(site, orders, 40h, propose(site, orders, 40h))
 }
 
 // The most that one order could get from stock and a single run of fresh rock.
