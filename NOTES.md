@@ -39,8 +39,9 @@
   gives it back every face that it has held since, even if it seemed to be empty in between.
 - A yield is the average of all its runs by weight, to a kilogram in the tonne. It goes by each
   face's present rock. A combination that has never been run is never planned or costed.
-- Oversize of mixed rocks, or of a rock that hasn't been crushed again yet, is taken to give the
-  setting's average for oversize.
+- Oversize that's already a mix of rocks when a plan begins, or whose rock hasn't been crushed again
+  yet, is taken to give the setting's average for oversize. What the plan itself tips on it counts
+  by its weight, at its own rock's yield.
 - A plan starts from the piles as they are now, and covers each open order up to its week, including
   overdue ones. It isn't saved, and reserves nothing.
 - A plan runs whole tonnes, allows no time for changing settings, and doesn't count on selling

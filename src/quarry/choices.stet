@@ -82,22 +82,39 @@ fn Choices.add_source(
   var reached = Set<Int>()
   for setting, _ in works.settings {
     tonne = yield_at(setting) else continue
-    is_recrush = source is :pile(_)
-    tipped = tonne.out_kg.filter((product, _) => not (is_recrush and product == oversize))
-
-    // Every size comes out whether it's wanted or not, so each needs somewhere to go.
-    if not tipped.all((product, _) => piles.has(product)) { continue }
-    for product, _ in tipped { reached.extend(piles[product]) }
-    @all.push(Choice {
-      source,
-      setting,
-      faces,
-      outputs: tipped.map((product, kg) => (Outlet { product, piles: piles[product] }, kg)),
-      returned_kg: if is_recrush { tonne.kg_of(oversize) } else { 0 },
-      waste_kg: tonne.waste_kg,
-      cost_per_tonne: works.cost_per_tonne(source, setting),
-    })
+    choice = choice_of(works, source, setting, faces, tonne, piles) else continue
+    for (outlet, _) in choice.outputs { reached.extend(outlet.piles) }
+    @all.push(choice)
   }
 
   for pile in reached { @reach[pile].add_all(faces) }
+}
+
+// Every size comes out whether it's wanted or not, so this is none unless each has `piles`.
+fn choice_of(
+  works: Works,
+  source: Source,
+  setting: Int,
+  faces: Set<Int>,
+  tonne: Balance,
+  piles: Map<Int, List<Int>>,
+) -> Choice? {
+  is_recrush = source is :pile(_)
+  tipped = tonne.out_kg.filter((product, _) => not (is_recrush and product == oversize))
+  if not tipped.all((product, _) => piles.has(product)) { return none }
+  Choice {
+    source,
+    setting,
+    faces,
+    outputs: tipped.map((product, kg) => (Outlet { product, piles: piles[product] }, kg)),
+    returned_kg: if is_recrush { tonne.kg_of(oversize) } else { 0 },
+    waste_kg: tonne.waste_kg,
+    cost_per_tonne: works.cost_per_tonne(source, setting),
+  }
+}
+
+// The same choice with another yield. Returns none if that would need another outlet.
+pub fn Choice.yielding(self, works: Works, tonne: Balance) -> Choice? {
+  piles = Map.of(@outputs, ((outlet, _)) => (outlet.product, outlet.piles))
+  choice_of(works, @source, @setting, @faces, tonne, piles)
 }

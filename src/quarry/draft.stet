@@ -1,17 +1,25 @@
 // Puts a week's targets in order. Loads leave as early as they can, and each run goes on until a
 // pile is full or its feed is gone, so a pile can pass on more in a week than it holds.
 import ./balance { Balance, kg_per_tonne }
+import ./blend { Blend }
 import ./choices { Choice, Outlet }
 import ./schedule { Load, Run, Schedule, Step }
 import ./targets { LoadTarget, RunTarget, Shares, Targets }
 import ./works { Order, Works }
-import ./yard { Money, Yard }
+import ./yard { Money, Yard, oversize }
 
 // Far more than a crew could carry out in a week.
 const max_steps = 5000
 
-// `orders` has what the schedule leaves unfilled.
-pub data Draft { schedule: Schedule, orders: List<Order>, time_left: Duration, cost: Money = 0 }
+// `orders` has what the schedule leaves unfilled, and `blends` has each pile of oversize that it
+// tips fresh rock on.
+pub data Draft {
+  schedule: Schedule,
+  orders: List<Order>,
+  time_left: Duration,
+  cost: Money = 0,
+  blends: Map<Int, Blend> = Map(),
+}
 
 pub fn Draft.short_kg(self) -> Int { @orders.sum(order => order.kg) }
 
@@ -58,7 +66,8 @@ fn Draft.run_toward(
   edit target: RunTarget,
   edit shares: Map<Outlet, Shares>,
 ) {
-  choice = target.choice
+  if target.tonnes == 0 { return }
+  choice = @as_fed(works, target.choice) else return
   rate = works.settings[choice.setting].tonnes_per_hour
   time_allows = @time_left.micros() * rate / 1h.micros()
   tonnes = min(min(target.tonnes, time_allows), tonnes_that_fit(@schedule.yard, choice, shares))
@@ -75,10 +84,34 @@ fn Draft.run_toward(
 
   weights = Balance.of(tonnes * kg_per_tonne, out_kg, choice.waste_kg * tonnes)
     else panic("there was room for all of it")
+  if choice.source is :face(face) { @blend_in(face, weights) }
   @add(:run(Run { source: choice.source, setting: choice.setting, weights }))
   @time_left -= 1us * (tonnes * 1h.micros()).ceil_div(rate)
   @cost += choice.cost_per_tonne * tonnes
   target.tonnes -= tonnes
+}
+
+// A choice's yield is a guess from all the faces that could reach its pile. The piles are only safe
+// if the run goes by the rocks that are there when its turn comes.
+fn Draft.as_fed(self, works: Works, choice: Choice) -> Choice? {
+  :pile(id) = choice.source else return choice
+  tonne = @blend_on(id).again(works.yields, choice.setting) else panic("a choice has a yield")
+  choice.yielding(works, tonne)
+}
+
+fn Draft.blend_on(self, pile: Int) -> Blend {
+  copy @blends.get(pile) else Blend.of(@schedule.yard, @schedule.yard.piles[pile].stock.faces)
+}
+
+// Notes the oversize of a run from this face, which is about to be tipped.
+fn Draft.blend_in(edit self, face: Int, weights: Balance) {
+  site = @schedule.yard
+  for id, kg in weights.out_kg {
+    if site.piles[id].product != oversize { continue }
+    var mixed = @blend_on(id)
+    mixed.add(site.piles[id].stock.kg, site.faces[face].rock, kg)
+    @blends[id] = mixed
+  }
 }
 
 fn tonnes_that_fit(site: Yard, choice: Choice, shares: Map<Outlet, Shares>) -> Int {
