@@ -1,4 +1,5 @@
 import arrays
+import random
 import ./samples {
   aggregate, chips, dust, empty_pile, hard, order_for, sample_works, soft, stock, tally, tonne,
 }
@@ -460,4 +461,52 @@ test "with space and time to spare, every order that some approved face can make
 
     expect order.kg == 0 or not can_be_made
   }
+}
+
+// ## Larger quarries
+
+// Has 30 products on 100 piles, four faces of each rock and five orders for each face. The first
+// pile of each product has a little mixed stone, and each of the others is kept for a quality.
+fn large_quarry(seed: Int, rocks: Int, qualities: Int) -> (Works, List<Order>) {
+  var rng = random.new(seed), site = Yard { faces: Map(), piles: Map() }
+  for id in 0..rocks * 4 {
+    approved = List.filled_by(rng.below(qualities / 2 + 2), _ => "q{rng.below(qualities)}")
+    cost = yard.Money.units(rng.between(200, 900))
+    site.faces[id] = samples.face("rock {id % rocks}", approved, cost)
+  }
+
+  for id in 0..100 {
+    var pile = empty_pile(1 + id % 30, 1000 * rng.between(200, 3000))
+    if id < 30 {
+      pile.stock = stock(rng.below(20_000), [0, 1, 2])
+    } else {
+      pile.kept_for.add("q{rng.below(qualities)}")
+    }
+
+    site.piles[id] = pile
+  }
+
+  var settings = Map<Int, works.Setting>(), tallies = List<balance.Tally>()
+  for id in 0..10 {
+    settings[id] = works.Setting { tonnes_per_hour: rng.between(200, 900), cost_per_tonne: 2 }
+    for face in 0..=rocks {
+      out = List.filled_by(6, _ => (rng.between(2, 30), Size(rng.between(100, 900))))
+      tallies.push(tally([face], id, face == rocks, samples.weighed(out + [(oversize, 900)], 100)))
+    }
+  }
+
+  orders = List.filled_by(rocks * 20, id => {
+    quality = if rng.chance(0.5) { some("q{rng.below(qualities)}") } else { none }
+    order_for(id, rng.between(1, 30), rng.between(1000, 100_000), quality)
+  })
+
+  prices = Map.of_pairs(List.filled_by(30, at => (at + 1, yard.Price(0))))
+  (Works { yields: yields.learn(tallies, site.faces), yard: site, settings, prices }, orders)
+}
+
+test "a quarry of forty faces is planned to the end" {
+  set_time_limit(120s)
+  (site, orders) = large_quarry(9, 10, 12)
+  plan = propose(site, orders, 40h)
+  expect plan.draft.short_kg() < 1_100_000 and not plan.is_cut_short
 }
