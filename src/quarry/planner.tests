@@ -510,3 +510,14 @@ test "a quarry of forty faces is planned to the end" {
   plan = propose(site, orders, 40h)
   expect plan.draft.short_kg() < 1_100_000 and not plan.is_cut_short
 }
+
+test "no quarry of twenty faces uses up the search, and its plan can be carried out" (
+  seed: u32,
+  hours: Part,
+) {
+  set_time_limit(120s)
+  (site, orders) = large_quarry(seed, 5, 5)
+  plan = propose(site, orders, 5h * hours)
+  expect not plan.is_cut_short
+  expect_workable(site, orders, 5h * hours, plan)
+}
