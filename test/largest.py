@@ -76,6 +76,6 @@ with running() as server:
 
         planned, short = (sum(order[field] for order in plan["orders"]) for field in ("planned_kg", "short_kg"))
         print(f"  {len(plan['steps'])} steps, {planned} kg planned, {short} short, cut short: {plan['is_cut_short']}")
-        assert planned > 10_000_000
+        assert planned > 30_000_000
 
     print(*(line for line in open(f"/proc/{server.pid}/status") if "VmHWM" in line))

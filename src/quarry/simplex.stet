@@ -1,12 +1,10 @@
 // A small linear program solver. Every variable is at least zero, and setting them all to zero has
 // to meet the constraints. So it can stop at any point and still have a valid answer.
+import random
 
 const tolerance = 1.0e-9
 const smallest_pivot = 1.0e-7
 const max_cells = 12_000_000
-
-// After this many pivots that gain nothing, Bland's rule takes over, which can't cycle.
-const patience = 50
 
 // How many more of a tableau's cells may be worked on. Several programs can share one.
 pub data Effort { cells_left: Int }
@@ -127,65 +125,64 @@ fn Tableau.keep_gain(edit self) {
   }
 }
 
+// Most of a plan's constraints start at their limits, so many rows tie to stop a column, and the
+// pivot gains nothing. Ties are broken as if each row's value were larger by a tiny nudge. Every
+// pivot gains on that nudged program, so none leads back to where the search has been.
 fn Tableau.improve(edit self, goal: Size, edit effort: Effort) {
-  var idle_pivots = 0
+  var rng = random.new(0), nudges = @new_nudges(edit rng)
   while not effort.is_spent() {
-    is_careful = idle_pivots > patience
-    column = @entering(goal, is_careful) else return
-    row = @leaving(column, is_careful) else {
+    column = @entering(goal) else return
+    row = @leaving(column, nudges) else {
       // Our programs are bounded, so this column's benefit is only a rounding error.
       @is_frozen[column] = true
       continue
     }
 
-    idle_pivots = if @value_of(row) > tolerance { 0 } else { idle_pivots + 1 }
+    nudges = if @value_of(row) > tolerance {
+      @new_nudges(edit rng)
+    } else {
+      @nudges_after(row, column, nudges)
+    }
+
     @pivot(row, column, edit effort)
   }
 }
 
-fn Tableau.entering(self, goal: Size, is_careful: Bool) -> Size? {
-  slopes = @rows[goal]
-  var best: Size? = none
+fn Tableau.new_nudges(self, edit rng: random.Rng) -> List<F64> {
+  List.filled_by(@in_row.size, _ => 1.0 + rng.float())
+}
+
+// A pivot changes the nudges just as it does the rows' values.
+fn Tableau.nudges_after(self, row: Size, column: Size, nudges: [F64]) -> List<F64> {
+  growth = nudges[row] / @rows[row][column]
+  List.filled_by(nudges.size, other => {
+    if other == row { growth } else { nudges[other] - @rows[other][column] * growth }
+  })
+}
+
+// The column that gains the fastest.
+fn Tableau.entering(self, goal: Size) -> Size? {
+  var best: Size? = none, steepest = -tolerance
   for column, is_frozen in @is_frozen {
-    if is_frozen or slopes[column] >= -tolerance { continue }
-    if best is some(other) {
-      is_better = if is_careful {
-        @in_column[column] < @in_column[other]
-      } else {
-        slopes[column] < slopes[other]
-      }
-
-      if not is_better { continue }
-    }
-
-    best = column
+    slope = @rows[goal][column]
+    if not is_frozen and slope < steepest { (best, steepest) = (column, slope) }
   }
 
   best
 }
 
 // The row that first stops the column from growing.
-fn Tableau.leaving(self, column: Size, is_careful: Bool) -> Size? {
-  var best: Size? = none, least = F64.infinity()
+fn Tableau.leaving(self, column: Size, nudges: [F64]) -> Size? {
+  var rates = List<(Size, F64)>(), furthest = F64.infinity()
   for row in 0..@in_row.size {
     rate = @rows[row][column]
     if rate <= smallest_pivot { continue }
-    ratio = @value_of(row) / rate
-    if ratio > least + tolerance { continue }
-    if best is some(other) and ratio >= least - tolerance {
-      is_better = if is_careful {
-        @in_row[row] < @in_row[other]
-      } else {
-        rate > @rows[other][column]
-      }
-
-      if not is_better { continue }
-    }
-
-    (best, least) = (row, min(ratio, least))
+    rates.push((row, rate))
+    furthest = min(furthest, (@value_of(row) + tolerance) / rate)
   }
 
-  best
+  rates.retain(((row, rate)) => @value_of(row) / rate <= furthest)
+  rates.min_by(((row, rate)) => nudges[row] / rate)?.0
 }
 
 // Swaps the row's variable with the column's.
