@@ -55,6 +55,26 @@ test "small piles pass on far more than they hold" {
   expect plan.shortfalls() == [0] and plan.tonnes_from(:pile(oversize)) >= 249
 }
 
+// A pile can't be deleted, so this is how a manager would take one out of use.
+test "a pile with almost no space doesn't keep a plan from using the large one beside it" {
+  var site = sample_works()
+  site.yard.piles[aggregate].capacity_kg = each(1, 300, 5000)
+  site.yard.piles[5] = empty_pile(aggregate)
+  plan = propose(site, [order_for(1, aggregate, 1_000_000)], 40h)
+  expect plan.shortfalls() == [0] and plan.draft.schedule.steps.size == 2
+}
+
+test "a setting whose dust has no room doesn't keep a plan from using one that makes none" {
+  var site = hard_rock_only()
+  site.yard.piles[dust].capacity_kg = 100
+  site.yields = yields.learn(
+    [tally([hard], 1, false, tonne(0, 800, 0, 200)), tally([hard], 2, false, tonne(0, 500, 0, 0))],
+    site.yard.faces,
+  )
+  plan = propose(site, [order_for(1, aggregate, 40_000), order_for(2, dust, 10_000)], 40h)
+  expect plan.shortfalls() == [0, 10_000]
+}
+
 test "a pile that's over its capacity is used again once loads have brought it down" {
   var site = sample_works()
   site.yard.piles[chips] = yard.Pile { ..empty_pile(chips, 10_000), stock: stock(30_000, [hard]) }
