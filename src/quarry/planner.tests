@@ -456,6 +456,27 @@ test "a plan does as well as the simplest one, give or take two tonnes" (
   expect order.kg - short_kg >= simplest_kg(site, order, hours) - 2000
 }
 
+test "piles that are too small to use make a plan neither shorter of stone nor longer" (
+  faces: [DrawnFace; 3],
+  learned: [DrawnYield; 6],
+  wanted: [DrawnOrder; 3],
+  tiny_kg: [Part; 4],
+  unpiled: Product?,
+) {
+  var plain = drawn_works(faces, [], learned)
+  for _, edit pile in plain.yard.piles { pile.capacity_kg = 1_000_000_000 }
+  if unpiled is some(product) { plain.yard.piles.swap_remove(product) }
+
+  var cluttered = copy plain
+  cluttered.yard.piles = Map.of([1, 2, 3, 4], id => (id + 4, empty_pile(id, tiny_kg[id - 1] + 1)))
+  for id, pile in plain.yard.piles { cluttered.yard.piles[id] = pile }
+
+  orders = drawn_orders(wanted[..].map(order => DrawnOrder { ..order, quality: 0 }))
+  (before, after) = (propose(plain, orders, 10_000h), propose(cluttered, orders, 10_000h))
+  expect after.draft.short_kg() <= before.draft.short_kg()
+  expect after.draft.schedule.steps.size <= before.draft.schedule.steps.size + 20
+}
+
 test "with space and time to spare, every order that some approved face can make is filled" (
   faces: [DrawnFace; 3],
   learned: [DrawnYield; 6],
