@@ -10,6 +10,8 @@ pub data Policy { faces: Set<Int>, may_recrush: Bool }
 // A product, and the piles that may take it.
 pub data Outlet { product: Int, piles: List<Int> }
 
+fn Outlet.capacity_kg(self, site: Yard) -> Int { @piles.sum(id => site.piles[id].capacity_kg) }
+
 // One way to run the crusher. `outputs` and `returned_kg` are for each tonne that's fed. Oversize
 // that survives being crushed again goes back on its own pile, so it's `returned_kg` and isn't
 // among the outputs.
@@ -83,6 +85,9 @@ fn Choices.add_source(
   for setting, _ in works.settings {
     tonne = yield_at(setting) else continue
     choice = choice_of(works, source, setting, faces, tonne, piles) else continue
+
+    // A plan runs whole tonnes, so there has to be space for all that one gives.
+    if choice.outputs.any(((outlet, kg)) => outlet.capacity_kg(site) < kg) { continue }
     for (outlet, _) in choice.outputs { reached.extend(outlet.piles) }
     @all.push(choice)
   }

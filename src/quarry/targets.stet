@@ -4,7 +4,7 @@ import ./balance { kg_per_tonne }
 import ./choices { Choice, Choices, Outlet }
 import ./simplex { Constraint, Effort, Program, Variable }
 import ./works { Order, Works }
-import ./yard { Stone, Yard }
+import ./yard { Pile, Stone, Yard }
 
 pub data RunTarget { choice: Choice, tonnes: Size, is_rounded_up: Bool }
 pub data LoadTarget { wanted: Stone, pile: Int, kg: Size }
@@ -80,13 +80,23 @@ fn Model.pile_terms(self, pile: Int, tonnes_added: F64) -> List<(Constraint, F64
   [(@piles[pile].room, tonnes_added), (@piles[pile].stock, -tonnes_added)]
 }
 
+const lorry_kg = 25_000
+
+// Each time a pile fills up, the plan needs another load and another run. So a pile that holds less
+// than a lorry has a token cost for each tonne, and is passed over if there's a larger one.
+fn cost_of_tipping(pile: Pile) -> F64 {
+  if pile.capacity_kg < lorry_kg { 0.01 / in_tonnes(pile.capacity_kg) } else { 0.0 }
+}
+
 // All that comes out of an outlet is tipped on its piles.
-fn Model.constraint_for(edit self, outlet: Outlet) -> Constraint {
+fn Model.constraint_for(edit self, site: Yard, outlet: Outlet) -> Constraint {
   if @outlets.get(outlet) is some(known) { return known }
   all_tipped = @program.exactly_zero()
   @outlets[outlet] = all_tipped
   for pile in outlet.piles {
-    @tips.push((outlet, pile, @program.variable(@pile_terms(pile, 1.0) + [(all_tipped, -1.0)])))
+    terms = @pile_terms(pile, 1.0) + [(all_tipped, -1.0)]
+    cost = cost_of_tipping(site.piles[pile])
+    @tips.push((outlet, pile, @program.variable(terms, cost: cost)))
   }
 
   all_tipped
@@ -96,7 +106,10 @@ fn Model.add_run(edit self, works: Works, choice: Choice, minutes: Constraint) {
   var terms: List<(Constraint, F64)> = [
     (minutes, 60.0 / F64(works.settings[choice.setting].tonnes_per_hour)),
   ]
-  for (outlet, kg) in choice.outputs { terms.push((@constraint_for(outlet), in_tonnes(kg))) }
+  for (outlet, kg) in choice.outputs {
+    terms.push((@constraint_for(works.yard, outlet), in_tonnes(kg)))
+  }
+
   if choice.source is :pile(id) {
     terms.append(@pile_terms(id, in_tonnes(choice.returned_kg - kg_per_tonne)))
   }
