@@ -75,6 +75,19 @@ test "a setting whose dust has no room doesn't keep a plan from using one that m
   expect plan.shortfalls() == [0, 10_000]
 }
 
+// The order for chips is the only way to be rid of new ones, so those in stock are kept back.
+test "an order is loaded from stock, if the runs that were to fill it can't all be made" {
+  var site = hard_rock_only()
+  for _, edit pile in site.yard.piles { pile.capacity_kg = 5000 }
+  site.yard.piles[5] = yard.Pile { ..empty_pile(chips, 5000), stock: stock(40_000, [hard]) }
+  site.yields = yields.learn(
+    [tally([hard], 1, false, tonne(280, 140, 560, 0)), tally([hard], 1, true, tonne(0, 0, 0, 875))],
+    site.yard.faces,
+  )
+  orders = [order_for(1, chips, 40_000), order_for(2, oversize, 1), order_for(3, aggregate, 10_000)]
+  expect propose(site, orders, 40h).shortfalls()[0] == 0
+}
+
 test "a pile that's over its capacity is used again once loads have brought it down" {
   var site = sample_works()
   site.yard.piles[chips] = yard.Pile { ..empty_pile(chips, 10_000), stock: stock(30_000, [hard]) }
