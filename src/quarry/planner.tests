@@ -400,6 +400,15 @@ fn expect_workable(site: Works, orders: [Order], time: Duration, plan: Plan) {
   expect owed == plan.shortfalls() and owed.all(kg => kg >= 0)
   expect hours <= time.float_seconds() / 3600.0 + 1.0e-9 and cents == plan.draft.cost.units
   expect_true_weights(site, plan)
+
+  // No order goes short while there's stone on a pile that it could have had.
+  for order in plan.draft.orders.filter(order => order.kg > 0 and not plan.draft.is_too_long()) {
+    expect piles.all((id, pile) => {
+      is_unapproved = order.stone.quality is some(quality)
+        and origins[id].any(face => not site.yard.faces[face].qualities.has(quality))
+      pile.product != order.stone.product or held[id] == 0 or is_unapproved
+    })
+  }
 }
 
 test "any quarry's plan can be carried out" (
