@@ -33,6 +33,8 @@ pub fn propose(works: Works, orders: [Order], time: Duration) -> Plan {
         make_pass(works, pass, may_recrush, edit attempt, edit effort)
       }
 
+      // A pass may have kept stock back for a run that didn't fit, or have had no effort left.
+      attempt.follow(works, targets.from_stock(attempt.schedule.yard, attempt.orders))
       if (attempt.short_kg(), attempt.cost) < (best.short_kg(), best.cost) { best = attempt }
     }
 

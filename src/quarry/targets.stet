@@ -26,6 +26,20 @@ pub fn Targets.rounded_down(take self) -> Targets {
   self
 }
 
+// Offers all that's on each pile to each order for its product.
+pub fn from_stock(site: Yard, orders: [Order]) -> Targets {
+  var loads = List<LoadTarget>()
+  for wanted in Set.of(orders.filter(order => order.kg > 0).map(order => order.stone)) {
+    for id, pile in site.piles {
+      if pile.product != wanted.product { continue }
+      loads.push(LoadTarget { wanted, pile: id, kg: pile.stock.kg })
+    }
+  }
+
+  loads.sort_by(load => load.wanted.quality is none)
+  Targets { runs: [], shares: Map(), loads }
+}
+
 // A pile ends the week neither over its capacity nor below empty, and can't give more than its
 // `opening` stock before anything is tipped on it.
 data PileLimits { room: Constraint, stock: Constraint, opening: Constraint }
