@@ -12,6 +12,7 @@ import server/test_db
 import ./api { PileKg }
 import ./quarry/samples { aggregate, chips, dust, hard, soft }
 import ./quarry/yard { oversize }
+import ./history
 
 with scenarios
 
@@ -484,6 +485,45 @@ test "oversize of two rocks teaches neither one's yield" {
     listed = manager().get("/yields")
     expect listed.int_at("items.size") == 3
     expect listed.json_at("items.2").starts_with(`{"setting_id":1,"is_recrush":true,`)
+  })
+}
+
+type Rock = hard | soft
+
+test "however faces are mixed, the history has one total for each rock and one for the rest" (
+  rocks: [Rock?; 4],
+  mixes: [[Bool; 4]; 6],
+) {
+  with_server(() => {
+    crew = open_quarry()
+    faces = List.filled_by(4, at => add_face("face {at}", 1))
+    for at, rock in rocks {
+      if rock is some(known) { crew.classify(faces[at], known.name, []) }
+    }
+
+    var runs = Map<Text, Int>()
+    for mix in mixes {
+      chosen = List.filled_by(4, at => at).filter(at => mix[at])
+      if chosen.is_empty() { continue }
+      expect count(oversize, 10, chosen.map(at => faces[at])).status() == 204
+      _ = added(crew.recrush([(dust, 10)]))
+      found = Set.of(chosen.map(at => rocks[at])).keys()
+      runs.increment(if found is [some(rock)] { rock.name } else { "" })
+    }
+
+    with db.Pool = db.new_pool(), db.Db = test_db.of_scene() {
+      expect db.snapshot(tx => history.tallies(edit tx, access.runs())).size == runs.size
+    }
+
+    listed = manager().get("/yields")
+    for rock in Rock.all {
+      prefix = `{"rock":"` + rock.name + `","setting_id":1,"is_recrush":true,"runs":`
+      expect if runs.get(rock.name) is some(number) {
+        listed.body.contains("{prefix}{number},")
+      } else {
+        not listed.body.contains(prefix)
+      }
+    }
   })
 }
 
