@@ -26,7 +26,7 @@ fn StoredPile.pile(self) -> Pile {
   Pile { product: @product_id, capacity_kg: @capacity_kg, kept_for: @kept_for, stock }
 }
 
-pub fn faces(edit tx: Tx) -> Map<Int, Face> {
+fn faces(edit tx: Tx) -> Map<Int, Face> {
   rows = tx.all<StoredFace>("select * from {access.faces()} order by id")
   Map.of(rows, stored => (stored.id, stored.face))
 }

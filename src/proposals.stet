@@ -28,7 +28,7 @@ data StoredPrice is Row { id: Int, price_per_tonne: Price }
 fn load_works(edit tx: Tx) -> Works {
   pile_ids = tx.all<Int>("select id from {access.piles()}")
   site = ledger.yard_with(edit tx, pile_ids)
-  known = yields.learn(history.tallies(edit tx, access.runs()), site.faces)
+  known = yields.learn(history.tallies(edit tx, access.runs()))
   settings =
     tx.all<StoredSetting>("select * from {access.settings()} where is_available order by id")
   prices = tx.all<StoredPrice>("select * from {access.products()} order by id")

@@ -7,7 +7,6 @@ import server/http { SignedIn }
 import server/verbs { Verbs }
 import ./api { Items, ProductKg }
 import ./history
-import ./ledger
 import ./quarry/balance { Balance }
 import ./quarry/production
 import ./quarry/yields { Combination, Yields }
@@ -82,7 +81,7 @@ fn with_recrush(known: Yields, combination: Combination) -> Balance? {
 }
 
 fn list_yields(_: SignedIn<Text>, edit tx: Tx) -> Items<ShownYield> {
-  known = yields.learn(history.tallies(edit tx, access.runs()), ledger.faces(edit tx))
+  known = yields.learn(history.tallies(edit tx, access.runs()))
   Items {
     items: known.learned.map((combination, learned) => ShownYield {
       rock: combination.rock,

@@ -81,5 +81,6 @@ pub fn Balance.per_tonne(self) -> Balance? {
   Balance.of(kg_per_tonne, out_kg, shares[keys.size]) else panic("the shares add up to a tonne")
 }
 
-// The total, by product, of the runs that crushed the same faces' stone in the same way.
-pub data Tally { setting: Int, is_recrush: Bool, faces: Set<Int>, runs: Size, weights: Balance }
+// The total, by product, of the runs that crushed the same rock in the same way. Stone that was
+// mixed, or isn't classified, has no rock.
+pub data Tally { setting: Int, is_recrush: Bool, rock: Text?, runs: Size, weights: Balance }

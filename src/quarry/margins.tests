@@ -58,26 +58,20 @@ test "the largest order at the highest costs and the poorest yields can be coste
   site.yard.faces[hard].cost_per_tonne = 10_000
   site.settings[1].cost_per_tonne = 10_000
   site.prices[dust] = 10_000
-  site.yields = yields.learn(
-    [
-      samples.tally([hard], 1, false, samples.tonne(1, 0, 0, 999)),
-      samples.tally([hard], 1, true, samples.tonne(0, 1, 0, 999)),
-    ],
-    site.yard.faces,
-  )
+  site.yields = yields.learn([
+    samples.tally("hard", 1, false, samples.tonne(1, 0, 0, 999)),
+    samples.tally("hard", 1, true, samples.tonne(0, 1, 0, 999)),
+  ])
   margin = of(site, [order_for(1, aggregate, 1_000_000_000)])[0]
   expect margin.verdict == :unprofitable and margin.making?.quarried_kg == 1_000_000_000_000_000
 }
 
 test "oversize is charged at the setting that crushes it again" {
   var site = sample_works()
-  site.yields = yields.learn(
-    [
-      samples.tally([hard], 1, false, samples.tonne(500, 500, 0, 0)),
-      samples.tally([hard], 2, true, samples.tonne(0, 1000, 0, 0)),
-    ],
-    site.yard.faces,
-  )
+  site.yields = yields.learn([
+    samples.tally("hard", 1, false, samples.tonne(500, 500, 0, 0)),
+    samples.tally("hard", 2, true, samples.tonne(0, 1000, 0, 0)),
+  ])
 
   // A hundred tonnes at 5.00, and 50 of them again at 2.00.
   margin = margin_at(5.75, none, site)
@@ -97,13 +91,10 @@ test "of two ways that cost the same, the one whose by-products are worth more c
   (better, worse) = each((1, 2), (2, 1))
   var site = sample_works()
   site.settings[2].cost_per_tonne = 1
-  site.yields = yields.learn(
-    [
-      samples.tally([hard], better, false, samples.tonne(0, 500, 500, 0)),
-      samples.tally([hard], worse, false, samples.tonne(0, 500, 0, 500)),
-    ],
-    site.yard.faces,
-  )
+  site.yields = yields.learn([
+    samples.tally("hard", better, false, samples.tonne(0, 500, 500, 0)),
+    samples.tally("hard", worse, false, samples.tonne(0, 500, 0, 500)),
+  ])
   margin = margin_at(5, none, site)
   expect margin.making?.method.setting == better and margin.verdict == :needs_byproducts
 }
@@ -225,10 +216,10 @@ test "any quarry's margins agree with a plain costing of every way" (
   for at, parts in shares {
     weights = samples.weighed(List.filled_by(4, id => (id + 1, Size(parts[id]))), parts[4])
     if weights.fed_kg == 0 { continue }
-    tallies.push(samples.tally([at % 2 + 1], at / 2 % 2 + 1, at >= 4, weights))
+    tallies.push(samples.tally(site.yard.faces[at % 2 + 1].rock, at / 2 % 2 + 1, at >= 4, weights))
   }
 
-  site.yields = yields.learn(tallies, site.yard.faces)
+  site.yields = yields.learn(tallies)
   for at, drawn in faces {
     site.yard.faces[at + 1] = yard.Face {
       rock: if drawn.is_hard { "hard" } else { "soft" },

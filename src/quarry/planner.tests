@@ -67,10 +67,10 @@ test "a pile with almost no space doesn't keep a plan from using the large one b
 test "a setting whose dust has no room doesn't keep a plan from using one that makes none" {
   var site = hard_rock_only()
   site.yard.piles[dust].capacity_kg = 100
-  site.yields = yields.learn(
-    [tally([hard], 1, false, tonne(0, 800, 0, 200)), tally([hard], 2, false, tonne(0, 500, 0, 0))],
-    site.yard.faces,
-  )
+  site.yields = yields.learn([
+    tally("hard", 1, false, tonne(0, 800, 0, 200)),
+    tally("hard", 2, false, tonne(0, 500, 0, 0)),
+  ])
   plan = propose(site, [order_for(1, aggregate, 40_000), order_for(2, dust, 10_000)], 40h)
   expect plan.shortfalls() == [0, 10_000]
 }
@@ -80,10 +80,10 @@ test "an order is loaded from stock, if the runs that were to fill it can't all 
   var site = hard_rock_only()
   for _, edit pile in site.yard.piles { pile.capacity_kg = 5000 }
   site.yard.piles[5] = yard.Pile { ..empty_pile(chips, 5000), stock: stock(40_000, [hard]) }
-  site.yields = yields.learn(
-    [tally([hard], 1, false, tonne(280, 140, 560, 0)), tally([hard], 1, true, tonne(0, 0, 0, 875))],
-    site.yard.faces,
-  )
+  site.yields = yields.learn([
+    tally("hard", 1, false, tonne(280, 140, 560, 0)),
+    tally("hard", 1, true, tonne(0, 0, 0, 875)),
+  ])
   orders = [order_for(1, chips, 40_000), order_for(2, oversize, 1), order_for(3, aggregate, 10_000)]
   expect propose(site, orders, 40h).shortfalls()[0] == 0
 }
@@ -135,15 +135,12 @@ test "a spoiled pile fills no order for a quality, but a clean one beside it doe
 
 test "oversize of one rock is planned by that rock's yield, though another could have joined it" {
   var site = sample_works()
-  site.yields = yields.learn(
-    [
-      tally([hard], 1, false, tonne(500, 500, 0, 0)),
-      tally([hard], 1, true, tonne(0, 1000, 0, 0)),
-      tally([soft], 1, false, tonne(10, 10, 0, 980)),
-      tally([soft], 1, true, tonne(0, 500, 0, 500)),
-    ],
-    site.yard.faces,
-  )
+  site.yields = yields.learn([
+    tally("hard", 1, false, tonne(500, 500, 0, 0)),
+    tally("hard", 1, true, tonne(0, 1000, 0, 0)),
+    tally("soft", 1, false, tonne(10, 10, 0, 980)),
+    tally("soft", 1, true, tonne(0, 500, 0, 500)),
+  ])
   plan = propose(site, [order_for(1, aggregate, 100_000)], 40h)
   expect plan.tonnes_from(:face(hard)) == 100 and plan.tonnes_from(:pile(oversize)) == 50
 }
@@ -152,14 +149,11 @@ test "oversize that's worse than the average doesn't use up the space that fresh
   var site = sample_works()
   site.yard.piles[oversize].stock = stock(500_000, [soft])
   site.yard.piles[dust].capacity_kg = 50_000
-  site.yields = yields.learn(
-    [
-      tally([hard], 1, false, tonne(100, 600, 0, 300)),
-      tally([hard], 1, true, samples.weighed([(aggregate, 9000)])),
-      tally([soft], 1, true, tonne(0, 100, 0, 900)),
-    ],
-    site.yard.faces,
-  )
+  site.yields = yields.learn([
+    tally("hard", 1, false, tonne(100, 600, 0, 300)),
+    tally("hard", 1, true, samples.weighed([(aggregate, 9000)])),
+    tally("soft", 1, true, tonne(0, 100, 0, 900)),
+  ])
   expect propose(site, [order_for(1, aggregate, 90_000)], 40h).shortfalls() == [0]
 }
 
@@ -168,15 +162,12 @@ test "dusty oversize doesn't overfill the dust pile, though a cleaner rock could
   var site = sample_works()
   site.yard.piles[oversize].stock = stock(100_000, [soft])
   site.yard.piles[dust].capacity_kg = 50_000
-  site.yields = yields.learn(
-    [
-      tally([hard], 1, false, tonne(100, 100, 0, 800)),
-      tally([hard], 2, false, tonne(0, 0, 1000, 0)),
-      tally([hard], 1, true, samples.weighed([(aggregate, 9000)])),
-      tally([soft], 1, true, tonne(0, 100, 0, 900)),
-    ],
-    site.yard.faces,
-  )
+  site.yields = yields.learn([
+    tally("hard", 1, false, tonne(100, 100, 0, 800)),
+    tally("hard", 2, false, tonne(0, 0, 1000, 0)),
+    tally("hard", 1, true, samples.weighed([(aggregate, 9000)])),
+    tally("soft", 1, true, tonne(0, 100, 0, 900)),
+  ])
   plan = propose(site, [order_for(1, aggregate, 91_000), order_for(2, chips, 10_000)], 40h)
   expect plan.shortfalls()[1] == 0 and plan.shortfalls()[0] <= 86_000
 
@@ -190,39 +181,30 @@ test "rounding one run up doesn't use the space that a longer one needs" {
   var site = hard_rock_only()
   site.yard.faces[hard].cost_per_tonne = 0
   site.yard.piles[chips].capacity_kg = 5000
-  site.yields = yields.learn(
-    [
-      tally([hard], 1, false, tonne(0, 412, 412, 0)),
-      tally([hard], 2, false, tonne(0, 688, 99, 99)),
-    ],
-    site.yard.faces,
-  )
+  site.yields = yields.learn([
+    tally("hard", 1, false, tonne(0, 412, 412, 0)),
+    tally("hard", 2, false, tonne(0, 688, 99, 99)),
+  ])
   expect propose(site, [order_for(1, aggregate, 34_060)], 1h).shortfalls() == [0]
 }
 
 test "more rock is dug if the last of an order needs less than a tonne of oversize crushed again" {
   var site = hard_rock_only()
-  site.yields = yields.learn(
-    [
-      tally([hard], 1, false, tonne(412, 0, 0, 0)),
-      tally([hard], 1, true, tonne(each(0, 28), 0, 0, 972)),
-    ],
-    site.yard.faces,
-  )
+  site.yields = yields.learn([
+    tally("hard", 1, false, tonne(412, 0, 0, 0)),
+    tally("hard", 1, true, tonne(each(0, 28), 0, 0, 972)),
+  ])
   expect propose(site, [order_for(1, dust, each(1, 1000, 36_274))], 40h).shortfalls() == [0]
 }
 
 test "oversize that's left from a quality, and gives nothing by itself, doesn't stop a small order" {
   var site = sample_works()
-  site.yields = yields.learn(
-    [
-      tally([hard], 1, false, tonne(875, 0, 0, 0)),
-      tally([hard], 1, true, tonne(0, 0, 0, 0)),
-      tally([soft], 1, false, tonne(900, 0, 0, 0)),
-      tally([soft], 1, true, tonne(0, 800, 0, 0)),
-    ],
-    site.yard.faces,
-  )
+  site.yields = yields.learn([
+    tally("hard", 1, false, tonne(875, 0, 0, 0)),
+    tally("hard", 1, true, tonne(0, 0, 0, 0)),
+    tally("soft", 1, false, tonne(900, 0, 0, 0)),
+    tally("soft", 1, true, tonne(0, 800, 0, 0)),
+  ])
   orders = [order_for(1, oversize, 1, "concrete"), order_for(2, aggregate, 2)]
   expect propose(site, orders, 40h).shortfalls() == [0, 0]
 }
@@ -273,14 +255,14 @@ fn drawn_works(faces: [DrawnFace; 3], piles: [DrawnPile], learned: [DrawnYield])
   tallies = learned.map(drawn => {
     out = List.filled_by(4, at => (at + 1, Size(drawn.parts[at] * 7)))
     tally(
-      [drawn.face],
+      site.yard.faces[drawn.face].rock,
       if drawn.is_fine { 2 } else { 1 },
       drawn.is_recrush,
       samples.weighed(out, drawn.parts[4] + 1),
     )
   })
 
-  site.yields = yields.learn(tallies, site.yard.faces)
+  site.yields = yields.learn(tallies)
   site
 }
 
@@ -554,7 +536,8 @@ fn large_quarry(seed: Int, rocks: Int, qualities: Int) -> (Works, List<Order>) {
     settings[id] = works.Setting { tonnes_per_hour: rng.between(200, 900), cost_per_tonne: 2 }
     for face in 0..=rocks {
       out = List.filled_by(6, _ => (rng.between(2, 30), Size(rng.between(100, 900))))
-      tallies.push(tally([face], id, face == rocks, samples.weighed(out + [(oversize, 900)], 100)))
+      weights = samples.weighed(out + [(oversize, 900)], 100)
+      tallies.push(tally(site.faces[face].rock, id, face == rocks, weights))
     }
   }
 
@@ -564,7 +547,7 @@ fn large_quarry(seed: Int, rocks: Int, qualities: Int) -> (Works, List<Order>) {
   })
 
   prices = Map.of_pairs(List.filled_by(30, at => (at + 1, yard.Price(0))))
-  (Works { yields: yields.learn(tallies, site.faces), yard: site, settings, prices }, orders)
+  (Works { yields: yields.learn(tallies), yard: site, settings, prices }, orders)
 }
 
 test "a quarry of forty faces is planned to the end" {

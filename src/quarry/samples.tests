@@ -37,8 +37,8 @@ pub fn empty_yard() -> Yard {
   }
 }
 
-pub fn tally(faces: [Int], setting: Int, is_recrush: Bool, weights: Balance) -> Tally {
-  Tally { setting, is_recrush, faces: Set.of(faces), runs: 1, weights }
+pub fn tally(rock: Text?, setting: Int, is_recrush: Bool, weights: Balance) -> Tally {
+  Tally { setting, is_recrush, rock, runs: 1, weights }
 }
 
 pub fn tonne(oversize_kg: Size, aggregate_kg: Size, chips_kg: Size, dust_kg: Size) -> Balance {
@@ -52,14 +52,14 @@ pub fn tonne(oversize_kg: Size, aggregate_kg: Size, chips_kg: Size, dust_kg: Siz
 pub fn sample_works() -> Works {
   site = empty_yard()
   tallies = [
-    tally([hard], 1, false, tonne(200, 400, 200, 150)),
-    tally([hard], 1, true, tonne(200, 400, 200, 200)),
-    tally([hard], 2, false, tonne(0, 100, 600, 250)),
-    tally([soft], 1, false, tonne(0, 400, 100, 400)),
+    tally("hard", 1, false, tonne(200, 400, 200, 150)),
+    tally("hard", 1, true, tonne(200, 400, 200, 200)),
+    tally("hard", 2, false, tonne(0, 100, 600, 250)),
+    tally("soft", 1, false, tonne(0, 400, 100, 400)),
   ]
 
   Works {
-    yields: yields.learn(tallies, site.faces),
+    yields: yields.learn(tallies),
     yard: site,
     settings: Map.of_pairs([
       (1, Setting { tonnes_per_hour: 100, cost_per_tonne: 1 }),

@@ -17,18 +17,18 @@ pub fn common_rock(faces: Map<Int, Face>, ids: Set<Int>) -> Text? {
   rock
 }
 
-fn combinations_taught_by(tally: Tally, faces: Map<Int, Face>) -> List<Combination> {
+fn combinations_taught_by(tally: Tally) -> List<Combination> {
   var rocks = List<Text?>()
-  if common_rock(faces, tally.faces) is some(rock) { rocks.push(rock) }
+  if tally.rock is some(rock) { rocks.push(rock) }
   if tally.is_recrush { rocks.push(none) }
   rocks.map(rock => Combination { rock, setting: tally.setting, is_recrush: tally.is_recrush })
 }
 
 // Each kilogram counts equally, so a long run outweighs a short one.
-pub fn learn(tallies: [Tally], faces: Map<Int, Face>) -> Yields {
+pub fn learn(tallies: [Tally]) -> Yields {
   var totals = Map<Combination, (Size, Balance)>()
   for tally in tallies {
-    for combination in combinations_taught_by(tally, faces) {
+    for combination in combinations_taught_by(tally) {
       edit total = totals.get_or_insert(combination, (0, Balance.empty()))
       total = (total.0 + tally.runs, total.1.plus(tally.weights))
     }

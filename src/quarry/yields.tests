@@ -1,15 +1,12 @@
-import ./samples { aggregate, dust, empty_yard, hard, soft, tally, weighed }
+import ./samples { aggregate, dust, tally, weighed }
 
 test "a long run outweighs a short one, and each rock and pass is learned apart" {
-  known = learn(
-    [
-      tally([hard], 1, false, weighed([(aggregate, 9000)])),
-      tally([hard], 1, false, weighed([(dust, 1000)])),
-      tally([soft], 1, false, weighed([(dust, 5)], 5)),
-      tally([hard], 1, true, weighed([(aggregate, 3), (dust, 1)])),
-    ],
-    empty_yard().faces,
-  )
+  known = learn([
+    tally("hard", 1, false, weighed([(aggregate, 9000)])),
+    tally("hard", 1, false, weighed([(dust, 1000)])),
+    tally("soft", 1, false, weighed([(dust, 5)], 5)),
+    tally("hard", 1, true, weighed([(aggregate, 3), (dust, 1)])),
+  ])
   expect known.fresh("hard", 1) == weighed([(aggregate, 900), (dust, 100)])
   expect known.fresh("soft", 1) == weighed([(dust, 500)], 500)
   expect known.again("hard", 1) == weighed([(aggregate, 750), (dust, 250)])
@@ -17,21 +14,16 @@ test "a long run outweighs a short one, and each rock and pass is learned apart"
 }
 
 test "mixed oversize only teaches the setting's average" {
-  known = learn(
-    [
-      tally([hard], 1, true, weighed([(aggregate, 100)])),
-      tally([hard, soft], 1, true, weighed([(dust, 300)])),
-    ],
-    empty_yard().faces,
-  )
+  known = learn([
+    tally("hard", 1, true, weighed([(aggregate, 100)])),
+    tally(none, 1, true, weighed([(dust, 300)])),
+  ])
   expect known.again("hard", 1) == weighed([(aggregate, 1000)])
   expect known.again(each(none, some("soft")), 1) == weighed([(aggregate, 250), (dust, 750)])
 }
 
 test "a face teaches nothing until it's classified" {
-  var faces = empty_yard().faces
-  faces[hard].rock = none
-  expect learn([tally([hard], 1, false, weighed([(dust, 1)]))], faces).learned.is_empty()
+  expect learn([tally(none, 1, false, weighed([(dust, 1)]))]).learned.is_empty()
 }
 
 type Share = Int where 0 <= it <= 1000
