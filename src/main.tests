@@ -55,6 +55,18 @@ test "only a manager hands out tokens, and a new token ends the last one" {
   })
 }
 
+test "a manager who's shut out hasn't got a spare token as the admin" {
+  with_server(() => {
+    spare = hire("manager").post("/accounts/1/token", "")
+    expect manager().post("/accounts/2/token", "").status() == 201
+    if spare.status() == 201 {
+      expect with_token("deputy", spare.text_at("token")).get("/accounts").status() == 401
+    }
+
+    expect spare.status() == 409
+  })
+}
+
 // ## Setting up
 
 fn add_face(name: Str, cost_per_tonne: Int) -> Int {
