@@ -55,6 +55,20 @@ test "only a manager hands out tokens, and a new token ends the last one" {
   })
 }
 
+test "no account ever has two tokens that work" {
+  with_server(() => {
+    holders = [manager(), hire("manager"), hire("geologist"), hire("operator"), hire("scale_house")]
+    for at, holder in holders {
+      reply = manager().post("/accounts/{at + 1}/token", "")
+      is_replaced = reply.status() == 201
+      expect holder.get("/piles").status() == if is_replaced { 401 } else { 200 }
+      if is_replaced {
+        expect with_token("new{at}", reply.text_at("token")).get("/piles").status() == 200
+      }
+    }
+  })
+}
+
 test "a manager who's shut out hasn't got a spare token as the admin" {
   with_server(() => {
     spare = hire("manager").post("/accounts/1/token", "")
