@@ -54,4 +54,5 @@
   and takings down, and breaking even isn't a profit.
 - There can be 200 faces, 30 products, 30 settings, 100 piles and 1,000 open orders. A weight is at
   most a million tonnes, and a price at most 10,000.00 a tonne.
-- Accounts aren't deleted. To shut someone out, replace their token.
+- Accounts aren't deleted. To shut someone out, replace their token. The first manager's can only be
+  replaced by changing `ADMIN_TOKEN`.

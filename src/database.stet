@@ -257,5 +257,14 @@ pub Migrations is db.Schema {
           from customer_order ordered where ordered.id = new.order_id)
         """,
     ),
+    // The admin signs in by ADMIN_TOKEN, and a stored token would outlast a change of that.
+    db.step(
+      "admin_has_no_stored_token",
+      """
+        update account set token_hash = null where id = 1;
+        alter table account add constraint admin_has_no_stored_token
+          check (id <> 1 or token_hash is null)
+        """,
+    ),
   ]
 }

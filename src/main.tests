@@ -69,15 +69,18 @@ test "no account ever has two tokens that work" {
   })
 }
 
-test "a manager who's shut out hasn't got a spare token as the admin" {
+test "a manager can't get a spare token as the admin" {
   with_server(() => {
-    spare = hire("manager").post("/accounts/1/token", "")
-    expect manager().post("/accounts/2/token", "").status() == 201
-    if spare.status() == 201 {
-      expect with_token("deputy", spare.text_at("token")).get("/accounts").status() == 401
-    }
+    expect hire("manager").post("/accounts/1/token", "").status() == 409
+    expect is_refused("update account set token_hash = sha256('spare') where id = 1")
+  })
+}
 
-    expect spare.status() == 409
+const spare_admin_token: Sql = "update account set token_hash = sha256('spare') where id = 1"
+
+test "an upgrade ends a token that was stored for the admin" {
+  test_db.run(main, database.Migrations.steps[..24], inserts: [spare_admin_token], () => {
+    expect test_db.rows("select id from account where token_hash is not null").is_empty()
   })
 }
 
