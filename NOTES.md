@@ -1,6 +1,20 @@
 # Notes
 
 ## Open questions
+- **How should a plan treat oversize that's already a mix of rocks?** The books don't say how much
+  of each there is, so it takes the setting's average, and leaves no margin. That can really
+  overfill a pile: 99 t of dusty rock with 1 t of clean was planned to give 9 t of dust, where the
+  two rocks' own yields give 89 t. It could instead leave room for the worst rock, and so fill fewer
+  orders, or the books could follow each rock's weight. Keeping each rock's oversize apart avoids
+  it.
+- **Should an order be `needs_byproducts` if only a dearer way makes it pay?** It's judged by its
+  cheapest way alone. So one that brings in 700 is `unprofitable` if that way costs 800 and makes
+  only dust, though another face costs 1,000 and also makes 1,000 of chips. Going by the best way
+  with by-products would flag it, and also any order that could ride on another product's profit.
+- **May a manager get round the geologist?** Today they can. They hand out every token, including
+  the geologist's, and a count can give a pile any faces. A manager who leaves may have kept tokens,
+  so replace all that they issued. The alternative is that only the admin issues tokens, and that
+  the geologist confirms a count's faces.
 - **Is an approval about a face's stone, or about a date?** It's taken to be about all of the
   face's stone, including what's already on a pile. So withdrawing one stops sales at once, and
   granting one covers old stone too. When digging reaches different rock, add a new face.
@@ -12,8 +26,9 @@
   that the lorries come when its steps say, and its piles are only safe if the steps are followed in
   order.
 - **What if a cancellation shows that an earlier load for a quality was mixed?** That happens if the
-  pile only seemed empty, because of the mistake. The cancellation is accepted, and the pile serves
-  no more such orders. The load that has already left stays as recorded, and nobody is told.
+  pile only seemed empty, because of the mistake, or if the run that the load came from is cancelled
+  after other stone has been tipped. The cancellation is accepted, and the pile serves no more such
+  orders. The load that has already left stays as recorded, and nobody is told.
 
 ## What must always hold
 1. The kilograms fed to the crusher equal the products and waste that come out.
@@ -35,24 +50,29 @@
 - A run or a sale is dated when it's recorded. Days and weeks are in UTC.
 - A count isn't production, and teaches no yield.
 - A run or a sale can't be cancelled once one of its piles has been counted or crushed again, and a
-  run can't once too little of its stone is left. Cancelling never takes a face off a pile, and
-  gives it back every face that it has held since, even if it seemed to be empty in between.
+  run can't if a pile now holds less than the run put there. Later stone counts, so a wrong run
+  whose stone has been sold can be cancelled once the right one is recorded.
+- Cancelling never takes a face off a pile, and gives it back every face that it has held since,
+  even if it seemed to be empty in between.
 - A yield is the average of all its runs by weight, to a kilogram in the tonne. It goes by each
-  face's present rock. A combination that has never been run is never planned or costed.
+  face's present rock. Fresh rock is only planned or costed at a setting that has crushed it.
 - Oversize that's already a mix of rocks when a plan begins, or whose rock hasn't been crushed again
   yet, is taken to give the setting's average for oversize. What the plan itself tips on it counts
   by its weight, at its own rock's yield.
 - A plan starts from the piles as they are now, and covers each open order up to its week, including
   overdue ones. It isn't saved, and reserves nothing.
 - A plan runs whole tonnes, allows no time for changing settings, and doesn't count on selling
-  anything that hasn't been ordered. It tips no new stone on a pile that's over its capacity.
+  anything that hasn't been ordered. It tips no new stone on a pile that's over its capacity, and
+  passes over one that holds less than 25 t if a larger one will do.
 - If a plan can't fill everything, it goes for tonnes and not for revenue. Among orders for the same
   product and quality, the earlier week comes first, and then the order that was taken first.
 - A plan says `is_cut_short` if it reached 5,000 steps, or stopped searching after a few seconds'
-  work. It's still safe, but may leave orders short or cost more than it has to.
+  work. It's still safe, but may leave orders short or cost more than it has to. Orders for a
+  quality are planned first, so it's mostly the others that go short.
 - Margins cost each order by itself, and ignore stock, pile space and hours. Costs are rounded up
   and takings down, and breaking even isn't a profit.
-- There can be 200 faces, 30 products, 30 settings, 100 piles and 1,000 open orders. A weight is at
-  most a million tonnes, and a price at most 10,000.00 a tonne.
+- There can be 200 faces, 30 products, 30 settings, 100 piles and 1,000 open orders, plus any that a
+  cancelled sale reopens. A weight is at most a million tonnes, and a price at most 10,000.00 a
+  tonne.
 - Accounts aren't deleted. To shut someone out, replace their token. The first manager's can only be
   replaced by changing `ADMIN_TOKEN`.

@@ -52,7 +52,8 @@ The 100 tonnes that are left bring in 1,000.00 and cost 1,050.00 to make, so the
 Weights are whole kilograms, and prices are per tonne. Product 1 is oversize. Anyone who's signed in
 can GET `/faces`, `/products`, `/settings`, `/piles`, `/orders` (`?is_open=`), `/runs` and `/sales`,
 which take `limit` and `after` (the last page's `next`), and also `/yields` and `/production`
-(`?from=&to=`). A write that's repeated with the same `Idempotency-Key` header is only done once.
+(`?from=&to=`). A write that's repeated with the same `Idempotency-Key` header within a day is
+only done once, except that each request for a token makes a new one.
 
 | Who | Route | Fields |
 |-|-|-|
@@ -75,7 +76,8 @@ weight. If an order is short, look for a pile that `is_full` or for no `spare_mi
 whether any pile is clean enough for its quality.
 
 A **margin** costs what's left of an open order by the cheapest known way to make it from fresh
-rock. Its verdict is `profitable`, `needs_byproducts`, `unprofitable` or `no_known_way`.
+rock. Its verdict goes by that way alone, and is `profitable`, `needs_byproducts`, `unprofitable`
+or `no_known_way`.
 
 ## What's proved, and what's tested
 
@@ -106,7 +108,8 @@ JSON that's sent. They're about calls that finish, so they don't rule out a 500.
 to keep every pile within its capacity at every point (or no fuller than it began, if it's over
 already), to give each load its own order's product and only stone that's approved for that order's
 quality, and to bring no unapproved stone to a pile that's `kept_for` a quality. It's also proved to
-accept every step that keeps those rules and that the piles can supply.
+accept every step that keeps those rules and that the piles can supply. It goes by the weights that
+the step states. That those are what the rock would give is only tested.
 
 **Checked by the database, at each commit.** It refuses:
 - a run that doesn't balance, a pile, a run or a sale that differs from its movements, and an order
@@ -119,9 +122,11 @@ accept every step that keeps those rules and that the piles can supply.
 - The SQL and JSON around those rules, including `approved_for`, and when a cancellation is allowed.
   Mixes of runs, sales, counts and cancellations are compared with a plain ledger.
 - Which role each route asks for, and signing in.
-- Learning the yields, and looking up the one for a rock and a setting.
+- Totalling the runs by rock, learning the yields, and looking up the one for a rock and a setting.
 - A margin's `quarried_kg` and `byproducts`, and that a tie for the cheapest way goes to the one
   that's worth more. Margins are compared with a plain costing of every way.
-- That a plan fills orders well and no further than they go, follows the yields, keeps to its hours
-  and adds up its cost and its `runs`. A plan isn't always the best possible one, and real runs will
-  differ from the learned yields that it relies on.
+- That each planned run follows the yields of the rocks that it's fed. Real runs will differ from
+  those, most of all for oversize that was mixed before the week began (see NOTES.md).
+- That a plan fills orders well and no further than they go, leaves none short while a pile could
+  fill it, keeps to its hours and adds up its cost and its `runs`. A plan isn't always the best
+  possible one, especially if several qualities share a pile.
