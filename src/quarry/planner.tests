@@ -1,4 +1,3 @@
-import arrays
 import random
 import ./samples {
   aggregate, chips, dust, empty_pile, hard, order_for, sample_works, soft, stock, tally, tonne,
@@ -231,7 +230,7 @@ data DrawnPile { product: Product, capacity_kg: Weight, kg: Weight, face: Few, k
 data DrawnYield { face: Few, is_fine: Bool, is_recrush: Bool, parts: [Part; 5] }
 data DrawnOrder { product: Product, kg: Weight, quality: Few }
 
-fn drawn_works(faces: [DrawnFace; 3], piles: [DrawnPile], learned: [DrawnYield]) -> Works {
+fn drawn_works(faces: [DrawnFace], piles: [DrawnPile], learned: [DrawnYield]) -> Works {
   var site = sample_works()
   site.yard.faces.clear()
   for id, drawn in faces {
@@ -410,7 +409,7 @@ test "a plan can be carried out when each rock's oversize has a yield of its own
   piles: [DrawnPile; 5],
   wanted: [DrawnOrder; 3],
 ) {
-  faces = arrays.map([0, 1, 2], rock => DrawnFace { rock, qualities: rock, cost: 1 })
+  faces = List.filled_by(3, rock => DrawnFace { rock, qualities: rock, cost: 1 })
   learned = List.filled_by(9, at => {
     DrawnYield { face: at / 3, is_fine: at % 3 == 1, is_recrush: at % 3 == 2, parts: parts[at] }
   })
