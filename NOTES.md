@@ -11,24 +11,6 @@
   cheapest way alone. So one that brings in 700 is `unprofitable` if that way costs 800 and makes
   only dust, though another face costs 1,000 and also makes 1,000 of chips. Going by the best way
   with by-products would flag it, and also any order that could ride on another product's profit.
-- **May a manager get round the geologist?** Today they can. They hand out every token, including
-  the geologist's, and a count can give a pile any faces. A manager who leaves may have kept tokens,
-  so replace all that they issued. The alternative is that only the admin issues tokens, and that
-  the geologist confirms a count's faces.
-- **Is an approval about a face's stone, or about a date?** It's taken to be about all of the
-  face's stone, including what's already on a pile. So withdrawing one stops sales at once, and
-  granting one covers old stone too. When digging reaches different rock, add a new face.
-- **Should a plan leave out an order that loses money?** It doesn't. An order is a promise, so the
-  plan fills it until the manager closes it.
-- **Does a real run that overfills a pile get recorded?** It does, since it has happened. Only
-  plans are held to a pile's space.
-- **Does it matter which day an order is collected?** An order names only its week. A plan assumes
-  that the lorries come when its steps say, and its piles are only safe if the steps are followed in
-  order.
-- **What if a cancellation shows that an earlier load for a quality was mixed?** That happens if the
-  pile only seemed empty, because of the mistake, or if the run that the load came from is cancelled
-  after other stone has been tipped. The cancellation is accepted, and the pile serves no more such
-  orders. The load that has already left stays as recorded, and nobody is told.
 
 ## What must always hold
 1. The kilograms fed to the crusher equal the products and waste that come out.
@@ -39,12 +21,18 @@
 5. A pile holds what was put on it less what was taken, and nobody takes stone that isn't there.
 6. An order is never shown as profitable by itself if it needs its by-products sold to pay.
 7. Only the geologist approves a face, and each other role only records its own work.
+8. A load for a quality is shown as in doubt whenever it may have carried unapproved stone.
 
 ## Other rules
+- A manager is trusted. They hand out every token, including the geologist's, and a count can give a
+  pile any faces. One who leaves may have kept tokens, so replace all that they issued.
+- An approval covers all of a face's stone, including what's already on a pile or sold. So
+  withdrawing one stops sales at once. When digging reaches different rock, add a new face.
 - A pile that holds any stone from an unapproved face serves no order for that quality until it's
   emptied. A manager can also clear it by counting it as 0, and then counting it again with its
   true faces.
 - `kept_for` binds plans only. An operator can still record what was really tipped there.
+- A real run that overfills a pile is recorded, since it has happened.
 - Only oversize can be crushed again. It can be sold too.
 - A sale can't exceed what's left of its order. Record the rest as a sale with no order.
 - A run or a sale is dated when it's recorded. Days and weeks are in UTC.
@@ -54,6 +42,11 @@
   whose stone has been sold can be cancelled once the right one is recorded.
 - Cancelling never takes a face off a pile, and gives it back every face that it has held since,
   even if it seemed to be empty in between.
+- A sale is in doubt if it isn't cancelled, its order names a quality, and a face that it may have
+  carried isn't approved for that now. It still counts toward its order.
+- A sale may have carried the faces that were on its pile when it left. Cancelling an earlier run or
+  sale on that pile adds all that the pile held from that record to its cancellation. That doesn't
+  reach sales after the cancellation, and cancellations from before this rule weren't traced.
 - A yield is the average of all its runs by weight, to a kilogram in the tonne. It goes by each
   face's present rock. Fresh rock is only planned or costed at a setting that has crushed it.
 - Oversize that's already a mix of rocks when a plan begins, or whose rock hasn't been crushed again
@@ -61,6 +54,9 @@
   by its weight, at its own rock's yield.
 - A plan starts from the piles as they are now, and covers each open order up to its week, including
   overdue ones. It isn't saved, and reserves nothing.
+- A plan fills an order even if it loses money, until the manager closes it.
+- An order names only its week. A plan assumes that the lorries come when its steps say, and its
+  piles are only safe if the steps are followed in order.
 - A plan runs whole tonnes, allows no time for changing settings, and doesn't count on selling
   anything that hasn't been ordered. It tips no new stone on a pile that's over its capacity, and
   passes over one that holds less than 25 t if a larger one will do.
