@@ -1128,6 +1128,38 @@ test "a plan's steps can be recorded as they stand, and no pile overflows on the
   })
 }
 
+// ## Mixed oversize
+
+fn set_capacity(pile: Int, kg: Int) {
+  body = json.object().put("capacity_kg", kg).finish()
+  expect manager().patch("/piles/{pile}", body).status() == 204
+}
+
+// The oversize is 99 t of soft rock, which gives 900 kg of dust in a tonne, and 1 t of hard, which
+// gives none. Their average is 90 kg. There's an order for 91 t of aggregate.
+fn with_mixed_oversize(scene: fn()) {
+  with_server(() => {
+    crew = open_quarry()
+    _ = count(oversize, 10_000, [soft])
+    _ = added(crew.recrush([(aggregate, 1000), (dust, 9000)]))
+    _ = count(oversize, 90_000, [hard])
+    _ = added(crew.recrush([(aggregate, 90_000)]))
+    for pile in [aggregate, dust] { _ = count(pile, 0, []) }
+    _ = count(oversize, 99_000, [soft])
+    _ = count(oversize, 100_000, [hard])
+    _ = add_order(aggregate, 91_000)
+    scene()
+  })
+}
+
+test "mixed oversize is only crushed as far as there's room for its dustiest rock" {
+  with_mixed_oversize(() => {
+    set_capacity(dust, 50_000)
+    plan = manager().get("/plan")
+    expect plan.int_at("runs.0.fed_kg") == 55_000 and plan.int_at("orders.0.short_kg") == 40_950
+  })
+}
+
 // ## Every route
 
 // Everyone works for the one quarry, so each "customer" is just another crew with some records.
