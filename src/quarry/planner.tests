@@ -507,6 +507,137 @@ test "with space and time to spare, every order that some approved face can make
   }
 }
 
+// ## Mixed oversize
+
+// The first pile of oversize begins with stone from two faces, or now and then from one. Piles are
+// small enough to fill up, and one product has a second pile.
+fn mixed_quarry(seed: Int) -> (Works, List<Order>) {
+  var rng = random.new(seed)
+  faces = List.filled_by(3, rock => {
+    DrawnFace { rock, qualities: rng.below(3), cost: rng.below(10) }
+  })
+
+  var learned = List.filled_by(9, at => {
+    var parts: [Part; 5] = [0; 5]
+    for edit part in parts { part = max(rng.below(14) - 4, 0) }
+    DrawnYield { face: at / 3, is_fine: at % 3 == 1, is_recrush: at % 3 == 2, parts }
+  })
+
+  learned.retain(drawn => rng.chance(if drawn.is_recrush { 0.8 } else { 0.5 }))
+  piles = List.filled_by(5, _ => DrawnPile {
+    product: rng.between(1, 4),
+    capacity_kg: rng.below(100_000),
+    kg: if rng.chance(0.3) { rng.below(50_000) } else { 0 },
+    face: rng.below(3),
+    kept_for: if rng.chance(0.15) { 1 } else { 0 },
+  })
+
+  var site = drawn_works(faces, piles, learned)
+  site.yard.piles[oversize].stock = stock(1000 * rng.between(1, 90), [rng.below(3), rng.below(3)])
+  if rng.chance(0.2) { site.yard.faces[rng.below(3)].rock = none }
+  wanted = List.filled_by(rng.between(1, 4), _ => DrawnOrder {
+    product: rng.between(1, 4),
+    kg: rng.below(200_000),
+    quality: max(rng.below(4) - 1, 0),
+  })
+
+  (site, drawn_orders(wanted))
+}
+
+fn is_mixed(site: Works, pile: yard.Pile) -> Bool {
+  pile.product == oversize
+    and pile.stock.kg > 0
+    and rocks_from(site, pile.stock.faces, pile.stock.kg).has(none)
+}
+
+fn recrushed_as(site: Works, face: Int, setting: Int) -> balance.Balance {
+  own = yields.Combination { rock: site.yard.faces[face].rock, setting, is_recrush: true }
+  learned =
+    site.yields.learned.get(own) else site.yields.learned[yields.Combination { ..own, rock: none }]
+  copy learned.tonne
+}
+
+// Where a foreman tips what a run really gave, which is by product. He keeps to the step while he
+// can. Any more goes on its piles until they're full, and then on the product's others.
+fn really_tipped(site: Yard, run: schedule.Run, made_kg: Map<Int, Int>) -> Map<Int, Size> {
+  var tipped = Map<Int, Size>()
+  for product, kg in made_kg {
+    if product == oversize and run.source is :pile(id) {
+      tipped[id] = kg
+      continue
+    }
+
+    var left_kg = kg
+    piles = site.piles.filter((_, pile) => pile.product == product).keys()
+    for id in piles {
+      tipped[id] = min(left_kg, run.weights.kg_of(id))
+      left_kg -= tipped[id]
+    }
+
+    for id in piles.sorted_by(id => run.weights.kg_of(id) == 0) {
+      more_kg = min(left_kg, max(site.piles[id].room_kg() - tipped[id], 0))
+      tipped[id] += more_kg
+      left_kg -= more_kg
+    }
+
+    expect left_kg == 0
+  }
+
+  tipped
+}
+
+// Follows a plan in the real yard, where a mixed pile turns out to be nearly all from `main_face`,
+// if it has any of that. A step takes less than it says if that's all there is.
+fn expect_safe_in_truth(site: Works, orders: [Order], plan: Plan, main_face: Int) {
+  var real = copy site.yard
+  for step in plan.draft.schedule.steps {
+    before = copy real
+    match step {
+      // This fails if unapproved stone has reached the pile, or is still there.
+      :load(load) => {
+        kg = min(load.kg, real.piles[load.pile].stock.kg)
+        real.load(load.pile, kg, orders[load.order].stone)
+      }
+      :run(run) => {
+        var weights = copy run.weights
+        if run.source is :pile(id) and is_mixed(site, site.yard.piles[id]) {
+          feed = real.piles[id].stock
+          tonnes = min(run.weights.fed_kg, feed.kg) / 1000
+          if tonnes == 0 { continue }
+          face = if feed.faces.has(main_face) { main_face } else { feed.faces.keys()[0] }
+          made = recrushed_as(site, face, run.setting).times(tonnes)
+          made_kg = Map.of_pairs(made.out_kg.map((product, kg) => (product, Int(kg))))
+          tipped = really_tipped(real, run, made_kg)
+          weights = samples.weighed(tipped.map((pile, kg) => (pile, kg)), made.waste_kg)
+        }
+
+        real.crush(run.source, weights)
+        for id, kg in weights.out_kg {
+          if kg == 0 or run.source == :pile(id) { continue }
+          faces = before.origin(run.source)
+          expect real.piles[id].kept_for.all(quality => real.are_approved(faces, quality))
+        }
+      }
+    }
+
+    for id, pile in real.piles {
+      expect pile.stock.kg <= max(pile.capacity_kg, before.piles[id].stock.kg)
+    }
+  }
+}
+
+test "whatever a mixed pile really holds, following the plan overfills and spoils nothing" (
+  seed: u32,
+) {
+  set_time_limit(120s)
+  for turn in 0..10 {
+    (site, orders) = mixed_quarry(Int(seed) * 10 + turn)
+    plan = propose(site, orders, 40h)
+    expect_workable(site, orders, 40h, plan)
+    for face in 0..3 { expect_safe_in_truth(site, orders, plan, face) }
+  }
+}
+
 // ## Larger quarries
 
 // Has 30 products on 100 piles, four faces of each rock and five orders for each face. The first
