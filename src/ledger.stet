@@ -19,7 +19,7 @@ data StoredPile is Row {
 
 fn StoredPile.pile(self) -> Pile {
   claim result.product == @product_id and result.capacity_kg == @capacity_kg
-  claim result.kept_for == @kept_for
+  claim result.kept_for == @kept_for and result.set_aside_kg == 0
   claim result.stock.kg == @kg and result.stock.faces == @face_ids
 
   stock = Stock.of(@kg, @face_ids) else panic("a constraint gives all stone a face")

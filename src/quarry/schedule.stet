@@ -4,8 +4,15 @@ import ./balance { Balance }
 import ./works { Order }
 import ./yard { Source, Yard, fed_from }
 
-// `weights` is by pile.
-pub data Run { source: Source, setting: Int, weights: Balance }
+// `weights` is by pile, and so is `set_aside_kg`, which is room for what the run may give beyond
+// them. That room is never given back.
+pub data Run {
+  source: Source,
+  setting: Int,
+  weights: Balance,
+  set_aside_kg: Map<Int, Size> = Map(),
+}
+
 pub data Load { order: Int, pile: Int, kg: Size }
 pub type Step = run(Run) | load(Load)
 
@@ -20,8 +27,8 @@ pub type Schedule {
   pub readonly steps: List<Step>,
   pub readonly yard: Yard,
 }
-  // At no point is a pile over its capacity, or fuller than it began if it was over already. Nor is
-  // stone ever taken that isn't there.
+  // At no point is a pile over its capacity, or fuller than it began if it was over already, even
+  // if all the room that's set aside is used. Nor is stone ever taken that may not be there.
   claim every done in 0..=@steps.size { is_within_space(@start, @steps[..done]) }
 
   // Each load is of its order's product, and has no stone from a face that isn't approved for that
@@ -33,6 +40,9 @@ pub type Schedule {
 
   claim @yard.is_laid_out_as(@start)
   claim every pile: Int { @yard.kg_on(pile) == kg_after(@start, @steps, pile) }
+  claim every pile: Int {
+    @yard.set_aside_on(pile) == set_aside_after(@start, @steps, pile)
+  }
   claim every pile: Int, face: Int {
     @yard.has_stone_from(pile, face) == holds_after(@start, @steps, pile, face)
   }
@@ -48,16 +58,29 @@ spec fn tipped_on(pile: Int, step: Step) -> Int {
   if step is :run(run) { run.weights.kg_of(pile) } else { 0 }
 }
 
+spec fn set_aside_on(pile: Int, step: Step) -> Int {
+  if step is :run(run) { run.set_aside_kg.get(pile) else 0 } else { 0 }
+}
+
+spec fn may_tip_on(pile: Int, step: Step) -> Bool {
+  tipped_on(pile, step) > 0 or set_aside_on(pile, step) > 0
+}
+
+spec fn set_aside_after(start: Yard, steps: [Step], pile: Int) -> Int {
+  start.set_aside_on(pile) + steps.sum(step => set_aside_on(pile, step))
+}
+
 spec fn kg_after(start: Yard, steps: [Step], pile: Int) -> Int {
   start.kg_on(pile) + steps.sum(step => tipped_on(pile, step) - taken_from(pile, step))
 }
 
-// Whether the pile has any of the face's stone after these steps.
+// Whether the pile may have any of the face's stone after these steps.
 spec fn holds_after(start: Yard, steps: [Step], pile: Int, face: Int) -> Bool {
   last = steps.last() else return start.has_stone_from(pile, face)
   earlier = steps[..steps.size - 1]
   is_emptied = 0 < taken_from(pile, last) == kg_after(start, earlier, pile)
-  arrives = last is :run(run) and tipped_on(pile, last) > 0 and match run.source {
+    and set_aside_after(start, earlier, pile) == 0
+  arrives = last is :run(run) and may_tip_on(pile, last) and match run.source {
     :face(id) => id == face
     :pile(id) => holds_after(start, earlier, id, face)
   }
@@ -67,7 +90,9 @@ spec fn holds_after(start: Yard, steps: [Step], pile: Int, face: Int) -> Bool {
 
 spec fn is_within_space(start: Yard, steps: [Step]) -> Bool {
   every id, pile in start.piles {
-    0 <= kg_after(start, steps, id) <= max(pile.capacity_kg, pile.stock.kg)
+    0 <= kg_after(start, steps, id)
+      and kg_after(start, steps, id) + set_aside_after(start, steps, id)
+        <= max(pile.capacity_kg, pile.stock.kg + pile.set_aside_kg)
   }
 }
 
@@ -98,7 +123,7 @@ spec fn is_feed_approved(start: Yard, earlier: [Step], source: Source, quality: 
 spec fn is_fit_to_tip(start: Yard, earlier: [Step], step: Step) -> Bool {
   if step is :run(run) {
     every id, pile in start.piles {
-      if tipped_on(id, step) > 0 and run.source != :pile(id) {
+      if may_tip_on(id, step) and run.source != :pile(id) {
         every quality in pile.kept_for { is_feed_approved(start, earlier, run.source, quality) }
       }
     }
@@ -109,10 +134,11 @@ spec fn is_fit_to_tip(start: Yard, earlier: [Step], step: Step) -> Bool {
 spec fn Schedule.allows(self, step: Step) -> Bool {
   match step {
     :run(run) => @yard.can_crush(run.source, run.weights)
+      and (every id, _ in run.set_aside_kg { @yard.piles.has(id) })
       and is_fit_to_tip(@start, @steps, step)
       and every id, pile in @yard.piles {
-        pile.stock.kg - taken_from(id, step) + tipped_on(id, step)
-          <= max(pile.capacity_kg, pile.stock.kg)
+        tipped_on(id, step) + set_aside_on(id, step) - taken_from(id, step)
+          <= max(pile.capacity_kg - pile.stock.kg - pile.set_aside_kg, 0)
       }
     :load(load) =>
       load.kg <= @yard.kg_on(load.pile) and is_fit_to_load(@start, @orders, @steps, step)
@@ -125,11 +151,16 @@ pub fn Schedule.new(start: Yard, orders: [Order]) -> Schedule {
   Schedule { start, orders, steps: [], yard: start }
 }
 
+fn Run.most_kg(self, pile: Int) -> Int { @weights.kg_of(pile) + (@set_aside_kg.get(pile) else 0) }
+
+fn Run.fits_on(self, site: Yard, id: Int) -> Bool {
+  fed_kg = if @source == :pile(id) { @weights.fed_kg } else { 0 }
+  site.piles.get(id) is some(pile) and @most_kg(id) - fed_kg <= pile.room_kg()
+}
+
 fn has_space_for(site: Yard, run: Run) -> Bool {
-  run.weights.out_kg.all((id, kg) => {
-    fed_kg = if run.source == :pile(id) { run.weights.fed_kg } else { 0 }
-    site.piles.get(id) is some(pile) and kg - fed_kg <= pile.room_kg()
-  })
+  run.weights.out_kg.all((id, _) => run.fits_on(site, id))
+    and run.set_aside_kg.all((id, _) => run.fits_on(site, id))
 }
 
 fn Schedule.is_unspoiled_by(self, run: Run) -> Bool {
@@ -142,7 +173,7 @@ fn Schedule.is_unspoiled_by(self, run: Run) -> Bool {
   }
 
   @start.piles.all((id, pile) => {
-    run.weights.kg_of(id) == 0
+    run.most_kg(id) == 0
       or run.source == :pile(id)
       or pile.kept_for.all(quality => @yard.are_approved(faces, quality))
   })
@@ -159,7 +190,9 @@ pub fn Schedule.add(edit self, take step: Step) {
     :run(run) => {
       if not has_space_for(@yard, run) { fail Overfilled {} }
       if not @is_unspoiled_by(run) { fail Spoiled {} }
+      faces = @yard.origin(run.source)
       @yard.crush(run.source, run.weights)
+      @yard.set_aside(run.set_aside_kg, faces)
     }
     :load(load) => {
       order = @orders.first_where(order => order.id == load.order) else fail NoSuchOrder {}
@@ -168,7 +201,8 @@ pub fn Schedule.add(edit self, take step: Step) {
   }
 
   prove every id, pile in @start.piles {
-    @yard.kg_on(id) <= max(pile.capacity_kg, (old @yard).kg_on(id))
+    @yard.kg_on(id) + @yard.set_aside_on(id)
+      <= max(pile.capacity_kg, (old @yard).kg_on(id) + (old @yard).set_aside_on(id))
   }
 
   @steps.push(step)

@@ -1,8 +1,8 @@
 import ./samples { aggregate, dust, empty_yard, hard, order_for, soft, stock, weighed }
 import ./yard { oversize }
 
-fn run_of(source: Source, out: List<(Int, Size)>) -> Step {
-  :run(Run { source, setting: 1, weights: weighed(out) })
+fn run_of(source: Source, out: List<(Int, Size)>, set_aside: List<(Int, Size)> = []) -> Step {
+  :run(Run { source, setting: 1, weights: weighed(out), set_aside_kg: Map.of_pairs(set_aside) })
 }
 
 const for_dust = 1
@@ -57,4 +57,37 @@ test "a pile that's kept for a quality takes no unapproved stone, except its own
   week.add(run_of(:face(hard), [(oversize, 1), (aggregate, 1)]))
   week.add(run_of(:pile(oversize), [(oversize, 1), (dust, 1)]))
   expect week.add(run_of(each(:face(soft), :pile(oversize)), [(aggregate, 1)])) fails Spoiled {}
+}
+
+test "room that's set aside stays taken, and there's nothing in it to load" {
+  var week = week_at(empty_yard())
+  expect week.add(run_of(:face(hard), [(dust, 10)], [(dust, 999_991)])) fails Overfilled {}
+  week.add(run_of(:face(hard), [(dust, 10)], [(dust, 999_990)]))
+  expect week.add(load_of(dust, 11, for_dust)) fails yard.Refusal.not_enough_stone
+  week.add(load_of(dust, 10, for_dust))
+  expect week.add(run_of(:face(hard), [(dust, 11)])) fails Overfilled {}
+  expect week.add(run_of(:face(hard), [(aggregate, 1)], [(dust, 11)])) fails Overfilled {}
+  week.add(run_of(:face(hard), [(dust, 10)]))
+}
+
+test "a pile with room set aside for unapproved stone is never clean again that week" {
+  var week = week_at(empty_yard())
+  week.add(run_of(:face(soft), [(oversize, 10)], [(oversize, 1)]))
+  week.add(run_of(:pile(oversize), [(dust, 10)]))
+  if each(false, true) {
+    week.add(run_of(:face(hard), [(oversize, 10)]))
+    week.add(run_of(:pile(oversize), [(aggregate, 10)]))
+  } else {
+    week.add(run_of(:face(hard), [(aggregate, 10)]))
+    week.add(run_of(:face(soft), [(dust, 10)], [(aggregate, 1)]))
+  }
+
+  expect week.add(load_of(aggregate, 10, for_concrete)) fails yard.Refusal.not_approved
+}
+
+test "no room is set aside for unapproved stone on a pile that's kept for a quality" {
+  var site = empty_yard()
+  site.piles[aggregate].kept_for.add("concrete")
+  var week = week_at(site)
+  expect week.add(run_of(:face(soft), [(dust, 1)], [(aggregate, 1)])) fails Spoiled {}
 }

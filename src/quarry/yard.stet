@@ -26,14 +26,6 @@ pub fn Stock.of(kg: Size, take faces: Set<Int>) -> Stock? {
   Stock { kg, faces }
 }
 
-// A pile forgets its faces when the last of its stone is taken.
-fn Stock.remove(edit self, kg: Size) {
-  require kg <= @kg
-
-  @kg -= kg
-  if kg > 0 and @kg == 0 { @faces.clear() }
-}
-
 fn Stock.add(edit self, kg: Size, faces: Set<Int>) {
   require kg == 0 or not faces.is_empty()
 
@@ -42,10 +34,27 @@ fn Stock.add(edit self, kg: Size, faces: Set<Int>) {
   @faces.add_all(faces)
 }
 
-// A plan only tips stone on a pile if it's approved for all that the pile is `kept_for`.
-pub data Pile { product: Int, capacity_kg: Size, kept_for: Set<Text>, stock: Stock }
+// A plan only tips stone on a pile if it's approved for all that the pile is `kept_for`. It sets
+// room aside for stone that its runs may give, but that it can't count on.
+pub data Pile {
+  product: Int,
+  capacity_kg: Size,
+  kept_for: Set<Text>,
+  stock: Stock,
+  set_aside_kg: Size = 0,
+}
 
-pub fn Pile.room_kg(self) -> Size { max(@capacity_kg - @stock.kg, 0) }
+pub fn Pile.most_kg(self) -> Size { @stock.kg + @set_aside_kg }
+
+pub fn Pile.room_kg(self) -> Size { max(@capacity_kg - @stock.kg - @set_aside_kg, 0) }
+
+// A pile forgets its faces when the last stone that it may hold is taken.
+fn Pile.remove(edit self, kg: Size) {
+  require kg <= @stock.kg
+
+  @stock.kg -= kg
+  if kg > 0 and @stock.kg == 0 and @set_aside_kg == 0 { @stock.faces.clear() }
+}
 
 pub data Yard { faces: Map<Int, Face>, piles: Map<Int, Pile> }
 
@@ -68,6 +77,14 @@ pub spec fn Yard.kg_on(self, pile: Int) -> Int {
   if @piles.get(pile) is some(found) { found.stock.kg } else { 0 }
 }
 
+pub spec fn Yard.set_aside_on(self, pile: Int) -> Int {
+  if @piles.get(pile) is some(found) { found.set_aside_kg } else { 0 }
+}
+
+pub spec fn Yard.is_emptied_by(self, pile: Int, taken_kg: Int) -> Bool {
+  0 < taken_kg == @kg_on(pile) and @set_aside_on(pile) == 0
+}
+
 pub spec fn Yard.has_stone_from(self, pile: Int, face: Int) -> Bool {
   @piles.get(pile) is some(found) and found.stock.faces.has(face)
 }
@@ -76,7 +93,7 @@ pub spec fn Yard.is_approved(self, face: Int, quality: Text) -> Bool {
   @faces.get(face) is some(found) and found.qualities.has(quality)
 }
 
-// Only the stone on the piles may differ.
+// Only the stone on the piles, and the room that's set aside, may differ.
 pub spec fn Yard.is_laid_out_as(self, other: Yard) -> Bool {
   identical(@faces, other.faces) and every id: Int {
     @piles.get(id)?.product == other.piles.get(id)?.product
@@ -129,6 +146,7 @@ pub spec fn fed_from(pile: Int, source: Source, weights: Balance) -> Int {
 pub fn Yard.crush(edit self, source: Source, weights: Balance) {
   claim if fails { identical(self, old self) }
   claim @is_laid_out_as(old self)
+  claim every pile: Int { @set_aside_on(pile) == (old self).set_aside_on(pile) }
   claim succeeds == (old self).can_crush(source, weights)
   claim every pile: Int {
     if succeeds {
@@ -143,7 +161,7 @@ pub fn Yard.crush(edit self, source: Source, weights: Balance) {
     if succeeds {
       @has_stone_from(pile, face)
         == (((old self).has_stone_from(pile, face)
-            and not (0 < fed_from(pile, source, weights) == (old self).kg_on(pile)))
+            and not (old self).is_emptied_by(pile, fed_from(pile, source, weights)))
           or (weights.kg_of(pile) > 0 and match source {
             :face(id) => id == face
             :pile(id) => (old self).has_stone_from(id, face)
@@ -157,7 +175,7 @@ pub fn Yard.crush(edit self, source: Source, weights: Balance) {
     edit feed = @piles[id]
     if feed.product != oversize { fail Refusal.not_oversize }
     if feed.stock.kg < weights.fed_kg { fail Refusal.not_enough_stone }
-    feed.stock.remove(weights.fed_kg)
+    feed.remove(weights.fed_kg)
   }
 
   spec untipped = self
@@ -177,10 +195,34 @@ pub fn Yard.crush(edit self, source: Source, weights: Balance) {
   }
 }
 
+// Keeps room on these piles for stone from `faces`. It may come, so the piles get those faces.
+pub fn Yard.set_aside(edit self, kg_by_pile: Map<Int, Size>, faces: Set<Int>) {
+  require kg_by_pile.all((pile, _) => @piles.has(pile))
+  claim @is_laid_out_as(old self)
+  claim every pile: Int {
+    @kg_on(pile) == (old self).kg_on(pile)
+      and @set_aside_on(pile) == (old self).set_aside_on(pile) + (kg_by_pile.get(pile) else 0)
+  }
+
+  claim every pile: Int, face: Int {
+    @has_stone_from(pile, face)
+      == ((old self).has_stone_from(pile, face)
+        or ((kg_by_pile.get(pile) else 0) > 0 and faces.has(face)))
+  }
+
+  for id, kg in kg_by_pile {
+    if kg == 0 { continue }
+    edit pile = @piles[id]
+    pile.set_aside_kg += kg
+    pile.stock.faces.add_all(faces)
+  }
+}
+
 // Takes stone off a pile for a customer.
 pub fn Yard.load(edit self, pile: Int, kg: Size, wanted: Stone) {
   claim if fails { identical(self, old self) }
   claim @is_laid_out_as(old self)
+  claim every id: Int { @set_aside_on(id) == (old self).set_aside_on(id) }
   claim succeeds
     == ((old @piles).get(pile)?.product == wanted.product
       and kg <= (old self).kg_on(pile)
@@ -200,7 +242,7 @@ pub fn Yard.load(edit self, pile: Int, kg: Size, wanted: Stone) {
     if succeeds {
       @has_stone_from(id, face)
         == ((old self).has_stone_from(id, face)
-          and not (id == pile and 0 < kg == (old self).kg_on(id)))
+          and not (id == pile and (old self).is_emptied_by(id, kg)))
     }
   }
 
@@ -211,7 +253,7 @@ pub fn Yard.load(edit self, pile: Int, kg: Size, wanted: Stone) {
     fail Refusal.not_approved
   }
 
-  @piles[pile].stock.remove(kg)
+  @piles[pile].remove(kg)
 }
 
 // Sets a pile to the weight that was measured. If that's more than was known, `faces` has to say
