@@ -1,5 +1,6 @@
 // Which runs a plan may use, and where their products may be tipped.
 import ./balance { Balance }
+import ./mixes { Mixes }
 import ./works { Works }
 import ./yard { Money, Source, Yard, oversize }
 import ./yields
@@ -10,25 +11,32 @@ pub data Policy { faces: Set<Int>, may_recrush: Bool }
 // A product, and the piles that may take it.
 pub data Outlet { product: Int, piles: List<Int> }
 
-fn Outlet.capacity_kg(self, site: Yard) -> Int { @piles.sum(id => site.piles[id].capacity_kg) }
+fn Outlet.space_kg(self, site: Yard) -> Int { @piles.sum(id => site.piles[id].space_kg()) }
 
 // One way to run the crusher. `outputs` and `returned_kg` are for each tonne that's fed. Oversize
 // that survives being crushed again goes back on its own pile, so it's `returned_kg` and isn't
-// among the outputs.
+// among the outputs. `set_aside` is the room that a tonne of mixed oversize needs beyond those.
 pub data Choice {
   source: Source,
   setting: Int,
   faces: Set<Int>,
   outputs: List<(Outlet, Size)>,
   returned_kg: Size,
+  set_aside: List<(Outlet, Size)> = [],
   waste_kg: Size,
   cost_per_tonne: Money,
+}
+
+// How much of the product a tonne is stated to give.
+pub fn Choice.kg_of(self, product: Int) -> Int {
+  if product == oversize and @source is :pile(_) { return @returned_kg }
+  @outputs.sum(((outlet, kg)) => if outlet.product == product { kg } else { 0 })
 }
 
 // `reach` has, for each pile, the faces whose stone it holds now or could get from these choices.
 pub data Choices { all: List<Choice>, reach: Map<Int, Set<Int>> }
 
-pub fn under(policy: Policy, works: Works, site: Yard) -> Choices {
+pub fn under(policy: Policy, works: Works, site: Yard, mixes: Mixes) -> Choices {
   var choices = Choices {
     all: [],
     reach: Map.of_pairs(site.piles.map((id, pile) => (id, pile.stock.faces))),
@@ -40,6 +48,7 @@ pub fn under(policy: Policy, works: Works, site: Yard) -> Choices {
     choices.add_source(
       works,
       site,
+      mixes,
       :face(id),
       Set.of([id]),
       setting => works.yields.fresh(rock, setting),
@@ -53,17 +62,25 @@ pub fn under(policy: Policy, works: Works, site: Yard) -> Choices {
     faces = copy choices.reach[id]
     if pile.product != oversize or faces.is_empty() or not policy.faces.has_all(faces) { continue }
     rock = yields.common_rock(site.faces, faces)
-    choices.add_source(works, site, :pile(id), faces, setting => works.yields.again(rock, setting))
+    choices.add_source(
+      works,
+      site,
+      mixes,
+      :pile(id),
+      faces,
+      setting => works.yields.again(rock, setting),
+    )
   }
 
   choices
 }
 
-// By product, the piles that may take these faces' stone. One that's over its capacity takes none.
-fn piles_for(site: Yard, faces: Set<Int>) -> Map<Int, List<Int>> {
+// By product, the piles that may take these faces' stone. One that's over its capacity takes none,
+// and nor does one whose space is all set aside.
+pub fn piles_for(site: Yard, faces: Set<Int>) -> Map<Int, List<Int>> {
   var piles = Map<Int, List<Int>>()
   for id, pile in site.piles {
-    if pile.stock.kg <= pile.capacity_kg
+    if max(pile.stock.kg, 1) <= pile.space_kg()
         and pile.kept_for.all(quality => site.are_approved(faces, quality)) {
       piles.get_or_insert(pile.product, []).push(id)
     }
@@ -76,6 +93,7 @@ fn Choices.add_source(
   edit self,
   works: Works,
   site: Yard,
+  mixes: Mixes,
   source: Source,
   faces: Set<Int>,
   yield_at: fn(Int) -> Balance?,
@@ -84,11 +102,13 @@ fn Choices.add_source(
   var reached = Set<Int>()
   for setting, _ in works.settings {
     tonne = yield_at(setting) else continue
-    choice = choice_of(works, source, setting, faces, tonne, piles) else continue
+    stated = choice_of(works, source, setting, faces, tonne, piles) else continue
+    choice = stated.allowing_for(mixes, piles) else continue
 
     // A plan runs whole tonnes, so there has to be space for all that one gives.
-    if choice.outputs.any(((outlet, kg)) => outlet.capacity_kg(site) < kg) { continue }
+    if choice.outputs.any(((outlet, kg)) => outlet.space_kg(site) < kg) { continue }
     for (outlet, _) in choice.outputs { reached.extend(outlet.piles) }
+    for (outlet, _) in choice.set_aside { reached.extend(outlet.piles) }
     @all.push(choice)
   }
 
@@ -118,7 +138,22 @@ fn choice_of(
   }
 }
 
-// The same choice with another yield. Returns none if that would need another outlet.
+// Adds the room that mixed oversize needs. Returns none if a product that it may give has no
+// `piles`.
+pub fn Choice.allowing_for(take self, mixes: Mixes, piles: Map<Int, List<Int>>) -> Choice? {
+  :pile(id) = @source else return self
+  for product, most_kg in mixes.most_kg(id, @setting) {
+    kg = most_kg - @kg_of(product)
+    if kg <= 0 { continue }
+    takers: List<Int> = if product == oversize { [id] } else { try piles.get(product) }
+    @set_aside.push((Outlet { product, piles: takers }, kg))
+  }
+
+  self
+}
+
+// The same choice with another yield, and no room set aside. Returns none if that would need
+// another outlet.
 pub fn Choice.yielding(self, works: Works, tonne: Balance) -> Choice? {
   piles = Map.of(@outputs, ((outlet, _)) => (outlet.product, outlet.piles))
   choice_of(works, @source, @setting, @faces, tonne, piles)

@@ -1,7 +1,7 @@
 import ./samples { aggregate, chips, dust, hard, sample_works, soft, stock }
 
 fn choices_in(site: Works, faces: [Int] = [hard, soft]) -> Choices {
-  under(Policy { faces: Set.of(faces), may_recrush: true }, site, site.yard)
+  under(Policy { faces: Set.of(faces), may_recrush: true }, site, site.yard, Mixes.of(site))
 }
 
 fn Choices.names(self) -> List<(Source, Int)> {

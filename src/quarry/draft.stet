@@ -3,6 +3,7 @@
 import ./balance { Balance, kg_per_tonne }
 import ./blend { Blend }
 import ./choices { Choice, Outlet }
+import ./mixes { Mixes }
 import ./schedule { Load, Run, Schedule, Step }
 import ./targets { LoadTarget, RunTarget, Shares, Targets }
 import ./works { Order, Works }
@@ -17,6 +18,7 @@ pub data Draft {
   schedule: Schedule,
   orders: List<Order>,
   time_left: Duration,
+  mixes: Mixes,
   cost: Money = 0,
   blends: Map<Int, Blend> = Map(),
 }
@@ -84,8 +86,9 @@ fn Draft.run_toward(
 
   weights = Balance.of(tonnes * kg_per_tonne, out_kg, choice.waste_kg * tonnes)
     else panic("there was room for all of it")
-  if choice.source is :face(face) { @blend_in(face, weights) }
-  @add(:run(Run { source: choice.source, setting: choice.setting, weights }))
+  set_aside_kg = set_aside(@schedule.yard, choice, tonnes, weights)
+  if choice.source is :face(face) { @blend_in(works, face, weights) }
+  @add(:run(Run { source: choice.source, setting: choice.setting, weights, set_aside_kg }))
   @time_left -= 1us * (tonnes * 1h.micros()).ceil_div(rate)
   @cost += choice.cost_per_tonne * tonnes
   target.tonnes -= tonnes
@@ -96,7 +99,9 @@ fn Draft.run_toward(
 fn Draft.as_fed(self, works: Works, choice: Choice) -> Choice? {
   :pile(id) = choice.source else return choice
   tonne = @blend_on(id).again(works.yields, choice.setting) else panic("a choice has a yield")
-  choice.yielding(works, tonne)
+  site = @schedule.yard
+  stated = try choice.yielding(works, tonne)
+  stated.allowing_for(@mixes, choices.piles_for(site, site.piles[id].stock.faces))
 }
 
 fn Draft.blend_on(self, pile: Int) -> Blend {
@@ -104,13 +109,14 @@ fn Draft.blend_on(self, pile: Int) -> Blend {
 }
 
 // Notes the oversize of a run from this face, which is about to be tipped.
-fn Draft.blend_in(edit self, face: Int, weights: Balance) {
+fn Draft.blend_in(edit self, works: Works, face: Int, weights: Balance) {
   site = @schedule.yard
   for id, kg in weights.out_kg {
     if site.piles[id].product != oversize { continue }
     var mixed = @blend_on(id)
     mixed.add(site.piles[id].stock.kg, site.faces[face].rock, kg)
     @blends[id] = mixed
+    @mixes.add(works, id, face)
   }
 }
 
@@ -118,7 +124,32 @@ fn tonnes_that_fit(site: Yard, choice: Choice, shares: Map<Outlet, Shares>) -> I
   var tonnes = Int.max_value()
   if choice.source is :pile(id) { tonnes = site.piles[id].stock.kg / kg_per_tonne }
   for (outlet, kg) in choice.outputs { tonnes = min(tonnes, room_kg(site, shares[outlet]) / kg) }
+  for (outlet, kg) in choice.set_aside {
+    // The feed leaves room for all the oversize that could go back.
+    if outlet.product == oversize { continue }
+    room = outlet.piles.sum(id => site.piles[id].room_kg())
+    tonnes = min(tonnes, room / (choice.kg_of(outlet.product) + kg))
+  }
+
   tonnes
+}
+
+// By pile, the room that a run needs beyond its weights. It's on the piles that the run tips on
+// while they have any, since that's where a crew would put more than the step says.
+fn set_aside(site: Yard, choice: Choice, tonnes: Size, weights: Balance) -> Map<Int, Size> {
+  var kg_by_pile = Map<Int, Size>()
+  for (outlet, kg) in choice.set_aside {
+    var left_kg = kg * tonnes
+    for id in outlet.piles.sorted_by(id => weights.kg_of(id) == 0) {
+      fed_kg = if choice.source == :pile(id) { weights.fed_kg } else { 0 }
+      kg_by_pile[id] = min(left_kg, site.piles[id].room_kg() + fed_kg - weights.kg_of(id))
+      left_kg -= kg_by_pile[id]
+    }
+
+    if left_kg > 0 { panic("there was room for all of it") }
+  }
+
+  kg_by_pile
 }
 
 // How much can be tipped now, without giving a pile more than its share.

@@ -3,6 +3,7 @@
 import ./balance { kg_per_tonne }
 import ./choices { Policy }
 import ./draft { Draft }
+import ./mixes { Mixes }
 import ./schedule { Schedule }
 import ./simplex { Effort }
 import ./targets { Targets }
@@ -24,7 +25,13 @@ pub fn propose(works: Works, orders: [Order], time: Duration) -> Plan {
   claim identical(result.draft.schedule.start, works.yard)
   claim result.draft.schedule.orders == orders
 
-  blank = Draft { schedule: Schedule(works.yard, orders), orders, time_left: time }
+  blank = Draft {
+    schedule: Schedule(works.yard, orders),
+    orders,
+    time_left: time,
+    mixes: Mixes.of(works),
+  }
+
   var best = blank, effort = Effort { cells_left: max_effort }
   for may_recrush in [true, false] {
     for passes in strategies(works, orders) {
@@ -150,7 +157,7 @@ fn targets_under(
 ) -> Targets {
   site = draft.schedule.yard
   loop {
-    allowed = choices.under(policy, works, site)
+    allowed = choices.under(policy, works, site, draft.mixes)
     found = targets.solve(works, site, allowed, orders, draft.time_left, edit effort)
     used = faces_crushed(site, found)
     has_mix = found.runs.any(run => yields.common_rock(site.faces, run.choice.faces) is none)

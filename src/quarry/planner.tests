@@ -175,6 +175,46 @@ test "dusty oversize doesn't overfill the dust pile, though a cleaner rock could
   expect coarse * 800 + plan.tonnes_from(:pile(oversize)) * 900 - coarse * 90 <= 50_000
 }
 
+// A tonne of the mix is stated to give 500 kg each of aggregate and dust, and may give all of
+// either.
+fn with_mixed_oversize(kg: Size) -> Works {
+  var site = sample_works()
+  site.yard.piles[oversize].stock = stock(kg, [hard, soft])
+  site.yields = yields.learn([
+    tally("hard", 1, true, tonne(0, 1000, 0, 0)),
+    tally("soft", 1, true, tonne(0, 0, 0, 1000)),
+  ])
+
+  site
+}
+
+test "room for a mix is set aside where the run tips, and then on the product's other piles" {
+  var site = with_mixed_oversize(100_000)
+  site.yard.piles[dust].capacity_kg = 30_000
+  site.yard.piles[5] = empty_pile(dust, 30_000)
+  site.yard.piles[6] = yard.Pile { ..empty_pile(dust), kept_for: Set.of(["concrete"]) }
+  plan = propose(site, [order_for(1, aggregate, 50_000)], 40h)
+  expect plan.shortfalls() == [20_000]
+  expect [dust, 5, 6].map(id => plan.draft.schedule.yard.piles[id].most_kg()) == [30_000, 30_000, 0]
+}
+
+test "a mix isn't crushed if one of its rocks makes a product that has no pile" {
+  var site = with_mixed_oversize(100_000)
+  site.yard.piles.swap_remove(dust)
+  site.yields = yields.learn([
+    tally("hard", 1, true, samples.weighed([(aggregate, 9_000_000)])),
+    tally("soft", 1, true, tonne(0, 0, 0, 1000)),
+  ])
+  expect propose(site, [order_for(1, aggregate, 1000)], 40h).draft.schedule.steps.is_empty()
+}
+
+test "a pile whose space is all set aside doesn't keep a plan from using the one beside it" {
+  var site = with_mixed_oversize(500_000)
+  site.yard.piles[aggregate].capacity_kg = 30_000
+  site.yard.piles[5] = empty_pile(aggregate)
+  expect propose(site, [order_for(1, aggregate, 250_000)], 40h).shortfalls() == [0]
+}
+
 // The cheapest mix has a fraction of a tonne at setting 1, and a whole one makes too many chips.
 test "rounding one run up doesn't use the space that a longer one needs" {
   var site = hard_rock_only()
@@ -326,14 +366,56 @@ fn expect_true_weights(site: Works, plan: Plan) {
   }
 }
 
+fn is_mixed(site: Works, pile: yard.Pile) -> Bool {
+  pile.product == oversize
+    and pile.stock.kg > 0
+    and rocks_from(site, pile.stock.faces, pile.stock.kg).has(none)
+}
+
+fn recrushed_as(site: Works, face: Int, setting: Int) -> balance.Balance {
+  own = yields.Combination { rock: site.yard.faces[face].rock, setting, is_recrush: true }
+  learned =
+    site.yields.learned.get(own) else site.yields.learned[yields.Combination { ..own, rock: none }]
+  copy learned.tonne
+}
+
+// Each run sets aside just what it needs beyond its weights, if its feed were any one of the rocks
+// that a mixed pile has held.
+fn expect_room_for_the_worst(site: Works, plan: Plan) {
+  piles = site.yard.piles
+  mixed = piles.filter((_, pile) => is_mixed(site, pile))
+  var held = Map.of_pairs(mixed.map((id, pile) => (id, pile.stock.faces)))
+  for step in plan.draft.schedule.steps {
+    :run(run) = step else continue
+    var most_kg = Map<Int, Int>()
+    match run.source {
+      :face(face) => for id, _ in run.weights.out_kg {
+        if edit held.get(id) is some(faces) { faces.add(face) }
+      }
+      :pile(id) => for face in copy held.get(id) else Set() {
+        for product, kg in recrushed_as(site, face, run.setting).out_kg {
+          most_kg[product] = max(most_kg.get(product) else 0, kg * run.weights.fed_kg / 1000)
+        }
+      }
+    }
+
+    for product, _ in site.prices {
+      stated_kg = run.weights.out_kg.filter((id, _) => piles[id].product == product).values().sum()
+      expect run.set_aside_kg.filter((id, _) => piles[id].product == product).values().sum()
+        == max((most_kg.get(product) else 0) - stated_kg, 0)
+    }
+  }
+}
+
 // Walks through a plan as a foreman would, with none of the yard's own code.
 fn expect_workable(site: Works, orders: [Order], time: Duration, plan: Plan) {
   piles = site.yard.piles
   var held = Map.of_pairs(piles.map((id, pile) => (id, Int(pile.stock.kg))))
   var origins = Map.of_pairs(piles.map((id, pile) => (id, pile.stock.faces.keys())))
+  var set_aside = Map.of(piles.keys(), id => (id, 0))
   var owed = orders.map(order => Int(order.kg)), hours = 0.0, cents = 0
   for step in plan.draft.schedule.steps {
-    before = copy held
+    before = Map.of_pairs(held.map((id, kg) => (id, kg + set_aside[id])))
     (source_pile, taken_kg) = match step {
       :run(run) => (if run.source is :pile(id) { some(id) } else { none }, run.weights.fed_kg)
       :load(load) => (some(load.pile), load.kg)
@@ -344,7 +426,7 @@ fn expect_workable(site: Works, orders: [Order], time: Duration, plan: Plan) {
       moved = origins[id]
       expect 0 < taken_kg <= held[id]
       held[id] -= taken_kg
-      if held[id] == 0 { origins[id] = [] }
+      if held[id] + set_aside[id] == 0 { origins[id] = [] }
     }
 
     match step {
@@ -365,22 +447,26 @@ fn expect_workable(site: Works, orders: [Order], time: Duration, plan: Plan) {
 
         cents += site.settings[run.setting].cost_per_tonne.units * taken_kg / 1000
         hours += F64(taken_kg) / 1000.0 / F64(site.settings[run.setting].tonnes_per_hour)
-        for id, kg in run.weights.out_kg {
+        for id, _ in piles {
+          (kg, extra_kg) = (run.weights.kg_of(id), run.set_aside_kg.get(id) else 0)
+          if kg + extra_kg == 0 { continue }
           held[id] += kg
+          set_aside[id] += extra_kg
           for face in moved { origins[id].push_unique(face) }
           if source_pile == id { continue }
-          expect held[id] <= piles[id].capacity_kg
+          expect held[id] + set_aside[id] <= piles[id].capacity_kg
           expect moved.all(face => site.yard.faces[face].qualities.has_all(piles[id].kept_for))
         }
       }
     }
 
-    expect held.all((id, kg) => kg <= max(piles[id].capacity_kg, before[id]))
+    expect held.all((id, kg) => kg + set_aside[id] <= max(piles[id].capacity_kg, before[id]))
   }
 
   expect owed == plan.shortfalls() and owed.all(kg => kg >= 0)
   expect hours <= time.float_seconds() / 3600.0 + 1.0e-9 and cents == plan.draft.cost.units
   expect_true_weights(site, plan)
+  expect_room_for_the_worst(site, plan)
 
   // No order goes short while there's stone on a pile that it could have had.
   for order in plan.draft.orders.filter(order => order.kg > 0 and not plan.draft.is_too_long()) {
@@ -544,21 +630,9 @@ fn mixed_quarry(seed: Int) -> (Works, List<Order>) {
   (site, drawn_orders(wanted))
 }
 
-fn is_mixed(site: Works, pile: yard.Pile) -> Bool {
-  pile.product == oversize
-    and pile.stock.kg > 0
-    and rocks_from(site, pile.stock.faces, pile.stock.kg).has(none)
-}
-
-fn recrushed_as(site: Works, face: Int, setting: Int) -> balance.Balance {
-  own = yields.Combination { rock: site.yard.faces[face].rock, setting, is_recrush: true }
-  learned =
-    site.yields.learned.get(own) else site.yields.learned[yields.Combination { ..own, rock: none }]
-  copy learned.tonne
-}
-
 // Where a foreman tips what a run really gave, which is by product. He keeps to the step while he
-// can. Any more goes on its piles until they're full, and then on the product's others.
+// can. Any more goes on its piles until they're full, and then on the product's others that
+// may take it.
 fn really_tipped(site: Yard, run: schedule.Run, made_kg: Map<Int, Int>) -> Map<Int, Size> {
   var tipped = Map<Int, Size>()
   for product, kg in made_kg {
@@ -575,6 +649,8 @@ fn really_tipped(site: Yard, run: schedule.Run, made_kg: Map<Int, Int>) -> Map<I
     }
 
     for id in piles.sorted_by(id => run.weights.kg_of(id) == 0) {
+      faces = site.origin(run.source)
+      if not site.piles[id].kept_for.all(quality => site.are_approved(faces, quality)) { continue }
       more_kg = min(left_kg, max(site.piles[id].room_kg() - tipped[id], 0))
       tipped[id] += more_kg
       left_kg -= more_kg
@@ -589,7 +665,12 @@ fn really_tipped(site: Yard, run: schedule.Run, made_kg: Map<Int, Int>) -> Map<I
 // Follows a plan in the real yard, where a mixed pile turns out to be nearly all from `main_face`,
 // if it has any of that. A step takes less than it says if that's all there is.
 fn expect_safe_in_truth(site: Works, orders: [Order], plan: Plan, main_face: Int) {
+  // The books may distrust an empty pile, but there's no stone on it.
   var real = copy site.yard
+  for _, edit pile in real.piles {
+    if pile.stock.kg == 0 { pile.stock = stock(0, []) }
+  }
+
   for step in plan.draft.schedule.steps {
     before = copy real
     match step {
@@ -602,13 +683,14 @@ fn expect_safe_in_truth(site: Works, orders: [Order], plan: Plan, main_face: Int
         var weights = copy run.weights
         if run.source is :pile(id) and is_mixed(site, site.yard.piles[id]) {
           feed = real.piles[id].stock
-          tonnes = min(run.weights.fed_kg, feed.kg) / 1000
-          if tonnes == 0 { continue }
+          fed_kg = min(run.weights.fed_kg, feed.kg)
+          if fed_kg == 0 { continue }
           face = if feed.faces.has(main_face) { main_face } else { feed.faces.keys()[0] }
-          made = recrushed_as(site, face, run.setting).times(tonnes)
-          made_kg = Map.of_pairs(made.out_kg.map((product, kg) => (product, Int(kg))))
+          made = recrushed_as(site, face, run.setting).out_kg
+          made_kg = Map.of_pairs(made.map((product, kg) => (product, kg * fed_kg / 1000)))
           tipped = really_tipped(real, run, made_kg)
-          weights = samples.weighed(tipped.map((pile, kg) => (pile, kg)), made.waste_kg)
+          weights =
+            samples.weighed(tipped.map((pile, kg) => (pile, kg)), fed_kg - tipped.values().sum())
         }
 
         real.crush(run.source, weights)

@@ -48,6 +48,7 @@ type Model {
   program: Program,
   piles: Map<Int, PileLimits> = Map(),
   outlets: Map<Outlet, Constraint> = Map(),
+  set_asides: Map<Outlet, Constraint> = Map(),
   runs: List<Variable> = [],
   tips: List<(Outlet, Int, Variable)> = [],
   loads: List<(Stone, Int, Variable)> = [],
@@ -81,7 +82,7 @@ pub fn solve(
   }
 
   minutes = model.program.at_most(time.float_seconds() / 60.0)
-  for choice in choices.all { model.add_run(works, choice, minutes) }
+  for choice in choices.all { model.add_run(works, site, choice, minutes) }
 
   var demand = Map<Stone, Int>()
   for order in orders { demand.get_or_insert(order.stone, 0) += order.kg }
@@ -99,7 +100,7 @@ const lorry_kg = 25_000
 // Each time a pile fills up, the plan needs another load and another run. So a pile that holds less
 // than a lorry has a token cost for each tonne, and is passed over if there's a larger one.
 fn cost_of_tipping(pile: Pile) -> F64 {
-  if pile.capacity_kg < lorry_kg { 0.01 / in_tonnes(pile.capacity_kg) } else { 0.0 }
+  if pile.space_kg() < lorry_kg { 0.01 / in_tonnes(pile.space_kg()) } else { 0.0 }
 }
 
 // All that comes out of an outlet is tipped on its piles.
@@ -116,13 +117,25 @@ fn Model.constraint_for(edit self, site: Yard, outlet: Outlet) -> Constraint {
   all_tipped
 }
 
-fn Model.add_run(edit self, works: Works, choice: Choice, minutes: Constraint) {
+// Room that's set aside is taken from the outlet's piles, but adds nothing to their stock.
+fn Model.set_aside_for(edit self, outlet: Outlet) -> Constraint {
+  if @set_asides.get(outlet) is some(known) { return known }
+  all_set_aside = @program.exactly_zero()
+  @set_asides[outlet] = all_set_aside
+  for pile in outlet.piles {
+    _ = @program.variable([(@piles[pile].room, 1.0), (all_set_aside, -1.0)])
+  }
+
+  all_set_aside
+}
+
+fn Model.add_run(edit self, works: Works, site: Yard, choice: Choice, minutes: Constraint) {
   var terms: List<(Constraint, F64)> = [
     (minutes, 60.0 / F64(works.settings[choice.setting].tonnes_per_hour)),
   ]
-  for (outlet, kg) in choice.outputs {
-    terms.push((@constraint_for(works.yard, outlet), in_tonnes(kg)))
-  }
+  for (outlet, kg) in choice.outputs { terms.push((@constraint_for(site, outlet), in_tonnes(kg))) }
+
+  for (outlet, kg) in choice.set_aside { terms.push((@set_aside_for(outlet), in_tonnes(kg))) }
 
   if choice.source is :pile(id) {
     terms.append(@pile_terms(id, in_tonnes(choice.returned_kg - kg_per_tonne)))

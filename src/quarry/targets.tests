@@ -1,10 +1,16 @@
 import ./choices { Policy }
+import ./mixes
 import ./samples { aggregate, chips, dust, hard, order_for, sample_works, soft, stock }
 import ./yard { Source, oversize }
 
 fn targets_for(site: Works, faces: [Int], orders: [Order], time: Duration = 40h) -> Targets {
   var effort = Effort { cells_left: 1_000_000 }
-  found = choices.under(Policy { faces: Set.of(faces), may_recrush: true }, site, site.yard)
+  found = choices.under(
+    Policy { faces: Set.of(faces), may_recrush: true },
+    site,
+    site.yard,
+    mixes.Mixes.of(site),
+  )
   solve(site, site.yard, found, orders, time, edit effort)
 }
 

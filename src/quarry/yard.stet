@@ -46,6 +46,9 @@ pub data Pile {
 
 pub fn Pile.most_kg(self) -> Size { @stock.kg + @set_aside_kg }
 
+// What's left of its capacity for stone that can be loaded again.
+pub fn Pile.space_kg(self) -> Size { max(@capacity_kg - @set_aside_kg, 0) }
+
 pub fn Pile.room_kg(self) -> Size { max(@capacity_kg - @stock.kg - @set_aside_kg, 0) }
 
 // A pile forgets its faces when the last stone that it may hold is taken.
