@@ -1,12 +1,6 @@
 # Notes
 
 ## Open questions
-- **How should a plan treat oversize that's already a mix of rocks?** The books don't say how much
-  of each there is, so it takes the setting's average, and leaves no margin. That can really
-  overfill a pile: 99 t of dusty rock with 1 t of clean was planned to give 9 t of dust, where the
-  two rocks' own yields give 89 t. It could instead leave room for the worst rock, and so fill fewer
-  orders, or the books could follow each rock's weight. Keeping each rock's oversize apart avoids
-  it.
 - **Should an order be `needs_byproducts` if only a dearer way makes it pay?** It's judged by its
   cheapest way alone. So one that brings in 700 is `unprofitable` if that way costs 800 and makes
   only dust, though another face costs 1,000 and also makes 1,000 of chips. Going by the best way
@@ -15,7 +9,8 @@
 ## What must always hold
 1. The kilograms fed to the crusher equal the products and waste that come out.
 2. Stone that's crushed again is never counted as new production.
-3. A plan never overfills a pile, at any point in the week.
+3. Following a plan never overfills a pile, at any point in the week, however much of each rock a
+   mixed pile really holds.
 4. An order that needs a rock quality only gets stone from faces approved for it, even if that
    stone has been mixed on a pile or crushed again.
 5. A pile holds what was put on it less what was taken, and nobody takes stone that isn't there.
@@ -52,6 +47,15 @@
 - Oversize that's already a mix of rocks when a plan begins, or whose rock hasn't been crushed again
   yet, is taken to give the setting's average for oversize. What the plan itself tips on it counts
   by its weight, at its own rock's yield.
+- A pile of oversize is mixed if, when the plan begins, it holds stone that isn't all of one
+  classified rock. It stays so all week, even if it's emptied. Each run that it feeds needs room for
+  the most of each product, oversize included, that any one rock that it has held so far would give.
+  Rock that's unclassified, or has no recrush yield at that setting, counts at the average.
+- Room beyond a step's weights is set aside for the rest of the week: on the step's own piles first,
+  and then on the product's others that may take that stone, by id. Oversize only goes back on the
+  pile that fed it. No load or run counts on that stone.
+- A pile with room set aside is taken to have the feed's faces, and never to be empty again that
+  week. So if one of those isn't approved for a quality, the plan loads no more of that from it.
 - A plan starts from the piles as they are now, and covers each open order up to its week, including
   overdue ones. It isn't saved, and reserves nothing.
 - A plan fills an order even if it loses money, until the manager closes it.

@@ -71,9 +71,15 @@ only done once, except that each request for a token makes a new one.
 | scale_house | `POST /sales`, `POST /sales/:id/cancel` | `pile_id`, `kg`, `order_id` (optional) |
 
 A **plan** fills as many ordered tonnes as it can, and then keeps the cost down. It has the week's
-total `runs`, the `steps` in which to crush and load, each order's `short_kg`, and each pile's final
-weight. If an order is short, look for a pile that `is_full` or for no `spare_minutes`, and then at
-whether any pile is clean enough for its quality.
+total `runs`, the `steps` in which to crush and load, each order's `short_kg`, and each pile's
+`end_kg`. If an order is short, look for a pile that `is_full` or for no `spare_minutes`, and then
+at whether any pile is clean enough for its quality.
+
+Nobody knows what's in **oversize that's already mixed**, so a plan states its runs by the setting's
+average, and sets room aside for the worst of its rocks. A pile's `most_kg` is its `end_kg` plus that
+room, and `is_full` goes by `most_kg`. If such a run gives more than its step says, tip the rest on
+the step's own piles until they're full, and then on that product's others. An order can still fall
+short if the mix gives less than the plan states.
 
 A **margin** costs what's left of an open order by the cheapest known way to make it from fresh
 rock. Its verdict goes by that way alone, and is `profitable`, `needs_byproducts`, `unprofitable`
@@ -97,8 +103,8 @@ or `no_known_way`.
 - A margin's cost is that of the cheapest such way, with each pass charged at its own setting, and
   rounded up to a cent. Its revenue and its by-products' value are rounded down, and its verdict
   follows from those three. It's `no_known_way` exactly if there's no way.
-- A plan's reply has the steps that were checked, and `is_full` is true exactly if a pile ends the
-  week with less than a tonne of room.
+- A plan's reply has the steps that were checked. A pile's `most_kg` is its `end_kg` plus the room
+  that they set aside, and `is_full` is true exactly if that leaves less than a tonne of room.
 - The check for each role admits that role, and no other.
 
 The proofs start from the values that were loaded, and stop before the SQL that saves them and the
@@ -107,9 +113,10 @@ JSON that's sent. They're about calls that finish, so they don't rule out a 500.
 **Checked on every call:** Each step of a plan passes a check before it's added. That check is proved
 to keep every pile within its capacity at every point (or no fuller than it began, if it's over
 already), to give each load its own order's product and only stone that's approved for that order's
-quality, and to bring no unapproved stone to a pile that's `kept_for` a quality. It's also proved to
-accept every step that keeps those rules and that the piles can supply. It goes by the weights that
-the step states. That those are what the rock would give is only tested.
+quality, and to bring no unapproved stone to a pile that's `kept_for` a quality. All of that holds
+even if the room that's set aside fills up, and no step takes stone from that room. It's also proved
+to accept every step that keeps those rules and that the piles can supply. It goes by the weights and
+the room that the step states. That those cover what the rock would give is only tested.
 
 **Checked by the database, at each commit.** It refuses:
 - a run that doesn't balance, a pile, a run or a sale that differs from its movements, and an order
@@ -125,8 +132,9 @@ the step states. That those are what the rock would give is only tested.
 - Totalling the runs by rock, learning the yields, and looking up the one for a rock and a setting.
 - A margin's `quarried_kg` and `byproducts`, and that a tie for the cheapest way goes to the one
   that's worth more. Margins are compared with a plain costing of every way.
-- That each planned run follows the yields of the rocks that it's fed. Real runs will differ from
-  those, most of all for oversize that was mixed before the week began (see NOTES.md).
+- That each planned run follows the yields of the rocks that it's fed, and sets aside just enough
+  room for the worst rock of a mixed pile. Drawn plans are followed with the mix as each of its
+  rocks in turn. Real runs will differ from any learned yield.
 - That a plan fills orders well and no further than they go, leaves none short while a pile could
   fill it, keeps to its hours and adds up its cost and its `runs`. A plan isn't always the best
   possible one, especially if several qualities share a pile.

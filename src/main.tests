@@ -177,6 +177,11 @@ fn count(pile: Int, kg: Int, faces: List<Int>) -> Reply {
     .post("/piles/{pile}/counts", json.object().put("kg", kg).put("face_ids", faces).finish())
 }
 
+fn set_capacity(pile: Int, kg: Int) {
+  body = json.object().put("capacity_kg", kg).finish()
+  expect manager().patch("/piles/{pile}", body).status() == 204
+}
+
 fn pile_field(pile: Int, field: Str) -> Text {
   manager().get("/piles").json_at("items.{pile - 1}.{field}")
 }
@@ -1084,8 +1089,7 @@ test "a plan that leaves an order short says which pile is full" {
       (10_999, 0, 10_000, "true"),
       (11_000, 0, 10_000, "false"),
     ] {
-      body = json.object().put("capacity_kg", capacity_kg).finish()
-      expect manager().patch("/piles/{dust}", body).status() == 204
+      set_capacity(dust, capacity_kg)
       plan = manager().get("/plan")
       expect plan.int_at("orders.0.short_kg") == short_kg
       expect plan.int_at("piles.3.start_kg") == 500 and plan.int_at("piles.3.end_kg") == end_kg
@@ -1130,11 +1134,6 @@ test "a plan's steps can be recorded as they stand, and no pile overflows on the
 
 // ## Mixed oversize
 
-fn set_capacity(pile: Int, kg: Int) {
-  body = json.object().put("capacity_kg", kg).finish()
-  expect manager().patch("/piles/{pile}", body).status() == 204
-}
-
 // The oversize is 99 t of soft rock, which gives 900 kg of dust in a tonne, and 1 t of hard, which
 // gives none. Their average is 90 kg. There's an order for 91 t of aggregate.
 fn with_mixed_oversize(scene: fn()) {
@@ -1157,6 +1156,32 @@ test "mixed oversize is only crushed as far as there's room for its dustiest roc
     set_capacity(dust, 50_000)
     plan = manager().get("/plan")
     expect plan.int_at("runs.0.fed_kg") == 55_000 and plan.int_at("orders.0.short_kg") == 40_950
+    expect plan.json_at("piles.1")
+      == `{"pile_id":2,"start_kg":0,"end_kg":0,"most_kg":4950,"is_full":false}`
+    expect plan.json_at("piles.3")
+      == `{"pile_id":4,"start_kg":0,"end_kg":4950,"most_kg":49500,"is_full":true}`
+  })
+}
+
+test "mixed oversize is all crushed if there's just room for the worst" {
+  with_mixed_oversize(() => {
+    set_capacity(dust, 90_000)
+    plan = manager().get("/plan")
+    expect plan.int_at("runs.0.fed_kg") == 100_000 and plan.int_at("orders.0.short_kg") == 0
+    expect plan.json_at("piles.3")
+      == `{"pile_id":4,"start_kg":0,"end_kg":9000,"most_kg":90000,"is_full":true}`
+  })
+}
+
+test "oversize that's been counted as all one rock needs no room set aside" {
+  with_mixed_oversize(() => {
+    set_capacity(dust, 50_000)
+    _ = (count(oversize, 0, []), count(oversize, 100_000, [hard]))
+    plan = manager().get("/plan")
+    expect plan.int_at("runs.0.fed_kg") == 91_000 and plan.int_at("orders.0.short_kg") == 0
+    for at in 0..4 {
+      expect plan.int_at("piles.{at}.most_kg") == plan.int_at("piles.{at}.end_kg")
+    }
   })
 }
 

@@ -24,8 +24,8 @@ ShownStep is Json { tag = :member("do") }
 
 data ShownOrder { order_id: Int, planned_kg: Int, short_kg: Int }
 
-// A pile `is_full` if it has no room for another tonne.
-data ShownPile { pile_id: Int, start_kg: Int, end_kg: Int, is_full: Bool }
+// `most_kg` includes the room that's set aside. A pile `is_full` if that leaves less than a tonne.
+data ShownPile { pile_id: Int, start_kg: Int, end_kg: Int, most_kg: Int, is_full: Bool }
 
 // `runs` has the week's total for each source and setting, and `steps` has the order of work.
 pub data PlanReply is Json {
@@ -49,7 +49,8 @@ pub fn of(plan: Plan, week: Date, orders: [Order]) -> PlanReply {
     plan.draft.schedule.yard.piles.get(shown.pile_id) is some(pile)
       and shown.start_kg == plan.draft.schedule.start.kg_on(shown.pile_id)
       and shown.end_kg == pile.stock.kg
-      and shown.is_full == (shown.end_kg + 1000 > pile.capacity_kg)
+      and shown.most_kg == shown.end_kg + pile.set_aside_kg
+      and shown.is_full == (shown.most_kg + 1000 > pile.capacity_kg)
   }
 
   planned = plan.draft.schedule
@@ -69,6 +70,7 @@ pub fn of(plan: Plan, week: Date, orders: [Order]) -> PlanReply {
       pile_id: id,
       start_kg: planned.start.piles[id].stock.kg,
       end_kg: pile.stock.kg,
+      most_kg: pile.most_kg(),
       is_full: pile.room_kg() < kg_per_tonne,
     }),
     steps: planned.steps.map(step => show_step(step)),
