@@ -1,7 +1,7 @@
 // Oversize that's already mixed when a week begins. Nobody knows how much of each rock it has, so a
 // run that it feeds needs room for the most of each product that any of them would give.
 import ./works { Works }
-import ./yard { oversize }
+import ./yard { Source, oversize }
 import ./yields
 
 // By setting and then by product, the most that a tonne could give.
@@ -21,6 +21,8 @@ pub fn Mixes.of(works: Works) -> Mixes {
 
   mixes
 }
+
+pub fn Mixes.has(self, source: Source) -> Bool { source is :pile(id) and @by_pile.has(id) }
 
 // Notes that the pile has held this face's stone.
 pub fn Mixes.add(edit self, works: Works, pile: Int, face: Int) {

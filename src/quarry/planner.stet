@@ -139,6 +139,13 @@ fn extended_by(works: Works, draft: Draft, found: Targets) -> Draft? {
     var down = copy draft
     down.follow(works, found.rounded_down())
     if down.short_kg() < best.short_kg() { best = down }
+
+    // Fresh rock that joins a mixed pile can add to the room that all of it needs.
+    if found.runs.any(run => draft.mixes.has(run.choice.source)) {
+      var early = copy draft
+      early.follow(works, found.mixes_first(draft.mixes))
+      if early.short_kg() < best.short_kg() { best = early }
+    }
   }
 
   if best.short_kg() < draft.short_kg() { best } else { none }

@@ -215,6 +215,20 @@ test "a pile whose space is all set aside doesn't keep a plan from using the one
   expect propose(site, [order_for(1, aggregate, 250_000)], 40h).shortfalls() == [0]
 }
 
+test "a clean mix is crushed before a dusty rock joins it, if there'd be no room afterward" {
+  var site = with_mixed_oversize(100_000)
+  site.yard.faces[3] = samples.face("chalk", [], 1)
+  site.yard.piles[dust].capacity_kg = 10_000
+  site.yields = yields.learn([
+    tally("hard", 1, true, samples.weighed([(aggregate, 9000)])),
+    tally("soft", 1, true, tonne(0, 1000, 0, 0)),
+    tally("chalk", 1, false, tonne(100, 0, 900, 0)),
+    tally("chalk", 1, true, samples.weighed([(dust, 100)])),
+  ])
+  orders = [order_for(1, aggregate, 90_000), order_for(2, chips, 9000)]
+  expect propose(site, orders, 40h).shortfalls() == [0, 0]
+}
+
 // The cheapest mix has a fraction of a tonne at setting 1, and a whole one makes too many chips.
 test "rounding one run up doesn't use the space that a longer one needs" {
   var site = hard_rock_only()

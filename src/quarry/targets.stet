@@ -2,6 +2,7 @@
 // of the week, and leaves the order of the work to draft.stet.
 import ./balance { kg_per_tonne }
 import ./choices { Choice, Choices, Outlet }
+import ./mixes { Mixes }
 import ./simplex { Constraint, Effort, Program, Variable }
 import ./works { Order, Works }
 import ./yard { Pile, Stone, Yard }
@@ -23,6 +24,11 @@ pub fn Targets.rounded_down(take self) -> Targets {
     }
   }
 
+  self
+}
+
+pub fn Targets.mixes_first(take self, mixes: Mixes) -> Targets {
+  @runs.sort_by(run => not mixes.has(run.choice.source))
   self
 }
 

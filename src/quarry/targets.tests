@@ -1,5 +1,4 @@
 import ./choices { Policy }
-import ./mixes
 import ./samples { aggregate, chips, dust, hard, order_for, sample_works, soft, stock }
 import ./yard { Source, oversize }
 
@@ -9,7 +8,7 @@ fn targets_for(site: Works, faces: [Int], orders: [Order], time: Duration = 40h)
     Policy { faces: Set.of(faces), may_recrush: true },
     site,
     site.yard,
-    mixes.Mixes.of(site),
+    Mixes.of(site),
   )
   solve(site, site.yard, found, orders, time, edit effort)
 }
