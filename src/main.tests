@@ -994,6 +994,31 @@ test "the manager sees which open orders only pay if their dust and chips are so
   })
 }
 
+// The order brings in 700. South makes it for 800, with worthless dust, and North for 1,000, with
+// chips.
+test "an order that only pays at a dearer face needs its by-products, unless it just breaks even" {
+  with_server(() => {
+    crew = open_quarry()
+    expect manager().patch("/faces/{soft}", `{"cost_per_tonne":3}`).status() == 204
+    expect manager().patch("/products/{dust}", `{"price_per_tonne":0}`).status() == 204
+    _ = added(crew.crush(soft, [(aggregate, 5000), (dust, 5000)]))
+    _ = added(crew.crush(hard, [(aggregate, 5000), (chips, 5000)]))
+    _ = add_order(aggregate, 100_000, price: 7)
+    for (chips_price, verdict, face, cost, value) in [
+      (10, "needs_byproducts", hard, "1000.00", "1000.00"),
+      (3, "unprofitable", soft, "800.00", "0.00"),
+    ] {
+      body = json.object().put("price_per_tonne", chips_price).finish()
+      expect manager().patch("/products/{chips}", body).status() == 204
+      listed = manager().get("/margins")
+      expect listed.text_at("items.0.verdict") == verdict
+      expect listed.int_at("items.0.making.face_id") == face
+      expect listed.json_at("items.0.making.cost") == cost
+      expect listed.json_at("items.0.making.byproduct_value") == value
+    }
+  })
+}
+
 test "next week's plan covers what's due by then, within the hours that are given" {
   with_server(() => {
     open_quarry().teach_yields()
