@@ -43,6 +43,13 @@ pub fn of(works: Works, orders: [Order]) -> List<Margin> {
     }
   }
 
+  // An order is never called unprofitable if some way would make it pay.
+  claim every at, margin in result {
+    if margin.verdict == :unprofitable {
+      every method: Method { not method.pays_for(works, orders[at]) }
+    }
+  }
+
   by_product = cheapest_at_each_face(works)
   orders.map(order => margin_of(works, by_product[order.stone.product], order))
 }

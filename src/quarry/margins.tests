@@ -184,6 +184,9 @@ fn expect_plain_margin(site: Works, order: Order, margin: Margin) {
       :unprofitable
     }
 
+  paying = ways.filter(one => one.cents.ceiling() < revenue + one.others_cents.floor())
+  expect (margin.verdict == :unprofitable) == paying.is_empty()
+
   for other in ways.filter(one => not ways.any(rival => rival.cents.is_under(one.cents))) {
     expect cost == other.cents.ceiling() and value >= other.others_cents.floor()
   }

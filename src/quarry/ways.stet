@@ -1,7 +1,7 @@
 // The ways of making an order, and what each really costs, with nothing rounded. The claims in
 // margins.stet are in these terms. Only `Method` is used by the code that they judge.
 import ./balance { Balance }
-import ./works { Works }
+import ./works { Order, Works }
 import ./yard { Stone, oversize }
 
 // One way to crush a face's rock. With no `recrush_setting`, the oversize is a by-product.
@@ -72,6 +72,31 @@ pub spec fn Method.can_make(self, works: Works, wanted: Stone) -> Bool {
   @is_known(works)
     and @kg(works, wanted.product) > 0
     and if wanted.quality is some(quality) { works.yard.is_approved(@face, quality) }
+}
+
+// What all that a batch makes would fetch, in thousandths of a cent.
+pub spec fn Method.worth(self, works: Works) -> Int {
+  works.prices.entry_list().sum(entry => entry.value.units * @kg(works, entry.key))
+}
+
+// What it costs to make the order this way, rounded up to a cent.
+pub spec fn Method.cents_for(self, works: Works, order: Order) -> Int {
+  kg = @kg(works, order.stone.product)
+  if kg > 0 { (@cents(works) * order.kg).ceil_div(kg) } else { 0 }
+}
+
+// What the by-products of that would fetch, rounded down to a cent.
+pub spec fn Method.byproduct_cents_for(self, works: Works, order: Order) -> Int {
+  kg = @kg(works, order.stone.product)
+  others_worth = @worth(works) - (works.prices.get(order.stone.product)?.units else 0) * kg
+  if kg > 0 { (others_worth * order.kg).floor_div(kg * 1000) } else { 0 }
+}
+
+// Whether the order and its by-products would bring in more than they cost.
+pub spec fn Method.pays_for(self, works: Works, order: Order) -> Bool {
+  @can_make(works, order.stone)
+    and @cents_for(works, order)
+      < order.price_per_tonne.units * order.kg / 1000 + @byproduct_cents_for(works, order)
 }
 
 // What all that was made would fetch, in thousandths of a cent.
