@@ -1,10 +1,7 @@
 # Notes
 
 ## Open questions
-- **Should an order be `needs_byproducts` if only a dearer way makes it pay?** It's judged by its
-  cheapest way alone. So one that brings in 700 is `unprofitable` if that way costs 800 and makes
-  only dust, though another face costs 1,000 and also makes 1,000 of chips. Going by the best way
-  with by-products would flag it, and also any order that could ride on another product's profit.
+None.
 
 ## What must always hold
 1. The kilograms fed to the crusher equal the products and waste that come out.
@@ -17,6 +14,7 @@
 6. An order is never shown as profitable by itself if it needs its by-products sold to pay.
 7. Only the geologist approves a face, and each other role only records its own work.
 8. A load for a quality is shown as in doubt whenever it may have carried unapproved stone.
+9. No order is called `unprofitable` if some known way would make it pay.
 
 ## Other rules
 - A manager is trusted. They hand out every token, including the geologist's, and a count can give a
@@ -70,7 +68,8 @@
   work. It's still safe, but may leave orders short or cost more than it has to. Orders for a
   quality are planned first, so it's mostly the others that go short.
 - Margins cost each order by itself, and ignore stock, pile space and hours. Costs are rounded up
-  and takings down, and breaking even isn't a profit.
+  and takings down, and breaking even isn't paying. By-products count at their full price, however
+  many there are, so even an order that brings in nothing can be `needs_byproducts`.
 - There can be 200 faces, 30 products, 30 settings, 100 piles and 1,000 open orders, plus any that a
   cancelled sale reopens. A weight is at most a million tonnes, and a price at most 10,000.00 a
   tonne.

@@ -82,8 +82,9 @@ the step's own piles until they're full, and then on that product's others. An o
 short if the mix gives less than the plan states.
 
 A **margin** costs what's left of an open order by the cheapest known way to make it from fresh
-rock. Its verdict goes by that way alone, and is `profitable`, `needs_byproducts`, `unprofitable`
-or `no_known_way`.
+rock, and it's `profitable` if that pays by itself. Otherwise, if some way pays with its by-products
+sold, it's `needs_byproducts`, and `making` shows the cheapest way that does. Failing that, it's
+`unprofitable`, or there's `no_known_way`.
 
 ## What's proved, and what's tested
 
@@ -100,9 +101,12 @@ or `no_known_way`.
 - The piles refuse a run, a load, a count or an undo only if it's invalid, and then don't change.
 - Given the learned yields, an order is only called `profitable` if its price is above the exact
   cost of making it at an open, approved face, with nothing else sold.
-- A margin's cost is that of the cheapest such way, with each pass charged at its own setting, and
-  rounded up to a cent. Its revenue and its by-products' value are rounded down, and its verdict
-  follows from those three. It's `no_known_way` exactly if there's no way.
+- A margin's cost is that of the cheapest such way, or for `needs_byproducts` the cheapest that
+  pays. Each pass is charged at its own setting, and the cost is rounded up to a cent. Its revenue
+  and its by-products' value are rounded down, and its verdict follows from those three. It's
+  `no_known_way` exactly if there's no way.
+- With that rounding, an order is only `needs_byproducts` if no way pays by itself, and only
+  `unprofitable` if no way pays even with its by-products sold.
 - A plan's reply has the steps that were checked. A pile's `most_kg` is its `end_kg` plus the room
   that they set aside, and `is_full` is true exactly if that leaves less than a tonne of room.
 - The check for each role admits that role, and no other.

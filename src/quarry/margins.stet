@@ -4,7 +4,7 @@ part proofs/margins
 
 import json { Json }
 import ./balance { kg_per_tonne }
-import ./ways { Method, worth_of }
+import ./ways { Method }
 import ./works { Order, Works }
 import ./yard { Money }
 import ./yields { Batch }
@@ -33,7 +33,7 @@ pub data Margin { order: Int, verdict: Verdict, revenue: Money, making: Making? 
 pub fn of(works: Works, orders: [Order]) -> List<Margin> {
   claim result.size == orders.size
   claim every at, margin in result { margin.has_true_amounts(works, orders[at]) }
-  claim every at, margin in result { margin.is_by_cheapest_way(works, orders[at]) }
+  claim every at, margin in result { margin.is_by_right_way(works, orders[at]) }
   claim every margin in result { margin.has_true_verdict() }
 
   // An order that needs its by-products sold is never called profitable.
@@ -51,7 +51,16 @@ pub fn of(works: Works, orders: [Order]) -> List<Margin> {
   }
 
   by_product = cheapest_at_each_face(works)
-  orders.map(order => margin_of(works, by_product[order.stone.product], order))
+  margins = orders.map(order => margin_of(works, by_product[order.stone.product], order))
+  if margins.all(margin => margin.verdict != :unprofitable) { return margins }
+
+  // A dearer way may pay where the cheapest doesn't, if its by-products are worth more.
+  paying = cheapest_that_pay(works, orders)
+  List.filled_by(orders.size, at => {
+    margin = margins[at]
+    if margin.verdict != :unprofitable or paying[at] is none { return copy margin }
+    Margin { ..margin, verdict: :needs_byproducts, making: paying[at] }
+  })
 }
 
 // By product, each face's cheapest recipe for it.
@@ -179,16 +188,17 @@ fn cheapest_for(product: Int, recipes: [Recipe]) -> Size? {
 fn priced(works: Works, method: Method, take batch: Batch) -> Recipe {
   proved require batch.fresh_tonnes == method.fresh_tonnes(works)
   proved require batch.recrushed_tonnes == method.recrushed_tonnes(works)
+  proved require every product: Int { batch.made.kg_of(product) == method.kg(works, product) }
   claim result.method == method and identical(result.batch, old batch)
   claim result.cost.units == method.cents(works)
-  claim result.worth == worth_of(works, result.batch.made)
+  claim result.worth == method.worth(works)
 
   var cost = works.cost_per_tonne(:face(method.face), method.setting) * batch.fresh_tonnes
   if method.recrush_setting is some(setting) {
     cost += works.settings[setting].cost_per_tonne * batch.recrushed_tonnes
   }
 
-  worth = batch.made.out_kg.map((product, kg) => works.prices[product].units * kg).sum()
+  worth = works.prices.map((product, price) => price.units * batch.made.kg_of(product)).sum()
   Recipe { method, batch, cost, worth }
 }
 
@@ -196,8 +206,32 @@ fn scaled(amount: Int, numerator: Int, denominator: Int, rounding: Round) -> Int
   amount.mul_div(numerator, denominator, rounding) else panic("weights and prices have limits")
 }
 
-// `recipes` has each face's cheapest for the order's product. Costs are rounded up and takings
-// down, so rounding never makes an order look profitable.
+fn suits(works: Works, face: Int, order: Order) -> Bool {
+  quality = order.stone.quality else return true
+  works.yard.faces[face].qualities.has(quality)
+}
+
+// Takings are rounded down and costs up, so rounding never makes an order look profitable.
+fn revenue_of(order: Order) -> Money {
+  Money.units(scaled(order.price_per_tonne.units, order.kg, kg_per_tonne, :floor))
+}
+
+fn costing_of(works: Works, recipes: [Recipe], at: Size, order: Order) -> Costing {
+  proved require at < recipes.size and recipes[at].batch.made.kg_of(order.stone.product) > 0
+  claim result.recipe == at
+  claim recipes[at].comes_to(works, order, result.cost, result.byproduct_value)
+
+  recipe = recipes[at]
+  made_kg = recipe.batch.made.kg_of(order.stone.product)
+  others_worth = recipe.worth - works.prices[order.stone.product].units * made_kg
+  Costing {
+    recipe: at,
+    cost: Money.units(scaled(recipe.cost.units, order.kg, made_kg, :ceiling)),
+    byproduct_value: Money.units(scaled(others_worth, order.kg, made_kg * kg_per_tonne, :floor)),
+  }
+}
+
+// Goes by the order's cheapest way. `recipes` has each face's cheapest for its product.
 fn margin_of(works: Works, recipes: [Recipe], order: Order) -> Margin {
   proved require are_cheapest(works, recipes, order.stone.product)
   claim result.has_true_amounts(works, order)
@@ -207,8 +241,6 @@ fn margin_of(works: Works, recipes: [Recipe], order: Order) -> Margin {
     result.making is some(making) and pays_alone(works, order, making.method)
   }
 
-  product = order.stone.product
-  price = works.prices[product].units
   var costings = List<Costing>()
   for at, recipe in recipes {
     invariant are_costings(works, recipes, order, costings)
@@ -219,18 +251,12 @@ fn margin_of(works: Works, recipes: [Recipe], order: Order) -> Margin {
       }
     }
 
-    qualities = works.yard.faces[recipe.method.face].qualities
-    if order.stone.quality is some(quality) and not qualities.has(quality) { continue }
-    made_kg = recipe.batch.made.kg_of(product)
-    others_worth = recipe.worth - price * made_kg
-    costings.push(Costing {
-      recipe: at,
-      cost: Money.units(scaled(recipe.cost.units, order.kg, made_kg, :ceiling)),
-      byproduct_value: Money.units(scaled(others_worth, order.kg, made_kg * kg_per_tonne, :floor)),
-    })
+    if suits(works, recipe.method.face, order) {
+      costings.push(costing_of(works, recipes, at, order))
+    }
   }
 
-  revenue = Money.units(scaled(order.price_per_tonne.units, order.kg, kg_per_tonne, :floor))
+  revenue = revenue_of(order)
   (verdict, chosen) = judge(revenue, costings)
   proof no_way_is_cheaper(works, recipes, order, costings, chosen)
   prove if verdict == :profitable and chosen is some(way) {
@@ -239,6 +265,10 @@ fn margin_of(works: Works, recipes: [Recipe], order: Order) -> Margin {
     if chosen is some(way) {
       rounding_adds_no_profit(works, order, recipes[way.recipe], way)
     }
+  }
+
+  if chosen is some(way) {
+    proof rounds_as_specified(works, order, recipes[way.recipe], way.cost, way.byproduct_value)
   }
 
   making = chosen.map(costing => making_by(recipes[costing.recipe], costing, order))
@@ -260,8 +290,7 @@ fn making_by(recipe: Recipe, costing: Costing, order: Order) -> Making {
   }
 }
 
-// Goes by the cheapest way of making the order, and returns that too. Any order at all could be
-// made to pay by a wasteful way, whose by-products are really another order's stone.
+// Goes by the cheapest way of making the order, and returns that too.
 fn judge(revenue: Money, costings: [Costing]) -> (Verdict, Costing?) {
   claim (result.0 == :profitable) == any way in costings { way.cost < revenue }
   claim (result.0 == :no_known_way) == costings.is_empty()
@@ -287,12 +316,129 @@ fn judge(revenue: Money, costings: [Costing]) -> (Verdict, Costing?) {
   (:unprofitable, cheapest)
 }
 
+// ## Dearer ways
+
+// For each order, the cheapest way that pays if its by-products are sold. There can be too many
+// recipes to keep, so this takes a face at a time.
+fn cheapest_that_pay(works: Works, orders: [Order]) -> List<Making?> {
+  claim result.size == orders.size
+  claim every at, making in result { is_paying(works, orders[at], making) }
+  claim every at, making in result {
+    every method: Method { is_no_dearer(works, orders[at], making, method) }
+  }
+
+  var best: List<Making?> = List.filled(orders.size, none)
+  for face, _ in works.yard.faces {
+    invariant best.size == orders.size
+    invariant every at, making in best { is_paying(works, orders[at], making) }
+    invariant every at, making in best {
+      every method: Method {
+        _rest.has(method.face) or is_no_dearer(works, orders[at], making, method)
+      }
+    }
+
+    consider_face(works, face, orders, edit best)
+  }
+
+  best
+}
+
+fn consider_face(works: Works, face: Int, orders: [Order], edit best: List<Making?>) {
+  proved require best.size == orders.size
+  proved require every at, making in best { is_paying(works, orders[at], making) }
+  claim best.size == orders.size
+  claim every at, making in best { improves_on(works, orders[at], face, making, (old best)[at]) }
+
+  recipes = recipes_at(works, face)
+  var by_product = Map<Int, List<Size>>()
+  for product, _ in works.prices {
+    invariant every id, which in by_product { are_contenders(recipes, which, id) }
+
+    by_product[product] = contenders(product, recipes)
+  }
+
+  for at, order in orders {
+    invariant best.size == orders.size
+    invariant every done in 0..at {
+      improves_on(works, orders[done], face, best[done], (old best)[done])
+    }
+
+    invariant every left in at..orders.size { identical(best[left], (old best)[left]) }
+
+    if suits(works, face, order) {
+      consider(works, recipes, by_product[order.stone.product], order, edit best[at])
+    }
+  }
+}
+
+// Which recipes are worth costing for the product. One isn't if, for each kilogram of that, an
+// earlier one costs no more and makes products that are worth as much.
+fn contenders(product: Int, recipes: [Recipe]) -> List<Size> {
+  claim are_contenders(recipes, result, product)
+
+  made_kg = recipes.map(recipe => recipe.batch.made.kg_of(product))
+  var kept = List<Size>()
+  for at, recipe in recipes {
+    invariant every id in kept { id < at and recipes[id].batch.made.kg_of(product) > 0 }
+    invariant every done in 0..at {
+      if recipes[done].batch.made.kg_of(product) > 0 {
+        any id in kept { recipes[id].outdoes(recipes[done], product) }
+      }
+    }
+
+    kg = made_kg[at]
+    if kg == 0 { continue }
+    is_outdone = kept.any(other_at => {
+      other = recipes[other_at]
+      other_kg = made_kg[other_at]
+      other.cost * kg <= recipe.cost * other_kg and other.worth * kg >= recipe.worth * other_kg
+    })
+
+    if not is_outdone { kept.push(at) }
+  }
+
+  kept
+}
+
+// A recipe becomes the `best` if it pays, and costs less, or the same with better by-products.
+fn consider(works: Works, recipes: [Recipe], which: [Size], order: Order, edit best: Making?) {
+  proved require are_contenders(recipes, which, order.stone.product)
+  proved require every recipe in recipes {
+    recipe.is_priced(works)
+      and if recipe.batch.made.kg_of(order.stone.product) > 0 {
+        recipe.method.can_make(works, order.stone)
+      }
+  }
+
+  proved require is_paying(works, order, best)
+  claim is_paying(works, order, best) and costs_no_more(best, old best)
+  claim every recipe in recipes { is_no_dearer(works, order, best, recipe.method) }
+
+  revenue = revenue_of(order)
+  for done, at in which {
+    invariant is_paying(works, order, best) and costs_no_more(best, old best)
+    invariant every id in which[..done] { is_no_dearer(works, order, best, recipes[id].method) }
+
+    way = costing_of(works, recipes, at, order)
+    proof rounds_as_specified(works, order, recipes[at], way.cost, way.byproduct_value)
+    if way.cost >= revenue + way.byproduct_value { continue }
+    if best is some(other)
+        and (other.cost, -other.byproduct_value) <= (way.cost, -way.byproduct_value) {
+      continue
+    }
+
+    best = making_by(recipes[at], way, order)
+  }
+
+  proof contenders_are_enough(works, order, recipes, which, best)
+}
+
 // ## What the claims mean
 
 spec fn Recipe.is_priced(self, works: Works) -> Bool {
   @method.is_known(works)
     and @cost.units == @method.cents(works)
-    and @worth == worth_of(works, @batch.made)
+    and @worth == @method.worth(works)
     and every product: Int { @batch.made.kg_of(product) == @method.kg(works, product) }
 }
 
@@ -319,26 +465,35 @@ spec fn Recipe.comes_to(self, works: Works, order: Order, cost: Money, value: Mo
     and value.units * (kg * 1000) <= others_worth * order.kg < (value.units + 1) * (kg * 1000)
 }
 
+spec fn Making.has_true_amounts(self, works: Works, order: Order) -> Bool {
+  @method.can_make(works, order.stone)
+    and @cost.units == @method.cents_for(works, order)
+    and @byproduct_value.units == @method.byproduct_cents_for(works, order)
+}
+
 spec fn Margin.has_true_amounts(self, works: Works, order: Order) -> Bool {
   @order == order.id
     and @revenue.units == order.price_per_tonne.units * order.kg / 1000
-    and if @making is some(making) {
-      making.method.can_make(works, order.stone) and any recipe: Recipe {
-        recipe.method == making.method
-          and recipe.is_priced(works)
-          and recipe.comes_to(works, order, making.cost, making.byproduct_value)
-      }
-    }
+    and if @making is some(making) { making.has_true_amounts(works, order) }
 }
 
 // No way of making the order would save a whole cent.
 spec fn Margin.is_by_cheapest_way(self, works: Works, order: Order) -> Bool {
   every method: Method {
     if method.can_make(works, order.stone) {
-      @making is some(making)
-        and (making.cost.units - 1) * method.kg(works, order.stone.product)
-          < method.cents(works) * order.kg
+      @making is some(making) and making.cost.units <= method.cents_for(works, order)
     }
+  }
+}
+
+// It's by the cheapest way, or else none is profitable and it's by the cheapest of those that pay.
+spec fn Margin.is_by_right_way(self, works: Works, order: Order) -> Bool {
+  if @verdict != :needs_byproducts { return @is_by_cheapest_way(works, order) }
+  every method: Method {
+    (if method.can_make(works, order.stone) { @revenue.units <= method.cents_for(works, order) })
+      and if method.pays_for(works, order) {
+        @making is some(making) and making.cost.units <= method.cents_for(works, order)
+      }
   }
 }
 

@@ -22,11 +22,17 @@ test "an order is costed with its oversize crushed again" {
   }
 }
 
+fn coarse_only() -> Works {
+  var site = sample_works()
+  site.settings.swap_remove(2)
+  site
+}
+
 test "breaking even isn't a profit" {
-  expect margin_at(10.51, "concrete").verdict == :profitable
-  expect margin_at(10.50, "concrete").verdict == :needs_byproducts
-  expect margin_at(4.31, "concrete").verdict == :needs_byproducts
-  expect margin_at(4.30, "concrete").verdict == :unprofitable
+  expect margin_at(10.51, "concrete", coarse_only()).verdict == :profitable
+  expect margin_at(10.50, "concrete", coarse_only()).verdict == :needs_byproducts
+  expect margin_at(4.31, "concrete", coarse_only()).verdict == :needs_byproducts
+  expect margin_at(4.30, "concrete", coarse_only()).verdict == :unprofitable
 }
 
 test "a cheaper face only counts if it's open, and approved for the order" {
@@ -40,8 +46,29 @@ test "a cheaper face only counts if it's open, and approved for the order" {
 }
 
 // The fine setting would make 100 tonnes of aggregate too, beside 600 of chips that pay for it all.
-test "a wasteful way of making an order doesn't rescue it" {
-  expect margin_at(0, "concrete").verdict == :unprofitable
+test "even a wasteful way of making an order rescues it, but only if no cheaper way pays" {
+  margin = margin_at(0, "concrete")
+  expect margin.verdict == :needs_byproducts and margin.making?.method.setting == 2
+  expect margin.making?.cost == 6000 and margin.making?.byproduct_value == 6750
+  expect margin_at(4.31, "concrete").making?.cost == 1050
+}
+
+// The cheapest way makes only dust. Face 3's costs a little more, and face 4's is worth the most.
+test "of the dearer ways that pay, the cheapest is shown, and then the one that's worth more" {
+  var site = sample_works()
+  site.yard.faces[3] = samples.face("flint", [], 3)
+  site.yard.faces[4] = samples.face("chalk", [], 3.01)
+  site.settings[2].cost_per_tonne = 1
+  (better, worse) = each((1, 2), (2, 1))
+  site.yields = yields.learn([
+    samples.tally("soft", 1, false, samples.tonne(0, 500, 0, 100)),
+    samples.tally("flint", better, false, samples.tonne(0, 500, 401, 0)),
+    samples.tally("flint", worse, false, samples.tonne(0, 500, 400, 0)),
+    samples.tally("chalk", 1, false, samples.tonne(0, 500, 500, 0)),
+  ])
+  margin = margin_at(1, none, site)
+  expect margin.making?.method == Method { face: 3, setting: better, recrush_setting: none }
+  expect margin_at(1, "concrete", site).verdict == :no_known_way
 }
 
 test "oversize that can't be crushed again is a by-product" {
@@ -82,7 +109,7 @@ test "oversize is charged at the setting that crushes it again" {
 // Three kilograms bring in 3.6 cents and cost 3.15, and their chips and dust would fetch 1.86.
 test "costs are rounded up, and takings down" {
   order = Order { ..order_for(1, aggregate, 3, "concrete"), price_per_tonne: 12 }
-  margin = of(sample_works(), [order])[0]
+  margin = of(coarse_only(), [order])[0]
   expect margin.revenue == 0.03 and margin.making?.cost == 0.04
   expect margin.making?.byproduct_value == 0.01 and margin.verdict == :unprofitable
 }
@@ -187,9 +214,12 @@ fn expect_plain_margin(site: Works, order: Order, margin: Margin) {
   paying = ways.filter(one => one.cents.ceiling() < revenue + one.others_cents.floor())
   expect (margin.verdict == :unprofitable) == paying.is_empty()
 
-  for other in ways.filter(one => not ways.any(rival => rival.cents.is_under(one.cents))) {
+  rivals = if margin.verdict == :needs_byproducts { paying } else { copy ways }
+  for other in rivals.filter(one => not rivals.any(rival => rival.cents.is_under(one.cents))) {
     expect cost == other.cents.ceiling() and value >= other.others_cents.floor()
   }
+
+  expect (margin.verdict == :profitable) == ways.any(one => one.cents.ceiling() < revenue)
 }
 
 // Costs and shares have few values, so that ways often tie.

@@ -98,8 +98,3 @@ pub spec fn Method.pays_for(self, works: Works, order: Order) -> Bool {
     and @cents_for(works, order)
       < order.price_per_tonne.units * order.kg / 1000 + @byproduct_cents_for(works, order)
 }
-
-// What all that was made would fetch, in thousandths of a cent.
-pub spec fn worth_of(works: Works, made: Balance) -> Int {
-  made.out_kg.entry_list().sum(entry => (works.prices.get(entry.key)?.units else 0) * entry.value)
-}
