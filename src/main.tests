@@ -663,6 +663,50 @@ test "an upgrade gives a pile the faces that an earlier cancellation left off" {
   })
 }
 
+// ## Loads in doubt
+
+fn listed_sales(query: Str) -> List<(Int, Bool)> {
+  listed = manager().get("/sales{query}")
+  List.filled_by(listed.int_at("items.size"), at => {
+    (listed.int_at("items.{at}.id"), listed.json_at("items.{at}.is_in_doubt") == "true")
+  })
+}
+
+// The sales that are in doubt, newest first. Each filter has to agree with the whole list.
+fn doubted() -> List<Int> {
+  sales = listed_sales("")
+  for wanted in [true, false] {
+    expect listed_sales("?is_in_doubt={wanted}") == sales.filter(sale => sale.1 == wanted)
+  }
+
+  sales.filter(sale => sale.1).map(sale => sale.0)
+}
+
+test "a load is in doubt while a face that it carried isn't approved for its order's quality" {
+  with_server(() => {
+    crew = open_quarry()
+    (order, plain) = (add_order(aggregate, 20, "concrete"), add_order(aggregate, 20))
+    _ = added(crew.crush(hard, [(aggregate, 100)]))
+    (first, second) =
+      (added(crew.sell(aggregate, 10, order)), added(crew.sell(aggregate, 10, order)))
+    _ = added(crew.crush(soft, [(aggregate, 100)]))
+    _ = (added(crew.sell(aggregate, 10, plain)), added(crew.sell(aggregate, 10)))
+    expect doubted() == []
+
+    crew.classify(hard, "hard", ["rail"])
+    expect doubted() == [second, first]
+    expect manager().get("/orders").int_at("items.0.sold_kg") == 20
+    next = manager().get("/sales?is_in_doubt=true&limit=1").text_at("next")
+    expect listed_sales("?is_in_doubt=true&limit=1&after={next}") == [(first, true)]
+    expect manager().get("/sales?is_in_doubt=maybe").status() == 400
+
+    expect crew.scale_house.post("/sales/{second}/cancel", "").status() == 204
+    expect doubted() == [first]
+    for face in [hard, soft] { crew.classify(face, "hard", ["concrete"]) }
+    expect doubted() == []
+  })
+}
+
 // ## What the database refuses by itself
 
 // The aggregate has 100 kg from the hard face, and so have the chips and the oversize, mixed with

@@ -25,10 +25,24 @@ data ShownSale is Json, Row {
   kg: Int,
   recorded_at: Moment,
   is_cancelled: Bool,
+  is_in_doubt: Bool,
 }
 
-fn list_sales(_: SignedIn<Text>, paging: Paging) -> Page<ShownSale> {
-  db.page<ShownSale>(access.sales(), "id desc", paging.page())
+data Filter is http.Query { is_in_doubt: Bool? = none }
+
+// Doubt isn't stored, since it goes by the approvals as they are now.
+fn list_sales(_: SignedIn<Text>, filter: Filter, paging: Paging) -> Page<ShownSale> {
+  var rows: sql.Rows<ShownSale> = """
+    select sale.*, not sale.is_cancelled and customer_order.quality is not null and exists (
+      select 1 from {access.faces()}
+      where face.id = any(movement.face_ids) and customer_order.quality <> all(face.qualities)
+    ) as is_in_doubt
+    from {access.sales()}
+    join {access.movements()} on movement.sale_id = sale.id
+    left join {access.orders()} on customer_order.id = sale.order_id
+    """
+  if filter.is_in_doubt is some(is_in_doubt) { rows = rows.where("is_in_doubt = {is_in_doubt}") }
+  db.page<ShownSale>(rows, "id desc", paging.page())
 }
 
 // With no order, it's a sale at the gate, which promises no quality.
@@ -77,10 +91,12 @@ fn record_sale(clerk: ScaleHouse, edit tx: Tx, new: NewSale) -> Created<Added> {
   Created(sale)
 }
 
+data StoredSale is Row { id: Int, order_id: Int?, kg: Int, is_cancelled: Bool }
+
 // The stone goes back on its pile, and its order is owed it again.
 fn cancel_sale(clerk: ScaleHouse, edit tx: Tx, id: Int) {
   sales = access.sales_to_record(clerk)
-  sale = error.found(tx.find<ShownSale>(sales, id))
+  sale = error.found(tx.find<StoredSale>(sales, id))
   if sale.is_cancelled { return }
   tx.must_change("update {sales} set is_cancelled = true where id = {id}")
   if sale.order_id is some(order_id) {
