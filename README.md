@@ -50,10 +50,10 @@ The 100 tonnes that are left bring in 1,000.00 and cost 1,050.00 to make, so the
 ## Routes
 
 Weights are whole kilograms, and prices are per tonne. Product 1 is oversize. Anyone who's signed in
-can GET `/faces`, `/products`, `/settings`, `/piles`, `/orders` (`?is_open=`), `/runs` and `/sales`,
-which take `limit` and `after` (the last page's `next`), and also `/yields` and `/production`
-(`?from=&to=`). A write that's repeated with the same `Idempotency-Key` header within a day is
-only done once, except that each request for a token makes a new one.
+can GET `/faces`, `/products`, `/settings`, `/piles`, `/orders` (`?is_open=`), `/runs` and `/sales`
+(`?is_in_doubt=`), which take `limit` and `after` (the last page's `next`), and also `/yields` and
+`/production` (`?from=&to=`). A write that's repeated with the same `Idempotency-Key` header within
+a day is only done once, except that each request for a token makes a new one.
 
 | Who | Route | Fields |
 |-|-|-|
@@ -85,6 +85,12 @@ A **margin** costs what's left of an open order by the cheapest known way to mak
 rock, and it's `profitable` if that pays by itself. Otherwise, if some way pays with its by-products
 sold, it's `needs_byproducts`, and `making` shows the cheapest way that does. Failing that, it's
 `unprofitable`, or there's `no_known_way`.
+
+A sale **`is_in_doubt`** if its order names a quality, it isn't cancelled, and it may have carried
+stone from a face that isn't approved for that now. Those faces are the ones on its pile when it
+left. If an earlier run or sale on that pile is then cancelled, they include all that the pile held
+from that record to its cancellation. This errs toward doubt, since some of that stone may only have
+come after the load had gone.
 
 ## What's proved, and what's tested
 
@@ -130,8 +136,9 @@ the room that the step states. That those cover what the rock would give is only
 - a new sale of the wrong product for its order, or with a face that isn't approved for its quality
 
 **Only tested:**
-- The SQL and JSON around those rules, including `approved_for`, and when a cancellation is allowed.
-  Mixes of runs, sales, counts and cancellations are compared with a plain ledger.
+- The SQL and JSON around those rules, including `approved_for`, when a cancellation is allowed, and
+  which sales are in doubt. Mixes of runs, sales, counts, approvals and cancellations are compared
+  with a plain ledger.
 - Which role each route asks for, and signing in.
 - Totalling the runs by rock, learning the yields, and looking up the one for a rock and a setting.
 - A margin's `quarried_kg` and `byproducts`, and that a tie for the cheapest way goes to the one

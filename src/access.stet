@@ -134,13 +134,23 @@ Movements is tables.Shared {
   fixed = ["pile_id", "kind", "change_kg", "face_ids", "run_id", "sale_id"]
 }
 
+pub type Traces {}
+
+Traces is tables.Shared {
+  name = "trace"
+  fixed = ["sale_id"]
+}
+
 pub fn piles() -> sql.Rows<Piles> { Piles.rows().read_only() }
 pub fn movements() -> sql.Rows<Movements> { Movements.rows().read_only() }
+pub fn traces() -> sql.Rows<Traces> { Traces.rows().read_only() }
 
 // The tables that change whenever stone moves.
-pub data Books { piles: Editable<Piles>, movements: Editable<Movements> }
+pub data Books { piles: Editable<Piles>, movements: Editable<Movements>, traces: Editable<Traces> }
 
-fn books() -> Books { Books { piles: Piles.rows(), movements: Movements.rows() } }
+fn books() -> Books {
+  Books { piles: Piles.rows(), movements: Movements.rows(), traces: Traces.rows() }
+}
 
 pub fn books_for_counts(_: Manager) -> Books { books() }
 pub fn books_for_runs(_: Operator) -> Books { books() }

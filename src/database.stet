@@ -266,5 +266,14 @@ pub Migrations is db.Schema {
           check (id <> 1 or token_hash is null)
         """,
     ),
+    // The faces that cancellations have shown that a sale may have carried.
+    db.step(
+      "create_trace",
+      """
+        create table trace (
+          sale_id bigint primary key references sale,
+          face_ids bigint[] not null)
+        """,
+    ),
   ]
 }

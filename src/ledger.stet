@@ -76,6 +76,19 @@ fn faces_held_since(edit tx: Tx, stored: StoredMovement) -> Set<Int> {
     """))
 }
 
+// Any sale that left a pile after a mistaken movement may have carried any of these faces.
+fn trace_sales_since(edit tx: Tx, books: Books, mistake: StoredMovement, faces_held: Set<Int>) {
+  held = faces_held.keys().sorted()
+  tx.execute("""
+    insert into {books.traces} (sale_id, face_ids)
+    select sale_id, {held}::int8[] from {access.movements()}
+    where pile_id = {mistake.movement.pile_id} and id > {mistake.id} and kind = 'sale'
+      and not face_ids @> {held}::int8[]
+    on conflict (sale_id) do update
+    set face_ids = array(select distinct unnest(trace.face_ids || excluded.face_ids))
+    """)
+}
+
 // Takes back the movements of one run or sale, which `entry` picks out.
 pub fn cancel(edit tx: Tx, books: Books, entry: sql.Fragment<Movement>) {
   // What was taken is put back first, since a run may have tipped on the pile that fed it.
@@ -99,6 +112,9 @@ pub fn cancel(edit tx: Tx, books: Books, entry: sql.Fragment<Movement>) {
     movement = stored.movement
     held = faces_held_since(edit tx, stored)
     site.undo(movement.pile_id, movement.change_kg, held) catch why { fail refuse(why) }
+
+    // The pile now has all that it has held since, including faces that haven't moved in that time.
+    trace_sales_since(edit tx, books, stored, site.piles[movement.pile_id].stock.faces)
   }
 
   tx.execute("update {books.movements} set is_cancelled = true where {entry}")

@@ -144,6 +144,14 @@ test "settings have their own names, and a quota" {
 
 data Crew { geologist: TestClient, operator: TestClient, scale_house: TestClient }
 
+fn hire_crew() -> Crew {
+  Crew {
+    geologist: hire("geologist"),
+    operator: hire("operator"),
+    scale_house: hire("scale_house"),
+  }
+}
+
 fn Crew.classify(self, face: Int, rock: Str, qualities: List<Text>) {
   body = json.object().put("rock", rock).put("qualities", qualities).finish()
   expect @geologist.put("/faces/{face}/classification", body).status() == 204
@@ -156,12 +164,7 @@ fn add_pile(name: Str, product: Int) -> Int {
 
 // Sets up the quarry of samples.tests, with the same ids, and one setting.
 fn open_quarry() -> Crew {
-  crew = Crew {
-    geologist: hire("geologist"),
-    operator: hire("operator"),
-    scale_house: hire("scale_house"),
-  }
-
+  crew = hire_crew()
   crew.classify(add_face("North", 4), "hard", ["concrete"])
   crew.classify(add_face("South", 2), "soft", [])
   _ = added(post_setting("20 mm"))
@@ -700,10 +703,123 @@ test "a load is in doubt while a face that it carried isn't approved for its ord
     expect listed_sales("?is_in_doubt=true&limit=1&after={next}") == [(first, true)]
     expect manager().get("/sales?is_in_doubt=maybe").status() == 400
 
-    expect crew.scale_house.post("/sales/{second}/cancel", "").status() == 204
+    crew.cancel_sale(second)
     expect doubted() == [first]
     for face in [hard, soft] { crew.classify(face, "hard", ["concrete"]) }
     expect doubted() == []
+  })
+}
+
+fn Crew.make_ten_tonnes(self, face: Int) -> Int { added(@crush(face, [(aggregate, 10_000)])) }
+
+fn Crew.cancel_sale(self, id: Int) {
+  expect @scale_house.post("/sales/{id}/cancel", "").status() == 204
+}
+
+fn Crew.cancel_run(self, id: Int) {
+  expect @operator.post("/runs/{id}/cancel", "").status() == 204
+}
+
+test "cancelling the sale that seemed to empty a pile puts the next load in doubt" {
+  with_server(() => {
+    crew = open_quarry()
+    order = add_order(aggregate, 100_000, "concrete")
+    _ = crew.make_ten_tonnes(soft)
+    mistake = added(crew.sell(aggregate, 10_000))
+    _ = crew.make_ten_tonnes(hard)
+    load = added(crew.sell(aggregate, 4000, order))
+    expect doubted() == []
+    crew.cancel_sale(mistake)
+    expect doubted() == [load]
+
+    crew.classify(soft, "soft", ["concrete"])
+    expect doubted() == []
+    crew.classify(hard, "hard", [])
+    expect doubted() == [load]
+    crew.cancel_sale(load)
+    expect doubted() == []
+  })
+}
+
+test "a cancelled run puts only the loads between it and its cancellation in doubt" {
+  with_server(() => {
+    crew = open_quarry()
+    order = add_order(aggregate, 100_000, "concrete")
+    _ = crew.make_ten_tonnes(hard)
+    _ = added(crew.sell(aggregate, 10_000, order))
+    mistake = crew.make_ten_tonnes(hard)
+    second = added(crew.sell(aggregate, 10_000, order))
+    _ = crew.make_ten_tonnes(soft)
+    crew.cancel_run(mistake)
+    expect doubted() == [second]
+
+    _ = count(aggregate, 0, [])
+    _ = crew.make_ten_tonnes(hard)
+    _ = added(crew.sell(aggregate, 10_000, order))
+    crew.cancel_run(mistake)
+    expect doubted() == [second]
+  })
+}
+
+test "a load keeps what one cancellation traced, and a face that another gave back counts" {
+  with_server(() => {
+    crew = open_quarry()
+    (order, east) = (add_order(aggregate, 100_000, "concrete"), add_face("East", 3))
+    _ = crew.make_ten_tonnes(soft)
+    first = added(crew.sell(aggregate, 10_000))
+    _ = crew.make_ten_tonnes(hard)
+    second = added(crew.sell(aggregate, 1000))
+    load = added(crew.sell(aggregate, 1000, order))
+    crew.cancel_sale(first)
+    _ = crew.make_ten_tonnes(east)
+    crew.cancel_sale(second)
+    for (approved, other) in [(soft, east), (east, soft)] {
+      crew.classify(approved, "soft", ["concrete"])
+      crew.classify(other, "soft", [])
+      expect doubted() == [load]
+    }
+  })
+}
+
+test "a load that races with a cancellation is refused, or is in doubt" {
+  with_server(() => {
+    crew = open_quarry()
+    order = add_order(aggregate, 100_000, "concrete")
+    _ = crew.make_ten_tonnes(soft)
+    mistake = added(crew.sell(aggregate, 10_000))
+    _ = crew.make_ten_tonnes(hard)
+    statuses = simulate(only: [], () => tasks.map_index(3, i => {
+      if i != 1 { return crew.sell(aggregate, 10, order).status() }
+      crew.scale_house.post("/sales/{mistake}/cancel", "").status()
+    }))
+
+    expect statuses[1] == 204 and [statuses[0], statuses[2]].all(status => status is 201 | 409)
+    expect doubted().size == statuses.count(status => status == 201)
+  })
+}
+
+// Face 1 seemed to be sold out, and then a load for concrete left with face 2, which is approved.
+const rows_with_an_old_load: Sql = """
+  with faces as (
+    insert into face (name, cost_per_tonne, is_open, qualities) values
+      ('South', 1, true, array[]::text[]), ('North', 1, true, array['concrete'])),
+  piles as (
+    insert into pile (name, product_id, capacity_kg, kept_for) values ('a', 1, 99, array[]::text[])),
+  orders as (
+    insert into customer_order (customer, product_id, quality, kg, sold_kg, price_per_tonne, week)
+    values ('Ann', 1, 'concrete', 9, 5, 1, '2027-03-08')),
+  sales as (insert into sale (pile_id, order_id, kg) values (1, null, 7), (1, 1, 5))
+  insert into movement (pile_id, kind, change_kg, face_ids, sale_id) values
+    (1, 'count', 7, array[1], null), (1, 'sale', -7, array[1], 1),
+    (1, 'output', 5, array[2], null), (1, 'sale', -5, array[2], 2)
+  """
+
+test "a load from before the upgrade can be put in doubt" {
+  test_db.run(main, database.Migrations.steps[..25], inserts: [rows_with_an_old_load], () => {
+    crew = hire_crew()
+    expect doubted() == []
+    if each(false, true) { crew.cancel_sale(1) } else { crew.classify(2, "hard", []) }
+    expect doubted() == [2]
   })
 }
 
@@ -833,13 +949,14 @@ type Action =
   | classify(FaceId, Bool)
 
 // Stone that a count named, or that came from a face, has its `faces`. Otherwise it's `from` a
-// pile.
+// pile. `carried` has the faces that a sale may have had.
 data Entry {
   path: Text,
   from: Int? = none,
   to: Int? = none,
   kg: Int,
   faces: Set<Int> = Set(),
+  carried: Set<Int> = Set(),
   is_for_concrete: Bool = false,
   is_cancelled: Bool = false,
 }
@@ -913,7 +1030,8 @@ fn PlainLedger.sell(edit self, crew: Crew, pile: Int, amount: Amount, is_for_con
 
   // This is the harm, and it doesn't go by what the service believes.
   if is_for_concrete { expect @approved.has_all(replayed(@entries)[pile].faces) }
-  @enter(Entry { path: "/sales/{added(reply)}", from: pile, kg, is_for_concrete })
+  carried = copy @faces[pile]
+  @enter(Entry { path: "/sales/{added(reply)}", from: pile, kg, carried, is_for_concrete })
 }
 
 fn PlainLedger.cancel(edit self, crew: Crew, at: Int) {
@@ -931,6 +1049,10 @@ fn PlainLedger.cancel(edit self, crew: Crew, at: Int) {
   @entries[at].is_cancelled = true
   for id in entry.piles() {
     @faces[id].add_all(@shown[at][id])
+    for later in at + 1..@entries.size {
+      if @entries[later].from == id { @entries[later].carried.add_all(@shown[at][id]) }
+    }
+
     for edit since in @shown { since[id].add_all(@faces[id]) }
   }
 }
@@ -985,6 +1107,19 @@ fn PlainLedger.expect_piles(self) {
   }
 }
 
+fn PlainLedger.expect_doubts(self) {
+  listed = listed_sales("").filter(sale => sale.1).map(sale => "/sales/{sale.0}")
+  for at, entry in @entries {
+    is_promised = entry.is_for_concrete and not entry.is_cancelled
+    expect listed.has(entry.path) == (is_promised and not @approved.has_all(entry.carried))
+
+    // This is the harm: what was really on its pile isn't approved, and nobody is told.
+    if is_promised and entry.from is some(pile) and not listed.has(entry.path) {
+      expect @approved.has_all(replayed(@entries[..at])[pile].faces)
+    }
+  }
+}
+
 fn PlainLedger.expect_totals(self) {
   real = @entries.filter(entry => not entry.is_cancelled)
   made = manager().get("/production")
@@ -1010,6 +1145,7 @@ test "any mix of runs, sales, counts and cancellations agrees with a plain ledge
     for action in actions {
       plain.act(crew, action)
       plain.expect_piles()
+      plain.expect_doubts()
     }
 
     plain.expect_totals()
@@ -1258,12 +1394,7 @@ test "oversize that's been counted as all one rock needs no room set aside" {
 
 // Everyone works for the one quarry, so each "customer" is just another crew with some records.
 fn set_up_crew(name: Str) -> Customer {
-  crew = Crew {
-    geologist: hire("geologist"),
-    operator: hire("operator"),
-    scale_house: hire("scale_house"),
-  }
-
+  crew = hire_crew()
   boss = hire("manager")
   face = add_face(name, 4)
   crew.classify(face, "hard", ["concrete"])

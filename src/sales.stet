@@ -35,10 +35,12 @@ fn list_sales(_: SignedIn<Text>, filter: Filter, paging: Paging) -> Page<ShownSa
   var rows: sql.Rows<ShownSale> = """
     select sale.*, not sale.is_cancelled and customer_order.quality is not null and exists (
       select 1 from {access.faces()}
-      where face.id = any(movement.face_ids) and customer_order.quality <> all(face.qualities)
+      where face.id = any(movement.face_ids || trace.face_ids)
+        and customer_order.quality <> all(face.qualities)
     ) as is_in_doubt
     from {access.sales()}
     join {access.movements()} on movement.sale_id = sale.id
+    left join {access.traces()} on trace.sale_id = sale.id
     left join {access.orders()} on customer_order.id = sale.order_id
     """
   if filter.is_in_doubt is some(is_in_doubt) { rows = rows.where("is_in_doubt = {is_in_doubt}") }
