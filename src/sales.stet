@@ -33,15 +33,17 @@ data Filter is http.Query { is_in_doubt: Bool? = none }
 // Doubt isn't stored, since it goes by the approvals as they are now.
 fn list_sales(_: SignedIn<Text>, filter: Filter, paging: Paging) -> Page<ShownSale> {
   var rows: sql.Rows<ShownSale> = """
-    select sale.*, not sale.is_cancelled and customer_order.quality is not null and exists (
-      select 1 from {access.faces()}
-      where face.id = any(movement.face_ids || trace.face_ids)
-        and customer_order.quality <> all(face.qualities)
-    ) as is_in_doubt
+    select sale.*, not sale.is_cancelled and customer_order.quality is not null
+      and not (movement.face_ids || trace.face_ids) <@ coalesce(approved.face_ids, array[]::bigint[])
+      as is_in_doubt
     from {access.sales()}
     join {access.movements()} on movement.sale_id = sale.id
     left join {access.traces()} on trace.sale_id = sale.id
     left join {access.orders()} on customer_order.id = sale.order_id
+    left join (
+      select quality, array_agg(id) as face_ids from {access.faces()}, unnest(face.qualities) quality
+      group by quality
+    ) approved on approved.quality = customer_order.quality
     """
   if filter.is_in_doubt is some(is_in_doubt) { rows = rows.where("is_in_doubt = {is_in_doubt}") }
   db.page<ShownSale>(rows, "id desc", paging.page())
