@@ -52,13 +52,14 @@ pub fn of(works: Works, orders: [Order]) -> List<Margin> {
 
   by_product = cheapest_at_each_face(works)
   margins = orders.map(order => margin_of(works, by_product[order.stone.product], order))
-  if margins.all(margin => margin.verdict != :unprofitable) { return margins }
+  is_losing = margins.map(margin => margin.verdict == :unprofitable)
+  if not is_losing.has(true) { return margins }
 
   // A dearer way may pay where the cheapest doesn't, if its by-products are worth more.
-  paying = cheapest_that_pay(works, orders)
+  paying = cheapest_that_pay(works, orders, is_losing)
   List.filled_by(orders.size, at => {
     margin = margins[at]
-    if margin.verdict != :unprofitable or paying[at] is none { return copy margin }
+    if not is_losing[at] or paying[at] is none { return copy margin }
     Margin { ..margin, verdict: :needs_byproducts, making: paying[at] }
   })
 }
@@ -318,13 +319,16 @@ fn judge(revenue: Money, costings: [Costing]) -> (Verdict, Costing?) {
 
 // ## Dearer ways
 
-// For each order, the cheapest way that pays if its by-products are sold. There can be too many
-// recipes to keep, so this takes a face at a time.
-fn cheapest_that_pay(works: Works, orders: [Order]) -> List<Making?> {
+// For each order that `is_sought`, the cheapest way that pays if its by-products are sold. There
+// can be too many recipes to keep, so this takes a face at a time.
+fn cheapest_that_pay(works: Works, orders: [Order], is_sought: [Bool]) -> List<Making?> {
+  proved require is_sought.size == orders.size
   claim result.size == orders.size
   claim every at, making in result { is_paying(works, orders[at], making) }
   claim every at, making in result {
-    every method: Method { is_no_dearer(works, orders[at], making, method) }
+    every method: Method {
+      if is_sought[at] { is_no_dearer(works, orders[at], making, method) }
+    }
   }
 
   var best: List<Making?> = List.filled(orders.size, none)
@@ -333,76 +337,61 @@ fn cheapest_that_pay(works: Works, orders: [Order]) -> List<Making?> {
     invariant every at, making in best { is_paying(works, orders[at], making) }
     invariant every at, making in best {
       every method: Method {
-        _rest.has(method.face) or is_no_dearer(works, orders[at], making, method)
+        if is_sought[at] and not _rest.has(method.face) {
+          is_no_dearer(works, orders[at], making, method)
+        }
       }
     }
 
-    consider_face(works, face, orders, edit best)
+    consider_face(works, face, orders, is_sought, edit best)
   }
 
   best
 }
 
-fn consider_face(works: Works, face: Int, orders: [Order], edit best: List<Making?>) {
-  proved require best.size == orders.size
+fn consider_face(
+  works: Works,
+  face: Int,
+  orders: [Order],
+  is_sought: [Bool],
+  edit best: List<Making?>,
+) {
+  proved require best.size == is_sought.size == orders.size
   proved require every at, making in best { is_paying(works, orders[at], making) }
   claim best.size == orders.size
-  claim every at, making in best { improves_on(works, orders[at], face, making, (old best)[at]) }
+  claim every at, making in best { is_paying(works, orders[at], making) }
+  claim every at, making in best {
+    if is_sought[at] { improves_on(works, orders[at], face, making, (old best)[at]) }
+  }
 
   recipes = recipes_at(works, face)
-  var by_product = Map<Int, List<Size>>()
-  for product, _ in works.prices {
-    invariant every id, which in by_product { are_contenders(recipes, which, id) }
-
-    by_product[product] = contenders(product, recipes)
-  }
-
+  var made_kg = Map<Int, List<Size>>()
   for at, order in orders {
     invariant best.size == orders.size
+    invariant every id, making in best { is_paying(works, orders[id], making) }
     invariant every done in 0..at {
-      improves_on(works, orders[done], face, best[done], (old best)[done])
-    }
-
-    invariant every left in at..orders.size { identical(best[left], (old best)[left]) }
-
-    if suits(works, face, order) {
-      consider(works, recipes, by_product[order.stone.product], order, edit best[at])
-    }
-  }
-}
-
-// Which recipes are worth costing for the product. One isn't if, for each kilogram of that, an
-// earlier one costs no more and makes products that are worth as much.
-fn contenders(product: Int, recipes: [Recipe]) -> List<Size> {
-  claim are_contenders(recipes, result, product)
-
-  made_kg = recipes.map(recipe => recipe.batch.made.kg_of(product))
-  var kept = List<Size>()
-  for at, recipe in recipes {
-    invariant every id in kept { id < at and recipes[id].batch.made.kg_of(product) > 0 }
-    invariant every done in 0..at {
-      if recipes[done].batch.made.kg_of(product) > 0 {
-        any id in kept { recipes[id].outdoes(recipes[done], product) }
+      if is_sought[done] {
+        improves_on(works, orders[done], face, best[done], (old best)[done])
       }
     }
 
-    kg = made_kg[at]
-    if kg == 0 { continue }
-    is_outdone = kept.any(other_at => {
-      other = recipes[other_at]
-      other_kg = made_kg[other_at]
-      other.cost * kg <= recipe.cost * other_kg and other.worth * kg >= recipe.worth * other_kg
-    })
+    invariant every left in at..orders.size { identical(best[left], (old best)[left]) }
+    invariant every id, weights in made_kg { are_weights_of(recipes, weights, id) }
 
-    if not is_outdone { kept.push(at) }
+    if not is_sought[at] or not suits(works, face, order) { continue }
+    product = order.stone.product
+    if not made_kg.has(product) {
+      made_kg[product] = recipes.map(recipe => recipe.batch.made.kg_of(product))
+    }
+
+    consider(works, recipes, made_kg[product], order, edit best[at])
   }
-
-  kept
 }
 
 // A recipe becomes the `best` if it pays, and costs less, or the same with better by-products.
-fn consider(works: Works, recipes: [Recipe], which: [Size], order: Order, edit best: Making?) {
-  proved require are_contenders(recipes, which, order.stone.product)
+// `made_kg` has how much of the order's product each one makes.
+fn consider(works: Works, recipes: [Recipe], made_kg: [Size], order: Order, edit best: Making?) {
+  proved require are_weights_of(recipes, made_kg, order.stone.product)
   proved require every recipe in recipes {
     recipe.is_priced(works)
       and if recipe.batch.made.kg_of(order.stone.product) > 0 {
@@ -415,22 +404,31 @@ fn consider(works: Works, recipes: [Recipe], which: [Size], order: Order, edit b
   claim every recipe in recipes { is_no_dearer(works, order, best, recipe.method) }
 
   revenue = revenue_of(order)
-  for done, at in which {
+  premium = order.price_per_tonne.units - works.prices[order.stone.product].units
+  for at, recipe in recipes {
     invariant is_paying(works, order, best) and costs_no_more(best, old best)
-    invariant every id in which[..done] { is_no_dearer(works, order, best, recipes[id].method) }
+    invariant every done in 0..at { is_no_dearer(works, order, best, recipes[done].method) }
+
+    // Nearly all make a loss or cost more than the best, which is quick to see before rounding.
+    kg = made_kg[at]
+    if kg == 0 { continue }
+    proof rounding_rescues_nothing(works, order, recipe)
+    if recipe.cost.units * kg_per_tonne >= recipe.worth + premium * kg { continue }
+    if best is some(other) and i128(recipe.cost.units) * order.kg > i128(other.cost.units) * kg {
+      proof rounds_up_past(recipe.cost.units * order.kg, kg, other.cost.units)
+      continue
+    }
 
     way = costing_of(works, recipes, at, order)
-    proof rounds_as_specified(works, order, recipes[at], way.cost, way.byproduct_value)
+    proof rounds_as_specified(works, order, recipe, way.cost, way.byproduct_value)
     if way.cost >= revenue + way.byproduct_value { continue }
     if best is some(other)
         and (other.cost, -other.byproduct_value) <= (way.cost, -way.byproduct_value) {
       continue
     }
 
-    best = making_by(recipes[at], way, order)
+    best = making_by(recipe, way, order)
   }
-
-  proof contenders_are_enough(works, order, recipes, which, best)
 }
 
 // ## What the claims mean

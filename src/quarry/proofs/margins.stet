@@ -118,25 +118,14 @@ spec fn improves_on(
   best: Making?,
   earlier: Making?,
 ) -> Bool {
-  is_paying(works, order, best) and costs_no_more(best, earlier) and every method: Method {
+  costs_no_more(best, earlier) and every method: Method {
     if method.face == face { is_no_dearer(works, order, best, method) }
   }
 }
 
-spec fn Recipe.outdoes(self, other: Recipe, product: Int) -> Bool {
-  (kg, other_kg) = (@batch.made.kg_of(product), other.batch.made.kg_of(product))
-  @cost.units * other_kg <= other.cost.units * kg and @worth * other_kg >= other.worth * kg
-}
-
-spec fn are_contenders(recipes: [Recipe], which: [Size], product: Int) -> Bool {
-  (every at in which {
-    at < recipes.size and recipes[at].batch.made.kg_of(product) > 0
-  })
-    and every recipe in recipes {
-      if recipe.batch.made.kg_of(product) > 0 {
-        any at in which { recipes[at].outdoes(recipe, product) }
-      }
-    }
+spec fn are_weights_of(recipes: [Recipe], made_kg: [Size], product: Int) -> Bool {
+  made_kg.size == recipes.size
+    and every at, recipe in recipes { made_kg[at] == recipe.batch.made.kg_of(product) }
 }
 
 proof fn rounds_as_specified(
@@ -152,70 +141,35 @@ proof fn rounds_as_specified(
   claim value.units == recipe.method.byproduct_cents_for(works, order)
 }
 
-proof fn rounding_keeps_order(low: Int, low_kg: Int, high: Int, high_kg: Int, ordered: Int) {
-  require low_kg > 0 and high_kg > 0 and ordered >= 0 and low * high_kg <= high * low_kg
-  claim (low * ordered).ceil_div(low_kg) <= (high * ordered).ceil_div(high_kg)
-  claim (low * ordered).floor_div(low_kg) <= (high * ordered).floor_div(high_kg)
-
-  prove low * ordered * high_kg <= high * ordered * low_kg
-
-  (down, up) = ((low * ordered).floor_div(low_kg), (high * ordered).ceil_div(high_kg))
-  stays_in_order(down, 1, low * ordered, low_kg, high * ordered, high_kg)
-  stays_in_order(low * ordered, low_kg, high * ordered, high_kg, up, 1)
-}
-
-// If a / a_under <= b / b_under <= c / c_under, then the first is at most the last.
-proof fn stays_in_order(a: Int, a_under: Int, b: Int, b_under: Int, c: Int, c_under: Int) {
-  require a_under > 0 and b_under > 0 and c_under > 0
-  require a * b_under <= b * a_under and b * c_under <= c * b_under
-  claim a * c_under <= c * a_under
-
-  prove a * b_under * c_under <= b * a_under * c_under <= c * b_under * a_under
-}
-
-proof fn outdoing_pays_more(works: Works, order: Order, better: Recipe, worse: Recipe) {
-  require better.is_priced(works) and better.batch.made.kg_of(order.stone.product) > 0
-  require worse.is_priced(works) and worse.batch.made.kg_of(order.stone.product) > 0
-  require better.outdoes(worse, order.stone.product)
-  claim better.method.cents_for(works, order) <= worse.method.cents_for(works, order)
-  claim better.method.byproduct_cents_for(works, order)
-    >= worse.method.byproduct_cents_for(works, order)
-
-  product = order.stone.product
-  (kg, worse_kg) = (better.batch.made.kg_of(product), worse.batch.made.kg_of(product))
-  price = works.prices.get(product)?.units else 0
-  rounding_keeps_order(better.cost.units, kg, worse.cost.units, worse_kg, order.kg)
-  (others, worse_others) = (better.worth - price * kg, worse.worth - price * worse_kg)
-  rounding_keeps_order(worse_others, worse_kg * 1000, others, kg * 1000, order.kg)
-}
-
-proof fn contenders_are_enough(
-  works: Works,
-  order: Order,
-  recipes: [Recipe],
-  which: [Size],
-  best: Making?,
-) {
-  require are_contenders(recipes, which, order.stone.product)
-  require every recipe in recipes { recipe.is_priced(works) }
-  require every at in which {
-    recipes[at].method.can_make(works, order.stone)
-      and is_no_dearer(works, order, best, recipes[at].method)
+// A way that pays after rounding also pays for each tonne, with nothing rounded.
+proof fn rounding_rescues_nothing(works: Works, order: Order, recipe: Recipe) {
+  require recipe.is_priced(works) and recipe.batch.made.kg_of(order.stone.product) > 0
+  claim if recipe.method.pays_for(works, order) {
+    premium = order.price_per_tonne.units - (works.prices.get(order.stone.product)?.units else 0)
+    recipe.cost.units * 1000 < recipe.worth + premium * recipe.batch.made.kg_of(order.stone.product)
   }
 
-  claim every recipe in recipes { is_no_dearer(works, order, best, recipe.method) }
-
-  prove every recipe in recipes {
-    every at in which {
-      if recipe.batch.made.kg_of(order.stone.product) > 0
-          and recipes[at].outdoes(recipe, order.stone.product) {
-        is_no_dearer(works, order, best, recipe.method)
-      }
-    }
-  } by {
-    if recipe.batch.made.kg_of(order.stone.product) > 0
-        and recipes[at].outdoes(recipe, order.stone.product) {
-      outdoing_pays_more(works, order, recipes[at], recipe)
-    }
+  kg = recipe.batch.made.kg_of(order.stone.product)
+  others_worth = recipe.worth - (works.prices.get(order.stone.product)?.units else 0) * kg
+  if recipe.method.pays_for(works, order) {
+    under_takings(recipe.cost.units, kg, order.price_per_tonne.units, others_worth, order.kg)
   }
+}
+
+proof fn under_takings(cents: Int, kg: Int, price: Int, others: Int, ordered: Int) {
+  require kg > 0 and ordered >= 0 and price >= 0
+  require (cents * ordered).ceil_div(kg)
+    < price * ordered / 1000 + (others * ordered).floor_div(kg * 1000)
+  claim cents * 1000 < price * kg + others
+
+  (cost, revenue) = ((cents * ordered).ceil_div(kg), price * ordered / 1000)
+  value = (others * ordered).floor_div(kg * 1000)
+  prove cost * kg * 1000 < (revenue + value) * kg * 1000
+  prove revenue * 1000 * kg <= price * ordered * kg
+  prove cents * 1000 * ordered < (price * kg + others) * ordered
+}
+
+proof fn rounds_up_past(amount: Int, kg: Int, cost: Int) {
+  require kg > 0 and amount > cost * kg
+  claim amount.ceil_div(kg) > cost
 }
