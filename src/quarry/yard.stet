@@ -214,6 +214,19 @@ pub fn Yard.set_aside(edit self, kg_by_pile: Map<Int, Size>, faces: Set<Int>) {
   }
 
   for id, kg in kg_by_pile {
+    invariant every other: Int {
+      @kg_on(other) == (old self).kg_on(other)
+        and @set_aside_on(other)
+          == (old self).set_aside_on(other)
+            + if _rest.has(other) { 0 } else { kg_by_pile.get(other) else 0 }
+    }
+
+    invariant every other: Int, face: Int {
+      @has_stone_from(other, face)
+        == ((old self).has_stone_from(other, face)
+          or (not _rest.has(other) and (kg_by_pile.get(other) else 0) > 0 and faces.has(face)))
+    }
+
     if kg == 0 { continue }
     edit pile = @piles[id]
     pile.set_aside_kg += kg
