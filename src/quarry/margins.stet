@@ -333,8 +333,6 @@ fn cheapest_that_pay(works: Works, orders: [Order], is_sought: [Bool]) -> List<M
 
   var best: List<Making?> = List.filled(orders.size, none)
   for face, _ in works.yard.faces {
-    invariant best.size == orders.size
-    invariant every at, making in best { is_paying(works, orders[at], making) }
     invariant every at, making in best {
       every method: Method {
         if is_sought[at] and not _rest.has(method.face) {

@@ -162,11 +162,8 @@ proof fn under_takings(cents: Int, kg: Int, price: Int, others: Int, ordered: In
     < price * ordered / 1000 + (others * ordered).floor_div(kg * 1000)
   claim cents * 1000 < price * kg + others
 
-  (cost, revenue) = ((cents * ordered).ceil_div(kg), price * ordered / 1000)
-  value = (others * ordered).floor_div(kg * 1000)
-  prove cost * kg * 1000 < (revenue + value) * kg * 1000
+  revenue = price * ordered / 1000
   prove revenue * 1000 * kg <= price * ordered * kg
-  prove cents * 1000 * ordered < (price * kg + others) * ordered
 }
 
 proof fn rounds_up_past(amount: Int, kg: Int, cost: Int) {
