@@ -1,7 +1,12 @@
 # Notes
 
 ## Open questions
-None.
+- **Should a cancellation reach a load that was recorded before the cancelled run?** It doesn't. But
+  say that a load's run is cancelled in favor of a later one, and that one in favor of a third, from
+  an unapproved face. Only the third can have supplied the load, and yet it isn't in doubt.
+- **Should a plan leave room for the worst on a pile that it mixes itself?** It doesn't, since that
+  pile isn't mixed when the week begins. The plan knows each rock's weight, and takes them to be
+  evenly stirred. If they're fed in layers, one run can give more than its step has room for.
 
 ## What must always hold
 1. The kilograms fed to the crusher equal the products and waste that come out.

@@ -76,10 +76,10 @@ total `runs`, the `steps` in which to crush and load, each order's `short_kg`, a
 at whether any pile is clean enough for its quality.
 
 Nobody knows what's in **oversize that's already mixed**, so a plan states its runs by the setting's
-average, and sets room aside for the worst of its rocks. A pile's `most_kg` is its `end_kg` plus that
-room, and `is_full` goes by `most_kg`. If such a run gives more than its step says, tip the rest on
-the step's own piles until they're full, and then on that product's others. An order can still fall
-short if the mix gives less than the plan states.
+average, and sets room aside for the worst of its rocks. A pile's `most_kg` is its `end_kg` plus
+that room, and `is_full` goes by `most_kg`. If such a run gives more than its step says, tip the
+rest on the step's own piles until they're full, and then on that product's others that may take it,
+lowest id first. An order can still fall short if the mix gives less than the plan states.
 
 A **margin** costs what's left of an open order by the cheapest known way to make it from fresh
 rock, and it's `profitable` if that pays by itself. Otherwise, if some way pays with its by-products
@@ -125,8 +125,8 @@ to keep every pile within its capacity at every point (or no fuller than it bega
 already), to give each load its own order's product and only stone that's approved for that order's
 quality, and to bring no unapproved stone to a pile that's `kept_for` a quality. All of that holds
 even if the room that's set aside fills up, and no step takes stone from that room. It's also proved
-to accept every step that keeps those rules and that the piles can supply. It goes by the weights and
-the room that the step states. That those cover what the rock would give is only tested.
+to accept every step that keeps those rules and that the piles can supply. It goes by the weights
+and the room that the step states. That those cover what the rock would give is only tested.
 
 **Checked by the database, at each commit.** It refuses:
 - a run that doesn't balance, a pile, a run or a sale that differs from its movements, and an order
