@@ -52,7 +52,7 @@ pub fn of(works: Works, orders: [Order]) -> List<Margin> {
 
   by_product = cheapest_at_each_face(works)
   margins = orders.map(order => margin_of(works, by_product[order.stone.product], order))
-  is_losing = margins.map(margin => margin.verdict == :unprofitable)
+  is_losing = margins.map(margin => margin.verdict is :needs_byproducts | :unprofitable)
   if not is_losing.has(true) { return margins }
 
   // A dearer way may pay where the cheapest doesn't, if its by-products are worth more.
@@ -154,6 +154,12 @@ fn recipes_at(works: Works, face: Int) -> List<Recipe> {
   recipes
 }
 
+// Given how much of a product each makes, whether this one costs less for a kilogram of it, or
+// costs the same and is worth at least as much.
+fn Recipe.beats(self, kg: Size, other: Recipe, other_kg: Size) -> Bool {
+  (@cost * other_kg, -@worth * other_kg) <= (other.cost * kg, -other.worth * kg)
+}
+
 // Which recipe costs least for each kilogram of the product. Of two that cost the same, it's the
 // one whose products are worth more.
 fn cheapest_for(product: Int, recipes: [Recipe]) -> Size? {
@@ -173,11 +179,7 @@ fn cheapest_for(product: Int, recipes: [Recipe]) -> Size? {
     if kg == 0 { continue }
     if best is some(other_at) {
       other = recipes[other_at]
-      other_kg = other.batch.made.kg_of(product)
-      if (other.cost * kg, -other.worth * kg)
-          <= (recipe.cost * other_kg, -recipe.worth * other_kg) {
-        continue
-      }
+      if other.beats(other.batch.made.kg_of(product), recipe, kg) { continue }
     }
 
     best = at
@@ -386,8 +388,8 @@ fn consider_face(
   }
 }
 
-// A recipe becomes the `best` if it pays, and costs less, or the same with better by-products.
-// `made_kg` has how much of the order's product each one makes.
+// Finds a face's cheapest recipe that pays, which becomes the `best` if it costs less, or the same
+// with better by-products. `made_kg` has how much of the order's product each recipe makes.
 fn consider(works: Works, recipes: [Recipe], made_kg: [Size], order: Order, edit best: Making?) {
   proved require are_weights_of(recipes, made_kg, order.stone.product)
   proved require every recipe in recipes {
@@ -403,9 +405,21 @@ fn consider(works: Works, recipes: [Recipe], made_kg: [Size], order: Order, edit
 
   revenue = revenue_of(order)
   premium = order.price_per_tonne.units - works.prices[order.stone.product].units
+  var cheapest: Costing? = none
   for at, recipe in recipes {
-    invariant is_paying(works, order, best) and costs_no_more(best, old best)
-    invariant every done in 0..at { is_no_dearer(works, order, best, recipes[done].method) }
+    invariant if cheapest is some(way) {
+      way.recipe < at
+        and recipes[way.recipe].method.pays_for(works, order)
+        and way.cost.units == recipes[way.recipe].method.cents_for(works, order)
+        and way.byproduct_value.units
+          == recipes[way.recipe].method.byproduct_cents_for(works, order)
+    }
+
+    invariant every done in 0..at {
+      is_no_dearer(works, order, best, recipes[done].method)
+        or (cheapest is some(way)
+          and way.cost.units <= recipes[done].method.cents_for(works, order))
+    }
 
     // Nearly all make a loss or cost more than the best, which is quick to see before rounding.
     kg = made_kg[at]
@@ -420,13 +434,23 @@ fn consider(works: Works, recipes: [Recipe], made_kg: [Size], order: Order, edit
     way = costing_of(works, recipes, at, order)
     proof rounds_as_specified(works, order, recipe, way.cost, way.byproduct_value)
     if way.cost >= revenue + way.byproduct_value { continue }
-    if best is some(other)
-        and (other.cost, -other.byproduct_value) <= (way.cost, -way.byproduct_value) {
-      continue
+    if cheapest is some(other) {
+      if other.cost < way.cost { continue }
+      if other.cost == way.cost and recipes[other.recipe].beats(made_kg[other.recipe], recipe, kg) {
+        continue
+      }
     }
 
-    best = making_by(recipe, way, order)
+    cheapest = way
   }
+
+  way = cheapest else return
+  if best is some(other)
+      and (other.cost, -other.byproduct_value) <= (way.cost, -way.byproduct_value) {
+    return
+  }
+
+  best = making_by(recipes[way.recipe], way, order)
 }
 
 // ## What the claims mean

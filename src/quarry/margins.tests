@@ -126,6 +126,20 @@ test "of two ways that cost the same, the one whose by-products are worth more c
   expect margin.making?.method.setting == better and margin.verdict == :needs_byproducts
 }
 
+// Every way rounds up to a cent. The hard face's cheapest makes nothing else, and so doesn't pay.
+test "a tie between ways that pay goes to the one worth more, though its face has a cheaper" {
+  var site = sample_works()
+  for _, edit face in site.yard.faces { face.cost_per_tonne = 0 }
+  site.settings[2].cost_per_tonne = 1
+  site.yields = yields.learn([
+    samples.tally("hard", 1, false, samples.tonne(0, 250, 500, 0)),
+    samples.tally("hard", 2, false, samples.tonne(0, 1000, 0, 0)),
+    samples.tally("soft", 1, false, samples.tonne(0, 250, 250, 0)),
+  ])
+  margin = of(site, [Order { ..order_for(1, aggregate, 2), price_per_tonne: 0 }])[0]
+  expect margin.making?.method.face == hard and margin.making?.byproduct_value == 0.04
+}
+
 // ## Against a plain costing
 
 // The fraction `over / under`.
