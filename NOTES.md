@@ -1,12 +1,7 @@
 # Notes
 
 ## Open questions
-- **Should a cancellation reach a load that was recorded before the cancelled run?** It doesn't. But
-  say that a load's run is cancelled in favor of a later one, and that one in favor of a third, from
-  an unapproved face. Only the third can have supplied the load, and yet it isn't in doubt.
-- **Should a plan leave room for the worst on a pile that it mixes itself?** It doesn't, since that
-  pile isn't mixed when the week begins. The plan knows each rock's weight, and takes them to be
-  evenly stirred. If they're fed in layers, one run can give more than its step has room for.
+None.
 
 ## What must always hold
 1. The kilograms fed to the crusher equal the products and waste that come out.
@@ -20,6 +15,12 @@
 7. Only the geologist approves a face, and each other role only records its own work.
 8. A load for a quality is shown as in doubt whenever it may have carried unapproved stone.
 9. No order is called `unprofitable` if some known way would make it pay.
+10. No dump ever holds more than its permit, whether hauls are recorded at the same moment or a plan
+    is followed.
+11. Hauling changes nothing that counts as produced, and never lets unapproved stone reach an order
+    for a quality unnoticed.
+12. A plan hauls no stone that it could leave on its pile: no haul could be a kilogram lighter with
+    every later step still allowed.
 
 ## Other rules
 - A manager is trusted. They hand out every token, including the geologist's, and a count can give a
@@ -42,21 +43,31 @@
   even if it seemed to be empty in between.
 - A sale is in doubt if it isn't cancelled, its order names a quality, and a face that it may have
   carried isn't approved for that now. It still counts toward its order.
-- A sale may have carried the faces that were on its pile when it left. Cancelling an earlier run or
-  sale on that pile adds all that the pile held from that record to its cancellation. That doesn't
-  reach sales after the cancellation, and cancellations from before this rule weren't traced.
+- A sale may have carried the faces that were on its pile when it left. Cancelling an earlier run,
+  sale or haul on that pile adds all that the pile held from that record to its cancellation. That
+  doesn't reach sales after the cancellation, and cancellations from before this rule weren't traced.
+- A cancellation never reaches a sale that was recorded before the cancelled record.
+- On its pile, a haul and its cancellation follow every rule for a sale with no order. Cancelling
+  frees its room at the dump, even a closed one.
+- A haul is refused for the first of these that applies: `no_such_dump`, `no_such_pile`,
+  `dump_closed`, `wrong_product`, `over_permit` and `not_enough_stone`.
+- A haul costs its dump's price when it's recorded, rounded up to a cent. It's neither a sale nor
+  waste.
+- Each dump has its own name, and takes only products that exist, or none. Its permit can be 0, but
+  can't be set below what it holds.
 - A yield is the average of all its runs by weight, to a kilogram in the tonne. It goes by each
   face's present rock. Fresh rock is only planned or costed at a setting that has crushed it.
 - Oversize that's already a mix of rocks when a plan begins, or whose rock hasn't been crushed again
   yet, is taken to give the setting's average for oversize. What the plan itself tips on it counts
   by its weight, at its own rock's yield.
+- A pile that a plan mixes itself is taken to be evenly stirred, and has no room set aside.
 - A pile of oversize is mixed if, when the plan begins, it holds stone that isn't all of one
   classified rock. It stays so all week, even if it's emptied. Each run that it feeds needs room for
   the most of each product, oversize included, that any one rock that it has held so far would give.
   Rock that's unclassified, or has no recrush yield at that setting, counts at the average.
 - Room beyond a step's weights is set aside for the rest of the week: on the step's own piles first,
   and then on the product's others that may take that stone, by id. Oversize only goes back on the
-  pile that fed it. No load or run counts on that stone.
+  pile that fed it. No load, haul or run counts on that stone.
 - A pile with room set aside is taken to have the feed's faces, and never to be empty again that
   week. So if one of those isn't approved for a quality, the plan loads no more of that from it.
 - A plan starts from the piles as they are now, and covers each open order up to its week, including
@@ -67,6 +78,9 @@
 - A plan runs whole tonnes, allows no time for changing settings, and doesn't count on selling
   anything that hasn't been ordered. It tips no new stone on a pile that's over its capacity, and
   passes over one that holds less than 25 t if a larger one will do.
+- A plan hauls only if it then fills more than it would with every dump closed, and is otherwise the
+  same as that plan. It hauls to make room, even on a pile that's over its capacity, or to empty a
+  pile whose faces keep it from serving a quality. Hauls are few and large, and take no crusher time.
 - If a plan can't fill everything, it goes for tonnes and not for revenue. Among orders for the same
   product and quality, the earlier week comes first, and then the order that was taken first.
 - A plan says `is_cut_short` if it reached 5,000 steps, or stopped searching after a few seconds'
@@ -75,8 +89,10 @@
 - Margins cost each order by itself, and ignore stock, pile space and hours. Costs are rounded up
   and takings down, and breaking even isn't paying. By-products count at their full price, however
   many there are, so even an order that brings in nothing can be `needs_byproducts`.
-- There can be 200 faces, 30 products, 30 settings, 100 piles and 1,000 open orders, plus any that a
-  cancelled sale reopens. A weight is at most a million tonnes, and a price at most 10,000.00 a
-  tonne.
+- A margin's `haul_cost` sends each listed by-product to the cheapest open dump that takes it,
+  however full, and rounds the total up. It changes neither the verdict nor the way.
+- There can be 200 faces, 30 products, 30 settings, 100 piles, 10 dumps and 1,000 open orders, plus
+  any that a cancelled sale reopens. A weight is at most a million tonnes, and a price at most
+  10,000.00 a tonne.
 - Accounts aren't deleted. To shut someone out, replace their token. The first manager's can only be
   replaced by changing `ADMIN_TOKEN`.

@@ -81,6 +81,10 @@ that room, and `is_full` goes by `most_kg`. If such a run gives more than its st
 rest on the step's own piles until they're full, and then on that product's others that may take it,
 lowest id first. An order can still fall short if the mix gives less than the plan states.
 
+No room is set aside for **a pile that the plan mixes itself**. The plan knows each rock's weight,
+and takes them to be evenly stirred. If they're fed in layers, a run can give more than its step has
+room for.
+
 A **margin** costs what's left of an open order by the cheapest known way to make it from fresh
 rock, and it's `profitable` if that pays by itself. Otherwise, if some way pays with its by-products
 sold, it's `needs_byproducts`, and `making` shows the cheapest way that does. Failing that, it's
@@ -90,7 +94,10 @@ A sale **`is_in_doubt`** if its order names a quality, it isn't cancelled, and i
 stone from a face that isn't approved for that now. Those faces are the ones on its pile when it
 left. If an earlier run or sale on that pile is then cancelled, they include all that the pile held
 from that record to its cancellation. This errs toward doubt, since some of that stone may only have
-come after the load had gone.
+come after the load had gone. But it has a limit: a cancellation doesn't reach a load that was
+recorded before the cancelled record. Say that a load's run is cancelled in favor of a later one,
+and that one in favor of a third, from an unapproved face. Only the third can have supplied the
+load, and yet it isn't in doubt.
 
 ## What's proved, and what's tested
 
