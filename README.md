@@ -50,10 +50,11 @@ The 100 tonnes that are left bring in 1,000.00 and cost 1,050.00 to make, so the
 ## Routes
 
 Weights are whole kilograms, and prices are per tonne. Product 1 is oversize. Anyone who's signed in
-can GET `/faces`, `/products`, `/settings`, `/piles`, `/orders` (`?is_open=`), `/runs` and `/sales`
-(`?is_in_doubt=`), which take `limit` and `after` (the last page's `next`), and also `/yields` and
-`/production` (`?from=&to=`). A write that's repeated with the same `Idempotency-Key` header within
-a day is only done once, except that each request for a token makes a new one.
+can GET `/faces`, `/products`, `/settings`, `/piles`, `/orders` (`?is_open=`), `/runs`, `/sales`
+(`?is_in_doubt=`) and `/dumps`, which take `limit` and `after` (the last page's `next`),
+and also `/yields` and `/production` (`?from=&to=`). A write that's repeated with the same
+`Idempotency-Key` header within a day is only done once, except that each request for a token makes
+a new one.
 
 | Who | Route | Fields |
 |-|-|-|
@@ -64,6 +65,7 @@ a day is only done once, except that each request for a token makes a new one.
 | manager | `POST /piles`, `PATCH /piles/:id` | `name`, `product_id` (fixed), `capacity_kg`, `kept_for` (qualities that plans mustn't spoil) |
 | manager | `POST /piles/:id/counts` | `kg` as measured, and the `face_ids` of any extra stone |
 | manager | `POST /orders`, `POST /orders/:id/close` | `customer`, `product_id`, `quality` (optional), `kg`, `price_per_tonne`, `week` (a Monday) |
+| manager | `POST /dumps`, `PATCH /dumps/:id` | `name`, `cost_per_tonne`, `product_ids` (what it takes), `permit_kg` (the most that it may hold), `is_open` |
 | manager | `GET /plan` | `week` (next week by default), `hours` of crushing (40 by default) |
 | manager | `GET /margins` | |
 | geologist | `PUT /faces/:id/classification` | `rock`, `qualities` |

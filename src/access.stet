@@ -187,3 +187,9 @@ Sales is tables.Shared {
 
 pub fn sales() -> sql.Rows<Sales> { Sales.rows().read_only() }
 pub fn sales_to_record(_: ScaleHouse) -> Editable<Sales> { Sales.rows() }
+
+pub type Dumps {}
+Dumps is tables.Shared { name = "dump" }
+
+pub fn dumps() -> sql.Rows<Dumps> { Dumps.rows().read_only() }
+pub fn dumps_to_manage(_: Manager) -> Editable<Dumps> { Dumps.rows() }

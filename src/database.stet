@@ -275,5 +275,19 @@ pub Migrations is db.Schema {
           face_ids bigint[] not null)
         """,
     ),
+    db.step(
+      "create_dump",
+      """
+        create table dump (
+          id bigserial primary key,
+          name text not null unique,
+          cost_per_tonne numeric(7, 2) not null,
+          product_ids bigint[] not null,
+          permit_kg bigint not null,
+          is_open boolean not null,
+          kg bigint not null default 0,
+          constraint within_its_permit check (kg between 0 and permit_kg))
+        """,
+    ),
   ]
 }

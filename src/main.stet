@@ -11,6 +11,7 @@ import server/http
 import ./access
 import ./accounts
 import ./database
+import ./dumps
 import ./proposals
 import ./reports
 import ./sales
@@ -28,6 +29,7 @@ fn add_routes(edit router: http.Router<Text>) {
   runs.add_routes(edit router)
   orders.add_routes(edit router)
   sales.add_routes(edit router)
+  dumps.add_routes(edit router)
   reports.add_routes(edit router)
   proposals.add_routes(edit router)
   router.health("/healthz", () => true)

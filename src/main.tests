@@ -823,6 +823,47 @@ test "a load from before the upgrade can be put in doubt" {
   })
 }
 
+// ## Dumps
+
+fn post_dump(name: Str, cost_per_tonne: Int, products: List<Int>, permit_kg: Int) -> Reply {
+  body = json.object()
+    .put("name", name)
+    .put("cost_per_tonne", cost_per_tonne)
+    .put("product_ids", products)
+    .put("permit_kg", permit_kg)
+  manager().post("/dumps", body.finish())
+}
+
+fn change_dump(id: Int, body: Str) { expect manager().patch("/dumps/{id}", body).status() == 204 }
+
+test "a dump takes real products, and all but what it holds can be changed" {
+  with_server(() => {
+    crew = open_quarry()
+    expect post_dump("Pit", 2, [dust, 9], 30_000).contains("no_such_product")
+    id = added(post_dump("Pit", 2, [dust], 30_000))
+    expect crew.operator.get("/dumps").json_at("items")
+      == `[{"id":1,"name":"Pit","cost_per_tonne":2.00,"product_ids":[4],"permit_kg":30000,"is_open":true,"kg":0}]`
+
+    for bad in [`{"kg":5}`, `{"product_ids":[9]}`, `{"permit_kg":-1}`] {
+      expect manager().patch("/dumps/{id}", bad).status() == 400
+    }
+
+    expect manager().patch("/dumps/9", `{"is_open":false}`).status() == 404
+    change_dump(id, `{"product_ids":[2,3],"permit_kg":0,"is_open":false}`)
+    expect crew.operator.get("/dumps").json_at("items")
+      == `[{"id":1,"name":"Pit","cost_per_tonne":2.00,"product_ids":[2,3],"permit_kg":0,"is_open":false,"kg":0}]`
+  })
+}
+
+test "dumps have their own names, and a quota" {
+  with_server(() => {
+    for number in 1..10 { _ = added(post_dump("dump {number}", 1, [], 1)) }
+    expect post_dump("dump 1", 1, [], 1).status() == 409
+    expect post_dump("dump 10", 1, [], 1).status() == 201
+    expect post_dump("dump 11", 1, [], 1).contains("quota")
+  })
+}
+
 // ## What the database refuses by itself
 
 // The aggregate has 100 kg from the hard face, and so have the chips and the oversize, mixed with
@@ -1405,8 +1446,9 @@ fn set_up_crew(name: Str) -> Customer {
   _ = added(crew.crush(face, [(coarse, 2), (fine, 2)], 1))
   _ = added(crew.operator.post("/runs", run_body("from_pile_id", coarse, [(fine, 1)], 0)))
   _ = added(crew.sell(fine, 1, add_order(product, 3000, "concrete")))
+  _ = added(post_dump(name, 2, [product], 3000))
 
-  records = "/faces /products /settings /piles /orders /runs /sales /production /yields"
+  records = "/faces /products /settings /piles /orders /runs /sales /dumps /production /yields"
   Customer {
     people: [boss, crew.geologist, crew.operator, crew.scale_house],
     refused: [
