@@ -34,7 +34,7 @@ None.
 - A real run that overfills a pile is recorded, since it has happened.
 - Only oversize can be crushed again. It can be sold too.
 - A sale can't exceed what's left of its order. Record the rest as a sale with no order.
-- A run or a sale is dated when it's recorded. Days and weeks are in UTC.
+- A run, a sale or a haul is dated when it's recorded. Days and weeks are in UTC.
 - A count isn't production, and teaches no yield.
 - A run or a sale can't be cancelled once one of its piles has been counted or crushed again, and a
   run can't if a pile now holds less than the run put there. Later stone counts, so a wrong run

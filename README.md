@@ -51,7 +51,7 @@ The 100 tonnes that are left bring in 1,000.00 and cost 1,050.00 to make, so the
 
 Weights are whole kilograms, and prices are per tonne. Product 1 is oversize. Anyone who's signed in
 can GET `/faces`, `/products`, `/settings`, `/piles`, `/orders` (`?is_open=`), `/runs`, `/sales`
-(`?is_in_doubt=`) and `/dumps`, which take `limit` and `after` (the last page's `next`),
+(`?is_in_doubt=`), `/dumps` and `/hauls`, which take `limit` and `after` (the last page's `next`),
 and also `/yields` and `/production` (`?from=&to=`). A write that's repeated with the same
 `Idempotency-Key` header within a day is only done once, except that each request for a token makes
 a new one.
@@ -71,6 +71,11 @@ a new one.
 | geologist | `PUT /faces/:id/classification` | `rock`, `qualities` |
 | operator | `POST /runs`, `POST /runs/:id/cancel` | `setting_id`, `face_id` or `from_pile_id`, `fed_kg`, `outputs`, `waste_kg` |
 | scale_house | `POST /sales`, `POST /sales/:id/cancel` | `pile_id`, `kg`, `order_id` (optional) |
+| scale_house | `POST /hauls`, `POST /hauls/:id/cancel` | `pile_id`, `dump_id`, `kg` |
+
+A **haul** takes stone off a pile as a sale with no order does, but is neither a sale nor waste. Its
+`cost` is at the dump's price when it was recorded. A dump's `kg` is the total of its uncancelled
+hauls, and can never pass its permit.
 
 A **plan** fills as many ordered tonnes as it can, and then keeps the cost down. It has the week's
 total `runs`, the `steps` in which to crush and load, each order's `short_kg`, and each pile's
@@ -94,7 +99,7 @@ sold, it's `needs_byproducts`, and `making` shows the cheapest way that does. Fa
 
 A sale **`is_in_doubt`** if its order names a quality, it isn't cancelled, and it may have carried
 stone from a face that isn't approved for that now. Those faces are the ones on its pile when it
-left. If an earlier run or sale on that pile is then cancelled, they include all that the pile held
+left. If an earlier run, sale or haul on that pile is then cancelled, they include all that it held
 from that record to its cancellation. This errs toward doubt, since some of that stone may only have
 come after the load had gone. But it has a limit: a cancellation doesn't reach a load that was
 recorded before the cancelled record. Say that a load's run is cancelled in favor of a later one,

@@ -128,10 +128,10 @@ Piles is tables.Shared {
 
 pub type Movements {}
 
-// What has been recorded can be cancelled, but not rewritten. The same goes for runs and sales.
+// What has been recorded can be cancelled, but not rewritten. So can runs, sales and hauls.
 Movements is tables.Shared {
   name = "movement"
-  fixed = ["pile_id", "kind", "change_kg", "face_ids", "run_id", "sale_id"]
+  fixed = ["pile_id", "kind", "change_kg", "face_ids", "run_id", "sale_id", "haul_id"]
 }
 
 pub type Traces {}
@@ -155,6 +155,7 @@ fn books() -> Books {
 pub fn books_for_counts(_: Manager) -> Books { books() }
 pub fn books_for_runs(_: Operator) -> Books { books() }
 pub fn books_for_sales(_: ScaleHouse) -> Books { books() }
+pub fn books_for_hauls(_: ScaleHouse) -> Books { books() }
 
 pub type Runs {}
 
@@ -193,3 +194,14 @@ Dumps is tables.Shared { name = "dump" }
 
 pub fn dumps() -> sql.Rows<Dumps> { Dumps.rows().read_only() }
 pub fn dumps_to_manage(_: Manager) -> Editable<Dumps> { Dumps.rows() }
+pub fn dumps_to_fill(_: ScaleHouse) -> Editable<Dumps> { Dumps.rows() }
+
+pub type Hauls {}
+
+Hauls is tables.Shared {
+  name = "haul"
+  fixed = ["pile_id", "dump_id", "kg", "cost"]
+}
+
+pub fn hauls() -> sql.Rows<Hauls> { Hauls.rows().read_only() }
+pub fn hauls_to_record(_: ScaleHouse) -> Editable<Hauls> { Hauls.rows() }

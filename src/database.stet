@@ -289,5 +289,34 @@ pub Migrations is db.Schema {
           constraint within_its_permit check (kg between 0 and permit_kg))
         """,
     ),
+    db.step(
+      "create_haul",
+      """
+        create table haul (
+          id bigserial primary key,
+          pile_id bigint not null references pile,
+          dump_id bigint not null references dump,
+          kg bigint not null check (kg > 0),
+          cost numeric(13, 2) not null,
+          recorded_at timestamptz not null default now(),
+          is_cancelled boolean not null default false);
+        create index haul_by_dump on haul (dump_id);
+        alter table movement add haul_id bigint unique references haul
+        """,
+    ),
+    db_rules.always(
+      "dump_is_its_hauls",
+      "dump",
+      "kg = (select coalesce(sum(haul.kg), 0) from haul where dump_id = dump.id and not is_cancelled)",
+    ),
+    db_rules.always(
+      "haul_is_its_movement",
+      "haul",
+      """
+        (select kind = 'haul' and pile_id = haul.pile_id and change_kg = -haul.kg
+          and is_cancelled = haul.is_cancelled
+        from movement where haul_id = haul.id)
+        """,
+    ),
   ]
 }

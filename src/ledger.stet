@@ -38,7 +38,7 @@ pub fn yard_with(edit tx: Tx, pile_ids: [Int]) -> Yard {
   Yard { faces: faces(edit tx), piles: Map.of(piles, stored => (stored.id, stored.pile())) }
 }
 
-pub type Kind = count | feed | output | sale
+pub type Kind = count | feed | output | sale | haul
 pub Kind is Row
 
 // `face_ids` are the faces of the stone that moved.
@@ -49,6 +49,7 @@ pub data Movement is Row {
   face_ids: Set<Int>,
   run_id: Int? = none,
   sale_id: Int? = none,
+  haul_id: Int? = none,
 }
 
 pub fn save(edit tx: Tx, books: Books, after: Yard, movements: [Movement]) {
@@ -89,7 +90,7 @@ fn trace_sales_since(edit tx: Tx, books: Books, mistake: StoredMovement, faces_h
     """)
 }
 
-// Takes back the movements of one run or sale, which `entry` picks out.
+// Takes back the movements of one run, sale or haul, which `entry` picks out.
 pub fn cancel(edit tx: Tx, books: Books, entry: sql.Fragment<Movement>) {
   // What was taken is put back first, since a run may have tipped on the pile that fed it.
   moved = tx.all<StoredMovement>("select * from {books.movements} where {entry} order by change_kg")

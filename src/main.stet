@@ -12,6 +12,7 @@ import ./access
 import ./accounts
 import ./database
 import ./dumps
+import ./hauls
 import ./proposals
 import ./reports
 import ./sales
@@ -30,6 +31,7 @@ fn add_routes(edit router: http.Router<Text>) {
   orders.add_routes(edit router)
   sales.add_routes(edit router)
   dumps.add_routes(edit router)
+  hauls.add_routes(edit router)
   reports.add_routes(edit router)
   proposals.add_routes(edit router)
   router.health("/healthz", () => true)

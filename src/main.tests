@@ -185,8 +185,8 @@ fn set_capacity(pile: Int, kg: Int) {
   expect manager().patch("/piles/{pile}", body).status() == 204
 }
 
-fn pile_field(pile: Int, field: Str) -> Text {
-  manager().get("/piles").json_at("items.{pile - 1}.{field}")
+fn pile_field(pile: Int, name: Str) -> Text {
+  manager().get("/piles").json_at("items.{pile - 1}.{name}")
 }
 
 test "a count sets a pile, and extra stone has to come from somewhere" {
@@ -823,7 +823,7 @@ test "a load from before the upgrade can be put in doubt" {
   })
 }
 
-// ## Dumps
+// ## Dumps and hauls
 
 fn post_dump(name: Str, cost_per_tonne: Int, products: List<Int>, permit_kg: Int) -> Reply {
   body = json.object()
@@ -861,6 +861,133 @@ test "dumps have their own names, and a quota" {
     expect post_dump("dump 1", 1, [], 1).status() == 409
     expect post_dump("dump 10", 1, [], 1).status() == 201
     expect post_dump("dump 11", 1, [], 1).contains("quota")
+  })
+}
+
+const pit = 1
+const field = 2
+
+// Ten tonnes from North gave six of aggregate and four of dust, and both piles are empty again.
+fn with_dumps(scene: fn(Crew)) {
+  with_server(() => {
+    crew = open_quarry()
+    expect manager().patch("/faces/{soft}", `{"cost_per_tonne":3}`).status() == 204
+    expect manager().patch("/products/{dust}", `{"price_per_tonne":2}`).status() == 204
+    for pile in [oversize, aggregate] { set_capacity(pile, 500_000) }
+    set_capacity(dust, 50_000)
+    _ = added(crew.crush(hard, [(aggregate, 6000), (dust, 4000)]))
+    for pile in [aggregate, dust] { _ = count(pile, 0, []) }
+    expect added(post_dump("Pit", 2, [dust], 30_000)) == pit
+    expect added(post_dump("Field", 5, [dust, aggregate], 1_000_000)) == field
+    scene(crew)
+  })
+}
+
+fn haul_body(pile: Int, dump: Int, kg: Int) -> Text {
+  json.object().put("pile_id", pile).put("dump_id", dump).put("kg", kg).finish()
+}
+
+fn Crew.haul(self, pile: Int, dump: Int, kg: Int) -> Reply {
+  @scale_house.post("/hauls", haul_body(pile, dump, kg))
+}
+
+fn Crew.cancel_haul(self, id: Int) {
+  expect @scale_house.post("/hauls/{id}/cancel", "").status() == 204
+}
+
+fn kg_at(dump: Int) -> Int { manager().get("/dumps").int_at("items.{dump - 1}.kg") }
+
+fn is_conflict(reply: Reply, code: Str) -> Bool { reply.status() == 409 and reply.contains(code) }
+
+test "a haul moves stone to a dump at that day's price, and can be cancelled once it has closed" {
+  with_dumps(crew => {
+    _ = count(dust, 40_000, [hard])
+    id = added(crew.haul(dust, pit, 20_001))
+    expect pile_field(dust, "kg") == "19999" and kg_at(pit) == 20_001
+    expect is_conflict(crew.haul(dust, pit, 10_000), "over_permit")
+    expect is_conflict(manager().patch("/dumps/{pit}", `{"permit_kg":20000}`), "over_permit")
+    change_dump(pit, `{"cost_per_tonne":9,"permit_kg":20001}`)
+    listed = crew.operator.get("/hauls").json_at("items.0")
+    expect listed.starts_with(
+      `{"id":1,"pile_id":4,"dump_id":1,"kg":20001,"recorded_at":"2027-03-01`
+    )
+    expect listed.ends_with(`"is_cancelled":false,"cost":40.01}`)
+    expect manager().get("/sales").int_at("items.size") == 0
+
+    change_dump(pit, `{"is_open":false}`)
+    expect is_conflict(crew.haul(dust, pit, 10_000), "dump_closed")
+    expect crew.operator.post("/hauls", haul_body(dust, field, 1)).status() == 403
+    _ = tasks.map_index(2, _ => crew.cancel_haul(id))
+    expect pile_field(dust, "kg") == "40000" and kg_at(pit) == 0
+    expect manager().get("/hauls").json_at("items.0.is_cancelled") == "true"
+    expect crew.scale_house.post("/hauls/9/cancel", "").status() == 404
+  })
+}
+
+test "a haul is refused for the first reason that applies, and changes nothing" {
+  with_dumps(crew => {
+    _ = count(dust, 10, [hard])
+    closed = added(post_dump("Bog", 1, [], 0))
+    change_dump(closed, `{"is_open":false}`)
+    for (pile, dump, kg, status, code) in [
+      (9, 9, 1, 400, "no_such_dump"),
+      (9, closed, 1, 400, "no_such_pile"),
+      (aggregate, closed, 30_001, 409, "dump_closed"),
+      (aggregate, pit, 30_001, 409, "wrong_product"),
+      (dust, pit, 30_001, 409, "over_permit"),
+      (dust, pit, 11, 409, "not_enough_stone"),
+      (dust, pit, 0, 400, "kg"),
+    ] {
+      reply = crew.haul(pile, dump, kg)
+      expect reply.status() == status and reply.contains(code)
+    }
+
+    expect pile_field(dust, "kg") == "10" and kg_at(pit) == 0
+  })
+}
+
+test "cancelling the haul that seemed to empty a pile puts the next load in doubt" {
+  with_dumps(crew => {
+    _ = count(aggregate, 10_000, [soft])
+    expect is_conflict(crew.haul(aggregate, pit, 10_000), "wrong_product")
+    mistake = added(crew.haul(aggregate, field, 10_000))
+    _ = added(crew.crush(hard, [(aggregate, 6000), (dust, 4000)]))
+    load = added(crew.sell(aggregate, 4000, add_order(aggregate, 4000, "concrete", 9)))
+    expect doubted() == []
+    crew.cancel_haul(mistake)
+    expect pile_field(aggregate, "kg") == "12000" and pile_field(aggregate, "face_ids") == "[1,2]"
+    expect doubted() == [load]
+  })
+}
+
+test "hauls at the same time never pass a permit, even one that's being lowered" {
+  with_dumps(crew => {
+    piles = [dust, add_pile("more dust", dust)]
+    for pile in piles { _ = count(pile, 40_000, [hard]) }
+    statuses = simulate(only: [], () => tasks.map_index(4, i => {
+      if i == 2 {
+        return manager().patch("/dumps/{pit}", `{"permit_kg":20000}`).status()
+      }
+
+      crew.haul(piles[i % 2], pit, 12_000).status()
+    }))
+
+    hauls = statuses.count(status => status == 201)
+    expect statuses.sorted() == if hauls == 1 { [201, 204, 409, 409] } else { [201, 201, 409, 409] }
+    expect kg_at(pit) == 12_000 * hauls and pile_weights().sum() == 80_000 - 12_000 * hauls
+  })
+}
+
+test "the database refuses a dump that's over its permit, or a haul that differs from its books" {
+  with_dumps(crew => {
+    _ = count(dust, 100, [hard])
+    _ = added(crew.haul(dust, pit, 60))
+    expect not is_refused("update dump set permit_kg = 60")
+    expect is_refused("update dump set permit_kg = 59")
+    expect is_refused("update dump set kg = 0")
+    expect is_refused("update haul set dump_id = {field}")
+    expect is_refused("update haul set pile_id = {chips}")
+    expect is_refused("with freed as (update dump set kg = 0) update haul set is_cancelled = true")
   })
 }
 
@@ -1446,18 +1573,20 @@ fn set_up_crew(name: Str) -> Customer {
   _ = added(crew.crush(face, [(coarse, 2), (fine, 2)], 1))
   _ = added(crew.operator.post("/runs", run_body("from_pile_id", coarse, [(fine, 1)], 0)))
   _ = added(crew.sell(fine, 1, add_order(product, 3000, "concrete")))
-  _ = added(post_dump(name, 2, [product], 3000))
+  _ = added(crew.haul(fine, added(post_dump(name, 2, [product], 3000)), 1))
 
-  records = "/faces /products /settings /piles /orders /runs /sales /dumps /production /yields"
+  records =
+    "/faces /products /settings /piles /orders /runs /sales /dumps /hauls /production /yields"
   Customer {
     people: [boss, crew.geologist, crew.operator, crew.scale_house],
     refused: [
       (boss, "POST PUT /faces/:id/classification"),
       (boss, "POST /runs/*"),
       (boss, "POST /sales/*"),
+      (boss, "POST /hauls/*"),
       (crew.geologist, "POST PUT PATCH /* except /faces/:id/classification"),
       (crew.operator, "POST PUT PATCH /* except /runs/*"),
-      (crew.scale_house, "POST PUT PATCH /* except /sales/*"),
+      (crew.scale_house, "POST PUT PATCH /* except /sales/* /hauls/*"),
       (crew.geologist, "GET /* except /healthz {records}"),
       (crew.operator, "GET /* except /healthz {records}"),
       (crew.scale_house, "GET /* except /healthz {records}"),

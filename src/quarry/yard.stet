@@ -1,5 +1,5 @@
-// The faces and the piles, and how stone moves between them. Real runs and sales go through these
-// functions, and so do the steps of a plan.
+// The faces and the piles, and how stone moves between them. Real runs, sales and hauls go through
+// these functions, and so do the steps of a plan.
 import sql { Row }
 import ./balance { Balance }
 
@@ -234,7 +234,7 @@ pub fn Yard.set_aside(edit self, kg_by_pile: Map<Int, Size>, faces: Set<Int>) {
   }
 }
 
-// Takes stone off a pile for a customer.
+// Takes stone off a pile for a customer or a dump.
 pub fn Yard.load(edit self, pile: Int, kg: Size, wanted: Stone) {
   claim if fails { identical(self, old self) }
   claim @is_laid_out_as(old self)
