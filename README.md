@@ -75,7 +75,8 @@ a new one.
 
 A **haul** takes stone off a pile as a sale with no order does, but is neither a sale nor waste. Its
 `cost` is at the dump's price when it was recorded. A dump's `kg` is the total of its uncancelled
-hauls, and can never pass its permit.
+hauls, and can never pass its permit. `/production` has the period's uncancelled hauls as `hauled`,
+by product, and `haul_cost`.
 
 A **plan** fills as many ordered tonnes as it can, and then keeps the cost down. It has the week's
 total `runs`, the `steps` in which to crush and load, each order's `short_kg`, and each pile's

@@ -478,9 +478,9 @@ test "neither stone that's crushed again nor a count is new production" {
     start([])
     _ = crew.recrush([(oversize, 50), (aggregate, 140)], 10)
     expect manager().get("/production").body
-      == `{"quarried_kg":1007,"recrushed_kg":200,"products":[{"product_id":1,"kg":150},{"product_id":2,"kg":790}],"waste_kg":67}`
+      == `{"quarried_kg":1007,"recrushed_kg":200,"products":[{"product_id":1,"kg":150},{"product_id":2,"kg":790}],"waste_kg":67,"hauled":[],"haul_cost":0.00}`
     expect manager().get("/production?from=2027-03-02").body
-      == `{"quarried_kg":0,"recrushed_kg":200,"products":[{"product_id":1,"kg":-150},{"product_id":2,"kg":140}],"waste_kg":10}`
+      == `{"quarried_kg":0,"recrushed_kg":200,"products":[{"product_id":1,"kg":-150},{"product_id":2,"kg":140}],"waste_kg":10,"hauled":[],"haul_cost":0.00}`
     expect manager().get("/production?to=2027-03-01").int_at("recrushed_kg") == 0
     expect manager().get("/production?to=2027-03-01").int_at("quarried_kg") == 1007
     expect manager().get("/production?from=2027-03-02&to=2027-03-01").status() == 400
@@ -913,6 +913,9 @@ test "a haul moves stone to a dump at that day's price, and can be cancelled onc
     )
     expect listed.ends_with(`"is_cancelled":false,"cost":40.01}`)
     expect manager().get("/sales").int_at("items.size") == 0
+    expect manager().get("/production").body
+      == `{"quarried_kg":10000,"recrushed_kg":0,"products":[{"product_id":1,"kg":0},{"product_id":2,"kg":6000},{"product_id":4,"kg":4000}],`
+        + `"waste_kg":0,"hauled":[{"product_id":4,"kg":20001}],"haul_cost":40.01}`
 
     change_dump(pit, `{"is_open":false}`)
     expect is_conflict(crew.haul(dust, pit, 10_000), "dump_closed")
@@ -920,7 +923,32 @@ test "a haul moves stone to a dump at that day's price, and can be cancelled onc
     _ = tasks.map_index(2, _ => crew.cancel_haul(id))
     expect pile_field(dust, "kg") == "40000" and kg_at(pit) == 0
     expect manager().get("/hauls").json_at("items.0.is_cancelled") == "true"
+    expect manager().get("/production").body.ends_with(`"hauled":[],"haul_cost":0.00}`)
     expect crew.scale_house.post("/hauls/9/cancel", "").status() == 404
+  })
+}
+
+test "hauls are totalled by product for the days that are asked for, and teach no yield" {
+  with_dumps(crew => {
+    learned = manager().get("/yields").body
+    piles = [dust, add_pile("more dust", dust), aggregate]
+    for pile in piles { _ = count(pile, 5000, [hard]) }
+    _ = added(crew.haul(dust, pit, 1))
+
+    kill()
+    wait(day)
+    start([])
+    for pile in piles { _ = added(crew.haul(pile, field, 1001)) }
+    for (query, hauled, cost) in [
+      ("", `[{"product_id":2,"kg":1001},{"product_id":4,"kg":2003}]`, "15.04"),
+      ("?from=2027-03-02", `[{"product_id":2,"kg":1001},{"product_id":4,"kg":2002}]`, "15.03"),
+      ("?to=2027-03-01", `[{"product_id":4,"kg":1}]`, "0.01"),
+    ] {
+      made = manager().get("/production{query}")
+      expect made.json_at("hauled") == hauled and made.json_at("haul_cost") == cost
+    }
+
+    expect manager().get("/yields").body == learned
   })
 }
 
@@ -1112,6 +1140,7 @@ type Action =
   | recrush(Amount)
   | sell(PileId, Amount)
   | sell_for_concrete(PileId, Amount)
+  | haul(PileId, Amount)
   | count(PileId, FewKg, FaceId?)
   | cancel(u8)
   | classify(FaceId, Bool)
@@ -1130,6 +1159,7 @@ data Entry {
 }
 
 fn Entry.is_count(self) -> Bool { @path.is_empty() }
+fn Entry.is_haul(self) -> Bool { @path.starts_with("/hauls") }
 fn Entry.is_recrush(self) -> Bool { @from is not none and @to is not none }
 fn Entry.piles(self) -> List<Int> { [@from, @to].filter_map(pile => pile) }
 
@@ -1202,6 +1232,22 @@ fn PlainLedger.sell(edit self, crew: Crew, pile: Int, amount: Amount, is_for_con
   @enter(Entry { path: "/sales/{added(reply)}", from: pile, kg, carried, is_for_concrete })
 }
 
+const small_permit_kg = 8
+
+fn PlainLedger.hauled_kg(self) -> Int {
+  @entries.filter(entry => entry.is_haul() and not entry.is_cancelled).sum(entry => entry.kg)
+}
+
+fn PlainLedger.haul(edit self, crew: Crew, pile: Int, amount: Amount) {
+  kg = @kg_for(pile, amount)
+  reply = crew.haul(pile, pit, kg)
+  if kg > @kg_on(pile) or @hauled_kg() + kg > small_permit_kg {
+    expect reply.status() == 409
+  } else {
+    @enter(Entry { path: "/hauls/{added(reply)}", from: pile, kg })
+  }
+}
+
 fn PlainLedger.cancel(edit self, crew: Crew, at: Int) {
   entry = copy @entries[at]
   clerk = if entry.to is none { crew.scale_house } else { crew.operator }
@@ -1243,6 +1289,7 @@ fn PlainLedger.act(edit self, crew: Crew, action: Action) {
     }
     :sell(pile, amount) => @sell(crew, pile, amount, false)
     :sell_for_concrete(pile, amount) => @sell(crew, pile, amount, true)
+    :haul(pile, amount) => @haul(crew, pile, amount)
     :count(pile, kg, face) => {
       named: List<Int> = if face is some(id) { [id] } else { [] }
       is_valid = kg <= @kg_on(pile) or face is not none
@@ -1295,13 +1342,15 @@ fn PlainLedger.expect_totals(self) {
     == real.filter(entry => entry.from is none and not entry.is_count()).sum(entry => entry.kg)
   expect made.int_at("recrushed_kg")
     == real.filter(entry => entry.is_recrush()).sum(entry => entry.kg)
+  hauled = List.filled_by(made.int_at("hauled.size"), at => made.int_at("hauled.{at}.kg"))
+  expect hauled.sum() == @hauled_kg() and kg_at(pit) == @hauled_kg()
   for pile in [oversize, aggregate] {
     expect manager().get("/orders").int_at("items.{pile - 1}.sold_kg")
       == real.filter(entry => entry.is_for_concrete and entry.from == pile).sum(entry => entry.kg)
   }
 }
 
-test "any mix of runs, sales, counts and cancellations agrees with a plain ledger" (
+test "any mix of runs, sales, hauls, counts and cancellations agrees with a plain ledger" (
   actions: [Action; 40],
 ) {
   set_time_limit(5m)
@@ -1309,6 +1358,7 @@ test "any mix of runs, sales, counts and cancellations agrees with a plain ledge
     crew = open_quarry()
     _ = add_face("East", 3)
     for product in [oversize, aggregate] { _ = add_order(product, 1000, "concrete") }
+    _ = added(post_dump("Pit", 2, [oversize, aggregate], small_permit_kg))
     var plain = PlainLedger {}
     for action in actions {
       plain.act(crew, action)

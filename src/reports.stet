@@ -1,6 +1,7 @@
-// What the recorded runs add up to.
+// What the recorded runs and hauls add up to.
 import error
 import json { Json }
+import sql { Row }
 import time { Date }
 import server/db { Tx }
 import server/http { SignedIn }
@@ -9,6 +10,7 @@ import ./api { Items, ProductKg }
 import ./history
 import ./quarry/balance { Balance }
 import ./quarry/production
+import ./quarry/yard { Money }
 import ./quarry/yields { Combination, Yields }
 import ./access
 
@@ -27,6 +29,31 @@ data ShownProduction is Json {
   recrushed_kg: Int,
   products: List<ProductKg>,
   waste_kg: Int,
+  hauled: List<ProductKg>,
+  haul_cost: Money,
+}
+
+fn Period.covering<T: sql.Named>(self, take rows: sql.Rows<T>) -> sql.Rows<T> {
+  if @from is some(day) {
+    rows = rows.where("(recorded_at at time zone 'UTC')::date >= {day}")
+  }
+
+  if @to is some(day) {
+    rows = rows.where("(recorded_at at time zone 'UTC')::date <= {day}")
+  }
+
+  rows
+}
+
+data Hauled is Row { product_id: Int, kg: Int, cost: Money }
+
+fn hauled_in(edit tx: Tx, period: Period) -> List<Hauled> {
+  tx.all<Hauled>("""
+    select pile.product_id, sum(haul.kg)::bigint as kg, sum(haul.cost) as cost
+    from {period.covering(access.hauls()).where("not is_cancelled")}
+    join {access.piles()} on pile.id = haul.pile_id
+    group by 1
+    """)
 }
 
 fn show_production(_: SignedIn<Text>, edit tx: Tx, period: Period) -> ShownProduction {
@@ -34,21 +61,15 @@ fn show_production(_: SignedIn<Text>, edit tx: Tx, period: Period) -> ShownProdu
     fail error.bad_request("The period ends before it begins.")
   }
 
-  var runs = access.runs()
-  if period.from is some(day) {
-    runs = runs.where("(recorded_at at time zone 'UTC')::date >= {day}")
-  }
-
-  if period.to is some(day) {
-    runs = runs.where("(recorded_at at time zone 'UTC')::date <= {day}")
-  }
-
-  made = production.of(history.tallies(edit tx, runs))
+  made = production.of(history.tallies(edit tx, period.covering(access.runs())))
+  hauled = hauled_in(edit tx, period)
   ShownProduction {
     quarried_kg: made.quarried_kg,
     recrushed_kg: made.recrushed_kg,
     products: api.by_product(made.made_kg.map((product, kg) => (product, kg))),
     waste_kg: made.waste_kg,
+    hauled: api.by_product(hauled.map(total => (total.product_id, total.kg))),
+    haul_cost: hauled.sum(total => total.cost),
   }
 }
 
