@@ -96,7 +96,9 @@ room for.
 A **margin** costs what's left of an open order by the cheapest known way to make it from fresh
 rock, and it's `profitable` if that pays by itself. Otherwise, if some way pays with its by-products
 sold, it's `needs_byproducts`, and `making` shows the cheapest way that does. Failing that, it's
-`unprofitable`, or there's `no_known_way`.
+`unprofitable`, or there's `no_known_way`. In case nobody buys the rest, `haul_cost` sends each of
+the `byproducts` to the cheapest open dump that takes it, however full, and `margin_if_hauled` is
+`margin_alone` less that. A by-product that no open dump takes adds nothing.
 
 A sale **`is_in_doubt`** if its order names a quality, it isn't cancelled, and it may have carried
 stone from a face that isn't approved for that now. Those faces are the ones on its pile when it

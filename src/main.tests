@@ -1384,7 +1384,8 @@ test "the manager sees which open orders only pay if their dust and chips are so
     expect verdicts == ["profitable", "needs_byproducts", "unprofitable", "no_known_way"]
     expect listed.json_at("items.1.making")
       == `{"face_id":1,"setting_id":1,"recrush_setting_id":1,"quarried_kg":200000,"cost":1050.00,"margin_alone":-50.00,`
-        + `"byproducts":[{"product_id":3,"kg":50000},{"product_id":4,"kg":40000}],"byproduct_value":620.00,"margin_with_byproducts":570.00}`
+        + `"byproducts":[{"product_id":3,"kg":50000},{"product_id":4,"kg":40000}],"byproduct_value":620.00,"margin_with_byproducts":570.00,`
+        + `"haul_cost":0.00,"margin_if_hauled":-50.00}`
 
     _ = count(aggregate, 40_000, [hard])
     _ = added(crew.sell(aggregate, 40_000, 1))
@@ -1413,6 +1414,24 @@ test "an order that only pays at a dearer face needs its by-products, unless it 
       expect listed.int_at("items.0.making.face_id") == face
       expect listed.json_at("items.0.making.cost") == cost
       expect listed.json_at("items.0.making.byproduct_value") == value
+    }
+  })
+}
+
+test "a margin shows what's left if the by-products go to the cheapest open dump" {
+  with_dumps(_ => {
+    _ = add_order(aggregate, 300_000, price: 9)
+    for (closed, cost, margin) in [
+      (pit, "400.00", "-200.00"),
+      (field, "1000.00", "-800.00"),
+      (field, "0.00", "200.00"),
+    ] {
+      listed = manager().get("/margins")
+      expect listed.text_at("items.0.verdict") == "profitable"
+      expect listed.json_at("items.0.making.margin_alone") == "200.00"
+      expect listed.json_at("items.0.making.haul_cost") == cost
+      expect listed.json_at("items.0.making.margin_if_hauled") == margin
+      change_dump(closed, `{"is_open":false}`)
     }
   })
 }

@@ -11,6 +11,7 @@ import ./history
 import ./ledger
 import ./orders { StoredOrder }
 import ./plan_reply { PlanReply }
+import ./quarry/dumping { Dump }
 import ./quarry/margins { Making, Margin, Verdict }
 import ./quarry/planner
 import ./quarry/works { Order, Setting, Works }
@@ -23,6 +24,7 @@ pub fn add_routes(edit router: http.Router<Text>) {
 }
 
 data StoredSetting is Row { id: Int, setting: Setting }
+data StoredDump is Row { id: Int, dump: Dump }
 data StoredPrice is Row { id: Int, price_per_tonne: Price }
 
 fn load_works(edit tx: Tx) -> Works {
@@ -32,11 +34,13 @@ fn load_works(edit tx: Tx) -> Works {
   settings =
     tx.all<StoredSetting>("select * from {access.settings()} where is_available order by id")
   prices = tx.all<StoredPrice>("select * from {access.products()} order by id")
+  dumps = tx.all<StoredDump>("select * from {access.dumps()} order by id")
   Works {
     yard: site,
     settings: Map.of(settings, stored => (stored.id, stored.setting)),
     prices: Map.of(prices, stored => (stored.id, stored.price_per_tonne)),
     yields: known,
+    dumps: Map.of(dumps, stored => (stored.id, stored.dump)),
   }
 }
 
@@ -70,11 +74,14 @@ data ShownMaking is Json {
   byproducts: List<ProductKg>,
   byproduct_value: Money,
   margin_with_byproducts: Money,
+  haul_cost: Money,
+  margin_if_hauled: Money,
 }
 
 data ShownMargin is Json { order_id: Int, verdict: Verdict, revenue: Money, making: ShownMaking? }
 
-fn show_making(making: Making, revenue: Money) -> ShownMaking {
+fn show_making(making: Making, revenue: Money, dumps: Map<Int, Dump>) -> ShownMaking {
+  haul_cost = dumping.cost_of_all(dumps, making.byproducts)
   ShownMaking {
     face_id: making.method.face,
     setting_id: making.method.setting,
@@ -85,10 +92,12 @@ fn show_making(making: Making, revenue: Money) -> ShownMaking {
     byproducts: api.by_product(making.byproducts),
     byproduct_value: making.byproduct_value,
     margin_with_byproducts: revenue - making.cost + making.byproduct_value,
+    haul_cost,
+    margin_if_hauled: revenue - making.cost - haul_cost,
   }
 }
 
-fn show_margin(margin: Margin) -> ShownMargin {
+fn show_margin(margin: Margin, dumps: Map<Int, Dump>) -> ShownMargin {
   claim result.order_id == margin.order and result.verdict == margin.verdict
   claim result.revenue == margin.revenue and result.making?.cost == margin.making?.cost
   claim result.making?.byproduct_value == margin.making?.byproduct_value
@@ -97,14 +106,14 @@ fn show_margin(margin: Margin) -> ShownMargin {
     order_id: margin.order,
     verdict: margin.verdict,
     revenue: margin.revenue,
-    making: margin.making.map(making => show_making(making, margin.revenue)),
+    making: margin.making.map(making => show_making(making, margin.revenue, dumps)),
   }
 }
 
 fn list_margins(_: Manager, request: http.Request) -> Items<ShownMargin> {
   (known, open) = db.snapshot(tx => (load_works(edit tx), open_orders(edit tx)))
   found = request.compute(() => margins.of(known, open.map(order => left_of(order))))
-  Items { items: found.map(margin => show_margin(margin)) }
+  Items { items: found.map(margin => show_margin(margin, known.dumps)) }
 }
 
 // ## The plan

@@ -40,3 +40,36 @@ pub fn Dump.cost_of(self, kg: Size) -> Money {
 
   Money.units((@cost_per_tonne.units * kg).ceil_div(kg_per_tonne))
 }
+
+pub fn Dump.takes(self, product: Int) -> Bool { @is_open and @product_ids.has(product) }
+
+// The price at the cheapest open dump that takes the product, however full it is.
+fn lowest_price(dumps: Map<Int, Dump>, product: Int) -> Price? {
+  claim every _, dump in dumps {
+    if dump.is_open and dump.product_ids.has(product) {
+      result is some(price) and price <= dump.cost_per_tonne
+    }
+  }
+
+  claim if result is some(price) {
+    any _, dump in dumps {
+      dump.is_open and dump.product_ids.has(product) and dump.cost_per_tonne == price
+    }
+  }
+
+  var lowest: Price? = none
+  for _, dump in dumps {
+    if dump.takes(product) {
+      lowest = min(lowest else dump.cost_per_tonne, dump.cost_per_tonne)
+    }
+  }
+
+  lowest
+}
+
+// What it would cost to be rid of these kilograms of each product, rounded up to a cent. One that
+// no open dump takes adds nothing.
+pub fn cost_of_all(dumps: Map<Int, Dump>, weights: [(Int, Int)]) -> Money {
+  exact = weights.sum(((product, kg)) => i128(lowest_price(dumps, product)?.units else 0) * kg)
+  Money.units(Int((exact + kg_per_tonne - 1) / kg_per_tonne))
+}

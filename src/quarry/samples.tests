@@ -1,5 +1,6 @@
 // A small quarry that several tests share.
 import ./balance { Balance, Tally }
+import ./dumping { Dump }
 import ./works { Order, Setting, Works }
 import ./yard { Face, Pile, Price, Stock, Stone, Yard, oversize }
 import ./yields
@@ -71,4 +72,8 @@ pub fn sample_works() -> Works {
 
 pub fn order_for(id: Int, product: Int, kg: Size, quality: Text? = none) -> Order {
   Order { id, stone: Stone { product, quality }, kg, price_per_tonne: 15 }
+}
+
+pub fn dump_for(products: [Int], cost_per_tonne: Price, permit_kg: Size = 1_000_000_000) -> Dump {
+  Dump { cost_per_tonne, product_ids: Set.of(products), permit_kg, is_open: true }
 }

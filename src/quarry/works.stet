@@ -1,5 +1,6 @@
 // All that's known when runs are planned or orders are costed.
 import sql { Row }
+import ./dumping { Dump }
 import ./yard { Money, Price, Source, Stone, TonnesPerHour, Yard }
 import ./yields { Yields }
 
@@ -9,7 +10,13 @@ pub data Setting is Row { tonnes_per_hour: TonnesPerHour, cost_per_tonne: Price 
 pub data Order { id: Int, stone: Stone, kg: Size, price_per_tonne: Price }
 
 // `settings` has only those that are available. `prices` is by product.
-pub data Works { yard: Yard, settings: Map<Int, Setting>, prices: Map<Int, Price>, yields: Yields }
+pub data Works {
+  yard: Yard,
+  settings: Map<Int, Setting>,
+  prices: Map<Int, Price>,
+  yields: Yields,
+  dumps: Map<Int, Dump> = Map(),
+}
 
 // Oversize has already been dug, so sending it through again only costs the crushing.
 pub fn Works.cost_per_tonne(self, source: Source, setting: Int) -> Money {
