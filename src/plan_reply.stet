@@ -4,11 +4,11 @@ import time { Date }
 import ./api { PileKg }
 import ./quarry/balance { kg_per_tonne }
 import ./quarry/planner { Plan }
-import ./quarry/schedule { Run, Step }
+import ./quarry/schedule { Haul, Run, Step }
 import ./quarry/works { Order }
 import ./quarry/yard { Money, Source }
 
-// A run and a load have the fields that recording them takes.
+// A run, a load and a haul have the fields that recording them takes.
 data ShownRun {
   setting_id: Int,
   face_id: Int?,
@@ -19,7 +19,8 @@ data ShownRun {
 }
 
 data ShownLoad { order_id: Int, pile_id: Int, kg: Int }
-type ShownStep = run(ShownRun) | load(ShownLoad)
+data ShownHaul { pile_id: Int, dump_id: Int, kg: Int }
+type ShownStep = run(ShownRun) | load(ShownLoad) | haul(ShownHaul)
 ShownStep is Json { tag = :member("do") }
 
 data ShownOrder { order_id: Int, planned_kg: Int, short_kg: Int }
@@ -27,13 +28,16 @@ data ShownOrder { order_id: Int, planned_kg: Int, short_kg: Int }
 // `most_kg` includes the room that's set aside. A pile `is_full` if that leaves less than a tonne.
 data ShownPile { pile_id: Int, start_kg: Int, end_kg: Int, most_kg: Int, is_full: Bool }
 
-// `runs` has the week's total for each source and setting, and `steps` has the order of work.
+// `runs` has the week's total for each source and setting, and `hauls` for each pile and dump.
+// `steps` has the order of work, and `cost` includes `haul_cost`.
 pub data PlanReply is Json {
   week: Date,
   cost: Money,
+  haul_cost: Money,
   spare_minutes: Int,
   is_cut_short: Bool,
   runs: List<ShownRun>,
+  hauls: List<ShownHaul>,
   orders: List<ShownOrder>,
   piles: List<ShownPile>,
   steps: List<ShownStep>,
@@ -57,10 +61,12 @@ pub fn of(plan: Plan, week: Date, orders: [Order]) -> PlanReply {
   short_kg = Map.of(plan.draft.orders, order => (order.id, order.kg))
   PlanReply {
     week,
-    cost: plan.draft.cost,
+    cost: plan.draft.cost(),
+    haul_cost: planned.haul_cost(),
     spare_minutes: plan.draft.time_left.seconds() / 60,
     is_cut_short: plan.is_cut_short,
     runs: totals(planned.steps).map(run => show_run(run)),
+    hauls: haul_totals(planned.hauls()),
     orders: orders.map(order => ShownOrder {
       order_id: order.id,
       planned_kg: order.kg - short_kg[order.id],
@@ -92,6 +98,12 @@ fn totals(steps: [Step]) -> List<Run> {
   runs.values()
 }
 
+fn haul_totals(hauls: [Haul]) -> List<ShownHaul> {
+  var totals = Map<(Int, Int), Int>()
+  for haul in hauls { totals.get_or_insert((haul.pile, haul.dump), 0) += haul.kg }
+  totals.keys().sorted().map(key => ShownHaul { pile_id: key.0, dump_id: key.1, kg: totals[key] })
+}
+
 spec fn ShownRun.says(self, run: Run) -> Bool {
   @setting_id == run.setting
     and @fed_kg == run.weights.fed_kg
@@ -114,6 +126,10 @@ spec fn ShownStep.says(self, step: Step) -> Bool {
       and shown.order_id == load.order
       and shown.pile_id == load.pile
       and shown.kg == load.kg
+    :haul(haul) => self is :haul(shown)
+      and shown.pile_id == haul.pile
+      and shown.dump_id == haul.dump
+      and shown.kg == haul.kg
   }
 }
 
@@ -136,5 +152,6 @@ fn show_step(step: Step) -> ShownStep {
   match step {
     :run(run) => :run(show_run(run))
     :load(load) => :load(ShownLoad { order_id: load.order, pile_id: load.pile, kg: load.kg })
+    :haul(haul) => :haul(ShownHaul { pile_id: haul.pile, dump_id: haul.dump, kg: haul.kg })
   }
 }

@@ -19,11 +19,13 @@ pub data Draft {
   orders: List<Order>,
   time_left: Duration,
   mixes: Mixes,
-  cost: Money = 0,
+  run_cost: Money = 0,
   blends: Map<Int, Blend> = Map(),
 }
 
 pub fn Draft.short_kg(self) -> Int { @orders.sum(order => order.kg) }
+
+pub fn Draft.cost(self) -> Money { @run_cost + @schedule.haul_cost() }
 
 pub fn Draft.is_too_long(self) -> Bool { @schedule.steps.size >= max_steps }
 
@@ -90,7 +92,7 @@ fn Draft.run_toward(
   if choice.source is :face(face) { @blend_in(works, face, weights) }
   @add(:run(Run { source: choice.source, setting: choice.setting, weights, set_aside_kg }))
   @time_left -= 1us * (tonnes * 1h.micros()).ceil_div(rate)
-  @cost += choice.cost_per_tonne * tonnes
+  @run_cost += choice.cost_per_tonne * tonnes
   target.tonnes -= tonnes
 }
 

@@ -14,6 +14,11 @@ pub data Dump is Row {
 
 pub type Refusal = no_such_dump | dump_closed | wrong_product | over_permit
 
+// Whether it's the other dump with this much more in it.
+pub spec fn Dump.is_filled_from(self, other: Dump, kg: Int) -> Bool {
+  @kg == other.kg + kg and identical(self, Dump { ..other, kg: @kg })
+}
+
 pub fn Dump.accept(edit self, product: Int, kg: Size) {
   claim if not (old @is_open) {
     fails Refusal.dump_closed
@@ -25,7 +30,7 @@ pub fn Dump.accept(edit self, product: Int, kg: Size) {
     succeeds
   }
 
-  claim identical(self, Dump { ..old self, kg: (old @kg) + if succeeds { kg } else { 0 } })
+  claim @is_filled_from(old self, if succeeds { kg } else { 0 })
   claim if succeeds { @kg <= @permit_kg }
 
   if not @is_open { fail Refusal.dump_closed }

@@ -26,7 +26,7 @@ pub fn propose(works: Works, orders: [Order], time: Duration) -> Plan {
   claim result.draft.schedule.orders == orders
 
   blank = Draft {
-    schedule: Schedule(works.yard, orders),
+    schedule: Schedule(works.yard, orders, works.dumps),
     orders,
     time_left: time,
     mixes: Mixes.of(works),
@@ -42,7 +42,7 @@ pub fn propose(works: Works, orders: [Order], time: Duration) -> Plan {
 
       // A pass may have kept stock back for a run that didn't fit, or have had no effort left.
       attempt.follow(works, targets.from_stock(attempt.schedule.yard, attempt.orders))
-      if (attempt.short_kg(), attempt.cost) < (best.short_kg(), best.cost) { best = attempt }
+      if (attempt.short_kg(), attempt.cost()) < (best.short_kg(), best.cost()) { best = attempt }
     }
 
     // Otherwise try fresh rock alone, since oversize may give less than its average promised.

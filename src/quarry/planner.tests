@@ -23,13 +23,13 @@ test "with no orders, or enough in stock, nothing is crushed" {
   site.yard.piles[chips].stock = stock(5000, [soft])
   expect propose(site, [], 40h).draft.schedule.steps.is_empty()
   plan = propose(site, [order_for(1, chips, 5000)], 0h)
-  expect plan.shortfalls() == [0] and plan.draft.cost == 0
+  expect plan.shortfalls() == [0] and plan.draft.cost() == 0
 }
 
 test "each order gets the setting that makes it cheapest" {
   plan = propose(sample_works(), [order_for(1, chips, 60_000)], 40h)
   expect plan.draft.schedule.steps[0] is :run(run) and run.setting == 2
-  expect plan.shortfalls() == [0] and plan.draft.cost == 600 and plan.draft.time_left == 38h
+  expect plan.shortfalls() == [0] and plan.draft.cost() == 600 and plan.draft.time_left == 38h
 }
 
 test "whole tonnes never leave an order a little short, or make much too much" {
@@ -354,6 +354,7 @@ fn expect_true_weights(site: Works, plan: Plan) {
     Map.of_pairs(piles.map((id, pile) => (id, rocks_from(site, pile.stock.faces, held[id]))))
   for step in plan.draft.schedule.steps {
     if step is :load(load) { held[load.pile] -= load.kg }
+    if step is :haul(haul) { held[haul.pile] -= haul.kg }
     :run(run) = step else continue
     fed = match run.source {
       :face(id) => rocks_from(site, Set.of([id]), run.weights.fed_kg)
@@ -427,12 +428,14 @@ fn expect_workable(site: Works, orders: [Order], time: Duration, plan: Plan) {
   var held = Map.of_pairs(piles.map((id, pile) => (id, Int(pile.stock.kg))))
   var origins = Map.of_pairs(piles.map((id, pile) => (id, pile.stock.faces.keys())))
   var set_aside = Map.of(piles.keys(), id => (id, 0))
+  var dumped = Map.of_pairs(site.dumps.map((id, dump) => (id, Int(dump.kg))))
   var owed = orders.map(order => Int(order.kg)), hours = 0.0, cents = 0
   for step in plan.draft.schedule.steps {
     before = Map.of_pairs(held.map((id, kg) => (id, kg + set_aside[id])))
     (source_pile, taken_kg) = match step {
       :run(run) => (if run.source is :pile(id) { some(id) } else { none }, run.weights.fed_kg)
       :load(load) => (some(load.pile), load.kg)
+      :haul(haul) => (some(haul.pile), haul.kg)
     }
 
     var moved = List<Int>()
@@ -452,6 +455,13 @@ fn expect_workable(site: Works, orders: [Order], time: Duration, plan: Plan) {
         }
 
         owed[load.order] -= load.kg
+      }
+      :haul(haul) => {
+        dump = site.dumps[haul.dump]
+        dumped[haul.dump] += haul.kg
+        expect dump.is_open and dump.product_ids.has(piles[haul.pile].product)
+        expect dumped[haul.dump] <= dump.permit_kg
+        cents += (dump.cost_per_tonne.units * haul.kg + 999) / 1000
       }
       :run(run) => {
         if run.source is :face(id) {
@@ -478,7 +488,7 @@ fn expect_workable(site: Works, orders: [Order], time: Duration, plan: Plan) {
   }
 
   expect owed == plan.shortfalls() and owed.all(kg => kg >= 0)
-  expect hours <= time.float_seconds() / 3600.0 + 1.0e-9 and cents == plan.draft.cost.units
+  expect hours <= time.float_seconds() / 3600.0 + 1.0e-9 and cents == plan.draft.cost().units
   expect_true_weights(site, plan)
   expect_room_for_the_worst(site, plan)
 
@@ -692,6 +702,11 @@ fn expect_safe_in_truth(site: Works, orders: [Order], plan: Plan, main_face: Int
       :load(load) => {
         kg = min(load.kg, real.piles[load.pile].stock.kg)
         real.load(load.pile, kg, orders[load.order].stone)
+      }
+      :haul(haul) => {
+        pile = before.piles[haul.pile]
+        stone = yard.Stone { product: pile.product, quality: none }
+        real.load(haul.pile, min(haul.kg, pile.stock.kg), stone)
       }
       :run(run) => {
         var weights = copy run.weights

@@ -1,8 +1,9 @@
 // A week's work, in order. A step can only be added if it's safe after those before it, so the
 // planner may choose steps in any way that it likes.
 import ./balance { Balance }
+import ./dumping { Dump }
 import ./works { Order }
-import ./yard { Source, Yard, fed_from }
+import ./yard { Money, Source, Stone, Yard, fed_from }
 
 // `weights` is by pile, and so is `set_aside_kg`, which is room for what the run may give beyond
 // them. That room is never given back.
@@ -14,18 +15,22 @@ pub data Run {
 }
 
 pub data Load { order: Int, pile: Int, kg: Size }
-pub type Step = run(Run) | load(Load)
+pub data Haul { pile: Int, dump: Int, kg: Size }
+pub type Step = run(Run) | load(Load) | haul(Haul)
 
 pub data Overfilled {}
 pub data Spoiled {}
 pub data NoSuchOrder {}
 
-// `orders` are those that may be loaded, and `yard` is what `start` becomes after all the steps.
+// `orders` are those that may be loaded. `yard` and `dumps` are what `start` and `start_dumps`
+// become after all the steps.
 pub type Schedule {
   pub readonly start: Yard,
+  pub readonly start_dumps: Map<Int, Dump>,
   pub readonly orders: List<Order>,
   pub readonly steps: List<Step>,
   pub readonly yard: Yard,
+  pub readonly dumps: Map<Int, Dump>,
 }
   // At no point is a pile over its capacity, or fuller than it began if it was over already, even
   // if all the room that's set aside is used. Nor is stone ever taken that may not be there.
@@ -37,6 +42,18 @@ pub type Schedule {
 
   // No run brings unapproved stone to a pile that's kept for a quality.
   claim every at, step in @steps { is_fit_to_tip(@start, @steps[..at], step) }
+
+  // Each haul goes to an open dump that takes its pile's product, and none takes a dump past its
+  // permit.
+  claim every step in @steps { is_fit_to_haul(@start, @start_dumps, step) }
+  claim every id, dump in @start_dumps { hauled_to(id, @steps) <= max(dump.permit_kg - dump.kg, 0) }
+
+  claim every id: Int {
+    match @start_dumps.get(id) {
+      some(dump) => @dumps.get(id) is some(now) and now.is_filled_from(dump, hauled_to(id, @steps))
+      none => not @dumps.has(id)
+    }
+  }
 
   claim @yard.is_laid_out_as(@start)
   claim every pile: Int { @yard.kg_on(pile) == kg_after(@start, @steps, pile) }
@@ -51,6 +68,7 @@ spec fn taken_from(pile: Int, step: Step) -> Int {
   match step {
     :run(run) => fed_from(pile, run.source, run.weights)
     :load(load) => if load.pile == pile { load.kg } else { 0 }
+    :haul(haul) => if haul.pile == pile { haul.kg } else { 0 }
   }
 }
 
@@ -130,6 +148,19 @@ spec fn is_fit_to_tip(start: Yard, earlier: [Step], step: Step) -> Bool {
   }
 }
 
+spec fn hauled_to(dump: Int, steps: [Step]) -> Int {
+  steps.sum(step => if step is :haul(haul) and haul.dump == dump { haul.kg } else { 0 })
+}
+
+spec fn is_fit_to_haul(start: Yard, dumps: Map<Int, Dump>, step: Step) -> Bool {
+  if step is :haul(haul) {
+    start.piles.get(haul.pile) is some(pile)
+      and dumps.get(haul.dump) is some(dump)
+      and dump.is_open
+      and dump.product_ids.has(pile.product)
+  }
+}
+
 // Whether the step can be done next, and would leave no pile both fuller and over its capacity.
 spec fn Schedule.allows(self, step: Step) -> Bool {
   match step {
@@ -142,13 +173,27 @@ spec fn Schedule.allows(self, step: Step) -> Bool {
       }
     :load(load) =>
       load.kg <= @yard.kg_on(load.pile) and is_fit_to_load(@start, @orders, @steps, step)
+    :haul(haul) => haul.kg <= @yard.kg_on(haul.pile)
+      and is_fit_to_haul(@start, @start_dumps, step)
+      and @start_dumps.get(haul.dump) is some(dump)
+      and dump.kg + hauled_to(haul.dump, @steps) + haul.kg <= dump.permit_kg
   }
 }
 
-pub fn Schedule.new(start: Yard, orders: [Order]) -> Schedule {
+pub fn Schedule.new(start: Yard, orders: [Order], dumps: Map<Int, Dump>) -> Schedule {
+  claim identical(result.start_dumps, dumps)
   claim identical(result.start, start) and result.orders == orders and result.steps.is_empty()
 
-  Schedule { start, orders, steps: [], yard: start }
+  Schedule { start, start_dumps: dumps, orders, steps: [], yard: start, dumps }
+}
+
+pub fn Schedule.hauls(self) -> List<Haul> {
+  @steps.filter_map(step => if step is :haul(haul) { haul } else { none })
+}
+
+// Each haul is costed as it would be recorded.
+pub fn Schedule.haul_cost(self) -> Money {
+  @hauls().sum(haul => @dumps[haul.dump].cost_of(haul.kg))
 }
 
 fn Run.most_kg(self, pile: Int) -> Int { @weights.kg_of(pile) + (@set_aside_kg.get(pile) else 0) }
@@ -181,6 +226,7 @@ fn Schedule.is_unspoiled_by(self, run: Run) -> Bool {
 
 pub fn Schedule.add(edit self, take step: Step) {
   claim identical(@start, old @start) and @orders == old @orders
+  claim identical(@start_dumps, old @start_dumps)
   claim succeeds == (old self).allows(old step)
   claim if fails { identical(self, old self) }
   claim if succeeds { identical(@steps, old @steps + [old step]) }
@@ -197,6 +243,13 @@ pub fn Schedule.add(edit self, take step: Step) {
     :load(load) => {
       order = @orders.first_where(order => order.id == load.order) else fail NoSuchOrder {}
       @yard.load(load.pile, load.kg, order.stone)
+    }
+    :haul(haul) => {
+      product = @yard.piles.get(haul.pile)?.product else fail yard.Refusal.no_such_pile
+      var dump = copy @dumps.get(haul.dump) else fail dumping.Refusal.no_such_dump
+      dump.accept(product, haul.kg)
+      @yard.load(haul.pile, haul.kg, Stone { product, quality: none })
+      @dumps[haul.dump] = dump
     }
   }
 

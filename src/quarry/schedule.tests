@@ -1,4 +1,4 @@
-import ./samples { aggregate, dust, empty_yard, hard, order_for, soft, stock, weighed }
+import ./samples { aggregate, dump_for, dust, empty_yard, hard, order_for, soft, stock, weighed }
 import ./yard { oversize }
 
 fn run_of(source: Source, out: List<(Int, Size)>, set_aside: List<(Int, Size)> = []) -> Step {
@@ -8,11 +8,18 @@ fn run_of(source: Source, out: List<(Int, Size)>, set_aside: List<(Int, Size)> =
 const for_dust = 1
 const for_concrete = 2
 
+const pit = 1
+const field = 2
+const closed = 3
+
 fn week_at(site: Yard) -> Schedule {
-  Schedule(site, [
-    order_for(for_dust, dust, 100),
-    order_for(for_concrete, aggregate, 100, "concrete"),
+  orders = [order_for(for_dust, dust, 100), order_for(for_concrete, aggregate, 100, "concrete")]
+  dumps = Map.of_pairs([
+    (pit, Dump { ..dump_for([dust], 2, 30), kg: 10 }),
+    (field, dump_for([dust, aggregate], 5)),
+    (closed, Dump { ..dump_for([dust], 1), is_open: false }),
   ])
+  Schedule(site, orders, dumps)
 }
 
 fn load_of(pile: Int, kg: Size, order: Int) -> Step { :load(Load { order, pile, kg }) }
@@ -90,4 +97,33 @@ test "no room is set aside for unapproved stone on a pile that's kept for a qual
   site.piles[aggregate].kept_for.add("concrete")
   var week = week_at(site)
   expect week.add(run_of(:face(soft), [(dust, 1)], [(aggregate, 1)])) fails Spoiled {}
+}
+
+fn haul_of(pile: Int, kg: Size, dump: Int) -> Step { :haul(Haul { pile, dump, kg }) }
+
+test "a haul makes room, and only goes where the scale house could send it" {
+  var week = week_at(empty_yard())
+  week.add(run_of(:face(hard), [(dust, 1_000_000), (aggregate, 5)]))
+  expect week.add(haul_of(dust, 1, 9)) fails dumping.Refusal.no_such_dump
+  expect week.add(haul_of(dust, 1, closed)) fails dumping.Refusal.dump_closed
+  expect week.add(haul_of(aggregate, 1, pit)) fails dumping.Refusal.wrong_product
+  for _ in 0..2 { week.add(haul_of(dust, 10, pit)) }
+  expect week.add(haul_of(dust, 1, pit)) fails dumping.Refusal.over_permit
+  week.add(run_of(:face(hard), [(dust, 20)]))
+
+  week.add(haul_of(aggregate, 1, field))
+  expect week.haul_cost() == 0.05
+}
+
+test "a haul cleans a pile only by emptying it, and takes nothing from room that's set aside" {
+  var week = week_at(empty_yard())
+  week.add(run_of(:face(soft), [(aggregate, 10), (dust, 10)], [(dust, 5)]))
+  expect week.add(haul_of(dust, 11, field)) fails yard.Refusal.not_enough_stone
+  expect week.dumps[field].kg == 0
+
+  kg = each(9, 10)
+  week.add(haul_of(aggregate, kg, field))
+  week.add(run_of(:face(hard), [(aggregate, 10)]))
+  if kg == 10 { return week.add(load_of(aggregate, 10, for_concrete)) }
+  expect week.add(load_of(aggregate, 10, for_concrete)) fails yard.Refusal.not_approved
 }
