@@ -1,10 +1,12 @@
 // Puts a week's targets in order. Loads leave as early as they can, and each run goes on until a
 // pile is full or its feed is gone, so a pile can pass on more in a week than it holds.
+// Stone is only hauled when no run can go on without that.
 import ./balance { Balance, kg_per_tonne }
 import ./blend { Blend }
 import ./choices { Choice, Outlet }
+import ./hauling
 import ./mixes { Mixes }
-import ./schedule { Load, Run, Schedule, Step }
+import ./schedule { Haul, Load, Run, Schedule, Step }
 import ./targets { LoadTarget, RunTarget, Shares, Targets }
 import ./works { Order, Works }
 import ./yard { Money, Yard, oversize }
@@ -13,7 +15,7 @@ import ./yard { Money, Yard, oversize }
 const max_steps = 5000
 
 // `orders` has what the schedule leaves unfilled, and `blends` has each pile of oversize that it
-// tips fresh rock on.
+// tips fresh rock on. It `is_out_of_steps` once there were too few left for a run and its hauls.
 pub data Draft {
   schedule: Schedule,
   orders: List<Order>,
@@ -21,24 +23,76 @@ pub data Draft {
   mixes: Mixes,
   run_cost: Money = 0,
   blends: Map<Int, Blend> = Map(),
+  is_out_of_steps: Bool = false,
 }
 
 pub fn Draft.short_kg(self) -> Int { @orders.sum(order => order.kg) }
 
 pub fn Draft.cost(self) -> Money { @run_cost + @schedule.haul_cost() }
 
-pub fn Draft.is_too_long(self) -> Bool { @schedule.steps.size >= max_steps }
+pub fn Draft.is_too_long(self) -> Bool { @is_out_of_steps or @schedule.steps.size >= max_steps }
 
-// Does as much of the targets as fits.
-pub fn Draft.follow(edit self, works: Works, take targets: Targets) {
-  claim identical(@schedule.start, old @schedule.start)
-  claim @schedule.orders == old @schedule.orders
+pub spec fn Draft.is_same_week(self, other: Draft) -> Bool {
+  identical(@schedule.start, other.schedule.start)
+    and identical(@schedule.start_dumps, other.schedule.start_dumps)
+    and @schedule.orders == other.schedule.orders
+}
+
+// Does as much of the targets as fits, but hauls for no run that comes after the last load.
+pub fn Draft.after(self, works: Works, targets: Targets) -> Draft {
+  claim result.is_same_week(self)
+
+  var all = copy self
+  all.follow(works, targets, max_steps)
+  added = all.schedule.steps[@schedule.steps.size..]
+  useful = (added.find_last_where(step => step is :load(_)) else -1) + 1
+  if not added[useful..].any(step => step is :haul(_)) { return all }
+
+  var fewer = copy self
+  fewer.follow(works, targets, @schedule.steps.size + useful)
+  fewer.is_out_of_steps = all.is_too_long()
+  fewer
+}
+
+// It hauls no more once the schedule has `hauls_until` steps.
+fn Draft.follow(edit self, works: Works, take targets: Targets, hauls_until: Size) {
+  claim @is_same_week(old self)
 
   loop {
     step_count = @schedule.steps.size
     for edit load in targets.loads { @load_toward(edit load) }
-    for edit run in targets.runs { @run_toward(works, edit run, edit targets.shares) }
+    for edit run in targets.runs { _ = @run_toward(works, edit run, edit targets.shares, []) }
+    if @schedule.steps.size == step_count < hauls_until { @make_room(works, edit targets) }
     if @schedule.steps.size == step_count { return }
+  }
+}
+
+// Gets one run going again, if hauling can.
+fn Draft.make_room(edit self, works: Works, edit targets: Targets) {
+  claim @is_same_week(old self)
+
+  if @schedule.dumps.is_empty() { return }
+  step_count = @schedule.steps.size
+  offered = hauling.possible(@schedule, targets.hauls)
+  for pile, _ in hauling.kg_by_pile(offered) { @load_from(pile) }
+
+  // Runs from a pile come last in the targets. They go first here, since they make room themselves.
+  for at in reverse 0..targets.runs.size {
+    if @schedule.steps.size > step_count { return }
+    for made in @run_toward(works, edit targets.runs[at], edit targets.shares, offered) {
+      for edit haul in targets.hauls {
+        if haul.pile == made.pile and haul.dump == made.dump { haul.kg -= made.kg }
+      }
+    }
+  }
+
+  // The targets' hauls don't allow for rounding a run up to a whole tonne.
+  for at in reverse 0..targets.runs.size {
+    if @schedule.steps.size > step_count or targets.runs[at].tonnes != 1 { continue }
+    extra = hauling.for_a_tonne(@schedule, @as_fed(works, targets.runs[at].choice) else continue)
+    for pile, _ in hauling.kg_by_pile(extra) { @load_from(pile) }
+    if @schedule.steps.size > step_count { return }
+    _ = @run_toward(works, edit targets.runs[at], edit targets.shares, extra)
   }
 }
 
@@ -64,36 +118,61 @@ fn Draft.load_toward(edit self, edit target: LoadTarget) {
   }
 }
 
+// Gives any order what it can have from a pile, so that none of that is hauled.
+fn Draft.load_from(edit self, pile: Int) {
+  product = @schedule.yard.piles[pile].product
+  open = @orders.filter(order => order.kg > 0 and order.stone.product == product)
+  var loads = targets.from_stock(@schedule.yard, open).loads
+  for edit load in loads {
+    if load.pile == pile { @load_toward(edit load) }
+  }
+}
+
+// Returns the hauls that made room for the run, which are among those `offered`.
 fn Draft.run_toward(
   edit self,
   works: Works,
   edit target: RunTarget,
   edit shares: Map<Outlet, Shares>,
-) {
-  if target.tonnes == 0 { return }
-  choice = @as_fed(works, target.choice) else return
+  offered: [Haul],
+) -> List<Haul> {
+  if target.tonnes == 0 { return [] }
+  choice = @as_fed(works, target.choice) else return []
   rate = works.settings[choice.setting].tonnes_per_hour
   time_allows = @time_left.micros() * rate / 1h.micros()
-  tonnes = min(min(target.tonnes, time_allows), tonnes_that_fit(@schedule.yard, choice, shares))
-  if tonnes == 0 or @is_too_long() { return }
+  freed_kg = hauling.kg_by_pile(offered)
+  room_allows = tonnes_that_fit(@schedule.yard, freed_kg, choice, shares)
+  tonnes = min(min(target.tonnes, time_allows), room_allows)
+  if tonnes == 0 or @is_too_long() { return [] }
 
   var out_kg = Map<Int, Size>()
   if choice.source is :pile(id) and choice.returned_kg > 0 {
     out_kg[id] = choice.returned_kg * tonnes
   }
 
+  // The room that's there already is used first.
   for (outlet, kg) in choice.outputs {
-    spread(@schedule.yard, kg * tonnes, edit shares[outlet], edit out_kg)
+    fitting_kg = min(kg * tonnes, room_kg(@schedule.yard, Map(), shares[outlet]))
+    spread(@schedule.yard, Map(), fitting_kg, edit shares[outlet], edit out_kg)
+    spread(@schedule.yard, freed_kg, kg * tonnes - fitting_kg, edit shares[outlet], edit out_kg)
   }
 
   weights = Balance.of(tonnes * kg_per_tonne, out_kg, choice.waste_kg * tonnes)
     else panic("there was room for all of it")
+  hauls = hauling.needed(@schedule.yard, choice, tonnes, weights, offered)
+  if @schedule.steps.size + hauls.size >= max_steps {
+    @is_out_of_steps = true
+    return []
+  }
+
+  for haul in hauls { @add(:haul(haul)) }
   set_aside_kg = set_aside(@schedule.yard, choice, tonnes, weights)
   if choice.source is :face(face) { @blend_in(works, face, weights) }
   @add(:run(Run { source: choice.source, setting: choice.setting, weights, set_aside_kg }))
   @time_left -= 1us * (tonnes * 1h.micros()).ceil_div(rate)
   @run_cost += choice.cost_per_tonne * tonnes
   target.tonnes -= tonnes
+  hauls
 }
 
 // A choice's yield is a guess from all the faces that could reach its pile. The piles are only safe
@@ -122,14 +201,19 @@ fn Draft.blend_in(edit self, works: Works, face: Int, weights: Balance) {
   }
 }
 
-fn tonnes_that_fit(site: Yard, choice: Choice, shares: Map<Outlet, Shares>) -> Int {
+// `freed_kg` has how much may be hauled from each pile.
+fn room_on(site: Yard, freed_kg: Map<Int, Size>, pile: Int) -> Size {
+  site.piles[pile].room_kg() + (freed_kg.get(pile) else 0)
+}
+
+fn tonnes_that_fit(site: Yard, freed_kg: Map<Int, Size>, choice: Choice, shares: Map<Outlet, Shares>) -> Int {
   var tonnes = Int.max_value()
   if choice.source is :pile(id) { tonnes = site.piles[id].stock.kg / kg_per_tonne }
-  for (outlet, kg) in choice.outputs { tonnes = min(tonnes, room_kg(site, shares[outlet]) / kg) }
+  for (outlet, kg) in choice.outputs { tonnes = min(tonnes, room_kg(site, freed_kg, shares[outlet]) / kg) }
   for (outlet, kg) in choice.set_aside {
     // The feed leaves room for all the oversize that could go back.
     if outlet.product == oversize { continue }
-    room = outlet.piles.sum(id => site.piles[id].room_kg())
+    room = outlet.piles.sum(id => room_on(site, freed_kg, id))
     tonnes = min(tonnes, room / (choice.kg_of(outlet.product) + kg))
   }
 
@@ -155,11 +239,11 @@ fn set_aside(site: Yard, choice: Choice, tonnes: Size, weights: Balance) -> Map<
 }
 
 // How much can be tipped now, without giving a pile more than its share.
-fn room_kg(site: Yard, shares: Shares) -> Int {
+fn room_kg(site: Yard, freed_kg: Map<Int, Size>, shares: Shares) -> Int {
   var room = 0, room_in_shares = 0
   for pile, share_kg in shares.kg_by_pile {
-    room += site.piles[pile].room_kg()
-    room_in_shares += min(site.piles[pile].room_kg(), share_kg)
+    room += room_on(site, freed_kg, pile)
+    room_in_shares += min(room_on(site, freed_kg, pile), share_kg)
   }
 
   min(room, room_in_shares + shares.spare_kg)
@@ -167,12 +251,12 @@ fn room_kg(site: Yard, shares: Shares) -> Int {
 
 // Tips on each pile up to its share, and puts the rest wherever there's room. There has to be
 // `room_kg` for it.
-fn spread(site: Yard, kg: Size, edit shares: Shares, edit out_kg: Map<Int, Size>) {
+fn spread(site: Yard, freed_kg: Map<Int, Size>, kg: Size, edit shares: Shares, edit out_kg: Map<Int, Size>) {
   var left_kg = kg
   for is_spare in [false, true] {
     for pile in shares.kg_by_pile.keys() {
       edit allowed_kg = if is_spare { shares.spare_kg } else { shares.kg_by_pile[pile] }
-      room = site.piles[pile].room_kg() - (out_kg.get(pile) else 0)
+      room = room_on(site, freed_kg, pile) - (out_kg.get(pile) else 0)
       tipped_kg = min(min(left_kg, room), allowed_kg)
       if tipped_kg == 0 { continue }
       out_kg.get_or_insert(pile, 0) += tipped_kg

@@ -46,6 +46,8 @@ pub fn Dump.cost_of(self, kg: Size) -> Money {
   Money.units((@cost_per_tonne.units * kg).ceil_div(kg_per_tonne))
 }
 
+pub fn Dump.room_kg(self) -> Size { @permit_kg - @kg }
+
 pub fn Dump.takes(self, product: Int) -> Bool { @is_open and @product_ids.has(product) }
 
 // The price at the cheapest open dump that takes the product, however full it is.

@@ -3,6 +3,7 @@
 import ./balance { kg_per_tonne }
 import ./choices { Policy }
 import ./draft { Draft }
+import ./dumping { Dump }
 import ./mixes { Mixes }
 import ./schedule { Schedule }
 import ./simplex { Effort }
@@ -25,23 +26,40 @@ pub fn propose(works: Works, orders: [Order], time: Duration) -> Plan {
   claim identical(result.draft.schedule.start, works.yard)
   claim result.draft.schedule.orders == orders
 
-  blank = Draft {
-    schedule: Schedule(works.yard, orders, works.dumps),
-    orders,
-    time_left: time,
-    mixes: Mixes.of(works),
-  }
+  // Its hauls were checked against the real dumps.
+  claim identical(result.draft.schedule.start_dumps, works.dumps)
+    or result.draft.schedule.start_dumps.is_empty()
+
+  unhauled = search(works, blank_draft(works, Map(), orders, time))
+  has_dump = works.dumps.any((_, dump) => dump.is_open and dump.room_kg() > 0)
+  if unhauled.draft.short_kg() == 0 or not has_dump { return unhauled }
+
+  // Hauling has to fill more, and not just cost less.
+  hauled = search(works, blank_draft(works, works.dumps, orders, time))
+  if hauled.draft.short_kg() < unhauled.draft.short_kg() { return hauled }
+  Plan { ..unhauled, is_cut_short: unhauled.is_cut_short or hauled.is_cut_short }
+}
+
+fn blank_draft(works: Works, dumps: Map<Int, Dump>, orders: [Order], time: Duration) -> Draft {
+  schedule = Schedule(works.yard, orders, dumps)
+  Draft { schedule, orders, time_left: time, mixes: Mixes.of(works) }
+}
+
+// If `blank` has dumps, only the attempts that haul count.
+fn search(works: Works, blank: Draft) -> Plan {
+  claim result.draft.is_same_week(blank)
 
   var best = blank, effort = Effort { cells_left: max_effort }
   for may_recrush in [true, false] {
-    for passes in strategies(works, orders) {
+    for passes in strategies(works, blank.orders) {
       var attempt = blank
       for pass in passes {
         make_pass(works, pass, may_recrush, edit attempt, edit effort)
       }
 
       // A pass may have kept stock back for a run that didn't fit, or have had no effort left.
-      attempt.follow(works, targets.from_stock(attempt.schedule.yard, attempt.orders))
+      attempt = attempt.after(works, targets.from_stock(attempt.schedule.yard, attempt.orders))
+      if not blank.schedule.dumps.is_empty() and attempt.schedule.hauls().is_empty() { continue }
       if (attempt.short_kg(), attempt.cost()) < (best.short_kg(), best.cost()) { best = attempt }
     }
 
@@ -85,15 +103,10 @@ fn strategies(works: Works, orders: [Order]) -> List<List<Pass>> {
   found
 }
 
-spec fn is_same_week(one: Draft, other: Draft) -> Bool {
-  identical(one.schedule.start, other.schedule.start)
-    and one.schedule.orders == other.schedule.orders
-}
-
 // Rounding to whole tonnes can leave an order a little short, and loads can make a pile usable
 // again, so this goes on for as long as it gains.
 fn make_pass(works: Works, pass: Pass, may_recrush: Bool, edit draft: Draft, edit effort: Effort) {
-  claim is_same_week(draft, old draft)
+  claim draft.is_same_week(old draft)
 
   policy = Policy { faces: pass.faces, may_recrush }
   while not effort.is_spent() and not draft.is_too_long() {
@@ -111,7 +124,7 @@ fn improved(
   orders: [Order],
   edit effort: Effort,
 ) -> Draft? {
-  claim if result is some(better) { is_same_week(better, draft) }
+  claim if result is some(better) { better.is_same_week(draft) }
 
   found = targets_under(policy, works, draft, orders, edit effort)
   if extended_by(works, draft, found) is some(better) { return better }
@@ -131,24 +144,26 @@ fn improved(
 // Returns none if following the targets gains nothing. A run that's rounded up can take the space
 // that many tonnes of another needed, so if the loads fall short, this tries rounding down too.
 fn extended_by(works: Works, draft: Draft, found: Targets) -> Draft? {
-  claim if result is some(better) { is_same_week(better, draft) }
+  claim if result is some(better) { better.is_same_week(draft) }
 
-  var best = copy draft
-  best.follow(works, found)
+  var best = draft.after(works, found)
   if draft.short_kg() - best.short_kg() < found.loads.sum(load => load.kg) {
-    var down = copy draft
-    down.follow(works, found.rounded_down())
-    if down.short_kg() < best.short_kg() { best = down }
+    down = draft.after(works, found.rounded_down())
+    if does_more(down, best) { best = down }
 
     // Fresh rock that joins a mixed pile can add to the room that all of it needs.
     if found.runs.any(run => draft.mixes.has(run.choice.source)) {
-      var early = copy draft
-      early.follow(works, found.mixes_first(draft.mixes))
-      if early.short_kg() < best.short_kg() { best = early }
+      early = draft.after(works, found.mixes_first(draft.mixes))
+      if does_more(early, best) { best = early }
     }
   }
 
   if best.short_kg() < draft.short_kg() { best } else { none }
+}
+
+// Whether it fills more, or as much with less hauling.
+fn does_more(one: Draft, other: Draft) -> Bool {
+  (one.short_kg(), one.schedule.haul_cost()) < (other.short_kg(), other.schedule.haul_cost())
 }
 
 fn Pass.serves(self, order: Order) -> Bool { @only_for is none or order.stone.quality == @only_for }
@@ -162,10 +177,10 @@ fn targets_under(
   orders: [Order],
   edit effort: Effort,
 ) -> Targets {
-  site = draft.schedule.yard
+  (site, dumps) = (draft.schedule.yard, draft.schedule.dumps)
   loop {
     allowed = choices.under(policy, works, site, draft.mixes)
-    found = targets.solve(works, site, allowed, orders, draft.time_left, edit effort)
+    found = targets.solve(works, site, dumps, allowed, orders, draft.time_left, edit effort)
     used = faces_crushed(site, found)
     has_mix = found.runs.any(run => yields.common_rock(site.faces, run.choice.faces) is none)
     if not has_mix or used == policy.faces or effort.is_spent() { return found }

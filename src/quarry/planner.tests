@@ -1,7 +1,9 @@
 import random
 import ./samples {
-  aggregate, chips, dust, empty_pile, hard, order_for, sample_works, soft, stock, tally, tonne,
+  aggregate, chips, dump_for, dust, empty_pile, hard, order_for, sample_works, soft, stock, tally,
+  tonne,
 }
+import ./schedule { Step }
 import ./yard { Source, oversize }
 
 fn Plan.tonnes_from(self, source: Source) -> Int {
@@ -746,6 +748,216 @@ test "whatever a mixed pile really holds, following the plan overfills and spoil
     plan = propose(site, orders, 40h)
     expect_workable(site, orders, 40h, plan)
     for face in 0..3 { expect_safe_in_truth(site, orders, plan, face) }
+  }
+}
+
+// ## Hauling
+
+const pit = 1
+const field = 2
+
+// A tonne gives 600 kg of aggregate and 400 of dust, which has room for 50 t.
+fn with_dumps() -> Works {
+  var site = sample_works()
+  site.yard.piles[dust].capacity_kg = 50_000
+  site.yields = yields.learn([tally("hard", 1, false, tonne(0, 600, 0, 400))])
+  site.dumps[pit] = dump_for([dust], 2, 30_000)
+  site.dumps[field] = dump_for([aggregate, dust], 5)
+  site
+}
+
+// The week's total for each pile and dump.
+fn Plan.hauled(self) -> List<(Int, Int, Int)> {
+  var totals = Map<(Int, Int), Int>()
+  for haul in @draft.schedule.hauls() { totals.get_or_insert((haul.pile, haul.dump), 0) += haul.kg }
+  totals.map((key, kg) => (key.0, key.1, kg)).sorted()
+}
+
+// Plans a week, and expects that to keep every rule.
+fn checked_plan(site: Works, orders: [Order], time: Duration = 40h) -> Plan {
+  numbered = List.filled_by(orders.size, id => Order { ..orders[id], id })
+  plan = propose(site, numbered, time)
+  expect_workable(site, numbered, time, plan)
+  expect_no_spare_haul(site, numbered, plan)
+  plan
+}
+
+// Whether the steps can all be done, if each run sets its room aside by the rule in NOTES.md.
+fn can_be_done(site: Works, orders: [Order], steps: [Step]) -> Bool {
+  var week = Schedule(site.yard, orders, site.dumps)
+  for step in steps {
+    done: Step = if step is :run(run) { :run(with_room_by_rule(week.yard, run)) } else { step }
+    week.add(done) catch _ { return false }
+  }
+
+  true
+}
+
+// Room that no pile has is left where it was, for the step to be refused.
+fn with_room_by_rule(site: Yard, take run: schedule.Run) -> schedule.Run {
+  faces = site.origin(run.source) catch _ { panic("it was planned") }
+  for planned_id, kg in replace(edit run.set_aside_kg, Map()) {
+    product = site.piles[planned_id].product
+    takers = site.piles.filter((_, pile) => {
+      product != oversize
+        and pile.product == product
+        and pile.kept_for.all(quality => site.are_approved(faces, quality))
+    })
+
+    var left_kg = kg
+    for id in takers.keys().sorted_by(id => (run.weights.kg_of(id) == 0, id)) {
+      edit aside_kg = run.set_aside_kg.get_or_insert(id, 0)
+      more_kg = min(left_kg, max(takers[id].room_kg() - run.weights.kg_of(id) - aside_kg, 0))
+      aside_kg += more_kg
+      left_kg -= more_kg
+    }
+
+    run.set_aside_kg.get_or_insert(planned_id, 0) += left_kg
+  }
+
+  run
+}
+
+// No haul could be a kilogram lighter, and none comes after the last load.
+fn expect_no_spare_haul(site: Works, orders: [Order], plan: Plan) {
+  steps = plan.draft.schedule.steps
+  expect can_be_done(site, orders, steps)
+  for at, step in steps {
+    :haul(haul) = step else continue
+    var lighter = copy steps
+    lighter[at] = :haul(schedule.Haul { ..haul, kg: haul.kg - 1 })
+    expect not can_be_done(site, orders, lighter)
+    expect steps[at..].any(later => later is :load(_))
+  }
+}
+
+test "just the dust that has no room is hauled, to the cheapest dump first" {
+  kg = each(75_001, 120_000, 120_001, 299_999, 300_000)
+  plan = checked_plan(with_dumps(), [order_for(1, aggregate, kg)])
+  tonnes = kg.ceil_div(600)
+  surplus_kg = tonnes * 400 - 50_000
+  expect plan.shortfalls() == [0] and plan.tonnes_from(:face(hard)) == tonnes
+  expect plan.hauled()
+    == [(dust, pit, min(surplus_kg, 30_000)), (dust, field, surplus_kg - 30_000)].filter(
+      total => total.2 > 0
+    )
+}
+
+test "nothing is hauled just to save money" {
+  var site = with_dumps()
+  site.yard.faces[soft].cost_per_tonne = 100
+  site.yields = yields.learn([
+    tally("hard", 1, false, tonne(0, 600, 0, 400)),
+    tally("soft", 1, false, tonne(0, 600, 0, 0)),
+  ])
+  plan = checked_plan(site, [order_for(1, aggregate, 300_000)])
+  expect plan.shortfalls() == [0] and plan.hauled() == []
+}
+
+test "the price of hauling counts in choosing the rock" {
+  var site = with_dumps()
+  site.yard.piles[dust].stock = stock(50_000, [hard])
+  site.yields = yields.learn([
+    tally("hard", 1, false, tonne(0, 600, 0, 100)),
+    tally("soft", 1, false, tonne(0, 600, 0, 400)),
+  ])
+  (price, face) = each((1, soft), (9, hard))
+  site.dumps = Map.of_pairs([(pit, dump_for([dust], yard.Money.units(price * 100)))])
+  expect checked_plan(site, [order_for(1, aggregate, 60_000)]).tonnes_from(:face(face)) == 100
+}
+
+test "a cheap dump is kept for the product that has no other" {
+  var site = with_dumps()
+  site.yard.piles[chips].capacity_kg = 10_000
+  site.dumps[pit].product_ids.add(chips)
+  site.yields = yields.learn([tally("hard", 1, false, tonne(0, 500, 100, 400))])
+  plan = checked_plan(site, [order_for(1, aggregate, 200_000)])
+  expect plan.shortfalls() == [0]
+    and plan.hauled() == [(chips, pit, 30_000), (dust, field, 110_000)]
+}
+
+test "dust that an order can take isn't hauled, even while a quality is being made" {
+  var site = with_dumps()
+  site.yields = yields.learn([
+    tally("hard", 1, false, tonne(0, 600, 0, 400)),
+    tally("soft", 1, false, tonne(0, 0, 1000, 0)),
+    tally("hard", 2, false, tonne(0, 0, 1000, 0)),
+  ])
+  plan = checked_plan(site, [
+    order_for(1, aggregate, 300_000, "concrete"),
+    order_for(2, dust, 130_000),
+    order_for(3, chips, 100_000),
+  ])
+  expect plan.hauled() == [(dust, pit, 20_000)] and plan.draft.cost() == 2500 + 300 + 40
+}
+
+test "oversize is hauled if that's cheaper than crushing it again" {
+  var site = with_dumps()
+  site.yard.piles[oversize].capacity_kg = 10_000
+  site.yields = yields.learn([
+    tally("hard", 1, false, tonne(400, 600, 0, 0)),
+    tally("hard", 1, true, tonne(0, 0, 0, 1000)),
+  ])
+  site.dumps[pit] = dump_for([oversize], 2)
+  plan = checked_plan(site, [order_for(1, aggregate, 120_000)])
+  expect plan.hauled() == [(oversize, pit, 20_000)] and plan.tonnes_from(:pile(oversize)) == 50
+}
+
+test "a plan that hauls stops at the same number of steps" {
+  var site = with_dumps()
+  site.yard.piles[dust].capacity_kg = 400
+  plan = propose(site, [order_for(1, aggregate, 9_000_000)], 168h)
+  expect plan.is_cut_short and 4990 < plan.draft.schedule.steps.size <= 5000
+}
+
+// One of the quarries with mixed oversize, or half the time with less of one rock there. It has
+// more piles, some of them full or over, and up to three dumps.
+fn hauling_quarry(seed: Int) -> (Works, List<Order>) {
+  var (site, orders) = mixed_quarry(seed), rng = random.new(seed + 1)
+  if rng.chance(0.5) {
+    site.yard.piles[oversize].stock = stock(rng.below(9000), [rng.below(3)])
+  }
+
+  for id in 6..6 + rng.below(3) {
+    site.yard.piles[id] = empty_pile(rng.between(1, 4), rng.between(1, 30_000))
+  }
+
+  for _, edit pile in site.yard.piles {
+    if rng.chance(0.15) {
+      pile.stock = stock(pile.capacity_kg + 5000 * rng.below(2), [rng.below(3)])
+    }
+  }
+
+  for id in 0..rng.between(1, 3) {
+    products = [1, 2, 3, 4].filter(_ => rng.chance(0.7))
+    dump = dump_for(products, yard.Money.units(rng.below(5) * 123), rng.below(300_000))
+    site.dumps[id] = Dump {
+      ..dump,
+      kg: rng.below(dump.permit_kg / 2 + 1),
+      is_open: rng.chance(0.9),
+    }
+  }
+
+  (site, orders)
+}
+
+test "a plan hauls only to fill more, hauls nothing that it could leave, and is still safe" (
+  seed: u32,
+) {
+  set_time_limit(120s)
+  for turn in 0..10 {
+    (site, orders) = hauling_quarry(Int(seed) * 10 + turn)
+    plan = checked_plan(site, orders)
+    for face in 0..3 { expect_safe_in_truth(site, orders, plan, face) }
+
+    var closed = copy site
+    for _, edit dump in closed.dumps { dump.is_open = false }
+    unhauled = propose(closed, orders, 40h).draft
+    if plan.hauled().is_empty() {
+      expect plan.draft.schedule.steps == unhauled.schedule.steps
+    } else {
+      expect plan.draft.short_kg() < unhauled.short_kg()
+    }
   }
 }
 

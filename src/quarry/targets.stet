@@ -2,7 +2,9 @@
 // of the week, and leaves the order of the work to draft.stet.
 import ./balance { kg_per_tonne }
 import ./choices { Choice, Choices, Outlet }
+import ./dumping { Dump }
 import ./mixes { Mixes }
+import ./schedule { Haul }
 import ./simplex { Constraint, Effort, Program, Variable }
 import ./works { Order, Works }
 import ./yard { Pile, Stone, Yard }
@@ -15,7 +17,13 @@ pub data LoadTarget { wanted: Stone, pile: Int, kg: Size }
 pub data Shares { kg_by_pile: Map<Int, Size> = Map(), spare_kg: Size = 0 }
 
 // The loads that need a quality come first, since some have to leave before anything is tipped.
-pub data Targets { runs: List<RunTarget>, shares: Map<Outlet, Shares>, loads: List<LoadTarget> }
+// `hauls` has the most that each pile should send to each dump, with the cheapest first.
+pub data Targets {
+  runs: List<RunTarget>,
+  shares: Map<Outlet, Shares>,
+  loads: List<LoadTarget>,
+  hauls: List<Haul> = [],
+}
 
 pub fn Targets.rounded_down(take self) -> Targets {
   for edit run in @runs {
@@ -58,6 +66,7 @@ type Model {
   runs: List<Variable> = [],
   tips: List<(Outlet, Int, Variable)> = [],
   loads: List<(Stone, Int, Variable)> = [],
+  hauls: List<(Int, Int, Variable)> = [],
 }
 
 fn in_tonnes(kg: Int) -> F64 { F64(kg) / F64(kg_per_tonne) }
@@ -73,6 +82,7 @@ fn whole(amount: F64) -> Size {
 pub fn solve(
   works: Works,
   site: Yard,
+  dumps: Map<Int, Dump>,
   choices: Choices,
   orders: [Order],
   time: Duration,
@@ -93,6 +103,10 @@ pub fn solve(
   var demand = Map<Stone, Int>()
   for order in orders { demand.get_or_insert(order.stone, 0) += order.kg }
   for wanted, kg in demand { model.add_demand(site, choices, wanted, kg) }
+
+  for id in dumps.keys().sorted_by(id => dumps[id].cost_per_tonne) {
+    model.add_dump(site, id, dumps[id])
+  }
 
   model.rounded(choices, model.program.solve(edit effort))
 }
@@ -166,6 +180,20 @@ fn Model.add_demand(edit self, site: Yard, choices: Choices, wanted: Stone, kg: 
   }
 }
 
+fn Model.add_dump(edit self, site: Yard, id: Int, dump: Dump) {
+  permit = @program.at_most(in_tonnes(dump.room_kg()))
+  for pile_id, pile in site.piles {
+    if not dump.takes(pile.product) { continue }
+
+    // The extra keeps a free dump from being used for no reason. It's less for a larger pile, which
+    // needs fewer hauls.
+    extra = 0.001 + 0.001 / max(in_tonnes(pile.space_kg()), 1.0)
+    cost = F64(dump.cost_per_tonne.units) / 100.0 + extra
+    terms = @pile_terms(pile_id, -1.0) + [(permit, 1.0)]
+    @hauls.push((pile_id, id, @program.variable(terms, cost: cost)))
+  }
+}
+
 fn Model.rounded(self, choices: Choices, solution: simplex.Solution) -> Targets {
   var runs = List<RunTarget>(), shares = Map<Outlet, Shares>()
   for at, choice in choices.all {
@@ -191,5 +219,9 @@ fn Model.rounded(self, choices: Choices, solution: simplex.Solution) -> Targets 
 
   loads.retain(load => load.kg > 0)
   loads.sort_by(load => load.wanted.quality is none)
-  Targets { runs, shares, loads }
+  hauls = @hauls.map(((pile, dump, hauled)) => {
+    Haul { pile, dump, kg: whole(solution.of(hauled) * F64(kg_per_tonne)) }
+  })
+
+  Targets { runs, shares, loads, hauls: hauls.filter(haul => haul.kg > 0) }
 }

@@ -10,7 +10,7 @@ fn targets_for(site: Works, faces: [Int], orders: [Order], time: Duration = 40h)
     site.yard,
     Mixes.of(site),
   )
-  solve(site, site.yard, found, orders, time, edit effort)
+  solve(site, site.yard, site.dumps, found, orders, time, edit effort)
 }
 
 fn Targets.tonnes(self) -> List<(Source, Int, Int)> {
