@@ -79,9 +79,14 @@ hauls, and can never pass its permit. `/production` has the period's uncancelled
 by product, and `haul_cost`.
 
 A **plan** fills as many ordered tonnes as it can, and then keeps the cost down. It has the week's
-total `runs`, the `steps` in which to crush and load, each order's `short_kg`, and each pile's
-`end_kg`. If an order is short, look for a pile that `is_full` or for no `spare_minutes`, and then
-at whether any pile is clean enough for its quality.
+total `runs` and `hauls`, the `steps` in which to crush, load and haul, each order's `short_kg`, and
+each pile's `end_kg`. If an order is short, look for a pile that `is_full` or for no
+`spare_minutes`, and then at whether any pile is clean enough for its quality.
+
+A plan only hauls if it then fills more than it would with every dump closed, and its `cost`
+includes that `haul_cost`. **This can dump saleable stone, of any product that a dump takes,**
+however little it gains and whatever that costs. To keep a product, take it off the dumps'
+`product_ids`.
 
 Nobody knows what's in **oversize that's already mixed**, so a plan states its runs by the setting's
 average, and sets room aside for the worst of its rocks. A pile's `most_kg` is its `end_kg` plus

@@ -1541,6 +1541,16 @@ test "a plan that leaves an order short says which pile is full" {
   })
 }
 
+fn Crew.record_step(self, plan: Reply, at: Int) {
+  kind = plan.text_at("steps.{at}.do")
+  body = plan.json_at("steps.{at}").replace(`"do":"` + kind + `",`, "")
+  _ = added(match kind {
+    "run" => @operator.post("/runs", body)
+    "load" => @scale_house.post("/sales", body)
+    else => @scale_house.post("/{kind}s", body)
+  })
+}
+
 test "a plan's steps can be recorded as they stand, and no pile overflows on the way" {
   with_server(() => {
     crew = open_quarry()
@@ -1556,15 +1566,7 @@ test "a plan's steps can be recorded as they stand, and no pile overflows on the
 
     plan = manager().get("/plan")
     for at in 0..plan.int_at("steps.size") {
-      (kind, step) = (plan.text_at("steps.{at}.do"), plan.json_at("steps.{at}"))
-      body = step.replace(`"do":"` + kind + `",`, "")
-      _ = added(
-        if kind == "run" {
-          crew.operator.post("/runs", body)
-        } else {
-          crew.scale_house.post("/sales", body)
-        }
-      )
+      crew.record_step(plan, at)
       weights = pile_weights()
       expect [oversize, aggregate, dust].all(pile => weights[pile - 1] <= 30_000)
     }
@@ -1624,6 +1626,72 @@ test "oversize that's been counted as all one rock needs no room set aside" {
     for at in 0..4 {
       expect plan.int_at("piles.{at}.most_kg") == plan.int_at("piles.{at}.end_kg")
     }
+  })
+}
+
+// ## Plans that haul
+
+test "a plan hauls the dust that has no room, and its steps can be recorded as they stand" {
+  with_dumps(crew => {
+    _ = add_order(aggregate, 300_000, price: 9)
+    plan = manager().get("/plan")
+    expect plan.int_at("runs.0.fed_kg") == 500_000 and plan.int_at("orders.0.short_kg") == 0
+    expect plan.json_at("hauls")
+      == `[{"pile_id":4,"dump_id":1,"kg":30000},{"pile_id":4,"dump_id":2,"kg":120000}]`
+    expect plan.json_at("steps").count(`"do":"haul"`) <= 6
+    expect plan.int_at("piles.3.end_kg") == 50_000 and plan.int_at("spare_minutes") == 35 * 60
+    expect plan.json_at("haul_cost") == "660.00" and plan.json_at("cost") == "3160.00"
+
+    for at in 0..plan.int_at("steps.size") {
+      crew.record_step(plan, at)
+      expect pile_weights()[dust - 1] <= 50_000
+    }
+
+    expect open_order_count() == 0 and pile_weights() == [0, 0, 0, 50_000]
+    expect manager().get("/production").json_at("haul_cost") == "660.00"
+
+    // Pit is now full.
+    _ = add_order(aggregate, 600, price: 9)
+    expect manager().get("/plan").json_at("steps.0")
+      == `{"do":"haul","pile_id":4,"dump_id":2,"kg":400}`
+  })
+}
+
+fn expect_plan(fed_kg: Int, hauls: Str, cost: Str, short_kg: Int) {
+  plan = manager().get("/plan")
+  expect plan.int_at("runs.0.fed_kg") == fed_kg and plan.json_at("hauls") == hauls
+  expect plan.json_at("cost") == cost and plan.int_at("orders.0.short_kg") == short_kg
+}
+
+test "a plan only hauls to open dumps, as far as their permits go, and if it has to" {
+  with_dumps(_ => {
+    _ = add_order(aggregate, 300_000, price: 9)
+    change_dump(field, `{"is_open":false}`)
+    expect_plan(200_000, `[{"pile_id":4,"dump_id":1,"kg":30000}]`, "1060.00", 180_000)
+    change_dump(pit, `{"is_open":false}`)
+    expect_plan(125_000, "[]", "625.00", 225_000)
+    for dump in [pit, field] { change_dump(dump, `{"is_open":true}`) }
+    set_capacity(dust, 200_000)
+    expect_plan(500_000, "[]", "2500.00", 0)
+  })
+}
+
+test "a plan hauls the dust that a mix is stated to give, but none from the room set aside" {
+  with_dumps(crew => {
+    _ = count(oversize, 10_000, [soft])
+    _ = added(crew.recrush([(aggregate, 1000), (dust, 9000)]))
+    _ = count(oversize, 90_000, [hard])
+    _ = added(crew.recrush([(aggregate, 90_000)]))
+    for pile in [aggregate, dust] { _ = count(pile, 0, []) }
+    _ = count(oversize, 100_000, [hard, soft])
+    for face in [hard, soft] {
+      expect manager().patch("/faces/{face}", `{"is_open":false}`).status() == 204
+    }
+
+    _ = add_order(aggregate, 91_000, price: 9)
+    expect_plan(61_000, `[{"pile_id":4,"dump_id":1,"kg":4900}]`, "70.80", 35_490)
+    expect manager().get("/plan").json_at("piles.3")
+      == `{"pile_id":4,"start_kg":0,"end_kg":590,"most_kg":50000,"is_full":true}`
   })
 }
 

@@ -206,10 +206,18 @@ fn room_on(site: Yard, freed_kg: Map<Int, Size>, pile: Int) -> Size {
   site.piles[pile].room_kg() + (freed_kg.get(pile) else 0)
 }
 
-fn tonnes_that_fit(site: Yard, freed_kg: Map<Int, Size>, choice: Choice, shares: Map<Outlet, Shares>) -> Int {
+fn tonnes_that_fit(
+  site: Yard,
+  freed_kg: Map<Int, Size>,
+  choice: Choice,
+  shares: Map<Outlet, Shares>,
+) -> Int {
   var tonnes = Int.max_value()
   if choice.source is :pile(id) { tonnes = site.piles[id].stock.kg / kg_per_tonne }
-  for (outlet, kg) in choice.outputs { tonnes = min(tonnes, room_kg(site, freed_kg, shares[outlet]) / kg) }
+  for (outlet, kg) in choice.outputs {
+    tonnes = min(tonnes, room_kg(site, freed_kg, shares[outlet]) / kg)
+  }
+
   for (outlet, kg) in choice.set_aside {
     // The feed leaves room for all the oversize that could go back.
     if outlet.product == oversize { continue }
@@ -251,7 +259,13 @@ fn room_kg(site: Yard, freed_kg: Map<Int, Size>, shares: Shares) -> Int {
 
 // Tips on each pile up to its share, and puts the rest wherever there's room. There has to be
 // `room_kg` for it.
-fn spread(site: Yard, freed_kg: Map<Int, Size>, kg: Size, edit shares: Shares, edit out_kg: Map<Int, Size>) {
+fn spread(
+  site: Yard,
+  freed_kg: Map<Int, Size>,
+  kg: Size,
+  edit shares: Shares,
+  edit out_kg: Map<Int, Size>,
+) {
   var left_kg = kg
   for is_spare in [false, true] {
     for pile in shares.kg_by_pile.keys() {

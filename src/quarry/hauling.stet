@@ -83,7 +83,8 @@ pub fn needed(
   hauls.filter(haul => haul.kg > 0)
 }
 
-// Raises `hauls` toward those that are `offered`, until these piles have room for `kg` between them.
+// Raises `hauls` toward those that are `offered`, until these piles have room for `kg` between
+// them.
 fn free_up(site: Yard, piles: [Int], kg: Int, offered: [Haul], edit hauls: List<Haul>) {
   freed_kg = hauls.sum(haul => if piles.has(haul.pile) { haul.kg } else { 0 })
   var lacking_kg = kg - freed_kg - piles.sum(id => site.piles[id].room_kg())
