@@ -32,11 +32,7 @@ pub fn Draft.cost(self) -> Money { @run_cost + @schedule.haul_cost() }
 
 pub fn Draft.is_too_long(self) -> Bool { @is_out_of_steps or @schedule.steps.size >= max_steps }
 
-pub spec fn Draft.is_same_week(self, other: Draft) -> Bool {
-  identical(@schedule.start, other.schedule.start)
-    and identical(@schedule.start_dumps, other.schedule.start_dumps)
-    and @schedule.orders == other.schedule.orders
-}
+pub spec fn Draft.is_same_week(self, other: Draft) -> Bool { @schedule.is_same_week(other.schedule) }
 
 // Does as much of the targets as fits, but hauls for no run that comes after the last load.
 pub fn Draft.after(self, works: Works, targets: Targets) -> Draft {

@@ -4,6 +4,7 @@ import ./balance { kg_per_tonne }
 import ./choices { Policy }
 import ./draft { Draft }
 import ./dumping { Dump }
+import ./joining
 import ./mixes { Mixes }
 import ./schedule { Schedule }
 import ./simplex { Effort }
@@ -35,8 +36,12 @@ pub fn propose(works: Works, orders: [Order], time: Duration) -> Plan {
   if unhauled.draft.short_kg() == 0 or not has_dump { return unhauled }
 
   // Hauling has to fill more, and not just cost less.
-  hauled = search(works, blank_draft(works, works.dumps, orders, time))
-  if hauled.draft.short_kg() < unhauled.draft.short_kg() { return hauled }
+  var hauled = search(works, blank_draft(works, works.dumps, orders, time))
+  if hauled.draft.short_kg() < unhauled.draft.short_kg() {
+    hauled.draft.schedule = joining.joined(hauled.draft.schedule)
+    return hauled
+  }
+
   Plan { ..unhauled, is_cut_short: unhauled.is_cut_short or hauled.is_cut_short }
 }
 

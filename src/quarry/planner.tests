@@ -903,6 +903,28 @@ test "oversize is hauled if that's cheaper than crushing it again" {
   expect plan.hauled() == [(oversize, pit, 20_000)] and plan.tonnes_from(:pile(oversize)) == 50
 }
 
+test "hauls are few and large, though a small pile keeps each run to a tonne" {
+  var site = with_dumps()
+  site.yard.piles[aggregate].capacity_kg = 1000
+  plan = checked_plan(site, [order_for(1, aggregate, 300_000)])
+  expect plan.hauled() == [(dust, pit, 30_000), (dust, field, 120_000)]
+  expect plan.draft.schedule.hauls().size == 4
+}
+
+test "oversize is hauled in large loads too, though some of it is crushed again" {
+  var site = with_dumps()
+  site.yard.piles[aggregate].capacity_kg = 1000
+  site.yard.piles[oversize].capacity_kg = 50_000
+  site.yields = yields.learn([
+    tally("hard", 1, false, tonne(400, 600, 0, 0)),
+    tally("hard", 1, true, tonne(0, 100, 0, 900)),
+  ])
+  site.dumps = Map.of_pairs([(pit, dump_for([oversize], 2))])
+  plan = checked_plan(site, [order_for(1, aggregate, 200_000)])
+  expect plan.shortfalls() == [0] and plan.tonnes_from(:pile(oversize)) > 50
+  expect plan.draft.schedule.hauls().size == 1
+}
+
 test "a plan that hauls stops at the same number of steps" {
   var site = with_dumps()
   site.yard.piles[dust].capacity_kg = 400

@@ -187,6 +187,12 @@ pub fn Schedule.new(start: Yard, orders: [Order], dumps: Map<Int, Dump>) -> Sche
   Schedule { start, start_dumps: dumps, orders, steps: [], yard: start, dumps }
 }
 
+pub spec fn Schedule.is_same_week(self, other: Schedule) -> Bool {
+  identical(@start, other.start)
+    and identical(@start_dumps, other.start_dumps)
+    and @orders == other.orders
+}
+
 pub fn Schedule.hauls(self) -> List<Haul> {
   @steps.filter_map(step => if step is :haul(haul) { haul } else { none })
 }
@@ -196,7 +202,7 @@ pub fn Schedule.haul_cost(self) -> Money {
   @hauls().sum(haul => @dumps[haul.dump].cost_of(haul.kg))
 }
 
-fn Run.most_kg(self, pile: Int) -> Int { @weights.kg_of(pile) + (@set_aside_kg.get(pile) else 0) }
+pub fn Run.most_kg(self, pile: Int) -> Int { @weights.kg_of(pile) + (@set_aside_kg.get(pile) else 0) }
 
 fn Run.fits_on(self, site: Yard, id: Int) -> Bool {
   fed_kg = if @source == :pile(id) { @weights.fed_kg } else { 0 }
