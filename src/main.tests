@@ -1676,6 +1676,18 @@ test "a plan only hauls to open dumps, as far as their permits go, and if it has
   })
 }
 
+test "a plan empties a spoiled pile for a quality, after loading what it can from there" {
+  with_dumps(crew => {
+    _ = count(aggregate, 10_000, [soft])
+    _ = (add_order(aggregate, 60_000, "concrete", 9), add_order(aggregate, 4000, price: 9))
+    expect_plan(100_000, `[{"pile_id":2,"dump_id":2,"kg":6000}]`, "530.00", 0)
+    plan = manager().get("/plan")
+    expect plan.json_at("steps.0") == `{"do":"load","order_id":2,"pile_id":2,"kg":4000}`
+    for at in 0..plan.int_at("steps.size") { crew.record_step(plan, at) }
+    expect open_order_count() == 0 and doubted() == []
+  })
+}
+
 test "a plan hauls the dust that a mix is stated to give, but none from the room set aside" {
   with_dumps(crew => {
     _ = count(oversize, 10_000, [soft])

@@ -4,6 +4,7 @@
 import ./balance { Balance, kg_per_tonne }
 import ./blend { Blend }
 import ./choices { Choice, Outlet }
+import ./clearing { Clearing }
 import ./hauling
 import ./mixes { Mixes }
 import ./schedule { Haul, Load, Run, Schedule, Step }
@@ -30,9 +31,15 @@ pub fn Draft.short_kg(self) -> Int { @orders.sum(order => order.kg) }
 
 pub fn Draft.cost(self) -> Money { @run_cost + @schedule.haul_cost() }
 
+pub fn Draft.is_better_than(self, other: Draft) -> Bool {
+  (@short_kg(), @cost()) < (other.short_kg(), other.cost())
+}
+
 pub fn Draft.is_too_long(self) -> Bool { @is_out_of_steps or @schedule.steps.size >= max_steps }
 
-pub spec fn Draft.is_same_week(self, other: Draft) -> Bool { @schedule.is_same_week(other.schedule) }
+pub spec fn Draft.is_same_week(self, other: Draft) -> Bool {
+  @schedule.is_same_week(other.schedule)
+}
 
 // Does as much of the targets as fits, but hauls for no run that comes after the last load.
 pub fn Draft.after(self, works: Works, targets: Targets) -> Draft {
@@ -90,6 +97,18 @@ fn Draft.make_room(edit self, works: Works, edit targets: Targets) {
     if @schedule.steps.size > step_count { return }
     _ = @run_toward(works, edit targets.runs[at], edit targets.shares, extra)
   }
+}
+
+// Loads what the orders can have from the pile, and hauls the rest. Returns the step of the last
+// haul, if there is one.
+pub fn Draft.clear(edit self, chosen: Clearing, wanted: [Haul]) -> Size? {
+  claim @is_same_week(old self)
+
+  @load_from(chosen.pile)
+  hauls = chosen.hauls(@schedule, wanted)
+  if hauls.is_empty() or @schedule.steps.size + hauls.size >= max_steps { return none }
+  for haul in hauls { @add(:haul(haul)) }
+  @schedule.steps.size - 1
 }
 
 fn Draft.add(edit self, take step: Step) {

@@ -81,7 +81,9 @@ fn spare_during(site: Yard, run: Run, id: Int, is_fed_later: Bool) -> Int? {
   }
 
   // The pile's rocks would be in other proportions, and give other weights when it's crushed.
-  if is_fed_later and run.source is :face(face) and run.weights.kg_of(id) > 0
+  if is_fed_later
+      and run.source is :face(face)
+      and run.weights.kg_of(id) > 0
       and yields.common_rock(site.faces, pile.stock.faces) != site.faces[face].rock {
     return 0
   }

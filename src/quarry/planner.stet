@@ -2,6 +2,7 @@
 // program can't choose that. So this tries a few orders of work, and keeps the best.
 import ./balance { kg_per_tonne }
 import ./choices { Policy }
+import ./clearing { Clearing }
 import ./draft { Draft }
 import ./dumping { Dump }
 import ./joining
@@ -65,7 +66,7 @@ fn search(works: Works, blank: Draft) -> Plan {
       // A pass may have kept stock back for a run that didn't fit, or have had no effort left.
       attempt = attempt.after(works, targets.from_stock(attempt.schedule.yard, attempt.orders))
       if not blank.schedule.dumps.is_empty() and attempt.schedule.hauls().is_empty() { continue }
-      if (attempt.short_kg(), attempt.cost()) < (best.short_kg(), best.cost()) { best = attempt }
+      if attempt.is_better_than(best) { best = attempt }
     }
 
     // Otherwise try fresh rock alone, since oversize may give less than its average promised.
@@ -108,17 +109,100 @@ fn strategies(works: Works, orders: [Order]) -> List<List<Pass>> {
   found
 }
 
-// Rounding to whole tonnes can leave an order a little short, and loads can make a pile usable
-// again, so this goes on for as long as it gains.
+// Piles are cleared once nothing more can be done without that. But by then the hours may have gone
+// on poorer runs, so this tries clearing them first too.
 fn make_pass(works: Works, pass: Pass, may_recrush: Bool, edit draft: Draft, edit effort: Effort) {
   claim draft.is_same_week(old draft)
 
   policy = Policy { faces: pass.faces, may_recrush }
+  if draft.schedule.dumps.is_empty() { return fill(works, pass, policy, edit draft, edit effort) }
+
+  var early = copy draft
+  fill(works, pass, policy, edit draft, edit effort)
+  has_filled = draft.short_kg() < early.short_kg()
+  clear_and_fill(works, pass, policy, edit draft, edit effort)
+  if not has_filled { return }
+  clear_and_fill(works, pass, policy, edit early, edit effort)
+  if early.is_better_than(draft) { draft = early }
+}
+
+// Rounding to whole tonnes can leave an order a little short, and loads can make a pile usable
+// again, so this goes on for as long as it gains.
+fn fill(works: Works, pass: Pass, policy: Policy, edit draft: Draft, edit effort: Effort) {
+  claim draft.is_same_week(old draft)
+
   while not effort.is_spent() and not draft.is_too_long() {
-    orders = draft.orders.filter(order => order.kg > 0 and pass.serves(order))
+    orders = pass.orders_in(draft)
     if orders.is_empty() { return }
     draft = improved(policy, works, draft, orders, edit effort) else return
   }
+}
+
+// Starts from all the piles that it might help to clear, and then tries doing without each one that
+// was used, heaviest first.
+fn clear_and_fill(
+  works: Works,
+  pass: Pass,
+  policy: Policy,
+  edit draft: Draft,
+  edit effort: Effort,
+) {
+  claim draft.is_same_week(old draft)
+
+  while not effort.is_spent() and not draft.is_too_long() {
+    possible = clearing.possible(draft.schedule, policy, pass.orders_in(draft), draft.orders)
+    var allowed = copy possible
+    var (best, used) = try_clearing(works, pass, policy, draft, allowed, edit effort)
+    for left_out in reverse possible {
+      fewer = allowed.filter(other => other != left_out)
+      if used.has(left_out) {
+        (other, other_used) = try_clearing(works, pass, policy, draft, fewer, edit effort)
+        if not other.is_better_than(best) { continue }
+        (best, used) = (other, other_used)
+      }
+
+      allowed = fewer
+    }
+
+    if best.short_kg() == draft.short_kg() { return }
+    draft = best
+  }
+}
+
+// Clears those of the `allowed` piles that the pass would use, and fills what it then can. Returns
+// that draft, and the ones that it set out to clear.
+fn try_clearing(
+  works: Works,
+  pass: Pass,
+  policy: Policy,
+  draft: Draft,
+  allowed: [Clearing],
+  edit effort: Effort,
+) -> (Draft, List<Clearing>) {
+  claim result.0.is_same_week(draft)
+
+  orders = pass.orders_in(draft)
+  if allowed.is_empty() or orders.is_empty() or effort.is_spent() { return (draft, []) }
+  imagined = Draft { ..draft, schedule: clearing.imagined(draft.schedule, allowed) }
+  found = targets_under(policy, works, imagined, orders, edit effort)
+  used = allowed.filter(one => one.is_used_by(draft.schedule, found))
+
+  // The real week may turn out not to need some of them, and is then planned again without those.
+  var chosen = copy used
+  while not chosen.is_empty() {
+    var attempt = copy draft, last_hauls = Map<Clearing, Size>()
+    for one in chosen {
+      if attempt.clear(one, found.hauls) is some(at) { last_hauls[one] = at }
+    }
+
+    fill(works, pass, policy, edit attempt, edit effort)
+    needless =
+      last_hauls.filter((one, at) => not one.is_needed(draft.schedule, attempt.schedule, at))
+    if needless.is_empty() { return (attempt, used) }
+    chosen.retain(one => not needless.has(one))
+  }
+
+  (draft, used)
 }
 
 // Returns none if no more of these orders can be filled.
@@ -171,7 +255,11 @@ fn does_more(one: Draft, other: Draft) -> Bool {
   (one.short_kg(), one.schedule.haul_cost()) < (other.short_kg(), other.schedule.haul_cost())
 }
 
-fn Pass.serves(self, order: Order) -> Bool { @only_for is none or order.stone.quality == @only_for }
+fn Pass.orders_in(self, draft: Draft) -> List<Order> {
+  draft.orders.filter(
+    order => order.kg > 0 and (@only_for is none or order.stone.quality == @only_for)
+  )
+}
 
 // Oversize that may be a mix of rocks has only an average yield. So if some of those rocks turn out
 // not to be needed, this solves again without them.

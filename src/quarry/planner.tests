@@ -925,6 +925,89 @@ test "oversize is hauled in large loads too, though some of it is crushed again"
   expect plan.draft.schedule.hauls().size == 1
 }
 
+test "piles that are over their capacity come down just far enough, even two at once" {
+  var site = with_dumps()
+  site.yard.piles[dust].stock = stock(70_000, [hard])
+  site.yard.piles[chips] = yard.Pile { ..empty_pile(chips, 10_000), stock: stock(10_001, [hard]) }
+  site.dumps[field].product_ids.add(chips)
+  site.yields = yields.learn([tally("hard", 1, false, tonne(0, 600, 100, 300))])
+  plan = checked_plan(site, [order_for(1, aggregate, 6000), order_for(2, dust, 5000)])
+  expect plan.shortfalls() == [0, 0]
+    and plan.hauled() == [(chips, field, 1001), (dust, pit, 18_000)]
+  expect plan.draft.schedule.hauls().size == 2
+}
+
+test "a pile isn't brought down if the permit would then leave no room for a run" {
+  var site = with_dumps()
+  site.dumps[field].is_open = false
+  (kg, short_kg) = each((79_600, 5400), (79_601, 6000), (90_000, 6000))
+  site.yard.piles[dust].stock = stock(kg, [hard])
+  expect checked_plan(site, [order_for(1, aggregate, 6000)]).shortfalls() == [short_kg]
+}
+
+test "a pile is brought down first, if the hours would otherwise go on a poorer run" {
+  var site = with_dumps()
+  site.yard.piles[dust].stock = stock(51_000, [hard])
+  site.yields = yields.learn([
+    tally("hard", 1, false, tonne(0, 600, 0, 400)),
+    tally("hard", 2, false, tonne(0, 600, 0, 0)),
+  ])
+  expect checked_plan(site, [order_for(1, aggregate, 60_000)], 1h).shortfalls() == [0]
+}
+
+test "of several spoiled piles, only the lightest is emptied for a quality" {
+  var site = with_dumps()
+  lightest = each(aggregate, 5, 6)
+  for id in [aggregate, 5, 6] {
+    kg = if id == lightest { 1000 } else { 9000 + id }
+    site.yard.piles[id] = yard.Pile { ..empty_pile(aggregate), stock: stock(kg, [soft]) }
+  }
+
+  plan = checked_plan(site, [order_for(1, aggregate, 60_000, "concrete")])
+  expect plan.shortfalls() == [0] and plan.hauled() == [(lightest, field, 1000)]
+}
+
+test "a spoiled pile is left alone unless all of it can go" {
+  var site = with_dumps()
+  site.yard.piles[aggregate].stock = stock(10_000, [soft])
+  (permit_kg, short_kg) = each((9999, 60_000), (10_000, 0))
+  site.dumps[field].permit_kg = permit_kg
+  expect checked_plan(site, [order_for(1, aggregate, 60_000, "concrete")]).shortfalls()
+    == [short_kg]
+}
+
+test "emptying a pile leaves the cheap dump to the dust, if that has no other" {
+  var site = with_dumps()
+  site.yard.piles[aggregate].stock = stock(10_000, [soft])
+  site.dumps[pit].product_ids.add(aggregate)
+  site.dumps[field].product_ids = Set.of([aggregate])
+  plan = checked_plan(site, [order_for(1, aggregate, 120_000, "concrete")])
+  expect plan.shortfalls() == [0]
+  expect plan.hauled() == [(aggregate, field, 10_000), (dust, pit, 30_000)]
+}
+
+test "spoiled oversize is only emptied if crushing again for a quality is worth that" {
+  var site = with_dumps()
+  site.yard.piles[aggregate].stock = stock(1000, [soft])
+  (kg, is_emptied) = each((1000, true), (100_000, false))
+  site.yard.piles[oversize].stock = stock(kg, [soft])
+  site.dumps[field].product_ids.add(oversize)
+  site.yields = yields.learn([
+    tally("hard", 1, false, tonne(400, 600, 0, 0)),
+    tally("hard", 1, true, tonne(0, 1000, 0, 0)),
+  ])
+  plan = checked_plan(site, [order_for(1, aggregate, 60_100, "concrete")])
+  expect plan.shortfalls() == [0] and plan.hauled().has((oversize, field, kg)) == is_emptied
+}
+
+test "two qualities that no face shares use one pile in turn, once its leftovers are hauled" {
+  var site = with_dumps()
+  site.yard.faces[3] = samples.face("hard", ["rail"], 4)
+  orders = [order_for(1, aggregate, 1000, "concrete"), order_for(2, aggregate, 1000, "rail")]
+  plan = checked_plan(site, orders)
+  expect plan.shortfalls() == [0, 0] and plan.hauled() == [(aggregate, field, 200)]
+}
+
 test "a plan that hauls stops at the same number of steps" {
   var site = with_dumps()
   site.yard.piles[dust].capacity_kg = 400

@@ -202,7 +202,9 @@ pub fn Schedule.haul_cost(self) -> Money {
   @hauls().sum(haul => @dumps[haul.dump].cost_of(haul.kg))
 }
 
-pub fn Run.most_kg(self, pile: Int) -> Int { @weights.kg_of(pile) + (@set_aside_kg.get(pile) else 0) }
+pub fn Run.most_kg(self, pile: Int) -> Int {
+  @weights.kg_of(pile) + (@set_aside_kg.get(pile) else 0)
+}
 
 fn Run.fits_on(self, site: Yard, id: Int) -> Bool {
   fed_kg = if @source == :pile(id) { @weights.fed_kg } else { 0 }
