@@ -20,6 +20,32 @@ def timed(path):
     return reply
 
 
+def checked_plan(hours, capacity, permits):
+    """Returns how many kilograms it fills."""
+    plan = timed(f"/plan?week=2027-03-08&hours={hours}")
+    held = {pile["pile_id"]: pile["start_kg"] for pile in plan["piles"]}
+    room = dict(permits)
+    for step in plan["steps"]:
+        taken_from = step.get("pile_id") or step.get("from_pile_id")
+        if taken_from:
+            held[taken_from] -= step.get("kg") or step["fed_kg"]
+            assert held[taken_from] >= 0
+        if step["do"] == "haul":
+            room[step["dump_id"]] -= step["kg"]
+            assert room[step["dump_id"]] >= 0
+        for output in step.get("outputs", []):
+            held[output["pile_id"]] += output["kg"]
+            if output["pile_id"] == taken_from:  # It may have begun too full, and be on its way down.
+                assert output["kg"] <= step["fed_kg"]
+            else:
+                assert held[output["pile_id"]] <= capacity[output["pile_id"]]
+
+    planned, short = (sum(order[field] for order in plan["orders"]) for field in ("planned_kg", "short_kg"))
+    hauls = sum(step["do"] == "haul" for step in plan["steps"])
+    print(f"  {len(plan['steps'])} steps, {hauls} hauls, {planned} kg planned, {short} short, cut short: {plan['is_cut_short']}")
+    return planned
+
+
 with running() as server:
     operator, geologist = hire("operator"), hire("geologist")
     products = [1] + [add("/products", name=f"{n} mm", price_per_tonne=draw.randint(1, 20)) for n in range(29)]
@@ -60,22 +86,19 @@ with running() as server:
     assert timed("/yields")["items"] and timed("/production")["quarried_kg"]
     assert len(timed("/margins")["items"]) == 1000
     for hours in (40, 168):
-        plan = timed(f"/plan?week=2027-03-08&hours={hours}")
-        held = {pile["pile_id"]: pile["start_kg"] for pile in plan["piles"]}
-        for step in plan["steps"]:
-            taken_from = step.get("pile_id") or step.get("from_pile_id")
-            if taken_from:
-                held[taken_from] -= step.get("kg") or step["fed_kg"]
-                assert held[taken_from] >= 0
-            for output in step.get("outputs", []):
-                held[output["pile_id"]] += output["kg"]
-                if output["pile_id"] == taken_from:  # It may have begun too full, and be on its way down.
-                    assert output["kg"] <= step["fed_kg"]
-                else:
-                    assert held[output["pile_id"]] <= capacity[output["pile_id"]]
+        assert checked_plan(hours, capacity, {}) > 30_000_000
 
-        planned, short = (sum(order[field] for order in plan["orders"]) for field in ("planned_kg", "short_kg"))
-        print(f"  {len(plan['steps'])} steps, {planned} kg planned, {short} short, cut short: {plan['is_cut_short']}")
-        assert planned > 30_000_000
+    # Each pile is now over its capacity, or full of mixed stone, so little is made without hauling.
+    for pile in capacity:
+        count = {"kg": capacity[pile] + pile % 2 * 1000, "face_ids": faces[:3]}
+        ok("POST", f"/piles/{pile}/counts", count)
+    unhauled = checked_plan(40, capacity, {})
+    permits = {}
+    for n in range(10):
+        kg, price = draw.randint(5000, 20_000) * 1000, draw.randint(100, 900) / 100
+        permits[add("/dumps", name=f"dump {n}", cost_per_tonne=price, product_ids=products, permit_kg=kg)] = kg
+    assert all(margin["making"]["haul_cost"] > 0 for margin in timed("/margins")["items"])
+    assert checked_plan(40, capacity, permits) > unhauled
+    assert checked_plan(168, capacity, permits) > 45_000_000
 
     print(*(line for line in open(f"/proc/{server.pid}/status") if "VmHWM" in line))

@@ -22,6 +22,7 @@ pub data Draft {
   orders: List<Order>,
   time_left: Duration,
   mixes: Mixes,
+  may_haul: Bool = false,
   run_cost: Money = 0,
   blends: Map<Int, Blend> = Map(),
   is_out_of_steps: Bool = false,
@@ -74,7 +75,7 @@ fn Draft.follow(edit self, works: Works, take targets: Targets, hauls_until: Siz
 fn Draft.make_room(edit self, works: Works, edit targets: Targets) {
   claim @is_same_week(old self)
 
-  if @schedule.dumps.is_empty() { return }
+  if not @may_haul { return }
   step_count = @schedule.steps.size
   offered = hauling.possible(@schedule, targets.hauls)
   for pile, _ in hauling.kg_by_pile(offered) { @load_from(pile) }

@@ -28,44 +28,47 @@ pub fn propose(works: Works, orders: [Order], time: Duration) -> Plan {
   claim identical(result.draft.schedule.start, works.yard)
   claim result.draft.schedule.orders == orders
 
-  // Its hauls were checked against the real dumps.
   claim identical(result.draft.schedule.start_dumps, works.dumps)
-    or result.draft.schedule.start_dumps.is_empty()
 
-  unhauled = search(works, blank_draft(works, Map(), orders, time))
+  schedule = Schedule(works.yard, orders, works.dumps)
+  blank = Draft { schedule, orders, time_left: time, mixes: Mixes.of(works) }
+  unhauled = search(works, blank, max_effort)
   has_dump = works.dumps.any((_, dump) => dump.is_open and dump.room_kg() > 0)
   if unhauled.draft.short_kg() == 0 or not has_dump { return unhauled }
 
-  // Hauling has to fill more, and not just cost less.
-  var hauled = search(works, blank_draft(works, works.dumps, orders, time))
-  if hauled.draft.short_kg() < unhauled.draft.short_kg() {
-    hauled.draft.schedule = joining.joined(hauled.draft.schedule)
-    return hauled
+  // Starting afresh is usually cheaper than adding to that plan, but doesn't always fill as much.
+  var hauled = search(works, Draft { ..blank, may_haul: true }, max_effort / 2)
+  if hauled.draft.short_kg() > 0 {
+    added = search(works, Draft { ..unhauled.draft, may_haul: true }, max_effort / 4)
+    if added.draft.is_better_than(hauled.draft) { hauled.draft = added.draft }
+    hauled.is_cut_short = hauled.is_cut_short or added.is_cut_short
   }
 
-  Plan { ..unhauled, is_cut_short: unhauled.is_cut_short or hauled.is_cut_short }
+  // Hauling has to fill more, and not just cost less.
+  if hauled.draft.short_kg() >= unhauled.draft.short_kg() {
+    return Plan { ..unhauled, is_cut_short: unhauled.is_cut_short or hauled.is_cut_short }
+  }
+
+  hauled.draft.schedule = joining.joined(hauled.draft.schedule)
+  hauled
 }
 
-fn blank_draft(works: Works, dumps: Map<Int, Dump>, orders: [Order], time: Duration) -> Draft {
-  schedule = Schedule(works.yard, orders, dumps)
-  Draft { schedule, orders, time_left: time, mixes: Mixes.of(works) }
-}
+// An attempt that may haul only counts if it does, since a plan with no hauls has to be the same
+// whichever dumps are open.
+fn search(works: Works, start: Draft, cells: Int) -> Plan {
+  claim result.draft.is_same_week(start)
 
-// If `blank` has dumps, only the attempts that haul count.
-fn search(works: Works, blank: Draft) -> Plan {
-  claim result.draft.is_same_week(blank)
-
-  var best = blank, effort = Effort { cells_left: max_effort }
+  var best = start, effort = Effort { cells_left: cells }
   for may_recrush in [true, false] {
-    for passes in strategies(works, blank.orders) {
-      var attempt = blank
+    for passes in strategies(works, start.orders) {
+      var attempt = start
       for pass in passes {
         make_pass(works, pass, may_recrush, edit attempt, edit effort)
       }
 
       // A pass may have kept stock back for a run that didn't fit, or have had no effort left.
       attempt = attempt.after(works, targets.from_stock(attempt.schedule.yard, attempt.orders))
-      if not blank.schedule.dumps.is_empty() and attempt.schedule.hauls().is_empty() { continue }
+      if attempt.may_haul and attempt.schedule.hauls().is_empty() { continue }
       if attempt.is_better_than(best) { best = attempt }
     }
 
@@ -115,14 +118,16 @@ fn make_pass(works: Works, pass: Pass, may_recrush: Bool, edit draft: Draft, edi
   claim draft.is_same_week(old draft)
 
   policy = Policy { faces: pass.faces, may_recrush }
-  if draft.schedule.dumps.is_empty() { return fill(works, pass, policy, edit draft, edit effort) }
+  if not draft.may_haul { return fill(works, pass, policy, edit draft, edit effort) }
 
+  // Second tries stop once the pass has used a twentieth of the effort, to leave some for the rest.
+  reserve = effort.cells_left - effort.cells_left / 20
   var early = copy draft
   fill(works, pass, policy, edit draft, edit effort)
   has_filled = draft.short_kg() < early.short_kg()
-  clear_and_fill(works, pass, policy, edit draft, edit effort)
-  if not has_filled { return }
-  clear_and_fill(works, pass, policy, edit early, edit effort)
+  clear_and_fill(works, pass, policy, edit draft, edit effort, reserve)
+  if not has_filled or effort.cells_left < reserve { return }
+  clear_and_fill(works, pass, policy, edit early, edit effort, reserve)
   if early.is_better_than(draft) { draft = early }
 }
 
@@ -139,13 +144,14 @@ fn fill(works: Works, pass: Pass, policy: Policy, edit draft: Draft, edit effort
 }
 
 // Starts from all the piles that it might help to clear, and then tries doing without each one that
-// was used, heaviest first.
+// was used, heaviest first, until the effort is down to its `reserve`.
 fn clear_and_fill(
   works: Works,
   pass: Pass,
   policy: Policy,
   edit draft: Draft,
   edit effort: Effort,
+  reserve: Int,
 ) {
   claim draft.is_same_week(old draft)
 
@@ -154,6 +160,7 @@ fn clear_and_fill(
     var allowed = copy possible
     var (best, used) = try_clearing(works, pass, policy, draft, allowed, edit effort)
     for left_out in reverse possible {
+      if effort.cells_left < reserve { break }
       fewer = allowed.filter(other => other != left_out)
       if used.has(left_out) {
         (other, other_used) = try_clearing(works, pass, policy, draft, fewer, edit effort)
@@ -270,7 +277,8 @@ fn targets_under(
   orders: [Order],
   edit effort: Effort,
 ) -> Targets {
-  (site, dumps) = (draft.schedule.yard, draft.schedule.dumps)
+  site = draft.schedule.yard
+  dumps: Map<Int, Dump> = if draft.may_haul { draft.schedule.dumps } else { Map() }
   loop {
     allowed = choices.under(policy, works, site, draft.mixes)
     found = targets.solve(works, site, dumps, allowed, orders, draft.time_left, edit effort)

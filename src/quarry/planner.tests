@@ -592,6 +592,21 @@ test "piles that are too small to use make a plan neither shorter of stone nor l
   expect after.draft.schedule.steps.size <= before.draft.schedule.steps.size + 20
 }
 
+fn can_be_made(site: Works, order: Order) -> Bool {
+  site.yard.faces.any((_, face) => {
+    is_approved = if order.stone.quality is some(quality) {
+      face.qualities.has(quality)
+    } else {
+      true
+    }
+
+    is_approved and [1, 2].any(setting => {
+      site.yields.fresh(face.rock else "", setting) is some(made)
+        and made.kg_of(order.stone.product) > 0
+    })
+  })
+}
+
 test "with space and time to spare, every order that some approved face can make is filled" (
   faces: [DrawnFace; 3],
   learned: [DrawnYield; 6],
@@ -601,22 +616,7 @@ test "with space and time to spare, every order that some approved face can make
   for id in 1..=4 { site.yard.piles[id].capacity_kg = 1_000_000_000 }
   orders = drawn_orders(wanted)
   plan = propose(site, orders, 10_000h)
-  for order in plan.draft.orders {
-    can_be_made = site.yard.faces.any((_, face) => {
-      is_approved = if order.stone.quality is some(quality) {
-        face.qualities.has(quality)
-      } else {
-        true
-      }
-
-      is_approved and [1, 2].any(setting => {
-        site.yields.fresh(face.rock else "", setting) is some(made)
-          and made.kg_of(order.stone.product) > 0
-      })
-    })
-
-    expect order.kg == 0 or not can_be_made
-  }
+  expect plan.draft.orders.all(order => order.kg == 0 or not can_be_made(site, order))
 }
 
 // ## Mixed oversize
@@ -1064,6 +1064,85 @@ test "a plan hauls only to fill more, hauls nothing that it could leave, and is 
       expect plan.draft.short_kg() < unhauled.short_kg()
     }
   }
+}
+
+// Has no mixed oversize, whose room stays taken, and no pile that's kept for a quality or that
+// can't hold a tonne.
+fn plain_hauling_quarry(seed: Int) -> (Works, List<Order>) {
+  var (site, orders) = hauling_quarry(seed)
+  for _, edit pile in site.yard.piles {
+    faces = if pile.stock.kg == 0 {
+      []
+    } else {
+      pile.stock.faces.keys().first_items(1).map(id => id)
+    }
+
+    pile.stock = stock(pile.stock.kg, faces)
+    pile.capacity_kg = max(pile.capacity_kg, 5000)
+    pile.kept_for.clear()
+  }
+
+  for id, edit face in site.yard.faces { face.rock = "rock {id}" }
+  (site, orders)
+}
+
+fn expect_filled_with_a_dump_for_everything(seed: Int) {
+  var (site, orders) = plain_hauling_quarry(seed)
+  site.dumps[9] = dump_for([1, 2, 3, 4], 7)
+  plan = propose(site, orders, 10_000h)
+  expect_workable(site, orders, 10_000h, plan)
+  expect plan.draft.orders.all(order => order.kg == 0 or not can_be_made(site, order))
+}
+
+test "with a dump for everything, every order that some approved face can make is filled" (
+  seed: u32,
+) {
+  set_time_limit(120s)
+  expect_filled_with_a_dump_for_everything(seed)
+}
+
+// In these, the fresh start finds a plan with no hauls, which doesn't count.
+test "hauls are added to the plan without them, if starting afresh doesn't fill as much" {
+  expect_filled_with_a_dump_for_everything(each(1329, 7230, 7531, 14_572))
+}
+
+// The least that hauling costs, in thousandths of a cent, if the pit takes only dust and the field
+// takes everything. Returns none if their permits are too small.
+fn least_haul_cost(site: Works, dust_kg: Int, other_kg: Int) -> Int? {
+  (cheap, dear) = (site.dumps[pit], site.dumps[field])
+  pit_kg = min(dust_kg, cheap.permit_kg)
+  field_kg = dust_kg - pit_kg + other_kg
+  if field_kg > dear.permit_kg { return none }
+  pit_kg * cheap.cost_per_tonne.units + field_kg * dear.cost_per_tonne.units
+}
+
+test "with one way to crush, a plan is the best of every number of tonnes" (seed: u32) {
+  var site = with_dumps(), rng = random.new(seed)
+  made = tonne(0, rng.between(100, 400), rng.between(1, 300), rng.between(1, 300))
+  site.yields = yields.learn([tally("hard", 1, false, made)])
+  site.dumps[field] = dump_for([aggregate, chips, dust], 5, rng.below(60_000))
+  site.dumps[pit].permit_kg = rng.below(30_000)
+  for id in [aggregate, chips, dust] {
+    site.yard.piles[id].capacity_kg = rng.between(1000, 30_000)
+    site.yard.piles[id].stock = stock(rng.between(1, 20_000), [soft])
+  }
+
+  order = order_for(0, aggregate, rng.between(1, 80_000), "concrete")
+  piles = site.yard.piles
+  var best = (Int(order.kg), 0)
+  for tonnes in 1..=order.kg.ceil_div(made.kg_of(aggregate)) {
+    [chips_kg, dust_kg] = [chips, dust].map(id => {
+      max(piles[id].stock.kg + tonnes * made.kg_of(id) - piles[id].capacity_kg, 0)
+    }) else panic("there are two")
+
+    hauling_cost = least_haul_cost(site, dust_kg, chips_kg + piles[aggregate].stock.kg) else break
+    best = (max(order.kg - tonnes * made.kg_of(aggregate), 0), tonnes * 500_000 + hauling_cost)
+  }
+
+  // Each haul is rounded up to a cent.
+  plan = checked_plan(site, [order])
+  expect plan.draft.short_kg() == best.0
+  expect 0 <= plan.draft.cost().units * 1000 - best.1 <= plan.draft.schedule.hauls().size * 999
 }
 
 // ## Larger quarries

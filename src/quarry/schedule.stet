@@ -184,7 +184,14 @@ pub fn Schedule.new(start: Yard, orders: [Order], dumps: Map<Int, Dump>) -> Sche
   claim identical(result.start_dumps, dumps)
   claim identical(result.start, start) and result.orders == orders and result.steps.is_empty()
 
-  Schedule { start, start_dumps: dumps, orders, steps: [], yard: start, dumps }
+  Schedule {
+    start: copy start,
+    start_dumps: copy dumps,
+    orders,
+    steps: [],
+    yard: copy start,
+    dumps: copy dumps,
+  }
 }
 
 pub spec fn Schedule.is_same_week(self, other: Schedule) -> Bool {
