@@ -10,8 +10,8 @@ import ./yard { Stone, oversize }
 
 pub data Clearing { pile: Int, leaves_kg: Size }
 
-pub fn Clearing.kg(self, planned: Schedule) -> Int {
-  planned.yard.piles[@pile].stock.kg - @leaves_kg
+pub fn Clearing.kg(self, planned: Schedule) -> Size {
+  max(planned.yard.piles[@pile].stock.kg - @leaves_kg, 0)
 }
 
 // Those that might help to fill these orders, with the lightest first. `open` has every order that
@@ -64,7 +64,7 @@ pub fn imagined(planned: Schedule, clearings: [Clearing]) -> Schedule {
   for clearing in clearings {
     pile = site.piles[clearing.pile]
     stone = Stone { product: pile.product, quality: none }
-    site.load(clearing.pile, pile.stock.kg - clearing.leaves_kg, stone) catch _ {
+    site.load(clearing.pile, max(pile.stock.kg - clearing.leaves_kg, 0), stone) catch _ {
       panic("the pile holds that much")
     }
   }
@@ -87,16 +87,20 @@ pub fn Clearing.is_used_by(self, planned: Schedule, found: Targets) -> Bool {
   })
 }
 
-// The hauls that do it, or none if the dumps can't take it all. They keep clear of the room that's
-// `wanted` for later hauls, if they can.
-pub fn Clearing.hauls(self, planned: Schedule, wanted: [Haul]) -> List<Haul> {
-  kg = @kg(planned)
-  var room = hauling.room_at_dumps(planned), unwanted = copy room
-  for haul in wanted { unwanted[haul.dump] = max(unwanted[haul.dump] - haul.kg, 0) }
-  var hauls = hauling.cheapest(planned, @pile, kg, edit unwanted)
-  for haul in hauls { room[haul.dump] -= haul.kg }
-  hauls.append(hauling.cheapest(planned, @pile, kg - hauls.sum(haul => haul.kg), edit room))
-  if hauls.sum(haul => haul.kg) == kg { hauls } else { [] }
+// The hauls that do it, or none if the dumps can't take it all. They follow those that are
+// `proposed` as far as they can.
+pub fn Clearing.hauls(self, planned: Schedule, proposed: [Haul]) -> List<Haul> {
+  var room = hauling.room_at_dumps(planned), left_kg = @kg(planned), hauls = List<Haul>()
+  for haul in proposed {
+    kg = min(min(haul.kg, left_kg), room[haul.dump])
+    if haul.pile != @pile or kg == 0 { continue }
+    hauls.push(Haul { ..haul, kg })
+    room[haul.dump] -= kg
+    left_kg -= kg
+  }
+
+  rest = hauling.cheapest(planned, @pile, left_kg, edit room)
+  if rest.sum(haul => haul.kg) == left_kg { hauls + rest } else { [] }
 }
 
 // Whether the steps that `after` adds to `before` would be refused, if the haul at step `at` were a

@@ -100,13 +100,11 @@ fn Draft.make_room(edit self, works: Works, edit targets: Targets) {
   }
 }
 
-// Loads what the orders can have from the pile, and hauls the rest. Returns the step of the last
-// haul, if there is one.
-pub fn Draft.clear(edit self, chosen: Clearing, wanted: [Haul]) -> Size? {
+// Returns the step of the last haul, if there is one.
+pub fn Draft.clear(edit self, chosen: Clearing, proposed: [Haul]) -> Size? {
   claim @is_same_week(old self)
 
-  @load_from(chosen.pile)
-  hauls = chosen.hauls(@schedule, wanted)
+  hauls = chosen.hauls(@schedule, proposed)
   if hauls.is_empty() or @schedule.steps.size + hauls.size >= max_steps { return none }
   for haul in hauls { @add(:haul(haul)) }
   @schedule.steps.size - 1
@@ -135,7 +133,9 @@ fn Draft.load_toward(edit self, edit target: LoadTarget) {
 }
 
 // Gives any order what it can have from a pile, so that none of that is hauled.
-fn Draft.load_from(edit self, pile: Int) {
+pub fn Draft.load_from(edit self, pile: Int) {
+  claim @is_same_week(old self)
+
   product = @schedule.yard.piles[pile].product
   open = @orders.filter(order => order.kg > 0 and order.stone.product == product)
   var loads = targets.from_stock(@schedule.yard, open).loads

@@ -197,11 +197,8 @@ fn try_clearing(
   // The real week may turn out not to need some of them, and is then planned again without those.
   var chosen = copy used
   while not chosen.is_empty() {
-    var attempt = copy draft, last_hauls = Map<Clearing, Size>()
-    for one in chosen {
-      if attempt.clear(one, found.hauls) is some(at) { last_hauls[one] = at }
-    }
-
+    var attempt = copy draft
+    last_hauls = clear_all(works, pass, policy, chosen, edit attempt, edit effort)
     fill(works, pass, policy, edit attempt, edit effort)
     needless =
       last_hauls.filter((one, at) => not one.is_needed(draft.schedule, attempt.schedule, at))
@@ -210,6 +207,35 @@ fn try_clearing(
   }
 
   (draft, used)
+}
+
+// Loads what the orders can have from these piles, and hauls the rest to the dumps that the pass
+// can best spare. Returns the step of each one's last haul.
+fn clear_all(
+  works: Works,
+  pass: Pass,
+  policy: Policy,
+  chosen: [Clearing],
+  edit draft: Draft,
+  edit effort: Effort,
+) -> Map<Clearing, Size> {
+  claim draft.is_same_week(old draft)
+
+  for one in chosen { draft.load_from(one.pile) }
+
+  // A pile that's to be emptied needn't be brought down first.
+  left =
+    chosen.filter(one => one.leaves_kg == 0 or not chosen.has(Clearing { ..one, leaves_kg: 0 }))
+  owed_kg = Map.of(left, one => (one.pile, one.kg(draft.schedule)))
+  imagined = Draft { ..draft, schedule: clearing.imagined(draft.schedule, left) }
+  found = targets_under(policy, works, imagined, pass.orders_in(draft), edit effort, owed_kg)
+
+  var last_hauls = Map<Clearing, Size>()
+  for one in left {
+    if draft.clear(one, found.owed) is some(at) { last_hauls[one] = at }
+  }
+
+  last_hauls
 }
 
 // Returns none if no more of these orders can be filled.
@@ -276,12 +302,14 @@ fn targets_under(
   draft: Draft,
   orders: [Order],
   edit effort: Effort,
+  owed_kg: Map<Int, Size> = Map(),
 ) -> Targets {
   site = draft.schedule.yard
   dumps: Map<Int, Dump> = if draft.may_haul { draft.schedule.dumps } else { Map() }
   loop {
     allowed = choices.under(policy, works, site, draft.mixes)
-    found = targets.solve(works, site, dumps, allowed, orders, draft.time_left, edit effort)
+    found =
+      targets.solve(works, site, dumps, allowed, orders, draft.time_left, edit effort, owed_kg)
     used = faces_crushed(site, found)
     has_mix = found.runs.any(run => yields.common_rock(site.faces, run.choice.faces) is none)
     if not has_mix or used == policy.faces or effort.is_spent() { return found }

@@ -1116,7 +1116,7 @@ fn least_haul_cost(site: Works, dust_kg: Int, other_kg: Int) -> Int? {
   pit_kg * cheap.cost_per_tonne.units + field_kg * dear.cost_per_tonne.units
 }
 
-test "with one way to crush, a plan is the best of every number of tonnes" (seed: u32) {
+fn expect_best_with_one_way(seed: Int) {
   var site = with_dumps(), rng = random.new(seed)
   made = tonne(0, rng.between(100, 400), rng.between(1, 300), rng.between(1, 300))
   site.yields = yields.learn([tally("hard", 1, false, made)])
@@ -1143,6 +1143,14 @@ test "with one way to crush, a plan is the best of every number of tonnes" (seed
   plan = checked_plan(site, [order])
   expect plan.draft.short_kg() == best.0
   expect 0 <= plan.draft.cost().units * 1000 - best.1 <= plan.draft.schedule.hauls().size * 999
+}
+
+test "with one way to crush, a plan is the best of every number of tonnes" (seed: u32) {
+  expect_best_with_one_way(seed)
+}
+
+test "a pile is cleared to the dump that leaves the most for the rest of the week" {
+  expect_best_with_one_way(each(118, 119, 331, 1072))
 }
 
 // ## Larger quarries

@@ -18,11 +18,13 @@ pub data Shares { kg_by_pile: Map<Int, Size> = Map(), spare_kg: Size = 0 }
 
 // The loads that need a quality come first, since some have to leave before anything is tipped.
 // `hauls` has the most that each pile should send to each dump, with the cheapest first.
+// `owed` says where the stone that was owed to the dumps should go.
 pub data Targets {
   runs: List<RunTarget>,
   shares: Map<Outlet, Shares>,
   loads: List<LoadTarget>,
   hauls: List<Haul> = [],
+  owed: List<Haul> = [],
 }
 
 pub fn Targets.rounded_down(take self) -> Targets {
@@ -66,7 +68,9 @@ type Model {
   runs: List<Variable> = [],
   tips: List<(Outlet, Int, Variable)> = [],
   loads: List<(Stone, Int, Variable)> = [],
+  permits: Map<Int, Constraint> = Map(),
   hauls: List<(Int, Int, Variable)> = [],
+  owed: List<(Int, Int, Variable)> = [],
 }
 
 fn in_tonnes(kg: Int) -> F64 { F64(kg) / F64(kg_per_tonne) }
@@ -78,7 +82,8 @@ fn whole(amount: F64) -> Size {
   (amount - solver_error).ceil().to_int(0, 1 << 50) else panic("orders and hours have limits")
 }
 
-// Fills as many of the ordered tonnes as it can, and does that at the least cost.
+// Fills as many of the ordered tonnes as it can, and does that at the least cost. `owed_kg` is by
+// pile, for stone that's taken to be gone already, but still needs room at a dump.
 pub fn solve(
   works: Works,
   site: Yard,
@@ -87,6 +92,7 @@ pub fn solve(
   orders: [Order],
   time: Duration,
   edit effort: Effort,
+  owed_kg: Map<Int, Size> = Map(),
 ) -> Targets {
   var model = Model { program: Program() }
   for id, pile in site.piles {
@@ -107,6 +113,8 @@ pub fn solve(
   for id in dumps.keys().sorted_by(id => dumps[id].cost_per_tonne) {
     model.add_dump(site, id, dumps[id])
   }
+
+  for pile, kg in owed_kg { model.add_owed(site, dumps, pile, kg) }
 
   model.rounded(choices, model.program.solve(edit effort))
 }
@@ -182,6 +190,7 @@ fn Model.add_demand(edit self, site: Yard, choices: Choices, wanted: Stone, kg: 
 
 fn Model.add_dump(edit self, site: Yard, id: Int, dump: Dump) {
   permit = @program.at_most(in_tonnes(dump.room_kg()))
+  @permits[id] = permit
   for pile_id, pile in site.piles {
     if not dump.takes(pile.product) { continue }
 
@@ -192,6 +201,27 @@ fn Model.add_dump(edit self, site: Yard, id: Int, dump: Dump) {
     terms = @pile_terms(pile_id, -1.0) + [(permit, 1.0)]
     @hauls.push((pile_id, id, @program.variable(terms, cost: cost)))
   }
+}
+
+// More than a tonne of a permit could gain in any other way, so what's owed comes first.
+const gain_of_owed = 1.0e4
+
+fn Model.add_owed(edit self, site: Yard, dumps: Map<Int, Dump>, pile: Int, kg: Size) {
+  owed = @program.at_most(in_tonnes(kg))
+  for id, dump in dumps {
+    if not dump.takes(site.piles[pile].product) { continue }
+    cost = F64(dump.cost_per_tonne.units) / 100.0
+    terms: List<(Constraint, F64)> = [(owed, 1.0), (@permits[id], 1.0)]
+    @owed.push((pile, id, @program.variable(terms, gain: gain_of_owed, cost: cost)))
+  }
+}
+
+fn hauls_in(solution: simplex.Solution, variables: [(Int, Int, Variable)]) -> List<Haul> {
+  hauls = variables.map(((pile, dump, hauled)) => {
+    Haul { pile, dump, kg: whole(solution.of(hauled) * F64(kg_per_tonne)) }
+  })
+
+  hauls.filter(haul => haul.kg > 0)
 }
 
 fn Model.rounded(self, choices: Choices, solution: simplex.Solution) -> Targets {
@@ -219,9 +249,5 @@ fn Model.rounded(self, choices: Choices, solution: simplex.Solution) -> Targets 
 
   loads.retain(load => load.kg > 0)
   loads.sort_by(load => load.wanted.quality is none)
-  hauls = @hauls.map(((pile, dump, hauled)) => {
-    Haul { pile, dump, kg: whole(solution.of(hauled) * F64(kg_per_tonne)) }
-  })
-
-  Targets { runs, shares, loads, hauls: hauls.filter(haul => haul.kg > 0) }
+  Targets { runs, shares, loads, hauls: hauls_in(solution, @hauls), owed: hauls_in(solution, @owed) }
 }
