@@ -50,6 +50,11 @@ pub fn Dump.room_kg(self) -> Size { @permit_kg - @kg }
 
 pub fn Dump.takes(self, product: Int) -> Bool { @is_open and @product_ids.has(product) }
 
+// The dumps' ids, with the cheapest first.
+pub fn by_price(dumps: Map<Int, Dump>) -> List<Int> {
+  dumps.keys().sorted_by(id => dumps[id].cost_per_tonne)
+}
+
 // The price at the cheapest open dump that takes the product, however full it is.
 fn lowest_price(dumps: Map<Int, Dump>, product: Int) -> Price? {
   claim every _, dump in dumps {

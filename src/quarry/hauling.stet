@@ -2,6 +2,7 @@
 // hauled, and then only what it needs of that is. So each haul leaves just enough room.
 import ./balance { Balance }
 import ./choices { Choice }
+import ./dumping
 import ./schedule { Haul, Schedule }
 import ./yard { Yard, oversize }
 
@@ -31,13 +32,24 @@ pub fn possible(planned: Schedule, hauls: [Haul]) -> List<Haul> {
   found
 }
 
-// Sends up to `kg` from a pile to the cheapest dumps that have `room`.
+// Sends up to `kg` of what's on a pile to the cheapest dumps that have `room`.
 pub fn cheapest(planned: Schedule, pile: Int, kg: Int, edit room: Map<Int, Size>) -> List<Haul> {
-  from = planned.yard.piles[pile]
-  var left_kg = min(kg, from.stock.kg), hauls = List<Haul>()
-  for dump in planned.dumps.keys().sorted_by(id => planned.dumps[id].cost_per_tonne) {
+  held_kg = planned.yard.piles[pile].stock.kg
+  sent_to(planned, dumping.by_price(planned.dumps), pile, min(kg, held_kg), edit room)
+}
+
+// Fills the `room` at each of these dumps in turn, if it takes the pile's product.
+pub fn sent_to(
+  planned: Schedule,
+  dumps: [Int],
+  pile: Int,
+  kg: Int,
+  edit room: Map<Int, Size>,
+) -> List<Haul> {
+  var left_kg = kg, hauls = List<Haul>()
+  for dump in dumps {
     sent_kg = min(left_kg, room[dump])
-    if sent_kg <= 0 or not planned.dumps[dump].takes(from.product) { continue }
+    if sent_kg <= 0 or not planned.dumps[dump].takes(planned.yard.piles[pile].product) { continue }
     hauls.push(Haul { pile, dump, kg: sent_kg })
     room[dump] -= sent_kg
     left_kg -= sent_kg

@@ -1,6 +1,8 @@
 // Makes a plan's hauls few and large. A draft hauls just enough for each run, so short runs have
 // small hauls. This moves each one up to join the last from its pile to its dump, if that changes
 // nothing for the steps in between. The totals stay the same, so none gets any stone to spare.
+import ./dumping
+import ./hauling
 import ./schedule { Haul, Run, Schedule, Step }
 import ./yard { Yard }
 import ./yields
@@ -15,22 +17,52 @@ pub fn joined(planned: Schedule) -> Schedule {
   claim result.is_same_week(planned)
 
   var week = Schedule(planned.start, planned.orders, planned.start_dumps)
-  for step in joined_steps(planned) {
-    week.add(step) catch _ { panic("a haul is only moved if its stone is spare") }
+  for step in joined_steps(planned, rerouted_steps(planned)) {
+    week.add(step) catch _ {
+      panic("a haul is only moved if its stone and its room are spare")
+    }
   }
 
   week
 }
 
-fn joined_steps(planned: Schedule) -> List<Step> {
-  var last_fed = Map<Int, Size>()
+// The solver may have kept room at a cheap dump for part of a tonne that was never crushed. This
+// sends stone there that was to go to a dearer one.
+fn rerouted_steps(planned: Schedule) -> List<Step> {
+  var room = hauling.room_at_dumps(planned), parts = Map<Size, List<Haul>>()
+  for id in dumping.by_price(planned.dumps) {
+    for at, step in planned.steps {
+      :haul(haul) = step else continue
+      if haul.dump != id { continue }
+      cheaper = dumping.by_price(planned.dumps)
+        .filter(other => planned.dumps[other].cost_per_tonne < planned.dumps[id].cost_per_tonne)
+      moved = hauling.sent_to(planned, cheaper, haul.pile, haul.kg, edit room)
+      moved_kg = moved.sum(part => part.kg)
+      room[id] += moved_kg
+      parts[at] = moved + [Haul { ..haul, kg: haul.kg - moved_kg }]
+    }
+  }
+
+  var steps = List<Step>()
   for at, step in planned.steps {
+    if step is not :haul(_) { steps.push(step) }
+    for part in copy parts.get(at) else [] {
+      if part.kg > 0 { steps.push(:haul(part)) }
+    }
+  }
+
+  steps
+}
+
+fn joined_steps(planned: Schedule, apart: [Step]) -> List<Step> {
+  var last_fed = Map<Int, Size>()
+  for at, step in apart {
     if step is :run(run) and run.source is :pile(id) { last_fed[id] = at }
   }
 
   var week = Schedule(planned.start, planned.orders, planned.start_dumps)
   var steps = List<Step>(), joinable: Joinable = Map()
-  for at, step in planned.steps {
+  for at, step in apart {
     site = week.yard
     match step {
       :haul(haul) => place(site, haul, edit steps, edit joinable)

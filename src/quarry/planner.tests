@@ -818,7 +818,7 @@ fn with_room_by_rule(site: Yard, take run: schedule.Run) -> schedule.Run {
   run
 }
 
-// No haul could be a kilogram lighter, and none comes after the last load.
+// No haul could be a kilogram lighter or go to a cheaper dump, and none comes after the last load.
 fn expect_no_spare_haul(site: Works, orders: [Order], plan: Plan) {
   steps = plan.draft.schedule.steps
   expect can_be_done(site, orders, steps)
@@ -828,6 +828,12 @@ fn expect_no_spare_haul(site: Works, orders: [Order], plan: Plan) {
     lighter[at] = :haul(schedule.Haul { ..haul, kg: haul.kg - 1 })
     expect not can_be_done(site, orders, lighter)
     expect steps[at..].any(later => later is :load(_))
+    expect not plan.draft.schedule.dumps.any((_, dump) => {
+      dump.is_open
+        and dump.product_ids.has(site.yard.piles[haul.pile].product)
+        and dump.kg < dump.permit_kg
+        and dump.cost_per_tonne < site.dumps[haul.dump].cost_per_tonne
+    })
   }
 }
 
@@ -1150,7 +1156,7 @@ test "with one way to crush, a plan is the best of every number of tonnes" (seed
 }
 
 test "a pile is cleared to the dump that leaves the most for the rest of the week" {
-  expect_best_with_one_way(each(118, 119, 331, 1072))
+  expect_best_with_one_way(each(118, 119, 168, 182, 331, 1072))
 }
 
 // ## Larger quarries

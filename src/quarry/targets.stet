@@ -110,9 +110,7 @@ pub fn solve(
   for order in orders { demand.get_or_insert(order.stone, 0) += order.kg }
   for wanted, kg in demand { model.add_demand(site, choices, wanted, kg) }
 
-  for id in dumps.keys().sorted_by(id => dumps[id].cost_per_tonne) {
-    model.add_dump(site, id, dumps[id])
-  }
+  for id in dumping.by_price(dumps) { model.add_dump(site, id, dumps[id]) }
 
   for pile, kg in owed_kg { model.add_owed(site, dumps, pile, kg) }
 
@@ -249,5 +247,11 @@ fn Model.rounded(self, choices: Choices, solution: simplex.Solution) -> Targets 
 
   loads.retain(load => load.kg > 0)
   loads.sort_by(load => load.wanted.quality is none)
-  Targets { runs, shares, loads, hauls: hauls_in(solution, @hauls), owed: hauls_in(solution, @owed) }
+  Targets {
+    runs,
+    shares,
+    loads,
+    hauls: hauls_in(solution, @hauls),
+    owed: hauls_in(solution, @owed),
+  }
 }
