@@ -952,6 +952,15 @@ test "hauls are totalled by product for the days that are asked for, and teach n
   })
 }
 
+test "the largest haul is costed at the highest price" {
+  with_dumps(crew => {
+    change_dump(pit, `{"cost_per_tonne":10000,"permit_kg":1000000000}`)
+    _ = count(dust, 1_000_000_000, [hard])
+    _ = added(crew.haul(dust, pit, 1_000_000_000))
+    expect manager().get("/production").json_at("haul_cost") == "10000000000.00"
+  })
+}
+
 test "a haul is refused for the first reason that applies, and changes nothing" {
   with_dumps(crew => {
     _ = count(dust, 10, [hard])

@@ -1,5 +1,5 @@
 #!/usr/bin/env python3
-"""Runs and sales race on the same piles. After a restart, every kilogram is accounted for."""
+"""Runs, sales and hauls race on the same piles. After a restart, every kilogram is accounted for."""
 import sys
 from concurrent.futures import ThreadPoolExecutor
 
@@ -27,7 +27,20 @@ with running():
         sales = list(pool.map(act, range(400)))[1::2]
     assert sales.count(201) == 50
 
+    pit = add("/dumps", name="Pit", cost_per_tonne=2, product_ids=[1, product], permit_kg=5000)
+
+    def haul(turn):
+        body = {"pile_id": [oversize, chips][turn % 2], "dump_id": pit, "kg": 100}
+        return call("POST", "/hauls", body, scale_house)[0]
+
+    with ThreadPoolExecutor(16) as pool:
+        assert sorted(pool.map(haul, range(100))) == [201] * 50 + [409] * 50
+
 with running():
-    assert [pile["kg"] for pile in ok("GET", "/piles")["items"]] == [6000, 6000 + 12_000 - 5000]
+    hauls = ok("GET", "/hauls?limit=100")["items"]
+    hauled = [sum(haul["kg"] for haul in hauls if haul["pile_id"] == pile) for pile in (oversize, chips)]
+    held = [pile["kg"] for pile in ok("GET", "/piles")["items"]]
+    assert held == [6000 - hauled[0], 6000 + 12_000 - 5000 - hauled[1]]
+    assert sum(hauled) == ok("GET", "/dumps")["items"][0]["kg"] == 5000
     assert ok("GET", "/production")["quarried_kg"] == 26_000
     assert ok("GET", "/orders")["items"][0]["sold_kg"] == 5000
