@@ -1,7 +1,8 @@
 # Notes
 
 ## Open questions
-None.
+- **Should a plan haul at any price, for any gain?** It does, since tonnes come first. So it may
+  empty a large pile of saleable stone to fill the last few kilograms of an order for a quality.
 
 ## What must always hold
 1. The kilograms fed to the crusher equal the products and waste that come out.
@@ -45,7 +46,8 @@ None.
   carried isn't approved for that now. It still counts toward its order.
 - A sale may have carried the faces that were on its pile when it left. Cancelling an earlier run,
   sale or haul on that pile adds all that the pile held from that record to its cancellation. That
-  doesn't reach sales after the cancellation, and cancellations from before this rule weren't traced.
+  doesn't reach sales after the cancellation, and cancellations from before this rule weren't
+  traced.
 - A cancellation never reaches a sale that was recorded before the cancelled record.
 - On its pile, a haul and its cancellation follow every rule for a sale with no order. Cancelling
   frees its room at the dump, even a closed one.
@@ -80,12 +82,19 @@ None.
   passes over one that holds less than 25 t if a larger one will do.
 - A plan hauls only if it then fills more than it would with every dump closed, and is otherwise the
   same as that plan. It hauls to make room, even on a pile that's over its capacity, or to empty a
-  pile whose faces keep it from serving a quality. Hauls are few and large, and take no crusher time.
+  pile whose faces keep it from serving a quality. Hauls are few and large, and take no crusher
+  time.
+- Before a plan hauls from a pile, it loads what any of its orders can take from there. It only
+  empties a pile if the dumps can take all of it and no room is set aside there. A pile that holds
+  nothing, but still has faces after a cancellation, needs a count of 0 instead.
+- A plan's hauls can be small if its runs are short and it's crushing mixed oversize, or a pile of
+  several rocks. Hauling earlier would then change what a run gives, or where its room is set aside.
 - If a plan can't fill everything, it goes for tonnes and not for revenue. Among orders for the same
   product and quality, the earlier week comes first, and then the order that was taken first.
-- A plan says `is_cut_short` if it reached 5,000 steps, or stopped searching after a few seconds'
-  work. It's still safe, but may leave orders short or cost more than it has to. Orders for a
-  quality are planned first, so it's mostly the others that go short.
+- A plan says `is_cut_short` if it reached 5,000 steps before its small hauls were joined, or
+  stopped searching after a few seconds' work. That includes a search for hauls that found none.
+  It's still safe, but may leave orders short or cost more than it has to. Orders for a quality are
+  planned first, so it's mostly the others that go short.
 - Margins cost each order by itself, and ignore stock, pile space and hours. Costs are rounded up
   and takings down, and breaking even isn't paying. By-products count at their full price, however
   many there are, so even an order that brings in nothing can be `needs_byproducts`.

@@ -86,13 +86,15 @@ each pile's `end_kg`. If an order is short, look for a pile that `is_full` or fo
 A plan only hauls if it then fills more than it would with every dump closed, and its `cost`
 includes that `haul_cost`. **This can dump saleable stone, of any product that a dump takes,**
 however little it gains and whatever that costs. To keep a product, take it off the dumps'
-`product_ids`.
+`product_ids`. A plan hauls to make room, even on a pile that's over its capacity, or to empty a
+pile whose faces keep it from serving a quality. Each haul is just enough for the later steps.
 
 Nobody knows what's in **oversize that's already mixed**, so a plan states its runs by the setting's
 average, and sets room aside for the worst of its rocks. A pile's `most_kg` is its `end_kg` plus
 that room, and `is_full` goes by `most_kg`. If such a run gives more than its step says, tip the
 rest on the step's own piles until they're full, and then on that product's others that may take it,
-lowest id first. An order can still fall short if the mix gives less than the plan states.
+lowest id first. An order can still fall short if the mix gives less than the plan states, and a
+haul then takes only what's there.
 
 No room is set aside for **a pile that the plan mixes itself**. The plan knows each rock's weight,
 and takes them to be evenly stirred. If they're fed in layers, a run can give more than its step has
@@ -121,12 +123,14 @@ load, and yet it isn't in doubt.
 - Given the runs' totals, production counts only fresh rock as quarried, and the products and waste
   come to exactly that, however often stone went through again. Each product is what came out, less
   the oversize that went back in.
-- A run or a load changes each pile by just its own weights, and never takes more than is there. A
-  pile keeps the faces of all that's tipped on it, including recrushed stone, until it's emptied.
+- A run, a load or a haul changes each pile by just its own weights, and never takes more than is
+  there. A pile keeps the faces of all that's tipped on it, including recrushed stone, until it's
+  emptied.
 - Counting a pile, or undoing a movement on it, leaves the other piles alone, and takes no face off
   a pile that still has stone.
 - A load for a quality is accepted only if each face on its pile is approved for that.
-- The piles refuse a run, a load, a count or an undo only if it's invalid, and then don't change.
+- The piles refuse a run, a load, a haul, a count or an undo only if it's invalid, and then don't
+  change.
 - Given the learned yields, an order is only called `profitable` if its price is above the exact
   cost of making it at an open, approved face, with nothing else sold.
 - A margin's cost is that of the cheapest such way, or for `needs_byproducts` the cheapest that
@@ -137,37 +141,48 @@ load, and yet it isn't in doubt.
   `unprofitable` if no way pays even with its by-products sold.
 - A plan's reply has the steps that were checked. A pile's `most_kg` is its `end_kg` plus the room
   that they set aside, and `is_full` is true exactly if that leaves less than a tonne of room.
+- A dump accepts a haul exactly if it's open, takes that product and stays within its permit, and
+  otherwise gives the first of those reasons. The haul costs the dump's price, rounded up to a cent.
+- A by-product is priced for hauling at the cheapest open dump that takes it, if there is one.
 - The check for each role admits that role, and no other.
 
 The proofs start from the values that were loaded, and stop before the SQL that saves them and the
 JSON that's sent. They're about calls that finish, so they don't rule out a 500.
 
-**Checked on every call:** Each step of a plan passes a check before it's added. That check is proved
-to keep every pile within its capacity at every point (or no fuller than it began, if it's over
-already), to give each load its own order's product and only stone that's approved for that order's
-quality, and to bring no unapproved stone to a pile that's `kept_for` a quality. All of that holds
-even if the room that's set aside fills up, and no step takes stone from that room. It's also proved
-to accept every step that keeps those rules and that the piles can supply. It goes by the weights
-and the room that the step states. That those cover what the rock would give is only tested.
+**Checked on every call:** Each step of a plan passes a check before it's added. That check is
+proved to keep every pile within its capacity at every point (or no fuller than it began, if it's
+over already), to give each load its own order's product and only stone that's approved for that
+order's quality, and to bring no unapproved stone to a pile that's `kept_for` a quality. All of that
+holds even if the room that's set aside fills up, and no step takes stone from that room. Each haul
+goes to an open dump that takes its product, and the week's hauls take no dump past its permit. The
+check is also proved to accept every step that keeps those rules and that the piles can supply. It
+goes by the weights and the room that the step states. That those cover what the rock would give is
+only tested.
 
 **Checked by the database, at each commit.** It refuses:
-- a run that doesn't balance, a pile, a run or a sale that differs from its movements, and an order
-  that differs from its sales
-- a run, a sale or a count that loses a face on the way, or that takes one off a pile that still has
-  stone, and a cancellation that doesn't give back the faces that its piles have held since
+- a run that doesn't balance, a pile, a run, a sale or a haul that differs from its movements, and
+  an order that differs from its sales
+- a dump that differs from its hauls, or that holds more than its permit
+- a run, a sale, a haul or a count that loses a face on the way, or that takes one off a pile that
+  still has stone, and a cancellation that doesn't give back the faces that its piles have held
+  since
 - a new sale of the wrong product for its order, or with a face that isn't approved for its quality
 
 **Only tested:**
 - The SQL and JSON around those rules, including `approved_for`, when a cancellation is allowed, and
-  which sales are in doubt. Mixes of runs, sales, counts, approvals and cancellations are compared
-  with a plain ledger.
+  which sales are in doubt. Mixes of runs, sales, hauls, counts, approvals and cancellations are
+  compared with a plain ledger.
+- That hauls change no production or yield, and their totals in `/production`.
 - Which role each route asks for, and signing in.
 - Totalling the runs by rock, learning the yields, and looking up the one for a rock and a setting.
 - A margin's `quarried_kg` and `byproducts`, and that a tie for the cheapest way goes to the one
   that's worth more. Margins are compared with a plain costing of every way.
+- Adding up a margin's `haul_cost` and `margin_if_hauled`.
 - That each planned run follows the yields of the rocks that it's fed, and sets aside just enough
   room for the worst rock of a mixed pile. Drawn plans are followed with the mix as each of its
   rocks in turn. Real runs will differ from any learned yield.
 - That a plan fills orders well and no further than they go, leaves none short while a pile could
-  fill it, keeps to its hours and adds up its cost and its `runs`. A plan isn't always the best
-  possible one, especially if several qualities share a pile.
+  fill it, keeps to its hours and adds up its costs, its `runs` and its `hauls`. A plan isn't always
+  the best possible one, especially if several qualities share a pile.
+- That a plan only hauls to fill more, and that its hauls are few and large. Each haul of a drawn
+  plan is tried a kilogram lighter, and a later step has to be refused.

@@ -27,7 +27,6 @@ data Pass { faces: Set<Int>, only_for: Text? = none }
 pub fn propose(works: Works, orders: [Order], time: Duration) -> Plan {
   claim identical(result.draft.schedule.start, works.yard)
   claim result.draft.schedule.orders == orders
-
   claim identical(result.draft.schedule.start_dumps, works.dumps)
 
   schedule = Schedule(works.yard, orders, works.dumps)
