@@ -1,8 +1,9 @@
 # Notes
 
 ## Open questions
-- **Should a plan haul at any price, for any gain?** It does, since tonnes come first. So it may
-  empty a large pile of saleable stone to fill the last few kilograms of an order for a quality.
+- **May an order be given a quality that its earlier loads don't meet?** It may not, since rule 4
+  would then be broken: the change gets 409 `not_approved`. That's an exception to changing an order
+  "whether or not loading has begun". Close such an order, and take a new one for the rest.
 
 ## What must always hold
 1. The kilograms fed to the crusher equal the products and waste that come out.
@@ -22,6 +23,8 @@
     for a quality unnoticed.
 12. A plan hauls no stone that it could leave on its pile: no haul could be a kilogram lighter with
     every later step still allowed.
+13. No order has more sold than its `kg`, even if a change and a load come at the same moment.
+14. Changing an order moves no stone, and a change that's refused changes nothing.
 
 ## Other rules
 - A manager is trusted. They hand out every token, including the geologist's, and a count can give a
@@ -35,6 +38,12 @@
 - A real run that overfills a pile is recorded, since it has happened.
 - Only oversize can be crushed again. It can be sold too.
 - A sale can't exceed what's left of its order. Record the rest as a sale with no order.
+- A changed order keeps its id, its sales, and its place by when it was taken. Later loads, plans
+  and margins go by the new terms. Its `kg` includes what's been sold, and exactly that fills it.
+- An order can only be given another quality if each face that its uncancelled sales may have
+  carried is approved for that now. Dropping its quality, or changing the rest, needs no approval.
+- A change to an order is refused for the first of these that applies: 404, 400 for a field,
+  `order_not_open` (even if it's empty), `less_than_sold` and `not_approved`.
 - A run, a sale or a haul is dated when it's recorded. Days and weeks are in UTC.
 - A count isn't production, and teaches no yield.
 - A run or a sale can't be cancelled once one of its piles has been counted or crushed again, and a
@@ -42,8 +51,10 @@
   whose stone has been sold can be cancelled once the right one is recorded.
 - Cancelling never takes a face off a pile, and gives it back every face that it has held since,
   even if it seemed to be empty in between.
-- A sale is in doubt if it isn't cancelled, its order names a quality, and a face that it may have
-  carried isn't approved for that now. It still counts toward its order.
+- A sale answers to the quality that its order named when it left, and to the one that it names now.
+  It's in doubt if it isn't cancelled, and a face that it may have carried isn't approved for one of
+  those now. So changing an order never clears a doubt about the quality that a load left for. A
+  sale in doubt still counts toward its order.
 - A sale may have carried the faces that were on its pile when it left. Cancelling an earlier run,
   sale or haul on that pile adds all that the pile held from that record to its cancellation. That
   doesn't reach sales after the cancellation, and cancellations from before this rule weren't
@@ -84,6 +95,8 @@
   same as that plan. It hauls to make room, even on a pile that's over its capacity, or to empty a
   pile whose faces keep it from serving a quality. Hauls are few and large, and take no crusher
   time.
+- Tonnes come first, at any price, and the manager chooses what the dumps may take. So a plan may
+  empty a large pile of saleable stone to fill the last few kilograms of an order for a quality.
 - Before a plan hauls from a pile, it loads what any of its orders can take from there. It only
   empties a pile if the dumps can take all of it and no room is set aside there. A pile that holds
   nothing, but still has faces after a cancellation, needs a count of 0 instead.
