@@ -183,7 +183,7 @@ pub type Sales {}
 
 Sales is tables.Shared {
   name = "sale"
-  fixed = ["pile_id", "order_id", "kg"]
+  fixed = ["pile_id", "order_id", "kg", "quality"]
 }
 
 pub fn sales() -> sql.Rows<Sales> { Sales.rows().read_only() }

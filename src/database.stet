@@ -318,5 +318,21 @@ pub Migrations is db.Schema {
         from movement where haul_id = haul.id)
         """,
     ),
+    // The quality that a sale's order named when it left. An older build would neither record that,
+    // nor show the loads that are in doubt for it.
+    db.step("add_sale_quality", "alter table sale add quality text").block_rollback(),
+    db_rules.on_insert(
+      "sale_has_its_orders_quality",
+      "sale",
+      "new.quality is not distinct from (select quality from customer_order where id = new.order_id)",
+    ),
+    // Until now, no order's quality could change.
+    db.step(
+      "fill_sale_quality",
+      """
+        update sale set quality = ordered.quality from customer_order ordered
+        where ordered.id = sale.order_id and ordered.quality is not null
+        """,
+    ),
   ]
 }

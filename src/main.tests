@@ -823,6 +823,16 @@ test "a load from before the upgrade can be put in doubt" {
   })
 }
 
+test "a load records the quality that it left for, and so does one from before the upgrade" {
+  test_db.run(main, database.Migrations.steps[..25], inserts: [rows_with_an_old_load], () => {
+    crew = hire_crew()
+    _ = count(1, 2, [2])
+    _ = (added(crew.sell(1, 1)), added(crew.sell(1, 1, 1)))
+    expect test_db.rows("select id from sale where quality = 'concrete' order by id")
+      == [["2"], ["4"]]
+  })
+}
+
 // ## Dumps and hauls
 
 fn post_dump(name: Str, cost_per_tonne: Int, products: List<Int>, permit_kg: Int) -> Reply {
@@ -1043,9 +1053,18 @@ fn with_mixed_piles(scene: fn(Crew)) {
 }
 
 // A sale as a route with a bug might save it. The movement has `sold`, and the pile keeps `left`.
-fn forged_sale(pile: Int, kg: Int, order: Int?, sold: [Int], left: [Int]) -> sql.Statement {
+fn forged_sale(
+  pile: Int,
+  kg: Int,
+  order: Int?,
+  sold: [Int],
+  left: [Int],
+  quality: Text? = "concrete",
+) -> sql.Statement {
   """
-    with saved as (insert into sale (pile_id, order_id, kg) values ({pile}, {order}, {kg}) returning id),
+    with saved as (
+        insert into sale (pile_id, order_id, kg, quality)
+        values ({pile}, {order}, {kg}, {quality}) returning id),
       charged as (update customer_order set sold_kg = sold_kg + {kg} where id = {order}),
       taken as (update pile set kg = kg - {kg}, face_ids = {left}::int8[] where id = {pile})
     insert into movement (pile_id, kind, change_kg, face_ids, sale_id)
@@ -1060,10 +1079,11 @@ test "the database refuses a sale that doesn't suit its order, or that hides a f
     expect is_refused(forged_sale(aggregate, 10, 2, [hard], [hard]))
     expect is_refused(forged_sale(chips, 10, 2, [hard], both))
     expect is_refused(forged_sale(chips, 100, 2, [hard], []))
-    expect is_refused(forged_sale(chips, 10, none, both, [hard]))
+    expect is_refused(forged_sale(chips, 10, none, both, [hard], quality: none))
+    expect is_refused(forged_sale(aggregate, 10, 1, [hard], [hard], quality: none))
 
     expect not is_refused(forged_sale(aggregate, 10, 1, [hard], [hard]))
-    expect not is_refused(forged_sale(chips, 100, none, both, []))
+    expect not is_refused(forged_sale(chips, 100, none, both, [], quality: none))
   })
 }
 

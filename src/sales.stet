@@ -80,8 +80,8 @@ fn record_sale(clerk: ScaleHouse, edit tx: Tx, new: NewSale) -> Created<Added> {
   site.load(new.pile_id, new.kg, wanted) catch Refusal(why) { fail ledger.refuse(why) }
 
   sale = row.required(tx.execute_one<Added>("""
-    insert into {access.sales_to_record(clerk)} (pile_id, order_id, kg)
-    values ({new.pile_id}, {new.order_id}, {new.kg}) returning id
+    insert into {access.sales_to_record(clerk)} (pile_id, order_id, kg, quality)
+    values ({new.pile_id}, {new.order_id}, {new.kg}, {wanted.quality}) returning id
     """))
   movement = Movement {
     pile_id: new.pile_id,

@@ -16,7 +16,7 @@ TABLES = ["sale", "movement", "pile", "customer_order"]
 # Each is a kilogram for concrete, from ten approved faces. They skip the database's rules.
 HISTORY = f"""
 {"".join(f"alter table {table} disable trigger user;" for table in TABLES)}
-insert into sale (pile_id, order_id, kg) select 1, 1, 1 from generate_series(1, {SALES});
+insert into sale (pile_id, order_id, kg, quality) select 1, 1, 1, 'concrete' from generate_series(1, {SALES});
 insert into movement (pile_id, kind, change_kg, face_ids, sale_id)
 select 1, 'sale', -1, array(select generate_series(190, 199)), id from sale where id > 1 order by id;
 update pile set kg = kg - {SALES};
