@@ -64,7 +64,7 @@ a new one.
 | manager | `POST /settings`, `PATCH /settings/:id` | `name`, `tonnes_per_hour`, `cost_per_tonne`, `is_available` |
 | manager | `POST /piles`, `PATCH /piles/:id` | `name`, `product_id` (fixed), `capacity_kg`, `kept_for` (qualities that plans mustn't spoil) |
 | manager | `POST /piles/:id/counts` | `kg` as measured, and the `face_ids` of any extra stone |
-| manager | `POST /orders`, `POST /orders/:id/close` | `customer`, `product_id`, `quality` (optional), `kg`, `price_per_tonne`, `week` (a Monday) |
+| manager | `POST /orders`, `PATCH /orders/:id`, `POST /orders/:id/close` | `customer`, `product_id` (fixed), `quality` (optional), `kg`, `price_per_tonne`, `week` (a Monday) |
 | manager | `POST /dumps`, `PATCH /dumps/:id` | `name`, `cost_per_tonne`, `product_ids` (what it takes), `permit_kg` (the most that it may hold), `is_open` |
 | manager | `GET /plan` | `week` (next week by default), `hours` of crushing (40 by default) |
 | manager | `GET /margins` | |

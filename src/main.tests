@@ -1736,6 +1736,155 @@ test "a plan hauls the dust that a mix is stated to give, but none from the room
   })
 }
 
+// ## Changing an order
+
+// Ten tonnes from each face gave six of aggregate and four of dust, and both piles are empty again.
+// Order 1 is for 60 t of aggregate at 9.00, next week.
+fn with_order(scene: fn(Crew)) {
+  with_server(() => {
+    crew = open_quarry()
+    expect manager().patch("/faces/{soft}", `{"cost_per_tonne":3}`).status() == 204
+    expect manager().patch("/products/{dust}", `{"price_per_tonne":2}`).status() == 204
+    for pile in [oversize, aggregate, dust] { set_capacity(pile, 500_000) }
+    for face in [hard, soft] {
+      _ = added(crew.crush(face, [(aggregate, 6000), (dust, 4000)]))
+    }
+
+    for pile in [aggregate, dust] { _ = count(pile, 0, []) }
+    expect add_order(aggregate, 60_000, price: 9) == 1
+    scene(crew)
+  })
+}
+
+fn patch_order(body: Str) -> Reply { manager().patch("/orders/1", body) }
+fn change_order(body: Str) { expect patch_order(body).status() == 204 }
+fn listed_orders() -> Text { manager().get("/orders").json_at("items") }
+fn order_field(name: Str) -> Text { manager().get("/orders").json_at("items.0.{name}") }
+
+fn expect_filled_from(face: Int, fed_kg: Int, cost: Str) {
+  plan = manager().get("/plan")
+  expect plan.int_at("runs.size") == 1 and plan.int_at("runs.0.face_id") == face
+  expect_plan(fed_kg, "[]", cost, 0)
+}
+
+fn expect_margin(verdict: Str, margin_alone: Str) {
+  listed = manager().get("/margins")
+  expect listed.text_at("items.0.verdict") == verdict
+  expect listed.json_at("items.0.making.margin_alone") == margin_alone
+}
+
+test "margins and plans go by an order's new weight and price" {
+  with_order(_ => {
+    expect_margin("profitable", "140.00")
+    change_order(`{"kg":120000,"price_per_tonne":6.00}`)
+    expect listed_orders()
+      == `[{"id":1,"customer":"Roadworks","product_id":2,"kg":120000,"sold_kg":0,"price_per_tonne":6.00,"week":"2027-03-08","is_open":true}]`
+    expect_margin("needs_byproducts", "-80.00")
+    expect_filled_from(soft, 200_000, "800.00")
+  })
+}
+
+test "an order that's put back a week keeps its place by when it was taken" {
+  with_order(_ => {
+    _ = add_order(aggregate, 60_000, price: 9, week: "2027-03-15")
+    change_order(`{"week":"2027-03-15"}`)
+    expect manager().get("/plan?week=2027-03-08").json_at("orders") == "[]"
+    expect manager().get("/plan?week=2027-03-15&hours=1").json_at("orders")
+      == `[{"order_id":1,"planned_kg":60000,"short_kg":0},{"order_id":2,"planned_kg":0,"short_kg":60000}]`
+  })
+}
+
+fn expect_only_a_load(kg: Int) {
+  expect manager().get("/plan").json_at("steps")
+    == `[{"do":"load","order_id":1,"pile_id":2,"kg":` + "{kg}}]"
+}
+
+test "an order can be cut down to what's been sold, which fills it, but no further" {
+  with_order(crew => {
+    _ = count(aggregate, 40_000, [hard])
+    load = added(crew.sell(aggregate, 24_000, 1))
+    before = listed_orders()
+    change = `{"customer":"Bridgeworks","kg":23999}`
+    expect is_conflict(patch_order(change), "less_than_sold") and listed_orders() == before
+
+    change_order(change.replace("23999", "30000"))
+    expect listed_orders()
+      == `[{"id":1,"customer":"Bridgeworks","product_id":2,"kg":30000,"sold_kg":24000,"price_per_tonne":9.00,"week":"2027-03-08","is_open":true}]`
+    expect pile_weights() == [0, 16_000, 0, 0]
+    expect is_conflict(crew.sell(aggregate, 6001, 1), "more_than_ordered")
+    expect_only_a_load(6000)
+
+    change_order(`{"kg":24000}`)
+    expect open_order_count() == 0 and manager().get("/plan").json_at("orders") == "[]"
+    expect manager().get("/margins").json_at("items") == "[]"
+    expect is_conflict(patch_order(`{"kg":30000}`), "order_not_open")
+    expect is_refused("update customer_order set kg = 23999")
+
+    crew.cancel_sale(load)
+    expect open_order_count() == 1
+    expect_only_a_load(24_000)
+  })
+}
+
+test "only a manager changes an order, while it's open, and to what a new one could have" {
+  with_order(crew => {
+    before = listed_orders()
+    for bad in [
+      `{"product_id":2}`,
+      `{"product_id":null}`,
+      `{"sold_kg":0}`,
+      `{"is_open":true}`,
+      `{"kg":0}`,
+      `{"kg":1000000001}`,
+      `{"customer":null}`,
+      `{"customer":""}`,
+      `{"price_per_tonne":10000.01}`,
+      `{"price_per_tonne":9.001}`,
+      `{"week":"2027-03-09"}`,
+      `{"customer":"Bridgeworks","week":null}`,
+      "null",
+      "[]",
+    ] {
+      expect patch_order(bad).status() == 400
+    }
+
+    expect crew.scale_house.patch("/orders/1", `{"kg":5}`).status() == 403
+    expect manager().patch("/orders/99", `{"kg":5}`).status() == 404
+    change_order(`{}`)
+    expect listed_orders() == before
+
+    expect manager().post("/orders/1/close", "").status() == 204
+    for change in [`{"price_per_tonne":8}`, `{}`] {
+      expect is_conflict(patch_order(change), "order_not_open")
+    }
+
+    expect listed_orders() == before.replace(`"is_open":true`, `"is_open":false`)
+  })
+}
+
+test "loads that race with a cut never pass the order's weight" {
+  with_order(crew => {
+    _ = count(aggregate, 40_000, [hard])
+    statuses = simulate(only: [], () => tasks.map_index(3, i => {
+      if i == 1 { return patch_order(`{"kg":20000}`).status() }
+      crew.sell(aggregate, 12_000, 1).status()
+    }))
+
+    is_cut = statuses[1] == 204
+    expect statuses.sorted() == if is_cut { [201, 204, 409] } else { [201, 201, 409] }
+    expect (order_field("kg"), order_field("sold_kg"), pile_field(aggregate, "kg"))
+      == if is_cut { ("20000", "12000", "28000") } else { ("60000", "24000", "16000") }
+  })
+}
+
+test "two changes to an order at the same time are both kept" {
+  with_order(_ => {
+    changes = [`{"kg":20000}`, `{"price_per_tonne":7}`]
+    _ = simulate(only: [], () => tasks.map_index(2, i => change_order(changes[i])))
+    expect order_field("kg") == "20000" and order_field("price_per_tonne") == "7.00"
+  })
+}
+
 // ## Every route
 
 // Everyone works for the one quarry, so each "customer" is just another crew with some records.

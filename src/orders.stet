@@ -14,6 +14,7 @@ import ./quarry/yard { Price }
 pub fn add_routes(edit router: http.Router<Text>) {
   router.read("GET /orders", list_orders)
   router.change("POST /orders", add_order)
+  router.change("PATCH /orders/:id", change_order)
   router.change("POST /orders/:id/close", close_order)
 }
 
@@ -62,9 +63,29 @@ fn add_order(manager: Manager, edit tx: Tx, new: NewOrder) -> Created<Added> {
     """)))
 }
 
+// `kg` is the whole order, including what's been sold.
+data Terms is Json, Row { customer: Name, kg: Kg, price_per_tonne: Price, week: Monday }
+data StoredTerms is Row { id: Int, terms: Terms, sold_kg: Size, is_open: Bool }
+
+fn change_order(manager: Manager, edit tx: Tx, id: Int, patch: http.Patch<Terms>) {
+  orders = access.orders_to_manage(manager)
+  before = error.found(tx.find<StoredTerms>(orders, id))
+  terms = patch.applied_to(before.terms)
+  if not before.is_open { fail not_open() }
+  if terms.kg < before.sold_kg {
+    fail error.conflict("More than that has already been sold.", code: "less_than_sold")
+  }
+
+  tx.save(orders, before, StoredTerms { ..before, terms })
+}
+
 // What's left of the order is no longer wanted.
 fn close_order(manager: Manager, edit tx: Tx, id: Int) {
   tx.must_change("update {access.orders_to_manage(manager)} set is_closed = true where id = {id}")
+}
+
+pub fn not_open() -> error.Error {
+  error.conflict("That order isn't open.", code: "order_not_open")
 }
 
 pub fn find(edit tx: Tx, id: Int) -> StoredOrder {

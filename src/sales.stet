@@ -55,10 +55,7 @@ data NewSale is Json { pile_id: Int, kg: Kg, order_id: Int? = none }
 // Counts a load toward an order, and returns what the order asks for.
 fn charge_to_order(clerk: ScaleHouse, edit tx: Tx, id: Int, kg: Kg) -> Stone {
   order = orders.find(edit tx, id)
-  if not order.is_open {
-    fail error.conflict("That order isn't open.", code: "order_not_open")
-  }
-
+  if not order.is_open { fail orders.not_open() }
   if kg > order.kg - order.sold_kg {
     fail error.conflict("That's more than is left of the order.", code: "more_than_ordered")
   }
