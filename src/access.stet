@@ -169,10 +169,10 @@ pub fn runs_to_record(_: Operator) -> Editable<Runs> { Runs.rows() }
 
 pub type Orders {}
 
-// A sale is only checked against its order once, so what the order asks for can't change.
+// A sale's product is only checked against its order's once, so that can't change.
 Orders is tables.Shared {
   name = "customer_order"
-  fixed = ["product_id", "quality"]
+  fixed = ["product_id"]
 }
 
 pub fn orders() -> sql.Rows<Orders> { Orders.rows().read_only() }

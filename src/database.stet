@@ -334,5 +334,19 @@ pub Migrations is db.Schema {
         where ordered.id = sale.order_id and ordered.quality is not null
         """,
     ),
+    // This is only asked of a new quality, since an approval can be withdrawn later.
+    db_rules.on_update(
+      "new_quality_suits_its_sales",
+      "customer_order",
+      """
+        new.quality is null or new.quality is not distinct from old.quality or not exists (
+          select 1 from sale
+          join movement on movement.sale_id = sale.id
+          left join trace on trace.sale_id = sale.id
+          where sale.order_id = new.id and not sale.is_cancelled
+            and not (movement.face_ids || trace.face_ids) <@ array(
+              select id from face where new.quality = any(qualities)))
+        """,
+    ),
   ]
 }

@@ -1784,6 +1784,23 @@ test "margins and plans go by an order's new weight and price" {
   })
 }
 
+test "an order's quality can be corrected, left as it is, or dropped" {
+  with_order(_ => {
+    change_order(`{"quality":"concret"}`)
+    expect manager().get("/margins").text_at("items.0.verdict") == "no_known_way"
+    expect manager().get("/plan").int_at("orders.0.short_kg") == 60_000
+
+    change_order(`{"quality":"concrete"}`)
+    expect_filled_from(hard, 100_000, "500.00")
+    plan = manager().get("/plan").body
+    change_order(`{"customer":"Bridgeworks"}`)
+    expect manager().get("/plan").body == plan
+
+    change_order(`{"quality":null}`)
+    expect_filled_from(soft, 100_000, "400.00")
+  })
+}
+
 test "an order that's put back a week keeps its place by when it was taken" {
   with_order(_ => {
     _ = add_order(aggregate, 60_000, price: 9, week: "2027-03-15")
@@ -1804,12 +1821,12 @@ test "an order can be cut down to what's been sold, which fills it, but no furth
     _ = count(aggregate, 40_000, [hard])
     load = added(crew.sell(aggregate, 24_000, 1))
     before = listed_orders()
-    change = `{"customer":"Bridgeworks","kg":23999}`
+    change = `{"customer":"Bridgeworks","quality":"concrete","kg":23999}`
     expect is_conflict(patch_order(change), "less_than_sold") and listed_orders() == before
 
     change_order(change.replace("23999", "30000"))
     expect listed_orders()
-      == `[{"id":1,"customer":"Bridgeworks","product_id":2,"kg":30000,"sold_kg":24000,"price_per_tonne":9.00,"week":"2027-03-08","is_open":true}]`
+      == `[{"id":1,"customer":"Bridgeworks","product_id":2,"quality":"concrete","kg":30000,"sold_kg":24000,"price_per_tonne":9.00,"week":"2027-03-08","is_open":true}]`
     expect pile_weights() == [0, 16_000, 0, 0]
     expect is_conflict(crew.sell(aggregate, 6001, 1), "more_than_ordered")
     expect_only_a_load(6000)
@@ -1838,6 +1855,8 @@ test "only a manager changes an order, while it's open, and to what a new one co
       `{"kg":1000000001}`,
       `{"customer":null}`,
       `{"customer":""}`,
+      `{"quality":""}`,
+      `{"quality":"Concrete"}`,
       `{"price_per_tonne":10000.01}`,
       `{"price_per_tonne":9.001}`,
       `{"week":"2027-03-09"}`,
@@ -1882,6 +1901,96 @@ test "two changes to an order at the same time are both kept" {
     changes = [`{"kg":20000}`, `{"price_per_tonne":7}`]
     _ = simulate(only: [], () => tasks.map_index(2, i => change_order(changes[i])))
     expect order_field("kg") == "20000" and order_field("price_per_tonne") == "7.00"
+  })
+}
+
+const to_concrete: Str = `{"quality":"concrete"}`
+
+test "an order can't be given a quality while it has a load that isn't approved for that" {
+  with_order(crew => {
+    _ = count(aggregate, 40_000, [soft])
+    _ = added(crew.sell(aggregate, 1000, add_order(aggregate, 1000)))
+    load = added(crew.sell(aggregate, 24_000, 1))
+    before = listed_orders()
+    expect is_conflict(patch_order(`{"quality":"concrete","kg":23999}`), "less_than_sold")
+    expect is_conflict(patch_order(`{"quality":"concrete","kg":24000}`), "not_approved")
+    expect is_refused("update customer_order set quality = 'concrete' where id = 1")
+    expect listed_orders() == before
+
+    if each(false, true) {
+      crew.cancel_sale(load)
+    } else {
+      crew.classify(soft, "soft", ["concrete"])
+    }
+
+    change_order(to_concrete)
+    expect doubted() == []
+  })
+}
+
+test "a face that a cancellation traced to a load keeps a quality off its order too" {
+  with_order(crew => {
+    _ = crew.make_ten_tonnes(soft)
+    mistake = added(crew.sell(aggregate, 10_000))
+    _ = crew.make_ten_tonnes(hard)
+    _ = added(crew.sell(aggregate, 4000, 1))
+    crew.cancel_sale(mistake)
+    expect is_conflict(patch_order(to_concrete), "not_approved")
+    expect is_refused("update customer_order set quality = 'concrete'")
+  })
+}
+
+test "a load is in doubt for the quality that it left for, whatever its order has become" {
+  with_order(crew => {
+    crew.classify(hard, "hard", ["concrete", "rail"])
+    _ = count(aggregate, 40_000, [hard])
+    change_order(to_concrete)
+    load = added(crew.sell(aggregate, 1000, 1))
+    crew.classify(hard, "hard", ["rail"])
+    for change in [`{"kg":50000}`, to_concrete, `{"quality":"rail"}`, `{"quality":null}`] {
+      change_order(change)
+      expect doubted() == [load]
+    }
+
+    _ = added(crew.sell(aggregate, 1000, 1))
+    expect doubted() == [load]
+    crew.classify(hard, "hard", ["concrete"])
+    expect doubted() == []
+  })
+}
+
+test "a load is also in doubt for a quality that its order was given later, while it has that" {
+  with_order(crew => {
+    _ = count(aggregate, 40_000, [hard])
+    load = added(crew.sell(aggregate, 1000, 1))
+    change_order(to_concrete)
+    expect doubted() == []
+    crew.classify(hard, "hard", [])
+    expect doubted() == [load] and is_conflict(crew.sell(aggregate, 1, 1), "not_approved")
+    change_order(`{"quality":null}`)
+    expect doubted() == []
+  })
+}
+
+test "a load from before the upgrade stays in doubt when its order's quality is dropped" {
+  test_db.run(main, database.Migrations.steps[..25], inserts: [rows_with_an_old_load], () => {
+    hire_crew().classify(2, "hard", [])
+    change_order(`{"quality":null}`)
+    expect doubted() == [2]
+  })
+}
+
+test "if unapproved stone races with a new quality, just one of them reaches the order" {
+  with_order(crew => {
+    _ = count(aggregate, 40_000, [soft])
+    replies = simulate(only: [], () => tasks.map_index(2, i => {
+      if i == 0 { patch_order(to_concrete) } else { crew.sell(aggregate, 1000, 1) }
+    }))
+
+    is_changed = replies[0].status() == 204
+    expect is_conflict(replies[if is_changed { 1 } else { 0 }], "not_approved")
+    expect listed_orders().contains("concrete") == is_changed
+    expect order_field("sold_kg") == if is_changed { "0" } else { "1000" }
   })
 }
 

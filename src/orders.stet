@@ -64,7 +64,14 @@ fn add_order(manager: Manager, edit tx: Tx, new: NewOrder) -> Created<Added> {
 }
 
 // `kg` is the whole order, including what's been sold.
-data Terms is Json, Row { customer: Name, kg: Kg, price_per_tonne: Price, week: Monday }
+data Terms is Json, Row {
+  customer: Name,
+  quality: Tag?,
+  kg: Kg,
+  price_per_tonne: Price,
+  week: Monday,
+}
+
 data StoredTerms is Row { id: Int, terms: Terms, sold_kg: Size, is_open: Bool }
 
 fn change_order(manager: Manager, edit tx: Tx, id: Int, patch: http.Patch<Terms>) {
@@ -76,7 +83,30 @@ fn change_order(manager: Manager, edit tx: Tx, id: Int, patch: http.Patch<Terms>
     fail error.conflict("More than that has already been sold.", code: "less_than_sold")
   }
 
+  if terms.quality != before.terms.quality and terms.quality is some(quality) {
+    check_loads_meet(edit tx, id, quality)
+  }
+
   tx.save(orders, before, StoredTerms { ..before, terms })
+}
+
+// An order keeps its sales, so a new quality has to suit the stone that it has already had.
+fn check_loads_meet(edit tx: Tx, order_id: Int, quality: Tag) {
+  unapproved = tx.one<Int>("""
+    select sale.id from {access.sales()}
+    join {access.movements()} on movement.sale_id = sale.id
+    left join {access.traces()} on trace.sale_id = sale.id
+    where sale.order_id = {order_id} and not sale.is_cancelled
+      and not (movement.face_ids || trace.face_ids) <@ array(
+        select face.id from {access.faces()} where {quality} = any(face.qualities))
+    limit 1
+    """)
+  if unapproved is not none {
+    fail error.conflict(
+      "A load may have carried stone that isn't approved for that.",
+      code: "not_approved",
+    )
+  }
 }
 
 // What's left of the order is no longer wanted.

@@ -29,21 +29,28 @@ data ShownSale is Json, Row {
 }
 
 data Filter is http.Query { is_in_doubt: Bool? = none }
+data Approved is Row { quality: Text, face_ids: List<Int> }
 
-// Doubt isn't stored, since it goes by the approvals as they are now.
+// Doubt isn't stored, since it goes by the approvals as they are now. A sale answers to the quality
+// that it left for, and to its order's if that has since changed.
 fn list_sales(_: SignedIn<Text>, filter: Filter, paging: Paging) -> Page<ShownSale> {
+  approved: sql.Rows<Approved> = """
+    select quality, array_agg(id) as face_ids from {access.faces()}, unnest(face.qualities) quality
+    group by quality
+    """
   var rows: sql.Rows<ShownSale> = """
-    select sale.*, not sale.is_cancelled and customer_order.quality is not null
-      and not (movement.face_ids || trace.face_ids) <@ coalesce(approved.face_ids, array[]::bigint[])
-      as is_in_doubt
+    select sale.*, not sale.is_cancelled and (
+      (sale.quality is not null
+        and not (movement.face_ids || trace.face_ids) <@ coalesce(left_for.face_ids, array[]::bigint[]))
+      or (nullif(customer_order.quality, sale.quality) is not null
+        and not (movement.face_ids || trace.face_ids) <@ coalesce(ordered.face_ids, array[]::bigint[]))
+    ) as is_in_doubt
     from {access.sales()}
     join {access.movements()} on movement.sale_id = sale.id
     left join {access.traces()} on trace.sale_id = sale.id
     left join {access.orders()} on customer_order.id = sale.order_id
-    left join (
-      select quality, array_agg(id) as face_ids from {access.faces()}, unnest(face.qualities) quality
-      group by quality
-    ) approved on approved.quality = customer_order.quality
+    left join {approved} left_for on left_for.quality = sale.quality
+    left join {approved} ordered on ordered.quality = customer_order.quality
     """
   if filter.is_in_doubt is some(is_in_doubt) { rows = rows.where("is_in_doubt = {is_in_doubt}") }
   db.page<ShownSale>(rows, "id desc", paging.page())
