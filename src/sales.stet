@@ -38,13 +38,18 @@ fn list_sales(_: SignedIn<Text>, filter: Filter, paging: Paging) -> Page<ShownSa
     select quality, array_agg(id) as face_ids from {access.faces()}, unnest(face.qualities) quality
     group by quality
     """
+
+  // With `or` in place of `case`, Postgres expects few sales to be clear, and reads all for one
+  // page.
   var rows: sql.Rows<ShownSale> = """
-    select sale.*, not sale.is_cancelled and (
-      (sale.quality is not null
-        and not (movement.face_ids || trace.face_ids) <@ coalesce(left_for.face_ids, array[]::bigint[]))
-      or (nullif(customer_order.quality, sale.quality) is not null
-        and not (movement.face_ids || trace.face_ids) <@ coalesce(ordered.face_ids, array[]::bigint[]))
-    ) as is_in_doubt
+    select sale.*, case
+      when sale.is_cancelled then false
+      when sale.quality is not null
+        and not (movement.face_ids || trace.face_ids) <@ coalesce(left_for.face_ids, array[]::bigint[])
+        then true
+      else nullif(customer_order.quality, sale.quality) is not null
+        and not (movement.face_ids || trace.face_ids) <@ coalesce(ordered.face_ids, array[]::bigint[])
+      end as is_in_doubt
     from {access.sales()}
     join {access.movements()} on movement.sale_id = sale.id
     left join {access.traces()} on trace.sale_id = sale.id
