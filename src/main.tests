@@ -1163,12 +1163,14 @@ type FaceId = Int where 1 <= it <= 3
 type PileId = Int where 1 <= it <= 2
 type Amount = one | all | too_much
 type FewKg = Int where 0 <= it <= 3
+type Weight = unchanged | under_sold | just_sold | one_more | plenty
 
 type Action =
   | crush(FaceId, PileId)
   | recrush(Amount)
   | sell(PileId, Amount)
-  | sell_for_concrete(PileId, Amount)
+  | sell_to_order(PileId, Amount)
+  | change_order(PileId, Bool, Weight)
   | haul(PileId, Amount)
   | count(PileId, FewKg, FaceId?)
   | cancel(u8)
@@ -1183,6 +1185,7 @@ data Entry {
   kg: Int,
   faces: Set<Int> = Set(),
   carried: Set<Int> = Set(),
+  is_ordered: Bool = false,
   is_for_concrete: Bool = false,
   is_cancelled: Bool = false,
 }
@@ -1217,14 +1220,25 @@ fn replayed(entries: [Entry]) -> Map<Int, Heaped> {
   piles
 }
 
+const plenty_kg = 1000
+
+data PlainOrder { kg: Int = plenty_kg, is_for_concrete: Bool = true }
+
 // `faces` is what the service should show for each pile, and `shown` has all that it has shown just
-// before each entry, or since.
+// before each entry, or since. Each pile has one order, with the same id.
 data PlainLedger {
   entries: List<Entry> = [],
   faces: Map<Int, Set<Int>> = Map.of_pairs([(oversize, Set()), (aggregate, Set())]),
   shown: List<Map<Int, Set<Int>>> = [],
   approved: Set<Int> = Set.of([hard]),
+  orders: Map<Int, PlainOrder> = Map.of([oversize, aggregate], id => (id, PlainOrder {})),
 }
+
+fn PlainLedger.loads(self, order: Int) -> List<Entry> {
+  @entries.filter(entry => entry.is_ordered and entry.from == order and not entry.is_cancelled)
+}
+
+fn PlainLedger.sold_kg(self, order: Int) -> Int { @loads(order).sum(entry => entry.kg) }
 
 fn PlainLedger.kg_on(self, pile: Int) -> Int { replayed(@entries)[pile].kg }
 
@@ -1247,10 +1261,12 @@ fn PlainLedger.enter(edit self, entry: Entry) {
   }
 }
 
-fn PlainLedger.sell(edit self, crew: Crew, pile: Int, amount: Amount, is_for_concrete: Bool) {
+fn PlainLedger.sell(edit self, crew: Crew, pile: Int, amount: Amount, is_ordered: Bool) {
   kg = @kg_for(pile, amount)
-  reply = crew.sell(pile, kg, if is_for_concrete { pile } else { none })
-  if kg > @kg_on(pile) or (is_for_concrete and not @approved.has_all(@faces[pile])) {
+  reply = crew.sell(pile, kg, if is_ordered { pile } else { none })
+  is_for_concrete = is_ordered and @orders[pile].is_for_concrete
+  is_too_much = kg > @kg_on(pile) or (is_ordered and @sold_kg(pile) + kg > @orders[pile].kg)
+  if is_too_much or (is_for_concrete and not @approved.has_all(@faces[pile])) {
     expect reply.status() == 409
     return
   }
@@ -1258,7 +1274,41 @@ fn PlainLedger.sell(edit self, crew: Crew, pile: Int, amount: Amount, is_for_con
   // This is the harm, and it doesn't go by what the service believes.
   if is_for_concrete { expect @approved.has_all(replayed(@entries)[pile].faces) }
   carried = copy @faces[pile]
-  @enter(Entry { path: "/sales/{added(reply)}", from: pile, kg, carried, is_for_concrete })
+  @enter(Entry {
+    path: "/sales/{added(reply)}",
+    from: pile,
+    kg,
+    carried,
+    is_ordered,
+    is_for_concrete,
+  })
+}
+
+fn PlainLedger.change_order(edit self, id: Int, is_for_concrete: Bool, weight: Weight) {
+  (before, sold_kg) = (@orders[id], @sold_kg(id))
+  kg = match weight {
+    :unchanged => before.kg
+    :under_sold => sold_kg - 1
+    :just_sold => sold_kg
+    :one_more => sold_kg + 1
+    :plenty => plenty_kg
+  }
+
+  quality = if is_for_concrete { `"concrete"` } else { "null" }
+  reply = manager().patch("/orders/{id}", `{"quality":` + quality + `,"kg":` + "{kg}}")
+  is_stricter = is_for_concrete and not before.is_for_concrete
+  if kg < 1 {
+    expect reply.status() == 400
+  } else if sold_kg == before.kg {
+    expect is_conflict(reply, "order_not_open")
+  } else if kg < sold_kg {
+    expect is_conflict(reply, "less_than_sold")
+  } else if is_stricter and @loads(id).any(load => not @approved.has_all(load.carried)) {
+    expect is_conflict(reply, "not_approved")
+  } else {
+    expect reply.status() == 204
+    @orders[id] = PlainOrder { kg, is_for_concrete }
+  }
 }
 
 const small_permit_kg = 8
@@ -1317,7 +1367,8 @@ fn PlainLedger.act(edit self, crew: Crew, action: Action) {
       }
     }
     :sell(pile, amount) => @sell(crew, pile, amount, false)
-    :sell_for_concrete(pile, amount) => @sell(crew, pile, amount, true)
+    :sell_to_order(pile, amount) => @sell(crew, pile, amount, true)
+    :change_order(id, is_for_concrete, weight) => @change_order(id, is_for_concrete, weight)
     :haul(pile, amount) => @haul(crew, pile, amount)
     :count(pile, kg, face) => {
       named: List<Int> = if face is some(id) { [id] } else { [] }
@@ -1354,7 +1405,8 @@ fn PlainLedger.expect_piles(self) {
 fn PlainLedger.expect_doubts(self) {
   listed = listed_sales("").filter(sale => sale.1).map(sale => "/sales/{sale.0}")
   for at, entry in @entries {
-    is_promised = entry.is_for_concrete and not entry.is_cancelled
+    is_wanted_now = entry.is_ordered and entry.from is some(id) and @orders[id].is_for_concrete
+    is_promised = (entry.is_for_concrete or is_wanted_now) and not entry.is_cancelled
     expect listed.has(entry.path) == (is_promised and not @approved.has_all(entry.carried))
 
     // This is the harm: what was really on its pile isn't approved, and nobody is told.
@@ -1373,20 +1425,22 @@ fn PlainLedger.expect_totals(self) {
     == real.filter(entry => entry.is_recrush()).sum(entry => entry.kg)
   hauled = List.filled_by(made.int_at("hauled.size"), at => made.int_at("hauled.{at}.kg"))
   expect hauled.sum() == @hauled_kg() and kg_at(pit) == @hauled_kg()
-  for pile in [oversize, aggregate] {
-    expect manager().get("/orders").int_at("items.{pile - 1}.sold_kg")
-      == real.filter(entry => entry.is_for_concrete and entry.from == pile).sum(entry => entry.kg)
+  listed = manager().get("/orders")
+  for id, order in @orders {
+    expect listed.int_at("items.{id - 1}.sold_kg") == @sold_kg(id)
+    expect listed.int_at("items.{id - 1}.kg") == order.kg and @sold_kg(id) <= order.kg
+    expect listed.json_at("items.{id - 1}").contains("concrete") == order.is_for_concrete
   }
 }
 
-test "any mix of runs, sales, hauls, counts and cancellations agrees with a plain ledger" (
-  actions: [Action; 40],
+test "any mix of runs, sales, hauls, counts, changes and cancellations agrees with a plain ledger" (
+  actions: [Action; 48],
 ) {
   set_time_limit(5m)
   with_server(() => {
     crew = open_quarry()
     _ = add_face("East", 3)
-    for product in [oversize, aggregate] { _ = add_order(product, 1000, "concrete") }
+    for product in [oversize, aggregate] { _ = add_order(product, plenty_kg, "concrete") }
     _ = added(post_dump("Pit", 2, [oversize, aggregate], small_permit_kg))
     var plain = PlainLedger {}
     for action in actions {
