@@ -1,5 +1,5 @@
 #!/usr/bin/env python3
-"""Runs, sales and hauls race on the same piles. After a restart, every kilogram is accounted for."""
+"""Runs, sales, hauls and changes to an order race. After a restart, every kilogram is accounted for."""
 import sys
 from concurrent.futures import ThreadPoolExecutor
 
@@ -36,11 +36,28 @@ with running():
     with ThreadPoolExecutor(16) as pool:
         assert sorted(pool.map(haul, range(100))) == [201] * 50 + [409] * 50
 
+    # The order grows and shrinks under its loads, but never to less than they come to.
+    changing = add("/orders", customer="Bo", product_id=product, kg=2001, price_per_tonne=9, week="2027-03-08")
+
+    def load_or_change(turn):
+        if turn % 2:
+            status, reply = call("PATCH", f"/orders/{changing}", {"kg": [1001, 2001][turn // 2 % 2]})
+            assert status == 204 or (status, reply["code"]) == (409, "less_than_sold"), reply
+            return 0
+        status, reply = call("POST", "/sales", {"pile_id": chips, "kg": 20, "order_id": changing}, scale_house)
+        assert status == 201 or (status, reply["code"]) == (409, "more_than_ordered"), reply
+        return 20 if status == 201 else 0
+
+    with ThreadPoolExecutor(16) as pool:
+        loaded = sum(pool.map(load_or_change, range(300)))
+
 with running():
+    changed = ok("GET", "/orders")["items"][1]
+    assert 1000 <= changed["sold_kg"] == loaded < changed["kg"]
     hauls = ok("GET", "/hauls?limit=100")["items"]
     hauled = [sum(haul["kg"] for haul in hauls if haul["pile_id"] == pile) for pile in (oversize, chips)]
     held = [pile["kg"] for pile in ok("GET", "/piles")["items"]]
-    assert held == [6000 - hauled[0], 6000 + 12_000 - 5000 - hauled[1]]
+    assert held == [6000 - hauled[0], 6000 + 12_000 - 5000 - loaded - hauled[1]]
     assert sum(hauled) == ok("GET", "/dumps")["items"][0]["kg"] == 5000
     assert ok("GET", "/production")["quarried_kg"] == 26_000
     assert ok("GET", "/orders")["items"][0]["sold_kg"] == 5000

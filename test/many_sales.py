@@ -1,9 +1,9 @@
 #!/usr/bin/env python3
-"""Finds the loads in doubt among many, before and after a cancellation that reaches them all."""
+"""Finds the loads in doubt among many, as their order changes and a cancellation reaches them all."""
 import os, shutil, subprocess, sys, time
 
 sys.dont_write_bytecode = True
-from service import add, hire, ok, record_run, running
+from service import add, call, hire, ok, record_run, running
 
 if not shutil.which("psql"):
     with open(os.environ["SKIP_FILE"], "w") as reason:
@@ -41,7 +41,7 @@ with running():
     operator, geologist, scale_house = hire("operator"), hire("geologist"), hire("scale_house")
     faces = [add("/faces", name=f"face {n}", cost_per_tonne=4) for n in range(200)]
     for face in faces[:-1]:
-        ok("PUT", f"/faces/{face}/classification", {"rock": "hard", "qualities": ["concrete"]}, geologist)
+        ok("PUT", f"/faces/{face}/classification", {"rock": "hard", "qualities": ["concrete", "rail"]}, geologist)
     setting = add("/settings", name="coarse", tonnes_per_hour=100, cost_per_tonne=1)
     pile = add("/piles", name="oversize", product_id=1, capacity_kg=10**9)
     add("/orders", customer="Ann", product_id=1, quality="concrete", kg=10**9, price_per_tonne=9, week="2027-03-08")
@@ -52,5 +52,11 @@ with running():
     subprocess.run(["psql", os.environ["DATABASE_URL"], "-qc", HISTORY], check=True)
 
     assert listed("") == listed("&is_in_doubt=false") == [False] * 100 and listed("&is_in_doubt=true") == []
+    timed("PATCH", "/orders/1", {"quality": "rail"})
+    assert listed("&is_in_doubt=true") == []
+    timed("PATCH", "/orders/1", {"quality": "concrete", "kg": SALES + 1})
     timed("POST", f"/sales/{mistake}/cancel", None, scale_house)
     assert listed("") == listed("&is_in_doubt=true") == [True] * 100 and listed("&is_in_doubt=false") == [False]
+    assert call("PATCH", "/orders/1", {"quality": "rail"})[0] == 409
+    timed("PATCH", "/orders/1", {"quality": None})
+    assert listed("&is_in_doubt=false") == [False]
