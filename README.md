@@ -15,6 +15,9 @@ own tables. This runs it on a development database, at http://127.0.0.1:8080:
 In production, run it with `DATABASE_URL` set, and `HOST`, `PORT` and `HOSTS` (the names that it
 answers to) as needed. `ADMIN_TOKEN` signs in the first manager.
 
+When upgrading from a build that has no `PATCH /orders/:id`, stop that build first. Once the tables
+are upgraded, it can't record a load for a quality, and won't start again.
+
 ## A first plan
 
     as() { curl -s -X "$2" "127.0.0.1:8080$3" -H "Authorization: Bearer $1" ${4:+--json "$4"}; echo; }
@@ -73,6 +76,12 @@ a new one.
 | scale_house | `POST /sales`, `POST /sales/:id/cancel` | `pile_id`, `kg`, `order_id` (optional) |
 | scale_house | `POST /hauls`, `POST /hauls/:id/cancel` | `pile_id`, `dump_id`, `kg` |
 
+An open **order** can be changed, even after loading has begun. A field that's left out stays as it
+is, and a `quality` of null means none. The order keeps its id, its sales and its place by when it
+was taken. `kg` includes what's been sold, so exactly `sold_kg` fills the order, and less is
+`less_than_sold`. A new quality is `not_approved` if one of the order's uncancelled loads may have
+carried stone that isn't approved for it. In that case, close the order and take a new one.
+
 A **haul** takes stone off a pile as a sale with no order does, but is neither a sale nor waste. Its
 `cost` is at the dump's price when it was recorded. A dump's `kg` is the total of its uncancelled
 hauls, and can never pass its permit. `/production` has the period's uncancelled hauls as `hauled`,
@@ -107,14 +116,15 @@ sold, it's `needs_byproducts`, and `making` shows the cheapest way that does. Fa
 the `byproducts` to the cheapest open dump that takes it, however full, and `margin_if_hauled` is
 `margin_alone` less that. A by-product that no open dump takes adds nothing.
 
-A sale **`is_in_doubt`** if its order names a quality, it isn't cancelled, and it may have carried
-stone from a face that isn't approved for that now. Those faces are the ones on its pile when it
-left. If an earlier run, sale or haul on that pile is then cancelled, they include all that it held
-from that record to its cancellation. This errs toward doubt, since some of that stone may only have
-come after the load had gone. But it has a limit: a cancellation doesn't reach a load that was
-recorded before the cancelled record. Say that a load's run is cancelled in favor of a later one,
-and that one in favor of a third, from an unapproved face. Only the third can have supplied the
-load, and yet it isn't in doubt.
+A sale **`is_in_doubt`** if it isn't cancelled, and it may have carried stone from a face that isn't
+now approved for its order's quality: either the one that the order named when the load left, or the
+one that it names now. Those faces are the ones on its pile when it left. If an earlier run, sale or
+haul on that pile is then cancelled, they include all that it held from that record to its
+cancellation. This errs toward doubt, since some of that stone may only have come after the load had
+gone. But it has a limit: a cancellation doesn't reach a load that was recorded before the cancelled
+record. Say that a load's run is cancelled in favor of a later one, and that one in favor of a
+third, from an unapproved face. Only the third can have supplied the load, and yet it isn't in
+doubt.
 
 ## What's proved, and what's tested
 
@@ -161,17 +171,22 @@ only tested.
 
 **Checked by the database, at each commit.** It refuses:
 - a run that doesn't balance, a pile, a run, a sale or a haul that differs from its movements, and
-  an order that differs from its sales
+  an order that differs from its sales, or that has more sold than its `kg`
 - a dump that differs from its hauls, or that holds more than its permit
 - a run, a sale, a haul or a count that loses a face on the way, or that takes one off a pile that
   still has stone, and a cancellation that doesn't give back the faces that its piles have held
   since
-- a new sale of the wrong product for its order, or with a face that isn't approved for its quality
+- a new sale of the wrong product for its order, or with a face that isn't approved for its quality,
+  or that doesn't record that quality
+- a new quality for an order whose uncancelled sales may have carried a face that isn't approved for
+  it
 
 **Only tested:**
 - The SQL and JSON around those rules, including `approved_for`, when a cancellation is allowed, and
-  which sales are in doubt. Mixes of runs, sales, hauls, counts, approvals and cancellations are
-  compared with a plain ledger.
+  which sales are in doubt. Mixes of runs, sales, hauls, counts, approvals, cancellations and
+  changes to orders are compared with a plain ledger.
+- Changing an order: what's refused, that no stone moves, that a refusal changes nothing, and that
+  plans and margins go by the new terms.
 - That hauls change no production or yield, and their totals in `/production`.
 - Which role each route asks for, and signing in.
 - Totalling the runs by rock, learning the yields, and looking up the one for a rock and a setting.
