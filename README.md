@@ -130,44 +130,50 @@ doubt.
 
 **Proved, for every input:**
 - The weights of any run that's accepted or planned add up: the feed equals the products and waste.
-- Given the runs' totals, production counts only fresh rock as quarried, and the products and waste
-  come to exactly that, however often stone went through again. Each product is what came out, less
-  the oversize that went back in.
+- Production counts only fresh rock as quarried, and the products and waste come to exactly that,
+  however often stone went through again. Oversize that went back in isn't counted as made.
 - A run, a load or a haul changes each pile by just its own weights, and never takes more than is
   there. A pile keeps the faces of all that's tipped on it, including recrushed stone, until it's
   emptied.
-- Counting a pile, or undoing a movement on it, leaves the other piles alone, and takes no face off
-  a pile that still has stone.
+- Counting a pile, or undoing a cancelled record on it, leaves the other piles alone, and takes no
+  face off a pile that still has stone.
 - A load for a quality is accepted only if each face on its pile is approved for that.
-- The piles refuse a run, a load, a haul, a count or an undo only if it's invalid, and then don't
-  change.
-- Given the learned yields, an order is only called `profitable` if its price is above the exact
-  cost of making it at an open, approved face, with nothing else sold.
-- A margin's cost is that of the cheapest such way, or for `needs_byproducts` the cheapest that
-  pays. Each pass is charged at its own setting, and the cost is rounded up to a cent. Its revenue
-  and its by-products' value are rounded down, and its verdict follows from those three. It's
-  `no_known_way` exactly if there's no way.
-- With that rounding, an order is only `needs_byproducts` if no way pays by itself, and only
-  `unprofitable` if no way pays even with its by-products sold.
-- A plan's reply has the steps that were checked. A pile's `most_kg` is its `end_kg` plus the room
-  that they set aside, and `is_full` is true exactly if that leaves less than a tonne of room.
+- The piles only refuse a change for a reason: an unknown pile or face, the wrong product, too
+  little stone, an unapproved face, or extra stone with no face. They then stay as they were.
 - A dump accepts a haul exactly if it's open, takes that product and stays within its permit, and
   otherwise gives the first of those reasons. The haul costs the dump's price, rounded up to a cent.
+- An order is only `profitable` if some way of making it costs less than it brings in, with nothing
+  else sold. It's only `needs_byproducts` if no way does, but one pays with its by-products sold.
+  It's only `unprofitable` if no way pays even then, and it's `no_known_way` exactly if there's
+  none.
+- A margin's `cost` is that of the cheapest way, or for `needs_byproducts` the cheapest that pays.
+  It's rounded up to a cent, and `revenue` and `byproduct_value` are rounded down. The verdict goes
+  by those rounded amounts.
 - A by-product is priced for hauling at the cheapest open dump that takes it, if there is one.
+- A plan's reply has the steps that passed the check below. A pile's `most_kg` is its `end_kg` plus
+  the room that they set aside, and `is_full` is true exactly if that leaves less than a tonne.
 - The check for each role admits that role, and no other.
 
-The proofs start from the values that were loaded, and stop before the SQL that saves them and the
-JSON that's sent. They're about calls that finish, so they don't rule out a 500.
+A **way** crushes rock from one open face that's approved for the order, at one available setting.
+Its oversize is either a by-product, or goes round at one setting until none is left. The proofs
+take the learned yields as true. If a rock's oversize has never been crushed at a setting, that
+yield is the average of other stone, so even `profitable` can rest on a guess.
 
-**Checked on every call:** Each step of a plan passes a check before it's added. That check is
-proved to keep every pile within its capacity at every point (or no fuller than it began, if it's
-over already), to give each load its own order's product and only stone that's approved for that
-order's quality, and to bring no unapproved stone to a pile that's `kept_for` a quality. All of that
-holds even if the room that's set aside fills up, and no step takes stone from that room. Each haul
-goes to an open dump that takes its product, and the week's hauls take no dump past its permit. The
-check is also proved to accept every step that keeps those rules and that the piles can supply. It
-goes by the weights and the room that the step states. That those cover what the rock would give is
-only tested.
+The proofs cover the rules, and not the SQL and JSON that bring them their values and carry off
+their answers. Nor do they rule out a 500, or a request that times out.
+
+**Checked on every call:** Each step of a plan has to pass a check, or no plan is sent. That check
+is proved to accept a step exactly if all of these hold, even once the room that's set aside is
+full:
+- Every pile stays within its capacity, or gets no fuller if it's over already.
+- The step only takes stone that's there, and doesn't count on any in the room that's set aside.
+- A load is of its order's product, and only has stone that's approved for its order's quality.
+- A run brings no new unapproved stone to a pile that's `kept_for` a quality.
+- A haul goes to an open dump that takes its product, and the week's hauls stay within its permit.
+
+The check believes the weights that each step states. **So it isn't proved that following a plan
+never overfills a pile.** That the weights are right is only tested, and they can be wrong when a
+plan mixes two rocks' oversize and crushes that pile more than once (bug 1 in REVIEWS.md).
 
 **Checked by the database, at each commit.** It refuses:
 - a run that doesn't balance, a pile, a run, a sale or a haul that differs from its movements, and
@@ -190,14 +196,15 @@ only tested.
 - That hauls change no production or yield, and their totals in `/production`.
 - Which role each route asks for, and signing in.
 - Totalling the runs by rock, learning the yields, and looking up the one for a rock and a setting.
-- A margin's `quarried_kg` and `byproducts`, and that a tie for the cheapest way goes to the one
-  that's worth more. Margins are compared with a plain costing of every way.
-- Adding up a margin's `haul_cost` and `margin_if_hauled`.
+- The face and settings that a margin names, its `quarried_kg` and `byproducts`, and that a tie for
+  the cheapest way goes to the one that's worth more. Margins are compared with a plain costing of
+  every way.
+- Adding up a margin's `margin_alone`, `margin_with_byproducts`, `haul_cost` and `margin_if_hauled`.
 - That each planned run follows the yields of the rocks that it's fed, and sets aside just enough
   room for the worst rock of a mixed pile. Drawn plans are followed with the mix as each of its
   rocks in turn. Real runs will differ from any learned yield.
 - That a plan fills orders well and no further than they go, leaves none short while a pile could
-  fill it, keeps to its hours and adds up its costs, its `runs` and its `hauls`. A plan isn't always
-  the best possible one, especially if several qualities share a pile.
+  fill it, keeps to its hours and adds up its costs, `runs`, `hauls` and `short_kg`. A plan can fall
+  far short of the best possible one, especially if several qualities share a pile.
 - That a plan only hauls to fill more, and that its hauls are few and large. Each haul of a drawn
   plan is tried a kilogram lighter, and a later step has to be refused.
