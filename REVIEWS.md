@@ -98,3 +98,91 @@ I saw each of these. README.md or NOTES.md allows them, but they could hurt.
    pile, and an order for concrete goes wholly short, with no `is_full` and all its hours spare.
 7. **Is the manager still to be trusted with approvals?** They can issue the geologist's token. With
    two counts, I also had 39 t of stone that wasn't approved for concrete accepted for it.
+
+## 2027-01-09, at bcaced8
+
+The code is the same as above, so I looked elsewhere, again over HTTP and on Postgres:
+- upgrading from the build before `PATCH /orders/:id` with up to 200,000 sales, and then racing
+  sales and runs on that history
+- two copies on one database, with their connections cut among 1,200 retried sales
+- one key from two accounts, for another request, after a refusal and after a new token
+- correcting a recrush, a run on the wrong pile, a sale and a haul
+- sales and margins during five slow plans. Those were for a quarry like bug 2's, and took 19 to
+  21 s.
+- about 7,500 drawn quarries, with up to 18 piles and 40 orders, and some with extreme weights and
+  prices. I walked through each plan at its stated weights, and looked for runs and hauls that it
+  could do without. If it left an order short, I compared it with plans for fewer hours, a smaller
+  pile and a closed dump.
+
+I saw no lost data, 500 or wrong total. The numbers below go on from the first review's, and the
+piles, costs and setting are as they are there. Every run gives its stated yield.
+
+### Bug 4: A face that the plan doesn't use keeps it from crushing oversize again
+
+**Input.** North is `hard` and South is `soft`, and both are open. Piles 1, 2 and 3 have space for
+2,000 t, 500 t and 100 t. Teach each of these with a run of 1 t, and then count each pile as 0:
+
+| Feed | Oversize | 20 mm | Dust |
+|-|-|-|-|
+| fresh `hard` | 40% | 50% | 10% |
+| fresh `soft` | 10% | 30% | 60% |
+| `hard` oversize | | 90% | 10% |
+| `soft` oversize | | 30% | 70% |
+
+Order 600 t of 20 mm, and get the plan. Then close South, and get it again.
+
+**The right answer.** Crush 698 t from North and 279 t of its oversize, which fills the order for
+3,769.00. That's the plan with South closed, and I recorded its steps with South open. A plan "fills
+as many ordered tonnes as it can, and then keeps the cost down". README.md allows that it can fall
+far short of the best. But this is the spec's central case, with one order, no quality and no mixed
+pile, and the manager has no reason to try closing a face that the plan never names.
+
+**What it did.** With South open, it crushes 1,000 t from North and none from South, and leaves all
+400 t of oversize lying. The order is **100 t short, at 5,000.00**, and it isn't cut short. In each
+of these variants too, the plan takes nothing from South:
+
+| Change to the input | South open | South closed |
+|-|-|-|
+| A dump takes dust at 20.00 | 6,400.00, and hauls 20 t | 3,769.00, and no haul |
+| Pile 1 holds 500 t from North, and the order is 750 t | 250 t short, at 5,000.00 | filled, at 2,389.00 |
+
+**It can also leave the plan empty, with only one rock.** Make both faces `hard`, and approve only
+North for `concrete`. Pile 1 is full, with 100 t from North. Pile 3 is empty, has space for 500 t
+and is `kept_for` concrete. A second dust pile of 50 t is full. Order 300 t of 20 mm, with no
+quality. The plan has **no steps**. With South closed, it fills the order for 1,423.00, and I
+recorded those steps with South open, and spoiled no pile.
+
+### Bug 5: The documented way to correct a run counts a recrush twice
+
+**Input.** Count pile 1 as 50 t from North. Record a run from pile 1 as 8 t of 20 mm and 2 t of
+dust, though it really gave 6 t and 4 t. Sell 5 t of the 20 mm. Cancelling the run is now
+`not_enough_stone`, so record the right one, and cancel the wrong one again.
+
+**The right answer.** 204, leaving 40 t, 1 t and 4 t on the piles. NOTES.md says that "a wrong run
+whose stone has been sold can be cancelled once the right one is recorded", and that works for fresh
+rock. The sentence before it bars cancelling once a pile has been crushed again, so for a recrush
+the two can't both hold.
+
+**What it did.** **409 `settled`**, because of the right run. The piles show 30 t, 9 t and 6 t, and
+`/production` has 20 t recrushed in place of 10. This is the lesser bug, since the refusal is plain
+and there's a way round: cancel the right run and the sale, and then the wrong run, and record the
+first two again. That needs the scale house as well, and gives the sale a new id and date.
+
+### For the owner to decide
+
+I saw each of these, and README.md or NOTES.md allows them.
+
+8. **May a plan dump stone that a later week has ordered?** A pile holds 400 t of 20 mm from an
+   unapproved face, and there's an open order for just that in the next week. To fill 6 t for
+   concrete this week, the plan hauls all 400 t away for 800.00. Tonnes come first at any price, but
+   these tonnes are ordered too, and the reply doesn't mention that order.
+9. **Should a load be in doubt if a run turns out to have been tipped on its pile?** A run of 10 t
+   from unapproved South is typed onto the wrong 20 mm pile. Then 15 t leave the real one for
+   concrete. The operator records the right run and then cancels the wrong one, which is the order
+   that works in question 1. The load isn't in doubt, in spite of rule 8, and nothing lets them say
+   when the run really took place.
+10. **Should a count make a wrong order or dump permanent?** Book a load to the wrong order, which
+    fills it, and a haul to the wrong dump. Then count their piles, even at just the weights in the
+    books. Cancelling either is `settled`, though a count corrects neither an order nor a dump. The
+    order stays filled and can't be changed, and a dump that really took 80 t of its 100 t permit
+    accepted 80 t more. Question 2 is the same for runs.
