@@ -1712,6 +1712,80 @@ test "oversize that's been counted as all one rock needs no room set aside" {
   })
 }
 
+// ## Crushing oversize again
+
+// Both faces cost 4.00 and are approved for nothing, and each pile has space for 500 t.
+fn with_plain_quarry(scene: fn(Crew)) {
+  with_server(() => {
+    crew = open_quarry()
+    crew.classify(hard, "hard", [])
+    expect manager().patch("/faces/{soft}", `{"cost_per_tonne":4}`).status() == 204
+    for pile in [oversize, aggregate, dust] { set_capacity(pile, 500_000) }
+    scene(crew)
+  })
+}
+
+fn set_open(face: Int, is_open: Bool) {
+  body = json.object().put("is_open", is_open).finish()
+  expect manager().patch("/faces/{face}", body).status() == 204
+}
+
+type Feed = fresh | again
+
+// Records a run of 100 t that gives these tonnes of oversize, aggregate and dust, and then counts
+// those piles as 0.
+fn Crew.teach(self, face: Int, feed: Feed, tonnes: [Int; 3]) {
+  piles = [oversize, aggregate, dust]
+  outputs = List.filled_by(3, at => (piles[at], tonnes[at] * 1000))
+  if feed is :again { _ = count(oversize, 100_000, [face]) }
+  _ = added(if feed is :again { @recrush(outputs) } else { @crush(face, outputs) })
+  for pile in piles { _ = count(pile, 0, []) }
+}
+
+fn stated_kg(plan: Reply, step: Int, pile: Int) -> Int {
+  outputs = json.decode<List<PileKg>>(plan.json_at("steps.{step}.outputs"))
+  outputs.sum(output => if output.pile_id == pile { output.kg } else { 0 })
+}
+
+test "a plan that crushes two rocks' oversize more than once knows which rock went back" {
+  with_plain_quarry(crew => {
+    crew.teach(soft, :fresh, [50, 50, 0])
+    crew.teach(soft, :again, [0, 100, 0])
+    crew.teach(hard, :again, [50, 10, 40])
+    set_open(hard, false)
+    set_capacity(oversize, 100_000)
+    _ = count(oversize, 50_000, [hard])
+    _ = add_order(aggregate, each(400_000, 500_000, 800_000))
+    plan = manager().get("/plan")
+    expect plan.int_at("orders.0.short_kg") == 0
+
+    // A run is stated to a kilogram in the tonne, and `rounding_kg` adds that up.
+    var hard_kg = 50_000, rounding_kg = 0
+    for at in 0..plan.int_at("steps.size") {
+      held = pile_weights()
+      if plan.text_at("steps.{at}.do") == "load" {
+        _ = added(crew.sell(aggregate, min(plan.int_at("steps.{at}.kg"), held[aggregate - 1]), 1))
+      } else if plan.json_at("steps.{at}").contains("face_id") {
+        crew.record_step(plan, at)
+      } else {
+        fed_kg = min(plan.int_at("steps.{at}.fed_kg"), held[oversize - 1])
+        fed_hard_kg = fed_kg * hard_kg / held[oversize - 1]
+        (back_kg, dust_kg) = (fed_hard_kg / 2, fed_hard_kg * 2 / 5)
+        made = [(oversize, back_kg), (aggregate, fed_kg - back_kg - dust_kg), (dust, dust_kg)]
+        _ = added(crew.recrush(made))
+        hard_kg += back_kg - fed_hard_kg
+        rounding_kg += fed_kg / 1000
+        expect made.all(((pile, kg)) => (kg - stated_kg(plan, at, pile)).abs() <= rounding_kg)
+      }
+
+      expect pile_weights()[oversize - 1] <= 100_000 + rounding_kg
+    }
+
+    order = manager().get("/orders")
+    expect order.int_at("items.0.kg") - order.int_at("items.0.sold_kg") <= rounding_kg
+  })
+}
+
 // ## Plans that haul
 
 test "a plan hauls the dust that has no room, and its steps can be recorded as they stand" {
