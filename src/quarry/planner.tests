@@ -335,14 +335,14 @@ fn rocks_from(site: Works, faces: Set<Int>, kg: Int) -> Rocks {
   Map.of_pairs([(if rocks.size == 1 { copy rocks[0] } else { none }, F64(kg))])
 }
 
-// How much of the product the recorded runs say that a tonne of these rocks gives in this run.
-fn learned_kg(site: Works, run: schedule.Run, fed: Rocks, product: Int) -> F64 {
-  var kg = 0.0
+// By rock, how much of the product the recorded runs say that a tonne of these gives in this run.
+fn learned_kg(site: Works, run: schedule.Run, fed: Rocks, product: Int) -> Rocks {
+  var kg: Rocks = Map()
   for rock, part in fed {
     own = yields.Combination { rock, setting: run.setting, is_recrush: run.source is :pile(_) }
     learned = site.yields.learned.get(own)
       else site.yields.learned[yields.Combination { ..own, rock: none }]
-    kg += F64(learned.tonne.kg_of(product)) * part / fed.values().sum()
+    kg[rock] = F64(learned.tonne.kg_of(product)) * part / fed.values().sum()
   }
 
   kg
@@ -366,13 +366,14 @@ fn expect_true_weights(site: Works, plan: Plan) {
     for product, _ in site.prices {
       kg = run.weights.out_kg.filter((id, _) => piles[id].product == product).values().sum()
       per_tonne = F64(kg * 1000) / F64(run.weights.fed_kg)
-      expect (per_tonne - learned_kg(site, run, fed, product)).abs() < 0.9
+      expect (per_tonne - learned_kg(site, run, fed, product).values().sum()).abs() < 0.9
     }
 
     if run.source is :pile(id) { held[id] -= run.weights.fed_kg }
     for id, kg in run.weights.out_kg {
       left = replace(edit rocks[id], Map()).filter((_, part) => part > 0.0)
-      for (stone, stone_kg) in [(left, held[id]), (fed, kg)] {
+      made = learned_kg(site, run, fed, piles[id].product)
+      for (stone, stone_kg) in [(left, held[id]), (made, kg)] {
         for rock, part in stone {
           rocks[id].get_or_insert(rock, 0.0) += F64(stone_kg) * part / stone.values().sum()
         }
@@ -1110,6 +1111,37 @@ test "with a dump for everything, every order that some approved face can make i
 // In these, the fresh start finds a plan with no hauls, which doesn't count.
 test "hauls are added to the plan without them, if starting afresh doesn't fill as much" {
   expect_filled_with_a_dump_for_everything(each(1329, 7230, 7531, 14_572))
+}
+
+// Its oversize begins as one rock, and only others can be dug. Each rock sends its own share of
+// that back, and the piles are small, so a blend is crushed many times between tips, loads and
+// hauls.
+fn blending_quarry(seed: Int) -> (Works, List<Order>) {
+  var site = sample_works(), rng = random.new(seed), tallies = List<balance.Tally>()
+  site.yard.faces = Map.of([0, 1, 2], id => (id, samples.face("rock {id}", [], 4)))
+  site.yard.faces[0].is_open = false
+  for _, face in site.yard.faces {
+    for is_recrush in [false, true] {
+      made = tonne(rng.below(500), rng.below(300), rng.below(100), rng.below(100))
+      tallies.push(tally(face.rock, 1, is_recrush, made))
+    }
+  }
+
+  site.yields = yields.learn(tallies)
+  for _, edit pile in site.yard.piles { pile.capacity_kg = rng.between(2000, 40_000) }
+  site.yard.piles[oversize].stock = stock(rng.between(1, 30_000), [0])
+  site.dumps[pit] = dump_for([oversize, chips, dust].filter(_ => rng.chance(0.8)), 1)
+  (site, List.filled_by(2, id => order_for(id, aggregate + id, rng.between(1, 100_000))))
+}
+
+test "however a plan blends oversize, each run states what the rocks that it's fed will give" (
+  seed: u32,
+) {
+  set_time_limit(120s)
+  for turn in 0..5 {
+    (site, orders) = blending_quarry(Int(seed) * 5 + turn)
+    _ = checked_plan(site, orders)
+  }
 }
 
 // The least that hauling costs, in thousandths of a cent, if the pit takes only dust and the field
