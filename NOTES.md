@@ -8,8 +8,9 @@
 ## What must always hold
 1. The kilograms fed to the crusher equal the products and waste that come out.
 2. Stone that's crushed again is never counted as new production.
-3. Following a plan never overfills a pile, at any point in the week, however much of each rock a
-   mixed pile really holds.
+3. Following a plan never overfills a pile, at any point in the week, if each rock gives its learned
+   yield and piles are evenly stirred, however much of each rock a mixed pile really holds. Unless
+   its oversize began mixed, its weights are right but for rounding.
 4. An order that needs a rock quality only gets stone from faces approved for it, even if that
    stone has been mixed on a pile or crushed again.
 5. A pile holds what was put on it less what was taken, and nobody takes stone that isn't there.
@@ -73,7 +74,9 @@
 - Oversize that's already a mix of rocks when a plan begins, or whose rock hasn't been crushed again
   yet, is taken to give the setting's average for oversize. What the plan itself tips on it counts
   by its weight, at its own rock's yield.
-- A pile that a plan mixes itself is taken to be evenly stirred, and has no room set aside.
+- A pile that a plan mixes itself is taken to be evenly stirred, and has no room set aside. Oversize
+  that goes back on it belongs to the rock that gave it. Its runs are stated to a kilogram in the
+  tonne, so a real pile can end up out by that much of all that was fed.
 - A pile of oversize is mixed if, when the plan begins, it holds stone that isn't all of one
   classified rock. It stays so all week, even if it's emptied. Each run that it feeds needs room for
   the most of each product, oversize included, that any one rock that it has held so far would give.

@@ -106,8 +106,9 @@ lowest id first. An order can still fall short if the mix gives less than the pl
 haul then takes only what's there.
 
 No room is set aside for **a pile that the plan mixes itself**. The plan knows each rock's weight,
-and takes them to be evenly stirred. If they're fed in layers, a run can give more than its step has
-room for.
+including what goes back after a run, and takes them to be evenly stirred. If they're fed in layers,
+a run can give more than its step has room for. Even a stirred one is only stated to a kilogram in
+the tonne.
 
 A **margin** costs what's left of an open order by the cheapest known way to make it from fresh
 rock, and it's `profitable` if that pays by itself. Otherwise, if some way pays with its by-products
@@ -172,8 +173,7 @@ full:
 - A haul goes to an open dump that takes its product, and the week's hauls stay within its permit.
 
 The check believes the weights that each step states. **So it isn't proved that following a plan
-never overfills a pile.** That the weights are right is only tested, and they can be wrong when a
-plan mixes two rocks' oversize and crushes that pile more than once (bug 1 in REVIEWS.md).
+never overfills a pile.** That the weights are right is only tested.
 
 **Checked by the database, at each commit.** It refuses:
 - a run that doesn't balance, a pile, a run, a sale or a haul that differs from its movements, and

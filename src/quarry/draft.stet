@@ -16,7 +16,7 @@ import ./yard { Money, Yard, oversize }
 const max_steps = 5000
 
 // `orders` has what the schedule leaves unfilled, and `blends` has each pile of oversize that it
-// tips fresh rock on. It `is_out_of_steps` once there were too few left for a run and its hauls.
+// tips anything on. It `is_out_of_steps` once there were too few left for a run and its hauls.
 pub data Draft {
   schedule: Schedule,
   orders: List<Order>,
@@ -183,7 +183,7 @@ fn Draft.run_toward(
 
   for haul in hauls { @add(:haul(haul)) }
   set_aside_kg = set_aside(@schedule.yard, choice, tonnes, weights)
-  if choice.source is :face(face) { @blend_in(works, face, weights) }
+  @blend_in(works, choice, weights)
   @add(:run(Run { source: choice.source, setting: choice.setting, weights, set_aside_kg }))
   @time_left -= 1us * (tonnes * 1h.micros()).ceil_div(rate)
   @run_cost += choice.cost_per_tonne * tonnes
@@ -205,15 +205,21 @@ fn Draft.blend_on(self, pile: Int) -> Blend {
   copy @blends.get(pile) else Blend.of(@schedule.yard, @schedule.yard.piles[pile].stock.faces)
 }
 
-// Notes the oversize of a run from this face, which is about to be tipped.
-fn Draft.blend_in(edit self, works: Works, face: Int, weights: Balance) {
+// Notes the oversize of a run, which is about to be tipped.
+fn Draft.blend_in(edit self, works: Works, choice: Choice, weights: Balance) {
   site = @schedule.yard
   for id, kg in weights.out_kg {
     if site.piles[id].product != oversize { continue }
     var mixed = @blend_on(id)
-    mixed.add(site.piles[id].stock.kg, site.faces[face].rock, kg)
+    held_kg = site.piles[id].stock.kg
+    if choice.source is :face(face) {
+      mixed.add(held_kg, Blend.of(site, choice.faces), kg)
+      @mixes.add(works, id, face)
+    } else {
+      mixed.add(held_kg - weights.fed_kg, mixed.unbroken(works.yields, choice.setting), kg)
+    }
+
     @blends[id] = mixed
-    @mixes.add(works, id, face)
   }
 }
 
