@@ -1786,6 +1786,65 @@ test "a plan that crushes two rocks' oversize more than once knows which rock we
   })
 }
 
+// Expects a plan that fills the one order with no hauls, and returns its tonnes from North and from
+// the oversize. It takes nothing from South.
+fn tonnes_to_fill(cost: Str) -> (Int, Int) {
+  plan = manager().get("/plan")
+  expect plan.int_at("orders.0.short_kg") == 0 and plan.json_at("cost") == cost
+  expect plan.json_at("hauls") == "[]" and plan.json_at("is_cut_short") == "false"
+  var fresh_kg = 0, recrushed_kg = 0
+  for at in 0..plan.int_at("runs.size") {
+    if plan.json_at("runs.{at}").contains("face_id") {
+      expect plan.int_at("runs.{at}.face_id") == hard
+      fresh_kg += plan.int_at("runs.{at}.fed_kg")
+    } else {
+      recrushed_kg += plan.int_at("runs.{at}.fed_kg")
+    }
+  }
+
+  (fresh_kg / 1000, recrushed_kg / 1000)
+}
+
+test "an unused face whose oversize is dustier doesn't stop a plan from crushing again" {
+  with_plain_quarry(crew => {
+    crew.teach(hard, :fresh, [40, 50, 10])
+    crew.teach(soft, :fresh, [10, 30, 60])
+    crew.teach(hard, :again, [0, 90, 10])
+    crew.teach(soft, :again, [0, 30, 70])
+    set_capacity(oversize, 2_000_000)
+    set_capacity(dust, 100_000)
+    set_open(soft, each(false, true))
+    _ = add_order(aggregate, 600_000)
+    expect tonnes_to_fill("3769.00") == (698, 279)
+
+    _ = added(post_dump("Pit", 20, [dust], 1_000_000))
+    expect tonnes_to_fill("3769.00") == (698, 279)
+
+    change_dump(pit, `{"is_open":false}`)
+    _ = count(oversize, 500_000, [hard])
+    change_order(`{"kg":750000}`)
+    _ = tonnes_to_fill("2389.00")
+  })
+}
+
+test "an unused face that isn't approved doesn't keep oversize from a pile that's kept" {
+  with_plain_quarry(crew => {
+    crew.classify(hard, "hard", ["concrete"])
+    crew.classify(soft, "hard", [])
+    crew.teach(hard, :fresh, [40, 50, 10])
+    crew.teach(hard, :again, [0, 90, 10])
+    expect manager().patch("/piles/{dust}", `{"kept_for":["concrete"]}`).status() == 204
+    for (pile, kg) in [(oversize, 100_000), (add_pile("more dust", dust), 50_000)] {
+      set_capacity(pile, kg)
+      _ = count(pile, kg, [hard])
+    }
+
+    set_open(soft, each(false, true))
+    _ = add_order(aggregate, 300_000)
+    _ = tonnes_to_fill("1423.00")
+  })
+}
+
 // ## Plans that haul
 
 test "a plan hauls the dust that has no room, and its steps can be recorded as they stand" {
