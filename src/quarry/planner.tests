@@ -1191,6 +1191,56 @@ test "a pile is cleared to the dump that leaves the most for the rest of the wee
   expect_best_with_one_way(each(118, 119, 168, 182, 331, 1072))
 }
 
+// ## Faces that aren't used
+
+// Each of four faces has one of three rocks, and each rock has its own yields. Some piles are full,
+// and some are kept for concrete.
+fn roomy_quarry(seed: Int) -> (Works, List<Order>) {
+  var rng = random.new(seed), site = sample_works(), tallies = List<balance.Tally>()
+  site.yard.faces = Map.of([0, 1, 2, 3], id => {
+    (id, samples.face("rock {rng.below(3)}", quality_sets[rng.below(2)], 4))
+  })
+
+  for rock in 0..3 {
+    for is_recrush in [false, true] {
+      out = List.filled_by(4, at => (at + 1, Size(max(rng.below(12) - 3, 0) * 10)))
+      tallies.push(tally("rock {rock}", 1, is_recrush, samples.weighed(out, 1)))
+    }
+  }
+
+  site.yields = yields.learn(tallies)
+  for id in 1..=6 {
+    var pile = empty_pile(if id <= 4 { id } else { rng.between(2, 4) }, 1000 * rng.between(20, 500))
+    if rng.chance(0.3) { pile.stock = stock(pile.capacity_kg, [0]) }
+    if rng.chance(0.2) { pile.kept_for.add("concrete") }
+    site.yard.piles[id] = pile
+  }
+
+  orders = List.filled_by(rng.between(1, 2), id => {
+    quality = if rng.chance(0.2) { some("concrete") } else { none }
+    order_for(id, rng.between(2, 4), 1000 * rng.between(10, 700), quality)
+  })
+
+  (site, orders)
+}
+
+test "opening faces that a plan then doesn't use makes it neither shorter of stone nor dearer" (
+  seed: u32,
+) {
+  set_time_limit(120s)
+  for turn in 0..5 {
+    (site, orders) = roomy_quarry(Int(seed) * 5 + turn)
+    plan = checked_plan(site, orders)
+    for kept in 0..4 {
+      if not [0, 1, 2, 3].all(id => id == kept or plan.tonnes_from(:face(id)) == 0) { continue }
+      var fewer = copy site
+      for id, edit face in fewer.yard.faces { face.is_open = id == kept }
+      before = propose(fewer, orders, 40h).draft
+      expect (plan.draft.short_kg(), plan.draft.cost()) <= (before.short_kg(), before.cost())
+    }
+  }
+}
+
 // ## Larger quarries
 
 // Has 30 products on 100 piles, four faces of each rock and five orders for each face. The first
