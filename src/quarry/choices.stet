@@ -42,7 +42,7 @@ pub fn under(policy: Policy, works: Works, site: Yard, mixes: Mixes) -> Choices 
     reach: Map.of_pairs(site.piles.map((id, pile) => (id, pile.stock.faces))),
   }
 
-  for id, face in site.faces {
+  for id, face in works.yard.faces {
     if not face.is_open or not policy.faces.has(id) { continue }
     rock = face.rock else continue
     choices.add_source(

@@ -52,12 +52,47 @@ pub fn propose(works: Works, orders: [Order], time: Duration) -> Plan {
   hauled
 }
 
-// An attempt that may haul only counts if it does, since a plan with no hauls has to be the same
-// whichever dumps are open.
+// Oversize is planned as if every open face could join it, so one that's never dug can hide a way
+// to crush it again. That's why this goes on to close some, until those tries have used a fiftieth
+// of the effort.
 fn search(works: Works, start: Draft, cells: Int) -> Plan {
   claim result.draft.is_same_week(start)
 
-  var best = start, effort = Effort { cells_left: cells }
+  var effort = Effort { cells_left: cells }
+  var best = best_attempt(works, start, edit effort)
+  reserve = effort.cells_left - cells / 50
+  open = Set.of(works.yard.faces.filter((_, face) => face.is_open).keys())
+  var tried: List<Set<Int>> = [open]
+  while works.yields.has_recrush() and not effort.is_spent() and effort.cells_left >= reserve {
+    faces = next_to_try(best.schedule.faces_dug(), open, tried) else break
+    var fewer = copy works
+    for id, edit face in fewer.yard.faces { face.is_open = faces.has(id) }
+    attempt = best_attempt(fewer, start, edit effort)
+    if attempt.is_better_than(best) { best = attempt }
+    tried.push(faces)
+  }
+
+  is_cut_short = effort.is_spent() or best.is_too_long()
+  Plan { draft: best, is_cut_short }
+}
+
+// The faces that were `dug` come first, and then those with each other face in turn.
+fn next_to_try(dug: Set<Int>, open: Set<Int>, tried: [Set<Int>]) -> Set<Int>? {
+  if not tried.has(dug) { return dug }
+  for face in open {
+    faces = dug.union(Set.of([face]))
+    if not tried.has(faces) { return faces }
+  }
+
+  none
+}
+
+// An attempt that may haul only counts if it does, since a plan with no hauls has to be the same
+// whichever dumps are open.
+fn best_attempt(works: Works, start: Draft, edit effort: Effort) -> Draft {
+  claim result.is_same_week(start)
+
+  var best = start
   for may_recrush in [true, false] {
     for passes in strategies(works, start.orders) {
       var attempt = start
@@ -75,8 +110,7 @@ fn search(works: Works, start: Draft, cells: Int) -> Plan {
     if best.short_kg() == 0 { break }
   }
 
-  is_cut_short = effort.is_spent() or best.is_too_long()
-  Plan { draft: best, is_cut_short }
+  best
 }
 
 fn faces_approved_for(works: Works, qualities: [Text]) -> Set<Int> {

@@ -204,6 +204,12 @@ pub fn Schedule.hauls(self) -> List<Haul> {
   @steps.filter_map(step => if step is :haul(haul) { haul } else { none })
 }
 
+pub fn Schedule.faces_dug(self) -> Set<Int> {
+  Set.of(@steps.filter_map(step => {
+    if step is :run(run) and run.source is :face(id) { id } else { none }
+  }))
+}
+
 // Each haul is costed as it would be recorded.
 pub fn Schedule.haul_cost(self) -> Money {
   @hauls().sum(haul => @dumps[haul.dump].cost_of(haul.kg))

@@ -47,6 +47,8 @@ pub fn Yields.fresh(self, rock: Text, setting: Int) -> Balance? {
   @learned.get(Combination { rock, setting, is_recrush: false })?.tonne
 }
 
+pub fn Yields.has_recrush(self) -> Bool { @learned.any((combination, _) => combination.is_recrush) }
+
 // For a mix of rocks, or one that hasn't been crushed again yet, this is the setting's average.
 pub fn Yields.again(self, rock: Text?, setting: Int) -> Balance? {
   @learned.get(Combination { rock, setting, is_recrush: true })?.tonne
