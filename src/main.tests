@@ -1845,6 +1845,27 @@ test "an unused face that isn't approved doesn't keep oversize from a pile that'
   })
 }
 
+test "oversize that's over its pile's capacity is crushed down to let fresh rock in" {
+  with_plain_quarry(crew => {
+    crew.teach(hard, :fresh, [20, 60, 20])
+    crew.teach(hard, :again, [0, 0, 100])
+    set_capacity(oversize, 100_000)
+    _ = add_order(aggregate, 60_000)
+    (kg, cost, recrushed) =
+      each((100_000, "520.00", 20), (100_001, "521.00", 21), (130_000, "550.00", 50))
+    _ = count(oversize, kg, [hard])
+    expect tonnes_to_fill(cost) == (100, recrushed)
+
+    plan = manager().get("/plan")
+    for at in 0..plan.int_at("steps.size") {
+      crew.record_step(plan, at)
+      expect pile_weights()[oversize - 1] <= 100_000
+    }
+
+    expect open_order_count() == 0
+  })
+}
+
 // ## Plans that haul
 
 test "a plan hauls the dust that has no room, and its steps can be recorded as they stand" {
