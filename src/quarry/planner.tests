@@ -1241,6 +1241,50 @@ test "opening faces that a plan then doesn't use makes it neither shorter of sto
   }
 }
 
+// ## Oversize that's over its capacity
+
+// Its oversize is on one or two piles, which are both over, and may be mixed. Crushing that again
+// gives nothing that's ordered. Half the time there's a small dump.
+fn overfull_quarry(seed: Int) -> (Works, List<Order>) {
+  var site = sample_works(), rng = random.new(seed), tallies = List<balance.Tally>()
+  site.yard.faces = Map.of([0, 1, 2], id => (id, samples.face("rock {id}", [], 4)))
+  for _, face in site.yard.faces {
+    made = tonne(rng.between(1, 500), rng.between(100, 300), rng.below(100), rng.below(100))
+    tallies.push(tally(face.rock, 1, false, made))
+    tallies.push(tally(face.rock, 1, true, tonne(rng.below(800), 0, 0, rng.below(200))))
+  }
+
+  site.yields = yields.learn(tallies)
+  for _, edit pile in site.yard.piles { pile.capacity_kg = 1_000_000_000 }
+  for id in [oversize, 5].first_items(rng.between(1, 2)) {
+    capacity_kg = rng.between(20_000, 60_000)
+    kg = capacity_kg + if rng.chance(0.5) { 1 } else { rng.between(1, 100_000) }
+    faces: List<Int> = if rng.chance(0.2) { [0, 1] } else { [rng.below(3)] }
+    site.yard.piles[id] = yard.Pile { ..empty_pile(oversize, capacity_kg), stock: stock(kg, faces) }
+  }
+
+  if rng.chance(0.5) {
+    site.dumps[pit] = dump_for([oversize, dust].filter(_ => rng.chance(0.7)), 1, rng.below(50_000))
+    site.yard.piles[dust].capacity_kg = rng.between(1000, 50_000)
+  }
+
+  (site, [order_for(0, aggregate, rng.between(1, 100_000))])
+}
+
+test "oversize that's over its capacity leaves no order short if there's room to crush it down" (
+  seed: u32,
+) {
+  set_time_limit(120s)
+  (site, orders) = overfull_quarry(seed)
+  plan = checked_plan(site, orders, 10_000h)
+  for face in 0..3 { expect_safe_in_truth(site, orders, plan, face) }
+
+  // A mixed pile can lose all its space to the room that's set aside.
+  if site.dumps.is_empty() and not site.yard.piles.any((_, pile) => is_mixed(site, pile)) {
+    expect plan.shortfalls() == [0]
+  }
+}
+
 // ## Larger quarries
 
 // Has 30 products on 100 piles, four faces of each rock and five orders for each face. The first
