@@ -97,6 +97,8 @@
 - A plan runs whole tonnes, allows no time for changing settings, and doesn't count on selling
   anything that hasn't been ordered. It tips no new stone on a pile that's over its capacity, and
   passes over one that holds less than 25 t if a larger one will do.
+- A plan crushes oversize that's over its pile's capacity down to that, if it can then fill more.
+  What survives goes back on the pile meanwhile, but no new stone does.
 - A plan hauls only if it then fills more than it would with every dump closed, and is otherwise the
   same as that plan. It hauls to make room, even on a pile that's over its capacity, or to empty a
   pile whose faces keep it from serving a quality. Hauls are few and large, and take no crusher

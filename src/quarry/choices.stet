@@ -5,8 +5,13 @@ import ./works { Works }
 import ./yard { Money, Source, Yard, oversize }
 import ./yields
 
-// Only stone from `faces` is crushed.
-pub data Policy { faces: Set<Int>, may_recrush: Bool }
+// Only stone from `faces` is crushed. The piles of oversize in `to_lower` are brought down to their
+// capacity, so that they can be tipped on again.
+pub data Policy { faces: Set<Int>, may_recrush: Bool, to_lower: Set<Int> = Set() }
+
+pub fn Policy.kg_to_lower(self, site: Yard) -> Int {
+  @to_lower.keys().sum(id => site.piles[id].excess_kg())
+}
 
 // A product, and the piles that may take it.
 pub data Outlet { product: Int, piles: List<Int> }
@@ -51,6 +56,7 @@ pub fn under(policy: Policy, works: Works, site: Yard, mixes: Mixes) -> Choices 
       mixes,
       :face(id),
       Set.of([id]),
+      policy.to_lower,
       setting => works.yields.fresh(rock, setting),
     )
   }
@@ -68,6 +74,7 @@ pub fn under(policy: Policy, works: Works, site: Yard, mixes: Mixes) -> Choices 
       mixes,
       :pile(id),
       faces,
+      policy.to_lower,
       setting => works.yields.again(rock, setting),
     )
   }
@@ -76,11 +83,12 @@ pub fn under(policy: Policy, works: Works, site: Yard, mixes: Mixes) -> Choices 
 }
 
 // By product, the piles that may take these faces' stone. One that's over its capacity takes none,
-// and nor does one whose space is all set aside.
-pub fn piles_for(site: Yard, faces: Set<Int>) -> Map<Int, List<Int>> {
+// unless it's one `to_lower`, and nor does one whose space is all set aside.
+pub fn piles_for(site: Yard, faces: Set<Int>, to_lower: Set<Int> = Set()) -> Map<Int, List<Int>> {
   var piles = Map<Int, List<Int>>()
   for id, pile in site.piles {
-    if max(pile.stock.kg, 1) <= pile.space_kg()
+    if pile.space_kg() > 0
+        and (pile.excess_kg() == 0 or to_lower.has(id))
         and pile.kept_for.all(quality => site.are_approved(faces, quality)) {
       piles.get_or_insert(pile.product, []).push(id)
     }
@@ -96,9 +104,10 @@ fn Choices.add_source(
   mixes: Mixes,
   source: Source,
   faces: Set<Int>,
+  to_lower: Set<Int>,
   yield_at: fn(Int) -> Balance?,
 ) {
-  piles = piles_for(site, faces)
+  piles = piles_for(site, faces, to_lower)
   var reached = Set<Int>()
   for setting, _ in works.settings {
     tonne = yield_at(setting) else continue

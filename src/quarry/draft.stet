@@ -225,7 +225,7 @@ fn Draft.blend_in(edit self, works: Works, choice: Choice, weights: Balance) {
 
 // `freed_kg` has how much may be hauled from each pile.
 fn room_on(site: Yard, freed_kg: Map<Int, Size>, pile: Int) -> Size {
-  site.piles[pile].room_kg() + (freed_kg.get(pile) else 0)
+  site.piles[pile].room_kg() + max((freed_kg.get(pile) else 0) - site.piles[pile].excess_kg(), 0)
 }
 
 fn tonnes_that_fit(

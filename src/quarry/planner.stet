@@ -11,7 +11,7 @@ import ./schedule { Schedule }
 import ./simplex { Effort }
 import ./targets { Targets }
 import ./works { Order, Works }
-import ./yard { Yard }
+import ./yard { Yard, oversize }
 import ./yields
 
 // A few seconds' worth.
@@ -87,30 +87,55 @@ fn next_to_try(dug: Set<Int>, open: Set<Int>, tried: [Set<Int>]) -> Set<Int>? {
   none
 }
 
-// An attempt that may haul only counts if it does, since a plan with no hauls has to be the same
-// whichever dumps are open.
 fn best_attempt(works: Works, start: Draft, edit effort: Effort) -> Draft {
   claim result.is_same_week(start)
 
   var best = start
+
+  // Fresh rock alone is worth a try, since oversize may give less than its average promised.
   for may_recrush in [true, false] {
-    for passes in strategies(works, start.orders) {
-      var attempt = start
-      for pass in passes {
-        make_pass(works, pass, may_recrush, edit attempt, edit effort)
-      }
+    try_strategies(works, start, may_recrush, Set(), edit best, edit effort)
+    if best.short_kg() == 0 { return best }
+  }
 
-      // A pass may have kept stock back for a run that didn't fit, or have had no effort left.
-      attempt = attempt.after(works, targets.from_stock(attempt.schedule.yard, attempt.orders))
-      if attempt.may_haul and attempt.schedule.hauls().is_empty() { continue }
-      if attempt.is_better_than(best) { best = attempt }
-    }
-
-    // Otherwise try fresh rock alone, since oversize may give less than its average promised.
-    if best.short_kg() == 0 { break }
+  // Crushing a pile down part of the way gains nothing, so the linear program can't choose that.
+  var to_lower = Set<Int>()
+  for id, pile in start.schedule.yard.piles {
+    if pile.product != oversize or pile.excess_kg() == 0 { continue }
+    short_kg = best.short_kg()
+    if short_kg == 0 or effort.is_spent() or not works.yields.has_recrush() { break }
+    to_lower.add(id)
+    try_strategies(works, start, true, to_lower, edit best, edit effort)
+    if best.short_kg() == short_kg { to_lower.swap_remove(id) }
   }
 
   best
+}
+
+// An attempt that may haul only counts if it does, since a plan with no hauls has to be the same
+// whichever dumps are open.
+fn try_strategies(
+  works: Works,
+  start: Draft,
+  may_recrush: Bool,
+  to_lower: Set<Int>,
+  edit best: Draft,
+  edit effort: Effort,
+) {
+  claim if (old best).is_same_week(start) { best.is_same_week(start) }
+
+  for passes in strategies(works, start.orders) {
+    var attempt = start
+    for pass in passes {
+      policy = Policy { faces: pass.faces, may_recrush, to_lower: copy to_lower }
+      make_pass(works, pass, policy, edit attempt, edit effort)
+    }
+
+    // A pass may have kept stock back for a run that didn't fit, or have had no effort left.
+    attempt = attempt.after(works, targets.from_stock(attempt.schedule.yard, attempt.orders))
+    if attempt.may_haul and attempt.schedule.hauls().is_empty() { continue }
+    if attempt.is_better_than(best) { best = attempt }
+  }
 }
 
 fn faces_approved_for(works: Works, qualities: [Text]) -> Set<Int> {
@@ -147,10 +172,9 @@ fn strategies(works: Works, orders: [Order]) -> List<List<Pass>> {
 
 // Piles are cleared once nothing more can be done without that. But by then the hours may have gone
 // on poorer runs, so this tries clearing them first too.
-fn make_pass(works: Works, pass: Pass, may_recrush: Bool, edit draft: Draft, edit effort: Effort) {
+fn make_pass(works: Works, pass: Pass, policy: Policy, edit draft: Draft, edit effort: Effort) {
   claim draft.is_same_week(old draft)
 
-  policy = Policy { faces: pass.faces, may_recrush }
   if not draft.may_haul { return fill(works, pass, policy, edit draft, edit effort) }
 
   // Second tries stop once the pass has used a twentieth of the effort, to leave some for the rest.
@@ -271,7 +295,7 @@ fn clear_all(
   last_hauls
 }
 
-// Returns none if no more of these orders can be filled.
+// Returns none if no more of these orders can be filled, and no pile lowered.
 fn improved(
   policy: Policy,
   works: Works,
@@ -282,23 +306,23 @@ fn improved(
   claim if result is some(better) { better.is_same_week(draft) }
 
   found = targets_under(policy, works, draft, orders, edit effort)
-  if extended_by(works, draft, found) is some(better) { return better }
+  if extended_by(policy, works, draft, found) is some(better) { return better }
 
   // Less than a tonne of oversize can't be crushed, so the last of an order may have to come from
   // fresh rock.
   if not policy.may_recrush or effort.is_spent() { return none }
   fresh = targets_under(Policy { ..policy, may_recrush: false }, works, draft, orders, edit effort)
-  if extended_by(works, draft, fresh) is some(better) { return better }
+  if extended_by(policy, works, draft, fresh) is some(better) { return better }
 
   // If fresh rock doesn't make it, aiming a tonne higher digs enough oversize to feed.
   if effort.is_spent() { return none }
   higher = orders.map(order => Order { ..order, kg: order.kg + kg_per_tonne })
-  extended_by(works, draft, targets_under(policy, works, draft, higher, edit effort))
+  extended_by(policy, works, draft, targets_under(policy, works, draft, higher, edit effort))
 }
 
 // Returns none if following the targets gains nothing. A run that's rounded up can take the space
 // that many tonnes of another needed, so if the loads fall short, this tries rounding down too.
-fn extended_by(works: Works, draft: Draft, found: Targets) -> Draft? {
+fn extended_by(policy: Policy, works: Works, draft: Draft, found: Targets) -> Draft? {
   claim if result is some(better) { better.is_same_week(draft) }
 
   var best = draft.after(works, found)
@@ -313,7 +337,9 @@ fn extended_by(works: Works, draft: Draft, found: Targets) -> Draft? {
     }
   }
 
-  if best.short_kg() < draft.short_kg() { best } else { none }
+  // A pile's own rock may break less than the targets took it to, so it can need several rounds.
+  is_lower = policy.kg_to_lower(best.schedule.yard) < policy.kg_to_lower(draft.schedule.yard)
+  if best.short_kg() < draft.short_kg() or is_lower { best } else { none }
 }
 
 // Whether it fills more, or as much with less hauling.

@@ -106,6 +106,10 @@ pub fn solve(
   minutes = model.program.at_most(time.float_seconds() / 60.0)
   for choice in choices.all { model.add_run(works, site, choice, minutes) }
 
+  for id, pile in site.piles {
+    if pile.excess_kg() > 0 and model.tips.any(tip => tip.1 == id) { model.add_excess(id, pile) }
+  }
+
   var demand = Map<Stone, Int>()
   for order in orders { demand.get_or_insert(order.stone, 0) += order.kg }
   for wanted, kg in demand { model.add_demand(site, choices, wanted, kg) }
@@ -201,7 +205,7 @@ fn Model.add_dump(edit self, site: Yard, id: Int, dump: Dump) {
   }
 }
 
-// More than a tonne of a permit could gain in any other way, so what's owed comes first.
+// More than a tonne of a permit or a pile could gain in any other way, so what's owed comes first.
 const gain_of_owed = 1.0e4
 
 fn Model.add_owed(edit self, site: Yard, dumps: Map<Int, Dump>, pile: Int, kg: Size) {
@@ -212,6 +216,12 @@ fn Model.add_owed(edit self, site: Yard, dumps: Map<Int, Dump>, pile: Int, kg: S
     terms: List<(Constraint, F64)> = [(owed, 1.0), (@permits[id], 1.0)]
     @owed.push((pile, id, @program.variable(terms, gain: gain_of_owed, cost: cost)))
   }
+}
+
+// The first room that's made on a pile that's over its capacity is owed to the stone that's there.
+fn Model.add_excess(edit self, id: Int, pile: Pile) {
+  owed = @program.at_most(in_tonnes(pile.excess_kg()))
+  _ = @program.variable([(owed, 1.0), (@piles[id].room, 1.0)], gain: gain_of_owed)
 }
 
 fn hauls_in(solution: simplex.Solution, variables: [(Int, Int, Variable)]) -> List<Haul> {

@@ -51,6 +51,9 @@ pub fn Pile.space_kg(self) -> Size { max(@capacity_kg - @set_aside_kg, 0) }
 
 pub fn Pile.room_kg(self) -> Size { max(@capacity_kg - @stock.kg - @set_aside_kg, 0) }
 
+// How far it is over its capacity.
+pub fn Pile.excess_kg(self) -> Size { max(@most_kg() - @capacity_kg, 0) }
+
 // A pile forgets its faces when the last stone that it may hold is taken.
 fn Pile.remove(edit self, kg: Size) {
   require kg <= @stock.kg
