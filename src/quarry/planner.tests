@@ -1285,6 +1285,11 @@ test "oversize that's over its capacity leaves no order short if there's room to
   }
 }
 
+test "a blend that's dustier than the average doesn't stop fresh rock while the dust has room" {
+  (site, orders) = overfull_quarry(each(1391, 4860, 11_344, 12_989))
+  expect checked_plan(site, orders, 10_000h).shortfalls() == [0]
+}
+
 // ## Larger quarries
 
 // Has 30 products on 100 piles, four faces of each rock and five orders for each face. The first
