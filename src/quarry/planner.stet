@@ -317,7 +317,12 @@ fn improved(
   // If fresh rock doesn't make it, aiming a tonne higher digs enough oversize to feed.
   if effort.is_spent() { return none }
   higher = orders.map(order => Order { ..order, kg: order.kg + kg_per_tonne })
-  extended_by(policy, works, draft, targets_under(policy, works, draft, higher, edit effort))
+  more = targets_under(policy, works, draft, higher, edit effort)
+  if extended_by(policy, works, draft, more) is some(better) { return better }
+
+  // A blend can give more of a product than the average, and use up another run's share of that.
+  if not more.has_mix(works.yard) { return none }
+  extended_by(policy, works, draft, more.with_a_spare_tonne())
 }
 
 // Returns none if following the targets gains nothing. A run that's rounded up can take the space
@@ -370,8 +375,7 @@ fn targets_under(
     found =
       targets.solve(works, site, dumps, allowed, orders, draft.time_left, edit effort, owed_kg)
     used = faces_crushed(site, found)
-    has_mix = found.runs.any(run => yields.common_rock(site.faces, run.choice.faces) is none)
-    if not has_mix or used == policy.faces or effort.is_spent() { return found }
+    if not found.has_mix(site) or used == policy.faces or effort.is_spent() { return found }
     policy.faces = used
   }
 }

@@ -8,6 +8,7 @@ import ./schedule { Haul }
 import ./simplex { Constraint, Effort, Program, Variable }
 import ./works { Order, Works }
 import ./yard { Pile, Stone, Yard }
+import ./yields
 
 pub data RunTarget { choice: Choice, tonnes: Size, is_rounded_up: Bool }
 pub data LoadTarget { wanted: Stone, pile: Int, kg: Size }
@@ -40,6 +41,16 @@ pub fn Targets.rounded_down(take self) -> Targets {
 pub fn Targets.mixes_first(take self, mixes: Mixes) -> Targets {
   @runs.sort_by(run => not mixes.has(run.choice.source))
   self
+}
+
+pub fn Targets.with_a_spare_tonne(take self) -> Targets {
+  for _, edit shares in @shares { shares.spare_kg += kg_per_tonne }
+  self
+}
+
+// Whether a run goes by the average yield, since it may be fed several rocks.
+pub fn Targets.has_mix(self, site: Yard) -> Bool {
+  @runs.any(run => yields.common_rock(site.faces, run.choice.faces) is none)
 }
 
 // Offers all that's on each pile to each order for its product.
