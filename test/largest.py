@@ -6,7 +6,7 @@ ROCKS=200 gives each face a rock of its own, which takes about a minute.
 import os, random, sys, time
 
 sys.dont_write_bytecode = True
-from service import add, hire, ok, record_run, running
+from service import add, hire, ok, quick_plan, record_run, running
 
 ROCKS = int(os.environ.get("ROCKS", 20))
 QUALITIES = ["concrete", "rail", "asphalt", "lime", "armour"]
@@ -22,7 +22,7 @@ def timed(path):
 
 def checked_plan(hours, capacity, permits):
     """Returns how many kilograms it fills."""
-    plan = timed(f"/plan?week=2027-03-08&hours={hours}")
+    plan = quick_plan(server, hours)
     held = {pile["pile_id"]: pile["start_kg"] for pile in plan["piles"]}
     room = dict(permits)
     for step in plan["steps"]:
@@ -42,7 +42,7 @@ def checked_plan(hours, capacity, permits):
 
     planned, short = (sum(order[field] for order in plan["orders"]) for field in ("planned_kg", "short_kg"))
     hauls = sum(step["do"] == "haul" for step in plan["steps"])
-    print(f"  {len(plan['steps'])} steps, {hauls} hauls, {planned} kg planned, {short} short, cut short: {plan['is_cut_short']}")
+    print(f"  {len(plan['steps'])} steps, {hauls} hauls, {short} kg short")
     return planned
 
 

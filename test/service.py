@@ -44,6 +44,23 @@ def record_run(operator, outputs, waste_kg, **source_and_setting):
     )
 
 
+def seconds_used(server):
+    with open(f"/proc/{server.pid}/stat") as stat:
+        fields = stat.read().rpartition(")")[2].split()
+    return (int(fields[11]) + int(fields[12])) / os.sysconf("SC_CLK_TCK")
+
+
+def quick_plan(server, hours, max_seconds=15):
+    """The longest search takes about 5 s by itself, and more while other scripts share the machine."""
+    before = seconds_used(server)
+    plan = ok("GET", f"/plan?week=2027-03-08&hours={hours}")
+    seconds = seconds_used(server) - before
+    planned = sum(order["planned_kg"] for order in plan["orders"])
+    print(f"{hours} hours: {seconds:.2f} s, {planned} kg planned, cut short: {plan['is_cut_short']}")
+    assert seconds < max_seconds, seconds
+    return plan
+
+
 @contextlib.contextmanager
 def running():
     with open("server.log", "a") as log:

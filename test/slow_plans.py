@@ -1,27 +1,13 @@
 #!/usr/bin/env python3
 """Plans weeks in which every pile has to be hauled empty for each quality in turn."""
-import os, sys, time
+import sys
 
 sys.dont_write_bytecode = True
-from service import add, hire, ok, record_run, running
-
-# Other scripts run beside this one, so it goes by the program's own time on the processor.
-MAX_SECONDS = 10
+from service import add, hire, ok, quick_plan, record_run, running
 
 
-def seconds_used(server):
-    fields = open(f"/proc/{server.pid}/stat").read().rpartition(")")[2].split()
-    return (int(fields[11]) + int(fields[12])) / os.sysconf("SC_CLK_TCK")
-
-
-def quick_plan(server, hours):
-    began, used = time.monotonic(), seconds_used(server)
-    plan = ok("GET", f"/plan?week=2027-03-08&hours={hours}")
-    used = seconds_used(server) - used
-    planned = sum(order["planned_kg"] for order in plan["orders"])
-    print(f"{hours} hours: {time.monotonic() - began:.2f} s, {planned} kg, cut short: {plan['is_cut_short']}")
-    assert used < MAX_SECONDS, used
-    return planned, plan["is_cut_short"]
+def filled_kg(plan):
+    return sum(order["planned_kg"] for order in plan["orders"])
 
 
 with running() as server:
@@ -47,6 +33,26 @@ with running() as server:
         add("/orders", customer=f"customer {n}", price_per_tonne=9, week="2027-03-08", **order)
     add("/dumps", name="Pit", cost_per_tonne=2, product_ids=products, permit_kg=10**9)
 
-    planned, is_cut_short = quick_plan(server, 168)
-    assert planned >= 19_000_000 and is_cut_short
-    assert quick_plan(server, 40)[0] >= 19_000_000
+    plan = quick_plan(server, 168, max_seconds=10)
+    assert filled_kg(plan) >= 19_000_000 and plan["is_cut_short"]
+    assert filled_kg(quick_plan(server, 40, max_seconds=10)) >= 19_000_000
+
+    # Now each product has several piles, all over their capacity.
+    piles += [add("/piles", name=f"pile {n}", product_id=products[n % 29], capacity_kg=25_000) for n in range(29, 100)]
+    for pile in piles:
+        ok("POST", f"/piles/{pile}/counts", {"kg": 26_000, "face_ids": [soft]})
+    assert filled_kg(quick_plan(server, 40)) >= 19_000_000
+
+    # Each order has a quality of its own, from one of 199 faces.
+    hard += [add_face(f"hard {n}", 4, "hard", []) for n in range(10, 199)]
+    for n, face in enumerate(hard):
+        found = {"rock": "hard", "qualities": [f"q{order}" for order in range(n, 1000, 199)]}
+        ok("PUT", f"/faces/{face}/classification", found, geologist)
+    for n in range(1000):
+        ok("PATCH", f"/orders/{n + 1}", {"quality": f"q{n}"})
+    assert filled_kg(quick_plan(server, 168)) > 0
+
+    # The piles are so small that each run is only a few tonnes.
+    for pile in piles:
+        ok("PATCH", f"/piles/{pile}", {"capacity_kg": 100})
+    assert filled_kg(quick_plan(server, 168)) > 0
