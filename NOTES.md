@@ -26,6 +26,7 @@
     every later step still allowed.
 13. No order has more sold than its `kg`, even if a change and a load come at the same moment.
 14. Changing an order moves no stone, and a change that's refused changes nothing.
+15. Within the quotas, a plan stops searching after a few seconds.
 
 ## Other rules
 - A manager is trusted. They hand out every token, including the geologist's, and a count can give a
@@ -113,9 +114,10 @@
 - If a plan can't fill everything, it goes for tonnes and not for revenue. Among orders for the same
   product and quality, the earlier week comes first, and then the order that was taken first.
 - A plan says `is_cut_short` if it reached 5,000 steps before its small hauls were joined, or
-  stopped searching after a few seconds' work. That includes a search for hauls that found none.
-  It's still safe, but may leave orders short or cost more than it has to. Orders for a quality are
-  planned first, so it's mostly the others that go short.
+  stopped searching after a few seconds' work. That includes either search, with hauls or without,
+  whichever plan is sent. It's still safe, but may leave orders short or cost more than it has to.
+  Orders for a quality are planned first, so it's mostly the others that go short. The work is
+  counted and not timed, so the same quarry always gets the same plan.
 - Margins cost each order by itself, and ignore stock, pile space and hours. Costs are rounded up
   and takings down, and breaking even isn't paying. By-products count at their full price, however
   many there are, so even an order that brings in nothing can be `needs_byproducts`.

@@ -1,6 +1,7 @@
 // Which runs a plan may use, and where their products may be tipped.
 import ./balance { Balance }
 import ./mixes { Mixes }
+import ./simplex { Effort }
 import ./works { Works }
 import ./yard { Money, Source, Yard, oversize }
 import ./yields
@@ -41,7 +42,13 @@ pub fn Choice.kg_of(self, product: Int) -> Int {
 // `reach` has, for each pile, the faces whose stone it holds now or could get from these choices.
 pub data Choices { all: List<Choice>, reach: Map<Int, Set<Int>> }
 
-pub fn under(policy: Policy, works: Works, site: Yard, mixes: Mixes) -> Choices {
+pub fn under(
+  policy: Policy,
+  works: Works,
+  site: Yard,
+  mixes: Mixes,
+  edit effort: Effort,
+) -> Choices {
   var choices = Choices {
     all: [],
     reach: Map.of_pairs(site.piles.map((id, pile) => (id, pile.stock.faces))),
@@ -57,6 +64,7 @@ pub fn under(policy: Policy, works: Works, site: Yard, mixes: Mixes) -> Choices 
       :face(id),
       Set.of([id]),
       policy.to_lower,
+      edit effort,
       setting => works.yields.fresh(rock, setting),
     )
   }
@@ -75,6 +83,7 @@ pub fn under(policy: Policy, works: Works, site: Yard, mixes: Mixes) -> Choices 
       :pile(id),
       faces,
       policy.to_lower,
+      edit effort,
       setting => works.yields.again(rock, setting),
     )
   }
@@ -105,12 +114,15 @@ fn Choices.add_source(
   source: Source,
   faces: Set<Int>,
   to_lower: Set<Int>,
+  edit effort: Effort,
   yield_at: fn(Int) -> Balance?,
 ) {
   piles = piles_for(site, faces, to_lower)
+  effort.spend(site.piles.map((_, pile) => 20 + 5 * faces.size * pile.kept_for.size).sum())
   var reached = Set<Int>()
   for setting, _ in works.settings {
     tonne = yield_at(setting) else continue
+    effort.spend(100 * tonne.out_kg.size)
     stated = choice_of(works, source, setting, faces, tonne, piles) else continue
     choice = stated.allowing_for(mixes, piles) else continue
 

@@ -1,7 +1,9 @@
 import ./samples { aggregate, chips, dust, hard, sample_works, soft, stock }
 
 fn choices_in(site: Works, faces: [Int] = [hard, soft]) -> Choices {
-  under(Policy { faces: Set.of(faces), may_recrush: true }, site, site.yard, Mixes.of(site))
+  var effort = Effort { cells_left: 1_000_000 }
+  policy = Policy { faces: Set.of(faces), may_recrush: true }
+  under(policy, site, site.yard, Mixes.of(site), edit effort)
 }
 
 fn Choices.names(self) -> List<(Source, Int)> {

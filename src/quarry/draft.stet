@@ -8,12 +8,17 @@ import ./clearing { Clearing }
 import ./hauling
 import ./mixes { Mixes }
 import ./schedule { Haul, Load, Run, Schedule, Step }
+import ./simplex { Effort }
 import ./targets { LoadTarget, RunTarget, Shares, Targets }
 import ./works { Order, Works }
 import ./yard { Money, Yard, oversize }
 
 // Far more than a crew could carry out in a week.
 const max_steps = 5000
+
+// The effort of adding a step, and the most that's spent on following one set of targets.
+pub const cells_per_step = 200
+const max_cells_to_follow = 200_000_000
 
 // `orders` has what the schedule leaves unfilled, and `blends` has each pile of oversize that it
 // tips anything on. It `is_out_of_steps` once there were too few left for a run and its hauls.
@@ -38,35 +43,54 @@ pub fn Draft.is_better_than(self, other: Draft) -> Bool {
 
 pub fn Draft.is_too_long(self) -> Bool { @is_out_of_steps or @schedule.steps.size >= max_steps }
 
+pub fn Draft.cells_to_copy(self) -> Int {
+  site = @schedule.yard
+  30 * (@schedule.steps.size + @orders.size) + 100 * (site.piles.size + site.faces.size)
+}
+
 pub spec fn Draft.is_same_week(self, other: Draft) -> Bool {
   @schedule.is_same_week(other.schedule)
 }
 
 // Does as much of the targets as fits, but hauls for no run that comes after the last load.
-pub fn Draft.after(self, works: Works, targets: Targets) -> Draft {
+pub fn Draft.after(self, works: Works, targets: Targets, edit effort: Effort) -> Draft {
   claim result.is_same_week(self)
 
   var all = copy self
-  all.follow(works, targets, max_steps)
+  all.follow(works, targets, max_steps, edit effort)
   added = all.schedule.steps[@schedule.steps.size..]
   useful = (added.find_last_where(step => step is :load(_)) else -1) + 1
   if not added[useful..].any(step => step is :haul(_)) { return all }
 
   var fewer = copy self
-  fewer.follow(works, targets, @schedule.steps.size + useful)
+  fewer.follow(works, targets, @schedule.steps.size + useful, edit effort)
   fewer.is_out_of_steps = all.is_too_long()
   fewer
 }
 
-// It hauls no more once the schedule has `hauls_until` steps.
-fn Draft.follow(edit self, works: Works, take targets: Targets, hauls_until: Size) {
+// It hauls no more once the schedule has `hauls_until` steps. It goes on if the effort is spent,
+// since the targets would otherwise be wasted.
+fn Draft.follow(
+  edit self,
+  works: Works,
+  take targets: Targets,
+  hauls_until: Size,
+  edit effort: Effort,
+) {
   claim @is_same_week(old self)
 
-  loop {
+  floor = effort.cells_left - max_cells_to_follow
+  effort.spend(@cells_to_copy())
+  while effort.cells_left > floor {
     step_count = @schedule.steps.size
     for edit load in targets.loads { @load_toward(edit load) }
     for edit run in targets.runs { _ = @run_toward(works, edit run, edit targets.shares, []) }
-    if @schedule.steps.size == step_count < hauls_until { @make_room(works, edit targets) }
+    if @schedule.steps.size == step_count < hauls_until and @may_haul {
+      @make_room(works, edit targets)
+      effort.spend(targets.hauls.size * @orders.size)
+    }
+
+    effort.spend(targets.cells_to_try() + cells_per_step * (@schedule.steps.size - step_count))
     if @schedule.steps.size == step_count { return }
   }
 }
@@ -75,7 +99,6 @@ fn Draft.follow(edit self, works: Works, take targets: Targets, hauls_until: Siz
 fn Draft.make_room(edit self, works: Works, edit targets: Targets) {
   claim @is_same_week(old self)
 
-  if not @may_haul { return }
   step_count = @schedule.steps.size
   offered = hauling.possible(@schedule, targets.hauls)
   for pile, _ in hauling.kg_by_pile(offered) { @load_from(pile) }
@@ -116,19 +139,22 @@ fn Draft.add(edit self, take step: Step) {
 
 // The orders that come first are filled first.
 fn Draft.load_toward(edit self, edit target: LoadTarget) {
-  for at in 0..@orders.size {
-    stock = @schedule.yard.piles[target.pile].stock
-    if target.kg == 0 or stock.kg == 0 or @is_too_long() { return }
-    if @orders[at].stone != target.wanted or @orders[at].kg == 0 { continue }
-    if target.wanted.quality is some(quality)
-        and not @schedule.yard.are_approved(stock.faces, quality) {
-      return
-    }
+  stock = @schedule.yard.piles[target.pile].stock
+  var left_kg = min(target.kg, stock.kg)
+  if left_kg == 0 { return }
+  if target.wanted.quality is some(quality)
+      and not @schedule.yard.are_approved(stock.faces, quality) {
+    return
+  }
 
-    kg = min(min(target.kg, stock.kg), @orders[at].kg)
+  for at in 0..@orders.size {
+    if @orders[at].stone != target.wanted or @orders[at].kg == 0 { continue }
+    if left_kg == 0 or @is_too_long() { return }
+    kg = min(left_kg, @orders[at].kg)
     @add(:load(Load { order: @orders[at].id, pile: target.pile, kg }))
     @orders[at].kg -= kg
     target.kg -= kg
+    left_kg -= kg
   }
 }
 

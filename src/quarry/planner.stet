@@ -3,7 +3,7 @@
 import ./balance { kg_per_tonne }
 import ./choices { Policy }
 import ./clearing { Clearing }
-import ./draft { Draft }
+import ./draft { Draft, cells_per_step }
 import ./dumping { Dump }
 import ./joining
 import ./mixes { Mixes }
@@ -14,8 +14,8 @@ import ./works { Order, Works }
 import ./yard { Yard, oversize }
 import ./yields
 
-// A few seconds' worth.
-const max_effort = 5_000_000_000
+// About five seconds' worth, for all of a plan's searches.
+const max_effort = 2_200_000_000
 
 // It `is_cut_short` if the search or the steps reached their limit, so more might be possible.
 pub data Plan { draft: Draft, is_cut_short: Bool }
@@ -31,47 +31,52 @@ pub fn propose(works: Works, orders: [Order], time: Duration) -> Plan {
 
   schedule = Schedule(works.yard, orders, works.dumps)
   blank = Draft { schedule, orders, time_left: time, mixes: Mixes.of(works) }
-  unhauled = search(works, blank, max_effort)
+  var effort = Effort { cells_left: max_effort }
+  unhauled = search(works, blank, 50, edit effort)
   has_dump = works.dumps.any((_, dump) => dump.is_open and dump.room_kg() > 0)
   if unhauled.draft.short_kg() == 0 or not has_dump { return unhauled }
 
   // Starting afresh is usually cheaper than adding to that plan, but doesn't always fill as much.
-  var hauled = search(works, Draft { ..blank, may_haul: true }, max_effort / 2)
+  var hauled = search(works, Draft { ..blank, may_haul: true }, 90, edit effort)
   if hauled.draft.short_kg() > 0 {
-    added = search(works, Draft { ..unhauled.draft, may_haul: true }, max_effort / 4)
+    added = search(works, Draft { ..unhauled.draft, may_haul: true }, 100, edit effort)
     if added.draft.is_better_than(hauled.draft) { hauled.draft = added.draft }
     hauled.is_cut_short = hauled.is_cut_short or added.is_cut_short
   }
 
   // Hauling has to fill more, and not just cost less.
+  is_cut_short = unhauled.is_cut_short or hauled.is_cut_short
   if hauled.draft.short_kg() >= unhauled.draft.short_kg() {
-    return Plan { ..unhauled, is_cut_short: unhauled.is_cut_short or hauled.is_cut_short }
+    return Plan { ..unhauled, is_cut_short }
   }
 
   hauled.draft.schedule = joining.joined(hauled.draft.schedule)
-  hauled
+  Plan { draft: hauled.draft, is_cut_short }
 }
 
+// Uses up to `percent` of the effort that's left.
+//
 // Oversize is planned as if every open face could join it, so one that's never dug can hide a way
 // to crush it again. That's why this goes on to close some, until those tries have used a fiftieth
 // of the effort.
-fn search(works: Works, start: Draft, cells: Int) -> Plan {
+fn search(works: Works, start: Draft, percent: Int, edit total: Effort) -> Plan {
   claim result.draft.is_same_week(start)
 
+  cells = total.cells_left * percent / 100
   var effort = Effort { cells_left: cells }
   var best = best_attempt(works, start, edit effort)
   reserve = effort.cells_left - cells / 50
   open = Set.of(works.yard.faces.filter((_, face) => face.is_open).keys())
-  var tried: List<Set<Int>> = [open]
+  var tried: List<Set<Int>> = [open], fewer = copy works
   while works.yields.has_recrush() and not effort.is_spent() and effort.cells_left >= reserve {
     faces = next_to_try(best.schedule.faces_dug(), open, tried) else break
-    var fewer = copy works
     for id, edit face in fewer.yard.faces { face.is_open = faces.has(id) }
     attempt = best_attempt(fewer, start, edit effort)
     if attempt.is_better_than(best) { best = attempt }
     tried.push(faces)
   }
 
+  total.spend(cells - effort.cells_left)
   is_cut_short = effort.is_spent() or best.is_too_long()
   Plan { draft: best, is_cut_short }
 }
@@ -127,14 +132,17 @@ fn try_strategies(
   for passes in strategies(works, start.orders) {
     var attempt = start
     for pass in passes {
+      if effort.is_spent() { break }
       policy = Policy { faces: pass.faces, may_recrush, to_lower: copy to_lower }
       make_pass(works, pass, policy, edit attempt, edit effort)
     }
 
     // A pass may have kept stock back for a run that didn't fit, or have had no effort left.
-    attempt = attempt.after(works, targets.from_stock(attempt.schedule.yard, attempt.orders))
-    if attempt.may_haul and attempt.schedule.hauls().is_empty() { continue }
-    if attempt.is_better_than(best) { best = attempt }
+    attempt =
+      attempt.after(works, targets.from_stock(attempt.schedule.yard, attempt.orders), edit effort)
+    is_idle = attempt.may_haul and attempt.schedule.hauls().is_empty()
+    if not is_idle and attempt.is_better_than(best) { best = attempt }
+    if effort.is_spent() { return }
   }
 }
 
@@ -175,6 +183,7 @@ fn strategies(works: Works, orders: [Order]) -> List<List<Pass>> {
 fn make_pass(works: Works, pass: Pass, policy: Policy, edit draft: Draft, edit effort: Effort) {
   claim draft.is_same_week(old draft)
 
+  effort.spend(draft.cells_to_copy())
   if not draft.may_haul { return fill(works, pass, policy, edit draft, edit effort) }
 
   // Second tries stop once the pass has used a twentieth of the effort, to leave some for the rest.
@@ -257,6 +266,8 @@ fn try_clearing(
     var attempt = copy draft
     last_hauls = clear_all(works, pass, policy, chosen, edit attempt, edit effort)
     fill(works, pass, policy, edit attempt, edit effort)
+    replayed = last_hauls.size * (attempt.schedule.steps.size - draft.schedule.steps.size)
+    effort.spend(last_hauls.size * draft.cells_to_copy() + replayed * cells_per_step)
     needless =
       last_hauls.filter((one, at) => not one.is_needed(draft.schedule, attempt.schedule, at))
     if needless.is_empty() { return (attempt, used) }
@@ -306,38 +317,44 @@ fn improved(
   claim if result is some(better) { better.is_same_week(draft) }
 
   found = targets_under(policy, works, draft, orders, edit effort)
-  if extended_by(policy, works, draft, found) is some(better) { return better }
+  if extended_by(policy, works, draft, found, edit effort) is some(better) { return better }
 
   // Less than a tonne of oversize can't be crushed, so the last of an order may have to come from
   // fresh rock.
   if not policy.may_recrush or effort.is_spent() { return none }
   fresh = targets_under(Policy { ..policy, may_recrush: false }, works, draft, orders, edit effort)
-  if extended_by(policy, works, draft, fresh) is some(better) { return better }
+  if extended_by(policy, works, draft, fresh, edit effort) is some(better) { return better }
 
   // If fresh rock doesn't make it, aiming a tonne higher digs enough oversize to feed.
   if effort.is_spent() { return none }
   higher = orders.map(order => Order { ..order, kg: order.kg + kg_per_tonne })
   more = targets_under(policy, works, draft, higher, edit effort)
-  if extended_by(policy, works, draft, more) is some(better) { return better }
+  if extended_by(policy, works, draft, more, edit effort) is some(better) { return better }
 
   // A blend can give more of a product than the average, and use up another run's share of that.
   if not more.has_mix(works.yard) { return none }
-  extended_by(policy, works, draft, more.with_a_spare_tonne())
+  extended_by(policy, works, draft, more.with_a_spare_tonne(), edit effort)
 }
 
 // Returns none if following the targets gains nothing. A run that's rounded up can take the space
 // that many tonnes of another needed, so if the loads fall short, this tries rounding down too.
-fn extended_by(policy: Policy, works: Works, draft: Draft, found: Targets) -> Draft? {
+fn extended_by(
+  policy: Policy,
+  works: Works,
+  draft: Draft,
+  found: Targets,
+  edit effort: Effort,
+) -> Draft? {
   claim if result is some(better) { better.is_same_week(draft) }
 
-  var best = draft.after(works, found)
+  var best = draft.after(works, found, edit effort)
   if draft.short_kg() - best.short_kg() < found.loads.sum(load => load.kg) {
-    down = draft.after(works, found.rounded_down())
+    down = draft.after(works, found.rounded_down(), edit effort)
     if does_more(down, best) { best = down }
 
     // Fresh rock that joins a mixed pile can add to the room that all of it needs.
     if found.runs.any(run => draft.mixes.has(run.choice.source)) {
-      early = draft.after(works, found.mixes_first(draft.mixes))
+      early = draft.after(works, found.mixes_first(draft.mixes), edit effort)
       if does_more(early, best) { best = early }
     }
   }
@@ -368,10 +385,11 @@ fn targets_under(
   edit effort: Effort,
   owed_kg: Map<Int, Size> = Map(),
 ) -> Targets {
+  effort.spend(draft.cells_to_copy())
   site = draft.schedule.yard
   dumps: Map<Int, Dump> = if draft.may_haul { draft.schedule.dumps } else { Map() }
   loop {
-    allowed = choices.under(policy, works, site, draft.mixes)
+    allowed = choices.under(policy, works, site, draft.mixes, edit effort)
     found =
       targets.solve(works, site, dumps, allowed, orders, draft.time_left, edit effort, owed_kg)
     used = faces_crushed(site, found)

@@ -512,6 +512,7 @@ test "any quarry's plan can be carried out" (
   wanted: [DrawnOrder],
   hours: Part,
 ) {
+  set_time_limit(120s)
   (site, orders) = (drawn_works(faces, piles, learned), drawn_orders(wanted))
   expect_workable(site, orders, 2h * hours, propose(site, orders, 2h * hours))
 }

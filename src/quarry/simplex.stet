@@ -6,10 +6,13 @@ const tolerance = 1.0e-9
 const smallest_pivot = 1.0e-7
 const max_cells = 12_000_000
 
-// How many more of a tableau's cells may be worked on. Several programs can share one.
+// How many more of a tableau's cells may be worked on. Several programs can share one, and other
+// work counts as the cells that would take as long.
 pub data Effort { cells_left: Int }
 
 pub fn Effort.is_spent(self) -> Bool { @cells_left <= 0 }
+
+pub fn Effort.spend(edit self, cells: Int) { @cells_left -= cells }
 
 pub type Constraint = distinct Int
 pub type Variable = distinct Int
@@ -196,15 +199,28 @@ fn Tableau.pivot(edit self, row: Size, column: Size, edit effort: Effort) {
     if cell != 0.0 { filled.push((at, cell)) }
   }
 
-  effort.cells_left -= @rows.size + @in_column.size
+  // Going straight along a row takes about as long as picking out a quarter of its cells.
+  (dense, dense_cells) = (copy @rows[row], @in_column.size / 4)
+  effort.spend(4 * (@rows.size + @in_column.size))
   for other in 0..@rows.size {
     edit cells = @rows[other]
     factor = cells[column]
     if other == row or factor == 0.0 { continue }
     cells[column] = 0.0
-    for (at, amount) in filled { cells[at] -= factor * amount }
-    effort.cells_left -= filled.size
+    if filled.size > dense_cells {
+      subtract(edit cells, dense, factor)
+    } else {
+      for (at, amount) in filled { cells[at] -= factor * amount }
+    }
+
+    effort.spend(min(filled.size, dense_cells))
   }
 
   swap(edit @in_row[row], edit @in_column[column])
+}
+
+fn subtract(edit cells: [F64], amounts: [F64], factor: F64) {
+  require cells.size == amounts.size
+
+  for at, amount in amounts { cells[at] -= factor * amount }
 }

@@ -53,6 +53,11 @@ pub fn Targets.has_mix(self, site: Yard) -> Bool {
   @runs.any(run => yields.common_rock(site.faces, run.choice.faces) is none)
 }
 
+// The effort of trying each load and run that's left.
+pub fn Targets.cells_to_try(self) -> Int {
+  20 * @loads.size + 60 * @runs.sum(run => if run.tonnes > 0 { run.choice.outputs.size } else { 0 })
+}
+
 // Offers all that's on each pile to each order for its product.
 pub fn from_stock(site: Yard, orders: [Order]) -> Targets {
   var loads = List<LoadTarget>()
@@ -123,6 +128,7 @@ pub fn solve(
 
   var demand = Map<Stone, Int>()
   for order in orders { demand.get_or_insert(order.stone, 0) += order.kg }
+  effort.spend(orders.size * site.piles.size)
   for wanted, kg in demand { model.add_demand(site, choices, wanted, kg) }
 
   for id in dumping.by_price(dumps) { model.add_dump(site, id, dumps[id]) }

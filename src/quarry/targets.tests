@@ -9,6 +9,7 @@ fn targets_for(site: Works, faces: [Int], orders: [Order], time: Duration = 40h)
     site,
     site.yard,
     Mixes.of(site),
+    edit effort,
   )
   solve(site, site.yard, site.dumps, found, orders, time, edit effort)
 }
