@@ -90,8 +90,8 @@
 - A plan starts from the piles as they are now, and covers each open order up to its week, including
   overdue ones. It isn't saved, and reserves nothing.
 - Once oversize has a yield, a plan is tried again with the faces that it doesn't use closed, and
-  then with each of those open in turn, and the best is kept. A large quarry only has time for the
-  first of those tries, or the first few, which doesn't make its plan `is_cut_short`.
+  then with the cheapest of each rock and set of approvals open in turn. The best is kept. A large
+  quarry only has time for the first few of those tries, which doesn't make it `is_cut_short`.
 - A plan fills an order even if it loses money, until the manager closes it.
 - An order names only its week. A plan assumes that the lorries come when its steps say, and its
   piles are only safe if the steps are followed in order.

@@ -67,9 +67,10 @@ fn search(works: Works, start: Draft, percent: Int, edit total: Effort) -> Plan 
   var best = best_attempt(works, start, edit effort)
   reserve = effort.cells_left - cells / 50
   open = Set.of(works.yard.faces.filter((_, face) => face.is_open).keys())
+  kinds = cheapest_of_each_kind(works.yard, open)
   var tried: List<Set<Int>> = [open], fewer = copy works
   while works.yields.has_recrush() and not effort.is_spent() and effort.cells_left >= reserve {
-    faces = next_to_try(best.schedule.faces_dug(), open, tried) else break
+    faces = next_to_try(best.schedule.faces_dug(), kinds, tried) else break
     for id, edit face in fewer.yard.faces { face.is_open = faces.has(id) }
     attempt = best_attempt(fewer, start, edit effort)
     if attempt.is_better_than(best) { best = attempt }
@@ -81,10 +82,21 @@ fn search(works: Works, start: Draft, percent: Int, edit total: Effort) -> Plan 
   Plan { draft: best, is_cut_short }
 }
 
-// The faces that were `dug` come first, and then those with each other face in turn.
-fn next_to_try(dug: Set<Int>, open: Set<Int>, tried: [Set<Int>]) -> Set<Int>? {
+// Faces are of one kind if they have the same rock and approvals.
+fn cheapest_of_each_kind(site: Yard, faces: Set<Int>) -> List<Int> {
+  var cheapest = Map<(Text?, List<Text>), Int>()
+  for id in faces.keys().sorted_by(id => site.faces[id].cost_per_tonne) {
+    face = site.faces[id]
+    _ = cheapest.get_or_insert((face.rock, face.qualities.keys().sorted()), id)
+  }
+
+  cheapest.values()
+}
+
+// The faces that were `dug` come first, and then those with each of the `others` in turn.
+fn next_to_try(dug: Set<Int>, others: [Int], tried: [Set<Int>]) -> Set<Int>? {
   if not tried.has(dug) { return dug }
-  for face in open {
+  for face in others {
     faces = dug.union(Set.of([face]))
     if not tried.has(faces) { return faces }
   }

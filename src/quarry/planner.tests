@@ -1242,6 +1242,23 @@ test "opening faces that a plan then doesn't use makes it neither shorter of sto
   }
 }
 
+// Only the last face's oversize can be crushed again, since the dust's one pile is kept for
+// concrete.
+test "a face that's worth a try gets one, however many others are alike" {
+  var site = sample_works()
+  site.yard.faces = Map.of_pairs(List.filled_by(200, id => {
+    (id, samples.face("hard", if id == 199 { ["concrete"] } else { [] }, 4))
+  }))
+
+  site.yard.piles[oversize] = yard.Pile { ..empty_pile(oversize, 9000), stock: stock(9000, [199]) }
+  site.yard.piles[dust].kept_for.add("concrete")
+  site.yields = yields.learn([
+    tally("hard", 1, false, tonne(400, 600, 0, 0)),
+    tally("hard", 1, true, tonne(0, 900, 0, 100)),
+  ])
+  expect checked_plan(site, [order_for(1, aggregate, 300_000)]).shortfalls() == [0]
+}
+
 // ## Oversize that's over its capacity
 
 // Its oversize is on one or two piles, which are both over, and may be mixed. Crushing that again
