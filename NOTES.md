@@ -1,9 +1,7 @@
 # Notes
 
 ## Open questions
-- **May an order be given a quality that its earlier loads don't meet?** It may not, since rule 4
-  would then be broken: the change gets 409 `not_approved`. That's an exception to changing an order
-  "whether or not loading has begun". Close such an order, and take a new one for the rest.
+None.
 
 ## What must always hold
 1. The kilograms fed to the crusher equal the products and waste that come out.
@@ -27,6 +25,8 @@
 13. No order has more sold than its `kg`, even if a change and a load come at the same moment.
 14. Changing an order moves no stone, and a change that's refused changes nothing.
 15. Within the quotas, a plan stops searching after a few seconds.
+16. A cancellation never changes the weight of a pile that's been counted since, and takes no face
+    off any pile.
 
 ## Other rules
 - A manager is trusted. They hand out every token, including the geologist's, and a count can give a
@@ -48,11 +48,15 @@
   `order_not_open` (even if it's empty), `less_than_sold` and `not_approved`.
 - A run, a sale or a haul is dated when it's recorded. Days and weeks are in UTC.
 - A count isn't production, and teaches no yield.
-- A run or a sale can't be cancelled once one of its piles has been counted or crushed again, and a
-  run can't if a pile now holds less than the run put there. Later stone counts, so a wrong run
-  whose stone has been sold can be cancelled once the right one is recorded.
-- Cancelling never takes a face off a pile, and gives it back every face that it has held since,
-  even if it seemed to be empty in between.
+- A run or a sale can't be cancelled once one of its piles has been crushed again, counted or not.
+- A run can't be cancelled if a pile that hasn't been counted since now holds less than the run put
+  there. Later stone counts, so a wrong run of fresh rock whose stone has been sold can be cancelled
+  once the right one is recorded. For a recrush, the sale has to be cancelled first, since recording
+  the right one would settle the wrong one.
+- A pile that has been counted since a record keeps its weight when that's cancelled. All else is
+  undone as usual: the other piles, yields, production, the order and the dump.
+- Cancelling gives a pile back every face that it has held since, even if it seemed to be empty in
+  between. But a pile that has been counted as 0 since gets no face back.
 - A sale answers to the quality that its order named when it left, and to the one that it names now.
   It's in doubt if it isn't cancelled, and a face that it may have carried isn't approved for one of
   those now. So changing an order never clears a doubt about the quality that a load left for. A
@@ -61,7 +65,9 @@
   sale or haul on that pile adds all that the pile held from that record to its cancellation. That
   doesn't reach sales after the cancellation, and cancellations from before this rule weren't
   traced.
-- A cancellation never reaches a sale that was recorded before the cancelled record.
+- A cancellation never reaches a sale that was recorded before the cancelled record. If the pile has
+  been counted as 0 since, it only reaches the sales before the first such count, and adds only what
+  the pile held until then.
 - On its pile, a haul and its cancellation follow every rule for a sale with no order. Cancelling
   frees its room at the dump, even a closed one.
 - A haul is refused for the first of these that applies: `no_such_dump`, `no_such_pile`,
