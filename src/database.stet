@@ -348,5 +348,44 @@ pub Migrations is db.Schema {
               select id from face where new.quality = any(qualities)))
         """,
     ),
+    // A movement that's cancelled after its pile has been counted `is_absorbed`. The count put it
+    // right, so it stays in the pile's sum.
+    db.step("add_absorbing", "alter table movement add is_absorbed boolean not null default false"),
+    db_rules.on_update(
+      "count_absorbs_a_cancellation",
+      "movement",
+      """
+        new.is_absorbed = (new.is_cancelled and exists (
+          select 1 from movement later
+          where later.pile_id = new.pile_id and later.id > new.id and later.kind = 'count'))
+        """,
+    ),
+    db_rules.drop("pile_is_its_movements"),
+    db_rules.always(
+      "pile_is_its_standing_movements",
+      "pile",
+      """
+        kg = (
+          select coalesce(sum(change_kg), 0) from movement
+          where pile_id = pile.id and (not is_cancelled or is_absorbed))
+        """,
+    ),
+    db_rules.drop("cancelling_restores_faces"),
+    db_rules.on_update(
+      "faces_return_unless_counted_empty",
+      "movement",
+      """
+        not exists (
+          select 1 from movement later join pile on pile.id = later.pile_id
+          where later.pile_id = new.pile_id and later.id >= new.id
+            and not pile.face_ids @> later.face_ids)
+        or exists (
+          select 1 from (
+            select id, kind, sum(change_kg) over (order by id) as left_kg from movement
+            where pile_id = new.pile_id and (not is_cancelled or is_absorbed)
+          ) history
+          where history.id > new.id and history.kind = 'count' and history.left_kg = 0)
+        """,
+    ),
   ]
 }

@@ -61,7 +61,7 @@ fn record_haul(clerk: ScaleHouse, edit tx: Tx, new: NewHaul) -> Created<Added> {
   Created(haul)
 }
 
-// The stone goes back on its pile, and its dump has that room again.
+// Its dump has the room again, and its pile has the stone back unless it's been counted since.
 fn cancel_haul(clerk: ScaleHouse, edit tx: Tx, id: Int) {
   hauls = access.hauls_to_record(clerk)
   haul = error.found(tx.find<Haul>(hauls, id))

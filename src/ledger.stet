@@ -68,27 +68,49 @@ fn save_stocks(edit tx: Tx, books: Books, after: Yard) {
 
 data StoredMovement is Row { id: Int, movement: Movement }
 
-// The faces of all the stone that has come to or left a movement's pile, from that movement on. If
-// the movement was a mistake, the pile may not have been empty when the books said that it was.
-fn faces_held_since(edit tx: Tx, stored: StoredMovement) -> Set<Int> {
+// The id of the first count after this movement that found its pile empty. A count's movement has
+// only the change, but the pile's sum up to there never alters once it's been made.
+fn counted_empty_since(edit tx: Tx, stored: StoredMovement) -> Int? {
+  tx.one<Int>("""
+    select id from (
+      select id, kind, sum(change_kg) over (order by id) as left_kg from {access.movements()}
+      where pile_id = {stored.movement.pile_id} and (not is_cancelled or is_absorbed)
+    ) history
+    where id > {stored.id} and kind = 'count' and left_kg = 0
+    order by id limit 1
+    """)
+}
+
+// The faces of all the stone that has come to or left a movement's pile, from that movement until
+// `end_id`. If it was a mistake, the pile may not have been empty when the books said that it was.
+fn faces_held_since(edit tx: Tx, stored: StoredMovement, end_id: Int) -> Set<Int> {
   Set.of(tx.all<Int>("""
     select distinct face_id from {access.movements()}, unnest(movement.face_ids) face_id
-    where pile_id = {stored.movement.pile_id} and id >= {stored.id}
+    where pile_id = {stored.movement.pile_id} and id >= {stored.id} and id < {end_id}
     """))
 }
 
-// Any sale that left a pile after a mistaken movement may have carried any of these faces.
-fn trace_sales_since(edit tx: Tx, books: Books, mistake: StoredMovement, faces_held: Set<Int>) {
+// Any sale that left a pile between a mistaken movement and `end_id` may have carried any of these
+// faces.
+fn trace_sales_since(
+  edit tx: Tx,
+  books: Books,
+  mistake: StoredMovement,
+  end_id: Int,
+  faces_held: Set<Int>,
+) {
   held = faces_held.keys().sorted()
   tx.execute("""
     insert into {books.traces} (sale_id, face_ids)
     select sale_id, {held}::int8[] from {access.movements()}
-    where pile_id = {mistake.movement.pile_id} and id > {mistake.id} and kind = 'sale'
-      and not face_ids @> {held}::int8[]
+    where pile_id = {mistake.movement.pile_id} and id > {mistake.id} and id < {end_id}
+      and kind = 'sale' and not face_ids @> {held}::int8[]
     on conflict (sale_id) do update
     set face_ids = array(select distinct unnest(trace.face_ids || excluded.face_ids))
     """)
 }
+
+data Later is Row { pile_id: Int, kind: Kind }
 
 // Takes back the movements of one run, sale or haul, which `entry` picks out.
 pub fn cancel(edit tx: Tx, books: Books, entry: sql.Fragment<Movement>) {
@@ -97,28 +119,38 @@ pub fn cancel(edit tx: Tx, books: Books, entry: sql.Fragment<Movement>) {
   last_id = moved.map(stored => stored.id).max() else return
   pile_ids = moved.map(stored => stored.movement.pile_id)
 
-  // A count has already put the mistake right, and a later run has passed it on to other piles.
-  later = tx.one<Int>("""
-    select id from {books.movements}
+  // A later run has passed the mistake on to other piles, but a count has put its own pile right.
+  later = tx.all<Later>("""
+    select distinct pile_id, kind from {books.movements}
     where pile_id = any({pile_ids}) and id > {last_id} and kind in ('count', 'feed')
       and not is_cancelled
-    limit 1
     """)
-  if later is not none {
-    fail error.conflict("A pile has been counted or crushed again since then.", code: "settled")
+  if later.any(found => found.kind is :feed) {
+    fail error.conflict("A pile has been crushed again since then.", code: "settled")
   }
 
+  counted = later.map(found => found.pile_id)
   var site = yard_with(edit tx, pile_ids)
   for stored in moved {
-    movement = stored.movement
-    held = faces_held_since(edit tx, stored)
-    site.undo(movement.pile_id, movement.change_kg, held) catch why { fail refuse(why) }
+    pile_id = stored.movement.pile_id
+    emptied_id = if counted.has(pile_id) { counted_empty_since(edit tx, stored) } else { none }
+    end_id = emptied_id else Int.max_value()
+    var held = faces_held_since(edit tx, stored, end_id)
+    if emptied_id is none {
+      change_kg = if counted.has(pile_id) { 0 } else { stored.movement.change_kg }
+      site.undo(pile_id, change_kg, held) catch why { fail refuse(why) }
 
-    // The pile now has all that it has held since, including faces that haven't moved in that time.
-    trace_sales_since(edit tx, books, stored, site.piles[movement.pile_id].stock.faces)
+      // The pile now has all that it has held since, even faces that haven't moved in that time.
+      held = site.piles[pile_id].stock.faces
+    }
+
+    trace_sales_since(edit tx, books, stored, end_id, held)
   }
 
-  tx.execute("update {books.movements} set is_cancelled = true where {entry}")
+  tx.execute("""
+    update {books.movements} set is_cancelled = true, is_absorbed = (pile_id = any({counted}))
+    where {entry}
+    """)
   save_stocks(edit tx, books, site)
 }
 

@@ -583,7 +583,7 @@ test "a cancelled run counts for nothing, but its face stays on the pile" {
   })
 }
 
-test "a run can't be cancelled once its stone has been sold, counted or crushed again" {
+test "a run can't be cancelled once its stone has been sold or crushed again" {
   with_server(() => {
     crew = open_quarry()
     (sold, counted) =
@@ -593,7 +593,7 @@ test "a run can't be cancelled once its stone has been sold, counted or crushed 
     _ = count(dust, 50, [])
     again = added(crew.recrush([(oversize, 45), (aggregate, 5)]))
     expect crew.operator.post("/runs/{sold}/cancel", "").contains("not_enough_stone")
-    expect crew.operator.post("/runs/{counted}/cancel", "").contains("settled")
+    crew.cancel_run(counted)
     expect crew.operator.post("/runs/{fed}/cancel", "").contains("settled")
     expect pile_weights() == [45, 5, 49, 50]
 
@@ -1038,6 +1038,142 @@ test "the database refuses a dump that's over its permit, or a haul that differs
   })
 }
 
+// ## Mistakes that a count has found
+
+test "a mistyped run can be cancelled after a count, and only the counted pile keeps its weight" {
+  with_server(() => {
+    crew = open_quarry()
+    right = [(aggregate, 6000), (dust, 4000)]
+    _ = added(crew.crush(hard, right))
+    mistake = added(crew.crush(hard, [(aggregate, 6000), (dust, 400_000)]))
+    _ = count(dust, 8000, [])
+    for _ in 0..2 {
+      crew.cancel_run(mistake)
+      expect pile_weights() == [0, 6000, 0, 8000]
+      expect manager().get("/yields").contains(`{"product_id":2,"kg":600}`)
+      expect manager().get("/production").int_at("quarried_kg") == 10_000
+    }
+
+    _ = added(crew.crush(hard, right))
+    expect pile_weights() == [0, 12_000, 0, 12_000]
+  })
+}
+
+test "a load and a haul can be cancelled after a count, but not once their pile is crushed again" {
+  with_dumps(crew => {
+    for (pile, kg) in [(oversize, 50_000), (aggregate, 20_000), (dust, 200_000)] {
+      _ = count(pile, kg, [hard])
+    }
+
+    load = added(crew.sell(aggregate, 15_000, add_order(aggregate, 15_000)))
+    (haul, sale) = (added(crew.haul(dust, field, 80_000)), added(crew.sell(oversize, 5000)))
+    _ = added(crew.recrush([], 10_000))
+    for (pile, kg) in [(oversize, 35_000), (aggregate, 5000), (dust, 120_000)] {
+      _ = count(pile, kg, [])
+    }
+
+    crew.cancel_sale(load)
+    crew.cancel_haul(haul)
+    expect open_order_count() == 1 and order_field("sold_kg") == "0" and kg_at(field) == 0
+    expect manager().get("/production").json_at("hauled") == "[]"
+    expect is_conflict(crew.scale_house.post("/sales/{sale}/cancel", ""), "settled")
+    expect pile_weights() == [35_000, 5000, 0, 120_000]
+  })
+}
+
+test "a cancellation's faces and doubt reach past a count, unless that found the pile empty" {
+  with_server(() => {
+    crew = open_quarry()
+    order = add_order(aggregate, 60_000, "concrete")
+    _ = count(aggregate, 10_000, [soft])
+    mistake = added(crew.sell(aggregate, 10_000))
+    _ = crew.make_ten_tonnes(hard)
+    first = added(crew.sell(aggregate, 4000, order))
+    was_empty = each(false, true)
+    if was_empty { _ = count(aggregate, 0, []) }
+    _ = count(aggregate, 6000, if was_empty { [hard] } else { [] })
+    second = added(crew.sell(aggregate, 1000, order))
+    crew.cancel_sale(mistake)
+    expect pile_field(aggregate, "kg") == "5000"
+    expect pile_field(aggregate, "face_ids") == if was_empty { "[1]" } else { "[1,2]" }
+    expect doubted() == if was_empty { [first] } else { [second, first] }
+  })
+}
+
+test "a count of 0 keeps later faces from earlier loads, however many records are cancelled" {
+  with_server(() => {
+    crew = open_quarry()
+    runs = [crew.make_ten_tonnes(hard), crew.make_ten_tonnes(hard)]
+    _ = added(crew.sell(aggregate, 4000, add_order(aggregate, 60_000, "concrete")))
+    _ = count(aggregate, 0, [soft])
+    _ = crew.make_ten_tonnes(soft)
+    for run in runs { crew.cancel_run(run) }
+    expect doubted() == [] and pile_field(aggregate, "face_ids") == "[2]"
+    expect pile_field(aggregate, "kg") == "10000"
+  })
+}
+
+test "a wrong recrush whose stone has been sold can be cancelled once the sale has been" {
+  with_server(() => {
+    crew = open_quarry()
+    _ = count(oversize, 50_000, [hard])
+    mistake = added(crew.recrush([(aggregate, 8000), (dust, 2000)]))
+    sale = added(crew.sell(aggregate, 5000))
+    expect is_conflict(crew.operator.post("/runs/{mistake}/cancel", ""), "not_enough_stone")
+    crew.cancel_sale(sale)
+    crew.cancel_run(mistake)
+    _ = (added(crew.recrush([(aggregate, 6000), (dust, 4000)])), added(crew.sell(aggregate, 5000)))
+    expect pile_weights() == [40_000, 1000, 0, 4000]
+  })
+}
+
+test "a pile ends at what was counted, whichever cancellations race with the count" {
+  with_dumps(crew => {
+    _ = count(dust, 900, [hard])
+    run = added(crew.crush(soft, [(dust, 100)]))
+    (sale, haul) = (added(crew.sell(dust, 20)), added(crew.haul(dust, pit, 3)))
+    kg = each(0, 500)
+    statuses = simulate(only: [], () => tasks.map_index(4, i => match i {
+      0 => crew.operator.post("/runs/{run}/cancel", "").status()
+      1 => count(dust, kg, []).status()
+      2 => crew.scale_house.post("/sales/{sale}/cancel", "").status()
+      else => crew.scale_house.post("/hauls/{haul}/cancel", "").status()
+    }))
+
+    expect statuses == [204, 204, 204, 204] and pile_field(dust, "kg") == "{kg}"
+    expect pile_field(dust, "face_ids") == if kg == 0 { "[]" } else { "[1,2]" }
+  })
+}
+
+// Face 1 seemed to be sold out, and a load of 5 kg left for concrete. A sale of 9 kg was cancelled,
+// and the pile was counted as 0 and then as 6 kg from face 2, which is approved.
+const rows_with_an_old_count: Sql = """
+  with faces as (
+    insert into face (name, cost_per_tonne, is_open, qualities) values
+      ('South', 1, true, array[]::text[]), ('North', 1, true, array['concrete'])),
+  piles as (
+    insert into pile (name, product_id, capacity_kg, kept_for, kg, face_ids)
+    values ('a', 1, 99, array[]::text[], 6, array[2])),
+  orders as (
+    insert into customer_order (customer, product_id, quality, kg, sold_kg, price_per_tonne, week)
+    values ('Ann', 1, 'concrete', 9, 5, 1, '2027-03-08')),
+  sales as (
+    insert into sale (pile_id, order_id, kg, is_cancelled)
+    values (1, null, 7, false), (1, 1, 5, false), (1, null, 9, true))
+  insert into movement (pile_id, kind, change_kg, face_ids, sale_id, is_cancelled) values
+    (1, 'count', 7, array[1], null, false), (1, 'sale', -7, array[1], 1, false),
+    (1, 'output', 20, array[2], null, false), (1, 'sale', -5, array[2], 2, false),
+    (1, 'sale', -9, array[2], 3, true), (1, 'count', -15, array[]::int[], null, false),
+    (1, 'count', 6, array[2], null, false)
+  """
+
+test "a count of 0 from before the upgrade ends a cancellation's reach too" {
+  test_db.run(main, database.Migrations.steps[..17], inserts: [rows_with_an_old_count], () => {
+    hire_crew().cancel_sale(1)
+    expect pile_field(1, "kg") == "6" and pile_field(1, "face_ids") == "[2]" and doubted() == [2]
+  })
+}
+
 // ## What the database refuses by itself
 
 // The aggregate has 100 kg from the hard face, and so have the chips and the oversize, mixed with
@@ -1134,11 +1270,12 @@ test "the database refuses a count that cleans a pile, or finds stone from nowhe
 }
 
 // Cancels the first sale, which was of 60 kg of aggregate.
-fn forged_cancelling(left: [Int]) -> sql.Statement {
+fn forged_cancelling(left: [Int], is_absorbed: Bool = false) -> sql.Statement {
+  returned_kg = if is_absorbed { 0 } else { 60 }
   """
     with sold as (update sale set is_cancelled = true where id = 1),
-      moved as (update movement set is_cancelled = true where sale_id = 1)
-    update pile set kg = kg + 60, face_ids = {left}::int8[] where id = {aggregate}
+      moved as (update movement set is_cancelled = true, is_absorbed = {is_absorbed} where sale_id = 1)
+    update pile set kg = kg + {returned_kg}, face_ids = {left}::int8[] where id = {aggregate}
     """
 }
 
@@ -1153,6 +1290,20 @@ test "the database refuses a cancellation that's half done, or that forgets a fa
     expect is_refused("update sale set pile_id = {chips} where id = 1")
     expect is_refused(forged_cancelling([hard]))
     expect not is_refused(forged_cancelling([hard, soft]))
+  })
+}
+
+test "the database refuses a cancellation that changes a counted pile, or spares an uncounted one" {
+  with_mixed_piles(crew => {
+    _ = added(crew.sell(aggregate, 60))
+    _ = added(crew.crush(soft, [(aggregate, 50)]))
+    _ = added(crew.sell(aggregate, 90))
+    expect is_refused(forged_cancelling([hard, soft], true))
+
+    _ = count(aggregate, 5, [hard])
+    expect is_refused(forged_cancelling([hard, soft]))
+    expect is_refused(forged_cancelling([hard], true))
+    expect not is_refused(forged_cancelling([hard, soft], true))
   })
 }
 
@@ -1191,6 +1342,7 @@ data Entry {
 }
 
 fn Entry.is_count(self) -> Bool { @path.is_empty() }
+fn Entry.counts_empty(self, pile: Int) -> Bool { @is_count() and @to == pile and @kg == 0 }
 fn Entry.is_haul(self) -> Bool { @path.starts_with("/hauls") }
 fn Entry.is_recrush(self) -> Bool { @from is not none and @to is not none }
 fn Entry.piles(self) -> List<Int> { [@from, @to].filter_map(pile => pile) }
@@ -1225,7 +1377,7 @@ const plenty_kg = 1000
 data PlainOrder { kg: Int = plenty_kg, is_for_concrete: Bool = true }
 
 // `faces` is what the service should show for each pile, and `shown` has all that it has shown just
-// before each entry, or since. Each pile has one order, with the same id.
+// before each entry, or from then until a count of 0. Each pile has one order, with the same id.
 data PlainLedger {
   entries: List<Entry> = [],
   faces: Map<Int, Set<Int>> = Map.of_pairs([(oversize, Set()), (aggregate, Set())]),
@@ -1250,13 +1402,23 @@ fn PlainLedger.kg_for(self, pile: Int, amount: Amount) -> Int {
   }
 }
 
+fn PlainLedger.is_counted_empty(self, pile: Int, since: Int) -> Bool {
+  @entries[since..].any(entry => entry.counts_empty(pile))
+}
+
+fn PlainLedger.note_faces(edit self, pile: Int) {
+  for at in 0..@shown.size {
+    if not @is_counted_empty(pile, at) { @shown[at][pile].add_all(@faces[pile]) }
+  }
+}
+
 fn PlainLedger.enter(edit self, entry: Entry) {
   @entries.push(entry)
   @shown.push(@faces)
   moved = if entry.from is some(id) { copy @faces[id] } else { copy entry.faces }
   if entry.to is some(id) { @faces[id].add_all(moved) }
   for id in entry.piles() {
-    for edit since in @shown { since[id].add_all(@faces[id]) }
+    @note_faces(id)
     if @kg_on(id) == 0 { @faces[id].clear() }
   }
 }
@@ -1331,22 +1493,22 @@ fn PlainLedger.cancel(edit self, crew: Crew, at: Int) {
   entry = copy @entries[at]
   clerk = if entry.to is none { crew.scale_house } else { crew.operator }
   status = clerk.post("{entry.path}/cancel", "").status()
-  is_settled = @entries[at + 1..].any(later => {
-    pile = if later.is_count() { later.to } else if later.is_recrush() { later.from } else { none }
-    not later.is_cancelled and pile is some(id) and entry.piles().has(id)
-  })
-
-  is_gone = entry.to is some(id) and @kg_on(id) < entry.kg
+  is_settled = entry.piles().has(oversize)
+    and @entries[at + 1..].any(later => later.is_recrush() and not later.is_cancelled)
+  is_gone = entry.to is some(id)
+    and @kg_on(id) < entry.kg
+    and not @entries[at + 1..].any(later => later.is_count() and later.to == id)
   expect status == if not entry.is_cancelled and (is_settled or is_gone) { 409 } else { 204 }
   if status == 409 or entry.is_cancelled { return }
   @entries[at].is_cancelled = true
   for id in entry.piles() {
-    @faces[id].add_all(@shown[at][id])
     for later in at + 1..@entries.size {
+      if @entries[later].counts_empty(id) { break }
       if @entries[later].from == id { @entries[later].carried.add_all(@shown[at][id]) }
     }
 
-    for edit since in @shown { since[id].add_all(@faces[id]) }
+    if not @is_counted_empty(id, at) { @faces[id].add_all(@shown[at][id]) }
+    @note_faces(id)
   }
 }
 
@@ -1379,7 +1541,7 @@ fn PlainLedger.act(edit self, crew: Crew, action: Action) {
       }
     }
     :cancel(choice) => {
-      // It's one of the last few, since older ones are mostly settled.
+      // It's one of the last few, since older ones are often settled.
       at = @entries.size - 1 - Int(choice % 5)
       if at >= 0 and not @entries[at].is_count() { @cancel(crew, at) }
     }

@@ -106,7 +106,7 @@ fn record_sale(clerk: ScaleHouse, edit tx: Tx, new: NewSale) -> Created<Added> {
 
 data StoredSale is Row { id: Int, order_id: Int?, kg: Int, is_cancelled: Bool }
 
-// The stone goes back on its pile, and its order is owed it again.
+// Its order is owed the stone again, and its pile has that back unless it's been counted since.
 fn cancel_sale(clerk: ScaleHouse, edit tx: Tx, id: Int) {
   sales = access.sales_to_record(clerk)
   sale = error.found(tx.find<StoredSale>(sales, id))
