@@ -45,7 +45,7 @@ with running():
     setting = add("/settings", name="coarse", tonnes_per_hour=100, cost_per_tonne=1)
     pile = add("/piles", name="oversize", product_id=1, capacity_kg=10**9)
     add("/orders", customer="Ann", product_id=1, quality="concrete", kg=10**9, price_per_tonne=9, week="2027-03-08")
-    record_run(operator, {pile: 5}, 0, face_id=faces[-1], setting_id=setting)
+    first_run = record_run(operator, {pile: 5}, 0, face_id=faces[-1], setting_id=setting)
     mistake = add("/sales", scale_house, pile_id=pile, kg=5)
     for face in faces[-11:-1]:
         record_run(operator, {pile: SALES}, 0, face_id=face, setting_id=setting)
@@ -60,3 +60,8 @@ with running():
     assert call("PATCH", "/orders/1", {"quality": "rail"})[0] == 409
     timed("PATCH", "/orders/1", {"quality": None})
     assert listed("&is_in_doubt=false") == [False]
+
+    # The pile's whole history is read to find this count.
+    ok("POST", f"/piles/{pile}/counts", {"kg": 0})
+    timed("POST", f"/runs/{first_run}/cancel", None, operator)
+    assert [(found["kg"], found["face_ids"]) for found in ok("GET", "/piles")["items"]] == [(0, [])]
