@@ -87,10 +87,17 @@ A **haul** takes stone off a pile as a sale with no order does, but is neither a
 hauls, and can never pass its permit. `/production` has the period's uncancelled hauls as `hauled`,
 by product, and `haul_cost`.
 
+A run, a sale or a haul that was recorded by mistake can be **cancelled**, however old it is, unless
+one of its piles has been crushed again since (`settled`). A pile that has been counted since keeps
+its weight, and all else is undone: the other piles, yields, production, the order and the dump.
+**Recording the right one afterwards moves stone as usual, so count that pile again.**
+
 A **plan** fills as many ordered tonnes as it can, and then keeps the cost down. It has the week's
 total `runs` and `hauls`, the `steps` in which to crush, load and haul, each order's `short_kg`, and
 each pile's `end_kg`. If an order is short, look for a pile that `is_full` or for no
-`spare_minutes`, and then at whether any pile is clean enough for its quality.
+`spare_minutes`, and then at whether any pile is clean enough for its quality. Oversize that's over
+its pile's capacity is crushed down if that fills more, and gets no new stone until then. The search
+stops after a few seconds, and the plan then says `is_cut_short`.
 
 A plan only hauls if it then fills more than it would with every dump closed, and its `cost`
 includes that `haul_cost`. **This can dump saleable stone, of any product that a dump takes,**
@@ -122,10 +129,38 @@ now approved for its order's quality: either the one that the order named when t
 one that it names now. Those faces are the ones on its pile when it left. If an earlier run, sale or
 haul on that pile is then cancelled, they include all that it held from that record to its
 cancellation. This errs toward doubt, since some of that stone may only have come after the load had
-gone. But it has a limit: a cancellation doesn't reach a load that was recorded before the cancelled
-record. Say that a load's run is cancelled in favor of a later one, and that one in favor of a
-third, from an unapproved face. Only the third can have supplied the load, and yet it isn't in
-doubt.
+gone. A count of 0 ends a cancellation's reach: the pile gets no face back, and only its loads from
+before that count can be put in doubt, for what it held until then.
+
+## Limits, and ways round them
+
+**Correcting the books**
+- If a run named the wrong face, record the right run before cancelling the wrong one. The other way
+  round, loads that have left aren't put in doubt. Nor are they if the pile has been counted as 0
+  since.
+- That's also how to cancel a run of fresh rock whose stone has been sold. For a recrush, cancel the
+  sale first and then the run, and record both again, since the right run would settle the wrong
+  one.
+- To correct a record that's `settled`, cancel the later runs from that pile, newest first, and
+  record them again afterwards.
+- A load isn't put in doubt by a count that finds another face, by a run that turns out to have been
+  tipped on its pile, or by cancelling a record that came after it. Look in `/sales` for such loads.
+- An order can't be given a quality that its loads don't meet. Close it, and take a new one.
+- The manager is trusted, and can issue the geologist's token or count a pile with any faces. When
+  one leaves, replace every token that they issued.
+
+**Plans and margins**
+- A plan may dump stone that a later week has ordered. Plan for that week, or take the product off
+  the dumps.
+- One quality's leftovers can keep a pile from a larger order for another. Open a dump, add a pile,
+  or sell the leftovers and plan again.
+- An empty pile can keep faces after a cancellation, and a plan doesn't say that's why an order for
+  a quality is short. Count the pile as 0.
+- A pile that the plan mixes has no room set aside. Stir it, or keep each rock on its own pile.
+- In a large quarry, a plan only has time to try closing the faces that it doesn't use all together,
+  and in a few other ways. If it's short or `is_cut_short`, try closing some yourself.
+- A margin doesn't say if it has borrowed other rocks' yield for oversize. Look for its rock's own
+  in `/yields`, and record a run to teach that.
 
 ## What's proved, and what's tested
 
@@ -178,19 +213,21 @@ never overfills a pile.** That the weights are right is only tested.
 **Checked by the database, at each commit.** It refuses:
 - a run that doesn't balance, a pile, a run, a sale or a haul that differs from its movements, and
   an order that differs from its sales, or that has more sold than its `kg`
+- a cancellation that changes the weight of a pile that's been counted since, or that isn't undone
+  on one that hasn't
 - a dump that differs from its hauls, or that holds more than its permit
 - a run, a sale, a haul or a count that loses a face on the way, or that takes one off a pile that
   still has stone, and a cancellation that doesn't give back the faces that its piles have held
-  since
+  since, unless they've been counted as 0
 - a new sale of the wrong product for its order, or with a face that isn't approved for its quality,
   or that doesn't record that quality
 - a new quality for an order whose uncancelled sales may have carried a face that isn't approved for
   it
 
 **Only tested:**
-- The SQL and JSON around those rules, including `approved_for`, when a cancellation is allowed, and
-  which sales are in doubt. Mixes of runs, sales, hauls, counts, approvals, cancellations and
-  changes to orders are compared with a plain ledger.
+- The SQL and JSON around those rules, including `approved_for`, when a cancellation is allowed, how
+  far it reaches, and which sales are in doubt. Mixes of runs, sales, hauls, counts, approvals,
+  cancellations and changes to orders are compared with a plain ledger.
 - Changing an order: what's refused, that no stone moves, that a refusal changes nothing, and that
   plans and margins go by the new terms.
 - That hauls change no production or yield, and their totals in `/production`.
@@ -201,8 +238,12 @@ never overfills a pile.** That the weights are right is only tested.
   every way.
 - Adding up a margin's `margin_alone`, `margin_with_byproducts`, `haul_cost` and `margin_if_hauled`.
 - That each planned run follows the yields of the rocks that it's fed, and sets aside just enough
-  room for the worst rock of a mixed pile. Drawn plans are followed with the mix as each of its
-  rocks in turn. Real runs will differ from any learned yield.
+  room for the worst rock of a mixed pile. Drawn plans are followed rock by rock, and with the mix
+  as each of its rocks in turn. Real runs will differ from any learned yield.
+- That faces which a plan doesn't use make it no worse, and that it crushes down oversize that's
+  over its capacity. Both are tried on small drawn quarries.
+- That a plan takes a few seconds at most. The built program is timed at every quota, and on
+  quarries with thousands of steps.
 - That a plan fills orders well and no further than they go, leaves none short while a pile could
   fill it, keeps to its hours and adds up its costs, `runs`, `hauls` and `short_kg`. A plan can fall
   far short of the best possible one, especially if several qualities share a pile.
