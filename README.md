@@ -157,8 +157,8 @@ before that count can be put in doubt, for what it held until then.
 - An empty pile can keep faces after a cancellation, and a plan doesn't say that's why an order for
   a quality is short. Count the pile as 0.
 - A pile that the plan mixes has no room set aside. Stir it, or keep each rock on its own pile.
-- In a large quarry, a plan only has time to try closing the faces that it doesn't use all together,
-  and in a few other ways. If it's short or `is_cut_short`, try closing some yourself.
+- A plan tries closing the faces that it doesn't use, but not in every combination. In a large
+  quarry, or now and then in a plan that hauls, closing some yourself can still fill more.
 - A margin doesn't say if it has borrowed other rocks' yield for oversize. Look for its rock's own
   in `/yields`, and record a run to teach that.
 
@@ -241,7 +241,7 @@ never overfills a pile.** That the weights are right is only tested.
   room for the worst rock of a mixed pile. Drawn plans are followed rock by rock, and with the mix
   as each of its rocks in turn. Real runs will differ from any learned yield.
 - That faces which a plan doesn't use make it no worse, and that it crushes down oversize that's
-  over its capacity. Both are tried on small drawn quarries.
+  over its capacity. Both are tried on small drawn quarries, and the first with no dump.
 - That a plan takes a few seconds at most. The built program is timed at every quota, and on
   quarries with thousands of steps.
 - That a plan fills orders well and no further than they go, leaves none short while a pile could
