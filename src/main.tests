@@ -35,6 +35,8 @@ fn added(reply: Reply) -> Int {
   reply.int_at("id")
 }
 
+fn is_conflict(reply: Reply, code: Str) -> Bool { reply.status() == 409 and reply.contains(code) }
+
 fn hire(role: Str) -> TestClient {
   id = added(
     manager().post("/accounts", json.object().put("name", role).put("role", role).finish())
@@ -86,6 +88,12 @@ test "an upgrade ends a token that was stored for the admin" {
 
 // ## Setting up
 
+fn change(path: Str, body: Str) { expect manager().patch(path, body).status() == 204 }
+
+fn set_open(face: Int, is_open: Bool) {
+  change("/faces/{face}", json.object().put("is_open", is_open).finish())
+}
+
 fn add_face(name: Str, cost_per_tonne: Int) -> Int {
   body = json.object().put("name", name).put("cost_per_tonne", cost_per_tonne)
   added(manager().post("/faces", body.finish()))
@@ -105,7 +113,7 @@ test "only the geologist classifies a face" {
     expect geologist.put(path, `{"rock":"hard","qualities":["Concrete"]}`).status() == 400
     expect geologist.put("/faces/9/classification", found).status() == 404
     expect geologist.put(path, found).status() == 204
-    expect manager().patch("/faces/{id}", `{"is_open":false}`).status() == 204
+    set_open(id, false)
     expect geologist.get("/faces").json_at("items.0")
       == `{"id":1,"name":"North","cost_per_tonne":4.00,"is_open":false,"rock":"hard","qualities":["concrete"]}`
   })
@@ -125,7 +133,7 @@ test "oversize is there from the start, and a product's price can change" {
   with_server(() => {
     id = add_product("dust", 3)
     expect manager().patch("/products/{id}", `{"price_per_tonne":-1}`).status() == 400
-    expect manager().patch("/products/{id}", `{"price_per_tonne":2.5}`).status() == 204
+    change("/products/{id}", `{"price_per_tonne":2.5}`)
     expect manager().get("/products").json_at("items")
       == `[{"id":1,"name":"oversize","price_per_tonne":0.00},{"id":2,"name":"dust","price_per_tonne":2.50}]`
   })
@@ -136,7 +144,7 @@ test "settings have their own names, and a quota" {
     for number in 1..30 { _ = added(post_setting("gap {number}")) }
     expect post_setting("gap 1").status() == 409
     expect post_setting("gap 30").status() == 201
-    expect post_setting("gap 31").contains("quota")
+    expect is_conflict(post_setting("gap 31"), "quota")
   })
 }
 
@@ -181,8 +189,7 @@ fn count(pile: Int, kg: Int, faces: List<Int>) -> Reply {
 }
 
 fn set_capacity(pile: Int, kg: Int) {
-  body = json.object().put("capacity_kg", kg).finish()
-  expect manager().patch("/piles/{pile}", body).status() == 204
+  change("/piles/{pile}", json.object().put("capacity_kg", kg).finish())
 }
 
 fn pile_field(pile: Int, name: Str) -> Text {
@@ -229,7 +236,7 @@ test "a pile needs a real product, and keeps it" {
     expect manager().post("/piles", `{"name":"a","product_id":9,"capacity_kg":5}`).status() == 400
     id = add_pile("a", oversize)
     expect manager().patch("/piles/{id}", `{"product_id":2}`).status() == 400
-    expect manager().patch("/piles/{id}", `{"kept_for":["concrete"]}`).status() == 204
+    change("/piles/{id}", `{"kept_for":["concrete"]}`)
     expect pile_field(id, "kept_for") == `["concrete"]`
   })
 }
@@ -284,7 +291,7 @@ test "runs fill the piles, and crushing again takes from the oversize" {
     crew = open_quarry()
     _ = added(crew.crush(hard, [(oversize, 200), (aggregate, 400), (chips, 150), (chips, 50)], 9))
     expect pile_weights() == [200, 400, 200, 0]
-    expect crew.recrush([(aggregate, 201)]).contains("not_enough_stone")
+    expect is_conflict(crew.recrush([(aggregate, 201)]), "not_enough_stone")
     _ = added(crew.recrush([(oversize, 20), (aggregate, 100), (dust, 70)], 10))
     expect pile_weights() == [20, 500, 200, 70]
     expect pile_field(dust, "face_ids") == "[1]"
@@ -373,6 +380,10 @@ fn Crew.sell(self, pile: Int, kg: Int, order: Int? = none) -> Reply {
   @scale_house.post("/sales", body.finish())
 }
 
+fn close_order(id: Int) {
+  expect manager().post("/orders/{id}/close", "").status() == 204
+}
+
 fn open_order_count() -> Int { manager().get("/orders?is_open=true").int_at("items.size") }
 
 test "an order is for a real product, in a week that begins on Monday" {
@@ -388,15 +399,15 @@ test "sales take from a pile, and fill an order no further than it goes" {
     crew = open_quarry()
     _ = crew.crush(hard, [(aggregate, 500), (dust, 100)])
     (order, dropped) = (add_order(aggregate, 300), add_order(aggregate, 300))
-    expect manager().post("/orders/{dropped}/close", "").status() == 204
+    close_order(dropped)
 
-    expect crew.sell(aggregate, 1, dropped).contains("order_not_open")
+    expect is_conflict(crew.sell(aggregate, 1, dropped), "order_not_open")
     expect crew.sell(aggregate, 1, 9).contains("no_such_order")
     expect crew.sell(9, 1).contains("no_such_pile")
-    expect crew.sell(dust, 1, order).contains("wrong_product")
-    expect crew.sell(dust, 101).contains("not_enough_stone")
+    expect is_conflict(crew.sell(dust, 1, order), "wrong_product")
+    expect is_conflict(crew.sell(dust, 101), "not_enough_stone")
     _ = added(crew.sell(aggregate, 200, order))
-    expect crew.sell(aggregate, 101, order).contains("more_than_ordered")
+    expect is_conflict(crew.sell(aggregate, 101, order), "more_than_ordered")
     expect open_order_count() == 1
 
     _ = added(crew.sell(aggregate, 100, order))
@@ -416,11 +427,11 @@ test "an order for a quality is only loaded while all of the pile's faces are ap
 
     _ = crew.crush(soft, [(oversize, 100)])
     _ = crew.recrush([(aggregate, 100)])
-    expect crew.sell(aggregate, 10, order).contains("not_approved")
+    expect is_conflict(crew.sell(aggregate, 10, order), "not_approved")
     crew.classify(soft, "soft", ["concrete"])
     _ = added(crew.sell(aggregate, 10, order))
     crew.classify(hard, "hard", [])
-    expect crew.sell(aggregate, 10, order).contains("not_approved")
+    expect is_conflict(crew.sell(aggregate, 10, order), "not_approved")
     expect pile_field(aggregate, "kg") == "580"
   })
 }
@@ -460,7 +471,7 @@ test "a load that races with unapproved stone, or a withdrawn approval, is clean
     expect pile_weights()[aggregate - 1] == 100 - 10 * loads + if is_withdrawn { 0 } else { 5 }
     expect test_db.rows("select id from movement where kind = 'sale' and face_ids = '\{1}'").size
       == loads
-    expect crew.sell(aggregate, 10, order).contains("not_approved")
+    expect is_conflict(crew.sell(aggregate, 10, order), "not_approved")
   })
 }
 
@@ -566,20 +577,26 @@ test "however faces are mixed, the history has one total for each rock and one f
 
 // ## Mistakes
 
+fn Crew.try_cancel_run(self, id: Int) -> Reply { @operator.post("/runs/{id}/cancel", "") }
+fn Crew.try_cancel_sale(self, id: Int) -> Reply { @scale_house.post("/sales/{id}/cancel", "") }
+fn Crew.try_cancel_haul(self, id: Int) -> Reply { @scale_house.post("/hauls/{id}/cancel", "") }
+
+fn Crew.cancel_run(self, id: Int) { expect @try_cancel_run(id).status() == 204 }
+fn Crew.cancel_sale(self, id: Int) { expect @try_cancel_sale(id).status() == 204 }
+fn Crew.cancel_haul(self, id: Int) { expect @try_cancel_haul(id).status() == 204 }
+
 test "a cancelled run counts for nothing, but its face stays on the pile" {
   with_server(() => {
     crew = open_quarry()
     _ = crew.crush(hard, [(aggregate, 500)])
     mistake = added(crew.crush(soft, [(aggregate, 9000), (dust, 100)]))
-    for _ in 0..2 {
-      expect crew.operator.post("/runs/{mistake}/cancel", "").status() == 204
-    }
+    for _ in 0..2 { crew.cancel_run(mistake) }
 
     expect pile_weights() == [0, 500, 0, 0] and pile_field(aggregate, "approved_for") == "[]"
     expect manager().get("/production").int_at("quarried_kg") == 500
     expect manager().get("/yields").int_at("items.size") == 1
     expect manager().get("/runs").json_at("items.0.is_cancelled") == "true"
-    expect crew.operator.post("/runs/9/cancel", "").status() == 404
+    expect crew.try_cancel_run(9).status() == 404
   })
 }
 
@@ -592,14 +609,12 @@ test "a run can't be cancelled once its stone has been sold or crushed again" {
     _ = added(crew.sell(chips, 1))
     _ = count(dust, 50, [])
     again = added(crew.recrush([(oversize, 45), (aggregate, 5)]))
-    expect crew.operator.post("/runs/{sold}/cancel", "").contains("not_enough_stone")
+    expect is_conflict(crew.try_cancel_run(sold), "not_enough_stone")
     crew.cancel_run(counted)
-    expect crew.operator.post("/runs/{fed}/cancel", "").contains("settled")
+    expect is_conflict(crew.try_cancel_run(fed), "settled")
     expect pile_weights() == [45, 5, 49, 50]
 
-    for id in [again, fed] {
-      expect crew.operator.post("/runs/{id}/cancel", "").status() == 204
-    }
+    for id in [again, fed] { crew.cancel_run(id) }
 
     expect pile_weights() == [0, 0, 49, 50]
   })
@@ -613,8 +628,8 @@ test "a cancelled sale reopens its order, and brings back the faces of the pile 
     _ = crew.crush(hard, [(aggregate, 30)])
     expect pile_field(aggregate, "approved_for") == `["concrete"]` and open_order_count() == 0
 
-    statuses = tasks.map_index(2, _ => crew.scale_house.post("/sales/{sale}/cancel", "").status())
-    expect statuses == [204, 204] and pile_field(aggregate, "kg") == "130"
+    _ = tasks.map_index(2, _ => crew.cancel_sale(sale))
+    expect pile_field(aggregate, "kg") == "130"
     expect pile_field(aggregate, "approved_for") == "[]" and open_order_count() == 1
   })
 }
@@ -627,8 +642,9 @@ test "a cancelled sale brings back a face that was tipped later, and seemed to h
     mistake = added(crew.sell(aggregate, 60))
     _ = added(crew.crush(soft, [(aggregate, 50)]))
     _ = added(crew.sell(aggregate, 90))
-    expect crew.scale_house.post("/sales/{mistake}/cancel", "").status() == 204
-    expect crew.sell(aggregate, 60, add_order(aggregate, 60, "concrete")).contains("not_approved")
+    crew.cancel_sale(mistake)
+    order = add_order(aggregate, 60, "concrete")
+    expect is_conflict(crew.sell(aggregate, 60, order), "not_approved")
     expect pile_field(aggregate, "face_ids") == "[1,2]" and pile_field(chips, "face_ids") == "[1]"
   })
 }
@@ -642,7 +658,7 @@ test "a cancelled run gives each of its piles the faces that that pile has held 
     mistake = added(crew.recrush([(chips, 60)]))
     _ = added(crew.crush(soft, [(oversize, 50)]))
     _ = added(crew.sell(oversize, 90))
-    expect crew.operator.post("/runs/{mistake}/cancel", "").status() == 204
+    crew.cancel_run(mistake)
     expect pile_field(oversize, "face_ids") == "[1,2]" and pile_field(chips, "face_ids") == "[1]"
   })
 }
@@ -711,14 +727,6 @@ test "a load is in doubt while a face that it carried isn't approved for its ord
 }
 
 fn Crew.make_ten_tonnes(self, face: Int) -> Int { added(@crush(face, [(aggregate, 10_000)])) }
-
-fn Crew.cancel_sale(self, id: Int) {
-  expect @scale_house.post("/sales/{id}/cancel", "").status() == 204
-}
-
-fn Crew.cancel_run(self, id: Int) {
-  expect @operator.post("/runs/{id}/cancel", "").status() == 204
-}
 
 test "cancelling the sale that seemed to empty a pile puts the next load in doubt" {
   with_server(() => {
@@ -790,7 +798,7 @@ test "a load that races with a cancellation is refused, or is in doubt" {
     _ = crew.make_ten_tonnes(hard)
     statuses = simulate(only: [], () => tasks.map_index(3, i => {
       if i != 1 { return crew.sell(aggregate, 10, order).status() }
-      crew.scale_house.post("/sales/{mistake}/cancel", "").status()
+      crew.try_cancel_sale(mistake).status()
     }))
 
     expect statuses[1] == 204 and [statuses[0], statuses[2]].all(status => status is 201 | 409)
@@ -844,7 +852,7 @@ fn post_dump(name: Str, cost_per_tonne: Int, products: List<Int>, permit_kg: Int
   manager().post("/dumps", body.finish())
 }
 
-fn change_dump(id: Int, body: Str) { expect manager().patch("/dumps/{id}", body).status() == 204 }
+fn change_dump(id: Int, body: Str) { change("/dumps/{id}", body) }
 
 test "a dump takes real products, and all but what it holds can be changed" {
   with_server(() => {
@@ -870,7 +878,7 @@ test "dumps have their own names, and a quota" {
     for number in 1..10 { _ = added(post_dump("dump {number}", 1, [], 1)) }
     expect post_dump("dump 1", 1, [], 1).status() == 409
     expect post_dump("dump 10", 1, [], 1).status() == 201
-    expect post_dump("dump 11", 1, [], 1).contains("quota")
+    expect is_conflict(post_dump("dump 11", 1, [], 1), "quota")
   })
 }
 
@@ -881,8 +889,8 @@ const field = 2
 fn with_dumps(scene: fn(Crew)) {
   with_server(() => {
     crew = open_quarry()
-    expect manager().patch("/faces/{soft}", `{"cost_per_tonne":3}`).status() == 204
-    expect manager().patch("/products/{dust}", `{"price_per_tonne":2}`).status() == 204
+    change("/faces/{soft}", `{"cost_per_tonne":3}`)
+    change("/products/{dust}", `{"price_per_tonne":2}`)
     for pile in [oversize, aggregate] { set_capacity(pile, 500_000) }
     set_capacity(dust, 50_000)
     _ = added(crew.crush(hard, [(aggregate, 6000), (dust, 4000)]))
@@ -901,13 +909,7 @@ fn Crew.haul(self, pile: Int, dump: Int, kg: Int) -> Reply {
   @scale_house.post("/hauls", haul_body(pile, dump, kg))
 }
 
-fn Crew.cancel_haul(self, id: Int) {
-  expect @scale_house.post("/hauls/{id}/cancel", "").status() == 204
-}
-
 fn kg_at(dump: Int) -> Int { manager().get("/dumps").int_at("items.{dump - 1}.kg") }
-
-fn is_conflict(reply: Reply, code: Str) -> Bool { reply.status() == 409 and reply.contains(code) }
 
 test "a haul moves stone to a dump at that day's price, and can be cancelled once it has closed" {
   with_dumps(crew => {
@@ -934,7 +936,7 @@ test "a haul moves stone to a dump at that day's price, and can be cancelled onc
     expect pile_field(dust, "kg") == "40000" and kg_at(pit) == 0
     expect manager().get("/hauls").json_at("items.0.is_cancelled") == "true"
     expect manager().get("/production").body.ends_with(`"hauled":[],"haul_cost":0.00}`)
-    expect crew.scale_house.post("/hauls/9/cancel", "").status() == 404
+    expect crew.try_cancel_haul(9).status() == 404
   })
 }
 
@@ -1076,7 +1078,7 @@ test "a load and a haul can be cancelled after a count, but not once their pile 
     crew.cancel_haul(haul)
     expect open_order_count() == 1 and order_field("sold_kg") == "0" and kg_at(field) == 0
     expect manager().get("/production").json_at("hauled") == "[]"
-    expect is_conflict(crew.scale_house.post("/sales/{sale}/cancel", ""), "settled")
+    expect is_conflict(crew.try_cancel_sale(sale), "settled")
     expect pile_weights() == [35_000, 5000, 0, 120_000]
   })
 }
@@ -1119,7 +1121,7 @@ test "a wrong recrush whose stone has been sold can be cancelled once the sale h
     _ = count(oversize, 50_000, [hard])
     mistake = added(crew.recrush([(aggregate, 8000), (dust, 2000)]))
     sale = added(crew.sell(aggregate, 5000))
-    expect is_conflict(crew.operator.post("/runs/{mistake}/cancel", ""), "not_enough_stone")
+    expect is_conflict(crew.try_cancel_run(mistake), "not_enough_stone")
     crew.cancel_sale(sale)
     crew.cancel_run(mistake)
     _ = (added(crew.recrush([(aggregate, 6000), (dust, 4000)])), added(crew.sell(aggregate, 5000)))
@@ -1134,10 +1136,10 @@ test "a pile ends at what was counted, whichever cancellations race with the cou
     (sale, haul) = (added(crew.sell(dust, 20)), added(crew.haul(dust, pit, 3)))
     kg = each(0, 500)
     statuses = simulate(only: [], () => tasks.map_index(4, i => match i {
-      0 => crew.operator.post("/runs/{run}/cancel", "").status()
+      0 => crew.try_cancel_run(run).status()
       1 => count(dust, kg, []).status()
-      2 => crew.scale_house.post("/sales/{sale}/cancel", "").status()
-      else => crew.scale_house.post("/hauls/{haul}/cancel", "").status()
+      2 => crew.try_cancel_sale(sale).status()
+      else => crew.try_cancel_haul(haul).status()
     }))
 
     expect statuses == [204, 204, 204, 204] and pile_field(dust, "kg") == "{kg}"
@@ -1643,8 +1645,8 @@ test "the manager sees which open orders only pay if their dust and chips are so
 test "an order that only pays at a dearer face needs its by-products, unless it just breaks even" {
   with_server(() => {
     crew = open_quarry()
-    expect manager().patch("/faces/{soft}", `{"cost_per_tonne":3}`).status() == 204
-    expect manager().patch("/products/{dust}", `{"price_per_tonne":0}`).status() == 204
+    change("/faces/{soft}", `{"cost_per_tonne":3}`)
+    change("/products/{dust}", `{"price_per_tonne":0}`)
     _ = added(crew.crush(soft, [(aggregate, 5000), (dust, 5000)]))
     _ = added(crew.crush(hard, [(aggregate, 5000), (chips, 5000)]))
     _ = add_order(aggregate, 100_000, price: 7)
@@ -1653,7 +1655,7 @@ test "an order that only pays at a dearer face needs its by-products, unless it 
       (3, "unprofitable", soft, "800.00", "0.00"),
     ] {
       body = json.object().put("price_per_tonne", chips_price).finish()
-      expect manager().patch("/products/{chips}", body).status() == 204
+      change("/products/{chips}", body)
       listed = manager().get("/margins")
       expect listed.text_at("items.0.verdict") == verdict
       expect listed.int_at("items.0.making.face_id") == face
@@ -1704,7 +1706,7 @@ test "next week's plan covers what's due by then, within the hours that are give
       expect manager().get("/plan?{bad}").status() == 400
     }
 
-    expect manager().patch("/settings/1", `{"is_available":false}`).status() == 204
+    change("/settings/1", `{"is_available":false}`)
     expect manager().get("/plan").int_at("steps.size") == 0
   })
 }
@@ -1714,7 +1716,7 @@ test "an order that's closed or filled is neither costed nor planned" {
     crew = open_quarry()
     _ = added(crew.crush(hard, [(chips, 1000)]))
     (closed, filled, open) = (add_order(chips, 500), add_order(chips, 500), add_order(chips, 500))
-    expect manager().post("/orders/{closed}/close", "").status() == 204
+    close_order(closed)
     _ = added(crew.sell(chips, 500, filled))
     margins = manager().get("/margins")
     expect margins.int_at("items.size") == 1 and margins.int_at("items.0.order_id") == open
@@ -1727,7 +1729,7 @@ test "margins and plans keep two settings apart" {
   with_server(() => {
     crew = open_quarry()
     fine = added(post_setting("10 mm"))
-    expect manager().patch("/settings/{fine}", `{"cost_per_tonne":2}`).status() == 204
+    change("/settings/{fine}", `{"cost_per_tonne":2}`)
     _ = added(crew.crush(hard, [(oversize, 500), (aggregate, 500)]))
     for body in [
       run_body("from_pile_id", oversize, [(aggregate, 500)], 0),
@@ -1760,7 +1762,7 @@ test "a plan tips no unapproved stone on a pile that's kept for concrete, though
     _ = add_order(aggregate, 10_000)
     expect manager().get("/plan").int_at("runs.0.face_id") == soft
 
-    expect manager().patch("/piles/{aggregate}", `{"kept_for":["concrete"]}`).status() == 204
+    change("/piles/{aggregate}", `{"kept_for":["concrete"]}`)
     expect manager().get("/plan").json_at("runs")
       == `[{"setting_id":1,"face_id":1,"fed_kg":10000,"outputs":[{"pile_id":2,"kg":10000}],"waste_kg":0}]`
   })
@@ -1801,10 +1803,7 @@ test "a plan's steps can be recorded as they stand, and no pile overflows on the
     crew = open_quarry()
     crew.teach_yields()
     _ = crew.crush(soft, [(aggregate, 4000), (dust, 4000)], 2000)
-    for pile in [oversize, aggregate, dust] {
-      expect manager().patch("/piles/{pile}", `{"capacity_kg":30000}`).status() == 204
-    }
-
+    for pile in [oversize, aggregate, dust] { set_capacity(pile, 30_000) }
     _ = add_order(aggregate, 50_000, "concrete")
     _ = add_order(aggregate, 4000)
     _ = add_order(dust, 20_000)
@@ -1881,15 +1880,10 @@ fn with_plain_quarry(scene: fn(Crew)) {
   with_server(() => {
     crew = open_quarry()
     crew.classify(hard, "hard", [])
-    expect manager().patch("/faces/{soft}", `{"cost_per_tonne":4}`).status() == 204
+    change("/faces/{soft}", `{"cost_per_tonne":4}`)
     for pile in [oversize, aggregate, dust] { set_capacity(pile, 500_000) }
     scene(crew)
   })
-}
-
-fn set_open(face: Int, is_open: Bool) {
-  body = json.object().put("is_open", is_open).finish()
-  expect manager().patch("/faces/{face}", body).status() == 204
 }
 
 type Feed = fresh | again
@@ -1995,7 +1989,7 @@ test "an unused face that isn't approved doesn't keep oversize from a pile that'
     crew.classify(soft, "hard", [])
     crew.teach(hard, :fresh, [40, 50, 10])
     crew.teach(hard, :again, [0, 90, 10])
-    expect manager().patch("/piles/{dust}", `{"kept_for":["concrete"]}`).status() == 204
+    change("/piles/{dust}", `{"kept_for":["concrete"]}`)
     for (pile, kg) in [(oversize, 100_000), (add_pile("more dust", dust), 50_000)] {
       set_capacity(pile, kg)
       _ = count(pile, kg, [hard])
@@ -2095,10 +2089,7 @@ test "a plan hauls the dust that a mix is stated to give, but none from the room
     _ = added(crew.recrush([(aggregate, 90_000)]))
     for pile in [aggregate, dust] { _ = count(pile, 0, []) }
     _ = count(oversize, 100_000, [hard, soft])
-    for face in [hard, soft] {
-      expect manager().patch("/faces/{face}", `{"is_open":false}`).status() == 204
-    }
-
+    for face in [hard, soft] { set_open(face, false) }
     _ = add_order(aggregate, 91_000, price: 9)
     expect_plan(61_000, `[{"pile_id":4,"dump_id":1,"kg":4900}]`, "70.80", 35_490)
     expect manager().get("/plan").json_at("piles.3")
@@ -2113,8 +2104,8 @@ test "a plan hauls the dust that a mix is stated to give, but none from the room
 fn with_order(scene: fn(Crew)) {
   with_server(() => {
     crew = open_quarry()
-    expect manager().patch("/faces/{soft}", `{"cost_per_tonne":3}`).status() == 204
-    expect manager().patch("/products/{dust}", `{"price_per_tonne":2}`).status() == 204
+    change("/faces/{soft}", `{"cost_per_tonne":3}`)
+    change("/products/{dust}", `{"price_per_tonne":2}`)
     for pile in [oversize, aggregate, dust] { set_capacity(pile, 500_000) }
     for face in [hard, soft] {
       _ = added(crew.crush(face, [(aggregate, 6000), (dust, 4000)]))
@@ -2127,7 +2118,7 @@ fn with_order(scene: fn(Crew)) {
 }
 
 fn patch_order(body: Str) -> Reply { manager().patch("/orders/1", body) }
-fn change_order(body: Str) { expect patch_order(body).status() == 204 }
+fn change_order(body: Str) { change("/orders/1", body) }
 fn listed_orders() -> Text { manager().get("/orders").json_at("items") }
 fn order_field(name: Str) -> Text { manager().get("/orders").json_at("items.0.{name}") }
 
@@ -2191,10 +2182,10 @@ test "an order can be cut down to what's been sold, which fills it, but no furth
     _ = count(aggregate, 40_000, [hard])
     load = added(crew.sell(aggregate, 24_000, 1))
     before = listed_orders()
-    change = `{"customer":"Bridgeworks","quality":"concrete","kg":23999}`
-    expect is_conflict(patch_order(change), "less_than_sold") and listed_orders() == before
+    body = `{"customer":"Bridgeworks","quality":"concrete","kg":23999}`
+    expect is_conflict(patch_order(body), "less_than_sold") and listed_orders() == before
 
-    change_order(change.replace("23999", "30000"))
+    change_order(body.replace("23999", "30000"))
     expect listed_orders()
       == `[{"id":1,"customer":"Bridgeworks","product_id":2,"quality":"concrete","kg":30000,"sold_kg":24000,"price_per_tonne":9.00,"week":"2027-03-08","is_open":true}]`
     expect pile_weights() == [0, 16_000, 0, 0]
@@ -2242,9 +2233,9 @@ test "only a manager changes an order, while it's open, and to what a new one co
     change_order(`{}`)
     expect listed_orders() == before
 
-    expect manager().post("/orders/1/close", "").status() == 204
-    for change in [`{"price_per_tonne":8}`, `{}`] {
-      expect is_conflict(patch_order(change), "order_not_open")
+    close_order(1)
+    for body in [`{"price_per_tonne":8}`, `{}`] {
+      expect is_conflict(patch_order(body), "order_not_open")
     }
 
     expect listed_orders() == before.replace(`"is_open":true`, `"is_open":false`)
@@ -2317,8 +2308,8 @@ test "a load is in doubt for the quality that it left for, whatever its order ha
     change_order(to_concrete)
     load = added(crew.sell(aggregate, 1000, 1))
     crew.classify(hard, "hard", ["rail"])
-    for change in [`{"kg":50000}`, to_concrete, `{"quality":"rail"}`, `{"quality":null}`] {
-      change_order(change)
+    for body in [`{"kg":50000}`, to_concrete, `{"quality":"rail"}`, `{"quality":null}`] {
+      change_order(body)
       expect doubted() == [load]
     }
 
