@@ -885,16 +885,37 @@ test "dumps have their own names, and a quota" {
 const pit = 1
 const field = 2
 
-// Ten tonnes from North gave six of aggregate and four of dust, and both piles are empty again.
-fn with_dumps(scene: fn(Crew)) {
+// Both faces cost 4.00 and are approved for nothing, and each pile has space for 500 t.
+fn with_plain_quarry(scene: fn(Crew)) {
   with_server(() => {
     crew = open_quarry()
+    crew.classify(hard, "hard", [])
+    change("/faces/{soft}", `{"cost_per_tonne":4}`)
+    for pile in [oversize, aggregate, dust] { set_capacity(pile, 500_000) }
+    scene(crew)
+  })
+}
+
+// North is approved for concrete, South costs 3.00, and dust sells for 2.00. Ten tonnes from each
+// of `faces` gave six of aggregate and four of dust, and both piles are empty again.
+fn with_yields_from(faces: [Int], scene: fn(Crew)) {
+  with_plain_quarry(crew => {
+    crew.classify(hard, "hard", ["concrete"])
     change("/faces/{soft}", `{"cost_per_tonne":3}`)
     change("/products/{dust}", `{"price_per_tonne":2}`)
-    for pile in [oversize, aggregate] { set_capacity(pile, 500_000) }
-    set_capacity(dust, 50_000)
-    _ = added(crew.crush(hard, [(aggregate, 6000), (dust, 4000)]))
+    for face in faces {
+      _ = added(crew.crush(face, [(aggregate, 6000), (dust, 4000)]))
+    }
+
     for pile in [aggregate, dust] { _ = count(pile, 0, []) }
+    scene(crew)
+  })
+}
+
+// Only North has a yield, and there's space for 50 t of dust.
+fn with_dumps(scene: fn(Crew)) {
+  with_yields_from([hard], crew => {
+    set_capacity(dust, 50_000)
     expect added(post_dump("Pit", 2, [dust], 30_000)) == pit
     expect added(post_dump("Field", 5, [dust, aggregate], 1_000_000)) == field
     scene(crew)
@@ -1824,23 +1845,20 @@ test "a plan's steps can be recorded as they stand, and no pile overflows on the
 
 // The oversize is 99 t of soft rock, which gives 900 kg of dust in a tonne, and 1 t of hard, which
 // gives none. Their average is 90 kg. There's an order for 91 t of aggregate.
-fn with_mixed_oversize(scene: fn()) {
-  with_server(() => {
-    crew = open_quarry()
-    _ = count(oversize, 10_000, [soft])
-    _ = added(crew.recrush([(aggregate, 1000), (dust, 9000)]))
-    _ = count(oversize, 90_000, [hard])
-    _ = added(crew.recrush([(aggregate, 90_000)]))
-    for pile in [aggregate, dust] { _ = count(pile, 0, []) }
-    _ = count(oversize, 99_000, [soft])
-    _ = count(oversize, 100_000, [hard])
-    _ = add_order(aggregate, 91_000)
-    scene()
-  })
+fn Crew.mix_oversize(self) {
+  _ = count(oversize, 10_000, [soft])
+  _ = added(@recrush([(aggregate, 1000), (dust, 9000)]))
+  _ = count(oversize, 90_000, [hard])
+  _ = added(@recrush([(aggregate, 90_000)]))
+  for pile in [aggregate, dust] { _ = count(pile, 0, []) }
+  _ = count(oversize, 99_000, [soft])
+  _ = count(oversize, 100_000, [hard])
+  _ = add_order(aggregate, 91_000)
 }
 
 test "mixed oversize is only crushed as far as there's room for its dustiest rock" {
-  with_mixed_oversize(() => {
+  with_server(() => {
+    open_quarry().mix_oversize()
     set_capacity(dust, 50_000)
     plan = manager().get("/plan")
     expect plan.int_at("runs.0.fed_kg") == 55_000 and plan.int_at("orders.0.short_kg") == 40_950
@@ -1852,7 +1870,8 @@ test "mixed oversize is only crushed as far as there's room for its dustiest roc
 }
 
 test "mixed oversize is all crushed if there's just room for the worst" {
-  with_mixed_oversize(() => {
+  with_server(() => {
+    open_quarry().mix_oversize()
     set_capacity(dust, 90_000)
     plan = manager().get("/plan")
     expect plan.int_at("runs.0.fed_kg") == 100_000 and plan.int_at("orders.0.short_kg") == 0
@@ -1862,7 +1881,8 @@ test "mixed oversize is all crushed if there's just room for the worst" {
 }
 
 test "oversize that's been counted as all one rock needs no room set aside" {
-  with_mixed_oversize(() => {
+  with_server(() => {
+    open_quarry().mix_oversize()
     set_capacity(dust, 50_000)
     _ = (count(oversize, 0, []), count(oversize, 100_000, [hard]))
     plan = manager().get("/plan")
@@ -1874,17 +1894,6 @@ test "oversize that's been counted as all one rock needs no room set aside" {
 }
 
 // ## Crushing oversize again
-
-// Both faces cost 4.00 and are approved for nothing, and each pile has space for 500 t.
-fn with_plain_quarry(scene: fn(Crew)) {
-  with_server(() => {
-    crew = open_quarry()
-    crew.classify(hard, "hard", [])
-    change("/faces/{soft}", `{"cost_per_tonne":4}`)
-    for pile in [oversize, aggregate, dust] { set_capacity(pile, 500_000) }
-    scene(crew)
-  })
-}
 
 type Feed = fresh | again
 
@@ -2083,14 +2092,8 @@ test "a plan empties a spoiled pile for a quality, after loading what it can fro
 
 test "a plan hauls the dust that a mix is stated to give, but none from the room set aside" {
   with_dumps(crew => {
-    _ = count(oversize, 10_000, [soft])
-    _ = added(crew.recrush([(aggregate, 1000), (dust, 9000)]))
-    _ = count(oversize, 90_000, [hard])
-    _ = added(crew.recrush([(aggregate, 90_000)]))
-    for pile in [aggregate, dust] { _ = count(pile, 0, []) }
-    _ = count(oversize, 100_000, [hard, soft])
+    crew.mix_oversize()
     for face in [hard, soft] { set_open(face, false) }
-    _ = add_order(aggregate, 91_000, price: 9)
     expect_plan(61_000, `[{"pile_id":4,"dump_id":1,"kg":4900}]`, "70.80", 35_490)
     expect manager().get("/plan").json_at("piles.3")
       == `{"pile_id":4,"start_kg":0,"end_kg":590,"most_kg":50000,"is_full":true}`
@@ -2099,19 +2102,9 @@ test "a plan hauls the dust that a mix is stated to give, but none from the room
 
 // ## Changing an order
 
-// Ten tonnes from each face gave six of aggregate and four of dust, and both piles are empty again.
-// Order 1 is for 60 t of aggregate at 9.00, next week.
+// Both faces have a yield. Order 1 is for 60 t of aggregate at 9.00, next week.
 fn with_order(scene: fn(Crew)) {
-  with_server(() => {
-    crew = open_quarry()
-    change("/faces/{soft}", `{"cost_per_tonne":3}`)
-    change("/products/{dust}", `{"price_per_tonne":2}`)
-    for pile in [oversize, aggregate, dust] { set_capacity(pile, 500_000) }
-    for face in [hard, soft] {
-      _ = added(crew.crush(face, [(aggregate, 6000), (dust, 4000)]))
-    }
-
-    for pile in [aggregate, dust] { _ = count(pile, 0, []) }
+  with_yields_from([hard, soft], crew => {
     expect add_order(aggregate, 60_000, price: 9) == 1
     scene(crew)
   })
