@@ -24,6 +24,21 @@ with Keys, KeyChecks =
 
 fn with_server(scene: fn()) { test_db.run(main, database.Migrations.steps, scene) }
 
+// Earlier builds, and how many steps of the migrations each had.
+table OldBuild        | steps: Size {
+  // Its cancellations could leave a face off a pile. It lacks "restore_lost_faces".
+  losing_faces        | 17
+  // It could store a token for the admin. It lacks "admin_has_no_stored_token".
+  storing_admin_token | 24
+  // It put no load in doubt, and had no dumps or changes to orders. It lacks "create_trace".
+  before_doubt        | 25
+}
+
+// Starts today's server on a database that an earlier build left with these `rows`.
+fn after_upgrade(build: OldBuild, rows: Sql, scene: fn()) {
+  test_db.run(main, database.Migrations.steps[..build.steps], inserts: [rows], scene)
+}
+
 fn with_token(name: Str, token: Str) -> TestClient {
   as_user(name).with_header("authorization", "Bearer {token}")
 }
@@ -81,7 +96,7 @@ test "a manager can't get a spare token as the admin" {
 const spare_admin_token: Sql = "update account set token_hash = sha256('spare') where id = 1"
 
 test "an upgrade ends a token that was stored for the admin" {
-  test_db.run(main, database.Migrations.steps[..24], inserts: [spare_admin_token], () => {
+  after_upgrade(:storing_admin_token, spare_admin_token, () => {
     expect test_db.rows("select id from account where token_hash is not null").is_empty()
   })
 }
@@ -677,7 +692,7 @@ const rows_with_a_lost_face: Sql = """
   """
 
 test "an upgrade gives a pile the faces that an earlier cancellation left off" {
-  test_db.run(main, database.Migrations.steps[..17], inserts: [rows_with_a_lost_face], () => {
+  after_upgrade(:losing_faces, rows_with_a_lost_face, () => {
     expect pile_field(1, "face_ids") == "[1,2]" and pile_field(2, "face_ids") == "[1]"
   })
 }
@@ -823,7 +838,7 @@ const rows_with_an_old_load: Sql = """
   """
 
 test "a load from before the upgrade can be put in doubt" {
-  test_db.run(main, database.Migrations.steps[..25], inserts: [rows_with_an_old_load], () => {
+  after_upgrade(:before_doubt, rows_with_an_old_load, () => {
     crew = hire_crew()
     expect doubted() == []
     if each(false, true) { crew.cancel_sale(1) } else { crew.classify(2, "hard", []) }
@@ -832,7 +847,7 @@ test "a load from before the upgrade can be put in doubt" {
 }
 
 test "a load records the quality that it left for, and so does one from before the upgrade" {
-  test_db.run(main, database.Migrations.steps[..25], inserts: [rows_with_an_old_load], () => {
+  after_upgrade(:before_doubt, rows_with_an_old_load, () => {
     crew = hire_crew()
     _ = count(1, 2, [2])
     _ = (added(crew.sell(1, 1)), added(crew.sell(1, 1, 1)))
@@ -1191,7 +1206,7 @@ const rows_with_an_old_count: Sql = """
   """
 
 test "a count of 0 from before the upgrade ends a cancellation's reach too" {
-  test_db.run(main, database.Migrations.steps[..17], inserts: [rows_with_an_old_count], () => {
+  after_upgrade(:losing_faces, rows_with_an_old_count, () => {
     hire_crew().cancel_sale(1)
     expect pile_field(1, "kg") == "6" and pile_field(1, "face_ids") == "[2]" and doubted() == [2]
   })
@@ -2327,7 +2342,7 @@ test "a load is also in doubt for a quality that its order was given later, whil
 }
 
 test "a load from before the upgrade stays in doubt when its order's quality is dropped" {
-  test_db.run(main, database.Migrations.steps[..25], inserts: [rows_with_an_old_load], () => {
+  after_upgrade(:before_doubt, rows_with_an_old_load, () => {
     hire_crew().classify(2, "hard", [])
     change_order(`{"quality":null}`)
     expect doubted() == [2]
