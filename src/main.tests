@@ -13,16 +13,23 @@ import ./api { PileKg }
 import ./quarry/samples { aggregate, chips, dust, hard, soft }
 import ./quarry/yard { oversize }
 import ./history
+import ./scenes/crew {
+  Crew, add_face, add_order, add_pile, add_product, added, change, change_dump, change_order,
+  close_order, count, doubted, field, haul_body, hire, hire_crew, is_conflict, is_refused, kg_at,
+  listed_sales, manager, open_order_count, open_quarry, order_field, patch_order, pile_field,
+  pile_weights, pit, post_dump, post_order, post_setting, run_body, set_capacity, set_open,
+  with_dumps, with_order, with_plain_quarry, with_token,
+}
 
 with scenarios
 
-const admin_token: Str = "the admin's token for tests"
+pub const admin_token: Str = "the admin's token for tests"
 
 // The test database accepts any client, so its password is empty.
 with Keys, KeyChecks =
   FakeKeys.with_keys([("DATABASE_URL", "".bytes), ("ADMIN_TOKEN", admin_token.bytes)])
 
-fn with_server(scene: fn()) { test_db.run(main, database.Migrations.steps, scene) }
+pub fn with_server(scene: fn()) { test_db.run(main, database.Migrations.steps, scene) }
 
 // Earlier builds, and how many steps of the migrations each had.
 table OldBuild        | steps: Size {
@@ -37,26 +44,6 @@ table OldBuild        | steps: Size {
 // Starts today's server on a database that an earlier build left with these `rows`.
 fn after_upgrade(build: OldBuild, rows: Sql, scene: fn()) {
   test_db.run(main, database.Migrations.steps[..build.steps], inserts: [rows], scene)
-}
-
-fn with_token(name: Str, token: Str) -> TestClient {
-  as_user(name).with_header("authorization", "Bearer {token}")
-}
-
-fn manager() -> TestClient { with_token("admin", admin_token) }
-
-fn added(reply: Reply) -> Int {
-  expect reply.status() == 201
-  reply.int_at("id")
-}
-
-fn is_conflict(reply: Reply, code: Str) -> Bool { reply.status() == 409 and reply.contains(code) }
-
-fn hire(role: Str) -> TestClient {
-  id = added(
-    manager().post("/accounts", json.object().put("name", role).put("role", role).finish())
-  )
-  with_token("{role}{id}", manager().post("/accounts/{id}/token", "").text_at("token"))
 }
 
 // ## Accounts
@@ -103,17 +90,6 @@ test "an upgrade ends a token that was stored for the admin" {
 
 // ## Setting up
 
-fn change(path: Str, body: Str) { expect manager().patch(path, body).status() == 204 }
-
-fn set_open(face: Int, is_open: Bool) {
-  change("/faces/{face}", json.object().put("is_open", is_open).finish())
-}
-
-fn add_face(name: Str, cost_per_tonne: Int) -> Int {
-  body = json.object().put("name", name).put("cost_per_tonne", cost_per_tonne)
-  added(manager().post("/faces", body.finish()))
-}
-
 test "only the geologist classifies a face" {
   with_server(() => {
     (geologist, id) = (hire("geologist"), add_face("North", 4))
@@ -132,16 +108,6 @@ test "only the geologist classifies a face" {
     expect geologist.get("/faces").json_at("items.0")
       == `{"id":1,"name":"North","cost_per_tonne":4.00,"is_open":false,"rock":"hard","qualities":["concrete"]}`
   })
-}
-
-fn add_product(name: Str, price_per_tonne: Int) -> Int {
-  body = json.object().put("name", name).put("price_per_tonne", price_per_tonne)
-  added(manager().post("/products", body.finish()))
-}
-
-fn post_setting(name: Str) -> Reply {
-  body = json.object().put("name", name).put("tonnes_per_hour", 100).put("cost_per_tonne", 1)
-  manager().post("/settings", body.finish())
 }
 
 test "oversize is there from the start, and a product's price can change" {
@@ -164,52 +130,6 @@ test "settings have their own names, and a quota" {
 }
 
 // ## Piles
-
-data Crew { geologist: TestClient, operator: TestClient, scale_house: TestClient }
-
-fn hire_crew() -> Crew {
-  Crew {
-    geologist: hire("geologist"),
-    operator: hire("operator"),
-    scale_house: hire("scale_house"),
-  }
-}
-
-fn Crew.classify(self, face: Int, rock: Str, qualities: List<Text>) {
-  body = json.object().put("rock", rock).put("qualities", qualities).finish()
-  expect @geologist.put("/faces/{face}/classification", body).status() == 204
-}
-
-fn add_pile(name: Str, product: Int) -> Int {
-  body = json.object().put("name", name).put("product_id", product).put("capacity_kg", 1_000_000)
-  added(manager().post("/piles", body.finish()))
-}
-
-// Sets up the quarry of samples.tests, with the same ids, and one setting.
-fn open_quarry() -> Crew {
-  crew = hire_crew()
-  crew.classify(add_face("North", 4), "hard", ["concrete"])
-  crew.classify(add_face("South", 2), "soft", [])
-  _ = added(post_setting("20 mm"))
-  _ = add_pile("oversize", oversize)
-  _ = add_pile("aggregate", add_product("aggregate", 15))
-  _ = add_pile("chips", add_product("chips", 10))
-  _ = add_pile("dust", add_product("dust", 3))
-  crew
-}
-
-fn count(pile: Int, kg: Int, faces: List<Int>) -> Reply {
-  manager()
-    .post("/piles/{pile}/counts", json.object().put("kg", kg).put("face_ids", faces).finish())
-}
-
-fn set_capacity(pile: Int, kg: Int) {
-  change("/piles/{pile}", json.object().put("capacity_kg", kg).finish())
-}
-
-fn pile_field(pile: Int, name: Str) -> Text {
-  manager().get("/piles").json_at("items.{pile - 1}.{name}")
-}
 
 test "a count sets a pile, and extra stone has to come from somewhere" {
   with_server(() => {
@@ -256,15 +176,6 @@ test "a pile needs a real product, and keeps it" {
   })
 }
 
-// Sends a statement that no route would, and returns whether the database refused it.
-fn is_refused(statement: sql.Statement) -> Bool {
-  with db.Pool = db.new_pool(), db.Db = test_db.of_scene() {
-    db.transaction(tx => tx.execute(statement)) catch _ { return true }
-  }
-
-  false
-}
-
 test "the database refuses a pile that disagrees with its movements" {
   with_server(() => {
     _ = open_quarry()
@@ -275,31 +186,6 @@ test "the database refuses a pile that disagrees with its movements" {
 }
 
 // ## Runs
-
-// `source` is "face_id" or "from_pile_id".
-fn run_body(source: Str, id: Int, outputs: [(Int, Int)], waste_kg: Int) -> Text {
-  tipped = outputs.map(((pile_id, kg)) => PileKg { pile_id, kg })
-  json.object()
-    .put("setting_id", 1)
-    .put(source, id)
-    .put("fed_kg", tipped.sum(output => output.kg) + waste_kg)
-    .put("outputs", tipped)
-    .put("waste_kg", waste_kg)
-    .finish()
-}
-
-fn Crew.crush(self, face: Int, outputs: [(Int, Int)], waste_kg: Int = 0) -> Reply {
-  @operator.post("/runs", run_body("face_id", face, outputs, waste_kg))
-}
-
-fn Crew.recrush(self, outputs: [(Int, Int)], waste_kg: Int = 0) -> Reply {
-  @operator.post("/runs", run_body("from_pile_id", oversize, outputs, waste_kg))
-}
-
-fn pile_weights() -> List<Int> {
-  listed = manager().get("/piles")
-  List.filled_by(listed.int_at("items.size"), at => listed.int_at("items.{at}.kg"))
-}
 
 test "runs fill the piles, and crushing again takes from the oversize" {
   with_server(() => {
@@ -366,40 +252,6 @@ test "a retry doesn't record a run twice, even if a reply is lost" {
 }
 
 // ## Orders and sales
-
-fn post_order(product: Int, kg: Int, quality: Text?, price: Int, week: Str) -> Reply {
-  var body = json.object()
-    .put("customer", "Roadworks")
-    .put("product_id", product)
-    .put("kg", kg)
-    .put("price_per_tonne", price)
-    .put("week", week)
-  if quality is some(tag) { body = body.put("quality", tag) }
-  manager().post("/orders", body.finish())
-}
-
-// By default it's for next week.
-fn add_order(
-  product: Int,
-  kg: Int,
-  quality: Text? = none,
-  price: Int = 15,
-  week: Str = "2027-03-08",
-) -> Int {
-  added(post_order(product, kg, quality, price, week))
-}
-
-fn Crew.sell(self, pile: Int, kg: Int, order: Int? = none) -> Reply {
-  var body = json.object().put("pile_id", pile).put("kg", kg)
-  if order is some(id) { body = body.put("order_id", id) }
-  @scale_house.post("/sales", body.finish())
-}
-
-fn close_order(id: Int) {
-  expect manager().post("/orders/{id}/close", "").status() == 204
-}
-
-fn open_order_count() -> Int { manager().get("/orders?is_open=true").int_at("items.size") }
 
 test "an order is for a real product, in a week that begins on Monday" {
   with_server(() => {
@@ -513,16 +365,6 @@ test "neither stone that's crushed again nor a count is new production" {
   })
 }
 
-// Ten tonnes of hard rock, and then its oversize twice. The piles are emptied afterward.
-fn Crew.teach_yields(self) {
-  _ = added(@crush(hard, [(oversize, 2000), (aggregate, 4000), (chips, 2000), (dust, 1500)], 500))
-  for _ in 0..2 {
-    _ = added(@recrush([(oversize, 200), (aggregate, 400), (chips, 200), (dust, 200)]))
-  }
-
-  for pile in [oversize, aggregate, chips, dust] { expect count(pile, 0, []).status() == 204 }
-}
-
 test "yields are learned for each pass, and follow the geologist's classification" {
   with_server(() => {
     crew = open_quarry()
@@ -591,14 +433,6 @@ test "however faces are mixed, the history has one total for each rock and one f
 }
 
 // ## Mistakes
-
-fn Crew.try_cancel_run(self, id: Int) -> Reply { @operator.post("/runs/{id}/cancel", "") }
-fn Crew.try_cancel_sale(self, id: Int) -> Reply { @scale_house.post("/sales/{id}/cancel", "") }
-fn Crew.try_cancel_haul(self, id: Int) -> Reply { @scale_house.post("/hauls/{id}/cancel", "") }
-
-fn Crew.cancel_run(self, id: Int) { expect @try_cancel_run(id).status() == 204 }
-fn Crew.cancel_sale(self, id: Int) { expect @try_cancel_sale(id).status() == 204 }
-fn Crew.cancel_haul(self, id: Int) { expect @try_cancel_haul(id).status() == 204 }
 
 test "a cancelled run counts for nothing, but its face stays on the pile" {
   with_server(() => {
@@ -699,23 +533,6 @@ test "an upgrade gives a pile the faces that an earlier cancellation left off" {
 
 // ## Loads in doubt
 
-fn listed_sales(query: Str) -> List<(Int, Bool)> {
-  listed = manager().get("/sales{query}")
-  List.filled_by(listed.int_at("items.size"), at => {
-    (listed.int_at("items.{at}.id"), listed.json_at("items.{at}.is_in_doubt") == "true")
-  })
-}
-
-// The sales that are in doubt, newest first. Each filter has to agree with the whole list.
-fn doubted() -> List<Int> {
-  sales = listed_sales("")
-  for wanted in [true, false] {
-    expect listed_sales("?is_in_doubt={wanted}") == sales.filter(sale => sale.1 == wanted)
-  }
-
-  sales.filter(sale => sale.1).map(sale => sale.0)
-}
-
 test "a load is in doubt while a face that it carried isn't approved for its order's quality" {
   with_server(() => {
     crew = open_quarry()
@@ -740,8 +557,6 @@ test "a load is in doubt while a face that it carried isn't approved for its ord
     expect doubted() == []
   })
 }
-
-fn Crew.make_ten_tonnes(self, face: Int) -> Int { added(@crush(face, [(aggregate, 10_000)])) }
 
 test "cancelling the sale that seemed to empty a pile puts the next load in doubt" {
   with_server(() => {
@@ -858,17 +673,6 @@ test "a load records the quality that it left for, and so does one from before t
 
 // ## Dumps and hauls
 
-fn post_dump(name: Str, cost_per_tonne: Int, products: List<Int>, permit_kg: Int) -> Reply {
-  body = json.object()
-    .put("name", name)
-    .put("cost_per_tonne", cost_per_tonne)
-    .put("product_ids", products)
-    .put("permit_kg", permit_kg)
-  manager().post("/dumps", body.finish())
-}
-
-fn change_dump(id: Int, body: Str) { change("/dumps/{id}", body) }
-
 test "a dump takes real products, and all but what it holds can be changed" {
   with_server(() => {
     crew = open_quarry()
@@ -896,56 +700,6 @@ test "dumps have their own names, and a quota" {
     expect is_conflict(post_dump("dump 11", 1, [], 1), "quota")
   })
 }
-
-const pit = 1
-const field = 2
-
-// Both faces cost 4.00 and are approved for nothing, and each pile has space for 500 t.
-fn with_plain_quarry(scene: fn(Crew)) {
-  with_server(() => {
-    crew = open_quarry()
-    crew.classify(hard, "hard", [])
-    change("/faces/{soft}", `{"cost_per_tonne":4}`)
-    for pile in [oversize, aggregate, dust] { set_capacity(pile, 500_000) }
-    scene(crew)
-  })
-}
-
-// North is approved for concrete, South costs 3.00, and dust sells for 2.00. Ten tonnes from each
-// of `faces` gave six of aggregate and four of dust, and both piles are empty again.
-fn with_yields_from(faces: [Int], scene: fn(Crew)) {
-  with_plain_quarry(crew => {
-    crew.classify(hard, "hard", ["concrete"])
-    change("/faces/{soft}", `{"cost_per_tonne":3}`)
-    change("/products/{dust}", `{"price_per_tonne":2}`)
-    for face in faces {
-      _ = added(crew.crush(face, [(aggregate, 6000), (dust, 4000)]))
-    }
-
-    for pile in [aggregate, dust] { _ = count(pile, 0, []) }
-    scene(crew)
-  })
-}
-
-// Only North has a yield, and there's space for 50 t of dust.
-fn with_dumps(scene: fn(Crew)) {
-  with_yields_from([hard], crew => {
-    set_capacity(dust, 50_000)
-    expect added(post_dump("Pit", 2, [dust], 30_000)) == pit
-    expect added(post_dump("Field", 5, [dust, aggregate], 1_000_000)) == field
-    scene(crew)
-  })
-}
-
-fn haul_body(pile: Int, dump: Int, kg: Int) -> Text {
-  json.object().put("pile_id", pile).put("dump_id", dump).put("kg", kg).finish()
-}
-
-fn Crew.haul(self, pile: Int, dump: Int, kg: Int) -> Reply {
-  @scale_house.post("/hauls", haul_body(pile, dump, kg))
-}
-
-fn kg_at(dump: Int) -> Int { manager().get("/dumps").int_at("items.{dump - 1}.kg") }
 
 test "a haul moves stone to a dump at that day's price, and can be cancelled once it has closed" {
   with_dumps(crew => {
@@ -2117,18 +1871,7 @@ test "a plan hauls the dust that a mix is stated to give, but none from the room
 
 // ## Changing an order
 
-// Both faces have a yield. Order 1 is for 60 t of aggregate at 9.00, next week.
-fn with_order(scene: fn(Crew)) {
-  with_yields_from([hard, soft], crew => {
-    expect add_order(aggregate, 60_000, price: 9) == 1
-    scene(crew)
-  })
-}
-
-fn patch_order(body: Str) -> Reply { manager().patch("/orders/1", body) }
-fn change_order(body: Str) { change("/orders/1", body) }
 fn listed_orders() -> Text { manager().get("/orders").json_at("items") }
-fn order_field(name: Str) -> Text { manager().get("/orders").json_at("items.0.{name}") }
 
 fn expect_filled_from(face: Int, fed_kg: Int, cost: Str) {
   plan = manager().get("/plan")
