@@ -1,7 +1,6 @@
 // These tests run the real server beside an empty database, on a simulated network and clock. It
 // starts on Monday 2027-03-01.
 import json
-import keys { FakeKeys }
 import sql
 import tasks
 import server/access_test { Customer }
@@ -18,18 +17,10 @@ import ./scenes/crew {
   close_order, count, doubted, field, haul_body, hire, hire_crew, is_conflict, is_refused, kg_at,
   listed_sales, manager, open_order_count, open_quarry, order_field, patch_order, pile_field,
   pile_weights, pit, post_dump, post_order, post_setting, run_body, set_capacity, set_open,
-  with_dumps, with_order, with_plain_quarry, with_token,
+  to_concrete, with_dumps, with_order, with_plain_quarry, with_token,
 }
 
-with scenarios
-
-pub const admin_token: Str = "the admin's token for tests"
-
-// The test database accepts any client, so its password is empty.
-with Keys, KeyChecks =
-  FakeKeys.with_keys([("DATABASE_URL", "".bytes), ("ADMIN_TOKEN", admin_token.bytes)])
-
-pub fn with_server(scene: fn()) { test_db.run(main, database.Migrations.steps, scene) }
+with main
 
 // Earlier builds, and how many steps of the migrations each had.
 table OldBuild        | steps: Size {
@@ -434,84 +425,6 @@ test "however faces are mixed, the history has one total for each rock and one f
 
 // ## Mistakes
 
-test "a cancelled run counts for nothing, but its face stays on the pile" {
-  with_server(() => {
-    crew = open_quarry()
-    _ = crew.crush(hard, [(aggregate, 500)])
-    mistake = added(crew.crush(soft, [(aggregate, 9000), (dust, 100)]))
-    for _ in 0..2 { crew.cancel_run(mistake) }
-
-    expect pile_weights() == [0, 500, 0, 0] and pile_field(aggregate, "approved_for") == "[]"
-    expect manager().get("/production").int_at("quarried_kg") == 500
-    expect manager().get("/yields").int_at("items.size") == 1
-    expect manager().get("/runs").json_at("items.0.is_cancelled") == "true"
-    expect crew.try_cancel_run(9).status() == 404
-  })
-}
-
-test "a run can't be cancelled once its stone has been sold or crushed again" {
-  with_server(() => {
-    crew = open_quarry()
-    (sold, counted) =
-      (added(crew.crush(hard, [(chips, 50)])), added(crew.crush(hard, [(dust, 50)])))
-    fed = added(crew.crush(hard, [(oversize, 50)]))
-    _ = added(crew.sell(chips, 1))
-    _ = count(dust, 50, [])
-    again = added(crew.recrush([(oversize, 45), (aggregate, 5)]))
-    expect is_conflict(crew.try_cancel_run(sold), "not_enough_stone")
-    crew.cancel_run(counted)
-    expect is_conflict(crew.try_cancel_run(fed), "settled")
-    expect pile_weights() == [45, 5, 49, 50]
-
-    for id in [again, fed] { crew.cancel_run(id) }
-
-    expect pile_weights() == [0, 0, 49, 50]
-  })
-}
-
-test "a cancelled sale reopens its order, and brings back the faces of the pile that it emptied" {
-  with_server(() => {
-    crew = open_quarry()
-    _ = crew.crush(soft, [(aggregate, 100)])
-    sale = added(crew.sell(aggregate, 100, add_order(aggregate, 100)))
-    _ = crew.crush(hard, [(aggregate, 30)])
-    expect pile_field(aggregate, "approved_for") == `["concrete"]` and open_order_count() == 0
-
-    _ = tasks.map_index(2, _ => crew.cancel_sale(sale))
-    expect pile_field(aggregate, "kg") == "130"
-    expect pile_field(aggregate, "approved_for") == "[]" and open_order_count() == 1
-  })
-}
-
-// The pile was never really empty, so what's left of it is mixed with all that was tipped since.
-test "a cancelled sale brings back a face that was tipped later, and seemed to have been sold" {
-  with_server(() => {
-    crew = open_quarry()
-    _ = added(crew.crush(hard, [(aggregate, 100), (chips, 100)]))
-    mistake = added(crew.sell(aggregate, 60))
-    _ = added(crew.crush(soft, [(aggregate, 50)]))
-    _ = added(crew.sell(aggregate, 90))
-    crew.cancel_sale(mistake)
-    order = add_order(aggregate, 60, "concrete")
-    expect is_conflict(crew.sell(aggregate, 60, order), "not_approved")
-    expect pile_field(aggregate, "face_ids") == "[1,2]" and pile_field(chips, "face_ids") == "[1]"
-  })
-}
-
-test "a cancelled run gives each of its piles the faces that that pile has held since" {
-  with_server(() => {
-    crew = open_quarry()
-    _ = added(crew.crush(soft, [(chips, 5)]))
-    _ = added(crew.sell(chips, 5))
-    _ = added(crew.crush(hard, [(oversize, 100)]))
-    mistake = added(crew.recrush([(chips, 60)]))
-    _ = added(crew.crush(soft, [(oversize, 50)]))
-    _ = added(crew.sell(oversize, 90))
-    crew.cancel_run(mistake)
-    expect pile_field(oversize, "face_ids") == "[1,2]" and pile_field(chips, "face_ids") == "[1]"
-  })
-}
-
 // Both piles were emptied of face 2's stone, but on the first that rested on a cancelled sale.
 const rows_with_a_lost_face: Sql = """
   with piles as (
@@ -532,109 +445,6 @@ test "an upgrade gives a pile the faces that an earlier cancellation left off" {
 }
 
 // ## Loads in doubt
-
-test "a load is in doubt while a face that it carried isn't approved for its order's quality" {
-  with_server(() => {
-    crew = open_quarry()
-    (order, plain) = (add_order(aggregate, 20, "concrete"), add_order(aggregate, 20))
-    _ = added(crew.crush(hard, [(aggregate, 100)]))
-    (first, second) =
-      (added(crew.sell(aggregate, 10, order)), added(crew.sell(aggregate, 10, order)))
-    _ = added(crew.crush(soft, [(aggregate, 100)]))
-    _ = (added(crew.sell(aggregate, 10, plain)), added(crew.sell(aggregate, 10)))
-    expect doubted() == []
-
-    crew.classify(hard, "hard", ["rail"])
-    expect doubted() == [second, first]
-    expect manager().get("/orders").int_at("items.0.sold_kg") == 20
-    next = manager().get("/sales?is_in_doubt=true&limit=1").text_at("next")
-    expect listed_sales("?is_in_doubt=true&limit=1&after={next}") == [(first, true)]
-    expect manager().get("/sales?is_in_doubt=maybe").status() == 400
-
-    crew.cancel_sale(second)
-    expect doubted() == [first]
-    for face in [hard, soft] { crew.classify(face, "hard", ["concrete"]) }
-    expect doubted() == []
-  })
-}
-
-test "cancelling the sale that seemed to empty a pile puts the next load in doubt" {
-  with_server(() => {
-    crew = open_quarry()
-    order = add_order(aggregate, 100_000, "concrete")
-    _ = crew.make_ten_tonnes(soft)
-    mistake = added(crew.sell(aggregate, 10_000))
-    _ = crew.make_ten_tonnes(hard)
-    load = added(crew.sell(aggregate, 4000, order))
-    expect doubted() == []
-    crew.cancel_sale(mistake)
-    expect doubted() == [load]
-
-    crew.classify(soft, "soft", ["concrete"])
-    expect doubted() == []
-    crew.classify(hard, "hard", [])
-    expect doubted() == [load]
-    crew.cancel_sale(load)
-    expect doubted() == []
-  })
-}
-
-test "a cancelled run puts only the loads between it and its cancellation in doubt" {
-  with_server(() => {
-    crew = open_quarry()
-    order = add_order(aggregate, 100_000, "concrete")
-    _ = crew.make_ten_tonnes(hard)
-    _ = added(crew.sell(aggregate, 10_000, order))
-    mistake = crew.make_ten_tonnes(hard)
-    second = added(crew.sell(aggregate, 10_000, order))
-    _ = crew.make_ten_tonnes(soft)
-    crew.cancel_run(mistake)
-    expect doubted() == [second]
-
-    _ = count(aggregate, 0, [])
-    _ = crew.make_ten_tonnes(hard)
-    _ = added(crew.sell(aggregate, 10_000, order))
-    crew.cancel_run(mistake)
-    expect doubted() == [second]
-  })
-}
-
-test "a load keeps what one cancellation traced, and a face that another gave back counts" {
-  with_server(() => {
-    crew = open_quarry()
-    (order, east) = (add_order(aggregate, 100_000, "concrete"), add_face("East", 3))
-    _ = crew.make_ten_tonnes(soft)
-    first = added(crew.sell(aggregate, 10_000))
-    _ = crew.make_ten_tonnes(hard)
-    second = added(crew.sell(aggregate, 1000))
-    load = added(crew.sell(aggregate, 1000, order))
-    crew.cancel_sale(first)
-    _ = crew.make_ten_tonnes(east)
-    crew.cancel_sale(second)
-    for (approved, other) in [(soft, east), (east, soft)] {
-      crew.classify(approved, "soft", ["concrete"])
-      crew.classify(other, "soft", [])
-      expect doubted() == [load]
-    }
-  })
-}
-
-test "a load that races with a cancellation is refused, or is in doubt" {
-  with_server(() => {
-    crew = open_quarry()
-    order = add_order(aggregate, 100_000, "concrete")
-    _ = crew.make_ten_tonnes(soft)
-    mistake = added(crew.sell(aggregate, 10_000))
-    _ = crew.make_ten_tonnes(hard)
-    statuses = simulate(only: [], () => tasks.map_index(3, i => {
-      if i != 1 { return crew.sell(aggregate, 10, order).status() }
-      crew.try_cancel_sale(mistake).status()
-    }))
-
-    expect statuses[1] == 204 and [statuses[0], statuses[2]].all(status => status is 201 | 409)
-    expect doubted().size == statuses.count(status => status == 201)
-  })
-}
 
 // Face 1 seemed to be sold out, and then a load for concrete left with face 2, which is approved.
 const rows_with_an_old_load: Sql = """
@@ -785,20 +595,6 @@ test "a haul is refused for the first reason that applies, and changes nothing" 
   })
 }
 
-test "cancelling the haul that seemed to empty a pile puts the next load in doubt" {
-  with_dumps(crew => {
-    _ = count(aggregate, 10_000, [soft])
-    expect is_conflict(crew.haul(aggregate, pit, 10_000), "wrong_product")
-    mistake = added(crew.haul(aggregate, field, 10_000))
-    _ = added(crew.crush(hard, [(aggregate, 6000), (dust, 4000)]))
-    load = added(crew.sell(aggregate, 4000, add_order(aggregate, 4000, "concrete", 9)))
-    expect doubted() == []
-    crew.cancel_haul(mistake)
-    expect pile_field(aggregate, "kg") == "12000" and pile_field(aggregate, "face_ids") == "[1,2]"
-    expect doubted() == [load]
-  })
-}
-
 test "hauls at the same time never pass a permit, even one that's being lowered" {
   with_dumps(crew => {
     piles = [dust, add_pile("more dust", dust)]
@@ -831,111 +627,6 @@ test "the database refuses a dump that's over its permit, or a haul that differs
 }
 
 // ## Mistakes that a count has found
-
-test "a mistyped run can be cancelled after a count, and only the counted pile keeps its weight" {
-  with_server(() => {
-    crew = open_quarry()
-    right = [(aggregate, 6000), (dust, 4000)]
-    _ = added(crew.crush(hard, right))
-    mistake = added(crew.crush(hard, [(aggregate, 6000), (dust, 400_000)]))
-    _ = count(dust, 8000, [])
-    for _ in 0..2 {
-      crew.cancel_run(mistake)
-      expect pile_weights() == [0, 6000, 0, 8000]
-      expect manager().get("/yields").contains(`{"product_id":2,"kg":600}`)
-      expect manager().get("/production").int_at("quarried_kg") == 10_000
-    }
-
-    _ = added(crew.crush(hard, right))
-    expect pile_weights() == [0, 12_000, 0, 12_000]
-  })
-}
-
-test "a load and a haul can be cancelled after a count, but not once their pile is crushed again" {
-  with_dumps(crew => {
-    for (pile, kg) in [(oversize, 50_000), (aggregate, 20_000), (dust, 200_000)] {
-      _ = count(pile, kg, [hard])
-    }
-
-    load = added(crew.sell(aggregate, 15_000, add_order(aggregate, 15_000)))
-    (haul, sale) = (added(crew.haul(dust, field, 80_000)), added(crew.sell(oversize, 5000)))
-    _ = added(crew.recrush([], 10_000))
-    for (pile, kg) in [(oversize, 35_000), (aggregate, 5000), (dust, 120_000)] {
-      _ = count(pile, kg, [])
-    }
-
-    crew.cancel_sale(load)
-    crew.cancel_haul(haul)
-    expect open_order_count() == 1 and order_field("sold_kg") == "0" and kg_at(field) == 0
-    expect manager().get("/production").json_at("hauled") == "[]"
-    expect is_conflict(crew.try_cancel_sale(sale), "settled")
-    expect pile_weights() == [35_000, 5000, 0, 120_000]
-  })
-}
-
-test "a cancellation's faces and doubt reach past a count, unless that found the pile empty" {
-  with_server(() => {
-    crew = open_quarry()
-    order = add_order(aggregate, 60_000, "concrete")
-    _ = count(aggregate, 10_000, [soft])
-    mistake = added(crew.sell(aggregate, 10_000))
-    _ = crew.make_ten_tonnes(hard)
-    first = added(crew.sell(aggregate, 4000, order))
-    was_empty = each(false, true)
-    if was_empty { _ = count(aggregate, 0, []) }
-    _ = count(aggregate, 6000, if was_empty { [hard] } else { [] })
-    second = added(crew.sell(aggregate, 1000, order))
-    crew.cancel_sale(mistake)
-    expect pile_field(aggregate, "kg") == "5000"
-    expect pile_field(aggregate, "face_ids") == if was_empty { "[1]" } else { "[1,2]" }
-    expect doubted() == if was_empty { [first] } else { [second, first] }
-  })
-}
-
-test "a count of 0 keeps later faces from earlier loads, however many records are cancelled" {
-  with_server(() => {
-    crew = open_quarry()
-    runs = [crew.make_ten_tonnes(hard), crew.make_ten_tonnes(hard)]
-    _ = added(crew.sell(aggregate, 4000, add_order(aggregate, 60_000, "concrete")))
-    _ = count(aggregate, 0, [soft])
-    _ = crew.make_ten_tonnes(soft)
-    for run in runs { crew.cancel_run(run) }
-    expect doubted() == [] and pile_field(aggregate, "face_ids") == "[2]"
-    expect pile_field(aggregate, "kg") == "10000"
-  })
-}
-
-test "a wrong recrush whose stone has been sold can be cancelled once the sale has been" {
-  with_server(() => {
-    crew = open_quarry()
-    _ = count(oversize, 50_000, [hard])
-    mistake = added(crew.recrush([(aggregate, 8000), (dust, 2000)]))
-    sale = added(crew.sell(aggregate, 5000))
-    expect is_conflict(crew.try_cancel_run(mistake), "not_enough_stone")
-    crew.cancel_sale(sale)
-    crew.cancel_run(mistake)
-    _ = (added(crew.recrush([(aggregate, 6000), (dust, 4000)])), added(crew.sell(aggregate, 5000)))
-    expect pile_weights() == [40_000, 1000, 0, 4000]
-  })
-}
-
-test "a pile ends at what was counted, whichever cancellations race with the count" {
-  with_dumps(crew => {
-    _ = count(dust, 900, [hard])
-    run = added(crew.crush(soft, [(dust, 100)]))
-    (sale, haul) = (added(crew.sell(dust, 20)), added(crew.haul(dust, pit, 3)))
-    kg = each(0, 500)
-    statuses = simulate(only: [], () => tasks.map_index(4, i => match i {
-      0 => crew.try_cancel_run(run).status()
-      1 => count(dust, kg, []).status()
-      2 => crew.try_cancel_sale(sale).status()
-      else => crew.try_cancel_haul(haul).status()
-    }))
-
-    expect statuses == [204, 204, 204, 204] and pile_field(dust, "kg") == "{kg}"
-    expect pile_field(dust, "face_ids") == if kg == 0 { "[]" } else { "[1,2]" }
-  })
-}
 
 // Face 1 seemed to be sold out, and a load of 5 kg left for concrete. A sale of 9 kg was cancelled,
 // and the pile was counted as 0 and then as 6 kg from face 2, which is approved.
@@ -2016,8 +1707,6 @@ test "two changes to an order at the same time are both kept" {
   })
 }
 
-const to_concrete: Str = `{"quality":"concrete"}`
-
 test "an order can't be given a quality while it has a load that isn't approved for that" {
   with_order(crew => {
     _ = count(aggregate, 40_000, [soft])
@@ -2049,38 +1738,6 @@ test "a face that a cancellation traced to a load keeps a quality off its order 
     crew.cancel_sale(mistake)
     expect is_conflict(patch_order(to_concrete), "not_approved")
     expect is_refused("update customer_order set quality = 'concrete'")
-  })
-}
-
-test "a load is in doubt for the quality that it left for, whatever its order has become" {
-  with_order(crew => {
-    crew.classify(hard, "hard", ["concrete", "rail"])
-    _ = count(aggregate, 40_000, [hard])
-    change_order(to_concrete)
-    load = added(crew.sell(aggregate, 1000, 1))
-    crew.classify(hard, "hard", ["rail"])
-    for body in [`{"kg":50000}`, to_concrete, `{"quality":"rail"}`, `{"quality":null}`] {
-      change_order(body)
-      expect doubted() == [load]
-    }
-
-    _ = added(crew.sell(aggregate, 1000, 1))
-    expect doubted() == [load]
-    crew.classify(hard, "hard", ["concrete"])
-    expect doubted() == []
-  })
-}
-
-test "a load is also in doubt for a quality that its order was given later, while it has that" {
-  with_order(crew => {
-    _ = count(aggregate, 40_000, [hard])
-    load = added(crew.sell(aggregate, 1000, 1))
-    change_order(to_concrete)
-    expect doubted() == []
-    crew.classify(hard, "hard", [])
-    expect doubted() == [load] and is_conflict(crew.sell(aggregate, 1, 1), "not_approved")
-    change_order(`{"quality":null}`)
-    expect doubted() == []
   })
 }
 

@@ -128,6 +128,8 @@ pub fn close_order(id: Int) {
   expect manager().post("/orders/{id}/close", "").status() == 204
 }
 
+pub const to_concrete: Str = `{"quality":"concrete"}`
+
 // These two are for order 1.
 pub fn patch_order(body: Str) -> Reply { manager().patch("/orders/1", body) }
 pub fn change_order(body: Str) { change("/orders/1", body) }
