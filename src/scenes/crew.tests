@@ -232,6 +232,13 @@ pub fn doubted() -> List<Int> {
   sales.filter(sale => sale.1).map(sale => sale.0)
 }
 
+// Of next week's plan, this looks at the first run and the first order.
+pub fn expect_plan(fed_kg: Int, hauls: Str, cost: Str, short_kg: Int) {
+  plan = manager().get("/plan")
+  expect plan.int_at("runs.0.fed_kg") == fed_kg and plan.json_at("hauls") == hauls
+  expect plan.json_at("cost") == cost and plan.int_at("orders.0.short_kg") == short_kg
+}
+
 // ## Quarries to start from
 
 // Sets up the quarry of samples.tests, with the same ids, and one setting.
