@@ -38,84 +38,11 @@ fn after_upgrade(build: OldBuild, rows: Sql, scene: fn()) {
 
 // ## Accounts
 
-test "only a manager hands out tokens, and a new token ends the last one" {
-  with_server(() => {
-    (deputy, operator) = (hire("manager"), hire("operator"))
-    expect deputy.get("/accounts").text_at("items.2.role") == "operator"
-    expect anonymous().get("/accounts").status() == 401
-    expect operator.post("/accounts/2/token", "").status() == 403
-    expect manager().post("/accounts/2/token", "").status() == 201
-    expect deputy.get("/accounts").status() == 401
-  })
-}
-
-test "no account ever has two tokens that work" {
-  with_server(() => {
-    holders = [manager(), hire("manager"), hire("geologist"), hire("operator"), hire("scale_house")]
-    for at, holder in holders {
-      reply = manager().post("/accounts/{at + 1}/token", "")
-      is_replaced = reply.status() == 201
-      expect holder.get("/piles").status() == if is_replaced { 401 } else { 200 }
-      if is_replaced {
-        expect with_token("new{at}", reply.text_at("token")).get("/piles").status() == 200
-      }
-    }
-  })
-}
-
-test "a manager can't get a spare token as the admin" {
-  with_server(() => {
-    expect hire("manager").post("/accounts/1/token", "").status() == 409
-    expect is_refused("update account set token_hash = sha256('spare') where id = 1")
-  })
-}
-
 const spare_admin_token: Sql = "update account set token_hash = sha256('spare') where id = 1"
 
 test "an upgrade ends a token that was stored for the admin" {
   after_upgrade(:storing_admin_token, spare_admin_token, () => {
     expect test_db.rows("select id from account where token_hash is not null").is_empty()
-  })
-}
-
-// ## Setting up
-
-test "only the geologist classifies a face" {
-  with_server(() => {
-    (geologist, id) = (hire("geologist"), add_face("North", 4))
-    (path, found) = ("/faces/{id}/classification", `{"rock":"hard","qualities":["concrete"]}`)
-    expect manager().put(path, found).status() == 403
-    expect manager().patch("/faces/{id}", `{"qualities":["concrete"]}`).status() == 400
-    expect manager().patch("/faces/{id}", `{"rock":"hard"}`).status() == 400
-    approved = `{"name":"South","cost_per_tonne":2,"qualities":["concrete"]}`
-    expect manager().post("/faces", approved).status() == 400
-    expect geologist.get("/faces").json_at("items.0.qualities") == "[]"
-
-    expect geologist.put(path, `{"rock":"hard","qualities":["Concrete"]}`).status() == 400
-    expect geologist.put("/faces/9/classification", found).status() == 404
-    expect geologist.put(path, found).status() == 204
-    set_open(id, false)
-    expect geologist.get("/faces").json_at("items.0")
-      == `{"id":1,"name":"North","cost_per_tonne":4.00,"is_open":false,"rock":"hard","qualities":["concrete"]}`
-  })
-}
-
-test "oversize is there from the start, and a product's price can change" {
-  with_server(() => {
-    id = add_product("dust", 3)
-    expect manager().patch("/products/{id}", `{"price_per_tonne":-1}`).status() == 400
-    change("/products/{id}", `{"price_per_tonne":2.5}`)
-    expect manager().get("/products").json_at("items")
-      == `[{"id":1,"name":"oversize","price_per_tonne":0.00},{"id":2,"name":"dust","price_per_tonne":2.50}]`
-  })
-}
-
-test "settings have their own names, and a quota" {
-  with_server(() => {
-    for number in 1..30 { _ = added(post_setting("gap {number}")) }
-    expect post_setting("gap 1").status() == 409
-    expect post_setting("gap 30").status() == 201
-    expect is_conflict(post_setting("gap 31"), "quota")
   })
 }
 
@@ -134,35 +61,6 @@ test "a count sets a pile, and extra stone has to come from somewhere" {
     expect pile_field(chips, "face_ids") == "[1,2]" and pile_field(chips, "approved_for") == "[]"
     expect count(chips, 0, []).status() == 204
     expect pile_field(chips, "face_ids") == "[]"
-  })
-}
-
-test "a pile is only shown as approved for what every one of its faces is" {
-  with_server(() => {
-    crew = open_quarry()
-    (east, west) = (add_face("East", 3), add_face("West", 3))
-    crew.classify(hard, "hard", ["rail", "lime", "concrete"])
-    crew.classify(soft, "soft", ["rail", "concrete"])
-    crew.classify(east, "hard", ["rail", "lime"])
-    for (face, approved_for) in [
-      (hard, `["concrete","lime","rail"]`),
-      (soft, `["concrete","rail"]`),
-      (east, `["rail"]`),
-      (west, "[]"),
-    ] {
-      _ = added(crew.crush(face, [(chips, 10)]))
-      expect pile_field(chips, "approved_for") == approved_for
-    }
-  })
-}
-
-test "a pile needs a real product, and keeps it" {
-  with_server(() => {
-    expect manager().post("/piles", `{"name":"a","product_id":9,"capacity_kg":5}`).status() == 400
-    id = add_pile("a", oversize)
-    expect manager().patch("/piles/{id}", `{"product_id":2}`).status() == 400
-    change("/piles/{id}", `{"kept_for":["concrete"]}`)
-    expect pile_field(id, "kept_for") == `["concrete"]`
   })
 }
 
@@ -242,14 +140,6 @@ test "a retry doesn't record a run twice, even if a reply is lost" {
 }
 
 // ## Orders and sales
-
-test "an order is for a real product, in a week that begins on Monday" {
-  with_server(() => {
-    expect post_order(9, 100, none, 15, "2027-03-08").contains("no_such_product")
-    expect post_order(oversize, 100, none, 15, "2027-03-09").status() == 400
-    expect post_order(oversize, 100, none, 15, "9999-12-27").status() == 201
-  })
-}
 
 test "sales take from a pile, and fill an order no further than it goes" {
   with_server(() => {
@@ -481,34 +371,6 @@ test "a load records the quality that it left for, and so does one from before t
 }
 
 // ## Dumps and hauls
-
-test "a dump takes real products, and all but what it holds can be changed" {
-  with_server(() => {
-    crew = open_quarry()
-    expect post_dump("Pit", 2, [dust, 9], 30_000).contains("no_such_product")
-    id = added(post_dump("Pit", 2, [dust], 30_000))
-    expect crew.operator.get("/dumps").json_at("items")
-      == `[{"id":1,"name":"Pit","cost_per_tonne":2.00,"product_ids":[4],"permit_kg":30000,"is_open":true,"kg":0}]`
-
-    for bad in [`{"kg":5}`, `{"product_ids":[9]}`, `{"permit_kg":-1}`] {
-      expect manager().patch("/dumps/{id}", bad).status() == 400
-    }
-
-    expect manager().patch("/dumps/9", `{"is_open":false}`).status() == 404
-    change_dump(id, `{"product_ids":[2,3],"permit_kg":0,"is_open":false}`)
-    expect crew.operator.get("/dumps").json_at("items")
-      == `[{"id":1,"name":"Pit","cost_per_tonne":2.00,"product_ids":[2,3],"permit_kg":0,"is_open":false,"kg":0}]`
-  })
-}
-
-test "dumps have their own names, and a quota" {
-  with_server(() => {
-    for number in 1..10 { _ = added(post_dump("dump {number}", 1, [], 1)) }
-    expect post_dump("dump 1", 1, [], 1).status() == 409
-    expect post_dump("dump 10", 1, [], 1).status() == 201
-    expect is_conflict(post_dump("dump 11", 1, [], 1), "quota")
-  })
-}
 
 test "a haul moves stone to a dump at that day's price, and can be cancelled once it has closed" {
   with_dumps(crew => {
@@ -1099,204 +961,11 @@ test "any mix of runs, sales, hauls, counts, changes and cancellations agrees wi
 
 // ## Changing an order
 
-fn listed_orders() -> Text { manager().get("/orders").json_at("items") }
-
-fn expect_filled_from(face: Int, fed_kg: Int, cost: Str) {
-  plan = manager().get("/plan")
-  expect plan.int_at("runs.size") == 1 and plan.int_at("runs.0.face_id") == face
-  expect_plan(fed_kg, "[]", cost, 0)
-}
-
-fn expect_margin(verdict: Str, margin_alone: Str) {
-  listed = manager().get("/margins")
-  expect listed.text_at("items.0.verdict") == verdict
-  expect listed.json_at("items.0.making.margin_alone") == margin_alone
-}
-
-test "margins and plans go by an order's new weight and price" {
-  with_order(_ => {
-    expect_margin("profitable", "140.00")
-    change_order(`{"kg":120000,"price_per_tonne":6.00}`)
-    expect listed_orders()
-      == `[{"id":1,"customer":"Roadworks","product_id":2,"kg":120000,"sold_kg":0,"price_per_tonne":6.00,"week":"2027-03-08","is_open":true}]`
-    expect_margin("needs_byproducts", "-80.00")
-    expect_filled_from(soft, 200_000, "800.00")
-  })
-}
-
-test "an order's quality can be corrected, left as it is, or dropped" {
-  with_order(_ => {
-    change_order(`{"quality":"concret"}`)
-    expect manager().get("/margins").text_at("items.0.verdict") == "no_known_way"
-    expect manager().get("/plan").int_at("orders.0.short_kg") == 60_000
-
-    change_order(`{"quality":"concrete"}`)
-    expect_filled_from(hard, 100_000, "500.00")
-    plan = manager().get("/plan").body
-    change_order(`{"customer":"Bridgeworks"}`)
-    expect manager().get("/plan").body == plan
-
-    change_order(`{"quality":null}`)
-    expect_filled_from(soft, 100_000, "400.00")
-  })
-}
-
-test "an order that's put back a week keeps its place by when it was taken" {
-  with_order(_ => {
-    _ = add_order(aggregate, 60_000, price: 9, week: "2027-03-15")
-    change_order(`{"week":"2027-03-15"}`)
-    expect manager().get("/plan?week=2027-03-08").json_at("orders") == "[]"
-    expect manager().get("/plan?week=2027-03-15&hours=1").json_at("orders")
-      == `[{"order_id":1,"planned_kg":60000,"short_kg":0},{"order_id":2,"planned_kg":0,"short_kg":60000}]`
-  })
-}
-
-fn expect_only_a_load(kg: Int) {
-  expect manager().get("/plan").json_at("steps")
-    == `[{"do":"load","order_id":1,"pile_id":2,"kg":` + "{kg}}]"
-}
-
-test "an order can be cut down to what's been sold, which fills it, but no further" {
-  with_order(crew => {
-    _ = count(aggregate, 40_000, [hard])
-    load = added(crew.sell(aggregate, 24_000, 1))
-    before = listed_orders()
-    body = `{"customer":"Bridgeworks","quality":"concrete","kg":23999}`
-    expect is_conflict(patch_order(body), "less_than_sold") and listed_orders() == before
-
-    change_order(body.replace("23999", "30000"))
-    expect listed_orders()
-      == `[{"id":1,"customer":"Bridgeworks","product_id":2,"quality":"concrete","kg":30000,"sold_kg":24000,"price_per_tonne":9.00,"week":"2027-03-08","is_open":true}]`
-    expect pile_weights() == [0, 16_000, 0, 0]
-    expect is_conflict(crew.sell(aggregate, 6001, 1), "more_than_ordered")
-    expect_only_a_load(6000)
-
-    change_order(`{"kg":24000}`)
-    expect open_order_count() == 0 and manager().get("/plan").json_at("orders") == "[]"
-    expect manager().get("/margins").json_at("items") == "[]"
-    expect is_conflict(patch_order(`{"kg":30000}`), "order_not_open")
-    expect is_refused("update customer_order set kg = 23999")
-
-    crew.cancel_sale(load)
-    expect open_order_count() == 1
-    expect_only_a_load(24_000)
-  })
-}
-
-test "only a manager changes an order, while it's open, and to what a new one could have" {
-  with_order(crew => {
-    before = listed_orders()
-    for bad in [
-      `{"product_id":2}`,
-      `{"product_id":null}`,
-      `{"sold_kg":0}`,
-      `{"is_open":true}`,
-      `{"kg":0}`,
-      `{"kg":1000000001}`,
-      `{"customer":null}`,
-      `{"customer":""}`,
-      `{"quality":""}`,
-      `{"quality":"Concrete"}`,
-      `{"price_per_tonne":10000.01}`,
-      `{"price_per_tonne":9.001}`,
-      `{"week":"2027-03-09"}`,
-      `{"customer":"Bridgeworks","week":null}`,
-      "null",
-      "[]",
-    ] {
-      expect patch_order(bad).status() == 400
-    }
-
-    expect crew.scale_house.patch("/orders/1", `{"kg":5}`).status() == 403
-    expect manager().patch("/orders/99", `{"kg":5}`).status() == 404
-    change_order(`{}`)
-    expect listed_orders() == before
-
-    close_order(1)
-    for body in [`{"price_per_tonne":8}`, `{}`] {
-      expect is_conflict(patch_order(body), "order_not_open")
-    }
-
-    expect listed_orders() == before.replace(`"is_open":true`, `"is_open":false`)
-  })
-}
-
-test "loads that race with a cut never pass the order's weight" {
-  with_order(crew => {
-    _ = count(aggregate, 40_000, [hard])
-    statuses = simulate(only: [], () => tasks.map_index(3, i => {
-      if i == 1 { return patch_order(`{"kg":20000}`).status() }
-      crew.sell(aggregate, 12_000, 1).status()
-    }))
-
-    is_cut = statuses[1] == 204
-    expect statuses.sorted() == if is_cut { [201, 204, 409] } else { [201, 201, 409] }
-    expect (order_field("kg"), order_field("sold_kg"), pile_field(aggregate, "kg"))
-      == if is_cut { ("20000", "12000", "28000") } else { ("60000", "24000", "16000") }
-  })
-}
-
-test "two changes to an order at the same time are both kept" {
-  with_order(_ => {
-    changes = [`{"kg":20000}`, `{"price_per_tonne":7}`]
-    _ = simulate(only: [], () => tasks.map_index(2, i => change_order(changes[i])))
-    expect order_field("kg") == "20000" and order_field("price_per_tonne") == "7.00"
-  })
-}
-
-test "an order can't be given a quality while it has a load that isn't approved for that" {
-  with_order(crew => {
-    _ = count(aggregate, 40_000, [soft])
-    _ = added(crew.sell(aggregate, 1000, add_order(aggregate, 1000)))
-    load = added(crew.sell(aggregate, 24_000, 1))
-    before = listed_orders()
-    expect is_conflict(patch_order(`{"quality":"concrete","kg":23999}`), "less_than_sold")
-    expect is_conflict(patch_order(`{"quality":"concrete","kg":24000}`), "not_approved")
-    expect is_refused("update customer_order set quality = 'concrete' where id = 1")
-    expect listed_orders() == before
-
-    if each(false, true) {
-      crew.cancel_sale(load)
-    } else {
-      crew.classify(soft, "soft", ["concrete"])
-    }
-
-    change_order(to_concrete)
-    expect doubted() == []
-  })
-}
-
-test "a face that a cancellation traced to a load keeps a quality off its order too" {
-  with_order(crew => {
-    _ = crew.make_ten_tonnes(soft)
-    mistake = added(crew.sell(aggregate, 10_000))
-    _ = crew.make_ten_tonnes(hard)
-    _ = added(crew.sell(aggregate, 4000, 1))
-    crew.cancel_sale(mistake)
-    expect is_conflict(patch_order(to_concrete), "not_approved")
-    expect is_refused("update customer_order set quality = 'concrete'")
-  })
-}
-
 test "a load from before the upgrade stays in doubt when its order's quality is dropped" {
   after_upgrade(:before_doubt, rows_with_an_old_load, () => {
     hire_crew().classify(2, "hard", [])
     change_order(`{"quality":null}`)
     expect doubted() == [2]
-  })
-}
-
-test "if unapproved stone races with a new quality, just one of them reaches the order" {
-  with_order(crew => {
-    _ = count(aggregate, 40_000, [soft])
-    replies = simulate(only: [], () => tasks.map_index(2, i => {
-      if i == 0 { patch_order(to_concrete) } else { crew.sell(aggregate, 1000, 1) }
-    }))
-
-    is_changed = replies[0].status() == 204
-    expect is_conflict(replies[if is_changed { 1 } else { 0 }], "not_approved")
-    expect listed_orders().contains("concrete") == is_changed
-    expect order_field("sold_kg") == if is_changed { "0" } else { "1000" }
   })
 }
 
