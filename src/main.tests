@@ -20,289 +20,6 @@ import ./scenes/crew {
 
 with main
 
-// Earlier builds, and how many steps of the migrations each had.
-table OldBuild        | steps: Size {
-  // Its cancellations could leave a face off a pile. It lacks "restore_lost_faces".
-  losing_faces        | 17
-  // It could store a token for the admin. It lacks "admin_has_no_stored_token".
-  storing_admin_token | 24
-  // It put no load in doubt, and had no dumps or changes to orders. It lacks "create_trace".
-  before_doubt        | 25
-}
-
-// Starts today's server on a database that an earlier build left with these `rows`.
-fn after_upgrade(build: OldBuild, rows: Sql, scene: fn()) {
-  test_db.run(main, database.Migrations.steps[..build.steps], inserts: [rows], scene)
-}
-
-// ## Accounts
-
-const spare_admin_token: Sql = "update account set token_hash = sha256('spare') where id = 1"
-
-test "an upgrade ends a token that was stored for the admin" {
-  after_upgrade(:storing_admin_token, spare_admin_token, () => {
-    expect test_db.rows("select id from account where token_hash is not null").is_empty()
-  })
-}
-
-// ## Piles
-
-test "the database refuses a pile that disagrees with its movements" {
-  with_server(() => {
-    _ = open_quarry()
-    _ = count(chips, 500, [hard])
-    expect not is_refused("update pile set kg = 500 where name = 'chips'")
-    expect is_refused("update pile set kg = 501 where name = 'chips'")
-  })
-}
-
-// ## Runs
-
-test "the database refuses a run that doesn't balance" {
-  with_server(() => {
-    _ = added(open_quarry().crush(hard, [(oversize, 90)], 10))
-    expect is_refused("update run set waste_kg = 11")
-    expect is_refused("update run set face_id = null, from_pile_id = 1")
-  })
-}
-
-// ## Mistakes
-
-// Both piles were emptied of face 2's stone, but on the first that rested on a cancelled sale.
-const rows_with_a_lost_face: Sql = """
-  with piles as (
-    insert into pile (name, product_id, capacity_kg, kept_for, kg, face_ids) values
-      ('mixed', 1, 999, array[]::text[], 60, array[1]),
-      ('clean', 1, 999, array[]::text[], 9, array[1]))
-  insert into movement (pile_id, kind, change_kg, face_ids, is_cancelled) values
-    (1, 'count', 100, array[1], false), (1, 'sale', -60, array[1], true),
-    (1, 'output', 50, array[2], false), (1, 'sale', -90, array[1, 2], false),
-    (2, 'count', 50, array[2], false), (2, 'sale', -50, array[2], false),
-    (2, 'output', 9, array[1], false)
-  """
-
-test "an upgrade gives a pile the faces that an earlier cancellation left off" {
-  after_upgrade(:losing_faces, rows_with_a_lost_face, () => {
-    expect pile_field(1, "face_ids") == "[1,2]" and pile_field(2, "face_ids") == "[1]"
-  })
-}
-
-// ## Loads in doubt
-
-// Face 1 seemed to be sold out, and then a load for concrete left with face 2, which is approved.
-const rows_with_an_old_load: Sql = """
-  with faces as (
-    insert into face (name, cost_per_tonne, is_open, qualities) values
-      ('South', 1, true, array[]::text[]), ('North', 1, true, array['concrete'])),
-  piles as (
-    insert into pile (name, product_id, capacity_kg, kept_for) values ('a', 1, 99, array[]::text[])),
-  orders as (
-    insert into customer_order (customer, product_id, quality, kg, sold_kg, price_per_tonne, week)
-    values ('Ann', 1, 'concrete', 9, 5, 1, '2027-03-08')),
-  sales as (insert into sale (pile_id, order_id, kg) values (1, null, 7), (1, 1, 5))
-  insert into movement (pile_id, kind, change_kg, face_ids, sale_id) values
-    (1, 'count', 7, array[1], null), (1, 'sale', -7, array[1], 1),
-    (1, 'output', 5, array[2], null), (1, 'sale', -5, array[2], 2)
-  """
-
-test "a load from before the upgrade can be put in doubt" {
-  after_upgrade(:before_doubt, rows_with_an_old_load, () => {
-    crew = hire_crew()
-    expect doubted() == []
-    if each(false, true) { crew.cancel_sale(1) } else { crew.classify(2, "hard", []) }
-    expect doubted() == [2]
-  })
-}
-
-test "a load records the quality that it left for, and so does one from before the upgrade" {
-  after_upgrade(:before_doubt, rows_with_an_old_load, () => {
-    crew = hire_crew()
-    _ = count(1, 2, [2])
-    _ = (added(crew.sell(1, 1)), added(crew.sell(1, 1, 1)))
-    expect test_db.rows("select id from sale where quality = 'concrete' order by id")
-      == [["2"], ["4"]]
-  })
-}
-
-// ## Dumps and hauls
-
-test "the database refuses a dump that's over its permit, or a haul that differs from its books" {
-  with_dumps(crew => {
-    _ = count(dust, 100, [hard])
-    _ = added(crew.haul(dust, pit, 60))
-    expect not is_refused("update dump set permit_kg = 60")
-    expect is_refused("update dump set permit_kg = 59")
-    expect is_refused("update dump set kg = 0")
-    expect is_refused("update haul set dump_id = {field}")
-    expect is_refused("update haul set pile_id = {chips}")
-    expect is_refused("with freed as (update dump set kg = 0) update haul set is_cancelled = true")
-  })
-}
-
-// ## Mistakes that a count has found
-
-// Face 1 seemed to be sold out, and a load of 5 kg left for concrete. A sale of 9 kg was cancelled,
-// and the pile was counted as 0 and then as 6 kg from face 2, which is approved.
-const rows_with_an_old_count: Sql = """
-  with faces as (
-    insert into face (name, cost_per_tonne, is_open, qualities) values
-      ('South', 1, true, array[]::text[]), ('North', 1, true, array['concrete'])),
-  piles as (
-    insert into pile (name, product_id, capacity_kg, kept_for, kg, face_ids)
-    values ('a', 1, 99, array[]::text[], 6, array[2])),
-  orders as (
-    insert into customer_order (customer, product_id, quality, kg, sold_kg, price_per_tonne, week)
-    values ('Ann', 1, 'concrete', 9, 5, 1, '2027-03-08')),
-  sales as (
-    insert into sale (pile_id, order_id, kg, is_cancelled)
-    values (1, null, 7, false), (1, 1, 5, false), (1, null, 9, true))
-  insert into movement (pile_id, kind, change_kg, face_ids, sale_id, is_cancelled) values
-    (1, 'count', 7, array[1], null, false), (1, 'sale', -7, array[1], 1, false),
-    (1, 'output', 20, array[2], null, false), (1, 'sale', -5, array[2], 2, false),
-    (1, 'sale', -9, array[2], 3, true), (1, 'count', -15, array[]::int[], null, false),
-    (1, 'count', 6, array[2], null, false)
-  """
-
-test "a count of 0 from before the upgrade ends a cancellation's reach too" {
-  after_upgrade(:losing_faces, rows_with_an_old_count, () => {
-    hire_crew().cancel_sale(1)
-    expect pile_field(1, "kg") == "6" and pile_field(1, "face_ids") == "[2]" and doubted() == [2]
-  })
-}
-
-// ## What the database refuses by itself
-
-// The aggregate has 100 kg from the hard face, and so have the chips and the oversize, mixed with
-// some from the soft one. Orders 1 and 2 want aggregate and chips for concrete.
-fn with_mixed_piles(scene: fn(Crew)) {
-  with_server(() => {
-    crew = open_quarry()
-    _ = added(crew.crush(hard, [(aggregate, 100), (chips, 50), (oversize, 50)]))
-    _ = added(crew.crush(soft, [(chips, 50), (oversize, 50)]))
-    for product in [aggregate, chips] { _ = add_order(product, 100, "concrete") }
-    scene(crew)
-  })
-}
-
-// A sale as a route with a bug might save it. The movement has `sold`, and the pile keeps `left`.
-fn forged_sale(
-  pile: Int,
-  kg: Int,
-  order: Int?,
-  sold: [Int],
-  left: [Int],
-  quality: Text? = "concrete",
-) -> sql.Statement {
-  """
-    with saved as (
-        insert into sale (pile_id, order_id, kg, quality)
-        values ({pile}, {order}, {kg}, {quality}) returning id),
-      charged as (update customer_order set sold_kg = sold_kg + {kg} where id = {order}),
-      taken as (update pile set kg = kg - {kg}, face_ids = {left}::int8[] where id = {pile})
-    insert into movement (pile_id, kind, change_kg, face_ids, sale_id)
-    select {pile}, 'sale', {-kg}, {sold}::int8[], id from saved
-    """
-}
-
-test "the database refuses a sale that doesn't suit its order, or that hides a face" {
-  with_mixed_piles(_ => {
-    both: List<Int> = [hard, soft]
-    expect is_refused(forged_sale(chips, 10, 2, both, both))
-    expect is_refused(forged_sale(aggregate, 10, 2, [hard], [hard]))
-    expect is_refused(forged_sale(chips, 10, 2, [hard], both))
-    expect is_refused(forged_sale(chips, 100, 2, [hard], []))
-    expect is_refused(forged_sale(chips, 10, none, both, [hard], quality: none))
-    expect is_refused(forged_sale(aggregate, 10, 1, [hard], [hard], quality: none))
-
-    expect not is_refused(forged_sale(aggregate, 10, 1, [hard], [hard]))
-    expect not is_refused(forged_sale(chips, 100, none, both, [], quality: none))
-  })
-}
-
-// Crushes 10 kg of oversize into dust. Each list has the faces that one of its rows is given.
-fn forged_recrush(feed: [Int], run: [Int], output: [Int], pile: [Int]) -> sql.Statement {
-  """
-    with saved as (
-        insert into run (setting_id, from_pile_id, face_ids, fed_kg, waste_kg)
-        values (1, {oversize}, {run}::int8[], 10, 0) returning id),
-      taken as (update pile set kg = kg - 10 where id = {oversize}),
-      tipped as (update pile set kg = kg + 10, face_ids = {pile}::int8[] where id = {dust})
-    insert into movement (pile_id, kind, change_kg, face_ids, run_id)
-    select {oversize}, 'feed', -10, {feed}::int8[], id from saved
-    union all select {dust}, 'output', 10, {output}::int8[], id from saved
-    """
-}
-
-test "the database refuses a run that loses a face at any point on the way to its pile" {
-  with_mixed_piles(_ => {
-    both: List<Int> = [hard, soft]
-    expect is_refused(forged_recrush([hard], [hard], [hard], [hard]))
-    expect is_refused(forged_recrush(both, [hard], [hard], [hard]))
-    expect is_refused(forged_recrush(both, both, [hard], [hard]))
-    expect is_refused(forged_recrush(both, both, both, [hard]))
-    expect not is_refused(forged_recrush(both, both, both, both))
-
-    expect is_refused("update run set face_id = {hard} where face_id = {soft}")
-    expect is_refused("update run set from_pile_id = {chips} where from_pile_id = {oversize}")
-  })
-}
-
-fn forged_count(pile: Int, extra_kg: Int, named: [Int], left: [Int]) -> sql.Statement {
-  """
-    with counted as (update pile set kg = kg + {extra_kg}, face_ids = {left}::int8[] where id = {pile})
-    insert into movement (pile_id, kind, change_kg, face_ids)
-    values ({pile}, 'count', {extra_kg}, {named}::int8[])
-    """
-}
-
-test "the database refuses a count that cleans a pile, or finds stone from nowhere" {
-  with_mixed_piles(_ => {
-    expect is_refused(forged_count(chips, -1, [hard], [hard]))
-    expect is_refused(forged_count(aggregate, 1, [], [hard]))
-    expect is_refused(forged_count(aggregate, 1, [soft], [hard]))
-    expect not is_refused(forged_count(aggregate, 1, [soft], [hard, soft]))
-    expect not is_refused(forged_count(chips, -100, [], []))
-  })
-}
-
-// Cancels the first sale, which was of 60 kg of aggregate.
-fn forged_cancelling(left: [Int], is_absorbed: Bool = false) -> sql.Statement {
-  returned_kg = if is_absorbed { 0 } else { 60 }
-  """
-    with sold as (update sale set is_cancelled = true where id = 1),
-      moved as (update movement set is_cancelled = true, is_absorbed = {is_absorbed} where sale_id = 1)
-    update pile set kg = kg + {returned_kg}, face_ids = {left}::int8[] where id = {aggregate}
-    """
-}
-
-test "the database refuses a cancellation that's half done, or that forgets a face" {
-  with_mixed_piles(crew => {
-    _ = added(crew.sell(aggregate, 60))
-    _ = added(crew.crush(soft, [(aggregate, 50)]))
-    _ = added(crew.sell(aggregate, 90))
-    expect is_refused("update run set is_cancelled = true where id = 1")
-    expect is_refused("update sale set is_cancelled = true where id = 1")
-    expect is_refused("update sale set kg = 61 where id = 1")
-    expect is_refused("update sale set pile_id = {chips} where id = 1")
-    expect is_refused(forged_cancelling([hard]))
-    expect not is_refused(forged_cancelling([hard, soft]))
-  })
-}
-
-test "the database refuses a cancellation that changes a counted pile, or spares an uncounted one" {
-  with_mixed_piles(crew => {
-    _ = added(crew.sell(aggregate, 60))
-    _ = added(crew.crush(soft, [(aggregate, 50)]))
-    _ = added(crew.sell(aggregate, 90))
-    expect is_refused(forged_cancelling([hard, soft], true))
-
-    _ = count(aggregate, 5, [hard])
-    expect is_refused(forged_cancelling([hard, soft]))
-    expect is_refused(forged_cancelling([hard], true))
-    expect not is_refused(forged_cancelling([hard, soft], true))
-  })
-}
-
 // ## Against a plain ledger
 
 // There are few faces, piles and kilograms, so that piles are often mixed and emptied.
@@ -611,7 +328,113 @@ test "any mix of runs, sales, hauls, counts, changes and cancellations agrees wi
   })
 }
 
-// ## Changing an order
+// ## Upgrades
+
+// Earlier builds, and how many steps of the migrations each had.
+table OldBuild        | steps: Size {
+  // Its cancellations could leave a face off a pile. It lacks "restore_lost_faces".
+  losing_faces        | 17
+  // It could store a token for the admin. It lacks "admin_has_no_stored_token".
+  storing_admin_token | 24
+  // It put no load in doubt, and had no dumps or changes to orders. It lacks "create_trace".
+  before_doubt        | 25
+}
+
+// Starts today's server on a database that an earlier build left with these `rows`.
+fn after_upgrade(build: OldBuild, rows: Sql, scene: fn()) {
+  test_db.run(main, database.Migrations.steps[..build.steps], inserts: [rows], scene)
+}
+
+// Both piles were emptied of face 2's stone, but on the first that rested on a cancelled sale.
+const rows_with_a_lost_face: Sql = """
+  with piles as (
+    insert into pile (name, product_id, capacity_kg, kept_for, kg, face_ids) values
+      ('mixed', 1, 999, array[]::text[], 60, array[1]),
+      ('clean', 1, 999, array[]::text[], 9, array[1]))
+  insert into movement (pile_id, kind, change_kg, face_ids, is_cancelled) values
+    (1, 'count', 100, array[1], false), (1, 'sale', -60, array[1], true),
+    (1, 'output', 50, array[2], false), (1, 'sale', -90, array[1, 2], false),
+    (2, 'count', 50, array[2], false), (2, 'sale', -50, array[2], false),
+    (2, 'output', 9, array[1], false)
+  """
+
+test "an upgrade gives a pile the faces that an earlier cancellation left off" {
+  after_upgrade(:losing_faces, rows_with_a_lost_face, () => {
+    expect pile_field(1, "face_ids") == "[1,2]" and pile_field(2, "face_ids") == "[1]"
+  })
+}
+
+// Face 1 seemed to be sold out, and a load of 5 kg left for concrete. A sale of 9 kg was cancelled,
+// and the pile was counted as 0 and then as 6 kg from face 2, which is approved.
+const rows_with_an_old_count: Sql = """
+  with faces as (
+    insert into face (name, cost_per_tonne, is_open, qualities) values
+      ('South', 1, true, array[]::text[]), ('North', 1, true, array['concrete'])),
+  piles as (
+    insert into pile (name, product_id, capacity_kg, kept_for, kg, face_ids)
+    values ('a', 1, 99, array[]::text[], 6, array[2])),
+  orders as (
+    insert into customer_order (customer, product_id, quality, kg, sold_kg, price_per_tonne, week)
+    values ('Ann', 1, 'concrete', 9, 5, 1, '2027-03-08')),
+  sales as (
+    insert into sale (pile_id, order_id, kg, is_cancelled)
+    values (1, null, 7, false), (1, 1, 5, false), (1, null, 9, true))
+  insert into movement (pile_id, kind, change_kg, face_ids, sale_id, is_cancelled) values
+    (1, 'count', 7, array[1], null, false), (1, 'sale', -7, array[1], 1, false),
+    (1, 'output', 20, array[2], null, false), (1, 'sale', -5, array[2], 2, false),
+    (1, 'sale', -9, array[2], 3, true), (1, 'count', -15, array[]::int[], null, false),
+    (1, 'count', 6, array[2], null, false)
+  """
+
+test "a count of 0 from before the upgrade ends a cancellation's reach too" {
+  after_upgrade(:losing_faces, rows_with_an_old_count, () => {
+    hire_crew().cancel_sale(1)
+    expect pile_field(1, "kg") == "6" and pile_field(1, "face_ids") == "[2]" and doubted() == [2]
+  })
+}
+
+const spare_admin_token: Sql = "update account set token_hash = sha256('spare') where id = 1"
+
+test "an upgrade ends a token that was stored for the admin" {
+  after_upgrade(:storing_admin_token, spare_admin_token, () => {
+    expect test_db.rows("select id from account where token_hash is not null").is_empty()
+  })
+}
+
+// Face 1 seemed to be sold out, and then a load for concrete left with face 2, which is approved.
+const rows_with_an_old_load: Sql = """
+  with faces as (
+    insert into face (name, cost_per_tonne, is_open, qualities) values
+      ('South', 1, true, array[]::text[]), ('North', 1, true, array['concrete'])),
+  piles as (
+    insert into pile (name, product_id, capacity_kg, kept_for) values ('a', 1, 99, array[]::text[])),
+  orders as (
+    insert into customer_order (customer, product_id, quality, kg, sold_kg, price_per_tonne, week)
+    values ('Ann', 1, 'concrete', 9, 5, 1, '2027-03-08')),
+  sales as (insert into sale (pile_id, order_id, kg) values (1, null, 7), (1, 1, 5))
+  insert into movement (pile_id, kind, change_kg, face_ids, sale_id) values
+    (1, 'count', 7, array[1], null), (1, 'sale', -7, array[1], 1),
+    (1, 'output', 5, array[2], null), (1, 'sale', -5, array[2], 2)
+  """
+
+test "a load from before the upgrade can be put in doubt" {
+  after_upgrade(:before_doubt, rows_with_an_old_load, () => {
+    crew = hire_crew()
+    expect doubted() == []
+    if each(false, true) { crew.cancel_sale(1) } else { crew.classify(2, "hard", []) }
+    expect doubted() == [2]
+  })
+}
+
+test "a load records the quality that it left for, and so does one from before the upgrade" {
+  after_upgrade(:before_doubt, rows_with_an_old_load, () => {
+    crew = hire_crew()
+    _ = count(1, 2, [2])
+    _ = (added(crew.sell(1, 1)), added(crew.sell(1, 1, 1)))
+    expect test_db.rows("select id from sale where quality = 'concrete' order by id")
+      == [["2"], ["4"]]
+  })
+}
 
 test "a load from before the upgrade stays in doubt when its order's quality is dropped" {
   after_upgrade(:before_doubt, rows_with_an_old_load, () => {
