@@ -3,21 +3,14 @@
 
 ROCKS=200 gives each face a rock of its own, which takes about a minute.
 """
-import os, random, sys, time
+import os, random, sys
 
 sys.dont_write_bytecode = True
-from service import add, hire, ok, quick_plan, record_run, running
+from service import add, hire, ok, quick_plan, record_run, running, timed
 
 ROCKS = int(os.environ.get("ROCKS", 20))
 QUALITIES = ["concrete", "rail", "asphalt", "lime", "armour"]
 draw = random.Random(1)
-
-
-def timed(path):
-    began = time.monotonic()
-    reply = ok("GET", path)
-    print(f"{path}: {time.monotonic() - began:.2f} s")
-    return reply
 
 
 def checked_plan(hours, capacity, permits):
@@ -83,8 +76,8 @@ with running() as server:
             week="2027-03-08",
         )
 
-    assert timed("/yields")["items"] and timed("/production")["quarried_kg"]
-    assert len(timed("/margins")["items"]) == 1000
+    assert timed("GET", "/yields")["items"] and timed("GET", "/production")["quarried_kg"]
+    assert len(timed("GET", "/margins")["items"]) == 1000
     for hours in (40, 168):
         assert checked_plan(hours, capacity, {}) > 30_000_000
 
@@ -97,7 +90,7 @@ with running() as server:
     for n in range(10):
         kg, price = draw.randint(5000, 20_000) * 1000, draw.randint(100, 900) / 100
         permits[add("/dumps", name=f"dump {n}", cost_per_tonne=price, product_ids=products, permit_kg=kg)] = kg
-    assert all(margin["making"]["haul_cost"] > 0 for margin in timed("/margins")["items"])
+    assert all(margin["making"]["haul_cost"] > 0 for margin in timed("GET", "/margins")["items"])
     assert checked_plan(40, capacity, permits) > unhauled
     assert checked_plan(168, capacity, permits) > 45_000_000
 

@@ -1,14 +1,11 @@
 #!/usr/bin/env python3
 """Reports on a quarry whose oversize has been crushed again in thousands of different mixes."""
-import os, shutil, subprocess, sys
+import sys
 
 sys.dont_write_bytecode = True
-from service import add, hire, ok, running
+from service import add, hire, ok, psql, running, skip_without_psql
 
-if not shutil.which("psql"):
-    with open(os.environ["SKIP_FILE"], "w") as reason:
-        reason.write("psql isn't installed")
-    sys.exit()
+skip_without_psql()
 
 # A pile that's never emptied gains each face in turn, and each of its mixes is crushed at each
 # setting. Recording these one at a time would take many minutes, so they skip the database's rules.
@@ -31,7 +28,7 @@ with running():
         product = add("/products", name=f"{n} mm", price_per_tonne=5) if n else 1
         add("/piles", name=f"pile {n}", product_id=product, capacity_kg=10**9)
         add("/settings", name=f"gap {n}", tonnes_per_hour=100, cost_per_tonne=1)
-    subprocess.run(["psql", os.environ["DATABASE_URL"], "-qc", HISTORY], check=True)
+    psql(HISTORY)
 
     assert ok("GET", "/production")["recrushed_kg"] == 200 * 30 * 3000
     runs = sorted((found.get("rock", "any"), found["runs"]) for found in ok("GET", "/yields")["items"])

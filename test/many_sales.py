@@ -1,14 +1,11 @@
 #!/usr/bin/env python3
 """Finds the loads in doubt among many, as their order changes and a cancellation reaches them all."""
-import os, shutil, subprocess, sys, time
+import sys
 
 sys.dont_write_bytecode = True
-from service import add, call, hire, ok, record_run, running
+from service import add, call, hire, ok, psql, record_run, running, skip_without_psql, timed
 
-if not shutil.which("psql"):
-    with open(os.environ["SKIP_FILE"], "w") as reason:
-        reason.write("psql isn't installed")
-    sys.exit()
+skip_without_psql()
 
 SALES = 100_000
 TABLES = ["sale", "movement", "pile", "customer_order"]
@@ -24,13 +21,6 @@ update customer_order set sold_kg = {SALES};
 {"".join(f"alter table {table} enable trigger user;" for table in TABLES)}
 analyze {", ".join(TABLES)}, face;
 """
-
-
-def timed(method, path, *rest):
-    began = time.monotonic()
-    reply = ok(method, path, *rest)
-    print(f"{path}: {time.monotonic() - began:.2f} s")
-    return reply
 
 
 def listed(query):
@@ -49,7 +39,7 @@ with running():
     mistake = add("/sales", scale_house, pile_id=pile, kg=5)
     for face in faces[-11:-1]:
         record_run(operator, {pile: SALES}, 0, face_id=face, setting_id=setting)
-    subprocess.run(["psql", os.environ["DATABASE_URL"], "-qc", HISTORY], check=True)
+    psql(HISTORY)
 
     assert listed("") == listed("&is_in_doubt=false") == [False] * 100 and listed("&is_in_doubt=true") == []
     timed("PATCH", "/orders/1", {"quality": "rail"})

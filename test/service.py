@@ -1,5 +1,5 @@
 """Runs the built program for the scripts beside this file."""
-import contextlib, json, os, subprocess, time, urllib.error, urllib.request
+import contextlib, json, os, shutil, subprocess, sys, time, urllib.error, urllib.request
 
 MANAGER = "a-token-for-the-test-scripts"
 
@@ -25,6 +25,13 @@ def ok(method, path, body=None, token=MANAGER):
     return reply
 
 
+def timed(method, path, body=None, token=MANAGER):
+    began = time.monotonic()
+    reply = ok(method, path, body, token)
+    print(f"{path}: {time.monotonic() - began:.2f} s")
+    return reply
+
+
 def add(path, token=MANAGER, **fields):
     return ok("POST", path, fields, token)["id"]
 
@@ -42,6 +49,17 @@ def record_run(operator, outputs, waste_kg, **source_and_setting):
         waste_kg=waste_kg,
         **source_and_setting,
     )
+
+
+def skip_without_psql():
+    if not shutil.which("psql"):
+        with open(os.environ["SKIP_FILE"], "w") as reason:
+            reason.write("psql isn't installed")
+        sys.exit()
+
+
+def psql(statements):
+    subprocess.run(["psql", os.environ["DATABASE_URL"], "-qc", statements], check=True)
 
 
 def seconds_used(server):
