@@ -5,8 +5,9 @@ import /src/main { with_server }
 import /src/quarry/samples { aggregate, chips, dust, hard, soft }
 import /src/quarry/yard { oversize }
 import ./crew {
-  add_order, added, count, doubted, field, is_conflict, kg_at, manager, open_order_count,
-  open_quarry, order_field, pile_field, pile_weights, pit, with_dumps,
+  add_order, added, close_order, count, doubted, field, is_conflict, kg_at, manager,
+  open_order_count, open_quarry, order_field, pile_field, pile_weights, pit, with_dumps,
+  with_plain_quarry,
 }
 
 with main
@@ -39,6 +40,20 @@ test "a cancelled sale reopens its order, and brings back the faces of the pile 
     _ = tasks.map_index(2, _ => crew.cancel_sale(sale))
     expect pile_field(aggregate, "kg") == "130"
     expect pile_field(aggregate, "approved_for") == "[]" and open_order_count() == 1
+  })
+}
+
+test "a cancelled sale doesn't reopen an order that the manager has closed" {
+  with_plain_quarry(crew => {
+    _ = count(aggregate, 20_000, [hard])
+    order = add_order(aggregate, 60_000)
+    load = added(crew.sell(aggregate, 15_000, order))
+    close_order(order)
+    crew.cancel_sale(load)
+    expect pile_field(aggregate, "kg") == "20000"
+    expect order_field("sold_kg") == "0" and order_field("is_open") == "false"
+    expect manager().get("/plan").json_at("orders") == "[]"
+    expect manager().get("/margins").json_at("items") == "[]"
   })
 }
 
@@ -128,6 +143,34 @@ test "a mistyped run can be cancelled after a count, and only the counted pile k
   })
 }
 
+test "a recrush can be cancelled after a count of the pile that it both fed from and tipped on" {
+  with_plain_quarry(crew => {
+    _ = count(oversize, 50_000, [hard])
+    mistake = added(crew.recrush([(oversize, 2000), (aggregate, 6000), (dust, 2000)]))
+    _ = count(oversize, 40_000, [])
+    crew.cancel_run(mistake)
+    expect pile_weights() == [40_000, 0, 0, 0]
+    expect manager().get("/production").int_at("recrushed_kg") == 0
+    expect manager().get("/yields").json_at("items") == "[]"
+  })
+}
+
+test "a run whose stone has been sold can be cancelled once that pile has been counted too" {
+  with_plain_quarry(crew => {
+    mistake = added(crew.crush(hard, [(aggregate, 6000), (dust, 4000)]))
+    _ = added(crew.sell(aggregate, 1000))
+    _ = count(dust, 3000, [])
+    expect is_conflict(crew.try_cancel_run(mistake), "not_enough_stone")
+    expect manager().get("/production").int_at("quarried_kg") == 10_000
+    expect pile_weights() == [0, 5000, 0, 3000]
+
+    _ = count(aggregate, 5000, [])
+    crew.cancel_run(mistake)
+    expect manager().get("/production").int_at("quarried_kg") == 0
+    expect pile_weights() == [0, 5000, 0, 3000]
+  })
+}
+
 test "a load and a haul can be cancelled after a count, but not once their pile is crushed again" {
   with_dumps(crew => {
     for (pile, kg) in [(oversize, 50_000), (aggregate, 20_000), (dust, 200_000)] {
@@ -179,6 +222,20 @@ test "a count of 0 keeps later faces from earlier loads, however many records ar
     for run in runs { crew.cancel_run(run) }
     expect doubted() == [] and pile_field(aggregate, "face_ids") == "[2]"
     expect pile_field(aggregate, "kg") == "10000"
+  })
+}
+
+test "of two counts of 0, the first ends a cancellation's reach" {
+  with_plain_quarry(crew => {
+    crew.classify(hard, "hard", ["concrete"])
+    mistake = crew.make_ten_tonnes(hard)
+    _ = added(crew.sell(aggregate, 4000, add_order(aggregate, 60_000, "concrete")))
+    _ = count(aggregate, 0, [])
+    _ = crew.make_ten_tonnes(soft)
+    _ = count(aggregate, 0, [])
+    crew.cancel_run(mistake)
+    expect pile_field(aggregate, "kg") == "0" and pile_field(aggregate, "face_ids") == "[]"
+    expect doubted() == []
   })
 }
 

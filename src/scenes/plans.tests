@@ -383,6 +383,21 @@ test "a plan only hauls to open dumps, as far as their permits go, and if it has
   })
 }
 
+test "oversize that's over its capacity is only hauled if there's no room to crush it down" {
+  with_plain_quarry(crew => {
+    set_capacity(oversize, 100_000)
+    crew.teach(hard, :fresh, [20, 60, 20])
+    crew.teach(hard, :again, [0, 0, 100])
+    _ = count(oversize, 130_000, [hard])
+    change_dump(added(post_dump("Pit", 1, [oversize], 1_000_000)), `{"cost_per_tonne":0.50}`)
+    _ = add_order(aggregate, 60_000)
+    expect tonnes_to_fill("550.00") == (100, 50)
+
+    set_capacity(dust, 20_000)
+    expect_plan(100_000, `[{"pile_id":1,"dump_id":1,"kg":50000}]`, "525.00", 0)
+  })
+}
+
 test "a plan empties a spoiled pile for a quality, after loading what it can from there" {
   with_dumps(crew => {
     _ = count(aggregate, 10_000, [soft])

@@ -37,6 +37,17 @@ test "no account ever has two tokens that work" {
   })
 }
 
+test "each request for a token makes a new one, even if it repeats a key" {
+  with_server(() => {
+    _ = hire("geologist")
+    repeater = manager().with_header("idempotency-key", "k")
+    replies = List.filled_by(2, _ => repeater.post("/accounts/2/token", ""))
+    expect replies.all(reply => reply.status() == 201)
+    expect with_token("first", replies[0].text_at("token")).get("/piles").status() == 401
+    expect with_token("second", replies[1].text_at("token")).get("/piles").status() == 200
+  })
+}
+
 test "a manager can't get a spare token as the admin" {
   with_server(() => {
     expect hire("manager").post("/accounts/1/token", "").status() == 409
