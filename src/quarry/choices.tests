@@ -1,9 +1,9 @@
 import ./samples { aggregate, chips, dust, hard, sample_works, soft, stock }
 
-fn choices_in(site: Works, faces: [Int] = [hard, soft]) -> Choices {
+fn choices_in(works: Works, faces: [Int] = [hard, soft]) -> Choices {
   var effort = Effort { cells_left: 1_000_000 }
   policy = Policy { faces: Set.of(faces), may_recrush: true }
-  under(policy, site, site.yard, Mixes.of(site), edit effort)
+  under(policy, works, works.yard, Mixes.of(works), edit effort)
 }
 
 fn Choices.names(self) -> List<(Source, Int)> {
@@ -19,23 +19,23 @@ test "each combination that has been learned is a choice" {
 }
 
 test "a pile that's kept for a quality takes nothing unapproved, even by way of the oversize" {
-  var site = sample_works()
-  site.yard.piles[aggregate].kept_for.add("concrete")
-  site.yard.piles[oversize].stock = stock(1, [soft])
-  expect choices_in(site).names() == [(:face(hard), 1), (:face(hard), 2)]
-  expect choices_in(site).reach[aggregate] == Set.of([hard])
+  var works = sample_works()
+  works.yard.piles[aggregate].kept_for.add("concrete")
+  works.yard.piles[oversize].stock = stock(1, [soft])
+  expect choices_in(works).names() == [(:face(hard), 1), (:face(hard), 2)]
+  expect choices_in(works).reach[aggregate] == Set.of([hard])
 }
 
 test "nothing can run with nowhere to put its dust" {
-  var site = sample_works()
-  site.yard.piles.swap_remove(dust)
-  expect choices_in(site).all.is_empty()
+  var works = sample_works()
+  works.yard.piles.swap_remove(dust)
+  expect choices_in(works).all.is_empty()
 }
 
 test "a closed face isn't dug, though its oversize can still be crushed" {
-  var site = sample_works()
-  site.yard.faces[hard].is_open = false
-  site.yard.piles[oversize].stock = stock(5000, [hard])
-  expect choices_in(site, [hard]).names() == [(:pile(oversize), 1)]
-  expect choices_in(site, [soft]).names() == [(:face(soft), 1)]
+  var works = sample_works()
+  works.yard.faces[hard].is_open = false
+  works.yard.piles[oversize].stock = stock(5000, [hard])
+  expect choices_in(works, [hard]).names() == [(:pile(oversize), 1)]
+  expect choices_in(works, [soft]).names() == [(:face(soft), 1)]
 }

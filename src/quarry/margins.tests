@@ -1,8 +1,8 @@
 import ./samples { aggregate, chips, dust, hard, order_for, sample_works, soft }
 import ./yard { Price, oversize }
 
-fn margin_at(price_per_tonne: Price, quality: Text?, site: Works = sample_works()) -> Margin {
-  of(site, [Order { ..order_for(1, aggregate, 100_000, quality), price_per_tonne }])[0]
+fn margin_at(price_per_tonne: Price, quality: Text?, works: Works = sample_works()) -> Margin {
+  of(works, [Order { ..order_for(1, aggregate, 100_000, quality), price_per_tonne }])[0]
 }
 
 // A hundred tonnes take 200 of hard rock at 5.00, and 50 through again at 1.00. That's 1,050.00,
@@ -23,9 +23,9 @@ test "an order is costed with its oversize crushed again" {
 }
 
 fn coarse_only() -> Works {
-  var site = sample_works()
-  site.settings.swap_remove(2)
-  site
+  var works = sample_works()
+  works.settings.swap_remove(2)
+  works
 }
 
 test "breaking even isn't a profit" {
@@ -40,9 +40,9 @@ test "a cheaper face only counts if it's open, and approved for the order" {
   expect margin_at(10, none).making?.method.face == soft
   expect margin_at(10, "rail").verdict == :no_known_way
 
-  var site = sample_works()
-  site.yard.faces[soft].is_open = false
-  expect margin_at(10, none, site).verdict == :needs_byproducts
+  var works = sample_works()
+  works.yard.faces[soft].is_open = false
+  expect margin_at(10, none, works).verdict == :needs_byproducts
 }
 
 // The fine setting would make 100 tonnes of aggregate too, beside 600 of chips that pay for it all.
@@ -55,53 +55,53 @@ test "even a wasteful way of making an order rescues it, but only if no cheaper 
 
 // The cheapest way makes only dust. Face 3's costs a little more, and face 4's is worth the most.
 test "of the dearer ways that pay, the cheapest is shown, and then the one that's worth more" {
-  var site = sample_works()
-  site.yard.faces[3] = samples.face("flint", [], 3)
-  site.yard.faces[4] = samples.face("chalk", [], 3.01)
-  site.settings[2].cost_per_tonne = 1
+  var works = sample_works()
+  works.yard.faces[3] = samples.face("flint", [], 3)
+  works.yard.faces[4] = samples.face("chalk", [], 3.01)
+  works.settings[2].cost_per_tonne = 1
   (better, worse) = each((1, 2), (2, 1))
-  site.yields = yields.learn([
+  works.yields = yields.learn([
     samples.tally("soft", 1, false, samples.tonne(0, 500, 0, 100)),
     samples.tally("flint", better, false, samples.tonne(0, 500, 401, 0)),
     samples.tally("flint", worse, false, samples.tonne(0, 500, 400, 0)),
     samples.tally("chalk", 1, false, samples.tonne(0, 500, 500, 0)),
   ])
-  margin = margin_at(1, none, site)
+  margin = margin_at(1, none, works)
   expect margin.making?.method == Method { face: 3, setting: better, recrush_setting: none }
-  expect margin_at(1, "concrete", site).verdict == :no_known_way
+  expect margin_at(1, "concrete", works).verdict == :no_known_way
 }
 
 test "oversize that can't be crushed again is a by-product" {
-  var site = sample_works()
-  site.prices[oversize] = 20
-  site.yields.learned.retain((combination, _) => not combination.is_recrush)
-  making = margin_at(1, "concrete", site).making else panic("there's a way")
+  var works = sample_works()
+  works.prices[oversize] = 20
+  works.yields.learned.retain((combination, _) => not combination.is_recrush)
+  making = margin_at(1, "concrete", works).making else panic("there's a way")
   expect making.method.recrush_setting is none and making.byproducts[0] == (oversize, 50_000)
   expect making.cost == 1250 and making.byproduct_value == 1612.50
 }
 
 test "the largest order at the highest costs and the poorest yields can be costed" {
-  var site = sample_works()
-  site.yard.faces[hard].cost_per_tonne = 10_000
-  site.settings[1].cost_per_tonne = 10_000
-  site.prices[dust] = 10_000
-  site.yields = yields.learn([
+  var works = sample_works()
+  works.yard.faces[hard].cost_per_tonne = 10_000
+  works.settings[1].cost_per_tonne = 10_000
+  works.prices[dust] = 10_000
+  works.yields = yields.learn([
     samples.tally("hard", 1, false, samples.tonne(1, 0, 0, 999)),
     samples.tally("hard", 1, true, samples.tonne(0, 1, 0, 999)),
   ])
-  margin = of(site, [order_for(1, aggregate, 1_000_000_000)])[0]
+  margin = of(works, [order_for(1, aggregate, 1_000_000_000)])[0]
   expect margin.verdict == :unprofitable and margin.making?.quarried_kg == 1_000_000_000_000_000
 }
 
 test "oversize is charged at the setting that crushes it again" {
-  var site = sample_works()
-  site.yields = yields.learn([
+  var works = sample_works()
+  works.yields = yields.learn([
     samples.tally("hard", 1, false, samples.tonne(500, 500, 0, 0)),
     samples.tally("hard", 2, true, samples.tonne(0, 1000, 0, 0)),
   ])
 
   // A hundred tonnes at 5.00, and 50 of them again at 2.00.
-  margin = margin_at(5.75, none, site)
+  margin = margin_at(5.75, none, works)
   expect margin.making?.method.recrush_setting == 2 and margin.making?.cost == 600
   expect margin.verdict == :unprofitable
 }
@@ -116,27 +116,27 @@ test "costs are rounded up, and takings down" {
 
 test "of two ways that cost the same, the one whose by-products are worth more counts" {
   (better, worse) = each((1, 2), (2, 1))
-  var site = sample_works()
-  site.settings[2].cost_per_tonne = 1
-  site.yields = yields.learn([
+  var works = sample_works()
+  works.settings[2].cost_per_tonne = 1
+  works.yields = yields.learn([
     samples.tally("hard", better, false, samples.tonne(0, 500, 500, 0)),
     samples.tally("hard", worse, false, samples.tonne(0, 500, 0, 500)),
   ])
-  margin = margin_at(5, none, site)
+  margin = margin_at(5, none, works)
   expect margin.making?.method.setting == better and margin.verdict == :needs_byproducts
 }
 
 // Every way rounds up to a cent. The hard face's cheapest makes nothing else, and so doesn't pay.
 test "a tie between ways that pay goes to the one worth more, though its face has a cheaper" {
-  var site = sample_works()
-  for _, edit face in site.yard.faces { face.cost_per_tonne = 0 }
-  site.settings[2].cost_per_tonne = 1
-  site.yields = yields.learn([
+  var works = sample_works()
+  for _, edit face in works.yard.faces { face.cost_per_tonne = 0 }
+  works.settings[2].cost_per_tonne = 1
+  works.yields = yields.learn([
     samples.tally("hard", 1, false, samples.tonne(0, 250, 500, 0)),
     samples.tally("hard", 2, false, samples.tonne(0, 1000, 0, 0)),
     samples.tally("soft", 1, false, samples.tonne(0, 250, 250, 0)),
   ])
-  margin = of(site, [Order { ..order_for(1, aggregate, 2), price_per_tonne: 0 }])[0]
+  margin = of(works, [Order { ..order_for(1, aggregate, 2), price_per_tonne: 0 }])[0]
   expect margin.making?.method.face == hard and margin.making?.byproduct_value == 0.04
 }
 
@@ -159,22 +159,22 @@ data PlainWay {
 
 // Follows 1,000 kg of fresh rock. If a share `s` of oversize survives each later pass, each
 // kilogram of it is fed `1 / (1 - s)` times, so the amounts here are `broken` times too large.
-fn plain_way(site: Works, order: Order, method: Method) -> PlainWay? {
-  face = site.yard.faces[method.face]
+fn plain_way(works: Works, order: Order, method: Method) -> PlainWay? {
+  face = works.yard.faces[method.face]
   if not face.is_open { return none }
   if order.stone.quality is some(quality) and not face.qualities.has(quality) { return none }
-  fresh = try site.yields.fresh(try face.rock, method.setting)
+  fresh = try works.yields.fresh(try face.rock, method.setting)
 
-  var cents = i128(face.cost_per_tonne.units + site.settings[method.setting].cost_per_tonne.units)
-  var kg = Map.of(site.prices.keys(), product => (product, i128(fresh.kg_of(product))))
+  var cents = i128(face.cost_per_tonne.units + works.settings[method.setting].cost_per_tonne.units)
+  var kg = Map.of(works.prices.keys(), product => (product, i128(fresh.kg_of(product))))
   var broken = i128(1)
   if method.recrush_setting is some(setting) {
-    again = try site.yields.again(face.rock, setting)
+    again = try works.yields.again(face.rock, setting)
     left_kg = kg[oversize]
     broken = 1000 - i128(again.kg_of(oversize))
     if left_kg == 0 or broken == 0 { return none }
-    cents = cents * broken + left_kg * site.settings[setting].cost_per_tonne.units
-    for product in site.prices.keys() {
+    cents = cents * broken + left_kg * works.settings[setting].cost_per_tonne.units
+    for product in works.prices.keys() {
       kg[product] = kg[product] * broken + left_kg * again.kg_of(product)
     }
 
@@ -184,7 +184,7 @@ fn plain_way(site: Works, order: Order, method: Method) -> PlainWay? {
   under = kg[order.stone.product]
   if under == 0 { return none }
   others = kg.filter((product, weight) => product != order.stone.product and weight > 0)
-  worth = others.map((product, weight) => weight * site.prices[product].units).sum()
+  worth = others.map((product, weight) => weight * works.prices[product].units).sum()
   PlainWay {
     method,
     cents: Exact { over: cents * order.kg, under },
@@ -194,12 +194,12 @@ fn plain_way(site: Works, order: Order, method: Method) -> PlainWay? {
   }
 }
 
-fn expect_plain_margin(site: Works, order: Order, margin: Margin) {
+fn expect_plain_margin(works: Works, order: Order, margin: Margin) {
   var ways = List<PlainWay>()
-  for face, _ in site.yard.faces {
-    for setting, _ in site.settings {
-      for recrush_setting in [none] + site.settings.map((id, _) => some(id)) {
-        ways.push(plain_way(site, order, Method { face, setting, recrush_setting }) else continue)
+  for face, _ in works.yard.faces {
+    for setting, _ in works.settings {
+      for recrush_setting in [none] + works.settings.map((id, _) => some(id)) {
+        ways.push(plain_way(works, order, Method { face, setting, recrush_setting }) else continue)
       }
     }
   }
@@ -251,24 +251,24 @@ test "any quarry's margins agree with a plain costing of every way" (
   shares: [[Few; 5]; 8],
   wanted: [DrawnOrder; 4],
 ) {
-  var site = sample_works()
+  var works = sample_works()
   for at, cost in setting_costs {
-    site.settings[at + 1].cost_per_tonne = Money.units(cost * 137)
+    works.settings[at + 1].cost_per_tonne = Money.units(cost * 137)
   }
 
-  for at, cents in prices { site.prices[at + 1] = Money.units(cents) }
+  for at, cents in prices { works.prices[at + 1] = Money.units(cents) }
 
   // Each rock, setting and pass has a yield, unless its shares are all 0.
   var tallies = List<balance.Tally>()
   for at, parts in shares {
     weights = samples.weighed(List.filled_by(4, id => (id + 1, Size(parts[id]))), parts[4])
     if weights.fed_kg == 0 { continue }
-    tallies.push(samples.tally(site.yard.faces[at % 2 + 1].rock, at / 2 % 2 + 1, at >= 4, weights))
+    tallies.push(samples.tally(works.yard.faces[at % 2 + 1].rock, at / 2 % 2 + 1, at >= 4, weights))
   }
 
-  site.yields = yields.learn(tallies)
+  works.yields = yields.learn(tallies)
   for at, drawn in faces {
-    site.yard.faces[at + 1] = yard.Face {
+    works.yard.faces[at + 1] = yard.Face {
       rock: if drawn.is_hard { "hard" } else { "soft" },
       qualities: if drawn.is_approved { Set.of(["concrete"]) } else { Set() },
       cost_per_tonne: Money.units(drawn.cost * 137),
@@ -286,5 +286,5 @@ test "any quarry's margins agree with a plain costing of every way" (
     price_per_tonne: Money.units(wanted[id].cents_per_tonne % 2000),
   })
 
-  for at, margin in of(site, orders) { expect_plain_margin(site, orders[at], margin) }
+  for at, margin in of(works, orders) { expect_plain_margin(works, orders[at], margin) }
 }

@@ -15,16 +15,16 @@ fn Plan.tonnes_from(self, source: Source) -> Int {
 fn Plan.shortfalls(self) -> List<Int> { @draft.orders.map(order => Int(order.kg)) }
 
 fn hard_rock_only() -> Works {
-  var site = sample_works()
-  site.yard.faces[soft].is_open = false
-  site
+  var works = sample_works()
+  works.yard.faces[soft].is_open = false
+  works
 }
 
 test "with no orders, or enough in stock, nothing is crushed" {
-  var site = sample_works()
-  site.yard.piles[chips].stock = stock(5000, [soft])
-  expect propose(site, [], 40h).draft.schedule.steps.is_empty()
-  plan = propose(site, [order_for(1, chips, 5000)], 0h)
+  var works = sample_works()
+  works.yard.piles[chips].stock = stock(5000, [soft])
+  expect propose(works, [], 40h).draft.schedule.steps.is_empty()
+  plan = propose(works, [order_for(1, chips, 5000)], 0h)
   expect plan.shortfalls() == [0] and plan.draft.cost() == 0
 }
 
@@ -41,58 +41,58 @@ test "whole tonnes never leave an order a little short, or make much too much" {
 }
 
 test "dust that nobody wants stops the crusher, until somebody does" {
-  var site = sample_works()
-  site.yard.piles[dust].capacity_kg = 20_000
+  var works = sample_works()
+  works.yard.piles[dust].capacity_kg = 20_000
   wanted = order_for(1, aggregate, 100_000)
-  blocked = propose(site, [wanted], 40h)
+  blocked = propose(works, [wanted], 40h)
   expect 46_000 <= blocked.shortfalls()[0] <= 47_000 and not blocked.is_cut_short
-  expect propose(site, [wanted, order_for(2, dust, 30_000)], 40h).shortfalls() == [0, 0]
+  expect propose(works, [wanted, order_for(2, dust, 30_000)], 40h).shortfalls() == [0, 0]
 }
 
 test "small piles pass on far more than they hold" {
-  var site = hard_rock_only()
-  for pile in [oversize, aggregate] { site.yard.piles[pile].capacity_kg = 10_000 }
-  plan = propose(site, [order_for(1, aggregate, 500_000)], 40h)
+  var works = hard_rock_only()
+  for pile in [oversize, aggregate] { works.yard.piles[pile].capacity_kg = 10_000 }
+  plan = propose(works, [order_for(1, aggregate, 500_000)], 40h)
   expect plan.shortfalls() == [0] and plan.tonnes_from(:pile(oversize)) >= 249
 }
 
 // A pile can't be deleted, so this is how a manager would take one out of use.
 test "a pile with almost no space doesn't keep a plan from using the large one beside it" {
-  var site = sample_works()
-  site.yard.piles[aggregate].capacity_kg = each(1, 300, 5000)
-  site.yard.piles[5] = empty_pile(aggregate)
-  plan = propose(site, [order_for(1, aggregate, 1_000_000)], 40h)
+  var works = sample_works()
+  works.yard.piles[aggregate].capacity_kg = each(1, 300, 5000)
+  works.yard.piles[5] = empty_pile(aggregate)
+  plan = propose(works, [order_for(1, aggregate, 1_000_000)], 40h)
   expect plan.shortfalls() == [0] and plan.draft.schedule.steps.size == 2
 }
 
 test "a setting whose dust has no room doesn't keep a plan from using one that makes none" {
-  var site = hard_rock_only()
-  site.yard.piles[dust].capacity_kg = 100
-  site.yields = yields.learn([
+  var works = hard_rock_only()
+  works.yard.piles[dust].capacity_kg = 100
+  works.yields = yields.learn([
     tally("hard", 1, false, tonne(0, 800, 0, 200)),
     tally("hard", 2, false, tonne(0, 500, 0, 0)),
   ])
-  plan = propose(site, [order_for(1, aggregate, 40_000), order_for(2, dust, 10_000)], 40h)
+  plan = propose(works, [order_for(1, aggregate, 40_000), order_for(2, dust, 10_000)], 40h)
   expect plan.shortfalls() == [0, 10_000]
 }
 
 // The order for chips is the only way to be rid of new ones, so those in stock are kept back.
 test "an order is loaded from stock, if the runs that were to fill it can't all be made" {
-  var site = hard_rock_only()
-  for _, edit pile in site.yard.piles { pile.capacity_kg = 5000 }
-  site.yard.piles[5] = yard.Pile { ..empty_pile(chips, 5000), stock: stock(40_000, [hard]) }
-  site.yields = yields.learn([
+  var works = hard_rock_only()
+  for _, edit pile in works.yard.piles { pile.capacity_kg = 5000 }
+  works.yard.piles[5] = yard.Pile { ..empty_pile(chips, 5000), stock: stock(40_000, [hard]) }
+  works.yields = yields.learn([
     tally("hard", 1, false, tonne(280, 140, 560, 0)),
     tally("hard", 1, true, tonne(0, 0, 0, 875)),
   ])
   orders = [order_for(1, chips, 40_000), order_for(2, oversize, 1), order_for(3, aggregate, 10_000)]
-  expect propose(site, orders, 40h).shortfalls()[0] == 0
+  expect propose(works, orders, 40h).shortfalls()[0] == 0
 }
 
 test "a pile that's over its capacity is used again once loads have brought it down" {
-  var site = sample_works()
-  site.yard.piles[chips] = yard.Pile { ..empty_pile(chips, 10_000), stock: stock(30_000, [hard]) }
-  expect propose(site, [order_for(1, chips, 90_000)], 40h).shortfalls() == [0]
+  var works = sample_works()
+  works.yard.piles[chips] = yard.Pile { ..empty_pile(chips, 10_000), stock: stock(30_000, [hard]) }
+  expect propose(works, [order_for(1, chips, 90_000)], 40h).shortfalls() == [0]
 }
 
 test "when there isn't time for all, the order that comes first is filled first" {
@@ -108,68 +108,68 @@ test "one pile serves a quality first, and then takes the cheaper face" {
 }
 
 test "the rarer quality goes first, so that the commoner one's leftovers don't spoil its pile" {
-  var site = sample_works()
-  site.yard.faces[hard].qualities.add("rail")
-  site.yard.faces[soft].qualities.add("concrete")
+  var works = sample_works()
+  works.yard.faces[hard].qualities.add("rail")
+  works.yard.faces[soft].qualities.add("concrete")
   orders = [order_for(1, dust, 1, "concrete"), order_for(2, dust, 1, "rail")]
-  expect propose(site, orders, 40h).shortfalls() == [0, 0]
+  expect propose(works, orders, 40h).shortfalls() == [0, 0]
 }
 
 test "two qualities that share a pile get the one face that's approved for both" {
-  var site = sample_works()
-  site.yard.faces[hard].qualities.add("rail")
-  site.yard.faces[soft].qualities.add("concrete")
-  site.yard.faces[3] = samples.face("soft", ["rail"], 2)
+  var works = sample_works()
+  works.yard.faces[hard].qualities.add("rail")
+  works.yard.faces[soft].qualities.add("concrete")
+  works.yard.faces[3] = samples.face("soft", ["rail"], 2)
   orders = [order_for(1, dust, 1, "concrete"), order_for(2, dust, 1, "rail")]
-  expect propose(site, orders, 40h).shortfalls() == [0, 0]
+  expect propose(works, orders, 40h).shortfalls() == [0, 0]
 }
 
 test "a spoiled pile fills no order for a quality, but a clean one beside it does" {
-  var site = sample_works()
-  site.yard.piles[aggregate].stock = stock(500_000, [hard, soft])
+  var works = sample_works()
+  works.yard.piles[aggregate].stock = stock(500_000, [hard, soft])
   orders = [order_for(1, aggregate, 100_000, "concrete")]
-  expect propose(site, orders, 40h).draft.schedule.steps.is_empty()
+  expect propose(works, orders, 40h).draft.schedule.steps.is_empty()
 
-  site.yard.piles[5] = empty_pile(aggregate)
-  expect propose(site, orders, 40h).shortfalls() == [0]
+  works.yard.piles[5] = empty_pile(aggregate)
+  expect propose(works, orders, 40h).shortfalls() == [0]
 }
 
 test "oversize of one rock is planned by that rock's yield, though another could have joined it" {
-  var site = sample_works()
-  site.yields = yields.learn([
+  var works = sample_works()
+  works.yields = yields.learn([
     tally("hard", 1, false, tonne(500, 500, 0, 0)),
     tally("hard", 1, true, tonne(0, 1000, 0, 0)),
     tally("soft", 1, false, tonne(10, 10, 0, 980)),
     tally("soft", 1, true, tonne(0, 500, 0, 500)),
   ])
-  plan = propose(site, [order_for(1, aggregate, 100_000)], 40h)
+  plan = propose(works, [order_for(1, aggregate, 100_000)], 40h)
   expect plan.tonnes_from(:face(hard)) == 100 and plan.tonnes_from(:pile(oversize)) == 50
 }
 
 test "oversize that's worse than the average doesn't use up the space that fresh rock needs" {
-  var site = sample_works()
-  site.yard.piles[oversize].stock = stock(500_000, [soft])
-  site.yard.piles[dust].capacity_kg = 50_000
-  site.yields = yields.learn([
+  var works = sample_works()
+  works.yard.piles[oversize].stock = stock(500_000, [soft])
+  works.yard.piles[dust].capacity_kg = 50_000
+  works.yields = yields.learn([
     tally("hard", 1, false, tonne(100, 600, 0, 300)),
     tally("hard", 1, true, samples.weighed([(aggregate, 9000)])),
     tally("soft", 1, true, tonne(0, 100, 0, 900)),
   ])
-  expect propose(site, [order_for(1, aggregate, 90_000)], 40h).shortfalls() == [0]
+  expect propose(works, [order_for(1, aggregate, 90_000)], 40h).shortfalls() == [0]
 }
 
 // The setting's average is 90 kg of dust in a tonne of oversize, but this pile's rock gives 900.
 test "dusty oversize doesn't overfill the dust pile, though a cleaner rock could join it" {
-  var site = sample_works()
-  site.yard.piles[oversize].stock = stock(100_000, [soft])
-  site.yard.piles[dust].capacity_kg = 50_000
-  site.yields = yields.learn([
+  var works = sample_works()
+  works.yard.piles[oversize].stock = stock(100_000, [soft])
+  works.yard.piles[dust].capacity_kg = 50_000
+  works.yields = yields.learn([
     tally("hard", 1, false, tonne(100, 100, 0, 800)),
     tally("hard", 2, false, tonne(0, 0, 1000, 0)),
     tally("hard", 1, true, samples.weighed([(aggregate, 9000)])),
     tally("soft", 1, true, tonne(0, 100, 0, 900)),
   ])
-  plan = propose(site, [order_for(1, aggregate, 91_000), order_for(2, chips, 10_000)], 40h)
+  plan = propose(works, [order_for(1, aggregate, 91_000), order_for(2, chips, 10_000)], 40h)
   expect plan.shortfalls()[1] == 0 and plan.shortfalls()[0] <= 86_000
 
   // Ten tonnes are for the chips. A tenth of the rest joins the oversize, and gives no more dust.
@@ -180,95 +180,95 @@ test "dusty oversize doesn't overfill the dust pile, though a cleaner rock could
 // A tonne of the mix is stated to give 500 kg each of aggregate and dust, and may give all of
 // either.
 fn with_mixed_oversize(kg: Size) -> Works {
-  var site = sample_works()
-  site.yard.piles[oversize].stock = stock(kg, [hard, soft])
-  site.yields = yields.learn([
+  var works = sample_works()
+  works.yard.piles[oversize].stock = stock(kg, [hard, soft])
+  works.yields = yields.learn([
     tally("hard", 1, true, tonne(0, 1000, 0, 0)),
     tally("soft", 1, true, tonne(0, 0, 0, 1000)),
   ])
 
-  site
+  works
 }
 
 test "room for a mix is set aside where the run tips, and then on the product's other piles" {
-  var site = with_mixed_oversize(100_000)
-  site.yard.piles[dust].capacity_kg = 30_000
-  site.yard.piles[5] = empty_pile(dust, 30_000)
-  site.yard.piles[6] = yard.Pile { ..empty_pile(dust), kept_for: Set.of(["concrete"]) }
-  plan = propose(site, [order_for(1, aggregate, 50_000)], 40h)
+  var works = with_mixed_oversize(100_000)
+  works.yard.piles[dust].capacity_kg = 30_000
+  works.yard.piles[5] = empty_pile(dust, 30_000)
+  works.yard.piles[6] = yard.Pile { ..empty_pile(dust), kept_for: Set.of(["concrete"]) }
+  plan = propose(works, [order_for(1, aggregate, 50_000)], 40h)
   expect plan.shortfalls() == [20_000]
   expect [dust, 5, 6].map(id => plan.draft.schedule.yard.piles[id].most_kg()) == [30_000, 30_000, 0]
 }
 
 test "a mix isn't crushed if one of its rocks makes a product that has no pile" {
-  var site = with_mixed_oversize(100_000)
-  site.yard.piles.swap_remove(dust)
-  site.yields = yields.learn([
+  var works = with_mixed_oversize(100_000)
+  works.yard.piles.swap_remove(dust)
+  works.yields = yields.learn([
     tally("hard", 1, true, samples.weighed([(aggregate, 9_000_000)])),
     tally("soft", 1, true, tonne(0, 0, 0, 1000)),
   ])
-  expect propose(site, [order_for(1, aggregate, 1000)], 40h).draft.schedule.steps.is_empty()
+  expect propose(works, [order_for(1, aggregate, 1000)], 40h).draft.schedule.steps.is_empty()
 }
 
 test "a pile whose space is all set aside doesn't keep a plan from using the one beside it" {
-  var site = with_mixed_oversize(500_000)
-  site.yard.piles[aggregate].capacity_kg = 30_000
-  site.yard.piles[5] = empty_pile(aggregate)
-  expect propose(site, [order_for(1, aggregate, 250_000)], 40h).shortfalls() == [0]
+  var works = with_mixed_oversize(500_000)
+  works.yard.piles[aggregate].capacity_kg = 30_000
+  works.yard.piles[5] = empty_pile(aggregate)
+  expect propose(works, [order_for(1, aggregate, 250_000)], 40h).shortfalls() == [0]
 }
 
 test "a clean mix is crushed before a dusty rock joins it, if there'd be no room afterward" {
-  var site = with_mixed_oversize(100_000)
-  site.yard.faces[3] = samples.face("chalk", [], 1)
-  site.yard.piles[dust].capacity_kg = 10_000
-  site.yields = yields.learn([
+  var works = with_mixed_oversize(100_000)
+  works.yard.faces[3] = samples.face("chalk", [], 1)
+  works.yard.piles[dust].capacity_kg = 10_000
+  works.yields = yields.learn([
     tally("hard", 1, true, samples.weighed([(aggregate, 9000)])),
     tally("soft", 1, true, tonne(0, 1000, 0, 0)),
     tally("chalk", 1, false, tonne(100, 0, 900, 0)),
     tally("chalk", 1, true, samples.weighed([(dust, 100)])),
   ])
   orders = [order_for(1, aggregate, 90_000), order_for(2, chips, 9000)]
-  expect propose(site, orders, 40h).shortfalls() == [0, 0]
+  expect propose(works, orders, 40h).shortfalls() == [0, 0]
 }
 
 // The cheapest mix has a fraction of a tonne at setting 1, and a whole one makes too many chips.
 test "rounding one run up doesn't use the space that a longer one needs" {
-  var site = hard_rock_only()
-  site.yard.faces[hard].cost_per_tonne = 0
-  site.yard.piles[chips].capacity_kg = 5000
-  site.yields = yields.learn([
+  var works = hard_rock_only()
+  works.yard.faces[hard].cost_per_tonne = 0
+  works.yard.piles[chips].capacity_kg = 5000
+  works.yields = yields.learn([
     tally("hard", 1, false, tonne(0, 412, 412, 0)),
     tally("hard", 2, false, tonne(0, 688, 99, 99)),
   ])
-  expect propose(site, [order_for(1, aggregate, 34_060)], 1h).shortfalls() == [0]
+  expect propose(works, [order_for(1, aggregate, 34_060)], 1h).shortfalls() == [0]
 }
 
 test "more rock is dug if the last of an order needs less than a tonne of oversize crushed again" {
-  var site = hard_rock_only()
-  site.yields = yields.learn([
+  var works = hard_rock_only()
+  works.yields = yields.learn([
     tally("hard", 1, false, tonne(412, 0, 0, 0)),
     tally("hard", 1, true, tonne(each(0, 28), 0, 0, 972)),
   ])
-  expect propose(site, [order_for(1, dust, each(1, 1000, 36_274))], 40h).shortfalls() == [0]
+  expect propose(works, [order_for(1, dust, each(1, 1000, 36_274))], 40h).shortfalls() == [0]
 }
 
 test "oversize that's left from a quality, and gives nothing by itself, doesn't stop a small order" {
-  var site = sample_works()
-  site.yields = yields.learn([
+  var works = sample_works()
+  works.yields = yields.learn([
     tally("hard", 1, false, tonne(875, 0, 0, 0)),
     tally("hard", 1, true, tonne(0, 0, 0, 0)),
     tally("soft", 1, false, tonne(900, 0, 0, 0)),
     tally("soft", 1, true, tonne(0, 800, 0, 0)),
   ])
   orders = [order_for(1, oversize, 1, "concrete"), order_for(2, aggregate, 2)]
-  expect propose(site, orders, 40h).shortfalls() == [0, 0]
+  expect propose(works, orders, 40h).shortfalls() == [0, 0]
 }
 
 test "a plan that needs too many steps says that it was cut short" {
-  var site = hard_rock_only()
-  site.yard.piles[aggregate].capacity_kg = 400
-  site.yard.piles[chips].capacity_kg = 9_000_000
-  plan = propose(site, [order_for(1, aggregate, 9_000_000)], 168h)
+  var works = hard_rock_only()
+  works.yard.piles[aggregate].capacity_kg = 400
+  works.yard.piles[chips].capacity_kg = 9_000_000
+  plan = propose(works, [order_for(1, aggregate, 9_000_000)], 168h)
   expect plan.is_cut_short and plan.draft.schedule.steps.size == 5000
 }
 
@@ -287,10 +287,10 @@ data DrawnYield { face: Few, is_fine: Bool, is_recrush: Bool, parts: [Part; 5] }
 data DrawnOrder { product: Product, kg: Weight, quality: Few }
 
 fn drawn_works(faces: [DrawnFace], piles: [DrawnPile], learned: [DrawnYield]) -> Works {
-  var site = sample_works()
-  site.yard.faces.clear()
+  var works = sample_works()
+  works.yard.faces.clear()
   for id, drawn in faces {
-    site.yard.faces[id] = samples.face(
+    works.yard.faces[id] = samples.face(
       "rock {drawn.rock}",
       quality_sets[drawn.qualities],
       yard.Money.units(drawn.cost * 100),
@@ -299,7 +299,7 @@ fn drawn_works(faces: [DrawnFace], piles: [DrawnPile], learned: [DrawnYield]) ->
 
   // The first four replace the sample's empty piles.
   for at, drawn in piles {
-    site.yard.piles[at + 1] = yard.Pile {
+    works.yard.piles[at + 1] = yard.Pile {
       product: if at < 4 { at + 1 } else { drawn.product },
       capacity_kg: drawn.capacity_kg + 1,
       kept_for: Set.of(quality_sets[drawn.kept_for else 0]),
@@ -310,15 +310,15 @@ fn drawn_works(faces: [DrawnFace], piles: [DrawnPile], learned: [DrawnYield]) ->
   tallies = learned.map(drawn => {
     out = List.filled_by(4, at => (at + 1, Size(drawn.parts[at] * 7)))
     tally(
-      site.yard.faces[drawn.face].rock,
+      works.yard.faces[drawn.face].rock,
       if drawn.is_fine { 2 } else { 1 },
       drawn.is_recrush,
       samples.weighed(out, drawn.parts[4] + 1),
     )
   })
 
-  site.yields = yields.learn(tallies)
-  site
+  works.yields = yields.learn(tallies)
+  works
 }
 
 fn drawn_orders(drawn: [DrawnOrder]) -> List<Order> {
@@ -330,49 +330,53 @@ fn drawn_orders(drawn: [DrawnOrder]) -> List<Order> {
 // Each rock's part of some stone. What's already mixed when the week begins has no rock.
 type Rocks = Map<Text?, F64>
 
-fn rocks_from(site: Works, faces: Set<Int>, kg: Int) -> Rocks {
-  rocks = Set.of(faces.map(face => copy site.yard.faces[face].rock)).keys()
+fn rocks_from(works: Works, faces: Set<Int>, kg: Int) -> Rocks {
+  rocks = Set.of(faces.map(face => copy works.yard.faces[face].rock)).keys()
   Map.of_pairs([(if rocks.size == 1 { copy rocks[0] } else { none }, F64(kg))])
 }
 
-// By rock, how much of the product the recorded runs say that a tonne of these gives in this run.
-fn learned_kg(site: Works, run: schedule.Run, fed: Rocks, product: Int) -> Rocks {
+// What the recorded runs say that a tonne of this rock gives, or else the setting's average.
+fn learned_tonne(works: Works, rock: Text?, run: schedule.Run) -> balance.Balance {
+  own = yields.Combination { rock, setting: run.setting, is_recrush: run.source is :pile(_) }
+  average = yields.Combination { ..own, rock: none }
+  copy (works.yields.learned.get(own) else works.yields.learned[average]).tonne
+}
+
+// By rock, how much of the product a tonne of these gives in this run.
+fn learned_kg(works: Works, run: schedule.Run, fed: Rocks, product: Int) -> Rocks {
   var kg: Rocks = Map()
   for rock, part in fed {
-    own = yields.Combination { rock, setting: run.setting, is_recrush: run.source is :pile(_) }
-    learned = site.yields.learned.get(own)
-      else site.yields.learned[yields.Combination { ..own, rock: none }]
-    kg[rock] = F64(learned.tonne.kg_of(product)) * part / fed.values().sum()
+    kg[rock] = F64(learned_tonne(works, rock, run).kg_of(product)) * part / fed.values().sum()
   }
 
   kg
 }
 
 // A plan's piles are only safe if each run gives what the plan says, to a kilogram in the tonne.
-fn expect_true_weights(site: Works, plan: Plan) {
-  piles = site.yard.piles
+fn expect_true_weights(works: Works, plan: Plan) {
+  piles = works.yard.piles
   var held = Map.of_pairs(piles.map((id, pile) => (id, Int(pile.stock.kg))))
   var rocks =
-    Map.of_pairs(piles.map((id, pile) => (id, rocks_from(site, pile.stock.faces, held[id]))))
+    Map.of_pairs(piles.map((id, pile) => (id, rocks_from(works, pile.stock.faces, held[id]))))
   for step in plan.draft.schedule.steps {
     if step is :load(load) { held[load.pile] -= load.kg }
     if step is :haul(haul) { held[haul.pile] -= haul.kg }
     :run(run) = step else continue
     fed = match run.source {
-      :face(id) => rocks_from(site, Set.of([id]), run.weights.fed_kg)
+      :face(id) => rocks_from(works, Set.of([id]), run.weights.fed_kg)
       :pile(id) => copy rocks[id]
     }
 
-    for product, _ in site.prices {
+    for product, _ in works.prices {
       kg = run.weights.out_kg.filter((id, _) => piles[id].product == product).values().sum()
       per_tonne = F64(kg * 1000) / F64(run.weights.fed_kg)
-      expect (per_tonne - learned_kg(site, run, fed, product).values().sum()).abs() < 0.9
+      expect (per_tonne - learned_kg(works, run, fed, product).values().sum()).abs() < 0.9
     }
 
     if run.source is :pile(id) { held[id] -= run.weights.fed_kg }
     for id, kg in run.weights.out_kg {
       left = replace(edit rocks[id], Map()).filter((_, part) => part > 0.0)
-      made = learned_kg(site, run, fed, piles[id].product)
+      made = learned_kg(works, run, fed, piles[id].product)
       for (stone, stone_kg) in [(left, held[id]), (made, kg)] {
         for rock, part in stone {
           rocks[id].get_or_insert(rock, 0.0) += F64(stone_kg) * part / stone.values().sum()
@@ -384,24 +388,17 @@ fn expect_true_weights(site: Works, plan: Plan) {
   }
 }
 
-fn is_mixed(site: Works, pile: yard.Pile) -> Bool {
+fn is_mixed(works: Works, pile: yard.Pile) -> Bool {
   pile.product == oversize
     and pile.stock.kg > 0
-    and rocks_from(site, pile.stock.faces, pile.stock.kg).has(none)
-}
-
-fn recrushed_as(site: Works, face: Int, setting: Int) -> balance.Balance {
-  own = yields.Combination { rock: site.yard.faces[face].rock, setting, is_recrush: true }
-  learned =
-    site.yields.learned.get(own) else site.yields.learned[yields.Combination { ..own, rock: none }]
-  copy learned.tonne
+    and rocks_from(works, pile.stock.faces, pile.stock.kg).has(none)
 }
 
 // Each run sets aside just what it needs beyond its weights, if its feed were any one of the rocks
 // that a mixed pile has held.
-fn expect_room_for_the_worst(site: Works, plan: Plan) {
-  piles = site.yard.piles
-  mixed = piles.filter((_, pile) => is_mixed(site, pile))
+fn expect_room_for_the_worst(works: Works, plan: Plan) {
+  piles = works.yard.piles
+  mixed = piles.filter((_, pile) => is_mixed(works, pile))
   var held = Map.of_pairs(mixed.map((id, pile) => (id, pile.stock.faces)))
   for step in plan.draft.schedule.steps {
     :run(run) = step else continue
@@ -411,13 +408,13 @@ fn expect_room_for_the_worst(site: Works, plan: Plan) {
         if edit held.get(id) is some(faces) { faces.add(face) }
       }
       :pile(id) => for face in copy held.get(id) else Set() {
-        for product, kg in recrushed_as(site, face, run.setting).out_kg {
+        for product, kg in learned_tonne(works, works.yard.faces[face].rock, run).out_kg {
           most_kg[product] = max(most_kg.get(product) else 0, kg * run.weights.fed_kg / 1000)
         }
       }
     }
 
-    for product, _ in site.prices {
+    for product, _ in works.prices {
       stated_kg = run.weights.out_kg.filter((id, _) => piles[id].product == product).values().sum()
       expect run.set_aside_kg.filter((id, _) => piles[id].product == product).values().sum()
         == max((most_kg.get(product) else 0) - stated_kg, 0)
@@ -426,12 +423,12 @@ fn expect_room_for_the_worst(site: Works, plan: Plan) {
 }
 
 // Walks through a plan as a foreman would, with none of the yard's own code.
-fn expect_workable(site: Works, orders: [Order], time: Duration, plan: Plan) {
-  piles = site.yard.piles
+fn expect_workable(works: Works, orders: [Order], time: Duration, plan: Plan) {
+  piles = works.yard.piles
   var held = Map.of_pairs(piles.map((id, pile) => (id, Int(pile.stock.kg))))
   var origins = Map.of_pairs(piles.map((id, pile) => (id, pile.stock.faces.keys())))
   var set_aside = Map.of(piles.keys(), id => (id, 0))
-  var dumped = Map.of_pairs(site.dumps.map((id, dump) => (id, Int(dump.kg))))
+  var dumped = Map.of_pairs(works.dumps.map((id, dump) => (id, Int(dump.kg))))
   var owed = orders.map(order => Int(order.kg)), hours = 0.0, cents = 0
   for step in plan.draft.schedule.steps {
     before = Map.of_pairs(held.map((id, kg) => (id, kg + set_aside[id])))
@@ -454,13 +451,13 @@ fn expect_workable(site: Works, orders: [Order], time: Duration, plan: Plan) {
         stone = orders[load.order].stone
         expect piles[load.pile].product == stone.product
         if stone.quality is some(quality) {
-          expect moved.all(face => site.yard.faces[face].qualities.has(quality))
+          expect moved.all(face => works.yard.faces[face].qualities.has(quality))
         }
 
         owed[load.order] -= load.kg
       }
       :haul(haul) => {
-        dump = site.dumps[haul.dump]
+        dump = works.dumps[haul.dump]
         dumped[haul.dump] += haul.kg
         expect dump.is_open and dump.product_ids.has(piles[haul.pile].product)
         expect dumped[haul.dump] <= dump.permit_kg
@@ -469,11 +466,11 @@ fn expect_workable(site: Works, orders: [Order], time: Duration, plan: Plan) {
       :run(run) => {
         if run.source is :face(id) {
           moved = [id]
-          cents += site.yard.faces[id].cost_per_tonne.units * taken_kg / 1000
+          cents += works.yard.faces[id].cost_per_tonne.units * taken_kg / 1000
         }
 
-        cents += site.settings[run.setting].cost_per_tonne.units * taken_kg / 1000
-        hours += F64(taken_kg) / 1000.0 / F64(site.settings[run.setting].tonnes_per_hour)
+        cents += works.settings[run.setting].cost_per_tonne.units * taken_kg / 1000
+        hours += F64(taken_kg) / 1000.0 / F64(works.settings[run.setting].tonnes_per_hour)
         for id, _ in piles {
           (kg, extra_kg) = (run.weights.kg_of(id), run.set_aside_kg.get(id) else 0)
           if kg + extra_kg == 0 { continue }
@@ -482,7 +479,7 @@ fn expect_workable(site: Works, orders: [Order], time: Duration, plan: Plan) {
           for face in moved { origins[id].push_unique(face) }
           if source_pile == id { continue }
           expect held[id] + set_aside[id] <= piles[id].capacity_kg
-          expect moved.all(face => site.yard.faces[face].qualities.has_all(piles[id].kept_for))
+          expect moved.all(face => works.yard.faces[face].qualities.has_all(piles[id].kept_for))
         }
       }
     }
@@ -492,14 +489,14 @@ fn expect_workable(site: Works, orders: [Order], time: Duration, plan: Plan) {
 
   expect owed == plan.shortfalls() and owed.all(kg => kg >= 0)
   expect hours <= time.float_seconds() / 3600.0 + 1.0e-9 and cents == plan.draft.cost().units
-  expect_true_weights(site, plan)
-  expect_room_for_the_worst(site, plan)
+  expect_true_weights(works, plan)
+  expect_room_for_the_worst(works, plan)
 
   // No order goes short while there's stone on a pile that it could have had.
   for order in plan.draft.orders.filter(order => order.kg > 0 and not plan.draft.is_too_long()) {
     expect piles.all((id, pile) => {
       is_unapproved = order.stone.quality is some(quality)
-        and origins[id].any(face => not site.yard.faces[face].qualities.has(quality))
+        and origins[id].any(face => not works.yard.faces[face].qualities.has(quality))
       pile.product != order.stone.product or held[id] == 0 or is_unapproved
     })
   }
@@ -513,8 +510,8 @@ test "any quarry's plan can be carried out" (
   hours: Part,
 ) {
   set_time_limit(120s)
-  (site, orders) = (drawn_works(faces, piles, learned), drawn_orders(wanted))
-  expect_workable(site, orders, 2h * hours, propose(site, orders, 2h * hours))
+  (works, orders) = (drawn_works(faces, piles, learned), drawn_orders(wanted))
+  expect_workable(works, orders, 2h * hours, propose(works, orders, 2h * hours))
 }
 
 // Few of those quarries have rocks whose oversize differs, and a pile that they compete for.
@@ -529,20 +526,20 @@ test "a plan can be carried out when each rock's oversize has a yield of its own
   })
 
   roomy = piles[..].map(pile => DrawnPile { ..pile, capacity_kg: 300_000, kept_for: none })
-  (site, orders) = (drawn_works(faces, roomy, learned), drawn_orders(wanted))
-  expect_workable(site, orders, 40h, propose(site, orders, 40h))
+  (works, orders) = (drawn_works(faces, roomy, learned), drawn_orders(wanted))
+  expect_workable(works, orders, 40h, propose(works, orders, 40h))
 }
 
 // The most that one order could get from stock and a single run of fresh rock.
-fn simplest_kg(site: Works, order: Order, hours: Int) -> Int {
-  in_stock = site.yard.piles[order.stone.product].stock.kg
+fn simplest_kg(works: Works, order: Order, hours: Int) -> Int {
+  in_stock = works.yard.piles[order.stone.product].stock.kg
   var best = in_stock
-  for _, face in site.yard.faces {
-    for id, setting in site.settings {
-      made = site.yields.fresh(face.rock else continue, id) else continue
+  for _, face in works.yard.faces {
+    for id, setting in works.settings {
+      made = works.yields.fresh(face.rock else continue, id) else continue
       var tonnes = hours * setting.tonnes_per_hour
       for product, kg in made.out_kg {
-        pile = site.yard.piles[product]
+        pile = works.yard.piles[product]
         tonnes = min(tonnes, pile.room_kg() / kg)
       }
 
@@ -567,10 +564,10 @@ test "a plan does as well as the simplest one, give or take two tonnes" (
     capacity_kg: max(pile.capacity_kg, 5000),
   })
 
-  site = drawn_works(faces, plain, learned)
+  works = drawn_works(faces, plain, learned)
   order = order_for(0, wanted.product, wanted.kg * 3 + 1)
-  short_kg = propose(site, [order], 1h * hours).shortfalls()[0]
-  expect order.kg - short_kg >= simplest_kg(site, order, hours) - 2000
+  short_kg = propose(works, [order], 1h * hours).shortfalls()[0]
+  expect order.kg - short_kg >= simplest_kg(works, order, hours) - 2000
 }
 
 test "piles that are too small to use make a plan neither shorter of stone nor longer" (
@@ -594,8 +591,8 @@ test "piles that are too small to use make a plan neither shorter of stone nor l
   expect after.draft.schedule.steps.size <= before.draft.schedule.steps.size + 20
 }
 
-fn can_be_made(site: Works, order: Order) -> Bool {
-  site.yard.faces.any((_, face) => {
+fn can_be_made(works: Works, order: Order) -> Bool {
+  works.yard.faces.any((_, face) => {
     is_approved = if order.stone.quality is some(quality) {
       face.qualities.has(quality)
     } else {
@@ -603,7 +600,7 @@ fn can_be_made(site: Works, order: Order) -> Bool {
     }
 
     is_approved and [1, 2].any(setting => {
-      site.yields.fresh(face.rock else "", setting) is some(made)
+      works.yields.fresh(face.rock else "", setting) is some(made)
         and made.kg_of(order.stone.product) > 0
     })
   })
@@ -614,11 +611,11 @@ test "with space and time to spare, every order that some approved face can make
   learned: [DrawnYield; 6],
   wanted: [DrawnOrder; 4],
 ) {
-  var site = drawn_works(faces, [], learned)
-  for id in 1..=4 { site.yard.piles[id].capacity_kg = 1_000_000_000 }
+  var works = drawn_works(faces, [], learned)
+  for id in 1..=4 { works.yard.piles[id].capacity_kg = 1_000_000_000 }
   orders = drawn_orders(wanted)
-  plan = propose(site, orders, 10_000h)
-  expect plan.draft.orders.all(order => order.kg == 0 or not can_be_made(site, order))
+  plan = propose(works, orders, 10_000h)
+  expect plan.draft.orders.all(order => order.kg == 0 or not can_be_made(works, order))
 }
 
 // ## Mixed oversize
@@ -646,16 +643,16 @@ fn mixed_quarry(seed: Int) -> (Works, List<Order>) {
     kept_for: if rng.chance(0.15) { 1 } else { 0 },
   })
 
-  var site = drawn_works(faces, piles, learned)
-  site.yard.piles[oversize].stock = stock(1000 * rng.between(1, 90), [rng.below(3), rng.below(3)])
-  if rng.chance(0.2) { site.yard.faces[rng.below(3)].rock = none }
+  var works = drawn_works(faces, piles, learned)
+  works.yard.piles[oversize].stock = stock(1000 * rng.between(1, 90), [rng.below(3), rng.below(3)])
+  if rng.chance(0.2) { works.yard.faces[rng.below(3)].rock = none }
   wanted = List.filled_by(rng.between(1, 4), _ => DrawnOrder {
     product: rng.between(1, 4),
     kg: rng.below(200_000),
     quality: max(rng.below(4) - 1, 0),
   })
 
-  (site, drawn_orders(wanted))
+  (works, drawn_orders(wanted))
 }
 
 // Where a foreman tips what a run really gave, which is by product. He keeps to the step while he
@@ -692,9 +689,9 @@ fn really_tipped(site: Yard, run: schedule.Run, made_kg: Map<Int, Int>) -> Map<I
 
 // Follows a plan in the real yard, where a mixed pile turns out to be nearly all from `main_face`,
 // if it has any of that. A step takes less than it says if that's all there is.
-fn expect_safe_in_truth(site: Works, orders: [Order], plan: Plan, main_face: Int) {
+fn expect_safe_in_truth(works: Works, orders: [Order], plan: Plan, main_face: Int) {
   // The books may distrust an empty pile, but there's no stone on it.
-  var real = copy site.yard
+  var real = copy works.yard
   for _, edit pile in real.piles {
     if pile.stock.kg == 0 { pile.stock = stock(0, []) }
   }
@@ -714,12 +711,12 @@ fn expect_safe_in_truth(site: Works, orders: [Order], plan: Plan, main_face: Int
       }
       :run(run) => {
         var weights = copy run.weights
-        if run.source is :pile(id) and is_mixed(site, site.yard.piles[id]) {
+        if run.source is :pile(id) and is_mixed(works, works.yard.piles[id]) {
           feed = real.piles[id].stock
           fed_kg = min(run.weights.fed_kg, feed.kg)
           if fed_kg == 0 { continue }
           face = if feed.faces.has(main_face) { main_face } else { feed.faces.keys()[0] }
-          made = recrushed_as(site, face, run.setting).out_kg
+          made = learned_tonne(works, works.yard.faces[face].rock, run).out_kg
           made_kg = Map.of_pairs(made.map((product, kg) => (product, kg * fed_kg / 1000)))
           tipped = really_tipped(real, run, made_kg)
           weights =
@@ -746,10 +743,10 @@ test "whatever a mixed pile really holds, following the plan overfills and spoil
 ) {
   set_time_limit(120s)
   for turn in 0..10 {
-    (site, orders) = mixed_quarry(Int(seed) * 10 + turn)
-    plan = propose(site, orders, 40h)
-    expect_workable(site, orders, 40h, plan)
-    for face in 0..3 { expect_safe_in_truth(site, orders, plan, face) }
+    (works, orders) = mixed_quarry(Int(seed) * 10 + turn)
+    plan = propose(works, orders, 40h)
+    expect_workable(works, orders, 40h, plan)
+    for face in 0..3 { expect_safe_in_truth(works, orders, plan, face) }
   }
 }
 
@@ -760,12 +757,12 @@ const field = 2
 
 // A tonne gives 600 kg of aggregate and 400 of dust, which has room for 50 t.
 fn with_dumps() -> Works {
-  var site = sample_works()
-  site.yard.piles[dust].capacity_kg = 50_000
-  site.yields = yields.learn([tally("hard", 1, false, tonne(0, 600, 0, 400))])
-  site.dumps[pit] = dump_for([dust], 2, 30_000)
-  site.dumps[field] = dump_for([aggregate, dust], 5)
-  site
+  var works = sample_works()
+  works.yard.piles[dust].capacity_kg = 50_000
+  works.yields = yields.learn([tally("hard", 1, false, tonne(0, 600, 0, 400))])
+  works.dumps[pit] = dump_for([dust], 2, 30_000)
+  works.dumps[field] = dump_for([aggregate, dust], 5)
+  works
 }
 
 // The week's total for each pile and dump.
@@ -776,17 +773,17 @@ fn Plan.hauled(self) -> List<(Int, Int, Int)> {
 }
 
 // Plans a week, and expects that to keep every rule.
-fn checked_plan(site: Works, orders: [Order], time: Duration = 40h) -> Plan {
+fn checked_plan(works: Works, orders: [Order], time: Duration = 40h) -> Plan {
   numbered = List.filled_by(orders.size, id => Order { ..orders[id], id })
-  plan = propose(site, numbered, time)
-  expect_workable(site, numbered, time, plan)
-  expect_no_spare_haul(site, numbered, plan)
+  plan = propose(works, numbered, time)
+  expect_workable(works, numbered, time, plan)
+  expect_no_spare_haul(works, numbered, plan)
   plan
 }
 
 // Whether the steps can all be done, if each run sets its room aside by the rule in NOTES.md.
-fn can_be_done(site: Works, orders: [Order], steps: [Step]) -> Bool {
-  var week = Schedule(site.yard, orders, site.dumps)
+fn can_be_done(works: Works, orders: [Order], steps: [Step]) -> Bool {
+  var week = Schedule(works.yard, orders, works.dumps)
   for step in steps {
     done: Step = if step is :run(run) { :run(with_room_by_rule(week.yard, run)) } else { step }
     week.add(done) catch _ { return false }
@@ -821,20 +818,20 @@ fn with_room_by_rule(site: Yard, take run: schedule.Run) -> schedule.Run {
 }
 
 // No haul could be a kilogram lighter or go to a cheaper dump, and none comes after the last load.
-fn expect_no_spare_haul(site: Works, orders: [Order], plan: Plan) {
+fn expect_no_spare_haul(works: Works, orders: [Order], plan: Plan) {
   steps = plan.draft.schedule.steps
-  expect can_be_done(site, orders, steps)
+  expect can_be_done(works, orders, steps)
   for at, step in steps {
     :haul(haul) = step else continue
     var lighter = copy steps
     lighter[at] = :haul(schedule.Haul { ..haul, kg: haul.kg - 1 })
-    expect not can_be_done(site, orders, lighter)
+    expect not can_be_done(works, orders, lighter)
     expect steps[at..].any(later => later is :load(_))
     expect not plan.draft.schedule.dumps.any((_, dump) => {
       dump.is_open
-        and dump.product_ids.has(site.yard.piles[haul.pile].product)
+        and dump.product_ids.has(works.yard.piles[haul.pile].product)
         and dump.kg < dump.permit_kg
-        and dump.cost_per_tonne < site.dumps[haul.dump].cost_per_tonne
+        and dump.cost_per_tonne < works.dumps[haul.dump].cost_per_tonne
     })
   }
 }
@@ -852,46 +849,46 @@ test "just the dust that has no room is hauled, to the cheapest dump first" {
 }
 
 test "nothing is hauled just to save money" {
-  var site = with_dumps()
-  site.yard.faces[soft].cost_per_tonne = 100
-  site.yields = yields.learn([
+  var works = with_dumps()
+  works.yard.faces[soft].cost_per_tonne = 100
+  works.yields = yields.learn([
     tally("hard", 1, false, tonne(0, 600, 0, 400)),
     tally("soft", 1, false, tonne(0, 600, 0, 0)),
   ])
-  plan = checked_plan(site, [order_for(1, aggregate, 300_000)])
+  plan = checked_plan(works, [order_for(1, aggregate, 300_000)])
   expect plan.shortfalls() == [0] and plan.hauled() == []
 }
 
 test "the price of hauling counts in choosing the rock" {
-  var site = with_dumps()
-  site.yard.piles[dust].stock = stock(50_000, [hard])
-  site.yields = yields.learn([
+  var works = with_dumps()
+  works.yard.piles[dust].stock = stock(50_000, [hard])
+  works.yields = yields.learn([
     tally("hard", 1, false, tonne(0, 600, 0, 100)),
     tally("soft", 1, false, tonne(0, 600, 0, 400)),
   ])
   (price, face) = each((1, soft), (9, hard))
-  site.dumps = Map.of_pairs([(pit, dump_for([dust], yard.Money.units(price * 100)))])
-  expect checked_plan(site, [order_for(1, aggregate, 60_000)]).tonnes_from(:face(face)) == 100
+  works.dumps = Map.of_pairs([(pit, dump_for([dust], yard.Money.units(price * 100)))])
+  expect checked_plan(works, [order_for(1, aggregate, 60_000)]).tonnes_from(:face(face)) == 100
 }
 
 test "a cheap dump is kept for the product that has no other" {
-  var site = with_dumps()
-  site.yard.piles[chips].capacity_kg = 10_000
-  site.dumps[pit].product_ids.add(chips)
-  site.yields = yields.learn([tally("hard", 1, false, tonne(0, 500, 100, 400))])
-  plan = checked_plan(site, [order_for(1, aggregate, 200_000)])
+  var works = with_dumps()
+  works.yard.piles[chips].capacity_kg = 10_000
+  works.dumps[pit].product_ids.add(chips)
+  works.yields = yields.learn([tally("hard", 1, false, tonne(0, 500, 100, 400))])
+  plan = checked_plan(works, [order_for(1, aggregate, 200_000)])
   expect plan.shortfalls() == [0]
     and plan.hauled() == [(chips, pit, 30_000), (dust, field, 110_000)]
 }
 
 test "dust that an order can take isn't hauled, even while a quality is being made" {
-  var site = with_dumps()
-  site.yields = yields.learn([
+  var works = with_dumps()
+  works.yields = yields.learn([
     tally("hard", 1, false, tonne(0, 600, 0, 400)),
     tally("soft", 1, false, tonne(0, 0, 1000, 0)),
     tally("hard", 2, false, tonne(0, 0, 1000, 0)),
   ])
-  plan = checked_plan(site, [
+  plan = checked_plan(works, [
     order_for(1, aggregate, 300_000, "concrete"),
     order_for(2, dust, 130_000),
     order_for(3, chips, 100_000),
@@ -900,142 +897,142 @@ test "dust that an order can take isn't hauled, even while a quality is being ma
 }
 
 test "oversize is hauled if that's cheaper than crushing it again" {
-  var site = with_dumps()
-  site.yard.piles[oversize].capacity_kg = 10_000
-  site.yields = yields.learn([
+  var works = with_dumps()
+  works.yard.piles[oversize].capacity_kg = 10_000
+  works.yields = yields.learn([
     tally("hard", 1, false, tonne(400, 600, 0, 0)),
     tally("hard", 1, true, tonne(0, 0, 0, 1000)),
   ])
-  site.dumps[pit] = dump_for([oversize], 2)
-  plan = checked_plan(site, [order_for(1, aggregate, 120_000)])
+  works.dumps[pit] = dump_for([oversize], 2)
+  plan = checked_plan(works, [order_for(1, aggregate, 120_000)])
   expect plan.hauled() == [(oversize, pit, 20_000)] and plan.tonnes_from(:pile(oversize)) == 50
 }
 
 test "hauls are few and large, though a small pile keeps each run to a tonne" {
-  var site = with_dumps()
-  site.yard.piles[aggregate].capacity_kg = 1000
-  plan = checked_plan(site, [order_for(1, aggregate, 300_000)])
+  var works = with_dumps()
+  works.yard.piles[aggregate].capacity_kg = 1000
+  plan = checked_plan(works, [order_for(1, aggregate, 300_000)])
   expect plan.hauled() == [(dust, pit, 30_000), (dust, field, 120_000)]
   expect plan.draft.schedule.hauls().size == 4
 }
 
 test "oversize is hauled in large loads too, though some of it is crushed again" {
-  var site = with_dumps()
-  site.yard.piles[aggregate].capacity_kg = 1000
-  site.yard.piles[oversize].capacity_kg = 50_000
-  site.yields = yields.learn([
+  var works = with_dumps()
+  works.yard.piles[aggregate].capacity_kg = 1000
+  works.yard.piles[oversize].capacity_kg = 50_000
+  works.yields = yields.learn([
     tally("hard", 1, false, tonne(400, 600, 0, 0)),
     tally("hard", 1, true, tonne(0, 100, 0, 900)),
   ])
-  site.dumps = Map.of_pairs([(pit, dump_for([oversize], 2))])
-  plan = checked_plan(site, [order_for(1, aggregate, 200_000)])
+  works.dumps = Map.of_pairs([(pit, dump_for([oversize], 2))])
+  plan = checked_plan(works, [order_for(1, aggregate, 200_000)])
   expect plan.shortfalls() == [0] and plan.tonnes_from(:pile(oversize)) > 50
   expect plan.draft.schedule.hauls().size == 1
 }
 
 test "piles that are over their capacity come down just far enough, even two at once" {
-  var site = with_dumps()
-  site.yard.piles[dust].stock = stock(70_000, [hard])
-  site.yard.piles[chips] = yard.Pile { ..empty_pile(chips, 10_000), stock: stock(10_001, [hard]) }
-  site.dumps[field].product_ids.add(chips)
-  site.yields = yields.learn([tally("hard", 1, false, tonne(0, 600, 100, 300))])
-  plan = checked_plan(site, [order_for(1, aggregate, 6000), order_for(2, dust, 5000)])
+  var works = with_dumps()
+  works.yard.piles[dust].stock = stock(70_000, [hard])
+  works.yard.piles[chips] = yard.Pile { ..empty_pile(chips, 10_000), stock: stock(10_001, [hard]) }
+  works.dumps[field].product_ids.add(chips)
+  works.yields = yields.learn([tally("hard", 1, false, tonne(0, 600, 100, 300))])
+  plan = checked_plan(works, [order_for(1, aggregate, 6000), order_for(2, dust, 5000)])
   expect plan.shortfalls() == [0, 0]
     and plan.hauled() == [(chips, field, 1001), (dust, pit, 18_000)]
   expect plan.draft.schedule.hauls().size == 2
 }
 
 test "a pile isn't brought down if the permit would then leave no room for a run" {
-  var site = with_dumps()
-  site.dumps[field].is_open = false
+  var works = with_dumps()
+  works.dumps[field].is_open = false
   (kg, short_kg) = each((79_600, 5400), (79_601, 6000), (90_000, 6000))
-  site.yard.piles[dust].stock = stock(kg, [hard])
-  expect checked_plan(site, [order_for(1, aggregate, 6000)]).shortfalls() == [short_kg]
+  works.yard.piles[dust].stock = stock(kg, [hard])
+  expect checked_plan(works, [order_for(1, aggregate, 6000)]).shortfalls() == [short_kg]
 }
 
 test "a pile is brought down first, if the hours would otherwise go on a poorer run" {
-  var site = with_dumps()
-  site.yard.piles[dust].stock = stock(51_000, [hard])
-  site.yields = yields.learn([
+  var works = with_dumps()
+  works.yard.piles[dust].stock = stock(51_000, [hard])
+  works.yields = yields.learn([
     tally("hard", 1, false, tonne(0, 600, 0, 400)),
     tally("hard", 2, false, tonne(0, 600, 0, 0)),
   ])
-  expect checked_plan(site, [order_for(1, aggregate, 60_000)], 1h).shortfalls() == [0]
+  expect checked_plan(works, [order_for(1, aggregate, 60_000)], 1h).shortfalls() == [0]
 }
 
 test "of several spoiled piles, only the lightest is emptied for a quality" {
-  var site = with_dumps()
+  var works = with_dumps()
   lightest = each(aggregate, 5, 6)
   for id in [aggregate, 5, 6] {
     kg = if id == lightest { 1000 } else { 9000 + id }
-    site.yard.piles[id] = yard.Pile { ..empty_pile(aggregate), stock: stock(kg, [soft]) }
+    works.yard.piles[id] = yard.Pile { ..empty_pile(aggregate), stock: stock(kg, [soft]) }
   }
 
-  plan = checked_plan(site, [order_for(1, aggregate, 60_000, "concrete")])
+  plan = checked_plan(works, [order_for(1, aggregate, 60_000, "concrete")])
   expect plan.shortfalls() == [0] and plan.hauled() == [(lightest, field, 1000)]
 }
 
 test "a spoiled pile is left alone unless all of it can go" {
-  var site = with_dumps()
-  site.yard.piles[aggregate].stock = stock(10_000, [soft])
+  var works = with_dumps()
+  works.yard.piles[aggregate].stock = stock(10_000, [soft])
   (permit_kg, short_kg) = each((9999, 60_000), (10_000, 0))
-  site.dumps[field].permit_kg = permit_kg
-  expect checked_plan(site, [order_for(1, aggregate, 60_000, "concrete")]).shortfalls()
+  works.dumps[field].permit_kg = permit_kg
+  expect checked_plan(works, [order_for(1, aggregate, 60_000, "concrete")]).shortfalls()
     == [short_kg]
 }
 
 test "emptying a pile leaves the cheap dump to the dust, if that has no other" {
-  var site = with_dumps()
-  site.yard.piles[aggregate].stock = stock(10_000, [soft])
-  site.dumps[pit].product_ids.add(aggregate)
-  site.dumps[field].product_ids = Set.of([aggregate])
-  plan = checked_plan(site, [order_for(1, aggregate, 120_000, "concrete")])
+  var works = with_dumps()
+  works.yard.piles[aggregate].stock = stock(10_000, [soft])
+  works.dumps[pit].product_ids.add(aggregate)
+  works.dumps[field].product_ids = Set.of([aggregate])
+  plan = checked_plan(works, [order_for(1, aggregate, 120_000, "concrete")])
   expect plan.shortfalls() == [0]
   expect plan.hauled() == [(aggregate, field, 10_000), (dust, pit, 30_000)]
 }
 
 test "spoiled oversize is only emptied if crushing again for a quality is worth that" {
-  var site = with_dumps()
-  site.yard.piles[aggregate].stock = stock(1000, [soft])
+  var works = with_dumps()
+  works.yard.piles[aggregate].stock = stock(1000, [soft])
   (kg, is_emptied) = each((1000, true), (100_000, false))
-  site.yard.piles[oversize].stock = stock(kg, [soft])
-  site.dumps[field].product_ids.add(oversize)
-  site.yields = yields.learn([
+  works.yard.piles[oversize].stock = stock(kg, [soft])
+  works.dumps[field].product_ids.add(oversize)
+  works.yields = yields.learn([
     tally("hard", 1, false, tonne(400, 600, 0, 0)),
     tally("hard", 1, true, tonne(0, 1000, 0, 0)),
   ])
-  plan = checked_plan(site, [order_for(1, aggregate, 60_100, "concrete")])
+  plan = checked_plan(works, [order_for(1, aggregate, 60_100, "concrete")])
   expect plan.shortfalls() == [0] and plan.hauled().has((oversize, field, kg)) == is_emptied
 }
 
 test "two qualities that no face shares use one pile in turn, once its leftovers are hauled" {
-  var site = with_dumps()
-  site.yard.faces[3] = samples.face("hard", ["rail"], 4)
+  var works = with_dumps()
+  works.yard.faces[3] = samples.face("hard", ["rail"], 4)
   orders = [order_for(1, aggregate, 1000, "concrete"), order_for(2, aggregate, 1000, "rail")]
-  plan = checked_plan(site, orders)
+  plan = checked_plan(works, orders)
   expect plan.shortfalls() == [0, 0] and plan.hauled() == [(aggregate, field, 200)]
 }
 
 test "a plan that hauls stops at the same number of steps" {
-  var site = with_dumps()
-  site.yard.piles[dust].capacity_kg = 400
-  plan = propose(site, [order_for(1, aggregate, 9_000_000)], 168h)
+  var works = with_dumps()
+  works.yard.piles[dust].capacity_kg = 400
+  plan = propose(works, [order_for(1, aggregate, 9_000_000)], 168h)
   expect plan.is_cut_short and 4990 < plan.draft.schedule.steps.size <= 5000
 }
 
 // One of the quarries with mixed oversize, or half the time with less of one rock there. It has
 // more piles, some of them full or over, and up to three dumps.
 fn hauling_quarry(seed: Int) -> (Works, List<Order>) {
-  var (site, orders) = mixed_quarry(seed), rng = random.new(seed + 1)
+  var (works, orders) = mixed_quarry(seed), rng = random.new(seed + 1)
   if rng.chance(0.5) {
-    site.yard.piles[oversize].stock = stock(rng.below(9000), [rng.below(3)])
+    works.yard.piles[oversize].stock = stock(rng.below(9000), [rng.below(3)])
   }
 
   for id in 6..6 + rng.below(3) {
-    site.yard.piles[id] = empty_pile(rng.between(1, 4), rng.between(1, 30_000))
+    works.yard.piles[id] = empty_pile(rng.between(1, 4), rng.between(1, 30_000))
   }
 
-  for _, edit pile in site.yard.piles {
+  for _, edit pile in works.yard.piles {
     if rng.chance(0.15) {
       pile.stock = stock(pile.capacity_kg + 5000 * rng.below(2), [rng.below(3)])
     }
@@ -1044,14 +1041,14 @@ fn hauling_quarry(seed: Int) -> (Works, List<Order>) {
   for id in 0..rng.between(1, 3) {
     products = [1, 2, 3, 4].filter(_ => rng.chance(0.7))
     dump = dump_for(products, yard.Money.units(rng.below(5) * 123), rng.below(300_000))
-    site.dumps[id] = Dump {
+    works.dumps[id] = Dump {
       ..dump,
       kg: rng.below(dump.permit_kg / 2 + 1),
       is_open: rng.chance(0.9),
     }
   }
 
-  (site, orders)
+  (works, orders)
 }
 
 test "a plan hauls only to fill more, hauls nothing that it could leave, and is still safe" (
@@ -1059,11 +1056,11 @@ test "a plan hauls only to fill more, hauls nothing that it could leave, and is 
 ) {
   set_time_limit(120s)
   for turn in 0..10 {
-    (site, orders) = hauling_quarry(Int(seed) * 10 + turn)
-    plan = checked_plan(site, orders)
-    for face in 0..3 { expect_safe_in_truth(site, orders, plan, face) }
+    (works, orders) = hauling_quarry(Int(seed) * 10 + turn)
+    plan = checked_plan(works, orders)
+    for face in 0..3 { expect_safe_in_truth(works, orders, plan, face) }
 
-    var closed = copy site
+    var closed = copy works
     for _, edit dump in closed.dumps { dump.is_open = false }
     unhauled = propose(closed, orders, 40h).draft
     if plan.hauled().is_empty() {
@@ -1077,8 +1074,8 @@ test "a plan hauls only to fill more, hauls nothing that it could leave, and is 
 // Has no mixed oversize, whose room stays taken, and no pile that's kept for a quality or that
 // can't hold a tonne.
 fn plain_hauling_quarry(seed: Int) -> (Works, List<Order>) {
-  var (site, orders) = hauling_quarry(seed)
-  for _, edit pile in site.yard.piles {
+  var (works, orders) = hauling_quarry(seed)
+  for _, edit pile in works.yard.piles {
     faces = if pile.stock.kg == 0 {
       []
     } else {
@@ -1090,16 +1087,16 @@ fn plain_hauling_quarry(seed: Int) -> (Works, List<Order>) {
     pile.kept_for.clear()
   }
 
-  for id, edit face in site.yard.faces { face.rock = "rock {id}" }
-  (site, orders)
+  for id, edit face in works.yard.faces { face.rock = "rock {id}" }
+  (works, orders)
 }
 
 fn expect_filled_with_a_dump_for_everything(seed: Int) {
-  var (site, orders) = plain_hauling_quarry(seed)
-  site.dumps[9] = dump_for([1, 2, 3, 4], 7)
-  plan = propose(site, orders, 10_000h)
-  expect_workable(site, orders, 10_000h, plan)
-  expect plan.draft.orders.all(order => order.kg == 0 or not can_be_made(site, order))
+  var (works, orders) = plain_hauling_quarry(seed)
+  works.dumps[9] = dump_for([1, 2, 3, 4], 7)
+  plan = propose(works, orders, 10_000h)
+  expect_workable(works, orders, 10_000h, plan)
+  expect plan.draft.orders.all(order => order.kg == 0 or not can_be_made(works, order))
 }
 
 test "with a dump for everything, every order that some approved face can make is filled" (
@@ -1118,21 +1115,21 @@ test "hauls are added to the plan without them, if starting afresh doesn't fill 
 // that back, and the piles are small, so a blend is crushed many times between tips, loads and
 // hauls.
 fn blending_quarry(seed: Int) -> (Works, List<Order>) {
-  var site = sample_works(), rng = random.new(seed), tallies = List<balance.Tally>()
-  site.yard.faces = Map.of([0, 1, 2], id => (id, samples.face("rock {id}", [], 4)))
-  site.yard.faces[0].is_open = false
-  for _, face in site.yard.faces {
+  var works = sample_works(), rng = random.new(seed), tallies = List<balance.Tally>()
+  works.yard.faces = Map.of([0, 1, 2], id => (id, samples.face("rock {id}", [], 4)))
+  works.yard.faces[0].is_open = false
+  for _, face in works.yard.faces {
     for is_recrush in [false, true] {
       made = tonne(rng.below(500), rng.below(300), rng.below(100), rng.below(100))
       tallies.push(tally(face.rock, 1, is_recrush, made))
     }
   }
 
-  site.yields = yields.learn(tallies)
-  for _, edit pile in site.yard.piles { pile.capacity_kg = rng.between(2000, 40_000) }
-  site.yard.piles[oversize].stock = stock(rng.between(1, 30_000), [0])
-  site.dumps[pit] = dump_for([oversize, chips, dust].filter(_ => rng.chance(0.8)), 1)
-  (site, List.filled_by(2, id => order_for(id, aggregate + id, rng.between(1, 100_000))))
+  works.yields = yields.learn(tallies)
+  for _, edit pile in works.yard.piles { pile.capacity_kg = rng.between(2000, 40_000) }
+  works.yard.piles[oversize].stock = stock(rng.between(1, 30_000), [0])
+  works.dumps[pit] = dump_for([oversize, chips, dust].filter(_ => rng.chance(0.8)), 1)
+  (works, List.filled_by(2, id => order_for(id, aggregate + id, rng.between(1, 100_000))))
 }
 
 test "however a plan blends oversize, each run states what the rocks that it's fed will give" (
@@ -1140,15 +1137,15 @@ test "however a plan blends oversize, each run states what the rocks that it's f
 ) {
   set_time_limit(120s)
   for turn in 0..5 {
-    (site, orders) = blending_quarry(Int(seed) * 5 + turn)
-    _ = checked_plan(site, orders)
+    (works, orders) = blending_quarry(Int(seed) * 5 + turn)
+    _ = checked_plan(works, orders)
   }
 }
 
 // The least that hauling costs, in thousandths of a cent, if the pit takes only dust and the field
 // takes everything. Returns none if their permits are too small.
-fn least_haul_cost(site: Works, dust_kg: Int, other_kg: Int) -> Int? {
-  (cheap, dear) = (site.dumps[pit], site.dumps[field])
+fn least_haul_cost(works: Works, dust_kg: Int, other_kg: Int) -> Int? {
+  (cheap, dear) = (works.dumps[pit], works.dumps[field])
   pit_kg = min(dust_kg, cheap.permit_kg)
   field_kg = dust_kg - pit_kg + other_kg
   if field_kg > dear.permit_kg { return none }
@@ -1156,30 +1153,30 @@ fn least_haul_cost(site: Works, dust_kg: Int, other_kg: Int) -> Int? {
 }
 
 fn expect_best_with_one_way(seed: Int) {
-  var site = with_dumps(), rng = random.new(seed)
+  var works = with_dumps(), rng = random.new(seed)
   made = tonne(0, rng.between(100, 400), rng.between(1, 300), rng.between(1, 300))
-  site.yields = yields.learn([tally("hard", 1, false, made)])
-  site.dumps[field] = dump_for([aggregate, chips, dust], 5, rng.below(60_000))
-  site.dumps[pit].permit_kg = rng.below(30_000)
+  works.yields = yields.learn([tally("hard", 1, false, made)])
+  works.dumps[field] = dump_for([aggregate, chips, dust], 5, rng.below(60_000))
+  works.dumps[pit].permit_kg = rng.below(30_000)
   for id in [aggregate, chips, dust] {
-    site.yard.piles[id].capacity_kg = rng.between(1000, 30_000)
-    site.yard.piles[id].stock = stock(rng.between(1, 20_000), [soft])
+    works.yard.piles[id].capacity_kg = rng.between(1000, 30_000)
+    works.yard.piles[id].stock = stock(rng.between(1, 20_000), [soft])
   }
 
   order = order_for(0, aggregate, rng.between(1, 80_000), "concrete")
-  piles = site.yard.piles
+  piles = works.yard.piles
   var best = (Int(order.kg), 0)
   for tonnes in 1..=order.kg.ceil_div(made.kg_of(aggregate)) {
     [chips_kg, dust_kg] = [chips, dust].map(id => {
       max(piles[id].stock.kg + tonnes * made.kg_of(id) - piles[id].capacity_kg, 0)
     }) else panic("there are two")
 
-    hauling_cost = least_haul_cost(site, dust_kg, chips_kg + piles[aggregate].stock.kg) else break
+    hauling_cost = least_haul_cost(works, dust_kg, chips_kg + piles[aggregate].stock.kg) else break
     best = (max(order.kg - tonnes * made.kg_of(aggregate), 0), tonnes * 500_000 + hauling_cost)
   }
 
   // Each haul is rounded up to a cent.
-  plan = checked_plan(site, [order])
+  plan = checked_plan(works, [order])
   expect plan.draft.short_kg() == best.0
   expect 0 <= plan.draft.cost().units * 1000 - best.1 <= plan.draft.schedule.hauls().size * 999
 }
@@ -1197,8 +1194,8 @@ test "a pile is cleared to the dump that leaves the most for the rest of the wee
 // Each of four faces has one of three rocks, and each rock has its own yields. Some piles are full,
 // and some are kept for concrete.
 fn roomy_quarry(seed: Int) -> (Works, List<Order>) {
-  var rng = random.new(seed), site = sample_works(), tallies = List<balance.Tally>()
-  site.yard.faces = Map.of([0, 1, 2, 3], id => {
+  var rng = random.new(seed), works = sample_works(), tallies = List<balance.Tally>()
+  works.yard.faces = Map.of([0, 1, 2, 3], id => {
     (id, samples.face("rock {rng.below(3)}", quality_sets[rng.below(2)], 4))
   })
 
@@ -1209,12 +1206,12 @@ fn roomy_quarry(seed: Int) -> (Works, List<Order>) {
     }
   }
 
-  site.yields = yields.learn(tallies)
+  works.yields = yields.learn(tallies)
   for id in 1..=6 {
     var pile = empty_pile(if id <= 4 { id } else { rng.between(2, 4) }, 1000 * rng.between(20, 500))
     if rng.chance(0.3) { pile.stock = stock(pile.capacity_kg, [0]) }
     if rng.chance(0.2) { pile.kept_for.add("concrete") }
-    site.yard.piles[id] = pile
+    works.yard.piles[id] = pile
   }
 
   orders = List.filled_by(rng.between(1, 2), id => {
@@ -1222,7 +1219,7 @@ fn roomy_quarry(seed: Int) -> (Works, List<Order>) {
     order_for(id, rng.between(2, 4), 1000 * rng.between(10, 700), quality)
   })
 
-  (site, orders)
+  (works, orders)
 }
 
 test "opening faces that a plan then doesn't use makes it neither shorter of stone nor dearer" (
@@ -1230,11 +1227,11 @@ test "opening faces that a plan then doesn't use makes it neither shorter of sto
 ) {
   set_time_limit(120s)
   for turn in 0..5 {
-    (site, orders) = roomy_quarry(Int(seed) * 5 + turn)
-    plan = checked_plan(site, orders)
+    (works, orders) = roomy_quarry(Int(seed) * 5 + turn)
+    plan = checked_plan(works, orders)
     for kept in 0..4 {
       if not [0, 1, 2, 3].all(id => id == kept or plan.tonnes_from(:face(id)) == 0) { continue }
-      var fewer = copy site
+      var fewer = copy works
       for id, edit face in fewer.yard.faces { face.is_open = id == kept }
       before = propose(fewer, orders, 40h).draft
       expect (plan.draft.short_kg(), plan.draft.cost()) <= (before.short_kg(), before.cost())
@@ -1245,18 +1242,18 @@ test "opening faces that a plan then doesn't use makes it neither shorter of sto
 // Only the last face's oversize can be crushed again, since the dust's one pile is kept for
 // concrete.
 test "a face that's worth a try gets one, however many others are alike" {
-  var site = sample_works()
-  site.yard.faces = Map.of_pairs(List.filled_by(200, id => {
+  var works = sample_works()
+  works.yard.faces = Map.of_pairs(List.filled_by(200, id => {
     (id, samples.face("hard", if id == 199 { ["concrete"] } else { [] }, 4))
   }))
 
-  site.yard.piles[oversize] = yard.Pile { ..empty_pile(oversize, 9000), stock: stock(9000, [199]) }
-  site.yard.piles[dust].kept_for.add("concrete")
-  site.yields = yields.learn([
+  works.yard.piles[oversize] = yard.Pile { ..empty_pile(oversize, 9000), stock: stock(9000, [199]) }
+  works.yard.piles[dust].kept_for.add("concrete")
+  works.yields = yields.learn([
     tally("hard", 1, false, tonne(400, 600, 0, 0)),
     tally("hard", 1, true, tonne(0, 900, 0, 100)),
   ])
-  expect checked_plan(site, [order_for(1, aggregate, 300_000)]).shortfalls() == [0]
+  expect checked_plan(works, [order_for(1, aggregate, 300_000)]).shortfalls() == [0]
 }
 
 // ## Oversize that's over its capacity
@@ -1264,48 +1261,51 @@ test "a face that's worth a try gets one, however many others are alike" {
 // Its oversize is on one or two piles, which are both over, and may be mixed. Crushing that again
 // gives nothing that's ordered. Half the time there's a small dump.
 fn overfull_quarry(seed: Int) -> (Works, List<Order>) {
-  var site = sample_works(), rng = random.new(seed), tallies = List<balance.Tally>()
-  site.yard.faces = Map.of([0, 1, 2], id => (id, samples.face("rock {id}", [], 4)))
-  for _, face in site.yard.faces {
+  var works = sample_works(), rng = random.new(seed), tallies = List<balance.Tally>()
+  works.yard.faces = Map.of([0, 1, 2], id => (id, samples.face("rock {id}", [], 4)))
+  for _, face in works.yard.faces {
     made = tonne(rng.between(1, 500), rng.between(100, 300), rng.below(100), rng.below(100))
     tallies.push(tally(face.rock, 1, false, made))
     tallies.push(tally(face.rock, 1, true, tonne(rng.below(800), 0, 0, rng.below(200))))
   }
 
-  site.yields = yields.learn(tallies)
-  for _, edit pile in site.yard.piles { pile.capacity_kg = 1_000_000_000 }
+  works.yields = yields.learn(tallies)
+  for _, edit pile in works.yard.piles { pile.capacity_kg = 1_000_000_000 }
   for id in [oversize, 5].first_items(rng.between(1, 2)) {
     capacity_kg = rng.between(20_000, 60_000)
     kg = capacity_kg + if rng.chance(0.5) { 1 } else { rng.between(1, 100_000) }
     faces: List<Int> = if rng.chance(0.2) { [0, 1] } else { [rng.below(3)] }
-    site.yard.piles[id] = yard.Pile { ..empty_pile(oversize, capacity_kg), stock: stock(kg, faces) }
+    works.yard.piles[id] = yard.Pile {
+      ..empty_pile(oversize, capacity_kg),
+      stock: stock(kg, faces),
+    }
   }
 
   if rng.chance(0.5) {
-    site.dumps[pit] = dump_for([oversize, dust].filter(_ => rng.chance(0.7)), 1, rng.below(50_000))
-    site.yard.piles[dust].capacity_kg = rng.between(1000, 50_000)
+    works.dumps[pit] = dump_for([oversize, dust].filter(_ => rng.chance(0.7)), 1, rng.below(50_000))
+    works.yard.piles[dust].capacity_kg = rng.between(1000, 50_000)
   }
 
-  (site, [order_for(0, aggregate, rng.between(1, 100_000))])
+  (works, [order_for(0, aggregate, rng.between(1, 100_000))])
 }
 
 test "oversize that's over its capacity leaves no order short if there's room to crush it down" (
   seed: u32,
 ) {
   set_time_limit(120s)
-  (site, orders) = overfull_quarry(seed)
-  plan = checked_plan(site, orders, 10_000h)
-  for face in 0..3 { expect_safe_in_truth(site, orders, plan, face) }
+  (works, orders) = overfull_quarry(seed)
+  plan = checked_plan(works, orders, 10_000h)
+  for face in 0..3 { expect_safe_in_truth(works, orders, plan, face) }
 
   // A mixed pile can lose all its space to the room that's set aside.
-  if site.dumps.is_empty() and not site.yard.piles.any((_, pile) => is_mixed(site, pile)) {
+  if works.dumps.is_empty() and not works.yard.piles.any((_, pile) => is_mixed(works, pile)) {
     expect plan.shortfalls() == [0]
   }
 }
 
 test "a blend that's dustier than the average doesn't stop fresh rock while the dust has room" {
-  (site, orders) = overfull_quarry(each(1391, 4860, 11_344, 12_989))
-  expect checked_plan(site, orders, 10_000h).shortfalls() == [0]
+  (works, orders) = overfull_quarry(each(1391, 4860, 11_344, 12_989))
+  expect checked_plan(works, orders, 10_000h).shortfalls() == [0]
 }
 
 // ## Larger quarries
@@ -1352,8 +1352,8 @@ fn large_quarry(seed: Int, rocks: Int, qualities: Int) -> (Works, List<Order>) {
 
 test "a quarry of forty faces is planned to the end" {
   set_time_limit(120s)
-  (site, orders) = large_quarry(9, 10, 12)
-  plan = propose(site, orders, 40h)
+  (works, orders) = large_quarry(9, 10, 12)
+  plan = propose(works, orders, 40h)
   expect plan.draft.short_kg() < 1_100_000 and not plan.is_cut_short
 }
 
@@ -1362,8 +1362,8 @@ test "no quarry of twenty faces uses up the search, and its plan can be carried 
   hours: Part,
 ) {
   set_time_limit(120s)
-  (site, orders) = large_quarry(seed, 5, 5)
-  plan = propose(site, orders, 5h * hours)
+  (works, orders) = large_quarry(seed, 5, 5)
+  plan = propose(works, orders, 5h * hours)
   expect not plan.is_cut_short
-  expect_workable(site, orders, 5h * hours, plan)
+  expect_workable(works, orders, 5h * hours, plan)
 }

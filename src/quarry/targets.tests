@@ -2,16 +2,16 @@ import ./choices { Policy }
 import ./samples { aggregate, chips, dust, hard, order_for, sample_works, soft, stock }
 import ./yard { Source, oversize }
 
-fn targets_for(site: Works, faces: [Int], orders: [Order], time: Duration = 40h) -> Targets {
+fn targets_for(works: Works, faces: [Int], orders: [Order], time: Duration = 40h) -> Targets {
   var effort = Effort { cells_left: 1_000_000 }
   found = choices.under(
     Policy { faces: Set.of(faces), may_recrush: true },
-    site,
-    site.yard,
-    Mixes.of(site),
+    works,
+    works.yard,
+    Mixes.of(works),
     edit effort,
   )
-  solve(site, site.yard, site.dumps, found, orders, time, edit effort)
+  solve(works, works.yard, works.dumps, found, orders, time, edit effort)
 }
 
 fn Targets.tonnes(self) -> List<(Source, Int, Int)> {
@@ -37,9 +37,9 @@ test "the hours limit what's made" {
 }
 
 test "only the opening stock counts for a quality if unapproved stone may be tipped on it" {
-  var site = sample_works()
-  site.yard.piles[aggregate].stock = stock(7000, [hard])
+  var works = sample_works()
+  works.yard.piles[aggregate].stock = stock(7000, [hard])
   orders = [order_for(1, aggregate, 100_000, "concrete")]
-  expect targets_for(site, [hard, soft], orders).loaded_kg() == 7000
-  expect targets_for(site, [hard], orders).loaded_kg() == 100_000
+  expect targets_for(works, [hard, soft], orders).loaded_kg() == 7000
+  expect targets_for(works, [hard], orders).loaded_kg() == 100_000
 }
