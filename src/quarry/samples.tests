@@ -77,3 +77,17 @@ pub fn order_for(id: Int, product: Int, kg: Size, quality: Text? = none) -> Orde
 pub fn dump_for(products: [Int], cost_per_tonne: Price, permit_kg: Size = 1_000_000_000) -> Dump {
   Dump { cost_per_tonne, product_ids: Set.of(products), permit_kg, is_open: true }
 }
+
+// Dumps.
+pub const pit = 1
+pub const field = 2
+
+// A tonne gives 600 kg of aggregate and 400 of dust, which has room for 50 t.
+pub fn with_dumps() -> Works {
+  var works = sample_works()
+  works.yard.piles[dust].capacity_kg = 50_000
+  works.yields = yields.learn([tally("hard", 1, false, tonne(0, 600, 0, 400))])
+  works.dumps[pit] = dump_for([dust], 2, 30_000)
+  works.dumps[field] = dump_for([aggregate, dust], 5)
+  works
+}
