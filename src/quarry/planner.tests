@@ -1,3 +1,5 @@
+// The examples come first, and then the tests on quarries from drawn_quarries.tests. The checks
+// that they share are in plan_checks.tests.
 import ./drawn_quarries {
   DrawnFace, DrawnOrder, DrawnPile, DrawnYield, Part, Product, blending_quarry, drawn_orders,
   drawn_works, hauling_quarry, large_quarry, mixed_quarry, one_way_quarry, overfull_quarry,
@@ -19,11 +21,20 @@ fn Plan.tonnes_from(self, source: Source) -> Int {
 
 fn Plan.shortfalls(self) -> List<Int> { @draft.orders.map(order => Int(order.kg)) }
 
+// The week's total for each pile and dump.
+fn Plan.hauled(self) -> List<(Int, Int, Int)> {
+  var totals = Map<(Int, Int), Int>()
+  for haul in @draft.schedule.hauls() { totals.get_or_insert((haul.pile, haul.dump), 0) += haul.kg }
+  totals.map((key, kg) => (key.0, key.1, kg)).sorted()
+}
+
 fn hard_rock_only() -> Works {
   var works = sample_works()
   works.yard.faces[soft].is_open = false
   works
 }
+
+// ## Examples: orders and hours
 
 test "with no orders, or enough in stock, nothing is crushed" {
   var works = sample_works()
@@ -39,11 +50,66 @@ test "each order gets the setting that makes it cheapest" {
   expect plan.shortfalls() == [0] and plan.draft.cost() == 600 and plan.draft.time_left == 38h
 }
 
+test "when there isn't time for all, the order that comes first is filled first" {
+  plan = propose(sample_works(), [order_for(7, chips, 50_000), order_for(3, chips, 50_000)], 2h)
+  expect plan.shortfalls() == [0, 40_000]
+}
+
+// The order for chips is the only way to be rid of new ones, so those in stock are kept back.
+test "an order is loaded from stock, if the runs that were to fill it can't all be made" {
+  var works = hard_rock_only()
+  for _, edit pile in works.yard.piles { pile.capacity_kg = 5000 }
+  works.yard.piles[5] = yard.Pile { ..empty_pile(chips, 5000), stock: stock(40_000, [hard]) }
+  works.yields = yields.learn([
+    tally("hard", 1, false, tonne(280, 140, 560, 0)),
+    tally("hard", 1, true, tonne(0, 0, 0, 875)),
+  ])
+  orders = [order_for(1, chips, 40_000), order_for(2, oversize, 1), order_for(3, aggregate, 10_000)]
+  expect propose(works, orders, 40h).shortfalls()[0] == 0
+}
+
+// ## Examples: whole tonnes
+
 test "whole tonnes never leave an order a little short, or make much too much" {
   kg = each(1, 399, 401, 1234, 99_999, 100_000, 100_001, 777_777)
   plan = propose(hard_rock_only(), [order_for(1, aggregate, kg)], 40h)
   expect plan.shortfalls() == [0] and plan.draft.schedule.yard.piles[aggregate].stock.kg < 1000
 }
+
+// The cheapest mix has a fraction of a tonne at setting 1, and a whole one makes too many chips.
+test "rounding one run up doesn't use the space that a longer one needs" {
+  var works = hard_rock_only()
+  works.yard.faces[hard].cost_per_tonne = 0
+  works.yard.piles[chips].capacity_kg = 5000
+  works.yields = yields.learn([
+    tally("hard", 1, false, tonne(0, 412, 412, 0)),
+    tally("hard", 2, false, tonne(0, 688, 99, 99)),
+  ])
+  expect propose(works, [order_for(1, aggregate, 34_060)], 1h).shortfalls() == [0]
+}
+
+test "more rock is dug if the last of an order needs less than a tonne of oversize crushed again" {
+  var works = hard_rock_only()
+  works.yields = yields.learn([
+    tally("hard", 1, false, tonne(412, 0, 0, 0)),
+    tally("hard", 1, true, tonne(each(0, 28), 0, 0, 972)),
+  ])
+  expect propose(works, [order_for(1, dust, each(1, 1000, 36_274))], 40h).shortfalls() == [0]
+}
+
+test "oversize that's left from a quality, and gives nothing by itself, doesn't stop a small order" {
+  var works = sample_works()
+  works.yields = yields.learn([
+    tally("hard", 1, false, tonne(875, 0, 0, 0)),
+    tally("hard", 1, true, tonne(0, 0, 0, 0)),
+    tally("soft", 1, false, tonne(900, 0, 0, 0)),
+    tally("soft", 1, true, tonne(0, 800, 0, 0)),
+  ])
+  orders = [order_for(1, oversize, 1, "concrete"), order_for(2, aggregate, 2)]
+  expect propose(works, orders, 40h).shortfalls() == [0, 0]
+}
+
+// ## Examples: room on the piles
 
 test "dust that nobody wants stops the crusher, until somebody does" {
   var works = sample_works()
@@ -81,29 +147,13 @@ test "a setting whose dust has no room doesn't keep a plan from using one that m
   expect plan.shortfalls() == [0, 10_000]
 }
 
-// The order for chips is the only way to be rid of new ones, so those in stock are kept back.
-test "an order is loaded from stock, if the runs that were to fill it can't all be made" {
-  var works = hard_rock_only()
-  for _, edit pile in works.yard.piles { pile.capacity_kg = 5000 }
-  works.yard.piles[5] = yard.Pile { ..empty_pile(chips, 5000), stock: stock(40_000, [hard]) }
-  works.yields = yields.learn([
-    tally("hard", 1, false, tonne(280, 140, 560, 0)),
-    tally("hard", 1, true, tonne(0, 0, 0, 875)),
-  ])
-  orders = [order_for(1, chips, 40_000), order_for(2, oversize, 1), order_for(3, aggregate, 10_000)]
-  expect propose(works, orders, 40h).shortfalls()[0] == 0
-}
-
 test "a pile that's over its capacity is used again once loads have brought it down" {
   var works = sample_works()
   works.yard.piles[chips] = yard.Pile { ..empty_pile(chips, 10_000), stock: stock(30_000, [hard]) }
   expect propose(works, [order_for(1, chips, 90_000)], 40h).shortfalls() == [0]
 }
 
-test "when there isn't time for all, the order that comes first is filled first" {
-  plan = propose(sample_works(), [order_for(7, chips, 50_000), order_for(3, chips, 50_000)], 2h)
-  expect plan.shortfalls() == [0, 40_000]
-}
+// ## Examples: qualities
 
 test "one pile serves a quality first, and then takes the cheaper face" {
   orders = [order_for(1, aggregate, 400_000), order_for(2, aggregate, 100_000, "concrete")]
@@ -138,6 +188,8 @@ test "a spoiled pile fills no order for a quality, but a clean one beside it doe
   works.yard.piles[5] = empty_pile(aggregate)
   expect propose(works, orders, 40h).shortfalls() == [0]
 }
+
+// ## Examples: oversize that another rock could join
 
 test "oversize of one rock is planned by that rock's yield, though another could have joined it" {
   var works = sample_works()
@@ -181,6 +233,25 @@ test "dusty oversize doesn't overfill the dust pile, though a cleaner rock could
   coarse = plan.tonnes_from(:face(hard)) - 10
   expect coarse * 800 + plan.tonnes_from(:pile(oversize)) * 900 - coarse * 90 <= 50_000
 }
+
+// Only the last face's oversize can be crushed again, since the dust's one pile is kept for
+// concrete.
+test "a face that's worth a try gets one, however many others are alike" {
+  var works = sample_works()
+  works.yard.faces = Map.of_pairs(List.filled_by(200, id => {
+    (id, samples.face("hard", if id == 199 { ["concrete"] } else { [] }, 4))
+  }))
+
+  works.yard.piles[oversize] = yard.Pile { ..empty_pile(oversize, 9000), stock: stock(9000, [199]) }
+  works.yard.piles[dust].kept_for.add("concrete")
+  works.yields = yields.learn([
+    tally("hard", 1, false, tonne(400, 600, 0, 0)),
+    tally("hard", 1, true, tonne(0, 900, 0, 100)),
+  ])
+  expect checked_plan(works, [order_for(1, aggregate, 300_000)]).shortfalls() == [0]
+}
+
+// ## Examples: mixed oversize
 
 // A tonne of the mix is stated to give 500 kg each of aggregate and dust, and may give all of
 // either.
@@ -236,187 +307,7 @@ test "a clean mix is crushed before a dusty rock joins it, if there'd be no room
   expect propose(works, orders, 40h).shortfalls() == [0, 0]
 }
 
-// The cheapest mix has a fraction of a tonne at setting 1, and a whole one makes too many chips.
-test "rounding one run up doesn't use the space that a longer one needs" {
-  var works = hard_rock_only()
-  works.yard.faces[hard].cost_per_tonne = 0
-  works.yard.piles[chips].capacity_kg = 5000
-  works.yields = yields.learn([
-    tally("hard", 1, false, tonne(0, 412, 412, 0)),
-    tally("hard", 2, false, tonne(0, 688, 99, 99)),
-  ])
-  expect propose(works, [order_for(1, aggregate, 34_060)], 1h).shortfalls() == [0]
-}
-
-test "more rock is dug if the last of an order needs less than a tonne of oversize crushed again" {
-  var works = hard_rock_only()
-  works.yields = yields.learn([
-    tally("hard", 1, false, tonne(412, 0, 0, 0)),
-    tally("hard", 1, true, tonne(each(0, 28), 0, 0, 972)),
-  ])
-  expect propose(works, [order_for(1, dust, each(1, 1000, 36_274))], 40h).shortfalls() == [0]
-}
-
-test "oversize that's left from a quality, and gives nothing by itself, doesn't stop a small order" {
-  var works = sample_works()
-  works.yields = yields.learn([
-    tally("hard", 1, false, tonne(875, 0, 0, 0)),
-    tally("hard", 1, true, tonne(0, 0, 0, 0)),
-    tally("soft", 1, false, tonne(900, 0, 0, 0)),
-    tally("soft", 1, true, tonne(0, 800, 0, 0)),
-  ])
-  orders = [order_for(1, oversize, 1, "concrete"), order_for(2, aggregate, 2)]
-  expect propose(works, orders, 40h).shortfalls() == [0, 0]
-}
-
-test "a plan that needs too many steps says that it was cut short" {
-  var works = hard_rock_only()
-  works.yard.piles[aggregate].capacity_kg = 400
-  works.yard.piles[chips].capacity_kg = 9_000_000
-  plan = propose(works, [order_for(1, aggregate, 9_000_000)], 168h)
-  expect plan.is_cut_short and plan.draft.schedule.steps.size == 5000
-}
-
-// ## Generated quarries
-
-test "any quarry's plan can be carried out" (
-  faces: [DrawnFace; 3],
-  piles: [DrawnPile],
-  learned: [DrawnYield; 6],
-  wanted: [DrawnOrder],
-  hours: Part,
-) {
-  set_time_limit(120s)
-  (works, orders) = (drawn_works(faces, piles, learned), drawn_orders(wanted))
-  expect_workable(works, orders, 2h * hours, propose(works, orders, 2h * hours))
-}
-
-// Few of those quarries have rocks whose oversize differs, and a pile that they compete for.
-test "a plan can be carried out when each rock's oversize has a yield of its own" (
-  parts: [[Part; 5]; 9],
-  piles: [DrawnPile; 5],
-  wanted: [DrawnOrder; 3],
-) {
-  faces = List.filled_by(3, rock => DrawnFace { rock, qualities: rock, cost: 1 })
-  learned = List.filled_by(9, at => {
-    DrawnYield { face: at / 3, is_fine: at % 3 == 1, is_recrush: at % 3 == 2, parts: parts[at] }
-  })
-
-  roomy = piles[..].map(pile => DrawnPile { ..pile, capacity_kg: 300_000, kept_for: none })
-  (works, orders) = (drawn_works(faces, roomy, learned), drawn_orders(wanted))
-  expect_workable(works, orders, 40h, propose(works, orders, 40h))
-}
-
-// The most that one order could get from stock and a single run of fresh rock.
-fn simplest_kg(works: Works, order: Order, hours: Int) -> Int {
-  in_stock = works.yard.piles[order.stone.product].stock.kg
-  var best = in_stock
-  for _, face in works.yard.faces {
-    for id, setting in works.settings {
-      made = works.yields.fresh(face.rock else continue, id) else continue
-      var tonnes = hours * setting.tonnes_per_hour
-      for product, kg in made.out_kg {
-        pile = works.yard.piles[product]
-        tonnes = min(tonnes, pile.room_kg() / kg)
-      }
-
-      best = max(best, in_stock + tonnes * made.kg_of(order.stone.product))
-    }
-  }
-
-  min(best, order.kg)
-}
-
-test "a plan does as well as the simplest one, give or take two tonnes" (
-  faces: [DrawnFace; 3],
-  piles: [DrawnPile; 4],
-  learned: [DrawnYield; 6],
-  wanted: DrawnOrder,
-  hours: Part,
-) {
-  // That one knows nothing of qualities, and would gain from a pile too small to take a few tonnes.
-  plain = piles[..].map(pile => DrawnPile {
-    ..pile,
-    kept_for: none,
-    capacity_kg: max(pile.capacity_kg, 5000),
-  })
-
-  works = drawn_works(faces, plain, learned)
-  order = order_for(0, wanted.product, wanted.kg * 3 + 1)
-  short_kg = propose(works, [order], 1h * hours).shortfalls()[0]
-  expect order.kg - short_kg >= simplest_kg(works, order, hours) - 2000
-}
-
-test "piles that are too small to use make a plan neither shorter of stone nor longer" (
-  faces: [DrawnFace; 3],
-  learned: [DrawnYield; 6],
-  wanted: [DrawnOrder; 3],
-  tiny_kg: [Part; 4],
-  unpiled: Product?,
-) {
-  var plain = drawn_works(faces, [], learned)
-  for _, edit pile in plain.yard.piles { pile.capacity_kg = 1_000_000_000 }
-  if unpiled is some(product) { plain.yard.piles.swap_remove(product) }
-
-  var cluttered = copy plain
-  cluttered.yard.piles = Map.of([1, 2, 3, 4], id => (id + 4, empty_pile(id, tiny_kg[id - 1] + 1)))
-  for id, pile in plain.yard.piles { cluttered.yard.piles[id] = pile }
-
-  orders = drawn_orders(wanted[..].map(order => DrawnOrder { ..order, quality: 0 }))
-  (before, after) = (propose(plain, orders, 10_000h), propose(cluttered, orders, 10_000h))
-  expect after.draft.short_kg() <= before.draft.short_kg()
-  expect after.draft.schedule.steps.size <= before.draft.schedule.steps.size + 20
-}
-
-fn can_be_made(works: Works, order: Order) -> Bool {
-  works.yard.faces.any((_, face) => {
-    is_approved = if order.stone.quality is some(quality) {
-      face.qualities.has(quality)
-    } else {
-      true
-    }
-
-    is_approved and [1, 2].any(setting => {
-      works.yields.fresh(face.rock else "", setting) is some(made)
-        and made.kg_of(order.stone.product) > 0
-    })
-  })
-}
-
-test "with space and time to spare, every order that some approved face can make is filled" (
-  faces: [DrawnFace; 3],
-  learned: [DrawnYield; 6],
-  wanted: [DrawnOrder; 4],
-) {
-  var works = drawn_works(faces, [], learned)
-  for id in 1..=4 { works.yard.piles[id].capacity_kg = 1_000_000_000 }
-  orders = drawn_orders(wanted)
-  plan = propose(works, orders, 10_000h)
-  expect plan.draft.orders.all(order => order.kg == 0 or not can_be_made(works, order))
-}
-
-// ## Mixed oversize
-
-test "whatever a mixed pile really holds, following the plan overfills and spoils nothing" (
-  seed: u32,
-) {
-  set_time_limit(120s)
-  for turn in 0..10 {
-    (works, orders) = mixed_quarry(Int(seed) * 10 + turn)
-    plan = propose(works, orders, 40h)
-    expect_workable(works, orders, 40h, plan)
-    for face in 0..3 { expect_safe_in_truth(works, orders, plan, face) }
-  }
-}
-
-// ## Hauling
-
-// The week's total for each pile and dump.
-fn Plan.hauled(self) -> List<(Int, Int, Int)> {
-  var totals = Map<(Int, Int), Int>()
-  for haul in @draft.schedule.hauls() { totals.get_or_insert((haul.pile, haul.dump), 0) += haul.kg }
-  totals.map((key, kg) => (key.0, key.1, kg)).sorted()
-}
+// ## Examples: hauling to make room for a run
 
 test "just the dust that has no room is hauled, to the cheapest dump first" {
   kg = each(75_001, 120_000, 120_001, 299_999, 300_000)
@@ -512,6 +403,8 @@ test "oversize is hauled in large loads too, though some of it is crushed again"
   expect plan.draft.schedule.hauls().size == 1
 }
 
+// ## Examples: clearing a pile
+
 test "piles that are over their capacity come down just far enough, even two at once" {
   var works = with_dumps()
   works.yard.piles[dust].stock = stock(70_000, [hard])
@@ -595,12 +488,204 @@ test "two qualities that no face shares use one pile in turn, once its leftovers
   expect plan.shortfalls() == [0, 0] and plan.hauled() == [(aggregate, field, 200)]
 }
 
+// ## Examples: the limit on steps
+
+test "a plan that needs too many steps says that it was cut short" {
+  var works = hard_rock_only()
+  works.yard.piles[aggregate].capacity_kg = 400
+  works.yard.piles[chips].capacity_kg = 9_000_000
+  plan = propose(works, [order_for(1, aggregate, 9_000_000)], 168h)
+  expect plan.is_cut_short and plan.draft.schedule.steps.size == 5000
+}
+
 test "a plan that hauls stops at the same number of steps" {
   var works = with_dumps()
   works.yard.piles[dust].capacity_kg = 400
   plan = propose(works, [order_for(1, aggregate, 9_000_000)], 168h)
   expect plan.is_cut_short and 4990 < plan.draft.schedule.steps.size <= 5000
 }
+
+// ## Drawn: any plan can be carried out
+
+test "any quarry's plan can be carried out" (
+  faces: [DrawnFace; 3],
+  piles: [DrawnPile],
+  learned: [DrawnYield; 6],
+  wanted: [DrawnOrder],
+  hours: Part,
+) {
+  set_time_limit(120s)
+  (works, orders) = (drawn_works(faces, piles, learned), drawn_orders(wanted))
+  expect_workable(works, orders, 2h * hours, propose(works, orders, 2h * hours))
+}
+
+// Few of those quarries have rocks whose oversize differs, and a pile that they compete for.
+test "a plan can be carried out when each rock's oversize has a yield of its own" (
+  parts: [[Part; 5]; 9],
+  piles: [DrawnPile; 5],
+  wanted: [DrawnOrder; 3],
+) {
+  faces = List.filled_by(3, rock => DrawnFace { rock, qualities: rock, cost: 1 })
+  learned = List.filled_by(9, at => {
+    DrawnYield { face: at / 3, is_fine: at % 3 == 1, is_recrush: at % 3 == 2, parts: parts[at] }
+  })
+
+  roomy = piles[..].map(pile => DrawnPile { ..pile, capacity_kg: 300_000, kept_for: none })
+  (works, orders) = (drawn_works(faces, roomy, learned), drawn_orders(wanted))
+  expect_workable(works, orders, 40h, propose(works, orders, 40h))
+}
+
+test "whatever a mixed pile really holds, following the plan overfills and spoils nothing" (
+  seed: u32,
+) {
+  set_time_limit(120s)
+  for turn in 0..10 {
+    (works, orders) = mixed_quarry(Int(seed) * 10 + turn)
+    plan = propose(works, orders, 40h)
+    expect_workable(works, orders, 40h, plan)
+    for face in 0..3 { expect_safe_in_truth(works, orders, plan, face) }
+  }
+}
+
+// ## Drawn: a plan fills well
+
+// The most that one order could get from stock and a single run of fresh rock.
+fn simplest_kg(works: Works, order: Order, hours: Int) -> Int {
+  in_stock = works.yard.piles[order.stone.product].stock.kg
+  var best = in_stock
+  for _, face in works.yard.faces {
+    for id, setting in works.settings {
+      made = works.yields.fresh(face.rock else continue, id) else continue
+      var tonnes = hours * setting.tonnes_per_hour
+      for product, kg in made.out_kg {
+        pile = works.yard.piles[product]
+        tonnes = min(tonnes, pile.room_kg() / kg)
+      }
+
+      best = max(best, in_stock + tonnes * made.kg_of(order.stone.product))
+    }
+  }
+
+  min(best, order.kg)
+}
+
+test "a plan does as well as the simplest one, give or take two tonnes" (
+  faces: [DrawnFace; 3],
+  piles: [DrawnPile; 4],
+  learned: [DrawnYield; 6],
+  wanted: DrawnOrder,
+  hours: Part,
+) {
+  // That one knows nothing of qualities, and would gain from a pile too small to take a few tonnes.
+  plain = piles[..].map(pile => DrawnPile {
+    ..pile,
+    kept_for: none,
+    capacity_kg: max(pile.capacity_kg, 5000),
+  })
+
+  works = drawn_works(faces, plain, learned)
+  order = order_for(0, wanted.product, wanted.kg * 3 + 1)
+  short_kg = propose(works, [order], 1h * hours).shortfalls()[0]
+  expect order.kg - short_kg >= simplest_kg(works, order, hours) - 2000
+}
+
+test "piles that are too small to use make a plan neither shorter of stone nor longer" (
+  faces: [DrawnFace; 3],
+  learned: [DrawnYield; 6],
+  wanted: [DrawnOrder; 3],
+  tiny_kg: [Part; 4],
+  unpiled: Product?,
+) {
+  var plain = drawn_works(faces, [], learned)
+  for _, edit pile in plain.yard.piles { pile.capacity_kg = 1_000_000_000 }
+  if unpiled is some(product) { plain.yard.piles.swap_remove(product) }
+
+  var cluttered = copy plain
+  cluttered.yard.piles = Map.of([1, 2, 3, 4], id => (id + 4, empty_pile(id, tiny_kg[id - 1] + 1)))
+  for id, pile in plain.yard.piles { cluttered.yard.piles[id] = pile }
+
+  orders = drawn_orders(wanted[..].map(order => DrawnOrder { ..order, quality: 0 }))
+  (before, after) = (propose(plain, orders, 10_000h), propose(cluttered, orders, 10_000h))
+  expect after.draft.short_kg() <= before.draft.short_kg()
+  expect after.draft.schedule.steps.size <= before.draft.schedule.steps.size + 20
+}
+
+fn can_be_made(works: Works, order: Order) -> Bool {
+  works.yard.faces.any((_, face) => {
+    is_approved = if order.stone.quality is some(quality) {
+      face.qualities.has(quality)
+    } else {
+      true
+    }
+
+    is_approved and [1, 2].any(setting => {
+      works.yields.fresh(face.rock else "", setting) is some(made)
+        and made.kg_of(order.stone.product) > 0
+    })
+  })
+}
+
+test "with space and time to spare, every order that some approved face can make is filled" (
+  faces: [DrawnFace; 3],
+  learned: [DrawnYield; 6],
+  wanted: [DrawnOrder; 4],
+) {
+  var works = drawn_works(faces, [], learned)
+  for id in 1..=4 { works.yard.piles[id].capacity_kg = 1_000_000_000 }
+  orders = drawn_orders(wanted)
+  plan = propose(works, orders, 10_000h)
+  expect plan.draft.orders.all(order => order.kg == 0 or not can_be_made(works, order))
+}
+
+test "opening faces that a plan then doesn't use makes it neither shorter of stone nor dearer" (
+  seed: u32,
+) {
+  set_time_limit(120s)
+  for turn in 0..5 {
+    (works, orders) = roomy_quarry(Int(seed) * 5 + turn)
+    plan = checked_plan(works, orders)
+    for kept in 0..4 {
+      if not [0, 1, 2, 3].all(id => id == kept or plan.tonnes_from(:face(id)) == 0) { continue }
+      var fewer = copy works
+      for id, edit face in fewer.yard.faces { face.is_open = id == kept }
+      before = propose(fewer, orders, 40h).draft
+      expect (plan.draft.short_kg(), plan.draft.cost()) <= (before.short_kg(), before.cost())
+    }
+  }
+}
+
+test "oversize that's over its capacity leaves no order short if there's room to crush it down" (
+  seed: u32,
+) {
+  set_time_limit(120s)
+  (works, orders) = overfull_quarry(seed)
+  plan = checked_plan(works, orders, 10_000h)
+  for face in 0..3 { expect_safe_in_truth(works, orders, plan, face) }
+
+  // A mixed pile can lose all its space to the room that's set aside.
+  if works.dumps.is_empty() and not works.yard.piles.any((_, pile) => is_mixed(works, pile)) {
+    expect plan.shortfalls() == [0]
+  }
+}
+
+// ## Drawn: blends
+
+test "however a plan blends oversize, each run states what the rocks that it's fed will give" (
+  seed: u32,
+) {
+  set_time_limit(120s)
+  for turn in 0..5 {
+    (works, orders) = blending_quarry(Int(seed) * 5 + turn)
+    _ = checked_plan(works, orders)
+  }
+}
+
+test "a blend that's dustier than the average doesn't stop fresh rock while the dust has room" {
+  (works, orders) = overfull_quarry(each(seeds_with_a_dusty_blend))
+  expect checked_plan(works, orders, 10_000h).shortfalls() == [0]
+}
+
+// ## Drawn: hauling
 
 test "a plan hauls only to fill more, hauls nothing that it could leave, and is still safe" (
   seed: u32,
@@ -639,16 +724,6 @@ test "with a dump for everything, every order that some approved face can make i
 
 test "hauls are added to the plan without them, if starting afresh doesn't fill as much" {
   expect_filled_with_a_dump_for_everything(each(seeds_that_add_hauls))
-}
-
-test "however a plan blends oversize, each run states what the rocks that it's fed will give" (
-  seed: u32,
-) {
-  set_time_limit(120s)
-  for turn in 0..5 {
-    (works, orders) = blending_quarry(Int(seed) * 5 + turn)
-    _ = checked_plan(works, orders)
-  }
 }
 
 // The least that hauling costs, in thousandths of a cent, if the pit takes only dust and the field
@@ -690,64 +765,7 @@ test "a pile is cleared to the dump that leaves the most for the rest of the wee
   expect_best_with_one_way(each(seeds_with_a_choice_of_dumps))
 }
 
-// ## Faces that aren't used
-
-test "opening faces that a plan then doesn't use makes it neither shorter of stone nor dearer" (
-  seed: u32,
-) {
-  set_time_limit(120s)
-  for turn in 0..5 {
-    (works, orders) = roomy_quarry(Int(seed) * 5 + turn)
-    plan = checked_plan(works, orders)
-    for kept in 0..4 {
-      if not [0, 1, 2, 3].all(id => id == kept or plan.tonnes_from(:face(id)) == 0) { continue }
-      var fewer = copy works
-      for id, edit face in fewer.yard.faces { face.is_open = id == kept }
-      before = propose(fewer, orders, 40h).draft
-      expect (plan.draft.short_kg(), plan.draft.cost()) <= (before.short_kg(), before.cost())
-    }
-  }
-}
-
-// Only the last face's oversize can be crushed again, since the dust's one pile is kept for
-// concrete.
-test "a face that's worth a try gets one, however many others are alike" {
-  var works = sample_works()
-  works.yard.faces = Map.of_pairs(List.filled_by(200, id => {
-    (id, samples.face("hard", if id == 199 { ["concrete"] } else { [] }, 4))
-  }))
-
-  works.yard.piles[oversize] = yard.Pile { ..empty_pile(oversize, 9000), stock: stock(9000, [199]) }
-  works.yard.piles[dust].kept_for.add("concrete")
-  works.yields = yields.learn([
-    tally("hard", 1, false, tonne(400, 600, 0, 0)),
-    tally("hard", 1, true, tonne(0, 900, 0, 100)),
-  ])
-  expect checked_plan(works, [order_for(1, aggregate, 300_000)]).shortfalls() == [0]
-}
-
-// ## Oversize that's over its capacity
-
-test "oversize that's over its capacity leaves no order short if there's room to crush it down" (
-  seed: u32,
-) {
-  set_time_limit(120s)
-  (works, orders) = overfull_quarry(seed)
-  plan = checked_plan(works, orders, 10_000h)
-  for face in 0..3 { expect_safe_in_truth(works, orders, plan, face) }
-
-  // A mixed pile can lose all its space to the room that's set aside.
-  if works.dumps.is_empty() and not works.yard.piles.any((_, pile) => is_mixed(works, pile)) {
-    expect plan.shortfalls() == [0]
-  }
-}
-
-test "a blend that's dustier than the average doesn't stop fresh rock while the dust has room" {
-  (works, orders) = overfull_quarry(each(seeds_with_a_dusty_blend))
-  expect checked_plan(works, orders, 10_000h).shortfalls() == [0]
-}
-
-// ## Larger quarries
+// ## Drawn: large quarries
 
 test "a quarry of forty faces is planned to the end" {
   set_time_limit(120s)
