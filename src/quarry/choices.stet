@@ -1,7 +1,7 @@
 // Which runs a plan may use, and where their products may be tipped.
 import ./balance { Balance }
+import ./effort { Effort }
 import ./mixes { Mixes }
-import ./simplex { Effort }
 import ./works { Works }
 import ./yard { Money, Source, Yard, oversize }
 import ./yields
@@ -118,11 +118,13 @@ fn Choices.add_source(
   yield_at: fn(Int) -> Balance?,
 ) {
   piles = piles_for(site, faces, to_lower)
-  effort.spend(site.piles.map((_, pile) => 20 + 5 * faces.size * pile.kept_for.size).sum())
+  kept_qualities = site.piles.map((_, pile) => pile.kept_for.size).sum()
+  effort.spend(:checking_a_pile, site.piles.size)
+  effort.spend(:checking_an_approval, faces.size * kept_qualities)
   var reached = Set<Int>()
   for setting, _ in works.settings {
     tonne = yield_at(setting) else continue
-    effort.spend(100 * tonne.out_kg.size)
+    effort.spend(:listing_a_product, tonne.out_kg.size)
     stated = choice_of(works, source, setting, faces, tonne, piles) else continue
     choice = stated.allowing_for(mixes, piles) else continue
 

@@ -1,7 +1,7 @@
 import ./samples { aggregate, chips, dust, hard, sample_works, soft, stock }
 
 fn choices_in(works: Works, faces: [Int] = [hard, soft]) -> Choices {
-  var effort = Effort { cells_left: 1_000_000 }
+  var effort = Effort(1_000_000)
   policy = Policy { faces: Set.of(faces), may_recrush: true }
   under(policy, works, works.yard, Mixes.of(works), edit effort)
 }

@@ -5,20 +5,16 @@ import ./balance { Balance, kg_per_tonne }
 import ./blend { Blend }
 import ./choices { Choice, Outlet }
 import ./clearing { Clearing }
+import ./effort { Effort }
 import ./hauling
 import ./mixes { Mixes }
 import ./schedule { Haul, Load, Run, Schedule, Step }
-import ./simplex { Effort }
 import ./targets { LoadTarget, RunTarget, Shares, Targets }
 import ./works { Order, Works }
 import ./yard { Money, Yard, oversize }
 
 // Far more than a crew could carry out in a week.
 const max_steps = 5000
-
-// The effort of adding a step, and the most that's spent on following one set of targets.
-pub const cells_per_step = 200
-const max_cells_to_follow = 200_000_000
 
 // `orders` has what the schedule leaves unfilled, and `blends` has each pile of oversize that it
 // tips anything on. It `is_out_of_steps` once there were too few left for a run and its hauls.
@@ -43,9 +39,10 @@ pub fn Draft.is_better_than(self, other: Draft) -> Bool {
 
 pub fn Draft.is_too_long(self) -> Bool { @is_out_of_steps or @schedule.steps.size >= max_steps }
 
-pub fn Draft.cells_to_copy(self) -> Int {
+pub fn Draft.spend_on_copying(self, edit effort: Effort, copies: Int = 1) {
   site = @schedule.yard
-  30 * (@schedule.steps.size + @orders.size) + 100 * (site.piles.size + site.faces.size)
+  effort.spend(:copying_a_step_or_order, copies * (@schedule.steps.size + @orders.size))
+  effort.spend(:copying_a_pile_or_face, copies * (site.piles.size + site.faces.size))
 }
 
 pub spec fn Draft.is_same_week(self, other: Draft) -> Bool {
@@ -79,18 +76,19 @@ fn Draft.follow(
 ) {
   claim @is_same_week(old self)
 
-  floor = effort.cells_left - max_cells_to_follow
-  effort.spend(@cells_to_copy())
-  while effort.cells_left > floor {
+  allowance = effort.allowance_for_following()
+  @spend_on_copying(edit effort)
+  while effort.is_within(allowance) {
     step_count = @schedule.steps.size
     for edit load in targets.loads { @load_toward(edit load) }
     for edit run in targets.runs { _ = @run_toward(works, edit run, edit targets.shares, []) }
     if @schedule.steps.size == step_count < hauls_until and @may_haul {
       @make_room(works, edit targets)
-      effort.spend(targets.hauls.size * @orders.size)
+      effort.spend(:matching_an_order, targets.hauls.size * @orders.size)
     }
 
-    effort.spend(targets.cells_to_try() + cells_per_step * (@schedule.steps.size - step_count))
+    targets.spend_on_trying(edit effort)
+    effort.spend(:adding_a_step, @schedule.steps.size - step_count)
     if @schedule.steps.size == step_count { return }
   }
 }

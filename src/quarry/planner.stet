@@ -3,19 +3,16 @@
 import ./balance { kg_per_tonne }
 import ./choices { Policy }
 import ./clearing { Clearing }
-import ./draft { Draft, cells_per_step }
+import ./draft { Draft }
 import ./dumping { Dump }
+import ./effort { Allowance, Effort, Search }
 import ./joining
 import ./mixes { Mixes }
 import ./schedule { Schedule }
-import ./simplex { Effort }
 import ./targets { Targets }
 import ./works { Order, Works }
 import ./yard { Yard, oversize }
 import ./yields
-
-// About five seconds' worth, for all of a plan's searches.
-const max_effort = 2_200_000_000
 
 // It `is_cut_short` if the search or the steps reached their limit, so more might be possible.
 pub data Plan { draft: Draft, is_cut_short: Bool }
@@ -31,15 +28,15 @@ pub fn propose(works: Works, orders: [Order], time: Duration) -> Plan {
 
   schedule = Schedule(works.yard, orders, works.dumps)
   blank = Draft { schedule, orders, time_left: time, mixes: Mixes.of(works) }
-  var effort = Effort { cells_left: max_effort }
-  unhauled = search(works, blank, 50, edit effort)
+  var effort = Effort.for_a_plan()
+  unhauled = search(works, blank, :without_hauls, edit effort)
   has_dump = works.dumps.any((_, dump) => dump.is_open and dump.room_kg() > 0)
   if unhauled.draft.short_kg() == 0 or not has_dump { return unhauled }
 
   // Starting afresh is usually cheaper than adding to that plan, but doesn't always fill as much.
-  var hauled = search(works, Draft { ..blank, may_haul: true }, 90, edit effort)
+  var hauled = search(works, Draft { ..blank, may_haul: true }, :hauling_afresh, edit effort)
   if hauled.draft.short_kg() > 0 {
-    added = search(works, Draft { ..unhauled.draft, may_haul: true }, 100, edit effort)
+    added = search(works, Draft { ..unhauled.draft, may_haul: true }, :adding_hauls, edit effort)
     if added.draft.is_better_than(hauled.draft) { hauled.draft = added.draft }
     hauled.is_cut_short = hauled.is_cut_short or added.is_cut_short
   }
@@ -54,22 +51,19 @@ pub fn propose(works: Works, orders: [Order], time: Duration) -> Plan {
   Plan { draft: hauled.draft, is_cut_short }
 }
 
-// Uses up to `percent` of the effort that's left.
-//
 // Oversize is planned as if every open face could join it, so one that's never dug can hide a way
-// to crush it again. That's why this goes on to close some, until those tries have used a fiftieth
-// of the effort.
-fn search(works: Works, start: Draft, percent: Int, edit total: Effort) -> Plan {
+// to crush it again. That's why this goes on to close some, until those tries have used their
+// allowance.
+fn search(works: Works, start: Draft, which: Search, edit total: Effort) -> Plan {
   claim result.draft.is_same_week(start)
 
-  cells = total.cells_left * percent / 100
-  var effort = Effort { cells_left: cells }
+  var effort = total.share_for(which)
   var best = best_attempt(works, start, edit effort)
-  reserve = effort.cells_left - cells / 50
+  allowance = effort.allowance_for_fewer_faces()
   open = Set.of(works.yard.faces.filter((_, face) => face.is_open).keys())
   kinds = cheapest_of_each_kind(works.yard, open)
   var tried: List<Set<Int>> = [open], fewer = copy works
-  while works.yields.has_recrush() and not effort.is_spent() and effort.cells_left >= reserve {
+  while works.yields.has_recrush() and not effort.is_spent() and effort.is_within(allowance) {
     faces = next_to_try(best.schedule.faces_dug(), kinds, tried) else break
     for id, edit face in fewer.yard.faces { face.is_open = faces.has(id) }
     attempt = best_attempt(fewer, start, edit effort)
@@ -77,7 +71,7 @@ fn search(works: Works, start: Draft, percent: Int, edit total: Effort) -> Plan 
     tried.push(faces)
   }
 
-  total.spend(cells - effort.cells_left)
+  total.deduct(effort)
   is_cut_short = effort.is_spent() or best.is_too_long()
   Plan { draft: best, is_cut_short }
 }
@@ -195,17 +189,16 @@ fn strategies(works: Works, orders: [Order]) -> List<List<Pass>> {
 fn make_pass(works: Works, pass: Pass, policy: Policy, edit draft: Draft, edit effort: Effort) {
   claim draft.is_same_week(old draft)
 
-  effort.spend(draft.cells_to_copy())
+  draft.spend_on_copying(edit effort)
   if not draft.may_haul { return fill(works, pass, policy, edit draft, edit effort) }
 
-  // Second tries stop once the pass has used a twentieth of the effort, to leave some for the rest.
-  reserve = effort.cells_left - effort.cells_left / 20
+  allowance = effort.allowance_for_second_clearings()
   var early = copy draft
   fill(works, pass, policy, edit draft, edit effort)
   has_filled = draft.short_kg() < early.short_kg()
-  clear_and_fill(works, pass, policy, edit draft, edit effort, reserve)
-  if not has_filled or effort.cells_left < reserve { return }
-  clear_and_fill(works, pass, policy, edit early, edit effort, reserve)
+  clear_and_fill(works, pass, policy, edit draft, edit effort, allowance)
+  if not has_filled or not effort.is_within(allowance) { return }
+  clear_and_fill(works, pass, policy, edit early, edit effort, allowance)
   if early.is_better_than(draft) { draft = early }
 }
 
@@ -222,14 +215,14 @@ fn fill(works: Works, pass: Pass, policy: Policy, edit draft: Draft, edit effort
 }
 
 // Starts from all the piles that it might help to clear, and then tries doing without each one that
-// was used, heaviest first, until the effort is down to its `reserve`.
+// was used, heaviest first, while its `allowance` lasts.
 fn clear_and_fill(
   works: Works,
   pass: Pass,
   policy: Policy,
   edit draft: Draft,
   edit effort: Effort,
-  reserve: Int,
+  allowance: Allowance,
 ) {
   claim draft.is_same_week(old draft)
 
@@ -238,7 +231,7 @@ fn clear_and_fill(
     var allowed = copy possible
     var (best, used) = try_clearing(works, pass, policy, draft, allowed, edit effort)
     for left_out in reverse possible {
-      if effort.cells_left < reserve { break }
+      if not effort.is_within(allowance) { break }
       fewer = allowed.filter(other => other != left_out)
       if used.has(left_out) {
         (other, other_used) = try_clearing(works, pass, policy, draft, fewer, edit effort)
@@ -279,7 +272,8 @@ fn try_clearing(
     last_hauls = clear_all(works, pass, policy, chosen, edit attempt, edit effort)
     fill(works, pass, policy, edit attempt, edit effort)
     replayed = last_hauls.size * (attempt.schedule.steps.size - draft.schedule.steps.size)
-    effort.spend(last_hauls.size * draft.cells_to_copy() + replayed * cells_per_step)
+    draft.spend_on_copying(edit effort, copies: last_hauls.size)
+    effort.spend(:adding_a_step, replayed)
     needless =
       last_hauls.filter((one, at) => not one.is_needed(draft.schedule, attempt.schedule, at))
     if needless.is_empty() { return (attempt, used) }
@@ -397,7 +391,7 @@ fn targets_under(
   edit effort: Effort,
   owed_kg: Map<Int, Size> = Map(),
 ) -> Targets {
-  effort.spend(draft.cells_to_copy())
+  draft.spend_on_copying(edit effort)
   site = draft.schedule.yard
   dumps: Map<Int, Dump> = if draft.may_haul { draft.schedule.dumps } else { Map() }
   loop {

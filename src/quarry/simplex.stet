@@ -1,18 +1,13 @@
 // A small linear program solver. Every variable is at least zero, and setting them all to zero has
 // to meet the constraints. So it can stop at any point and still have a valid answer.
 import random
+import ./effort { Effort }
 
 const tolerance = 1.0e-9
 const smallest_pivot = 1.0e-7
+
+// A larger tableau would take too much memory.
 const max_cells = 12_000_000
-
-// How many more of a tableau's cells may be worked on. Several programs can share one, and other
-// work counts as the cells that would take as long.
-pub data Effort { cells_left: Int }
-
-pub fn Effort.is_spent(self) -> Bool { @cells_left <= 0 }
-
-pub fn Effort.spend(edit self, cells: Int) { @cells_left -= cells }
 
 pub type Constraint = distinct Int
 pub type Variable = distinct Int
@@ -56,7 +51,7 @@ pub fn Program.variable(
 pub fn Program.solve(self, edit effort: Effort) -> Solution {
   var values = List.filled(@columns.size, 0.0)
   cells = @limits.size * @columns.size
-  effort.cells_left = if cells > max_cells { 0 } else { effort.cells_left - cells }
+  if cells > max_cells { effort.give_up() } else { effort.spend(:solving_a_cell, cells) }
   if effort.is_spent() { return Solution { values } }
 
   var tableau = Tableau(self)
@@ -201,7 +196,7 @@ fn Tableau.pivot(edit self, row: Size, column: Size, edit effort: Effort) {
 
   // Going straight along a row takes about as long as picking out a quarter of its cells.
   (dense, dense_cells) = (copy @rows[row], @in_column.size / 4)
-  effort.spend(4 * (@rows.size + @in_column.size))
+  effort.spend(:scanning_a_row_or_column, @rows.size + @in_column.size)
   for other in 0..@rows.size {
     edit cells = @rows[other]
     factor = cells[column]
@@ -213,7 +208,7 @@ fn Tableau.pivot(edit self, row: Size, column: Size, edit effort: Effort) {
       for (at, amount) in filled { cells[at] -= factor * amount }
     }
 
-    effort.spend(min(filled.size, dense_cells))
+    effort.spend(:solving_a_cell, min(filled.size, dense_cells))
   }
 
   swap(edit @in_row[row], edit @in_column[column])

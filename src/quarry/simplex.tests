@@ -1,5 +1,5 @@
 fn solved(program: Program) -> Solution {
-  var effort = Effort { cells_left: 1_000_000 }
+  var effort = Effort(1_000_000)
   solution = program.solve(edit effort)
   expect not effort.is_spent()
   solution
@@ -33,7 +33,7 @@ test "Beale's program, on which the plain method cycles, is solved" {
 }
 
 test "with no effort to spend, the answer is all zeros" {
-  var program = Program(), effort = Effort { cells_left: 0 }
+  var program = Program(), effort = Effort(0)
   limit = program.at_most(1.0)
   only = program.variable([(limit, 1.0)], gain: 1.0)
   expect program.solve(edit effort).of(only) == 0.0

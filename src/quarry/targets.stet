@@ -3,9 +3,10 @@
 import ./balance { kg_per_tonne }
 import ./choices { Choice, Choices, Outlet }
 import ./dumping { Dump }
+import ./effort { Effort }
 import ./mixes { Mixes }
 import ./schedule { Haul }
-import ./simplex { Constraint, Effort, Program, Variable }
+import ./simplex { Constraint, Program, Variable }
 import ./works { Order, Works }
 import ./yard { Pile, Stone, Yard }
 import ./yields
@@ -53,9 +54,11 @@ pub fn Targets.has_mix(self, site: Yard) -> Bool {
   @runs.any(run => yields.common_rock(site.faces, run.choice.faces) is none)
 }
 
-// The effort of trying each load and run that's left.
-pub fn Targets.cells_to_try(self) -> Int {
-  20 * @loads.size + 60 * @runs.sum(run => if run.tonnes > 0 { run.choice.outputs.size } else { 0 })
+// Spends for trying each load and run that's left.
+pub fn Targets.spend_on_trying(self, edit effort: Effort) {
+  outlets = @runs.sum(run => if run.tonnes > 0 { run.choice.outputs.size } else { 0 })
+  effort.spend(:trying_a_load, @loads.size)
+  effort.spend(:trying_an_outlet, outlets)
 }
 
 // Offers all that's on each pile to each order for its product.
@@ -128,7 +131,7 @@ pub fn solve(
 
   var demand = Map<Stone, Int>()
   for order in orders { demand.get_or_insert(order.stone, 0) += order.kg }
-  effort.spend(orders.size * site.piles.size)
+  effort.spend(:matching_an_order, orders.size * site.piles.size)
   for wanted, kg in demand { model.add_demand(site, choices, wanted, kg) }
 
   for id in dumping.by_price(dumps) { model.add_dump(site, id, dumps[id]) }

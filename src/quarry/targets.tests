@@ -3,7 +3,7 @@ import ./samples { aggregate, chips, dust, hard, order_for, sample_works, soft, 
 import ./yard { Source, oversize }
 
 fn targets_for(works: Works, faces: [Int], orders: [Order], time: Duration = 40h) -> Targets {
-  var effort = Effort { cells_left: 1_000_000 }
+  var effort = Effort(1_000_000)
   found = choices.under(
     Policy { faces: Set.of(faces), may_recrush: true },
     works,
