@@ -10,8 +10,9 @@ import ./hauling
 import ./mixes { Mixes }
 import ./schedule { Haul, Load, Run, Schedule, Step }
 import ./targets { LoadTarget, RunTarget, Shares, Targets }
+import ./tipping
 import ./works { Order, Works }
-import ./yard { Money, Yard, oversize }
+import ./yard { Money, oversize }
 
 // Far more than a crew could carry out in a week.
 const max_steps = 5000
@@ -181,24 +182,11 @@ fn Draft.run_toward(
   rate = works.settings[choice.setting].tonnes_per_hour
   time_allows = @time_left.micros() * rate / 1h.micros()
   freed_kg = hauling.kg_by_pile(offered)
-  room_allows = tonnes_that_fit(@schedule.yard, freed_kg, choice, shares)
+  room_allows = tipping.tonnes_that_fit(@schedule.yard, freed_kg, choice, shares)
   tonnes = min(min(target.tonnes, time_allows), room_allows)
   if tonnes == 0 or @is_too_long() { return [] }
 
-  var out_kg = Map<Int, Size>()
-  if choice.source is :pile(id) and choice.returned_kg > 0 {
-    out_kg[id] = choice.returned_kg * tonnes
-  }
-
-  // The room that's there already is used first.
-  for (outlet, kg) in choice.outputs {
-    fitting_kg = min(kg * tonnes, room_kg(@schedule.yard, Map(), shares[outlet]))
-    spread(@schedule.yard, Map(), fitting_kg, edit shares[outlet], edit out_kg)
-    spread(@schedule.yard, freed_kg, kg * tonnes - fitting_kg, edit shares[outlet], edit out_kg)
-  }
-
-  weights = Balance.of(tonnes * kg_per_tonne, out_kg, choice.waste_kg * tonnes)
-    else panic("there was room for all of it")
+  weights = tipping.weights_by_pile(@schedule.yard, freed_kg, choice, tonnes, edit shares)
   hauls = hauling.needed(@schedule.yard, choice, tonnes, weights, offered)
   if @schedule.steps.size + hauls.size >= max_steps {
     @is_out_of_steps = true
@@ -206,7 +194,7 @@ fn Draft.run_toward(
   }
 
   for haul in hauls { @add(:haul(haul)) }
-  set_aside_kg = set_aside(@schedule.yard, choice, tonnes, weights)
+  set_aside_kg = tipping.set_aside(@schedule.yard, choice, tonnes, weights)
   @blend_in(works, choice, weights)
   @add(:run(Run { source: choice.source, setting: choice.setting, weights, set_aside_kg }))
   @time_left -= 1us * (tonnes * 1h.micros()).ceil_div(rate)
@@ -244,84 +232,5 @@ fn Draft.blend_in(edit self, works: Works, choice: Choice, weights: Balance) {
     }
 
     @blends[id] = mixed
-  }
-}
-
-// `freed_kg` has how much may be hauled from each pile.
-fn room_on(site: Yard, freed_kg: Map<Int, Size>, pile: Int) -> Size {
-  site.piles[pile].room_kg() + max((freed_kg.get(pile) else 0) - site.piles[pile].excess_kg(), 0)
-}
-
-fn tonnes_that_fit(
-  site: Yard,
-  freed_kg: Map<Int, Size>,
-  choice: Choice,
-  shares: Map<Outlet, Shares>,
-) -> Int {
-  var tonnes = Int.max_value()
-  if choice.source is :pile(id) { tonnes = site.piles[id].stock.kg / kg_per_tonne }
-  for (outlet, kg) in choice.outputs {
-    tonnes = min(tonnes, room_kg(site, freed_kg, shares[outlet]) / kg)
-  }
-
-  for (outlet, kg) in choice.set_aside {
-    // The feed leaves room for all the oversize that could go back.
-    if outlet.product == oversize { continue }
-    room = outlet.piles.sum(id => room_on(site, freed_kg, id))
-    tonnes = min(tonnes, room / (choice.kg_of(outlet.product) + kg))
-  }
-
-  tonnes
-}
-
-// By pile, the room that a run needs beyond its weights. It's on the piles that the run tips on
-// while they have any, since that's where a crew would put more than the step says.
-fn set_aside(site: Yard, choice: Choice, tonnes: Size, weights: Balance) -> Map<Int, Size> {
-  var kg_by_pile = Map<Int, Size>()
-  for (outlet, kg) in choice.set_aside {
-    var left_kg = kg * tonnes
-    for id in outlet.piles.sorted_by(id => weights.kg_of(id) == 0) {
-      fed_kg = if choice.source == :pile(id) { weights.fed_kg } else { 0 }
-      kg_by_pile[id] = min(left_kg, site.piles[id].room_kg() + fed_kg - weights.kg_of(id))
-      left_kg -= kg_by_pile[id]
-    }
-
-    if left_kg > 0 { panic("there was room for all of it") }
-  }
-
-  kg_by_pile
-}
-
-// How much can be tipped now, without giving a pile more than its share.
-fn room_kg(site: Yard, freed_kg: Map<Int, Size>, shares: Shares) -> Int {
-  var room = 0, room_in_shares = 0
-  for pile, share_kg in shares.kg_by_pile {
-    room += room_on(site, freed_kg, pile)
-    room_in_shares += min(room_on(site, freed_kg, pile), share_kg)
-  }
-
-  min(room, room_in_shares + shares.spare_kg)
-}
-
-// Tips on each pile up to its share, and puts the rest wherever there's room. There has to be
-// `room_kg` for it.
-fn spread(
-  site: Yard,
-  freed_kg: Map<Int, Size>,
-  kg: Size,
-  edit shares: Shares,
-  edit out_kg: Map<Int, Size>,
-) {
-  var left_kg = kg
-  for is_spare in [false, true] {
-    for pile in shares.kg_by_pile.keys() {
-      edit allowed_kg = if is_spare { shares.spare_kg } else { shares.kg_by_pile[pile] }
-      room = room_on(site, freed_kg, pile) - (out_kg.get(pile) else 0)
-      tipped_kg = min(min(left_kg, room), allowed_kg)
-      if tipped_kg == 0 { continue }
-      out_kg.get_or_insert(pile, 0) += tipped_kg
-      allowed_kg -= tipped_kg
-      left_kg -= tipped_kg
-    }
   }
 }

@@ -58,18 +58,13 @@ pub fn sent_to(
   hauls
 }
 
-// A pile's room, which is less than none if it's over its capacity.
-fn spare_kg(site: Yard, pile: Int) -> Int {
-  site.piles[pile].capacity_kg - site.piles[pile].most_kg()
-}
-
 // Offers what would let each of a choice's piles take one tonne of it.
 pub fn for_a_tonne(planned: Schedule, choice: Choice) -> List<Haul> {
   var wanted_kg = Map<Int, Int>()
   for (outlet, kg) in choice.outputs + choice.set_aside {
     for pile in outlet.piles {
       if choice.source == :pile(pile) { continue }
-      wanted_kg.get_or_insert(pile, -spare_kg(planned.yard, pile)) += kg
+      wanted_kg.get_or_insert(pile, -planned.yard.piles[pile].net_room_kg()) += kg
     }
   }
 
@@ -104,7 +99,7 @@ pub fn needed(
 // them.
 fn free_up(site: Yard, piles: [Int], kg: Int, offered: [Haul], edit hauls: List<Haul>) {
   freed_kg = hauls.sum(haul => if piles.has(haul.pile) { haul.kg } else { 0 })
-  var lacking_kg = kg - freed_kg - piles.sum(id => spare_kg(site, id))
+  var lacking_kg = kg - freed_kg - piles.sum(id => site.piles[id].net_room_kg())
   for at, offer in offered {
     if lacking_kg <= 0 or not piles.has(offer.pile) { continue }
     more_kg = min(lacking_kg, offer.kg - hauls[at].kg)

@@ -44,15 +44,20 @@ pub data Pile {
   set_aside_kg: Size = 0,
 }
 
+// What it would hold if all the room that's set aside were used.
 pub fn Pile.most_kg(self) -> Size { @stock.kg + @set_aside_kg }
 
-// What's left of its capacity for stone that can be loaded again.
+// Its space is what's left of its capacity for stone that can be loaded again, however full it is.
 pub fn Pile.space_kg(self) -> Size { max(@capacity_kg - @set_aside_kg, 0) }
 
+// Its room is the part of that which is free now.
 pub fn Pile.room_kg(self) -> Size { max(@capacity_kg - @stock.kg - @set_aside_kg, 0) }
 
-// How far it is over its capacity.
+// Its excess is how far it is over its capacity.
 pub fn Pile.excess_kg(self) -> Size { max(@most_kg() - @capacity_kg, 0) }
+
+// Its room less its excess. Each kilogram that's taken off adds one to this.
+pub fn Pile.net_room_kg(self) -> Int { @capacity_kg - @most_kg() }
 
 // A pile forgets its faces when the last stone that it may hold is taken.
 fn Pile.remove(edit self, kg: Size) {
