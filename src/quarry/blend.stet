@@ -1,5 +1,6 @@
-// Which rocks a pile of oversize is made of. The books only have a pile's faces, but a plan knows
-// how much of each rock it has tipped there itself.
+// A blend says which rocks a pile of oversize is made of. The books only have a pile's faces, but a
+// plan knows how much of each rock it has tipped there itself. So unlike a mix, which is in
+// mixes.stet, a blend needs no room set aside.
 import ./balance { Balance }
 import ./yard { Yard, oversize }
 import ./yields { Yields }

@@ -222,15 +222,15 @@ fn Draft.blend_in(edit self, works: Works, choice: Choice, weights: Balance) {
   site = @schedule.yard
   for id, kg in weights.out_kg {
     if site.piles[id].product != oversize { continue }
-    var mixed = @blend_on(id)
+    var blend = @blend_on(id)
     held_kg = site.piles[id].stock.kg
     if choice.source is :face(face) {
-      mixed.add(held_kg, Blend.of(site, choice.faces), kg)
+      blend.add(held_kg, Blend.of(site, choice.faces), kg)
       @mixes.add(works, id, face)
     } else {
-      mixed.add(held_kg - weights.fed_kg, mixed.unbroken(works.yields, choice.setting), kg)
+      blend.add(held_kg - weights.fed_kg, blend.unbroken(works.yields, choice.setting), kg)
     }
 
-    @blends[id] = mixed
+    @blends[id] = blend
   }
 }

@@ -7,8 +7,8 @@ import ./schedule { Haul, Run, Schedule, Step }
 import ./yard { Yard }
 import ./yields
 
-// A haul that later ones may join. It's step `at`, and could take up to `spare_kg` more.
-data Earlier { at: Size, haul: Haul, spare_kg: Int }
+// A haul that later ones may join. It's step `at`, and they may add up to `may_add_kg` to it.
+data Earlier { at: Size, haul: Haul, may_add_kg: Int }
 
 // By pile, the last haul to each dump.
 type Joinable = Map<Int, Map<Int, Earlier>>
@@ -69,7 +69,7 @@ fn joined_steps(planned: Schedule, apart: [Step]) -> List<Step> {
       :load(load) => limit(edit joinable, load.pile, site.piles[load.pile].stock.kg - load.kg)
       :run(run) => for pile in joinable.keys() {
         is_fed_later = last_fed.get(pile) is some(last) and last > at
-        limit(edit joinable, pile, spare_during(site, run, pile, is_fed_later) else continue)
+        limit(edit joinable, pile, kg_unneeded_by(site, run, pile, is_fed_later) else continue)
       }
     }
 
@@ -80,29 +80,29 @@ fn joined_steps(planned: Schedule, apart: [Step]) -> List<Step> {
   steps
 }
 
-fn limit(edit joinable: Joinable, pile: Int, spare_kg: Int) {
+fn limit(edit joinable: Joinable, pile: Int, may_add_kg: Int) {
   edit by_dump = joinable.get(pile) else return
-  for _, edit earlier in by_dump { earlier.spare_kg = min(earlier.spare_kg, spare_kg) }
+  for _, edit earlier in by_dump { earlier.may_add_kg = min(earlier.may_add_kg, may_add_kg) }
 }
 
 fn place(site: Yard, haul: Haul, edit steps: List<Step>, edit joinable: Joinable) {
   edit by_dump = joinable.get_or_insert(haul.pile, Map())
-  if edit by_dump.get(haul.dump) is some(earlier) and haul.kg <= earlier.spare_kg {
+  if edit by_dump.get(haul.dump) is some(earlier) and haul.kg <= earlier.may_add_kg {
     earlier.haul.kg += haul.kg
     steps[earlier.at] = :haul(earlier.haul)
-    for _, edit each_earlier in by_dump { each_earlier.spare_kg -= haul.kg }
+    for _, edit each_earlier in by_dump { each_earlier.may_add_kg -= haul.kg }
     return
   }
 
   left_kg = site.piles[haul.pile].stock.kg - haul.kg
-  by_dump[haul.dump] = Earlier { at: steps.size, haul, spare_kg: left_kg }
+  by_dump[haul.dump] = Earlier { at: steps.size, haul, may_add_kg: left_kg }
   steps.push(:haul(haul))
   limit(edit joinable, haul.pile, left_kg)
 }
 
 // How much less the pile could hold, with no change to what this run does. Returns none if the run
 // has nothing to do with it.
-fn spare_during(site: Yard, run: Run, id: Int, is_fed_later: Bool) -> Int? {
+fn kg_unneeded_by(site: Yard, run: Run, id: Int, is_fed_later: Bool) -> Int? {
   pile = site.piles[id]
 
   // The room that went on another pile would go on this one.

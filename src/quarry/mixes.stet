@@ -1,5 +1,6 @@
-// Oversize that's already mixed when a week begins. Nobody knows how much of each rock it has, so a
-// run that it feeds needs room for the most of each product that any of them would give.
+// A mix is oversize that's already mixed when a week begins. Nobody knows how much of each rock it
+// has, so a run that it feeds needs room for the most of each product that any of them would give.
+// Rocks that a plan puts together itself are a blend and not a mix, and are in blend.stet.
 import ./works { Works }
 import ./yard { Source, oversize }
 import ./yields
@@ -22,7 +23,7 @@ pub fn Mixes.of(works: Works) -> Mixes {
   mixes
 }
 
-pub fn Mixes.has(self, source: Source) -> Bool { source is :pile(id) and @by_pile.has(id) }
+pub fn Mixes.began_mixed(self, source: Source) -> Bool { source is :pile(id) and @by_pile.has(id) }
 
 // Notes that the pile has held this face's stone.
 pub fn Mixes.add(edit self, works: Works, pile: Int, face: Int) {

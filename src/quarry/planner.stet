@@ -300,13 +300,13 @@ fn clear_all(
   // A pile that's to be emptied needn't be brought down first.
   left =
     chosen.filter(one => one.leaves_kg == 0 or not chosen.has(Clearing { ..one, leaves_kg: 0 }))
-  owed_kg = Map.of(left, one => (one.pile, one.kg(draft.schedule)))
+  cleared_kg = Map.of(left, one => (one.pile, one.kg(draft.schedule)))
   imagined = Draft { ..draft, schedule: clearing.imagined(draft.schedule, left) }
-  found = targets_under(policy, works, imagined, pass.orders_in(draft), edit effort, owed_kg)
+  found = targets_under(policy, works, imagined, pass.orders_in(draft), edit effort, cleared_kg)
 
   var last_hauls = Map<Clearing, Size>()
   for one in left {
-    if draft.clear(one, found.owed) is some(at) { last_hauls[one] = at }
+    if draft.clear(one, found.clearing_hauls) is some(at) { last_hauls[one] = at }
   }
 
   last_hauls
@@ -338,8 +338,8 @@ fn improved(
   if extended_by(policy, works, draft, more, edit effort) is some(better) { return better }
 
   // A blend can give more of a product than the average, and use up another run's share of that.
-  if not more.has_mix(works.yard) { return none }
-  extended_by(policy, works, draft, more.with_a_spare_tonne(), edit effort)
+  if not more.uses_average_yield(works.yard) { return none }
+  extended_by(policy, works, draft, more.with_a_tonne_anywhere(), edit effort)
 }
 
 // Returns none if following the targets gains nothing. A run that's rounded up can take the space
@@ -359,7 +359,7 @@ fn extended_by(
     if does_more(down, best) { best = down }
 
     // Fresh rock that joins a mixed pile can add to the room that all of it needs.
-    if found.runs.any(run => draft.mixes.has(run.choice.source)) {
+    if found.runs.any(run => draft.mixes.began_mixed(run.choice.source)) {
       early = draft.after(works, found.mixes_first(draft.mixes), edit effort)
       if does_more(early, best) { best = early }
     }
@@ -381,15 +381,15 @@ fn Pass.orders_in(self, draft: Draft) -> List<Order> {
   )
 }
 
-// Oversize that may be a mix of rocks has only an average yield. So if some of those rocks turn out
-// not to be needed, this solves again without them.
+// Oversize that may be of several rocks has only an average yield. So if some of those rocks turn
+// out not to be needed, this solves again without them.
 fn targets_under(
   take policy: Policy,
   works: Works,
   draft: Draft,
   orders: [Order],
   edit effort: Effort,
-  owed_kg: Map<Int, Size> = Map(),
+  cleared_kg: Map<Int, Size> = Map(),
 ) -> Targets {
   draft.spend_on_copying(edit effort)
   site = draft.schedule.yard
@@ -397,9 +397,12 @@ fn targets_under(
   loop {
     allowed = choices.under(policy, works, site, draft.mixes, edit effort)
     found =
-      targets.solve(works, site, dumps, allowed, orders, draft.time_left, edit effort, owed_kg)
+      targets.solve(works, site, dumps, allowed, orders, draft.time_left, edit effort, cleared_kg)
     used = faces_crushed(site, found)
-    if not found.has_mix(site) or used == policy.faces or effort.is_spent() { return found }
+    if not found.uses_average_yield(site) or used == policy.faces or effort.is_spent() {
+      return found
+    }
+
     policy.faces = used
   }
 }

@@ -15,18 +15,18 @@ pub data RunTarget { choice: Choice, tonnes: Size, is_rounded_up: Bool }
 pub data LoadTarget { wanted: Stone, pile: Int, kg: Size }
 
 // How much of an outlet's stone each pile should get. Rounding the runs up to whole tonnes makes
-// `spare_kg` more, which may go on any of them.
-pub data Shares { kg_by_pile: Map<Int, Size> = Map(), spare_kg: Size = 0 }
+// `anywhere_kg` more, which may go on any of them.
+pub data Shares { kg_by_pile: Map<Int, Size> = Map(), anywhere_kg: Size = 0 }
 
 // The loads that need a quality come first, since some have to leave before anything is tipped.
 // `hauls` has the most that each pile should send to each dump, with the cheapest first.
-// `owed` says where the stone that was owed to the dumps should go.
+// `clearing_hauls` says where the stone from piles that are being cleared should go.
 pub data Targets {
   runs: List<RunTarget>,
   shares: Map<Outlet, Shares>,
   loads: List<LoadTarget>,
   hauls: List<Haul> = [],
-  owed: List<Haul> = [],
+  clearing_hauls: List<Haul> = [],
 }
 
 pub fn Targets.rounded_down(take self) -> Targets {
@@ -40,17 +40,18 @@ pub fn Targets.rounded_down(take self) -> Targets {
 }
 
 pub fn Targets.mixes_first(take self, mixes: Mixes) -> Targets {
-  @runs.sort_by(run => not mixes.has(run.choice.source))
+  @runs.sort_by(run => not mixes.began_mixed(run.choice.source))
   self
 }
 
-pub fn Targets.with_a_spare_tonne(take self) -> Targets {
-  for _, edit shares in @shares { shares.spare_kg += kg_per_tonne }
+pub fn Targets.with_a_tonne_anywhere(take self) -> Targets {
+  for _, edit shares in @shares { shares.anywhere_kg += kg_per_tonne }
   self
 }
 
-// Whether a run goes by the average yield, since it may be fed several rocks.
-pub fn Targets.has_mix(self, site: Yard) -> Bool {
+// Whether a run goes by the setting's average, since it may be fed several rocks. Those may be a
+// mix that was there already, or a blend that the plan would make.
+pub fn Targets.uses_average_yield(self, site: Yard) -> Bool {
   @runs.any(run => yields.common_rock(site.faces, run.choice.faces) is none)
 }
 
@@ -89,7 +90,7 @@ type Model {
   loads: List<(Stone, Int, Variable)> = [],
   permits: Map<Int, Constraint> = Map(),
   hauls: List<(Int, Int, Variable)> = [],
-  owed: List<(Int, Int, Variable)> = [],
+  clearing_hauls: List<(Int, Int, Variable)> = [],
 }
 
 fn in_tonnes(kg: Int) -> F64 { F64(kg) / F64(kg_per_tonne) }
@@ -101,8 +102,8 @@ fn whole(amount: F64) -> Size {
   (amount - solver_error).ceil().to_int(0, 1 << 50) else panic("orders and hours have limits")
 }
 
-// Fills as many of the ordered tonnes as it can, and does that at the least cost. `owed_kg` is by
-// pile, for stone that's taken to be gone already, but still needs room at a dump.
+// Fills as many of the ordered tonnes as it can, and does that at the least cost. `cleared_kg` is
+// by pile, for stone that's taken to be gone already, but still needs room at a dump.
 pub fn solve(
   works: Works,
   site: Yard,
@@ -111,7 +112,7 @@ pub fn solve(
   orders: [Order],
   time: Duration,
   edit effort: Effort,
-  owed_kg: Map<Int, Size> = Map(),
+  cleared_kg: Map<Int, Size> = Map(),
 ) -> Targets {
   var model = Model { program: Program() }
   for id, pile in site.piles {
@@ -136,7 +137,7 @@ pub fn solve(
 
   for id in dumping.by_price(dumps) { model.add_dump(site, id, dumps[id]) }
 
-  for pile, kg in owed_kg { model.add_owed(site, dumps, pile, kg) }
+  for pile, kg in cleared_kg { model.add_clearing(site, dumps, pile, kg) }
 
   model.rounded(choices, model.program.solve(edit effort))
 }
@@ -225,23 +226,24 @@ fn Model.add_dump(edit self, site: Yard, id: Int, dump: Dump) {
   }
 }
 
-// More than a tonne of a permit or a pile could gain in any other way, so what's owed comes first.
-const gain_of_owed = 1.0e4
+// More than a tonne of a permit or a pile could gain in any other way.
+const gain_to_come_first = 1.0e4
 
-fn Model.add_owed(edit self, site: Yard, dumps: Map<Int, Dump>, pile: Int, kg: Size) {
-  owed = @program.at_most(in_tonnes(kg))
+// The stone from a pile that's being cleared has the first call on the dumps' permits.
+fn Model.add_clearing(edit self, site: Yard, dumps: Map<Int, Dump>, pile: Int, kg: Size) {
+  cleared = @program.at_most(in_tonnes(kg))
   for id, dump in dumps {
     if not dump.takes(site.piles[pile].product) { continue }
     cost = F64(dump.cost_per_tonne.units) / 100.0
-    terms: List<(Constraint, F64)> = [(owed, 1.0), (@permits[id], 1.0)]
-    @owed.push((pile, id, @program.variable(terms, gain: gain_of_owed, cost: cost)))
+    terms: List<(Constraint, F64)> = [(cleared, 1.0), (@permits[id], 1.0)]
+    @clearing_hauls.push((pile, id, @program.variable(terms, gain: gain_to_come_first, cost: cost)))
   }
 }
 
-// The first room that's made on a pile that's over its capacity is owed to the stone that's there.
+// What's taken off a pile that's over its capacity makes no room until the excess has gone.
 fn Model.add_excess(edit self, id: Int, pile: Pile) {
-  owed = @program.at_most(in_tonnes(pile.excess_kg()))
-  _ = @program.variable([(owed, 1.0), (@piles[id].room, 1.0)], gain: gain_of_owed)
+  excess = @program.at_most(in_tonnes(pile.excess_kg()))
+  _ = @program.variable([(excess, 1.0), (@piles[id].room, 1.0)], gain: gain_to_come_first)
 }
 
 fn hauls_in(solution: simplex.Solution, variables: [(Int, Int, Variable)]) -> List<Haul> {
@@ -260,15 +262,15 @@ fn Model.rounded(self, choices: Choices, solution: simplex.Solution) -> Targets 
     is_rounded_up = F64(tonnes) - solution.of(@runs[at]) > solver_error
     runs.push(RunTarget { choice, tonnes, is_rounded_up })
     for (outlet, kg) in choice.outputs {
-      shares.get_or_insert(outlet, Shares {}).spare_kg += kg * tonnes
+      shares.get_or_insert(outlet, Shares {}).anywhere_kg += kg * tonnes
     }
   }
 
   for (outlet, pile, tipped) in @tips {
     edit share = shares.get(outlet) else continue
-    kg = min(whole(solution.of(tipped) * F64(kg_per_tonne)), share.spare_kg)
+    kg = min(whole(solution.of(tipped) * F64(kg_per_tonne)), share.anywhere_kg)
     share.kg_by_pile[pile] = kg
-    share.spare_kg -= kg
+    share.anywhere_kg -= kg
   }
 
   var loads = @loads.map(((wanted, pile, loaded)) => {
@@ -282,6 +284,6 @@ fn Model.rounded(self, choices: Choices, solution: simplex.Solution) -> Targets 
     shares,
     loads,
     hauls: hauls_in(solution, @hauls),
-    owed: hauls_in(solution, @owed),
+    clearing_hauls: hauls_in(solution, @clearing_hauls),
   }
 }

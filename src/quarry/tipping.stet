@@ -78,7 +78,7 @@ fn kg_that_fits(site: Yard, freed_kg: Map<Int, Size>, shares: Shares) -> Int {
     room_in_shares += min(room_after_hauls(site, freed_kg, pile), share_kg)
   }
 
-  min(room, room_in_shares + shares.spare_kg)
+  min(room, room_in_shares + shares.anywhere_kg)
 }
 
 // Tips on each pile up to its share, and puts the rest wherever there's room. It can't be more than
@@ -91,9 +91,9 @@ fn spread(
   edit out_kg: Map<Int, Size>,
 ) {
   var left_kg = kg
-  for is_spare in [false, true] {
+  for is_past_share in [false, true] {
     for pile in shares.kg_by_pile.keys() {
-      edit allowed_kg = if is_spare { shares.spare_kg } else { shares.kg_by_pile[pile] }
+      edit allowed_kg = if is_past_share { shares.anywhere_kg } else { shares.kg_by_pile[pile] }
       room = room_after_hauls(site, freed_kg, pile) - (out_kg.get(pile) else 0)
       tipped_kg = min(min(left_kg, room), allowed_kg)
       if tipped_kg == 0 { continue }
