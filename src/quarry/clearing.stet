@@ -2,6 +2,7 @@
 // has to come down to that, and one with unapproved stone has to be emptied. Doing part of either
 // gains nothing, so the linear program can't choose them.
 import ./choices { Policy }
+import ./dumping
 import ./hauling
 import ./schedule { Haul, Schedule }
 import ./targets { Targets }
@@ -88,19 +89,14 @@ pub fn Clearing.is_used_by(self, planned: Schedule, found: Targets) -> Bool {
 }
 
 // The hauls that do it, or none if the dumps can't take it all. They follow those that are
-// `proposed` as far as they can.
+// `proposed` as far as they can, and the rest goes to the cheapest dumps.
 pub fn Clearing.hauls(self, planned: Schedule, proposed: [Haul]) -> List<Haul> {
-  var room = hauling.room_at_dumps(planned), left_kg = @kg(planned), hauls = List<Haul>()
-  for haul in proposed {
-    kg = min(min(haul.kg, left_kg), room[haul.dump])
-    if haul.pile != @pile or kg == 0 { continue }
-    hauls.push(Haul { ..haul, kg })
-    room[haul.dump] -= kg
-    left_kg -= kg
-  }
-
-  rest = hauling.cheapest(planned, @pile, left_kg, edit room)
-  if rest.sum(haul => haul.kg) == left_kg { hauls + rest } else { [] }
+  kg = @kg(planned)
+  wanted = proposed.filter(haul => haul.pile == @pile)
+    + hauling.to_each(planned, dumping.by_price(planned.dumps), @pile, kg)
+  var room = hauling.room_at_dumps(planned)
+  hauls = hauling.fill_dumps(wanted, edit room, _ => kg)
+  if hauls.sum(haul => haul.kg) == kg { hauls } else { [] }
 }
 
 // Whether the steps that `after` adds to `before` would be refused, if the haul at step `at` were a

@@ -17,60 +17,56 @@ pub fn kg_by_pile(hauls: [Haul]) -> Map<Int, Size> {
   totals
 }
 
-// As much of these hauls as could be made now.
-pub fn possible(planned: Schedule, hauls: [Haul]) -> List<Haul> {
-  var room = room_at_dumps(planned), taken_kg = Map<Int, Size>(), found = List<Haul>()
-  for haul in hauls {
+// Takes each of the `wanted` hauls in turn, and keeps as much of it as fits in the `room` at its
+// dump, until `most_kg` has gone from its pile.
+pub fn fill_dumps(
+  wanted: [Haul],
+  edit room: Map<Int, Size>,
+  most_kg: fn(Int) -> Int,
+) -> List<Haul> {
+  var taken_kg = Map<Int, Size>(), hauls = List<Haul>()
+  for haul in wanted {
     edit taken = taken_kg.get_or_insert(haul.pile, 0)
-    kg = min(min(haul.kg, room[haul.dump]), planned.yard.piles[haul.pile].stock.kg - taken)
+    kg = min(min(haul.kg, room[haul.dump]), most_kg(haul.pile) - taken)
     if kg == 0 { continue }
-    found.push(Haul { ..haul, kg })
+    hauls.push(Haul { ..haul, kg })
     room[haul.dump] -= kg
     taken += kg
-  }
-
-  found
-}
-
-// Sends up to `kg` of what's on a pile to the cheapest dumps that have `room`.
-pub fn cheapest(planned: Schedule, pile: Int, kg: Int, edit room: Map<Int, Size>) -> List<Haul> {
-  held_kg = planned.yard.piles[pile].stock.kg
-  sent_to(planned, dumping.by_price(planned.dumps), pile, min(kg, held_kg), edit room)
-}
-
-// Fills the `room` at each of these dumps in turn, if it takes the pile's product.
-pub fn sent_to(
-  planned: Schedule,
-  dumps: [Int],
-  pile: Int,
-  kg: Int,
-  edit room: Map<Int, Size>,
-) -> List<Haul> {
-  var left_kg = kg, hauls = List<Haul>()
-  for dump in dumps {
-    sent_kg = min(left_kg, room[dump])
-    if sent_kg <= 0 or not planned.dumps[dump].takes(planned.yard.piles[pile].product) { continue }
-    hauls.push(Haul { pile, dump, kg: sent_kg })
-    room[dump] -= sent_kg
-    left_kg -= sent_kg
   }
 
   hauls
 }
 
-// Offers what would let each of a choice's piles take one tonne of it.
+// A haul of all `kg` to each of these dumps that takes it, for `fill_dumps` to cut down.
+pub fn to_each(planned: Schedule, dumps: [Int], pile: Int, kg: Size) -> List<Haul> {
+  product = planned.yard.piles[pile].product
+  dumps.filter(dump => planned.dumps[dump].takes(product)).map(dump => Haul { pile, dump, kg })
+}
+
+// As much of these hauls as could be made now.
+pub fn possible(planned: Schedule, hauls: [Haul]) -> List<Haul> {
+  var room = room_at_dumps(planned)
+  fill_dumps(hauls, edit room, pile => planned.yard.piles[pile].stock.kg)
+}
+
+// Offers what would let each of a choice's piles take one tonne of it, at the cheapest dumps.
 pub fn for_a_tonne(planned: Schedule, choice: Choice) -> List<Haul> {
-  var wanted_kg = Map<Int, Int>()
+  piles = planned.yard.piles
+  var lacking_kg = Map<Int, Int>()
   for (outlet, kg) in choice.outputs + choice.set_aside {
     for pile in outlet.piles {
       if choice.source == :pile(pile) { continue }
-      wanted_kg.get_or_insert(pile, -planned.yard.piles[pile].net_room_kg()) += kg
+      lacking_kg.get_or_insert(pile, -piles[pile].net_room_kg()) += kg
     }
   }
 
-  var room = room_at_dumps(planned), offered = List<Haul>()
-  for pile, kg in wanted_kg { offered.append(cheapest(planned, pile, kg, edit room)) }
-  offered
+  by_price = dumping.by_price(planned.dumps)
+  var wanted = List<Haul>(), room = room_at_dumps(planned)
+  for pile, kg in lacking_kg {
+    if kg > 0 { wanted.append(to_each(planned, by_price, pile, kg)) }
+  }
+
+  fill_dumps(wanted, edit room, pile => min(lacking_kg[pile], piles[pile].stock.kg))
 }
 
 // The least of what's `offered` that makes room for a run's weights, and for what it sets aside.

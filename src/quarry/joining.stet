@@ -36,7 +36,8 @@ fn rerouted_steps(planned: Schedule) -> List<Step> {
       if haul.dump != id { continue }
       cheaper = dumping.by_price(planned.dumps)
         .filter(other => planned.dumps[other].cost_per_tonne < planned.dumps[id].cost_per_tonne)
-      moved = hauling.sent_to(planned, cheaper, haul.pile, haul.kg, edit room)
+      wanted = hauling.to_each(planned, cheaper, haul.pile, haul.kg)
+      moved = hauling.fill_dumps(wanted, edit room, _ => haul.kg)
       moved_kg = moved.sum(part => part.kg)
       room[id] += moved_kg
       parts[at] = moved + [Haul { ..haul, kg: haul.kg - moved_kg }]
