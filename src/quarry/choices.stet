@@ -2,17 +2,10 @@
 import ./balance { Balance }
 import ./effort { Effort }
 import ./mixes { Mixes }
+import ./policy { Policy }
 import ./works { Works }
 import ./yard { Money, Source, Yard, oversize }
 import ./yields
-
-// Only stone from `faces` is crushed. The piles of oversize in `to_lower` are brought down to their
-// capacity, so that they can be tipped on again.
-pub data Policy { faces: Set<Int>, may_recrush: Bool, to_lower: Set<Int> = Set() }
-
-pub fn Policy.kg_to_lower(self, site: Yard) -> Int {
-  @to_lower.keys().sum(id => site.piles[id].excess_kg())
-}
 
 // A product, and the piles that may take it.
 pub data Outlet { product: Int, piles: List<Int> }
@@ -43,8 +36,8 @@ pub fn Choice.kg_of(self, product: Int) -> Int {
 pub data Choices { all: List<Choice>, reach: Map<Int, Set<Int>> }
 
 pub fn under(
-  policy: Policy,
   works: Works,
+  policy: Policy,
   site: Yard,
   mixes: Mixes,
   edit effort: Effort,
@@ -55,7 +48,7 @@ pub fn under(
   }
 
   for id, face in works.yard.faces {
-    if not face.is_open or not policy.faces.has(id) { continue }
+    if not face.is_open or not policy.may_dig(id) { continue }
     rock = face.rock else continue
     choices.add_source(
       works,

@@ -2,8 +2,8 @@ import ./samples { aggregate, chips, dust, hard, sample_works, soft, stock }
 
 fn choices_in(works: Works, faces: [Int] = [hard, soft]) -> Choices {
   var effort = Effort(1_000_000)
-  policy = Policy { faces: Set.of(faces), may_recrush: true }
-  under(policy, works, works.yard, Mixes.of(works), edit effort)
+  policy = Policy { faces: Set.of(faces) }
+  under(works, policy, works.yard, Mixes.of(works), edit effort)
 }
 
 fn Choices.names(self) -> List<(Source, Int)> {

@@ -1,9 +1,9 @@
 // Piles that a plan can't use until stone has been hauled off them. One that's over its capacity
 // has to come down to that, and one with unapproved stone has to be emptied. Doing part of either
 // gains nothing, so the linear program can't choose them.
-import ./choices { Policy }
 import ./dumping
 import ./hauling
+import ./policy { Policy }
 import ./schedule { Haul, Schedule }
 import ./targets { Targets }
 import ./works { Order }

@@ -1,14 +1,16 @@
 // Proposes a week's work. Which faces share a pile decides which orders it can fill, and a linear
 // program can't choose that. So this tries a few orders of work, and keeps the best.
 import ./balance { kg_per_tonne }
-import ./choices { Policy }
+import ./choices
 import ./clearing { Clearing }
 import ./draft { Draft }
 import ./dumping { Dump }
 import ./effort { Allowance, Effort, Search }
 import ./joining
 import ./mixes { Mixes }
+import ./policy { Policy }
 import ./schedule { Schedule }
+import ./strategies
 import ./targets { Targets }
 import ./works { Order, Works }
 import ./yard { Yard, oversize }
@@ -16,9 +18,6 @@ import ./yields
 
 // It `is_cut_short` if the search or the steps reached their limit, so more might be possible.
 pub data Plan { draft: Draft, is_cut_short: Bool }
-
-// Which faces are crushed. It's for all the orders, unless it's `only_for` those of one quality.
-data Pass { faces: Set<Int>, only_for: Text? = none }
 
 // `orders` are in order of priority.
 pub fn propose(works: Works, orders: [Order], time: Duration) -> Plan {
@@ -58,15 +57,16 @@ fn search(works: Works, start: Draft, which: Search, edit total: Effort) -> Plan
   claim result.draft.is_same_week(start)
 
   var effort = total.share_for(which)
-  var best = best_attempt(works, start, edit effort)
+  var policy = Policy.unrestricted(works.yard)
+  var best = best_attempt(works, policy, start, edit effort)
   allowance = effort.allowance_for_fewer_faces()
   open = Set.of(works.yard.faces.filter((_, face) => face.is_open).keys())
   kinds = cheapest_of_each_kind(works.yard, open)
-  var tried: List<Set<Int>> = [open], fewer = copy works
+  var tried: List<Set<Int>> = [open]
   while works.yields.has_recrush() and not effort.is_spent() and effort.is_within(allowance) {
     faces = next_to_try(best.schedule.faces_dug(), kinds, tried) else break
-    for id, edit face in fewer.yard.faces { face.is_open = faces.has(id) }
-    attempt = best_attempt(fewer, start, edit effort)
+    policy.closed = open.difference(faces)
+    attempt = best_attempt(works, policy, start, edit effort)
     if attempt.is_better_than(best) { best = attempt }
     tried.push(faces)
   }
@@ -98,26 +98,26 @@ fn next_to_try(dug: Set<Int>, others: [Int], tried: [Set<Int>]) -> Set<Int>? {
   none
 }
 
-fn best_attempt(works: Works, start: Draft, edit effort: Effort) -> Draft {
+fn best_attempt(works: Works, policy: Policy, start: Draft, edit effort: Effort) -> Draft {
   claim result.is_same_week(start)
 
   var best = start
 
   // Fresh rock alone is worth a try, since oversize may give less than its average promised.
   for may_recrush in [true, false] {
-    try_strategies(works, start, may_recrush, Set(), edit best, edit effort)
+    try_strategies(works, Policy { ..policy, may_recrush }, start, edit best, edit effort)
     if best.short_kg() == 0 { return best }
   }
 
   // Crushing a pile down part of the way gains nothing, so the linear program can't choose that.
-  var to_lower = Set<Int>()
+  var lowering = copy policy
   for id, pile in start.schedule.yard.piles {
     if pile.product != oversize or pile.excess_kg() == 0 { continue }
     short_kg = best.short_kg()
     if short_kg == 0 or effort.is_spent() or not works.yields.has_recrush() { break }
-    to_lower.add(id)
-    try_strategies(works, start, true, to_lower, edit best, edit effort)
-    if best.short_kg() == short_kg { to_lower.swap_remove(id) }
+    lowering.to_lower.add(id)
+    try_strategies(works, lowering, start, edit best, edit effort)
+    if best.short_kg() == short_kg { lowering.to_lower.swap_remove(id) }
   }
 
   best
@@ -127,20 +127,18 @@ fn best_attempt(works: Works, start: Draft, edit effort: Effort) -> Draft {
 // whichever dumps are open.
 fn try_strategies(
   works: Works,
+  policy: Policy,
   start: Draft,
-  may_recrush: Bool,
-  to_lower: Set<Int>,
   edit best: Draft,
   edit effort: Effort,
 ) {
   claim if (old best).is_same_week(start) { best.is_same_week(start) }
 
-  for passes in strategies(works, start.orders) {
+  for passes in strategies.worth_trying(works.yard, start.orders) {
     var attempt = start
     for pass in passes {
       if effort.is_spent() { break }
-      policy = Policy { faces: pass.faces, may_recrush, to_lower: copy to_lower }
-      make_pass(works, pass, policy, edit attempt, edit effort)
+      make_pass(works, pass.narrow(works.yard, policy), edit attempt, edit effort)
     }
 
     // A pass may have kept stock back for a run that didn't fit, or have had no effort left.
@@ -152,65 +150,33 @@ fn try_strategies(
   }
 }
 
-fn faces_approved_for(works: Works, qualities: [Text]) -> Set<Int> {
-  approved =
-    works.yard.faces.filter((_, face) => qualities.all(quality => face.qualities.has(quality)))
-  Set.of(approved.keys())
-}
-
-fn strategies(works: Works, orders: [Order]) -> List<List<Pass>> {
-  any_face: List<Pass> = [Pass { faces: faces_approved_for(works, []) }]
-  var qualities = Set.of(orders.filter_map(order => copy order.stone.quality)).keys()
-  if qualities.is_empty() { return [any_face] }
-
-  // The rarest goes first, since what's left of a commoner one would spoil its piles.
-  qualities.sort_by(quality => faces_approved_for(works, [quality]).size)
-  approved = qualities.map(quality => Pass { faces: faces_approved_for(works, [quality]) })
-  only = qualities.map(quality => Pass {
-    faces: faces_approved_for(works, [quality]),
-    only_for: quality,
-  })
-
-  var found: List<List<Pass>> = [
-    only + any_face + approved,
-    approved + any_face,
-    any_face + approved,
-  ]
-  if qualities.size > 1 {
-    best_faces: List<Pass> = [Pass { faces: faces_approved_for(works, qualities) }]
-    found.push(best_faces + approved + any_face)
-  }
-
-  found
-}
-
 // Piles are cleared once nothing more can be done without that. But by then the hours may have gone
 // on poorer runs, so this tries clearing them first too.
-fn make_pass(works: Works, pass: Pass, policy: Policy, edit draft: Draft, edit effort: Effort) {
+fn make_pass(works: Works, policy: Policy, edit draft: Draft, edit effort: Effort) {
   claim draft.is_same_week(old draft)
 
   draft.spend_on_copying(edit effort)
-  if not draft.may_haul { return fill(works, pass, policy, edit draft, edit effort) }
+  if not draft.may_haul { return fill(works, policy, edit draft, edit effort) }
 
   allowance = effort.allowance_for_second_clearings()
   var early = copy draft
-  fill(works, pass, policy, edit draft, edit effort)
+  fill(works, policy, edit draft, edit effort)
   has_filled = draft.short_kg() < early.short_kg()
-  clear_and_fill(works, pass, policy, edit draft, edit effort, allowance)
+  clear_and_fill(works, policy, edit draft, edit effort, allowance)
   if not has_filled or not effort.is_within(allowance) { return }
-  clear_and_fill(works, pass, policy, edit early, edit effort, allowance)
+  clear_and_fill(works, policy, edit early, edit effort, allowance)
   if early.is_better_than(draft) { draft = early }
 }
 
 // Rounding to whole tonnes can leave an order a little short, and loads can make a pile usable
 // again, so this goes on for as long as it gains.
-fn fill(works: Works, pass: Pass, policy: Policy, edit draft: Draft, edit effort: Effort) {
+fn fill(works: Works, policy: Policy, edit draft: Draft, edit effort: Effort) {
   claim draft.is_same_week(old draft)
 
   while not effort.is_spent() and not draft.is_too_long() {
-    orders = pass.orders_in(draft)
+    orders = policy.to_fill(draft.orders)
     if orders.is_empty() { return }
-    draft = improved(policy, works, draft, orders, edit effort) else return
+    draft = improved(works, policy, draft, orders, edit effort) else return
   }
 }
 
@@ -218,7 +184,6 @@ fn fill(works: Works, pass: Pass, policy: Policy, edit draft: Draft, edit effort
 // was used, heaviest first, while its `allowance` lasts.
 fn clear_and_fill(
   works: Works,
-  pass: Pass,
   policy: Policy,
   edit draft: Draft,
   edit effort: Effort,
@@ -227,14 +192,14 @@ fn clear_and_fill(
   claim draft.is_same_week(old draft)
 
   while not effort.is_spent() and not draft.is_too_long() {
-    possible = clearing.possible(draft.schedule, policy, pass.orders_in(draft), draft.orders)
+    possible = clearing.possible(draft.schedule, policy, policy.to_fill(draft.orders), draft.orders)
     var allowed = copy possible
-    var (best, used) = try_clearing(works, pass, policy, draft, allowed, edit effort)
+    var (best, used) = try_clearing(works, policy, draft, allowed, edit effort)
     for left_out in reverse possible {
       if not effort.is_within(allowance) { break }
       fewer = allowed.filter(other => other != left_out)
       if used.has(left_out) {
-        (other, other_used) = try_clearing(works, pass, policy, draft, fewer, edit effort)
+        (other, other_used) = try_clearing(works, policy, draft, fewer, edit effort)
         if not other.is_better_than(best) { continue }
         (best, used) = (other, other_used)
       }
@@ -251,7 +216,6 @@ fn clear_and_fill(
 // that draft, and the ones that it set out to clear.
 fn try_clearing(
   works: Works,
-  pass: Pass,
   policy: Policy,
   draft: Draft,
   allowed: [Clearing],
@@ -259,18 +223,18 @@ fn try_clearing(
 ) -> (Draft, List<Clearing>) {
   claim result.0.is_same_week(draft)
 
-  orders = pass.orders_in(draft)
+  orders = policy.to_fill(draft.orders)
   if allowed.is_empty() or orders.is_empty() or effort.is_spent() { return (draft, []) }
   imagined = Draft { ..draft, schedule: clearing.imagined(draft.schedule, allowed) }
-  found = targets_under(policy, works, imagined, orders, edit effort)
+  found = targets_under(works, policy, imagined, orders, edit effort)
   used = allowed.filter(one => one.is_used_by(draft.schedule, found))
 
   // The real week may turn out not to need some of them, and is then planned again without those.
   var chosen = copy used
   while not chosen.is_empty() {
     var attempt = copy draft
-    last_hauls = clear_all(works, pass, policy, chosen, edit attempt, edit effort)
-    fill(works, pass, policy, edit attempt, edit effort)
+    last_hauls = clear_all(works, policy, chosen, edit attempt, edit effort)
+    fill(works, policy, edit attempt, edit effort)
     replayed = last_hauls.size * (attempt.schedule.steps.size - draft.schedule.steps.size)
     draft.spend_on_copying(edit effort, copies: last_hauls.size)
     effort.spend(:adding_a_step, replayed)
@@ -287,7 +251,6 @@ fn try_clearing(
 // can best spare. Returns the step of each one's last haul.
 fn clear_all(
   works: Works,
-  pass: Pass,
   policy: Policy,
   chosen: [Clearing],
   edit draft: Draft,
@@ -302,7 +265,8 @@ fn clear_all(
     chosen.filter(one => one.leaves_kg == 0 or not chosen.has(Clearing { ..one, leaves_kg: 0 }))
   cleared_kg = Map.of(left, one => (one.pile, one.kg(draft.schedule)))
   imagined = Draft { ..draft, schedule: clearing.imagined(draft.schedule, left) }
-  found = targets_under(policy, works, imagined, pass.orders_in(draft), edit effort, cleared_kg)
+  found =
+    targets_under(works, policy, imagined, policy.to_fill(draft.orders), edit effort, cleared_kg)
 
   var last_hauls = Map<Clearing, Size>()
   for one in left {
@@ -314,39 +278,39 @@ fn clear_all(
 
 // Returns none if no more of these orders can be filled, and no pile lowered.
 fn improved(
-  policy: Policy,
   works: Works,
+  policy: Policy,
   draft: Draft,
   orders: [Order],
   edit effort: Effort,
 ) -> Draft? {
   claim if result is some(better) { better.is_same_week(draft) }
 
-  found = targets_under(policy, works, draft, orders, edit effort)
-  if extended_by(policy, works, draft, found, edit effort) is some(better) { return better }
+  found = targets_under(works, policy, draft, orders, edit effort)
+  if extended_by(works, policy, draft, found, edit effort) is some(better) { return better }
 
   // Less than a tonne of oversize can't be crushed, so the last of an order may have to come from
   // fresh rock.
   if not policy.may_recrush or effort.is_spent() { return none }
-  fresh = targets_under(Policy { ..policy, may_recrush: false }, works, draft, orders, edit effort)
-  if extended_by(policy, works, draft, fresh, edit effort) is some(better) { return better }
+  fresh = targets_under(works, Policy { ..policy, may_recrush: false }, draft, orders, edit effort)
+  if extended_by(works, policy, draft, fresh, edit effort) is some(better) { return better }
 
   // If fresh rock doesn't make it, aiming a tonne higher digs enough oversize to feed.
   if effort.is_spent() { return none }
   higher = orders.map(order => Order { ..order, kg: order.kg + kg_per_tonne })
-  more = targets_under(policy, works, draft, higher, edit effort)
-  if extended_by(policy, works, draft, more, edit effort) is some(better) { return better }
+  more = targets_under(works, policy, draft, higher, edit effort)
+  if extended_by(works, policy, draft, more, edit effort) is some(better) { return better }
 
   // A blend can give more of a product than the average, and use up another run's share of that.
   if not more.uses_average_yield(works.yard) { return none }
-  extended_by(policy, works, draft, more.with_a_tonne_anywhere(), edit effort)
+  extended_by(works, policy, draft, more.with_a_tonne_anywhere(), edit effort)
 }
 
 // Returns none if following the targets gains nothing. A run that's rounded up can take the space
 // that many tonnes of another needed, so if the loads fall short, this tries rounding down too.
 fn extended_by(
-  policy: Policy,
   works: Works,
+  policy: Policy,
   draft: Draft,
   found: Targets,
   edit effort: Effort,
@@ -375,17 +339,11 @@ fn does_more(one: Draft, other: Draft) -> Bool {
   (one.short_kg(), one.schedule.haul_cost()) < (other.short_kg(), other.schedule.haul_cost())
 }
 
-fn Pass.orders_in(self, draft: Draft) -> List<Order> {
-  draft.orders.filter(
-    order => order.kg > 0 and (@only_for is none or order.stone.quality == @only_for)
-  )
-}
-
 // Oversize that may be of several rocks has only an average yield. So if some of those rocks turn
 // out not to be needed, this solves again without them.
 fn targets_under(
-  take policy: Policy,
   works: Works,
+  take policy: Policy,
   draft: Draft,
   orders: [Order],
   edit effort: Effort,
@@ -395,7 +353,7 @@ fn targets_under(
   site = draft.schedule.yard
   dumps: Map<Int, Dump> = if draft.may_haul { draft.schedule.dumps } else { Map() }
   loop {
-    allowed = choices.under(policy, works, site, draft.mixes, edit effort)
+    allowed = choices.under(works, policy, site, draft.mixes, edit effort)
     found =
       targets.solve(works, site, dumps, allowed, orders, draft.time_left, edit effort, cleared_kg)
     used = faces_crushed(site, found)

@@ -1,16 +1,11 @@
-import ./choices { Policy }
+import ./policy { Policy }
 import ./samples { aggregate, chips, dust, hard, order_for, sample_works, soft, stock }
 import ./yard { Source, oversize }
 
 fn targets_for(works: Works, faces: [Int], orders: [Order], time: Duration = 40h) -> Targets {
   var effort = Effort(1_000_000)
-  found = choices.under(
-    Policy { faces: Set.of(faces), may_recrush: true },
-    works,
-    works.yard,
-    Mixes.of(works),
-    edit effort,
-  )
+  policy = Policy { faces: Set.of(faces) }
+  found = choices.under(works, policy, works.yard, Mixes.of(works), edit effort)
   solve(works, works.yard, works.dumps, found, orders, time, edit effort)
 }
 
