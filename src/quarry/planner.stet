@@ -1,17 +1,15 @@
 // Proposes a week's work. Which faces share a pile decides which orders it can fill, and a linear
 // program can't choose that. So this tries a few orders of work, and keeps the best.
-import ./balance { kg_per_tonne }
-import ./choices
 import ./clearing { Clearing }
 import ./draft { Draft }
-import ./dumping { Dump }
 import ./effort { Allowance, Effort, Search }
+import ./filling
 import ./joining
 import ./mixes { Mixes }
 import ./policy { Policy }
 import ./schedule { Schedule }
 import ./strategies
-import ./targets { Targets }
+import ./targets
 import ./works { Order, Works }
 import ./yard { Yard, oversize }
 import ./yields
@@ -102,12 +100,11 @@ fn best_attempt(works: Works, policy: Policy, start: Draft, edit effort: Effort)
   claim result.is_same_week(start)
 
   var best = start
+  try_strategies(works, policy, start, edit best, edit effort)
+  if best.short_kg() == 0 { return best }
 
   // Fresh rock alone is worth a try, since oversize may give less than its average promised.
-  for may_recrush in [true, false] {
-    try_strategies(works, Policy { ..policy, may_recrush }, start, edit best, edit effort)
-    if best.short_kg() == 0 { return best }
-  }
+  try_strategies(works, Policy { ..policy, may_recrush: false }, start, edit best, edit effort)
 
   // Crushing a pile down part of the way gains nothing, so the linear program can't choose that.
   var lowering = copy policy
@@ -156,28 +153,16 @@ fn make_pass(works: Works, policy: Policy, edit draft: Draft, edit effort: Effor
   claim draft.is_same_week(old draft)
 
   draft.spend_on_copying(edit effort)
-  if not draft.may_haul { return fill(works, policy, edit draft, edit effort) }
+  if not draft.may_haul { return filling.fill(works, policy, edit draft, edit effort) }
 
   allowance = effort.allowance_for_second_clearings()
   var early = copy draft
-  fill(works, policy, edit draft, edit effort)
+  filling.fill(works, policy, edit draft, edit effort)
   has_filled = draft.short_kg() < early.short_kg()
   clear_and_fill(works, policy, edit draft, edit effort, allowance)
   if not has_filled or not effort.is_within(allowance) { return }
   clear_and_fill(works, policy, edit early, edit effort, allowance)
   if early.is_better_than(draft) { draft = early }
-}
-
-// Rounding to whole tonnes can leave an order a little short, and loads can make a pile usable
-// again, so this goes on for as long as it gains.
-fn fill(works: Works, policy: Policy, edit draft: Draft, edit effort: Effort) {
-  claim draft.is_same_week(old draft)
-
-  while not effort.is_spent() and not draft.is_too_long() {
-    orders = policy.to_fill(draft.orders)
-    if orders.is_empty() { return }
-    draft = improved(works, policy, draft, orders, edit effort) else return
-  }
 }
 
 // Starts from all the piles that it might help to clear, and then tries doing without each one that
@@ -226,7 +211,7 @@ fn try_clearing(
   orders = policy.to_fill(draft.orders)
   if allowed.is_empty() or orders.is_empty() or effort.is_spent() { return (draft, []) }
   imagined = Draft { ..draft, schedule: clearing.imagined(draft.schedule, allowed) }
-  found = targets_under(works, policy, imagined, orders, edit effort)
+  found = filling.targets_under(works, policy, imagined, orders, edit effort)
   used = allowed.filter(one => one.is_used_by(draft.schedule, found))
 
   // The real week may turn out not to need some of them, and is then planned again without those.
@@ -234,7 +219,7 @@ fn try_clearing(
   while not chosen.is_empty() {
     var attempt = copy draft
     last_hauls = clear_all(works, policy, chosen, edit attempt, edit effort)
-    fill(works, policy, edit attempt, edit effort)
+    filling.fill(works, policy, edit attempt, edit effort)
     replayed = last_hauls.size * (attempt.schedule.steps.size - draft.schedule.steps.size)
     draft.spend_on_copying(edit effort, copies: last_hauls.size)
     effort.spend(:adding_a_step, replayed)
@@ -265,8 +250,14 @@ fn clear_all(
     chosen.filter(one => one.leaves_kg == 0 or not chosen.has(Clearing { ..one, leaves_kg: 0 }))
   cleared_kg = Map.of(left, one => (one.pile, one.kg(draft.schedule)))
   imagined = Draft { ..draft, schedule: clearing.imagined(draft.schedule, left) }
-  found =
-    targets_under(works, policy, imagined, policy.to_fill(draft.orders), edit effort, cleared_kg)
+  found = filling.targets_under(
+    works,
+    policy,
+    imagined,
+    policy.to_fill(draft.orders),
+    edit effort,
+    cleared_kg,
+  )
 
   var last_hauls = Map<Clearing, Size>()
   for one in left {
@@ -274,105 +265,4 @@ fn clear_all(
   }
 
   last_hauls
-}
-
-// Returns none if no more of these orders can be filled, and no pile lowered.
-fn improved(
-  works: Works,
-  policy: Policy,
-  draft: Draft,
-  orders: [Order],
-  edit effort: Effort,
-) -> Draft? {
-  claim if result is some(better) { better.is_same_week(draft) }
-
-  found = targets_under(works, policy, draft, orders, edit effort)
-  if extended_by(works, policy, draft, found, edit effort) is some(better) { return better }
-
-  // Less than a tonne of oversize can't be crushed, so the last of an order may have to come from
-  // fresh rock.
-  if not policy.may_recrush or effort.is_spent() { return none }
-  fresh = targets_under(works, Policy { ..policy, may_recrush: false }, draft, orders, edit effort)
-  if extended_by(works, policy, draft, fresh, edit effort) is some(better) { return better }
-
-  // If fresh rock doesn't make it, aiming a tonne higher digs enough oversize to feed.
-  if effort.is_spent() { return none }
-  higher = orders.map(order => Order { ..order, kg: order.kg + kg_per_tonne })
-  more = targets_under(works, policy, draft, higher, edit effort)
-  if extended_by(works, policy, draft, more, edit effort) is some(better) { return better }
-
-  // A blend can give more of a product than the average, and use up another run's share of that.
-  if not more.uses_average_yield(works.yard) { return none }
-  extended_by(works, policy, draft, more.with_a_tonne_anywhere(), edit effort)
-}
-
-// Returns none if following the targets gains nothing. A run that's rounded up can take the space
-// that many tonnes of another needed, so if the loads fall short, this tries rounding down too.
-fn extended_by(
-  works: Works,
-  policy: Policy,
-  draft: Draft,
-  found: Targets,
-  edit effort: Effort,
-) -> Draft? {
-  claim if result is some(better) { better.is_same_week(draft) }
-
-  var best = draft.after(works, found, edit effort)
-  if draft.short_kg() - best.short_kg() < found.loads.sum(load => load.kg) {
-    down = draft.after(works, found.rounded_down(), edit effort)
-    if does_more(down, best) { best = down }
-
-    // Fresh rock that joins a mixed pile can add to the room that all of it needs.
-    if found.runs.any(run => draft.mixes.began_mixed(run.choice.source)) {
-      early = draft.after(works, found.mixes_first(draft.mixes), edit effort)
-      if does_more(early, best) { best = early }
-    }
-  }
-
-  // A pile's own rock may break less than the targets took it to, so it can need several rounds.
-  is_lower = policy.kg_to_lower(best.schedule.yard) < policy.kg_to_lower(draft.schedule.yard)
-  if best.short_kg() < draft.short_kg() or is_lower { best } else { none }
-}
-
-// Whether it fills more, or as much with less hauling.
-fn does_more(one: Draft, other: Draft) -> Bool {
-  (one.short_kg(), one.schedule.haul_cost()) < (other.short_kg(), other.schedule.haul_cost())
-}
-
-// Oversize that may be of several rocks has only an average yield. So if some of those rocks turn
-// out not to be needed, this solves again without them.
-fn targets_under(
-  works: Works,
-  take policy: Policy,
-  draft: Draft,
-  orders: [Order],
-  edit effort: Effort,
-  cleared_kg: Map<Int, Size> = Map(),
-) -> Targets {
-  draft.spend_on_copying(edit effort)
-  site = draft.schedule.yard
-  dumps: Map<Int, Dump> = if draft.may_haul { draft.schedule.dumps } else { Map() }
-  loop {
-    allowed = choices.under(works, policy, site, draft.mixes, edit effort)
-    found =
-      targets.solve(works, site, dumps, allowed, orders, draft.time_left, edit effort, cleared_kg)
-    used = faces_crushed(site, found)
-    if not found.uses_average_yield(site) or used == policy.faces or effort.is_spent() {
-      return found
-    }
-
-    policy.faces = used
-  }
-}
-
-fn faces_crushed(site: Yard, found: Targets) -> Set<Int> {
-  var faces = Set<Int>()
-  for run in found.runs {
-    match run.choice.source {
-      :face(id) => faces.add(id)
-      :pile(id) => faces.add_all(site.piles[id].stock.faces)
-    }
-  }
-
-  faces
 }

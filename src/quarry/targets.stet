@@ -22,9 +22,9 @@ pub data Shares { kg_by_pile: Map<Int, Size> = Map(), anywhere_kg: Size = 0 }
 // `hauls` has the most that each pile should send to each dump, with the cheapest first.
 // `clearing_hauls` says where the stone from piles that are being cleared should go.
 pub data Targets {
-  runs: List<RunTarget>,
-  shares: Map<Outlet, Shares>,
-  loads: List<LoadTarget>,
+  runs: List<RunTarget> = [],
+  shares: Map<Outlet, Shares> = Map(),
+  loads: List<LoadTarget> = [],
   hauls: List<Haul> = [],
   clearing_hauls: List<Haul> = [],
 }
@@ -73,7 +73,7 @@ pub fn from_stock(site: Yard, orders: [Order]) -> Targets {
   }
 
   loads.sort_by(load => load.wanted.quality is none)
-  Targets { runs: [], shares: Map(), loads }
+  Targets { loads }
 }
 
 // A pile ends the week neither over its capacity nor below empty, and can't give more than its
