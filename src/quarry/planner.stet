@@ -1,8 +1,8 @@
 // Proposes a week's work. Which faces share a pile decides which orders it can fill, and a linear
 // program can't choose that. So this tries a few orders of work, and keeps the best.
-import ./clearing { Clearing }
+import ./clearing_search
 import ./draft { Draft }
-import ./effort { Allowance, Effort, Search }
+import ./effort { Effort, Search }
 import ./filling
 import ./joining
 import ./mixes { Mixes }
@@ -135,7 +135,13 @@ fn try_strategies(
     var attempt = start
     for pass in passes {
       if effort.is_spent() { break }
-      make_pass(works, pass.narrow(works.yard, policy), edit attempt, edit effort)
+      narrowed = pass.narrow(works.yard, policy)
+      attempt.spend_on_copying(edit effort)
+      if attempt.may_haul {
+        clearing_search.vary_timing(works, narrowed, edit attempt, edit effort)
+      } else {
+        filling.fill(works, narrowed, edit attempt, edit effort)
+      }
     }
 
     // A pass may have kept stock back for a run that didn't fit, or have had no effort left.
@@ -145,124 +151,4 @@ fn try_strategies(
     if not is_idle and attempt.is_better_than(best) { best = attempt }
     if effort.is_spent() { return }
   }
-}
-
-// Piles are cleared once nothing more can be done without that. But by then the hours may have gone
-// on poorer runs, so this tries clearing them first too.
-fn make_pass(works: Works, policy: Policy, edit draft: Draft, edit effort: Effort) {
-  claim draft.is_same_week(old draft)
-
-  draft.spend_on_copying(edit effort)
-  if not draft.may_haul { return filling.fill(works, policy, edit draft, edit effort) }
-
-  allowance = effort.allowance_for_second_clearings()
-  var early = copy draft
-  filling.fill(works, policy, edit draft, edit effort)
-  has_filled = draft.short_kg() < early.short_kg()
-  clear_and_fill(works, policy, edit draft, edit effort, allowance)
-  if not has_filled or not effort.is_within(allowance) { return }
-  clear_and_fill(works, policy, edit early, edit effort, allowance)
-  if early.is_better_than(draft) { draft = early }
-}
-
-// Starts from all the piles that it might help to clear, and then tries doing without each one that
-// was used, heaviest first, while its `allowance` lasts.
-fn clear_and_fill(
-  works: Works,
-  policy: Policy,
-  edit draft: Draft,
-  edit effort: Effort,
-  allowance: Allowance,
-) {
-  claim draft.is_same_week(old draft)
-
-  while not effort.is_spent() and not draft.is_too_long() {
-    possible = clearing.possible(draft.schedule, policy, policy.to_fill(draft.orders), draft.orders)
-    var allowed = copy possible
-    var (best, used) = try_clearing(works, policy, draft, allowed, edit effort)
-    for left_out in reverse possible {
-      if not effort.is_within(allowance) { break }
-      fewer = allowed.filter(other => other != left_out)
-      if used.has(left_out) {
-        (other, other_used) = try_clearing(works, policy, draft, fewer, edit effort)
-        if not other.is_better_than(best) { continue }
-        (best, used) = (other, other_used)
-      }
-
-      allowed = fewer
-    }
-
-    if best.short_kg() == draft.short_kg() { return }
-    draft = best
-  }
-}
-
-// Clears those of the `allowed` piles that the pass would use, and fills what it then can. Returns
-// that draft, and the ones that it set out to clear.
-fn try_clearing(
-  works: Works,
-  policy: Policy,
-  draft: Draft,
-  allowed: [Clearing],
-  edit effort: Effort,
-) -> (Draft, List<Clearing>) {
-  claim result.0.is_same_week(draft)
-
-  orders = policy.to_fill(draft.orders)
-  if allowed.is_empty() or orders.is_empty() or effort.is_spent() { return (draft, []) }
-  imagined = Draft { ..draft, schedule: clearing.imagined(draft.schedule, allowed) }
-  found = filling.targets_under(works, policy, imagined, orders, edit effort)
-  used = allowed.filter(one => one.is_used_by(draft.schedule, found))
-
-  // The real week may turn out not to need some of them, and is then planned again without those.
-  var chosen = copy used
-  while not chosen.is_empty() {
-    var attempt = copy draft
-    last_hauls = clear_all(works, policy, chosen, edit attempt, edit effort)
-    filling.fill(works, policy, edit attempt, edit effort)
-    replayed = last_hauls.size * (attempt.schedule.steps.size - draft.schedule.steps.size)
-    draft.spend_on_copying(edit effort, copies: last_hauls.size)
-    effort.spend(:adding_a_step, replayed)
-    needless =
-      last_hauls.filter((one, at) => not one.is_needed(draft.schedule, attempt.schedule, at))
-    if needless.is_empty() { return (attempt, used) }
-    chosen.retain(one => not needless.has(one))
-  }
-
-  (draft, used)
-}
-
-// Loads what the orders can have from these piles, and hauls the rest to the dumps that the pass
-// can best spare. Returns the step of each one's last haul.
-fn clear_all(
-  works: Works,
-  policy: Policy,
-  chosen: [Clearing],
-  edit draft: Draft,
-  edit effort: Effort,
-) -> Map<Clearing, Size> {
-  claim draft.is_same_week(old draft)
-
-  for one in chosen { draft.load_from(one.pile) }
-
-  // A pile that's to be emptied needn't be brought down first.
-  left =
-    chosen.filter(one => one.leaves_kg == 0 or not chosen.has(Clearing { ..one, leaves_kg: 0 }))
-  cleared_kg = Map.of(left, one => (one.pile, one.kg(draft.schedule)))
-  imagined = Draft { ..draft, schedule: clearing.imagined(draft.schedule, left) }
-  found = filling.targets_under(
-    works,
-    policy,
-    imagined,
-    policy.to_fill(draft.orders),
-    edit effort,
-    cleared_kg,
-  )
-
-  var last_hauls = Map<Clearing, Size>()
-  for one in left {
-    if draft.clear(one, found.clearing_hauls) is some(at) { last_hauls[one] = at }
-  }
-
-  last_hauls
 }
