@@ -12,6 +12,7 @@ import ./samples {
   stock, tally, tonne, with_dumps,
 }
 import ./yard { Source, oversize }
+import ./yields
 
 fn Plan.tonnes_from(self, source: Source) -> Int {
   @draft.schedule.steps.sum(step => {
