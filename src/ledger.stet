@@ -4,6 +4,7 @@ import error
 import sql { Row }
 import server/db { Tx }
 import ./access { Books }
+import ./carried
 import ./quarry/yard { Face, Pile, Refusal, Stock, Yard }
 
 data StoredFace is Row { id: Int, face: Face }
@@ -90,26 +91,6 @@ fn faces_held_since(edit tx: Tx, stored: StoredMovement, end_id: Int) -> Set<Int
     """))
 }
 
-// Any sale that left a pile between a mistaken movement and `end_id` may have carried any of these
-// faces.
-fn trace_sales_since(
-  edit tx: Tx,
-  books: Books,
-  mistake: StoredMovement,
-  end_id: Int,
-  faces_held: Set<Int>,
-) {
-  held = faces_held.keys().sorted()
-  tx.execute("""
-    insert into {books.traces} (sale_id, face_ids)
-    select sale_id, {held}::int8[] from {access.movements()}
-    where pile_id = {mistake.movement.pile_id} and id > {mistake.id} and id < {end_id}
-      and kind = 'sale' and not face_ids @> {held}::int8[]
-    on conflict (sale_id) do update
-    set face_ids = array(select distinct unnest(trace.face_ids || excluded.face_ids))
-    """)
-}
-
 data Later is Row { pile_id: Int, kind: Kind }
 
 // Takes back the movements of one run, sale or haul, which `entry` picks out.
@@ -144,7 +125,8 @@ pub fn cancel(edit tx: Tx, books: Books, entry: sql.Fragment<Movement>) {
       held = site.piles[pile_id].stock.faces
     }
 
-    trace_sales_since(edit tx, books, stored, end_id, held)
+    among: sql.Fragment<Movement> = "pile_id = {pile_id} and id > {stored.id} and id < {end_id}"
+    carried.add_traces(edit tx, books, among, held)
   }
 
   tx.execute("""

@@ -8,6 +8,7 @@ import server/row
 import server/verbs { Verbs }
 import ./access { Manager }
 import ./api { Added, Kg, Monday, Name, Paging, Tag }
+import ./carried
 import ./catalog
 import ./quarry/yard { Price }
 
@@ -93,11 +94,9 @@ fn change_order(manager: Manager, edit tx: Tx, id: Int, patch: http.Patch<Terms>
 // An order keeps its sales, so a new quality has to suit the stone that it has already had.
 fn check_loads_meet(edit tx: Tx, order_id: Int, quality: Tag) {
   unapproved = tx.one<Int>("""
-    select sale.id from {access.sales()}
-    join {access.movements()} on movement.sale_id = sale.id
-    left join {access.traces()} on trace.sale_id = sale.id
+    select sale.id from {carried.loads()} sale
     where sale.order_id = {order_id} and not sale.is_cancelled
-      and not (movement.face_ids || trace.face_ids) <@ array(
+      and not sale.face_ids <@ array(
         select face.id from {access.faces()} where {quality} = any(face.qualities))
     limit 1
     """)

@@ -8,6 +8,7 @@ import server/row
 import server/verbs { Verbs }
 import ./access { ScaleHouse }
 import ./api { Added, Kg, Paging }
+import ./carried
 import ./ledger { Movement }
 import ./orders
 import ./quarry/yard { Refusal, Stone }
@@ -45,14 +46,12 @@ fn list_sales(_: SignedIn<Text>, filter: Filter, paging: Paging) -> Page<ShownSa
     select sale.*, case
       when sale.is_cancelled then false
       when sale.quality is not null
-        and not (movement.face_ids || trace.face_ids) <@ coalesce(left_for.face_ids, array[]::bigint[])
+        and not sale.face_ids <@ coalesce(left_for.face_ids, array[]::bigint[])
         then true
       else nullif(customer_order.quality, sale.quality) is not null
-        and not (movement.face_ids || trace.face_ids) <@ coalesce(ordered.face_ids, array[]::bigint[])
+        and not sale.face_ids <@ coalesce(ordered.face_ids, array[]::bigint[])
       end as is_in_doubt
-    from {access.sales()}
-    join {access.movements()} on movement.sale_id = sale.id
-    left join {access.traces()} on trace.sale_id = sale.id
+    from {carried.loads()} sale
     left join {access.orders()} on customer_order.id = sale.order_id
     left join {approved} left_for on left_for.quality = sale.quality
     left join {approved} ordered on ordered.quality = customer_order.quality
