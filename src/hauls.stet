@@ -8,6 +8,7 @@ import server/row
 import server/verbs { Verbs }
 import ./access { ScaleHouse }
 import ./api { Added, Kg, Paging }
+import ./cancelling
 import ./ledger { Movement }
 import ./quarry/dumping { Dump }
 import ./quarry/yard { Money, Stone }
@@ -70,7 +71,7 @@ fn cancel_haul(clerk: ScaleHouse, edit tx: Tx, id: Int) {
   tx.must_change(
     "update {access.dumps_to_fill(clerk)} set kg = kg - {haul.kg} where id = {haul.dump_id}"
   )
-  ledger.cancel(edit tx, access.books_for_hauls(clerk), "haul_id = {id}")
+  cancelling.cancel(edit tx, access.books_for_hauls(clerk), "haul_id = {id}")
 }
 
 fn refuse(refusal: dumping.Refusal) -> error.Error {

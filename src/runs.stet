@@ -8,6 +8,7 @@ import server/row
 import server/verbs { Verbs }
 import ./access { Operator }
 import ./api { Added, Kg, KgOrZero, Paging, PileKg }
+import ./cancelling
 import ./ledger { Movement }
 import ./quarry/balance { Balance }
 import ./quarry/yard { Refusal, Source }
@@ -126,5 +127,5 @@ fn cancel_run(operator: Operator, edit tx: Tx, id: Int) {
   runs = access.runs_to_record(operator)
   if error.found(tx.one<Bool>("select is_cancelled from {runs} where id = {id}")) { return }
   tx.must_change("update {runs} set is_cancelled = true where id = {id}")
-  ledger.cancel(edit tx, access.books_for_runs(operator), "run_id = {id}")
+  cancelling.cancel(edit tx, access.books_for_runs(operator), "run_id = {id}")
 }

@@ -8,6 +8,7 @@ import server/row
 import server/verbs { Verbs }
 import ./access { ScaleHouse }
 import ./api { Added, Kg, Paging }
+import ./cancelling
 import ./carried
 import ./ledger { Movement }
 import ./orders
@@ -117,5 +118,5 @@ fn cancel_sale(clerk: ScaleHouse, edit tx: Tx, id: Int) {
     )
   }
 
-  ledger.cancel(edit tx, access.books_for_sales(clerk), "sale_id = {id}")
+  cancelling.cancel(edit tx, access.books_for_sales(clerk), "sale_id = {id}")
 }

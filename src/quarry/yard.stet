@@ -324,3 +324,20 @@ pub fn Yard.undo(edit self, pile: Int, change_kg: Int, faces: Set<Int>) {
   if change_kg > found.stock.kg { fail Refusal.not_enough_stone }
   found.stock = Stock { kg: found.stock.kg - change_kg, faces: found.stock.faces.union(faces) }
 }
+
+// Gives a pile back the faces that it has held since a mistake, if its weight is already right.
+pub fn Yard.give_back(edit self, pile: Int, faces: Set<Int>) {
+  claim if fails { identical(self, old self) }
+  claim @is_laid_out_as(old self)
+  claim every id: Int { id == pile or @piles.get(id) == (old @piles).get(id) }
+  claim succeeds == (old @piles).has(pile)
+  claim @kg_on(pile) == (old self).kg_on(pile)
+  claim every face: Int {
+    if succeeds {
+      @has_stone_from(pile, face) == ((old self).has_stone_from(pile, face) or faces.has(face))
+    }
+  }
+
+  edit found = @piles.get(pile) else fail Refusal.no_such_pile
+  found.stock = Stock { kg: found.stock.kg, faces: found.stock.faces.union(faces) }
+}
