@@ -142,6 +142,7 @@ Traces is tables.Shared {
 }
 
 pub fn piles() -> sql.Rows<Piles> { Piles.rows().read_only() }
+pub fn piles_to_manage(_: Manager) -> Editable<Piles> { Piles.rows() }
 pub fn movements() -> sql.Rows<Movements> { Movements.rows().read_only() }
 pub fn traces() -> sql.Rows<Traces> { Traces.rows().read_only() }
 

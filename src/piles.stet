@@ -49,7 +49,7 @@ data NewPile is Json { name: Name, product_id: Int, capacity_kg: Kg, kept_for: Q
 
 fn add_pile(manager: Manager, edit tx: Tx, new: NewPile) -> Created<Added> {
   catalog.check_product(edit tx, new.product_id)
-  piles = access.books_for_counts(manager).piles
+  piles = access.piles_to_manage(manager)
   api.check_quota(row.required(tx.one<Int>("select count(*) from {piles}")), max_piles)
   Created(row.required(tx.execute_one<Added>("""
     insert into {piles} (name, product_id, capacity_kg, kept_for)
@@ -62,7 +62,7 @@ data Details is Json, Row { name: Name, capacity_kg: Kg, kept_for: Qualities }
 data Stored is Row { id: Int, details: Details }
 
 fn change_pile(manager: Manager, edit tx: Tx, id: Int, patch: http.Patch<Details>) {
-  piles = access.books_for_counts(manager).piles
+  piles = access.piles_to_manage(manager)
   before = error.found(tx.find<Stored>(piles, id))
   tx.save(piles, before, Stored { id, details: patch.applied_to(before.details) })
 }
