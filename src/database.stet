@@ -1,4 +1,31 @@
-// The tables, and the rules that the database itself keeps.
+// The tables, and the rules that the database itself keeps. The rules look like copies of the code,
+// but have to stay apart from it, or one slip would be in both.
+//
+// The steps are a history, so they include rules that a later one drops. These are the rules in
+// force, beside the tables' own constraints. Keep this list true when you add or drop one.
+//
+// pile
+//   pile_is_its_standing_movements     Its weight is their sum, less those that were undone.
+//   faces_leave_with_the_last_stone    It only loses a face when it's emptied.
+// movement
+//   movement_shares_faces              It adds its faces to its pile, or takes all of the pile's.
+//   count_absorbs_a_cancellation       It's only undone if its pile hasn't been counted since.
+//   faces_return_unless_counted_empty  Cancelling gives its pile the faces that it has held since.
+// run
+//   run_balances                       Its feed equals its outputs and waste.
+//   recrush_takes_its_feed             That feed is taken off a pile, unless it's fresh rock.
+//   run_is_its_movements               They have its faces, and are cancelled with it.
+// sale
+//   sale_is_its_movement               That has its pile and weight, and is cancelled with it.
+//   sale_suits_its_order               A new one is of its order's product, from approved faces.
+//   sale_has_its_orders_quality        A new one records the quality that it left for.
+// customer_order
+//   order_is_its_sales                 Its `sold_kg` is the sum of those that aren't cancelled.
+//   new_quality_suits_its_sales        Each face that they may have carried is approved for that.
+// haul
+//   haul_is_its_movement               That has its pile and weight, and is cancelled with it.
+// dump
+//   dump_is_its_hauls                  Its weight is the sum of those that aren't cancelled.
 import server/db
 import server/db_rules
 import server/idempotency_sql
@@ -72,6 +99,7 @@ pub Migrations is db.Schema {
         create index movement_by_pile on movement (pile_id, id)
         """,
     ),
+    // This is dropped below, and "pile_is_its_standing_movements" is in force instead.
     db_rules.always(
       "pile_adds_up",
       "pile",
@@ -135,6 +163,7 @@ pub Migrations is db.Schema {
         alter table movement add sale_id bigint unique references sale
         """,
     ),
+    // This is dropped below, and "order_is_its_sales" is in force instead.
     db_rules.always(
       "order_adds_up",
       "customer_order",
@@ -149,6 +178,7 @@ pub Migrations is db.Schema {
         """,
     ),
     db_rules.drop("pile_adds_up"),
+    // This is dropped below, and "pile_is_its_standing_movements" is in force instead.
     db_rules.always(
       "pile_is_its_movements",
       "pile",
@@ -233,6 +263,7 @@ pub Migrations is db.Schema {
           from movement where pile_id = new.id order by id desc limit 1))
         """,
     ),
+    // This is dropped below, and "faces_return_unless_counted_empty" is in force instead.
     db_rules.on_update(
       "cancelling_restores_faces",
       "movement",
