@@ -283,7 +283,7 @@ pub fn expect_safe_in_truth(works: Works, orders: [Order], plan: Plan, main_face
 
 // ## Hauls
 
-// Whether the steps can all be done, if each run sets its room aside by the rule in NOTES.md.
+// Whether the steps can all be done, if each run sets its room aside by the rule in README.md.
 fn can_be_done(works: Works, orders: [Order], steps: [Step]) -> Bool {
   var week = Schedule(works.yard, orders, works.dumps)
   for step in steps {
