@@ -254,31 +254,33 @@ pub fn open_quarry() -> Crew {
   crew
 }
 
-// Both faces cost 4.00 and are approved for nothing, and each pile has space for 500 t.
-pub fn with_plain_quarry(scene: fn(Crew)) {
+// The oversize and the aggregate each have space for 500 t. The tests of races try fewer orders if
+// a scene is long, so the quarries that build on this set nothing twice.
+fn with_small_piles(dust_capacity_kg: Int, scene: fn(Crew)) {
   with_server(() => {
     crew = open_quarry()
-    crew.classify(hard, "hard", [])
-    change("/faces/{soft}", `{"cost_per_tonne":4}`)
-    for pile in [oversize, aggregate, dust] { set_capacity(pile, 500_000) }
+    for pile in [oversize, aggregate] { set_capacity(pile, 500_000) }
+    set_capacity(dust, dust_capacity_kg)
     scene(crew)
   })
 }
 
-// North is approved for concrete, South costs 3.00, and dust sells for 2.00. Ten tonnes from each
-// of `faces` gave six of aggregate and four of dust, and both piles are empty again.
-fn with_yields_from(faces: [Int], scene: fn(Crew)) {
-  with_plain_quarry(crew => {
-    crew.classify(hard, "hard", ["concrete"])
-    change("/faces/{soft}", `{"cost_per_tonne":3}`)
-    change("/products/{dust}", `{"price_per_tonne":2}`)
-    for face in faces {
-      _ = added(crew.crush(face, [(aggregate, 6000), (dust, 4000)]))
-    }
-
-    for pile in [aggregate, dust] { _ = count(pile, 0, []) }
+// Both faces cost 4.00, and are approved for nothing.
+pub fn with_plain_quarry(scene: fn(Crew)) {
+  with_small_piles(500_000, crew => {
+    crew.classify(hard, "hard", [])
+    change("/faces/{soft}", `{"cost_per_tonne":4}`)
     scene(crew)
   })
+}
+
+// South costs 3.00, and dust sells for 2.00. Ten tonnes from each of `faces` give six of aggregate
+// and four of dust, and both piles are emptied afterward.
+fn Crew.teach_dusty_yield(self, faces: [Int]) {
+  change("/faces/{soft}", `{"cost_per_tonne":3}`)
+  change("/products/{dust}", `{"price_per_tonne":2}`)
+  for face in faces { _ = added(@crush(face, [(aggregate, 6000), (dust, 4000)])) }
+  for pile in [aggregate, dust] { _ = count(pile, 0, []) }
 }
 
 pub const pit = 1
@@ -286,8 +288,8 @@ pub const field = 2
 
 // Only North has a yield, and there's space for 50 t of dust.
 pub fn with_dumps(scene: fn(Crew)) {
-  with_yields_from([hard], crew => {
-    set_capacity(dust, 50_000)
+  with_small_piles(50_000, crew => {
+    crew.teach_dusty_yield([hard])
     expect added(post_dump("Pit", 2, [dust], 30_000)) == pit
     expect added(post_dump("Field", 5, [dust, aggregate], 1_000_000)) == field
     scene(crew)
@@ -296,7 +298,8 @@ pub fn with_dumps(scene: fn(Crew)) {
 
 // Both faces have a yield. Order 1 is for 60 t of aggregate at 9.00, next week.
 pub fn with_order(scene: fn(Crew)) {
-  with_yields_from([hard, soft], crew => {
+  with_small_piles(500_000, crew => {
+    crew.teach_dusty_yield([hard, soft])
     expect add_order(aggregate, 60_000, price: 9) == 1
     scene(crew)
   })
